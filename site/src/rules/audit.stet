@@ -1,0 +1,170 @@
+// Tells a figure's own mistake from one that it only carries forward.
+//
+// Each figure is recomputed twice: from the figures as they're stated, and from those figures as
+// they should be. The second says whether it's wrong, and the first says whose fault that is.
+import ./figure { Figure }
+import ./formula { Term, cents_after }
+import ./money { Euros, Money, TooLarge }
+
+pub type Verdict = right | mistake | carried
+
+pub data Entry {
+  figure: Figure,
+  from_stated: Money,
+  correct: Money,
+  verdict: Verdict,
+  // An input that was only misprinted, since this figure follows from what it should have said.
+  misprint: Term? = none,
+}
+
+pub fn Entry.stated(self) -> Money { @figure.stated }
+
+pub fn Entry.is_wrong(self) -> Bool { @verdict != :right }
+
+// How far the figure is from what it should be.
+pub fn Entry.difference(self) -> Euros { @figure.stated - @correct }
+
+// The part of that difference which doesn't come from its inputs.
+pub fn Entry.own_error(self) -> Euros { @figure.stated - @from_stated }
+
+pub spec fn stated_total(terms: [Term], entries: [Entry]) -> Int {
+  require every term in terms { term.figure < entries.size }
+
+  terms.sum(term => term.sign() * entries[term.figure].figure.stated.units)
+}
+
+pub spec fn correct_total(terms: [Term], entries: [Entry]) -> Int {
+  require every term in terms { term.figure < entries.size }
+
+  terms.sum(term => term.sign() * entries[term.figure].correct.units)
+}
+
+// Both recomputations are the exact result of the formula, rounded once.
+pub spec fn is_recomputed(entry: Entry, earlier: [Entry]) -> Bool {
+  (step, terms) = (entry.figure.formula.step, entry.figure.formula.terms)
+  (every term in terms { term.figure < earlier.size })
+    and entry.from_stated.units == cents_after(step, stated_total(terms, earlier))
+    and entry.correct.units == cents_after(step, correct_total(terms, earlier))
+}
+
+pub type Audit { pub readonly entries: List<Entry> = [] }
+  claim every at in 0..@entries.size { is_recomputed(@entries[at], @entries[..at]) }
+  // A figure is called right just when it is.
+  claim every entry in @entries {
+    (entry.verdict == :right) == (entry.figure.stated == entry.correct)
+  }
+  // A total that correctly adds incorrect figures is never a mistake of its own.
+  claim every entry in @entries {
+    if entry.figure.stated == entry.from_stated { entry.verdict != :mistake }
+  }
+  // No wrong figure goes unexplained: one that's carried has a wrong input. So the first wrong
+  // figure is always reported as a mistake.
+  claim every at in 0..@entries.size {
+    if @entries[at].verdict == :carried { has_wrong_input(@entries[at], @entries[..at]) }
+  }
+  // Nor can a second mistake hide behind the first: the inputs of a carried figure give it exactly.
+  claim every at in 0..@entries.size {
+    if @entries[at].verdict == :carried { follows_from_inputs(@entries[at], @entries[..at]) }
+  }
+
+pub spec fn follows_from_inputs(entry: Entry, earlier: [Entry]) -> Bool {
+  term = entry.misprint else return entry.figure.stated == entry.from_stated
+  (step, terms) = (entry.figure.formula.step, entry.figure.formula.terms)
+  if not is_recomputed(entry, earlier) or not terms.has(term) { return false }
+  input = earlier[term.figure]
+  slip = term.sign() * (input.figure.stated.units - input.from_stated.units)
+  input.verdict == :mistake
+    and entry.figure.stated.units == cents_after(step, stated_total(terms, earlier) - slip)
+}
+
+pub spec fn has_wrong_input(entry: Entry, earlier: [Entry]) -> Bool {
+  any term in entry.figure.formula.terms {
+    term.figure < earlier.size and earlier[term.figure].verdict != :right
+  }
+}
+
+// Each formula may name only the figures before its own.
+pub fn Audit.new(figures: [Figure]) -> Audit {
+  claim if succeeds { result.entries.map(entry => entry.figure) == figures }
+
+  var audit = Audit {}
+
+  // allow(slow-guard): It only goes over the terms that are about to be added up.
+  for figure in figures { audit.add(figure) }
+  audit
+}
+
+fn Audit.add(edit self, figure: Figure) {
+  require every term in figure.formula.terms { term.figure < @entries.size }
+
+  (step, terms) = (figure.formula.step, figure.formula.terms)
+  from_stated = step.apply(@sum_as_stated(terms)) else fail TooLarge {}
+  correct = step.apply(@sum_as_correct(terms)) else fail TooLarge {}
+
+  is_explained = figure.stated == correct or figure.stated == from_stated
+  misprint = if is_explained { none } else { @find_misprint(figure) }
+  verdict = judge(figure.stated == correct, figure.stated == from_stated, misprint is not none)
+  @entries.push(Entry { figure, from_stated, correct, verdict, misprint })
+}
+
+table judge(is_correct: Bool, follows_from_stated: Bool, passes_over_misprint: Bool) -> Verdict {
+  true  | _     | _     => :right
+  false | true  | _     => :carried
+  false | false | true  => :carried
+  false | false | false => :mistake
+}
+
+// A supplier may mistype one figure, and still calculate on with the amount that they meant. The
+// next total then doesn't match the printed figures, but has no fault of its own.
+fn Audit.find_misprint(self, figure: Figure) -> Term? {
+  require every term in figure.formula.terms { term.figure < @entries.size }
+
+  total = @sum_as_stated(figure.formula.terms)
+  figure.formula.terms.first_where(term => {
+    input = @entries[term.figure]
+    input.verdict == :mistake
+      and figure.formula.step.apply(total - term.sign() * input.own_error().units) == figure.stated
+  })
+}
+
+pub fn Audit.sum_as_stated(self, terms: [Term]) -> i128 {
+  require every term in terms { term.figure < @entries.size }
+  claim result == stated_total(terms, @entries)
+
+  var total: i128 = 0
+  for term in terms {
+    total += term.sign() * @entries[term.figure].figure.stated.units
+  }
+
+  total
+}
+
+pub fn Audit.sum_as_correct(self, terms: [Term]) -> i128 {
+  require every term in terms { term.figure < @entries.size }
+  claim result == correct_total(terms, @entries)
+
+  var total: i128 = 0
+  for term in terms { total += term.sign() * @entries[term.figure].correct.units }
+  total
+}
+
+// The positions of the figures where a disagreement begins.
+pub fn Audit.mistakes(self) -> List<Size> {
+  claim every at in 0..@entries.size { result.has(at) == (@entries[at].verdict == :mistake) }
+
+  // An invoice with a wrong figure is never passed as clean.
+  claim if result.is_empty() {
+    every entry in @entries { entry.figure.stated == entry.correct }
+  }
+
+  var found = List<Size>()
+  for at, entry in @entries {
+    invariant if found.is_empty() {
+      every before in 0..at { @entries[before].verdict == :right }
+    }
+
+    if entry.verdict == :mistake { found.push(at) }
+  }
+
+  found
+}

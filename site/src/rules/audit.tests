@@ -1,0 +1,46 @@
+import ./formula { Formula, Pricing, Step }
+import ./money { Number }
+
+pub fn item(stated: Money, price: Number) -> Figure {
+  Figure {
+    role: :line_net(0),
+    stated,
+    formula: Formula { step: :priced(Pricing { quantity: 1, price }) },
+  }
+}
+
+pub fn derived(stated: Money, inputs: [Size], step: Step = :sum) -> Figure {
+  terms = inputs.map(figure => Term { figure })
+  Figure { role: :total(:net), stated, formula: Formula { step, terms } }
+}
+
+fn verdicts(figures: [Figure]) -> List<Verdict> {
+  Audit(figures).entries.map(entry => entry.verdict)
+}
+
+test "a total that adds a wrong figure correctly only carries it" {
+  expect verdicts([item(11, 10), item(5, 5), derived(16, [0, 1])]) == [:mistake, :right, :carried]
+}
+
+test "a total that adds a wrong figure wrongly is a second mistake" {
+  audit = Audit([item(11, 10), item(5, 5), derived(26, [0, 1])])
+  expect audit.mistakes() == [0, 2]
+  expect audit.entries[2].difference() == 11 and audit.entries[2].own_error() == 10
+}
+
+test "a total that's right isn't blamed for a misprint above it" {
+  expect verdicts([item(11, 10), item(5, 5), derived(15, [0, 1])]) == [:mistake, :right, :right]
+}
+
+test "a total that passes over a misprint, and carries an earlier mistake, isn't a third one" {
+  figures = [item(11, 10), derived(99, [0]), derived(1.10, [1], step: :percent(10))]
+  expect verdicts(figures) == [:mistake, :mistake, :carried]
+}
+
+test "two mistakes that cancel out are both reported" {
+  expect verdicts([item(11, 10), item(4, 5), derived(15, [0, 1])]) == [:mistake, :mistake, :right]
+}
+
+test "a total that's too large is refused" {
+  expect Audit([item(999_999_999_999, 1), item(1, 1), derived(2, [0, 1])]) fails TooLarge {}
+}

@@ -1,0 +1,29 @@
+// A figure is an amount that the invoice states, with the formula that it should follow.
+import ./formula { Formula }
+import ./money { Money, Percent }
+
+pub type Total = lines | discounts | charges | net | tax | gross | prepaid | due
+
+// What a figure is. Lines and adjustments are known by their positions, and tax groups by their
+// rates.
+pub type Role =
+  | line_amount(Size)
+  | line_discount(Size)
+  | line_net(Size)
+  | adjustment(Size)
+  | tax_base(Percent)
+  | tax(Percent)
+  | total(Total)
+
+// Where an element stands in the XML. `start` and `end` are byte offsets, and lines count from 1.
+pub data Source { path: Text, line: Int, start: Size, end: Size }
+
+pub data Figure {
+  role: Role,
+  stated: Money,
+  formula: Formula,
+  // This is none for a tax group that the invoice leaves out, which counts as stating zero.
+  source: Source? = none,
+  // The rate whose base this figure belongs to, if it's a line's net amount or an adjustment.
+  taxed_at: Percent? = none,
+}
