@@ -1,0 +1,68 @@
+// An invoice just as its supplier states it. Nothing here has been checked.
+import time
+import ./figure { Source }
+import ./formula { PriceBase, Pricing }
+import ./money { Money, Number, Percent }
+
+pub data Stated<T> { value: T, source: Source }
+pub type Amount = Stated<Money>
+
+// All but the name may be empty.
+pub data Party { name: Text, street: Text, city: Text, vat_id: Text, email: Text, iban: Text }
+
+// A quantity at a price.
+pub data Quote { quantity: Stated<Number>, unit: Text, price: Stated<Number>, per: PriceBase }
+
+pub fn Quote.pricing(self) -> Pricing {
+  Pricing { quantity: @quantity.value, price: @price.value, per: @per }
+}
+
+// `before` is the line's amount before the discount. Without a percentage, it's a flat sum.
+pub data LineDiscount { before: Amount, percent: Percent?, amount: Amount }
+
+pub data Line {
+  description: Text,
+  quote: Quote,
+  rate: Percent,
+  discount: LineDiscount?,
+  net: Amount,
+}
+
+pub type AdjustmentKind = discount | charge
+
+// A percentage is taken of the lines that have the adjustment's tax rate.
+pub type Basis = flat | quoted(Quote) | percent(Percent)
+
+// A discount on the whole invoice, or a charge such as freight.
+pub data Adjustment {
+  kind: AdjustmentKind,
+  reason: Text,
+  basis: Basis,
+  rate: Percent,
+  amount: Amount,
+}
+
+pub data TaxGroup { base: Amount, tax: Amount }
+
+pub data Totals {
+  lines: Amount,
+  net: Amount,
+  tax: Amount,
+  gross: Amount,
+  prepaid: Amount?,
+  due: Amount,
+}
+
+pub data Invoice {
+  number: Text,
+  issued_on: time.Date,
+  due_on: time.Date?,
+  order: Text,
+  note: Text,
+  seller: Party,
+  buyer: Party,
+  lines: List<Line>,
+  adjustments: List<Adjustment>,
+  tax_groups: Map<Percent, TaxGroup>,
+  totals: Totals,
+}

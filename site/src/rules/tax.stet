@@ -1,0 +1,99 @@
+// Tax is figured once for each rate, on the combined base of all that's taxed at that rate.
+import ./figure { Figure, Role }
+import ./formula { Formula, Term }
+import ./invoice { Amount, TaxGroup }
+import ./money { Percent }
+
+// Returns a base and then a tax for each rate. They're meant to come straight after `items`.
+pub fn tax_figures(items: [Figure], groups: Map<Percent, TaxGroup>) -> List<Figure> {
+  // Nothing escapes tax or is taxed twice, even if the invoice has no group for its rate.
+  claim every item in items {
+    if item.taxed_at is some(rate) { result.count(figure => figure.role == :tax(rate)) == 1 }
+  }
+
+  claim every at in 0..result.size {
+    if result[at].role is :tax(rate) {
+      at >= 1
+        and is_base(result[at - 1], rate, items)
+        and is_percent_of(result[at].formula, rate, items.size + at - 1)
+    }
+  }
+
+  var figures = List<Figure>()
+  rates = rates_in_use(items, groups)
+  for rate in rates {
+    invariant every other: Percent {
+      is_done = rates.has(other) and not _rest.has(other)
+      figures.count(figure => figure.role == :tax(other)) == if is_done { 1 } else { 0 }
+    }
+
+    group = groups.get(rate)
+    base = Term { figure: items.size + figures.size }
+    combined = Formula { step: :sum, terms: taxed_terms(items, rate) }
+    figures.push(group_figure(:tax_base(rate), group?.base, combined))
+    figures.push(group_figure(:tax(rate), group?.tax, Formula {
+      step: :percent(rate),
+      terms: [base],
+    }))
+  }
+
+  figures
+}
+
+spec fn is_base(figure: Figure, rate: Percent, items: [Figure]) -> Bool {
+  figure.role == :tax_base(rate)
+    and figure.formula.step == :sum
+    and counts_each_once(figure.formula.terms, rate, items)
+}
+
+spec fn counts_each_once(terms: [Term], rate: Percent, items: [Figure]) -> Bool {
+  has_no_others = every term in terms {
+    term.figure < items.size and items[term.figure].taxed_at == rate
+  }
+
+  has_none_twice = every at in 1..terms.size { terms[at - 1].figure < terms[at].figure }
+  has_all = every at in 0..items.size {
+    if items[at].taxed_at == rate {
+      terms.has(Term { figure: at, is_subtracted: items[at].is_deducted })
+    }
+  }
+
+  has_no_others and has_none_twice and has_all
+}
+
+spec fn is_percent_of(formula: Formula, rate: Percent, base: Int) -> Bool {
+  formula.step == :percent(rate)
+    and formula.terms is [term]
+    and term.figure == base
+    and not term.is_subtracted
+}
+
+pub fn taxed_terms(items: [Figure], rate: Percent) -> List<Term> {
+  claim counts_each_once(result, rate, items)
+
+  var terms = List<Term>()
+  for at, item in items {
+    if item.taxed_at == rate {
+      terms.push(Term { figure: at, is_subtracted: item.is_deducted })
+    }
+  }
+
+  terms
+}
+
+fn rates_in_use(items: [Figure], groups: Map<Percent, TaxGroup>) -> Set<Percent> {
+  claim every item in items {
+    if item.taxed_at is some(rate) { result.has(rate) }
+  }
+
+  var rates = Set.of(groups.keys())
+  for item in items {
+    if item.taxed_at is some(rate) { rates.add(rate) }
+  }
+
+  rates
+}
+
+fn group_figure(role: Role, amount: Amount?, formula: Formula) -> Figure {
+  Figure { role, stated: amount?.value else 0, formula, source: amount?.source }
+}
