@@ -1,0 +1,51 @@
+const sample: Str = embed "../samples/per_hundred.xml"
+
+fn refusal(original: Str, changed: Str) -> Text {
+  _ = read_invoice(sample.replace(original, changed)) catch problem { return problem.message }
+  "It was accepted."
+}
+
+test "an invoice is read as it's stated" {
+  invoice = read_invoice(sample)
+  expect invoice.number == "RE-26-4817" and invoice.seller.name == "Voßkamp Schrauben KG"
+  expect invoice.lines.map(line => line.net.value) == [419.52, 1559.25, 170.88, 93]
+  expect invoice.lines.map(line => "{line.quote.per}") == ["100", "100", "100", "1"]
+  expect invoice.lines[1].discount?.percent == 10
+  expect invoice.adjustments[0].basis is :quoted(quote) and quote.quantity.value == 186
+  expect invoice.tax_groups.get(7)?.tax.value == 6.51
+}
+
+test "a number that would have to be guessed at or rounded is refused" {
+  text = each("419,52", "419.525", "", "419.52 €", "1.419.52")
+  expect refusal("419.52", text)
+    == "<Net> has “{text}”, but needs an amount such as 1234.50, with at most two decimals."
+}
+
+test "values outside the format's range are refused" {
+  expect refusal("419.52", "1000000000000") == "<Net> has more than twelve digits before the point."
+  expect refusal(">2400<", ">1000000000<")
+    == "<Quantity> has more than nine digits before the point."
+  expect refusal(`per="100"`, `per="0"`).starts_with("<Price> is per “0”")
+  expect refusal(`percent="5"`, `percent="101"`).starts_with("<Discount> has “101”")
+  expect refusal("2026-12-14", "2026-02-30").starts_with("<IssueDate> has “2026-02-30”")
+  expect refusal("EUR", "JPY") == "<Currency> has to be EUR."
+}
+
+test "nothing that could change an amount is skipped" {
+  expect refusal("Charge>", "Surcharge>") == "<Surcharge> doesn't belong in <Invoice>."
+  expect refusal("per=", "pro=") == "<Price> can't have the attribute “pro”."
+  expect refusal("<Amount>441.60</Amount>", "") == "<Line> has no <Amount>."
+  expect refusal(`<Discount percent="5">22.08</Discount>`, "")
+    .starts_with("<Amount> is the amount before")
+  expect refusal("</Reason>", "</Reason><Percent>2</Percent>").starts_with("<Percent> can't stand")
+}
+
+test "a rate can't have two groups, however it's spelled" {
+  expect refusal("<TaxRate>7<", "<TaxRate>19.00<").starts_with("<TaxGroup> repeats a rate.")
+}
+
+test "a real XRechnung is recognized, and a schema's name is let through" {
+  ubl = `<Invoice xmlns="urn:oasis:names:specification:ubl:schema:xsd:Invoice-2">`
+  expect refusal("<Invoice>", ubl).starts_with("This is a full XRechnung")
+  expect refusal("<Invoice>", `<Invoice xmlns="urn:sample" version="1">`) == "It was accepted."
+}
