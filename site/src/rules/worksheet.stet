@@ -1,0 +1,133 @@
+// Lists an invoice's figures in the order in which they're worked out, each with its formula.
+import ./figure { Figure, Role }
+import ./formula { Formula, Term }
+import ./invoice { Adjustment, Amount, Invoice, Line, Totals }
+import ./money { Percent }
+import ./tax { tax_figures, taxed_terms }
+
+type Worksheet { figures: List<Figure> = [] }
+
+// The amount due comes last.
+pub fn figures_of(invoice: Invoice) -> List<Figure> {
+  var sheet = Worksheet {}
+  sheet.add_lines(invoice.lines, invoice.totals.lines)
+  for at, adjustment in invoice.adjustments { sheet.add_adjustment(at, adjustment) }
+
+  sheet.figures.append(tax_figures(sheet.figures, invoice.tax_groups))
+  sheet.add_totals(invoice.totals)
+  sheet.figures
+}
+
+// Returns the term by which later formulas add the new figure.
+fn Worksheet.add(
+  edit self,
+  role: Role,
+  amount: Amount,
+  formula: Formula,
+  taxed_at: Percent? = none,
+  is_deducted: Bool = false,
+) -> Term {
+  @figures.push(Figure {
+    role,
+    stated: amount.value,
+    formula,
+    source: amount.source,
+    taxed_at,
+    is_deducted,
+  })
+
+  Term { figure: @figures.size - 1 }
+}
+
+// If all the lines have one rate, their stated sum is what goes into that rate's base. Adding them
+// up afresh would report a slip in that sum a second time.
+fn Worksheet.add_lines(edit self, lines: [Line], total: Amount) {
+  shared_rate = if lines.all(line => line.rate == lines[0].rate) {
+    lines.first()?.rate
+  } else {
+    none
+  }
+
+  for at, line in lines {
+    formula = @add_line_steps(at, line)
+    taxed_at = if shared_rate is none { some(line.rate) } else { none }
+    _ = @add(:line_net(at), line.net, formula, taxed_at: taxed_at)
+  }
+
+  _ = @add(:total(:lines), total, @sum_of(role => role is :line_net(_)), taxed_at: shared_rate)
+}
+
+// Adds the figures that come before a line's net amount, and returns the formula for that.
+fn Worksheet.add_line_steps(edit self, at: Size, line: Line) -> Formula {
+  priced = Formula { step: :priced(line.quote.pricing()) }
+  discount = line.discount else return priced
+  before = @add(:line_amount(at), discount.before, priced)
+  formula = match discount.percent {
+    some(percent) => Formula { step: :percent(percent), terms: [before] }
+    none => given(discount.amount)
+  }
+
+  difference(before, @add(:line_discount(at), discount.amount, formula))
+}
+
+fn Worksheet.add_adjustment(edit self, at: Size, adjustment: Adjustment) {
+  formula = match adjustment.basis {
+    :flat => given(adjustment.amount)
+    :quoted(quote) => Formula { step: :priced(quote.pricing()) }
+    :percent(percent) => Formula { step: :percent(percent), terms: @lines_at(adjustment.rate) }
+  }
+
+  _ = @add(
+    :adjustment(at),
+    adjustment.amount,
+    formula,
+    taxed_at: adjustment.rate,
+    is_deducted: adjustment.kind == :discount,
+  )
+}
+
+fn Worksheet.lines_at(self, rate: Percent) -> List<Term> {
+  taxed_terms(@figures, rate).filter(term => @figures[term.figure].role is not :adjustment(_))
+}
+
+fn Worksheet.add_totals(edit self, totals: Totals) {
+  net = @add(:total(:net), totals.net, @net_formula(totals.net))
+  tax = @add(:total(:tax), totals.tax, @sum_of(role => role is :tax(_)))
+  gross = @add(:total(:gross), totals.gross, Formula { step: :sum, terms: [net, tax] })
+  due = match totals.prepaid {
+    some(prepaid) => difference(gross, @add(:total(:prepaid), prepaid, given(prepaid)))
+    none => Formula { step: :sum, terms: [gross] }
+  }
+
+  _ = @add(:total(:due), totals.due, due)
+}
+
+// There are two honest ways to the net total, which agree unless an earlier figure is wrong. A
+// supplier who added up the tax bases correctly mustn't be blamed for taking that way.
+fn Worksheet.net_formula(self, net: Amount) -> Formula {
+  by_items = @sum_of(role => role is :total(:lines) | :adjustment(_))
+  by_bases = @sum_of(role => role is :tax_base(_))
+  if @adds_up_to(by_bases, net) and not @adds_up_to(by_items, net) { by_bases } else { by_items }
+}
+
+fn Worksheet.adds_up_to(self, sum: Formula, amount: Amount) -> Bool {
+  sum.terms.sum(term => i128(term.sign() * @figures[term.figure].stated.units))
+    == amount.value.units
+}
+
+fn Worksheet.sum_of(self, is_part: fn(Role) -> Bool) -> Formula {
+  var terms = List<Term>()
+  for at, figure in @figures {
+    if is_part(figure.role) {
+      terms.push(Term { figure: at, is_subtracted: figure.is_deducted })
+    }
+  }
+
+  Formula { step: :sum, terms }
+}
+
+fn given(amount: Amount) -> Formula { Formula { step: :given(amount.value) } }
+
+fn difference(whole: Term, part: Term) -> Formula {
+  Formula { step: :sum, terms: [whole, Term { ..part, is_subtracted: true }] }
+}

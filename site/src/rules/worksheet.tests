@@ -1,0 +1,61 @@
+import ../reading/reader { read_invoice }
+import ./audit { Audit }
+import ./money { Money }
+
+const sample: Str = embed "../samples/per_hundred.xml"
+
+// These write just the XML that a test is about.
+pub fn invoice_xml(body: Str) -> Text {
+  parties = "<Seller><Name>Seller</Name></Seller><Buyer><Name>Buyer</Name></Buyer>"
+  "<Invoice><Number>T-1</Number><IssueDate>2026-12-01</IssueDate>{parties}{body}</Invoice>"
+}
+
+pub fn group_xml(rate: Percent, base: Money, tax: Money) -> Text {
+  "<TaxGroup><TaxRate>{rate}</TaxRate><Base>{base}</Base><Tax>{tax}</Tax></TaxGroup>"
+}
+
+pub fn totals_xml(lines: Money, net: Money, tax: Money) -> Text {
+  gross = "<Gross>{net + tax}</Gross><Due>{net + tax}</Due>"
+  "<Totals><Lines>{lines}</Lines><Net>{net}</Net><Tax>{tax}</Tax>{gross}</Totals>"
+}
+
+pub fn line_xml(price: Money, net: Money, rate: Percent) -> Text {
+  quote = "<Quantity>1</Quantity><Price>{price}</Price>"
+  "<Line><Description>Part</Description>{quote}<TaxRate>{rate}</TaxRate><Net>{net}</Net></Line>"
+}
+
+const freight = "<Charge><Reason>Freight</Reason><TaxRate>19</TaxRate><Amount>10</Amount></Charge>"
+
+fn mistakes_in(parts: [Text]) -> List<Role> {
+  audit = Audit(figures_of(read_invoice(invoice_xml(parts.join("")))))
+  audit.mistakes().map(at => audit.entries[at].figure.role)
+}
+
+test "every figure of the sample is recomputed" {
+  audit = Audit(figures_of(read_invoice(sample)))
+  lines = "441.60 22.08 419.52 17.33 1.73 15.60 170.88 93.00 699.00"
+  rest = "46.04 652.04 123.89 93.00 6.51 745.04 130.40 875.44 875.44"
+  expect audit.entries.map(entry => "{entry.correct}").join(" ") == "{lines} {rest}"
+  expect audit.mistakes() == [3]
+}
+
+test "a slip in the sum of the lines isn't reported again in the tax base" {
+  parts = [line_xml(100, 100, 19), freight, group_xml(19, 200, 38), totals_xml(190, 200, 38)]
+  expect mistakes_in(parts) == [:total(:lines)]
+}
+
+test "a net total that correctly adds a wrong tax base isn't a second mistake" {
+  lines = line_xml(100, 100, 19) + line_xml(100, 100, 7)
+  groups = group_xml(19, 100, 19) + group_xml(7, 100, 7)
+  expect mistakes_in([lines, freight, groups, totals_xml(200, 200, 26)]) == [:tax_base(19)]
+}
+
+test "a missing tax group is one mistake" {
+  lines = line_xml(100, 100, 19) + line_xml(100, 100, 7)
+  expect mistakes_in([lines, group_xml(19, 100, 19), totals_xml(200, 200, 19)]) == [:tax_base(7)]
+}
+
+test "a tax group with nothing in it is one mistake" {
+  groups = group_xml(19, 100, 19) + group_xml(7, 100, 7)
+  expect mistakes_in([line_xml(100, 100, 19), groups, totals_xml(100, 100, 26)]) == [:tax_base(7)]
+}
