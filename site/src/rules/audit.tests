@@ -1,18 +1,4 @@
-import ./formula { Formula, Pricing, Step }
-import ./money { Number }
-
-pub fn item(stated: Money, price: Number) -> Figure {
-  Figure {
-    role: :line_net(0),
-    stated,
-    formula: Formula { step: :priced(Pricing { quantity: 1, price }) },
-  }
-}
-
-pub fn derived(stated: Money, inputs: [Size], step: Step = :sum) -> Figure {
-  terms = inputs.map(figure => Term { figure })
-  Figure { role: :total(:net), stated, formula: Formula { step, terms } }
-}
+import ./test_figures { derived, item }
 
 fn verdicts(figures: [Figure]) -> List<Verdict> {
   Audit(figures).entries.map(entry => entry.verdict)

@@ -1,0 +1,17 @@
+// Bare figures, for tests that need no invoice.
+import ./figure { Figure }
+import ./formula { Formula, Pricing, Step, Term }
+import ./money { Money, Number }
+
+pub fn item(stated: Money, price: Number) -> Figure {
+  Figure {
+    role: :line_net(0),
+    stated,
+    formula: Formula { step: :priced(Pricing { quantity: 1, price }) },
+  }
+}
+
+pub fn derived(stated: Money, inputs: [Size], step: Step = :sum) -> Figure {
+  terms = inputs.map(figure => Term { figure })
+  Figure { role: :total(:net), stated, formula: Formula { step, terms } }
+}
