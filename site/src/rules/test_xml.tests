@@ -1,0 +1,21 @@
+// Writes just the XML that a test is about.
+import ./money { Money, Percent }
+
+pub fn invoice_xml(body: Str) -> Text {
+  parties = "<Seller><Name>Seller</Name></Seller><Buyer><Name>Buyer</Name></Buyer>"
+  "<Invoice><Number>T-1</Number><IssueDate>2026-12-01</IssueDate>{parties}{body}</Invoice>"
+}
+
+pub fn group_xml(rate: Percent, base: Money, tax: Money) -> Text {
+  "<TaxGroup><TaxRate>{rate}</TaxRate><Base>{base}</Base><Tax>{tax}</Tax></TaxGroup>"
+}
+
+pub fn totals_xml(lines: Money, net: Money, tax: Money) -> Text {
+  gross = "<Gross>{net + tax}</Gross><Due>{net + tax}</Due>"
+  "<Totals><Lines>{lines}</Lines><Net>{net}</Net><Tax>{tax}</Tax>{gross}</Totals>"
+}
+
+pub fn line_xml(price: Money, net: Money, rate: Percent) -> Text {
+  quote = "<Quantity>1</Quantity><Price>{price}</Price>"
+  "<Line><Description>Part</Description>{quote}<TaxRate>{rate}</TaxRate><Net>{net}</Net></Line>"
+}
