@@ -1,0 +1,116 @@
+// Guesses how a mistake was made. A cause is offered only if it gives the stated figure to the
+// cent.
+import ./audit { Entry }
+import ./figure { Role }
+import ./formula { PriceBase, Pricing, Step }
+import ./money { Euros, Fine, Money, Number, Percent }
+import ./report { Report }
+
+pub type Cause =
+  | group_missing
+  | other_price_base(quoted: PriceBase, used: PriceBase)
+  | unit_price_rounded
+  | tax_by_item
+  | other_percent(agreed: Percent, used: Percent)
+  | left_out(Role)
+  | counted_twice(Role)
+  | wrong_sign(Role)
+  | misrounded
+  | point_moved
+  | digits_swapped
+
+const usual_price_bases: [PriceBase] = [1, 10, 100, 1000]
+
+pub fn likely_cause(report: Report, entry: Entry) -> Cause? {
+  if entry.verdict != :mistake { return none }
+  if entry.figure.source is none { return :group_missing }
+  if entry.figure.role is :tax(rate) and is_taxed_by_item(report, rate, entry.stated()) {
+    return :tax_by_item
+  }
+
+  if is_misrounded(report, entry) { return :misrounded }
+
+  in_step = match entry.figure.formula.step {
+    :priced(pricing) => pricing_cause(pricing, entry.stated())
+    :percent(agreed) => percent_used(report, entry).map(used => Cause.other_percent(agreed, used))
+    :sum => sum_cause(report, entry)
+    :given(_) => none
+  }
+
+  if in_step is none { typing_cause(entry.from_stated, entry.stated()) } else { in_step }
+}
+
+fn is_taxed_by_item(report: Report, rate: Percent, stated: Money) -> Bool {
+  lines = report.invoice.lines.filter(line => line.rate == rate).map(line => line.net.value.units)
+  adjustments = report.invoice.adjustments
+    .filter(it => it.rate == rate)
+    .map(it => if it.kind == :discount { -it.amount.value.units } else { it.amount.value.units })
+  taxes = (lines + adjustments).map(
+    cents => Step.percent(rate).apply(cents) else panic("a tax is no more than its base")
+  )
+  taxes.sum(tax => i128(tax.units)) == stated.units
+}
+
+// The figure is less than a cent from the exact result, but on the wrong side of it.
+fn is_misrounded(report: Report, entry: Entry) -> Bool {
+  formula = entry.figure.formula
+  exact = formula.step.exact(report.audit.sum_as_stated(formula.terms))
+  (entry.stated().units * exact.denominator - exact.numerator).abs() < exact.denominator
+}
+
+fn pricing_cause(pricing: Pricing, stated: Money) -> Cause? {
+  for per in usual_price_bases {
+    if Step.priced(Pricing { ..pricing, per }).apply(0) == stated {
+      return :other_price_base(pricing.per, per)
+    }
+  }
+
+  unit_price = try Step.priced(Pricing { ..pricing, quantity: 1 }).apply(0)
+  price = try Number.of(try Fine.from_decimal(unit_price, :down))
+  if Step.priced(Pricing { quantity: pricing.quantity, price }).apply(0) == stated {
+    :unit_price_rounded
+  } else {
+    none
+  }
+}
+
+// Tries each half percent. On a small base several may fit, which shows nothing.
+fn percent_used(report: Report, entry: Entry) -> Percent? {
+  base = report.audit.sum_as_stated(entry.figure.formula.terms)
+  var fitting = List<Percent>()
+  for halves in 0..=200 {
+    percent: Percent = Fine.units(halves * 500_000)
+    if Step.percent(percent).apply(base) == entry.stated() { fitting.push(percent) }
+  }
+
+  if fitting is [only] { only } else { none }
+}
+
+// If two parts have the same amount, there's no telling which is to blame.
+fn sum_cause(report: Report, entry: Entry) -> Cause? {
+  var fitting = List<Cause>()
+  for term in entry.figure.formula.terms {
+    part = report.entry_at(term.figure).figure
+    amount: Euros = part.stated * term.sign()
+    if entry.own_error() == -amount { fitting.push(:left_out(part.role)) }
+    if entry.own_error() == amount { fitting.push(:counted_twice(part.role)) }
+    if entry.own_error() == amount * -2 { fitting.push(:wrong_sign(part.role)) }
+  }
+
+  if fitting is [only] { only } else { none }
+}
+
+fn typing_cause(meant: Money, typed: Money) -> Cause? {
+  if [10, 100, 1000].any(shift => meant * shift == typed or typed * shift == meant) {
+    return :point_moved
+  }
+
+  (meant_digits, typed_digits) = ("{meant.units}", "{typed.units}")
+  for at in 1..meant_digits.size {
+    var swapped: List<u8> = copy meant_digits.bytes
+    swapped.swap(at - 1, at)
+    if swapped == typed_digits.bytes { return :digits_swapped }
+  }
+
+  none
+}

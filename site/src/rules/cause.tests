@@ -1,0 +1,36 @@
+import ../reading/reader { read_invoice }
+import ../samples { Sample }
+import ./test_xml { group_xml, invoice_xml, line_xml, totals_xml }
+
+fn causes(xml: Str) -> List<Cause?> {
+  report = Report(read_invoice(xml))
+  report.traces.map(trace => likely_cause(report, report.entry_at(trace.mistake)))
+}
+
+fn causes_after(original: Str, changed: Str) -> List<Cause?> {
+  causes(Sample.clean.xml.replace(original, changed))
+}
+
+test "each sample has the mistakes that its title promises" {
+  expect causes(Sample.per_hundred.xml) == [:other_price_base(100, 1)]
+  expect causes(Sample.two_mistakes.xml) == [:other_percent(8, 5), :left_out(:adjustment(0))]
+  expect causes(Sample.tax_by_line.xml) == [:tax_by_item]
+  expect causes(Sample.misprint.xml) == [:digits_swapped]
+  expect causes(Sample.clean.xml).is_empty()
+}
+
+test "the other usual slips are recognized" {
+  expect causes_after("350.46", "350.45") == [:misrounded]
+  expect causes_after("350.46", "350.20") == [:unit_price_rounded]
+  expect causes_after("2940.16", "29401.60") == [:point_moved]
+  expect causes_after("2940.16", "1440.16") == [:counted_twice(:total(:prepaid))]
+  expect causes_after("3274.20", "4429.80") == [:wrong_sign(:line_discount(0))]
+  expect causes(invoice_xml(line_xml(5, 5, 19) + totals_xml(5, 5, 0))) == [:group_missing]
+}
+
+test "no cause is made up" {
+  expect causes_after("350.46", "351.99") == [none]
+
+  twins = line_xml(100, 100, 19).repeat(2) + group_xml(19, 100, 19) + totals_xml(100, 100, 19)
+  expect causes(invoice_xml(twins)) == [none]
+}
