@@ -6,10 +6,10 @@ const tax_by_line: Str = embed "samples/tax_by_line.xml"
 const misprint: Str = embed "samples/misprint.xml"
 const clean: Str = embed "samples/clean.xml"
 
-pub table Sample | title: Str | xml: Str {
-  per_hundred | "A price per hundred, charged per piece" | per_hundred
-  two_mistakes | "Two separate mistakes" | two_mistakes
-  tax_by_line | "VAT rounded line by line" | tax_by_line
-  misprint | "A misprint that goes no further" | misprint
-  clean | "An invoice that adds up" | clean
+pub table Sample | title: Str                               | xml: Str {
+  per_hundred    | "A price per hundred, charged per piece" | per_hundred
+  two_mistakes   | "Two separate mistakes"                  | two_mistakes
+  tax_by_line    | "VAT rounded line by line"               | tax_by_line
+  misprint       | "A misprint that goes no further"        | misprint
+  clean          | "An invoice that adds up"                | clean
 }

@@ -1,0 +1,11 @@
+.lines { max-height: 44rem; border: 0; border-radius: 0; background: none; --row-background: var(--paper) }
+.lines :global(th) { background: var(--paper) }
+@media (width > 48rem) { .lines :global(td) { padding: 0.55rem 0.2rem; vertical-align: top } }
+
+.item { display: grid; grid-template-columns: minmax(1.3rem, auto) 1fr; column-gap: 0.3rem }
+.position { grid-row: span 2; color: var(--muted-foreground); font-weight: 400 }
+.description { font-weight: 500; overflow-wrap: anywhere }
+small { color: var(--muted-foreground); font-size: 0.78rem; font-weight: 400 }
+.rate { margin-inline-end: 0.2rem }
+
+@media print { .lines { max-height: none } }

@@ -1,0 +1,54 @@
+// The invoice's lines.
+import fields
+import extra/data_table
+import ../rules/invoice { Quote }
+import ../rules/report { Report }
+import ../words/notation
+import ./amount { Amount }
+
+pub data LineRow { at: Size, description: Text }
+pub LineRow is fields.Fields
+
+const columns = [
+  data_table.column("description", "Item", sortable: false, cell_class: "wrap"),
+  data_table.column("amount", "Amount", numeric: true, has_data: false),
+  data_table.column("discount", "Discount", numeric: true, has_data: false),
+  data_table.column("net", "Net €", numeric: true, has_data: false),
+]
+
+pub view LineTable(report: Report) {
+  live lines = report.invoice.lines
+  live rows = List.filled_by(@lines.size, at => LineRow { at, description: @lines[at].description })
+  live has_discounts = @lines.any(line => line.discount is not none)
+  live shown = columns.filter(column => @has_discounts or column.field is "description" | "net")
+  live table = data_table.table(@rows, row => "{row.at}", @shown, is_paged: false)
+
+  <data_table.Table table={@table} label="Invoice lines" class="lines">
+    view cell(row, field) { <Cell report={report} at={row.at} field={field}/> }
+  </data_table.Table>
+}
+
+view Cell(report: Report, at: Size, field: Str) {
+  line = report.invoice.lines.get(at) else return
+
+  match field {
+    "description" => <div class="item">
+      <span class="position">"{at + 1}"</span>
+      <span class="description">{line.description}</span>
+      <small><QuoteText quote={line.quote}/>" · VAT {notation.percent(line.rate)}"</small>
+    </div>
+    "amount" => if line.discount is not none { <Amount report={report} role={:line_amount(at)}/> }
+    "discount" => if line.discount is some(discount) {
+      if discount.percent is some(percent) {
+        <small class="rate">{notation.percent(percent)}</small>
+      }
+      <Amount report={report} role={:line_discount(at)}/>
+    }
+    else => <Amount report={report} role={:line_net(at)}/>
+  }
+}
+
+pub view QuoteText(quote: Quote) {
+  "{notation.number(quote.quantity.value)} {quote.unit} at {notation.price(quote.price.value)} €"
+  if quote.per > 1 { " per {quote.per}" }
+}

@@ -1,0 +1,92 @@
+// The invoice, laid out as it would be on paper.
+import ../rules/figure { Role }
+import ../rules/invoice { Adjustment, Invoice, Party }
+import ../rules/report { Report }
+import ../words/names { english_name }
+import ../words/notation
+import ./amount { Amount }
+import ./line_table { LineTable, QuoteText }
+
+pub view Paper(report: Report) {
+  invoice = report.invoice
+
+  <article class="paper" aria-label="Invoice {invoice.number}">
+    <Heading invoice={invoice}/>
+    <LineTable report={report}/>
+    <Totals report={report}/>
+    if not invoice.note.is_empty() { <p>{invoice.note}</p> }
+    <dl class="small-print">
+      <Fact label="VAT ID" text={invoice.seller.vat_id}/>
+      <Fact label="IBAN" text={invoice.seller.iban}/>
+      <Fact label="Email" text={invoice.seller.email}/>
+    </dl>
+  </article>
+}
+
+view Heading(invoice: Invoice) {
+  <header>
+    <div class="seller"><Address party={invoice.seller}/></div>
+    <div class="buyer"><Address party={invoice.buyer}/></div>
+    <dl class="facts">
+      <Fact label="Date" text={notation.date(invoice.issued_on)}/>
+      if invoice.due_on is some(day) { <Fact label="Payable by" text={notation.date(day)}/> }
+      <Fact label="Your order" text={invoice.order}/>
+      <Fact label="Your VAT ID" text={invoice.buyer.vat_id}/>
+      <Fact label="Your IBAN" text={invoice.buyer.iban}/>
+      <Fact label="Your email" text={invoice.buyer.email}/>
+    </dl>
+    <h2>"Invoice {invoice.number}"</h2>
+  </header>
+}
+
+view Address(party: Party) {
+  <strong>{party.name}</strong>
+  <span>{party.street}</span>
+  <span>{party.city}</span>
+}
+
+view Fact(label: Str, text: Str) {
+  if not text.is_empty() { <div><dt>{label}</dt><dd>{text}</dd></div> }
+}
+
+view Totals(report: Report) {
+  live tax_roles = report.audit.entries
+    .map(entry => entry.figure.role)
+    .filter(role => role is :tax_base(_) | :tax(_))
+
+  <dl class="totals">
+    <Total report={report} role={:total(:lines)}/>
+    for at, adjustment in report.invoice.adjustments key at {
+      <Total report={report} role={:adjustment(at)}><Terms adjustment={adjustment}/></Total>
+    }
+    <Total report={report} role={:total(:net)} class="ruled"/>
+    for at, role in @tax_roles key at {
+      <Total report={report} role={role} class="tax-group"/>
+    }
+    <Total report={report} role={:total(:tax)}/>
+    <Total report={report} role={:total(:gross)} class="ruled"/>
+    if report.invoice.totals.prepaid is not none {
+      <Total report={report} role={:total(:prepaid)}/>
+    }
+    <Total report={report} role={:total(:due)} class="due"/>
+  </dl>
+}
+
+view Total(report: Report, role: Role, children: view(), ...div) {
+  <div ...>
+    <dt>{english_name(role, report.invoice)} children()</dt>
+    <dd><Amount report={report} role={role}/></dd>
+  </div>
+}
+
+view Terms(adjustment: Adjustment) {
+  <small>
+    if adjustment.kind == :discount { "less " } else { "plus " }
+    match adjustment.basis {
+      :flat => "a flat sum"
+      :quoted(quote) => <QuoteText quote={quote}/>
+      :percent(percent) => "{notation.percent(percent)} of the lines at this rate"
+    }
+    " · VAT {notation.percent(adjustment.rate)}"
+  </small>
+}
