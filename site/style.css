@@ -24,6 +24,7 @@ body { background: var(--desk) }
   width: min(100%, 100rem);
   margin-inline: auto;
   padding: 0.5rem var(--gutter) 2.5rem;
+  outline: none;
 }
 
 .top-bar {
@@ -38,3 +39,24 @@ body { background: var(--desk) }
 
 .top-bar h1 { display: flex; align-items: center; gap: 0.5rem; margin: 0 auto 0 0; font-size: 1.25rem }
 .top-bar h1 svg { color: var(--primary-text) }
+.top-bar p { margin: 0 0.75rem; font-size: 0.85rem }
+
+.app.dropping::after {
+  content: "Drop it to open the invoice";
+  position: fixed;
+  inset: 0.75rem;
+  z-index: 20;
+  display: grid;
+  place-items: center;
+  border: 3px dashed var(--primary);
+  border-radius: 1rem;
+  background: color-mix(in srgb, var(--paper) 88%, transparent);
+  font: 700 2rem var(--font-heading);
+  pointer-events: none;
+}
+
+.welcome { max-width: 46rem; margin: 12vh auto; border: 2px dashed var(--input); background: var(--paper) }
+.welcome h2 { font: 700 1.75rem var(--font-heading) }
+.welcome .row { justify-content: center }
+
+@media print { .top-bar { display: none } }

@@ -1,18 +1,44 @@
 import icons { Icon }
-import ./reading/reader { read_invoice }
-import ./rules/report { Report }
+import uploads
+import widgets/menus
+import ./desk
 import ./samples { Sample }
-import ./views/paper { Paper }
-
-live report = Report(read_invoice(Sample.per_hundred.xml)) catch _ {
-  panic("the sample can be read")
-}
+import ./views/documents { Documents }
 
 view Page() {
-  <div class="app">
+  <uploads.DropZone class="app" on.files={desk.open_files(value)}>
     <header class="top-bar">
       <h1><Icon name={icons.receipt_euro}/>"Electronic Invoice Opened"</h1>
+      <p class="muted wide-only">"Drop an XML invoice anywhere. It never leaves this computer."</p>
+      <SampleMenu/>
+      <uploads.FileButton accept=".xml,text/xml,application/xml" on.files={desk.open_files(value)}>
+        <Icon name={icons.folder_open}/>"Open XML"
+      </uploads.FileButton>
     </header>
-    <main><Paper report={@report}/></main>
+    <main tabindex="-1">
+      if desk.current is some(document) { <Documents current={document}/> } else { <Welcome/> }
+    </main>
+  </uploads.DropZone>
+}
+
+view SampleMenu() {
+  <menus.Menu class="ghost">
+    view label() { "Samples"<Icon name={icons.chevron_down}/> }
+    for sample in Sample.all {
+      <menus.MenuItem on.click={desk.open_sample(sample)}>{sample.title}</menus.MenuItem>
+    }
+  </menus.Menu>
+}
+
+view Welcome() {
+  <div class="empty welcome">
+    <Icon name={icons.file_code}/>
+    <h2>"Drop an XML invoice here"</h2>
+    <p>"You'll see it as an ordinary invoice, with every figure checked. Or try a sample:"</p>
+    <div class="row">
+      for sample in Sample.all {
+        <button on.click={desk.open_sample(sample)}>{sample.title}</button>
+      }
+    </div>
   </div>
 }

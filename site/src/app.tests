@@ -1,23 +1,47 @@
 import test_tabs { css, open_tab }
+import ./test_steps { drop, open_sample }
 
 with test_tabs
 
-test "the invoice shows each amount as it's stated" {
+test "several files are opened at once, each in its own tab" {
   tab = open_tab("/")
-  expect tab.texts(css(".paper h2")) == ["Invoice RE-26-4817"]
-  expect tab.texts(css(".seller strong, .buyer strong"))
-    == ["Voßkamp Schrauben KG", "Hallstein Maschinenbau GmbH"]
-  expect tab.texts(css(".facts dd")) == ["14.12.2026", "13.01.2027", "B-20931"]
-  expect tab.texts(css(".item small"))[1] == "450 pcs at 3,85 € per 100 · VAT 19%"
-  expect tab.texts(css(".lines .amount .stated")).join(" ")
-    == "441,60 22,08 419,52 1.732,50 173,25 1.559,25 170,88 93,00"
-  expect tab.texts(css(".totals .amount .stated")).join(" ")
-    == "2.242,65 46,04 2.288,69 2.195,69 417,18 93,00 6,51 423,69 2.712,38 2.712,38"
+  tab.add_file("a.xml", "text/xml", Sample.clean.xml.bytes)
+  tab.add_file("b.xml", "text/xml", Sample.misprint.xml.bytes)
+  tab.drop_files(css(".top-bar"), ["a.xml", "b.xml"])
+  expect tab.texts(css(".paper h2")) == ["Invoice AR-260981"]
+  tab.click("a.xml")
+  expect tab.texts(css(".paper h2")) == ["Invoice KA-5530"]
 }
 
-test "wrong amounts are corrected, and only the first is marked as a mistake" {
+test "a file that's dropped twice gets one tab, but a corrected one gets its own" {
   tab = open_tab("/")
-  expect tab.texts(css(".amount[data-standing=mistake] .correction")) == ["17,33"]
-  expect tab.texts(css(".amount[data-standing=carried] .correction")).join(" ")
-    == "1,73 15,60 699,00 745,04 652,04 123,89 130,40 875,44 875,44"
+  drop(tab, "a.xml", Sample.misprint.xml)
+  drop(tab, "a.xml", Sample.misprint.xml)
+  expect tab.count(css(".document-bar .name")) == 2
+  drop(tab, "a.xml", Sample.misprint.xml.replace("678.00", "687.00"))
+  expect tab.count(css(".document-bar .name")) == 3
+  expect tab.count(css(".correction")) == 0
+}
+
+test "a file that can't be read says why, and shows no figures from the one before" {
+  tab = open_tab("/")
+  drop(tab, "a.xml", Sample.clean.xml.replace("Order>", "Odrer>"))
+  expect tab.texts(css(".unreadable p")) == ["Line 6: <Odrer> doesn't belong in <Invoice>."]
+  expect tab.count(css(".amount")) == 0
+  drop(tab, "a.pdf", "%PDF-1.7")
+  expect tab.is_visible("This is a PDF. Open the XML file that came with it.")
+  drop(tab, "empty.xml", "")
+  expect tab.is_visible("The file is empty.")
+  drop(tab, "huge.xml", " ".repeat(2_000_001))
+  expect tab.is_visible("The page reads files of up to 2 MB, and this one is larger.")
+}
+
+test "closing an invoice shows its neighbor, and closing the last offers the samples" {
+  tab = open_sample(:clean)
+  tab.click("Close this invoice")
+  expect tab.is_visible("Invoice RE-26-4817")
+  tab.click("Close this invoice")
+  expect tab.is_visible("Drop an XML invoice here")
+  tab.click("Two separate mistakes")
+  expect tab.is_visible("Invoice 2026/11-0392")
 }

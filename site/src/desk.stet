@@ -1,0 +1,73 @@
+// The invoices that are open. They're kept only in memory, and are never saved or sent anywhere.
+import ./reading/element { Problem }
+import ./reading/outcome { Outcome, decode, examine }
+import ./samples { Sample }
+
+const max_megabytes = 2
+
+pub type Origin = sample | file
+pub data Document { key id: Int, name: Text, origin: Origin, xml: Text, outcome: Outcome }
+
+pub var documents: List<Document> = [first_document(Sample.per_hundred)]
+pub var current_id = 0
+var next_id = 1
+
+pub live current = @documents.first_where(document => document.id == @current_id)
+
+fn first_document(sample: Sample) -> Document {
+  Document {
+    id: 0,
+    name: sample.title,
+    origin: :sample,
+    xml: sample.xml,
+    outcome: examine(sample.xml),
+  }
+}
+
+pub fn show(id: Int) { @current_id = id }
+
+pub fn open_sample(sample: Sample) { add(sample.title, :sample, sample.xml, examine(sample.xml)) }
+
+pub fn open_files(files: [File]) {
+  for file in files { open_file(file) }
+}
+
+action open_file(file: File) {
+  queue if running
+
+  xml = await read_file(file) catch problem {
+    add(Files.name(file), :file, "", :unreadable(problem))
+    return
+  }
+
+  add(Files.name(file), :file, xml, examine(xml))
+}
+
+fn read_file(file: File) -> Text {
+  if Files.size(file) > max_megabytes * 1_000_000 {
+    fail Problem {
+      message: "The page reads files of up to {max_megabytes} MB, and this one is larger.",
+    }
+  }
+
+  bytes = await Files.read_bytes(file)
+    else fail Problem { message: "The browser couldn't read this file. Try opening it again." }
+  decode(bytes)
+}
+
+// A file that's opened twice gets one tab, unless it has changed in between.
+fn add(name: Str, origin: Origin, xml: Str, take outcome: Outcome) {
+  if @documents.first_where(open => open.name == name and open.xml == xml) is some(same) {
+    return show(same.id)
+  }
+
+  @documents.push(Document { id: @next_id, name, origin, xml, outcome })
+  show(@next_id)
+  @next_id += 1
+}
+
+pub fn close_current() {
+  at = @documents.find_where(document => document.id == @current_id) else return
+  _ = @documents.remove(at)
+  if @documents.get(max(at - 1, 0)) is some(neighbor) { show(neighbor.id) }
+}

@@ -1,0 +1,17 @@
+.document-bar { display: flex; align-items: center; gap: 0.5rem; border-bottom: 1px solid var(--border) }
+.document-bar :global([role="tablist"]) { flex: 1; min-width: 0; border: 0; box-shadow: none }
+.name { max-width: min(24rem, 68vw); overflow: hidden; text-overflow: ellipsis }
+
+.workspace {
+  display: grid;
+  grid-template-columns: repeat(2, minmax(0, 1fr));
+  align-items: start;
+  gap: 1rem 2rem;
+}
+
+.unreadable { grid-column: 1 / -1; padding: 0.9rem 1.25rem; border-radius: var(--radius); background: var(--tint) }
+.unreadable h2 { margin: 0; color: var(--tone); font: 700 1.5rem var(--font-heading) }
+.unreadable p { margin: 0.25rem 0 0; overflow-wrap: anywhere }
+
+@media (width < 70rem) { .workspace { grid-template-columns: minmax(0, 1fr) } }
+@media print { .document-bar { display: none } }

@@ -1,0 +1,58 @@
+// A tab for each open invoice, and the one that's chosen.
+import icons { Icon }
+import widgets/tabs
+import ../desk { Document }
+import ../reading/element { Problem }
+import ./marks { Mark }
+import ./paper { Paper }
+
+pub view Documents(current: Document) {
+  live ids = desk.documents.map(document => document.id)
+
+  <div class="document-bar">
+    <tabs.Tabs
+      id="documents"
+      aria-label="Open invoices"
+      items={@ids}
+      selected={current.id}
+      on.select={desk.show(value)}
+    >
+      view label(id) { <TabLabel id={id}/> }
+    </tabs.Tabs>
+    <button class="ghost small" aria-label="Close this invoice" on.click={desk.close_current()}>
+      <Icon name={icons.x}/><span class="wide-only">"Close"</span>
+    </button>
+  </div>
+  <tabs.Panel id="documents"><Workspace key={current.id} document={current}/></tabs.Panel>
+}
+
+view TabLabel(id: Int) {
+  document = desk.documents.first_where(open => open.id == id) else return
+
+  match document.outcome {
+    :unreadable(_) => <Icon name={icons.file_x}/>
+    :checked(report) if report.traces.is_empty() => <Mark standing={:right}/>
+    :checked(report) => <Mark standing={:mistake} number={report.traces.size}/>
+  }
+  <span class="name">
+    if document.origin == :sample { "Sample: " } {document.name}
+  </span>
+}
+
+view Workspace(document: Document) {
+  <div class="workspace">
+    match document.outcome {
+      :checked(report) => <Paper report={report}/>
+      :unreadable(problem) => <Unreadable problem={problem}/>
+    }
+  </div>
+}
+
+view Unreadable(problem: Problem) {
+  <section class="unreadable" role="alert" data-standing="mistake">
+    <h2>"This file couldn't be checked"</h2>
+    <p>
+      if problem.line is some(line) { "Line {line}: " } {problem.message}
+    </p>
+  </section>
+}
