@@ -1,0 +1,75 @@
+// Says in a sentence or two what became of a figure.
+import ../rules/audit { Entry }
+import ../rules/cause { Cause, likely_cause }
+import ../rules/invoice { Invoice }
+import ../rules/money { Euros }
+import ../rules/report { Report }
+import ./names { english_name }
+import ./notation { euros, percent }
+
+pub fn explain(report: Report, entry: Entry) -> Text {
+  match entry.verdict {
+    :right => explain_right(report, entry)
+    :carried => explain_carried(report, entry)
+    :mistake => explain_mistake(report, entry)
+  }
+}
+
+fn explain_right(report: Report, entry: Entry) -> Str {
+  formula = entry.figure.formula
+  if formula.step is :given(_) {
+    "Nothing on the invoice can confirm this amount, so compare it with your own records."
+  } else if entry.from_stated != entry.correct {
+    "This is the right amount, though a figure that leads to it is wrong. That mistake wasn't carried here."
+  } else if formula.terms.any(term => report.entry_at(term.figure).is_wrong()) {
+    "This is the right amount. What's wrong before it cancels out, or is lost in rounding."
+  } else {
+    "This is just what the calculation gives."
+  }
+}
+
+fn explain_carried(report: Report, entry: Entry) -> Text {
+  inherited = "It's {too_high_or_low(entry.difference())} only because of an earlier mistake."
+  term =
+    entry.misprint else return "This is worked out correctly from the stated figures. {inherited}"
+  name = english_name(report.entry_at(term.figure).figure.role, report.invoice)
+  "This is worked out correctly, once the misprint in “{name}” is set aside. {inherited}"
+}
+
+fn explain_mistake(report: Report, entry: Entry) -> Text {
+  own = match likely_cause(report, entry) {
+    some(cause) => english_cause(cause, report.invoice)
+    none => "It's {too_high_or_low(entry.own_error())} for the figures that it's worked out from."
+  }
+
+  if entry.from_stated == entry.correct { return own }
+  "{own} It would be {euros(entry.from_stated)} without this slip, and the rest comes from an earlier mistake."
+}
+
+pub fn too_high_or_low(difference: Euros) -> Text {
+  "{euros(difference.abs())} too {if difference > 0 { "high" } else { "low" }}"
+}
+
+pub fn english_cause(cause: Cause, invoice: Invoice) -> Text {
+  match cause {
+    :group_missing => "The invoice has items at this rate, but no tax group for it."
+    :other_price_base(quoted, used) =>
+      "The price is quoted {per(quoted)}, but seems to have been charged {per(used)}."
+    :unit_price_rounded =>
+      "The price of one unit seems to have been rounded to cents before it was multiplied."
+    :tax_by_item =>
+      "VAT seems to have been rounded item by item, and not once on the rate's combined base."
+    :other_percent(agreed, used) => "It matches {percent(used, language: :english)}, where the invoice says {percent(agreed, language: :english)}."
+    :left_out(part) => "“{english_name(part, invoice)}” seems to have been left out."
+    :counted_twice(part) => "“{english_name(part, invoice)}” seems to have been counted twice."
+    :wrong_sign(part) =>
+      "“{english_name(part, invoice)}” seems to have been counted with the wrong sign."
+    :misrounded => "It seems to have been rounded the wrong way."
+    :point_moved => "The decimal point seems to have slipped."
+    :digits_swapped => "Two digits seem to have been swapped."
+  }
+}
+
+fn per(units: Int) -> Text {
+  if units == 1 { "per unit" } else { "per {units}" }
+}

@@ -1,0 +1,36 @@
+import ../rules/figure { Role }
+import ../samples { Sample }
+import ./test_reports { report_of }
+
+fn rows(sample: Sample, role: Role) -> List<Text> {
+  report = report_of(sample.xml)
+  working(report, report.entry(role)).map(row => "{row.label} | {row.from_stated} | {row.correct}")
+}
+
+test "freight by the hundred kilos shows its one rounding" {
+  expect rows(:per_hundred, :adjustment(0)) == [
+    "Quantity | 186 | 186",
+    "× Price | 24,75 | 24,75",
+    "÷ Units that the price is for | 100 | 100",
+    "= Exactly | 46,035 | 46,035",
+    "Rounded to cents | 46,04 | 46,04",
+  ]
+}
+
+test "tax is shown on the stated base and on the correct one" {
+  expect rows(:per_hundred, :tax(19)) == [
+    "Base for 19% | 2.195,69 | 652,04",
+    "× 19%, exactly | 417,1811 | 123,8876",
+    "Rounded to cents | 417,18 | 123,89",
+  ]
+}
+
+test "a base takes off a discount, and leaves out the other rate" {
+  expect rows(:clean, :tax_base(19)) == [
+    "Line 1 net | 3.274,20 | 3.274,20",
+    "+ Line 2 net | 350,46 | 350,46",
+    "− Framework discount | 72,49 | 72,49",
+    "+ Freight | 76,55 | 76,55",
+    "= Total | 3.628,72 | 3.628,72",
+  ]
+}
