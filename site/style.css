@@ -60,3 +60,12 @@ body { background: var(--desk) }
 .welcome .row { justify-content: center }
 
 @media print { .top-bar { display: none } }
+
+/* The inspector covers the foot of the window, so the page leaves that much room to scroll into. */
+:root:has(#inspector) {
+  --inspector-height: min(16rem, 48dvh);
+  padding-bottom: var(--inspector-height);
+  scroll-padding-bottom: calc(var(--inspector-height) + 1.5rem);
+
+  @media (width < 56rem) { --inspector-height: 48dvh }
+}

@@ -3,10 +3,15 @@ import uploads
 import widgets/menus
 import ./desk
 import ./samples { Sample }
+import ./selection
 import ./views/documents { Documents }
 
 view Page() {
-  <uploads.DropZone class="app" on.files={desk.open_files(value)}>
+  <uploads.DropZone
+    class="app"
+    on.files={desk.open_files(value)}
+    on.keydown.escape={selection.close()}
+  >
     <header class="top-bar">
       <h1><Icon name={icons.receipt_euro}/>"Electronic Invoice Opened"</h1>
       <p class="muted wide-only">"Drop an XML invoice anywhere. It never leaves this computer."</p>

@@ -2,6 +2,7 @@
 import ./reading/element { Problem }
 import ./reading/outcome { Outcome, decode, examine }
 import ./samples { Sample }
+import ./selection
 
 const max_megabytes = 2
 
@@ -24,7 +25,10 @@ fn first_document(sample: Sample) -> Document {
   }
 }
 
-pub fn show(id: Int) { @current_id = id }
+pub fn show(id: Int) {
+  @current_id = id
+  selection.clear()
+}
 
 pub fn open_sample(sample: Sample) { add(sample.title, :sample, sample.xml, examine(sample.xml)) }
 

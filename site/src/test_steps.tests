@@ -13,3 +13,6 @@ pub fn open_sample(sample: Sample) -> BrowserTab {
   tab.click(sample.title)
   tab
 }
+
+// Clicks an amount on the invoice, by its figure's name.
+pub fn inspect(tab: BrowserTab, name: Str) { tab.click(css(".paper [aria-label^='{name}:']")) }

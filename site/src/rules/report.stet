@@ -47,3 +47,11 @@ pub fn Report.effect_on_due(self, trace: Trace) -> Euros {
   due = @position(:total(:due)) else panic("every invoice has an amount due")
   trace.shares.get(due) else 0
 }
+
+pub data Origin { key mistake: Size, share: Euros }
+
+// The mistakes that a figure's difference comes from, which may include the figure itself.
+pub fn Report.origins(self, at: Size) -> List<Origin> {
+  @traces.filter_map(trace => trace.shares.get(at)
+    .map(share => Origin { mistake: trace.mistake, share }))
+}

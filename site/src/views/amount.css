@@ -13,6 +13,17 @@
   white-space: nowrap;
 }
 
+.stated, .factor {
+  cursor: pointer;
+  text-decoration: underline dotted color-mix(in srgb, currentColor 45%, transparent);
+  text-underline-offset: 0.22em;
+}
+
+.factor { display: inline; border-radius: 2px }
+
+:is(.stated, .factor):hover { color: var(--primary-text); text-decoration: underline }
+:is(.stated, .factor)[aria-current="true"] { outline: 2px solid var(--primary-text); outline-offset: 1px }
+
 [data-standing="carried"] .stated { background: var(--tint) }
 [data-standing="mistake"] .stated { background: var(--tint); box-shadow: inset 0 0 0 1.5px var(--tone) }
 

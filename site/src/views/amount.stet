@@ -1,19 +1,57 @@
-// An amount on the invoice, with its mark. A wrong one has the correct amount pencilled in below.
+// The numbers on the invoice, each of which opens its working and its source.
+import page
 import ../rules/figure { Role }
+import ../rules/invoice { Quote }
 import ../rules/report { Report }
+import ../selection { Part, Selection }
+import ../words/names { english_name }
 import ../words/notation
 import ./marks { Mark, standing_of }
 
+// A wrong amount has the correct one pencilled in below it.
 pub view Amount(report: Report, role: Role) {
-  live entry = report.entry(role)
-  live standing = standing_of(report, role)
+  entry = report.entry(role)
+  standing = standing_of(report, role)
+  text = if entry.figure.source is none { "missing" } else { notation.amount(entry.stated()) }
 
-  <span class="amount" data-standing={@standing.name}>
-    <span class="stated">{notation.amount(@entry.stated())}</span>
-    <Mark standing={@standing} number={report.mistake_number(role)}/>
-    if @entry.is_wrong() {
+  <span class="amount" data-standing={standing.name}>
+    <FigureButton
+      role={role}
+      class="stated"
+      aria-label="{english_name(role, report.invoice)}: {text}. {standing.label}"
+    >
+      {text}
+    </FigureButton>
+    <Mark standing={standing} number={report.mistake_number(role)}/>
+    if entry.is_wrong() {
       <span class="sr-only">"should be"</span>
-      <span class="correction">{notation.amount(@entry.correct)}</span>
+      <span class="correction">{notation.amount(entry.correct)}</span>
     }
   </span>
+}
+
+// `role` is the figure that the quantity and the price go into.
+pub view QuoteText(quote: Quote, role: Role) {
+  <FigureButton role={role} part={:quantity} class="factor">
+    {notation.number(quote.quantity.value)}
+  </FigureButton>
+  " {quote.unit} at "
+  <FigureButton role={role} part={:price} class="factor">
+    "{notation.price(quote.price.value)} €"
+  </FigureButton>
+  if quote.per > 1 { " per {quote.per}" }
+}
+
+pub view FigureButton(role: Role, part: Part = :amount, children: view(), ...button) {
+  var id = page.uuid()
+
+  <button
+    id="figure-{@id}"
+    class="plain"
+    aria-current={selection.selected == Selection { role, part }}
+    on.click={selection.open_from("figure-{@id}", role, part)}
+    ...
+  >
+    children()
+  </button>
 }

@@ -3,6 +3,8 @@ import icons { Icon }
 import widgets/tabs
 import ../desk { Document }
 import ../reading/element { Problem }
+import ../selection
+import ./inspector { Inspector }
 import ./marks { Mark }
 import ./paper { Paper }
 
@@ -42,7 +44,12 @@ view TabLabel(id: Int) {
 view Workspace(document: Document) {
   <div class="workspace">
     match document.outcome {
-      :checked(report) => <Paper report={report}/>
+      :checked(report) => {
+        <Paper report={report}/>
+        if selection.selected is some(selected) {
+          <Inspector report={report} xml={document.xml} selected={selected}/>
+        }
+      }
       :unreadable(problem) => <Unreadable problem={problem}/>
     }
   </div>

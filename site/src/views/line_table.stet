@@ -1,10 +1,10 @@
 // The invoice's lines.
 import fields
 import extra/data_table
-import ../rules/invoice { Quote }
+import ../rules/figure { Role }
 import ../rules/report { Report }
 import ../words/notation
-import ./amount { Amount }
+import ./amount { Amount, QuoteText }
 
 pub data LineRow { at: Size, description: Text }
 pub LineRow is fields.Fields
@@ -31,11 +31,15 @@ pub view LineTable(report: Report) {
 view Cell(report: Report, at: Size, field: Str) {
   line = report.invoice.lines.get(at) else return
 
+  priced: Role = if line.discount is none { :line_net(at) } else { :line_amount(at) }
+
   match field {
     "description" => <div class="item">
       <span class="position">"{at + 1}"</span>
       <span class="description">{line.description}</span>
-      <small><QuoteText quote={line.quote}/>" · VAT {notation.percent(line.rate)}"</small>
+      <small>
+        <QuoteText quote={line.quote} role={priced}/>" · VAT {notation.percent(line.rate)}"
+      </small>
     </div>
     "amount" => if line.discount is not none { <Amount report={report} role={:line_amount(at)}/> }
     "discount" => if line.discount is some(discount) {
@@ -46,9 +50,4 @@ view Cell(report: Report, at: Size, field: Str) {
     }
     else => <Amount report={report} role={:line_net(at)}/>
   }
-}
-
-pub view QuoteText(quote: Quote) {
-  "{notation.number(quote.quantity.value)} {quote.unit} at {notation.price(quote.price.value)} €"
-  if quote.per > 1 { " per {quote.per}" }
 }

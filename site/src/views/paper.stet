@@ -4,8 +4,8 @@ import ../rules/invoice { Adjustment, Invoice, Party }
 import ../rules/report { Report }
 import ../words/names { english_name }
 import ../words/notation
-import ./amount { Amount }
-import ./line_table { LineTable, QuoteText }
+import ./amount { Amount, QuoteText }
+import ./line_table { LineTable }
 
 pub view Paper(report: Report) {
   invoice = report.invoice
@@ -57,7 +57,7 @@ view Totals(report: Report) {
   <dl class="totals">
     <Total report={report} role={:total(:lines)}/>
     for at, adjustment in report.invoice.adjustments key at {
-      <Total report={report} role={:adjustment(at)}><Terms adjustment={adjustment}/></Total>
+      <Total report={report} role={:adjustment(at)}><Terms adjustment={adjustment} at={at}/></Total>
     }
     <Total report={report} role={:total(:net)} class="ruled"/>
     for at, role in @tax_roles key at {
@@ -79,12 +79,12 @@ view Total(report: Report, role: Role, children: view(), ...div) {
   </div>
 }
 
-view Terms(adjustment: Adjustment) {
+view Terms(adjustment: Adjustment, at: Size) {
   <small>
     if adjustment.kind == :discount { "less " } else { "plus " }
     match adjustment.basis {
       :flat => "a flat sum"
-      :quoted(quote) => <QuoteText quote={quote}/>
+      :quoted(quote) => <QuoteText quote={quote} role={:adjustment(at)}/>
       :percent(percent) => "{notation.percent(percent)} of the lines at this rate"
     }
     " · VAT {notation.percent(adjustment.rate)}"

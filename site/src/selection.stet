@@ -1,0 +1,49 @@
+// The figure that the clerk is looking into.
+import ./rules/figure { Role, Source }
+import ./rules/invoice { Quote }
+import ./rules/report { Report }
+
+// A quantity or a price is shown as a part of the figure that it goes into.
+pub type Part = amount | quantity | price
+pub data Selection { role: Role, part: Part }
+
+pub var selected: Selection? = none
+
+// The id of the button on the page that opened the inspector.
+var opener = ""
+
+pub fn select(role: Role, part: Part = :amount) {
+  @selected = Selection { role, part }
+  Window.focus("inspector")
+}
+
+// The inspector may have opened over the button, so that's scrolled clear of it.
+pub fn open_from(button_id: Str, role: Role, part: Part) {
+  @opener = button_id
+  select(role, part: part)
+  Window.scroll_into_view(button_id)
+}
+
+pub fn close() {
+  if @selected is none { return }
+  clear()
+  Window.focus(@opener)
+}
+
+pub fn clear() { @selected = none }
+
+pub fn Selection.source(self, report: Report) -> Source? {
+  match @part {
+    :amount => report.entry(@role).figure.source
+    :quantity => quote_of(@role, report)?.quantity.source
+    :price => quote_of(@role, report)?.price.source
+  }
+}
+
+fn quote_of(role: Role, report: Report) -> Quote? {
+  match role {
+    :line_amount(at) | :line_net(at) => report.invoice.lines[at].quote
+    :adjustment(at) if report.invoice.adjustments[at].basis is :quoted(quote) => quote
+    else => none
+  }
+}

@@ -1,0 +1,123 @@
+// The selected figure: what became of it, how it's worked out, and where it stands in the XML.
+import icons { Icon }
+import extra/code_view
+import extra/data_table
+import ../reading/excerpt { excerpt }
+import ../rules/figure { Role, Source }
+import ../rules/report { Report }
+import ../selection { Selection }
+import ../words/explanation { explain }
+import ../words/names { english_name }
+import ../words/notation
+import ../words/working { working }
+import ./marks { Mark, standing_of }
+
+pub view Inspector(report: Report, xml: Str, selected: Selection) {
+  at = report.position(selected.role) else return
+  standing = standing_of(report, selected.role)
+
+  <aside
+    id="inspector"
+    class="inspector"
+    tabindex="-1"
+    aria-label="Selected figure"
+    data-standing={standing.name}
+  >
+    <div class="finding">
+      <h2>{english_name(selected.role, report.invoice)}</h2>
+      <p class="standing">
+        <Mark standing={standing} number={report.mistake_number(selected.role)}/>
+        <span>{standing.label}</span>
+      </p>
+      <Finding report={report} at={at}/>
+    </div>
+    <Working key={at} report={report} at={at}/>
+    <SourceLines xml={xml} source={selected.source(report)}/>
+    <button class="ghost icon close" aria-label="Close the details" on.click={selection.clear()}>
+      <Icon name={icons.x}/>
+    </button>
+  </aside>
+}
+
+view Finding(report: Report, at: Size) {
+  live origins = report.origins(at)
+
+  entry = report.entry_at(at)
+
+  <p class="comparison">
+    if entry.figure.source is none {
+      "Not stated"
+    } else {
+      "Stated " <b>{notation.euros(entry.stated())}</b>
+    }
+    if entry.is_wrong() { ", should be " <b>{notation.euros(entry.correct)}</b> }
+  </p>
+  <p class="explanation">{explain(report, entry)}</p>
+  if @origins.any(origin => origin.mistake != at) {
+    <ul class="origins" aria-label="Where the difference comes from">
+      for origin in @origins {
+        role = report.entry_at(origin.mistake).figure.role
+        <li>
+          <FigureLink
+            report={report}
+            role={role}
+            text="{notation.signed(origin.share)} from {english_name(role, report.invoice)}"
+          />
+        </li>
+      }
+    </ul>
+  }
+}
+
+view Working(report: Report, at: Size) {
+  live rows = working(report, report.entry_at(at))
+  live has_wrong_input = @rows.any(row => row.from_stated != row.correct)
+  live columns = [
+    data_table.column("label", "Working", sortable: false, cell_class: "wrap"),
+    data_table.column("from_stated", "Stated figures", sortable: false, numeric: true),
+    data_table.column(
+      "correct",
+      "Corrected",
+      sortable: false,
+      hidden: not @has_wrong_input,
+      numeric: true,
+    ),
+  ]
+  live table =
+    data_table.table(@rows, row => "{row.input else -1} {row.label}", @columns, is_paged: false)
+
+  <data_table.Table table={@table} label="Working" class="working" cards={false}>
+    view cell(row, field) {
+      if field == "label" and row.input is some(input) {
+        <FigureLink report={report} role={report.entry_at(input).figure.role} text={row.label}/>
+      } else {
+        <span>{@table.cell_text(row, field)}</span>
+      }
+    }
+  </data_table.Table>
+}
+
+view FigureLink(report: Report, role: Role, text: Str) {
+  <span class="figure-link">
+    <button class="link" on.click={selection.select(role)}>{text}</button>
+    <Mark standing={standing_of(report, role)} number={report.mistake_number(role)}/>
+  </span>
+}
+
+view SourceLines(xml: Str, source: Source?) {
+  <div class="source">
+    if source is some(place) {
+      shown = excerpt(xml, place)
+      <p class="place">"XML line {place.line} " <code>{place.path}</code></p>
+      <code_view.Lines
+        text={shown.text}
+        language="xml"
+        title="Source"
+        first_number={u32(shown.first_line)}
+        marked={(place.line, place.line)}
+      />
+    } else {
+      <p class="place">"The XML has no element for this."</p>
+    }
+  </div>
+}

@@ -1,0 +1,88 @@
+import test_tabs { css, open_tab }
+import ../samples { Sample }
+import ../test_steps { drop, inspect, open_sample }
+
+with test_tabs
+
+test "every amount on the invoice leads to the element that states it" {
+  tab = open_sample(:clean)
+  lines = Sample.clean.xml.lines()
+  for (name, element) in [
+    ("Line 1 amount", "<Amount>3852.00<"),
+    ("Line 1 discount", ">577.80</Discount>"),
+    ("Line 1 net", "<Net>3274.20<"),
+    ("Line 2 net", "<Net>350.46<"),
+    ("Line 3 net", "<Net>114.00<"),
+    ("Sum of lines", "<Lines>"),
+    ("Framework discount", "<Amount>72.49<"),
+    ("Freight", "<Amount>76.55<"),
+    ("Net total", "<Net>3742.72<"),
+    ("Base for 19%", "<Base>3628.72<"),
+    ("VAT at 19%", "<Tax>689.46<"),
+    ("Base for 7%", "<Base>114.00<"),
+    ("VAT at 7%", "<Tax>7.98<"),
+    ("Total VAT", "<Tax>697.44<"),
+    ("Gross total", "<Gross>"),
+    ("Already paid", "<Prepaid>"),
+    ("Amount due", "<Due>"),
+  ] {
+    inspect(tab, name)
+    at = lines.find_where(line => line.contains(element)) else panic("the sample has it")
+    expect tab.texts(css(".place"))[0].starts_with("XML line {at + 1} ")
+    expect tab.has_text(css(".source"), element)
+  }
+}
+
+test "a quantity and a price lead to their own elements" {
+  tab = open_tab("/")
+  tab.click("3,85 €")
+  expect tab.texts(css("#inspector h2, .place"))
+    == ["Line 2 amount", "XML line 33 /Invoice/Line/Price"]
+  tab.click("186")
+  expect tab.texts(css("#inspector h2, .place"))
+    == ["Freight", "XML line 55 /Invoice/Charge/Quantity"]
+}
+
+test "the amount due can be followed back, step by step, to the first wrong figure" {
+  tab = open_tab("/")
+  inspect(tab, "Amount due")
+  for input in [
+    "Gross total", "+ Total VAT", "VAT at 19%", "Base for 19%", "+ Line 2 net", "Line 2 amount",
+  ] {
+    expect tab.has_text(css(".standing"), "Carried forward")
+    tab.click(css(".working button", text: input))
+  }
+
+  expect tab.has_text(css(".standing"), "Mistake starts here")
+  expect tab.texts(css(".comparison")) == ["Stated 1.732,50 €, should be 17,33 €"]
+  expect tab.texts(css(".working td:last-child span")) == ["450", "3,85", "100", "17,325", "17,33"]
+}
+
+test "a total shows both workings, and each mistake's share of its difference" {
+  tab = open_sample(:two_mistakes)
+  inspect(tab, "Gross total")
+  expect tab.texts(css(".working td:nth-child(2) span")) == ["3.979,51", "720,82", "4.700,33"]
+  expect tab.texts(css(".working td:nth-child(3) span")) == ["3.893,80", "739,82", "4.633,62"]
+  expect tab.texts(css(".origins button"))
+    == ["+101,99 from Line 1 discount", "−35,28 from Base for 19%"]
+  tab.click("−35,28 from Base for 19%")
+  expect tab.texts(css("#inspector h2")) == ["Base for 19%"]
+}
+
+test "an invoice that's all on one line shows just the element" {
+  tab = open_tab("/")
+  drop(tab, "a.xml", Sample.clean.xml.replace("\n", ""))
+  inspect(tab, "Amount due")
+  expect tab.has_text(css(".source"), "<Due>2940.16</Due>")
+  expect not tab.has_text(css(".source"), "<Prepaid>")
+}
+
+test "Escape closes the inspector and gives the focus back, and another invoice closes it too" {
+  tab = open_tab("/")
+  tab.click("186")
+  tab.press("escape")
+  expect tab.count(css("#inspector")) == 0 and tab.is_focused("186")
+  inspect(tab, "Line 4 net")
+  drop(tab, "a.xml", Sample.tax_by_line.xml)
+  expect tab.count(css("#inspector")) == 0
+}
