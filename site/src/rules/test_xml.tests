@@ -1,5 +1,5 @@
 // Writes just the XML that a test is about.
-import ./money { Money, Percent }
+import ./money { Euros, Money, Percent }
 
 pub fn invoice_xml(body: Str) -> Text {
   parties = "<Seller><Name>Seller</Name></Seller><Buyer><Name>Buyer</Name></Buyer>"
@@ -18,4 +18,12 @@ pub fn totals_xml(lines: Money, net: Money, tax: Money) -> Text {
 pub fn line_xml(price: Money, net: Money, rate: Percent) -> Text {
   quote = "<Quantity>1</Quantity><Price>{price}</Price>"
   "<Line><Description>Part</Description>{quote}<TaxRate>{rate}</TaxRate><Net>{net}</Net></Line>"
+}
+
+// Each line is worth 10.00. Those at the `wrong` positions state 11.00, which the totals carry.
+pub fn long_invoice_xml(line_count: Size, wrong: [Size]) -> Text {
+  lines = List.filled_by(line_count, at => line_xml(10, if wrong.has(at) { 11 } else { 10 }, 19))
+  euros = 10 * line_count + wrong.size
+  (net, tax) = (Euros(euros), Euros.units(19 * euros))
+  invoice_xml("\n{lines.join("\n")}\n{group_xml(19, net, tax)}\n{totals_xml(net, net, tax)}")
 }

@@ -1,0 +1,90 @@
+// What the diagram shows: a node for each figure, and a link wherever one goes into another. On a
+// long invoice, most lines and adjustments are folded into one node each.
+import ../rules/audit { Entry }
+import ../rules/figure { Role }
+import ../rules/formula { Term }
+import ../rules/report { Report }
+
+pub table Section | most_lanes: Size {
+  lines           | 4
+  adjustments     | 3
+}
+
+// A line or an adjustment, with all its figures.
+pub data Item { section: Section, at: Size }
+
+pub type Subject = figure(Role) | folded(Section)
+
+// `figures` are the positions of the figures that the node stands for.
+pub data Node { subject: Subject, figures: List<Size> = [] }
+
+// What goes along a link, from the least to the most serious.
+pub type Flow = sound | stopped | carrying
+
+pub data Graph { nodes: List<Node>, links: Map<(Size, Size), Flow> }
+
+pub fn graph_of(report: Report, selected: Role?) -> Graph {
+  shown = shown_items(report, :lines, selected) + shown_items(report, :adjustments, selected)
+  var nodes = List<Node>(), node_of = List<Size>()
+  for at, entry in report.audit.entries {
+    subject = subject_of(entry.figure.role, shown)
+    node = nodes.find_where(known => known.subject == subject) else nodes.size
+    if node == nodes.size { nodes.push(Node { subject }) }
+    nodes[node].figures.push(at)
+    node_of.push(node)
+  }
+
+  Graph { nodes, links: links_between(report.audit.entries, node_of) }
+}
+
+pub fn item_of(role: Role) -> Item? {
+  match role {
+    :line_amount(at) | :line_discount(at) | :line_net(at) => Item { section: :lines, at }
+    :adjustment(at) => Item { section: :adjustments, at }
+    :tax_base(_) | :tax(_) | :total(_) => none
+  }
+}
+
+fn subject_of(role: Role, shown: [Item]) -> Subject {
+  if item_of(role) is some(item) and not shown.has(item) {
+    :folded(item.section)
+  } else {
+    :figure(role)
+  }
+}
+
+// The selected item gets a lane first, and then those that have a mistake.
+fn shown_items(report: Report, section: Section, selected: Role?) -> List<Item> {
+  var ranks = Map<Item, Int>()
+  for entry in report.audit.entries {
+    item = item_of(entry.figure.role) else continue
+    if item.section != section { continue }
+    rank = if entry.figure.role == selected { 0 } else if entry.verdict == :mistake { 1 } else { 2 }
+    ranks[item] = min(rank, ranks.get(item) else rank)
+  }
+
+  var items = ranks.map((item, rank) => (item, rank)).sorted_by(((_, rank)) => rank)
+  if items.size > section.most_lanes { items.truncate(section.most_lanes - 1) }
+  items.map(((item, _)) => item)
+}
+
+fn links_between(entries: [Entry], node_of: [Size]) -> Map<(Size, Size), Flow> {
+  var links = Map<(Size, Size), Flow>()
+  for at, entry in entries {
+    for term in entry.figure.formula.terms {
+      (from, to) = (node_of[term.figure], node_of[at])
+      if from == to { continue }
+      flow = flow_into(entry, term, entries[term.figure])
+      edit worst = links.get_or_insert((from, to), flow)
+      if Int(flow) > Int(worst) { worst = flow }
+    }
+  }
+
+  links
+}
+
+fn flow_into(entry: Entry, term: Term, input: Entry) -> Flow {
+  if not input.is_wrong() { return :sound }
+  is_only_misprinted = entry.misprint == term and input.from_stated == input.correct
+  if entry.is_wrong() and not is_only_misprinted { :carrying } else { :stopped }
+}

@@ -1,0 +1,47 @@
+import ../rules/test_xml { long_invoice_xml }
+import ../samples { Sample }
+import ../words/test_reports { report_of }
+
+fn links_with(graph: Graph, wanted: Flow) -> List<(Subject, Subject)> {
+  var found = List<(Subject, Subject)>()
+  for (from, to), flow in graph.links {
+    if flow == wanted {
+      found.push((graph.nodes[from].subject, graph.nodes[to].subject))
+    }
+  }
+
+  found
+}
+
+fn lines_shown(graph: Graph) -> List<Size> {
+  graph.nodes.filter_map(node => if node.subject is :figure(:line_net(at)) {
+    some(at)
+  } else {
+    none
+  })
+}
+
+test "a wrong tax is carried along one path to the amount due" {
+  expect links_with(graph_of(report_of(Sample.tax_by_line.xml), none), :carrying) == [
+    (:figure(:tax(19)), :figure(:total(:tax))),
+    (:figure(:total(:tax)), :figure(:total(:gross))),
+    (:figure(:total(:gross)), :figure(:total(:due))),
+  ]
+}
+
+test "a misprint stops at the next total" {
+  graph = graph_of(report_of(Sample.misprint.xml), none)
+  expect links_with(graph, :carrying).is_empty()
+  expect links_with(graph, :stopped) == [(:figure(:line_net(0)), :figure(:total(:lines)))]
+}
+
+test "a long invoice shows its selected and its wrong lines, and folds the rest" {
+  report = report_of(long_invoice_xml(30, [12, 20]))
+  expect lines_shown(graph_of(report, none)) == [0, 12, 20]
+  expect lines_shown(graph_of(report, :line_net(25))) == [12, 20, 25]
+}
+
+test "a mistake that's folded away still colors its link" {
+  graph = graph_of(report_of(long_invoice_xml(30, [1, 2, 3, 12])), none)
+  expect links_with(graph, :carrying).has((:folded(:lines), :figure(:total(:lines))))
+}

@@ -1,0 +1,43 @@
+import ../rules/test_xml { group_xml, long_invoice_xml }
+import ../samples { Sample }
+import ../words/test_reports { report_of }
+import ./graph { graph_of }
+
+fn expect_tidy(layout: Layout) {
+  for at, box in layout.boxes {
+    expect box_width / 2 <= box.x <= layout.width - box_width / 2
+    expect box.top() + box_height <= layout.height
+    expect layout.boxes[..at].all(
+      other => other.row != box.row or (other.x - box.x).abs() > box_width
+    )
+  }
+
+  for link in layout.links {
+    (from, to) = (layout.boxes[link.from], layout.boxes[link.to])
+    expect from.row < to.row
+    passed = layout.boxes.filter(box => from.row < box.row < to.row)
+    expect passed.all(box => (box.x - link.passage).abs() > box_width / 2)
+  }
+}
+
+fn crowded_xml() -> Text {
+  rebate = "<Discount><Reason>R</Reason><Percent>1</Percent><TaxRate>19</TaxRate><Amount>1</Amount></Discount>"
+  groups = group_xml(7, 0, 0) + group_xml(5, 0, 0) + group_xml(0, 1, 0)
+  long_invoice_xml(12, [3, 7]).replace("<Totals>", "{rebate.repeat(5)}{groups}<Totals>")
+}
+
+test "no boxes overlap, and no link runs upward or behind a box, whatever is selected" {
+  for xml in Sample.all.map(sample => "{sample.xml}") + [crowded_xml()] {
+    report = report_of(xml)
+    for entry in report.audit.entries { expect_tidy(lay_out(graph_of(report, entry.figure.role))) }
+  }
+}
+
+test "a link's path goes from the foot of one box to the head of the other" {
+  layout = lay_out(graph_of(report_of(Sample.per_hundred.xml), none))
+  for link in layout.links {
+    (from, to) = (layout.boxes[link.from], layout.boxes[link.to])
+    expect layout.path(link).starts_with("M{from.x} {from.top() + box_height} ")
+    expect layout.path(link).ends_with(" {to.x} {to.top()}")
+  }
+}
