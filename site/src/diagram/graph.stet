@@ -37,6 +37,15 @@ pub fn graph_of(report: Report, selected: Role?) -> Graph {
   Graph { nodes, links: links_between(report.audit.entries, node_of) }
 }
 
+// Goes round the mistakes in a fold, or round its items if it has no mistake.
+pub fn Node.next_to_unfold(self, report: Report, selected: Role?) -> Role {
+  var choices = @figures.filter(at => report.entry_at(at).verdict == :mistake)
+  if choices.is_empty() { choices = @figures }
+
+  current = selected.map(role => report.position(role) else 0) else 0
+  report.entry_at(choices.first_where(at => at > current) else choices[0]).figure.role
+}
+
 pub fn item_of(role: Role) -> Item? {
   match role {
     :line_amount(at) | :line_discount(at) | :line_net(at) => Item { section: :lines, at }

@@ -5,7 +5,7 @@ import ./graph { Flow, Graph, Node, Subject, item_of }
 pub const lane_width = 100
 pub const box_width = 84
 pub const box_height = 44
-const row_gap = 26
+const row_gap = 32
 const row_height = box_height + row_gap
 const least_lanes = 4
 
@@ -30,8 +30,8 @@ pub fn lay_out(graph: Graph) -> Layout {
   for row in 0..row_count {
     members = List.filled_by(rows.size, at => Size(at)).filter(at => rows[at] == row)
     for at in members {
-      boxes[at].x =
-        wanted_x(lanes.get(at), inputs_of(graph, at).map(input => boxes[input].x), width)
+      inputs = inputs_of(graph, at).map(input => boxes[input].x)
+      boxes[at].x = wanted_x(graph.nodes[at].subject, lanes.get(at), inputs, width)
     }
 
     spread(edit boxes, members.sorted_by(at => boxes[at].x), width)
@@ -88,14 +88,21 @@ fn lane_order(subject: Subject) -> (Int, Int)? {
   }
 }
 
-// A total would like to be centered under its inputs.
-fn wanted_x(lane: Int?, inputs: [Int], width: Int) -> Int {
+// A total would like to be centered under its inputs. The net total keeps to their left, so that
+// its links stay clear of the taxes.
+fn wanted_x(subject: Subject, lane: Int?, inputs: [Int], width: Int) -> Int {
   if lane is some(own) { return own * lane_width + lane_width / 2 }
-  if inputs.is_empty() { width } else { inputs.sum() / inputs.size }
+  leftmost = inputs.min() else return width * 3 / 4
+  if subject == :figure(:total(:net)) { leftmost - 1 } else { inputs.sum() / inputs.size }
 }
 
 // Moves a row's boxes apart until they're a lane from each other, and then back within the edge.
 fn spread(edit boxes: List<Placed>, left_to_right: [Size], width: Int) {
+  // The first box gives way to the left, or the totals would drift further right with each row.
+  if left_to_right is [first, second, ..] {
+    boxes[first].x = min(boxes[first].x, boxes[second].x - lane_width)
+  }
+
   var least = lane_width / 2
   for at in left_to_right {
     boxes[at].x = max(boxes[at].x, least)

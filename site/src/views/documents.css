@@ -7,6 +7,7 @@
   grid-template-columns: repeat(2, minmax(0, 1fr));
   align-items: start;
   gap: 1rem 2rem;
+  padding-top: 1rem;
 }
 
 .unreadable { grid-column: 1 / -1; padding: 0.9rem 1.25rem; border-radius: var(--radius); background: var(--tint) }

@@ -4,6 +4,7 @@ import widgets/tabs
 import ../desk { Document }
 import ../reading/element { Problem }
 import ../selection
+import ./diagram { Diagram }
 import ./inspector { Inspector }
 import ./marks { Mark }
 import ./paper { Paper }
@@ -46,6 +47,7 @@ view Workspace(document: Document) {
     match document.outcome {
       :checked(report) => {
         <Paper report={report}/>
+        <Diagram report={report}/>
         if selection.selected is some(selected) {
           <Inspector report={report} xml={document.xml} selected={selected}/>
         }

@@ -11,9 +11,9 @@ pub LineRow is fields.Fields
 
 const columns = [
   data_table.column("description", "Item", sortable: false, cell_class: "wrap"),
-  data_table.column("amount", "Amount", numeric: true, has_data: false),
-  data_table.column("discount", "Discount", numeric: true, has_data: false),
-  data_table.column("net", "Net €", numeric: true, has_data: false),
+  data_table.column("amount", "Amount", width: 104, numeric: true, has_data: false),
+  data_table.column("discount", "Discount", width: 120, numeric: true, has_data: false),
+  data_table.column("net", "Net €", width: 104, numeric: true, has_data: false),
 ]
 
 pub view LineTable(report: Report) {

@@ -1,0 +1,109 @@
+// The diagram of how the figures lead to the amount due. Its boxes are buttons, over an SVG of
+// links.
+import icons { Icon }
+import ../diagram/graph { Node, Section, graph_of }
+import ../diagram/layout { Layout, box_height, box_width, lay_out }
+import ../rules/figure { Role }
+import ../rules/report { Report }
+import ../selection
+import ../words/names { english_name }
+import ../words/notation
+import ./amount { FigureButton }
+import ./marks { Mark, Standing, standing_of }
+
+pub view Diagram(report: Report) {
+  live layout = lay_out(graph_of(report, selection.selected?.role))
+
+  <section class="diagram" aria-labelledby="diagram-title">
+    <header>
+      <h2 id="diagram-title">"From the lines to the amount due"</h2>
+      <Legend/>
+    </header>
+    <div class="scroller">
+      <div class="canvas" style.min-width="{@layout.width}px" style.height="{@layout.height}px">
+        <Links layout={@layout}/>
+        for box in @layout.boxes key key_of(box.node) {
+          <div
+            class="slot"
+            style.left="{100.0 * F64(box.x) / F64(@layout.width)}%"
+            style.width="{100.0 * F64(box_width) / F64(@layout.width)}%"
+            style.top="{box.top()}px"
+            style.height="{box_height}px"
+          >
+            match box.node.subject {
+              :figure(role) => <FigureBox report={report} role={role}/>
+              :folded(section) => <FoldedBox report={report} section={section} node={box.node}/>
+            }
+          </div>
+        }
+      </div>
+    </div>
+  </section>
+}
+
+fn key_of(node: Node) -> Text {
+  match node.subject {
+    :figure(_) => "{node.figures[0]}"
+    :folded(section) => section.name
+  }
+}
+
+view Legend() {
+  <ul class="legend">
+    for standing in [Standing.mistake, :carried, :right] {
+      <li><Mark standing={standing}/>{standing.label}</li>
+    }
+  </ul>
+}
+
+view Links(layout: Layout) {
+  // The links that carry a mistake are drawn last, so that they lie on top.
+  live links = layout.links.sorted_by(link => Int(link.flow))
+
+  <svg viewBox="0 0 {layout.width} {layout.height}" preserveAspectRatio="none" aria-hidden="true">
+    for at, link in @links key at {
+      is_input =
+        layout.boxes[link.to].node.subject is :figure(role) and role == selection.selected?.role
+      <path class={link.flow.name} class.selected={is_input} d={layout.path(link)}/>
+    }
+  </svg>
+}
+
+view FigureBox(report: Report, role: Role) {
+  entry = report.entry(role)
+  standing = standing_of(report, role)
+
+  <FigureButton role={role} class="box" data-standing={standing.name}>
+    <span class="name">{english_name(role, report.invoice)}</span>
+    <span class="value">
+      if entry.figure.source is none { "missing" } else { {notation.amount(entry.stated())} }
+    </span>
+    <Mark standing={standing} number={report.mistake_number(role)}/>
+    <span class="sr-only">{standing.label}</span>
+  </FigureButton>
+}
+
+view FoldedBox(report: Report, section: Section, node: Node) {
+  live entries = node.figures.map(at => report.entry_at(at))
+  live items = @entries.count(entry => entry.figure.role is :line_net(_) | :adjustment(_))
+  live mistakes = @entries.count(entry => entry.verdict == :mistake)
+  live standing: Standing = if @mistakes > 0 {
+    :mistake
+  } else if @entries.any(entry => entry.is_wrong()) {
+    :carried
+  } else {
+    :right
+  }
+
+  <button
+    class="plain box folded"
+    data-standing={@standing.name}
+    on.click={selection.select(node.next_to_unfold(report, selection.selected?.role))}
+  >
+    <span class="name">"{@items} more {if section == :lines { "lines" } else { "items" }}"</span>
+    <span class="value">
+      if @mistakes == 0 { "no mistake" } else { {@mistakes.with_noun("mistake", "mistakes")} }
+    </span>
+    <Icon name={icons.chevron_right}/>
+  </button>
+}

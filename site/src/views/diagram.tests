@@ -1,0 +1,33 @@
+import test_tabs { css, open_tab }
+import ../rules/test_xml { long_invoice_xml }
+import ../test_steps { drop, open_sample }
+
+with test_tabs
+
+test "the diagram separates the first wrong figure from those that carry it" {
+  tab = open_tab("/")
+  expect tab.texts(css(".box[data-standing=mistake] :is(.name, .value)"))
+    == ["Line 2 amount", "1.732,50"]
+  expect tab.texts(css(".box[data-standing=carried] .name")).join(", ")
+    == "Line 2 discount, Line 2 net, Sum of lines, Base for 19%, VAT at 19%, Net total, Total VAT, Gross total, Amount due"
+  expect tab.texts(css(".box[data-standing=right] .value")).join(" ")
+    == "441,60 22,08 419,52 170,88 93,00 46,04 93,00 6,51"
+  expect tab.count(css("path.carrying")) == 11 and tab.count(css("path.sound")) == 13
+}
+
+test "a box and its amount on the invoice are selected together" {
+  tab = open_sample(:two_mistakes)
+  tab.click(css(".box .name", text: "Net total"))
+  expect tab.texts(css(".paper [aria-current=true]")) == ["3.979,51"]
+  expect tab.count(css("path.selected")) == 2
+}
+
+test "a fold counts the mistakes in it, and brings them out one after another" {
+  tab = open_tab("/")
+  drop(tab, "long.xml", long_invoice_xml(30, [1, 2, 3, 12, 20]))
+  expect tab.texts(css(".folded :is(.name, .value)")) == ["27 more lines", "2 mistakes"]
+  for name in ["Line 13 net", "Line 21 net", "Line 4 net"] {
+    tab.click(css(".folded"))
+    expect tab.texts(css(".box[aria-current=true] .name")) == [name]
+  }
+}
