@@ -1,9 +1,9 @@
 // Says in a sentence or two what became of a figure.
 import ../rules/audit { Entry }
 import ../rules/cause { Cause, likely_cause }
-import ../rules/invoice { Invoice }
 import ../rules/money { Euros }
 import ../rules/report { Report }
+import ./causes { english_cause }
 import ./names { english_name }
 import ./notation { euros, percent }
 
@@ -48,28 +48,4 @@ fn explain_mistake(report: Report, entry: Entry) -> Text {
 
 pub fn too_high_or_low(difference: Euros) -> Text {
   "{euros(difference.abs())} too {if difference > 0 { "high" } else { "low" }}"
-}
-
-pub fn english_cause(cause: Cause, invoice: Invoice) -> Text {
-  match cause {
-    :group_missing => "The invoice has items at this rate, but no tax group for it."
-    :other_price_base(quoted, used) =>
-      "The price is quoted {per(quoted)}, but seems to have been charged {per(used)}."
-    :unit_price_rounded =>
-      "The price of one unit seems to have been rounded to cents before it was multiplied."
-    :tax_by_item =>
-      "VAT seems to have been rounded item by item, and not once on the rate's combined base."
-    :other_percent(agreed, used) => "It matches {percent(used, language: :english)}, where the invoice says {percent(agreed, language: :english)}."
-    :left_out(part) => "“{english_name(part, invoice)}” seems to have been left out."
-    :counted_twice(part) => "“{english_name(part, invoice)}” seems to have been counted twice."
-    :wrong_sign(part) =>
-      "“{english_name(part, invoice)}” seems to have been counted with the wrong sign."
-    :misrounded => "It seems to have been rounded the wrong way."
-    :point_moved => "The decimal point seems to have slipped."
-    :digits_swapped => "Two digits seem to have been swapped."
-  }
-}
-
-fn per(units: Int) -> Text {
-  if units == 1 { "per unit" } else { "per {units}" }
 }

@@ -1,0 +1,171 @@
+// Wording for the supplier. It lists each mistake once, and only names the figures that carry them.
+import ../rules/audit { Entry }
+import ../rules/cause { Cause, likely_cause }
+import ../rules/figure { Role }
+import ../rules/formula { Term }
+import ../rules/money { Euros }
+import ../rules/report { Report }
+import ./causes { english_cause, german_cause }
+import ./names { english_name, german_name }
+import ./notation { Language }
+
+// A longer sum is described, and not written out.
+const most_terms_shown = 6
+
+pub data Letter { subject: Text, body: Text }
+
+pub fn write_letter(report: Report, language: Language) -> Letter {
+  require not report.traces.is_empty()
+
+  writer = Writer { report, language }
+  var paragraphs = writer.opening()
+  for at, trace in report.traces {
+    paragraphs.push("{at + 1}. {writer.mistake(report.entry_at(trace.mistake))}")
+  }
+
+  if report.carried_count() > 0 { paragraphs.push(writer.carried()) }
+  paragraphs.append(writer.closing())
+  Letter { subject: writer.subject(), body: paragraphs.join("\n\n") }
+}
+
+type Writer { report: read Report, language: Language }
+
+fn Writer.pick(self, german: Str, english: Str) -> Text {
+  match @language {
+    :german => german
+    :english => english
+  }
+}
+
+fn Writer.name(self, role: Role) -> Text {
+  @pick(german_name(role, @report.invoice), english_name(role, @report.invoice))
+}
+
+fn Writer.euros(self, value: Euros) -> Text { notation.euros(value, language: @language) }
+
+fn Writer.subject(self) -> Text {
+  number = @report.invoice.number
+  @pick("Rechnung {number}: Bitte um Berichtigung", "Invoice {number}: request for a correction")
+}
+
+fn Writer.opening(self) -> List<Text> {
+  number = @report.invoice.number
+  date = notation.date(@report.invoice.issued_on, language: @language)
+  count = @report.traces.size
+  found = if count == 1 {
+    @pick("eine Abweichung", "one discrepancy")
+  } else {
+    @pick("{count} Abweichungen", "{count} discrepancies")
+  }
+
+  [
+    @pick("Sehr geehrte Damen und Herren,", "Dear Sir or Madam,"),
+    @pick(
+      "bei der Prüfung Ihrer Rechnung {number} vom {date} haben wir {found} festgestellt:",
+      "In checking your invoice {number} of {date}, we found {found}:",
+    ),
+  ]
+}
+
+fn Writer.mistake(self, entry: Entry) -> Text {
+  (stated, computed) = (@euros(entry.stated()), @euros(entry.from_stated))
+  var sentences = List<Text>()
+  if entry.figure.source is not none {
+    sentences.push(@pick("Ausgewiesen sind {stated}.", "The invoice states {stated}."))
+  }
+
+  sentences.push("{@pick("Wir errechnen", "We calculate")} {computed} ({@calculation(entry)}).")
+  if likely_cause(@report, entry) is some(cause) {
+    sentences.push(
+      @pick(german_cause(cause, @report.invoice), english_cause(cause, @report.invoice))
+    )
+  }
+
+  if entry.correct != entry.from_stated {
+    correct = @euros(entry.correct)
+    sentences.push(
+      @pick(
+        "Nach Berichtigung der vorangehenden Beträge sind es {correct}.",
+        "Once the earlier figures are corrected, it comes to {correct}.",
+      )
+    )
+  }
+
+  "{@heading(entry.figure.role)}\n{sentences.join(" ")}"
+}
+
+fn Writer.heading(self, role: Role) -> Text {
+  match role {
+    :line_amount(at) | :line_discount(at) | :line_net(at) =>
+      "{@name(role)} ({@report.invoice.lines[at].description})"
+    else => @name(role)
+  }
+}
+
+// It's made from the stated figures, so the supplier can follow it on their own copy.
+fn Writer.calculation(self, entry: Entry) -> Text {
+  terms = entry.figure.formula.terms
+  match entry.figure.formula.step {
+    :given(amount) => @euros(amount)
+    :sum => @sum(terms)
+    :percent(rate) => {
+      base = if terms.size == 1 { @sum(terms) } else { "[{@sum(terms)}]" }
+      "{base} × {notation.percent(rate, language: @language)}"
+    }
+    :priced(pricing) => {
+      quantity = notation.number(pricing.quantity, language: @language)
+      price = notation.price(pricing.price, language: @language)
+      "{quantity} × {price} €{if pricing.per > 1 { " ÷ {pricing.per}" } else { "" }}"
+    }
+  }
+}
+
+fn Writer.sum(self, terms: [Term]) -> Text {
+  if terms.is_empty() {
+    return @pick("keine Posten zu diesem Steuersatz", "no items at this rate")
+  }
+
+  if terms.size > most_terms_shown {
+    return @pick("Summe von {terms.size} Beträgen", "the sum of {terms.size} amounts")
+  }
+
+  var text = ""
+  for at, term in terms {
+    if term.is_subtracted { text += " − " } else if at > 0 { text += " + " }
+    text += @euros(@report.entry_at(term.figure).stated())
+  }
+
+  text.trim()
+}
+
+fn Writer.carried(self) -> Text {
+  carriers = @report.audit.entries.filter(entry => entry.verdict == :carried)
+  names = carriers.map(entry => @name(entry.figure.role)).join("; ")
+  @pick(
+    "Folgerichtig gerechnet, aber entsprechend anzupassen: {names}.",
+    "Correctly worked out from the above, and so to be changed with it: {names}.",
+  )
+}
+
+fn Writer.closing(self) -> List<Text> {
+  due = @report.entry(:total(:due))
+  (stated, correct) = (@euros(due.stated()), @euros(due.correct))
+  outcome = if due.is_wrong() {
+    @pick(
+      "Nach unserer Berechnung beträgt der Zahlbetrag {correct} statt {stated}.",
+      "By our calculation, the amount due is {correct} instead of {stated}.",
+    )
+  } else {
+    @pick(
+      "Der Zahlbetrag von {stated} ändert sich dadurch nicht.",
+      "The amount due of {stated} is not affected.",
+    )
+  }
+
+  request =
+    @pick("Bitte senden Sie uns eine berichtigte Rechnung.", "Please send us a corrected invoice.")
+  [
+    "{outcome} {request}",
+    "{@pick("Mit freundlichen Grüßen", "Yours faithfully,")}\n{@report.invoice.buyer.name}",
+  ]
+}

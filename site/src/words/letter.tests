@@ -1,0 +1,49 @@
+import ../rules/test_xml { invoice_xml, line_xml, totals_xml }
+import ../samples { Sample }
+import ./test_reports { report_of }
+
+test "the German letter raises one mistake, and only names what follows from it" {
+  letter = write_letter(report_of(Sample.per_hundred.xml), :german)
+  expect letter.subject == "Rechnung RE-26-4817: Bitte um Berichtigung"
+  expect letter.body == """
+    Sehr geehrte Damen und Herren,
+
+    bei der Prüfung Ihrer Rechnung RE-26-4817 vom 14.12.2026 haben wir eine Abweichung festgestellt:
+
+    1. Position 2, Betrag vor Rabatt (Washer A13, hardened)
+    Ausgewiesen sind 1.732,50 €. Wir errechnen 17,33 € (450 × 3,85 € ÷ 100). Der Preis gilt je 100 Einheiten, wurde aber offenbar je Einheit berechnet.
+
+    Folgerichtig gerechnet, aber entsprechend anzupassen: Position 2, Rabatt; Position 2, Nettobetrag; Summe der Positionen; Bemessungsgrundlage 19%; Umsatzsteuer 19%; Gesamtbetrag netto; Umsatzsteuer gesamt; Gesamtbetrag brutto; Zahlbetrag.
+
+    Nach unserer Berechnung beträgt der Zahlbetrag 875,44 € statt 2.712,38 €. Bitte senden Sie uns eine berichtigte Rechnung.
+
+    Mit freundlichen Grüßen
+    Hallstein Maschinenbau GmbH
+    """
+}
+
+test "the English letter keeps a second mistake apart from the first" {
+  paragraphs = write_letter(report_of(Sample.two_mistakes.xml), :english).body
+    .split_text("\n\n")
+    .list()
+    .map(it => "{it}")
+  expect paragraphs[1].ends_with("we found 2 discrepancies:")
+  expect paragraphs[2..4].join("\n") == """
+    1. Line 1 discount (Round bar 42CrMo4, Ø 60 mm)
+    The invoice states 142.86 €. We calculate 228.57 € (2,857.14 € × 8%). The stated figure matches 5% instead of 8%.
+    2. Base for 19%
+    The invoice states 3,793.81 €. We calculate 3,979.51 € (3,793.81 € + 185.70 €). “Freight” seems to have been left out. Once the earlier figures are corrected, it comes to 3,893.80 €.
+    """
+  expect paragraphs[5].contains("the amount due is 4,633.62 € instead of 4,700.33 €.")
+}
+
+test "a letter about a misprint doesn't dispute the amount due" {
+  body = write_letter(report_of(Sample.misprint.xml), :english).body
+  expect body.contains("swapped.\n\nThe amount due of 1,449.78 € is not affected.")
+}
+
+test "a missing tax group isn't said to state zero" {
+  body =
+    write_letter(report_of(invoice_xml(line_xml(5, 5, 19) + totals_xml(5, 5, 0))), :english).body
+  expect body.contains("1. Base for 19%\nWe calculate 5.00 €")
+}
