@@ -8,6 +8,7 @@ import ./diagram { Diagram }
 import ./inspector { Inspector }
 import ./marks { Mark }
 import ./paper { Paper }
+import ./summary { Summary }
 
 pub view Documents(current: Document) {
   live ids = desk.documents.map(document => document.id)
@@ -46,6 +47,7 @@ view Workspace(document: Document) {
   <div class="workspace">
     match document.outcome {
       :checked(report) => {
+        <Summary report={report}/>
         <Paper report={report}/>
         <Diagram report={report}/>
         if selection.selected is some(selected) {

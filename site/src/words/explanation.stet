@@ -1,4 +1,4 @@
-// Says in a sentence or two what became of a figure.
+// Says in a sentence or two what became of a figure, or of the whole invoice.
 import ../rules/audit { Entry }
 import ../rules/cause { Cause, likely_cause }
 import ../rules/money { Euros }
@@ -37,15 +37,36 @@ fn explain_carried(report: Report, entry: Entry) -> Text {
 }
 
 fn explain_mistake(report: Report, entry: Entry) -> Text {
-  own = match likely_cause(report, entry) {
-    some(cause) => english_cause(cause, report.invoice)
-    none => "It's {too_high_or_low(entry.own_error())} for the figures that it's worked out from."
-  }
-
+  own = explain_slip(report, entry)
   if entry.from_stated == entry.correct { return own }
   "{own} It would be {euros(entry.from_stated)} without this slip, and the rest comes from an earlier mistake."
 }
 
-pub fn too_high_or_low(difference: Euros) -> Text {
+// What went wrong at this step alone.
+pub fn explain_slip(report: Report, entry: Entry) -> Text {
+  match likely_cause(report, entry) {
+    some(cause) => english_cause(cause, report.invoice)
+    none => "It's {too_high_or_low(entry.own_error())} for the figures that it's worked out from."
+  }
+}
+
+fn too_high_or_low(difference: Euros) -> Text {
   "{euros(difference.abs())} too {if difference > 0 { "high" } else { "low" }}"
+}
+
+pub fn describe_effect(on_due: Euros) -> Text {
+  if on_due == 0 { return "It doesn't reach the amount due." }
+  if on_due > 0 { "It adds {euros(on_due)} to the amount due." } else { "It takes {euros(-on_due)} off the amount due." }
+}
+
+pub fn headline(report: Report) -> Text {
+  mistakes = match report.traces.size {
+    0 => return "This invoice adds up"
+    1 => "One mistake"
+    else => "{report.traces.size} separate mistakes"
+  }
+
+  carried = report.carried_count()
+  if carried == 0 { return "{mistakes}, carried no further" }
+  "{mistakes}, carried into {carried} more {if carried == 1 { "figure" } else { "figures" }}"
 }

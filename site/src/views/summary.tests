@@ -1,0 +1,62 @@
+import test_tabs { css, open_tab }
+import ../rules/test_xml { long_invoice_xml }
+import ../test_steps { drop, open_sample }
+
+with test_tabs
+
+test "each mistake is listed with its effect on the amount due" {
+  tab = open_sample(:two_mistakes)
+  expect tab.texts(css(".summary h2")) == ["2 separate mistakes, carried into 7 more figures"]
+  expect tab.texts(css(".summary .where")) == ["Line 1 discount", "Base for 19%"]
+  expect tab.texts(css(".effect"))
+    == ["It adds 101,99 € to the amount due.", "It takes 35,28 € off the amount due."]
+  expect tab.texts(css(".summary dd")) == ["4.700,33 €", "4.633,62 €"]
+}
+
+test "tax that's rounded line by line is two cents out" {
+  tab = open_sample(:tax_by_line)
+  expect tab.texts(css(".summary h2")) == ["One mistake, carried into 3 more figures"]
+  expect tab.texts(css(".summary dd")) == ["311,80 €", "311,78 €"]
+}
+
+test "a misprint costs nothing" {
+  tab = open_sample(:misprint)
+  expect tab.texts(css(".summary h2, .effect"))
+    == ["One mistake, carried no further", "It doesn't reach the amount due."]
+}
+
+test "an invoice that adds up has no letter" {
+  tab = open_sample(:clean)
+  expect tab.texts(css(".summary :is(h2, dd)"))
+    == ["This invoice adds up", "2.940,16 €", "2.940,16 €"]
+  expect not tab.is_visible("Write to the supplier")
+}
+
+test "a long list of mistakes starts short" {
+  tab = open_tab("/")
+  drop(tab, "long.xml", long_invoice_xml(9, [0, 2, 4, 6, 8]))
+  expect tab.count(css(".summary li")) == 3
+  tab.click("Show all 5")
+  expect tab.texts(css(".summary .where"))[3..] == ["Line 7 net", "Line 9 net"]
+}
+
+test "the letter is copied in the language that's chosen, and is about the invoice that's shown" {
+  tab = open_sample(:tax_by_line)
+  tab.click("Write to the supplier")
+  tab.click("Copy the letter")
+  expect (tab.copied() else "").starts_with(
+    "Rechnung D-77105: Bitte um Berichtigung\n\nSehr geehrte"
+  )
+  expect tab.is_visible("Copied.")
+
+  tab.click("English")
+  expect not tab.is_visible("Copied.")
+  expect tab.has_text(css(".wording"), "We calculate 49.78 € (262.00 € × 19%).")
+  tab.click("Copy the letter")
+  expect (tab.copied() else "").contains("the amount due is 311.78 € instead of 311.80 €")
+
+  link = tab.attribute("Open as email", "href") else ""
+  expect link.starts_with("mailto:faktura@aumueller.example?subject=Invoice%20D-77105")
+  tab.click("Done")
+  expect tab.count(css(".wording")) == 0
+}
