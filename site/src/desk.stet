@@ -6,7 +6,12 @@ import ./selection
 
 const max_megabytes = 2
 
-pub type Origin = sample | file
+pub table Origin | prefix: Str {
+  file | ""
+  sample | "Sample: "
+  edited_copy | "Edited copy: "
+}
+
 pub data Document { key id: Int, name: Text, origin: Origin, xml: Text, outcome: Outcome }
 
 pub var documents: List<Document> = [first_document(Sample.per_hundred)]
@@ -61,13 +66,20 @@ fn read_file(file: File) -> Text {
 
 // A file that's opened twice gets one tab, unless it has changed in between.
 fn add(name: Str, origin: Origin, xml: Str, take outcome: Outcome) {
-  if @documents.first_where(open => open.name == name and open.xml == xml) is some(same) {
+  if @documents.first_where(open => open.origin == origin and open.name == name and open.xml == xml) is some(same) {
     return show(same.id)
   }
 
   @documents.push(Document { id: @next_id, name, origin, xml, outcome })
   show(@next_id)
   @next_id += 1
+}
+
+pub fn edit_copy(original: Document) { add(original.name, :edited_copy, original.xml, original.outcome) }
+
+pub fn rewrite(id: Int, xml: Str) {
+  at = @documents.find_where(document => document.id == id) else return
+  @documents[at] = Document { ..@documents[at], xml, outcome: examine(xml) }
 }
 
 pub fn close_current() {

@@ -32,9 +32,11 @@ pub fn close() {
 
 pub fn clear() { @selected = none }
 
+// Returns none if the invoice has no element for it, as when that has been edited away.
 pub fn Selection.source(self, report: Report) -> Source? {
+  at = try report.position(@role)
   match @part {
-    :amount => report.entry(@role).figure.source
+    :amount => report.entry_at(at).figure.source
     :quantity => quote_of(@role, report)?.quantity.source
     :price => quote_of(@role, report)?.price.source
   }

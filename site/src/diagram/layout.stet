@@ -93,7 +93,7 @@ fn lane_order(subject: Subject) -> (Int, Int)? {
 fn wanted_x(subject: Subject, lane: Int?, inputs: [Int], width: Int) -> Int {
   if lane is some(own) { return own * lane_width + lane_width / 2 }
   leftmost = inputs.min() else return width * 3 / 4
-  if subject == :figure(:total(:net)) { leftmost - 1 } else { inputs.sum() / inputs.size }
+  if subject == :figure(:total(:net)) { leftmost } else { inputs.sum() / inputs.size }
 }
 
 // Moves a row's boxes apart until they're a lane from each other, and then back within the edge.

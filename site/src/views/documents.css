@@ -14,5 +14,8 @@
 .unreadable h2 { margin: 0; color: var(--tone); font: 700 1.5rem var(--font-heading) }
 .unreadable p { margin: 0.25rem 0 0; overflow-wrap: anywhere }
 
+/* The verdict changes at each key, and the editor below it mustn't jump. */
+.editing > :global(:first-child) { height: 7.5rem; overflow-y: auto }
+
 @media (width < 70rem) { .workspace { grid-template-columns: minmax(0, 1fr) } }
 @media print { .document-bar { display: none } }

@@ -5,9 +5,9 @@ import ../desk { Document }
 import ../reading/element { Problem }
 import ../selection
 import ./diagram { Diagram }
+import ./document_pane { DocumentPane }
 import ./inspector { Inspector }
 import ./marks { Mark }
-import ./paper { Paper }
 import ./summary { Summary }
 
 pub view Documents(current: Document) {
@@ -38,23 +38,23 @@ view TabLabel(id: Int) {
     :checked(report) if report.traces.is_empty() => <Mark standing={:right}/>
     :checked(report) => <Mark standing={:mistake} number={report.traces.size}/>
   }
-  <span class="name">
-    if document.origin == :sample { "Sample: " } {document.name}
-  </span>
+  <span class="name">"{document.origin.prefix}{document.name}"</span>
 }
 
 view Workspace(document: Document) {
-  <div class="workspace">
+  is_copy = document.origin == :edited_copy
+  <div class="workspace" class.editing={is_copy}>
     match document.outcome {
-      :checked(report) => {
-        <Summary report={report}/>
-        <Paper report={report}/>
-        <Diagram report={report}/>
-        if selection.selected is some(selected) {
-          <Inspector report={report} xml={document.xml} selected={selected}/>
-        }
-      }
+      :checked(report) => <Summary report={report} is_copy={is_copy}/>
       :unreadable(problem) => <Unreadable problem={problem}/>
+    }
+    // This is outside the match, so that the editor stays while its XML is half typed.
+    if is_copy or not document.xml.is_blank() { <DocumentPane document={document}/> }
+    if document.outcome is :checked(report) {
+      <Diagram report={report}/>
+      if selection.selected is some(selected) {
+        <Inspector report={report} xml={document.xml} selected={selected}/>
+      }
     }
   </div>
 }

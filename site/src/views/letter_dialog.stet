@@ -10,7 +10,7 @@ const longest_mail_link = 2000
 // The choice lasts from one letter to the next.
 var language = Language.german
 
-pub view LetterDialog(report: Report, on.close) {
+pub view LetterDialog(report: Report, is_copy: Bool, on.close) {
   var notice = ""
   live letter = write_letter(report, @language)
 
@@ -34,6 +34,9 @@ pub view LetterDialog(report: Report, on.close) {
         }
       </div>
     </header>
+    if is_copy {
+      <p class="alert warning">"This is about your edited copy, which may differ from what the supplier sent."</p>
+    }
     <div class="wording" lang={@language.code} tabindex="0">
       <strong>{@letter.subject}</strong>
       <p>{@letter.body}</p>

@@ -11,7 +11,7 @@ import ./marks { Mark, Standing }
 
 const mistakes_shown_at_first = 3
 
-pub view Summary(report: Report) {
+pub view Summary(report: Report, is_copy: Bool) {
   var is_writing = false
 
   standing: Standing = if report.traces.is_empty() { :right } else { :mistake }
@@ -35,7 +35,7 @@ pub view Summary(report: Report) {
     }
   </section>
   if @is_writing and standing == :mistake {
-    <LetterDialog report={report} on.close={@is_writing = false}/>
+    <LetterDialog report={report} is_copy={is_copy} on.close={@is_writing = false}/>
   }
 }
 

@@ -1,0 +1,69 @@
+import test_tabs { BrowserTab, css, open_tab }
+import ../samples { Sample }
+import ../test_steps { drop, inspect }
+
+with test_tabs
+
+const editor = "The copy's XML"
+
+fn paste_over(tab: BrowserTab, xml: Str) {
+  tab.press_in(editor, "control+a")
+  tab.paste(editor, xml)
+}
+
+test "a copy is checked as it's edited, and the original stays as it came" {
+  tab = open_tab("/")
+  drop(tab, "a.xml", Sample.misprint.xml)
+  tab.click("XML")
+  tab.click("Edit a copy")
+  paste_over(tab, Sample.misprint.xml.replace("678.00", "687.00"))
+  expect tab.is_visible("This invoice adds up")
+
+  tab.click(css(".name", text: "a.xml"))
+  expect tab.is_visible("One mistake, carried no further")
+  tab.click(css(".name", text: "Edited copy: a.xml"))
+  expect tab.value(editor).contains("687.00")
+}
+
+test "half-typed XML keeps the editor and its focus" {
+  tab = open_tab("/")
+  tab.click("XML")
+  tab.click("Edit a copy")
+  tab.type(editor, "<Invoice><Num")
+  expect tab.is_visible("This file couldn't be checked") and tab.is_focused(editor)
+  expect tab.count(css(".box")) == 0 and tab.is_disabled("Invoice")
+  tab.type(editor, "")
+  paste_over(tab, Sample.clean.xml)
+  expect tab.is_visible("This invoice adds up") and tab.is_focused(editor)
+}
+
+test "editing away the selected figure closes its details" {
+  tab = open_tab("/")
+  tab.click("XML")
+  tab.click("Edit a copy")
+  tab.click(css(".box .name", text: "Amount due"))
+  paste_over(tab, Sample.tax_by_line.xml)
+  expect tab.texts(css(".comparison")) == ["Stated 311,80 €, should be 311,78 €"]
+  tab.click(css(".box .name", text: "Line 4 net"))
+  paste_over(tab, Sample.clean.xml)
+  expect tab.count(css("#inspector")) == 0
+}
+
+test "a letter about a copy says so" {
+  tab = open_tab("/")
+  tab.click("XML")
+  tab.click("Edit a copy")
+  tab.click("Write to the supplier")
+  expect tab.is_visible(
+    "This is about your edited copy, which may differ from what the supplier sent."
+  )
+}
+
+test "the XML opens at the selected figure, and a sample can be downloaded" {
+  tab = open_tab("/")
+  inspect(tab, "Amount due")
+  tab.click("XML")
+  expect tab.has_text(css(".pane"), "<Due>2712.38</Due>")
+  tab.click("Download")
+  expect tab.downloads().size == 1
+}
