@@ -5,6 +5,7 @@ import ./desk
 import ./samples { Sample }
 import ./selection
 import ./views/documents { Documents }
+import ./views/guide { GuideButton }
 
 view Page() {
   <uploads.DropZone
@@ -15,6 +16,7 @@ view Page() {
     <header class="top-bar">
       <h1><Icon name={icons.receipt_euro}/>"Electronic Invoice Opened"</h1>
       <p class="muted wide-only">"Drop an XML invoice anywhere. It never leaves this computer."</p>
+      <GuideButton class="ghost">"Guide"</GuideButton>
       <SampleMenu/>
       <uploads.FileButton accept=".xml,text/xml,application/xml" on.files={desk.open_files(value)}>
         <Icon name={icons.folder_open}/>"Open XML"

@@ -6,6 +6,7 @@ import ../reading/element { Problem }
 import ../selection
 import ./diagram { Diagram }
 import ./document_pane { DocumentPane }
+import ./guide { GuideButton }
 import ./inspector { Inspector }
 import ./marks { Mark }
 import ./summary { Summary }
@@ -65,5 +66,6 @@ view Unreadable(problem: Problem) {
     <p>
       if problem.line is some(line) { "Line {line}: " } {problem.message}
     </p>
+    <GuideButton class="link">"See the format that the page reads"</GuideButton>
   </section>
 }

@@ -1,0 +1,42 @@
+// How the page calculates, and the format that it reads.
+import extra/code_view
+import widgets/dialog
+
+const example: Str = embed "../samples/format.xml"
+
+pub view GuideButton(children: view(), ...button) {
+  var is_open = false
+
+  <button on.click={@is_open = true} ...>children()</button>
+  if @is_open { <Guide on.close={@is_open = false}/> }
+}
+
+view Guide(on.close) {
+  <dialog.Sheet side={:right} class="guide" aria-label="Rules and format" on.close={on.close()}>
+    <header>
+      <h2>"How an invoice is checked"</h2>
+      <button on.click={on.close()}>"Done"</button>
+    </header>
+    <ul>
+      <li>
+        "Money is calculated exactly. It's rounded to cents only after a quantity is priced or a percentage is taken, and half a cent goes away from zero."
+      </li>
+      <li>
+        "VAT is figured once for each rate, on that rate's lines, less its discounts, plus its charges."
+      </li>
+      <li>
+        "A wrong figure is a "
+        <b>"mistake"</b>
+        " only if it doesn't follow from the figures before it. If it does, it's "
+        <b>"carried forward"</b>
+        ", and will come right along with them."
+      </li>
+      <li>"Quantities, prices, rates and flat sums are taken as stated."</li>
+    </ul>
+    <h2>"The format"</h2>
+    <p>
+      "The page reads this simplified format, and not full XRechnung or ZUGFeRD. Numbers in it have a decimal point and no thousands separator."
+    </p>
+    <div><code_view.Code text={example} title="example.xml"/></div>
+  </dialog.Sheet>
+}

@@ -1,0 +1,19 @@
+import test_tabs { open_tab }
+import ../test_steps { drop }
+
+with test_tabs
+
+test "the guide's own example is read, and adds up" {
+  tab = open_tab("/")
+  drop(tab, "example.xml", example)
+  expect tab.is_visible("This invoice adds up")
+}
+
+test "a file that can't be read leads to the guide" {
+  tab = open_tab("/")
+  drop(tab, "order.xml", "<Order/>")
+  tab.click("See the format that the page reads")
+  expect tab.is_visible("The format")
+  tab.click("Done")
+  expect not tab.is_visible("The format")
+}
