@@ -1,6 +1,7 @@
 // The invoices that are open. They're kept only in memory, and are never saved or sent anywhere.
 import ./reading/element { Problem }
-import ./reading/outcome { Outcome, decode, examine }
+import ./reading/encoding { decode }
+import ./reading/outcome { Outcome, examine }
 import ./samples { Sample }
 import ./selection
 

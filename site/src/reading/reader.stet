@@ -3,11 +3,12 @@ import ../rules/invoice {
   Adjustment, AdjustmentKind, Basis, Invoice, Line, LineDiscount, Party, Quote, TaxGroup, Totals,
 }
 import ../rules/money { Percent }
-import ./element { Element, Problem, parse }
+import ./element { Element, Problem }
 import ./values {
   optional_text, percent_in, read_amount, read_date, read_number, read_percent, read_price_base,
   required_text,
 }
+import ./xml_parser { parse }
 
 const invoice_parts: [Str] = [
   "Number", "IssueDate", "DueDate", "Order", "Currency", "Note", "Seller", "Buyer", "Line",
@@ -34,8 +35,8 @@ pub fn read_invoice(text: Str) -> Invoice {
 }
 
 fn check_format(root: Element) {
-  if root.name == "CrossIndustryInvoice"
-      or root.namespace.starts_with("urn:oasis:names:specification:ubl") {
+  is_ubl = root.attributes.any((_, value) => value.starts_with("urn:oasis:names:specification:ubl"))
+  if is_ubl or root.name == "CrossIndustryInvoice" {
     fail Problem {
       message: "This is a full XRechnung or ZUGFeRD invoice. The page reads only its own simplified format.",
     }
