@@ -1,4 +1,5 @@
 import test_tabs { css, open_tab }
+import ./rules/test_xml { long_invoice_xml }
 import ./test_steps { drop, open_sample }
 
 with test_tabs
@@ -44,4 +45,19 @@ test "closing an invoice shows its neighbor, and closing the last offers the sam
   expect tab.is_visible("Drop an XML invoice here")
   tab.click("Two separate mistakes")
   expect tab.is_visible("Invoice 2026/11-0392")
+}
+
+test "an invoice of nearly 2 MB is checked to its last line" {
+  set_time_limit(120s)
+  tab = open_tab("/")
+  drop(tab, "long.xml", long_invoice_xml(15_000, [14_999]))
+  expect tab.texts(css(".summary :is(.where, dd)"))
+    == ["Line 15000 net", "178.501,19 €", "178.500,00 €"]
+}
+
+test "random clicking and typing never breaks the page" {
+  set_time_limit(120s)
+  tab = open_tab("/")
+  tab.run_random_steps(120)
+  expect tab.count(css("h1")) == 1
 }

@@ -10,6 +10,10 @@ import ./values {
 }
 import ./xml_parser { parse }
 
+// No real invoice comes near these, and a file with thousands of either would stall the page.
+const most_adjustments = 100
+const most_rates = 20
+
 const invoice_parts: [Str] = [
   "Number", "IssueDate", "DueDate", "Order", "Currency", "Note", "Seller", "Buyer", "Line",
   "Discount", "Charge", "TaxGroup", "Totals",
@@ -19,7 +23,7 @@ pub fn read_invoice(text: Str) -> Invoice {
   root = parse(text)
   check_format(root)
 
-  Invoice {
+  invoice = Invoice {
     number: required_text(root, "Number"),
     issued_on: read_date(root.required("IssueDate")),
     due_on: root.optional("DueDate").map(date => read_date(date)),
@@ -31,6 +35,21 @@ pub fn read_invoice(text: Str) -> Invoice {
     adjustments: read_adjustments(root),
     tax_groups: read_tax_groups(root),
     totals: read_totals(root.required("Totals")),
+  }
+
+  check_size(invoice)
+  invoice
+}
+
+fn check_size(invoice: Invoice) {
+  if invoice.adjustments.size > most_adjustments {
+    fail Problem { message: "The format allows {most_adjustments} discounts and charges at most." }
+  }
+
+  rates =
+    invoice.lines.map(line => line.rate) + invoice.adjustments.map(adjustment => adjustment.rate)
+  if Set.of(rates + invoice.tax_groups.keys()).size > most_rates {
+    fail Problem { message: "The format allows {most_rates} tax rates at most." }
   }
 }
 

@@ -1,3 +1,6 @@
+import ../rules/money { Fine }
+import ../rules/test_xml { line_xml }
+
 const sample: Str = embed "../samples/per_hundred.xml"
 
 fn refusal(original: Str, changed: Str) -> Text {
@@ -48,4 +51,14 @@ test "a real XRechnung is recognized, and a schema's name is let through" {
   ubl = `<Invoice xmlns="urn:oasis:names:specification:ubl:schema:xsd:Invoice-2">`
   expect refusal("<Invoice>", ubl).starts_with("This is a full XRechnung")
   expect refusal("<Invoice>", `<Invoice xmlns="urn:sample" version="1">`) == "It was accepted."
+}
+
+test "an invoice may have 100 adjustments and 20 rates, but no more" {
+  fee = "<Charge><Reason>Fee</Reason><TaxRate>19</TaxRate><Amount>1</Amount></Charge>"
+  expect refusal("<Totals>", "{fee.repeat(99)}<Totals>") == "It was accepted."
+  expect refusal("<Totals>", "{fee.repeat(100)}<Totals>").contains("100 discounts and charges")
+
+  lines = List.filled_by(21, rate => line_xml(1, 1, Fine(rate)))
+  expect refusal("<Totals>", "{lines[..20].join("")}<Totals>") == "It was accepted."
+  expect refusal("<Totals>", "{lines.join("")}<Totals>").contains("20 tax rates")
 }
