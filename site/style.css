@@ -39,7 +39,7 @@ body { background: var(--desk) }
 
 .top-bar h1 { display: flex; align-items: center; gap: 0.5rem; margin: 0 auto 0 0; font-size: 1.25rem }
 .top-bar h1 svg { color: var(--primary-text) }
-.top-bar p { margin: 0 0.75rem; font-size: 0.85rem }
+.top-bar > p { margin: 0 0.75rem; font-size: 0.85rem }
 
 .app.dropping::after {
   content: "Drop it to open the invoice";
@@ -57,7 +57,12 @@ body { background: var(--desk) }
 
 .welcome { max-width: 46rem; margin: 12vh auto; border: 2px dashed var(--input); background: var(--paper) }
 .welcome h2 { font: 700 1.75rem var(--font-heading) }
-.welcome .row { justify-content: center }
+.welcome .row { justify-content: center; max-width: none; margin-top: 1rem }
+
+@media (width < 36rem) {
+  .top-bar { justify-content: end }
+  .top-bar h1 { width: 100% }
+}
 
 @media print { .top-bar { display: none } }
 

@@ -1,6 +1,7 @@
 import icons { Icon }
 import uploads
 import widgets/menus
+import widgets/tooltips
 import ./desk
 import ./samples { Sample }
 import ./selection
@@ -25,6 +26,7 @@ view Page() {
     <main tabindex="-1">
       if desk.current is some(document) { <Documents current={document}/> } else { <Welcome/> }
     </main>
+    <tooltips.Tooltips/>
   </uploads.DropZone>
 }
 

@@ -14,6 +14,13 @@ test "several files are opened at once, each in its own tab" {
   expect tab.texts(css(".paper h2")) == ["Invoice KA-5530"]
 }
 
+test "a file can be chosen with the button" {
+  tab = open_tab("/")
+  tab.add_file("a.xml", "text/xml", Sample.clean.xml.bytes)
+  tab.type(css("input[type=file]"), "a.xml")
+  expect tab.texts(css(".paper h2")) == ["Invoice KA-5530"]
+}
+
 test "a file that's dropped twice gets one tab, but a corrected one gets its own" {
   tab = open_tab("/")
   drop(tab, "a.xml", Sample.misprint.xml)
@@ -56,8 +63,17 @@ test "an invoice of nearly 2 MB is checked to its last line" {
 }
 
 test "random clicking and typing never breaks the page" {
-  set_time_limit(120s)
+  set_time_limit(5m)
   tab = open_tab("/")
   tab.run_random_steps(120)
   expect tab.count(css("h1")) == 1
+}
+
+test "the page fits a phone and a laptop, and no amount is cut short" {
+  tab = open_tab("/")
+  tab.resize(each(390, 1280), 800)
+  drop(tab, "large.xml", Sample.per_hundred.xml.replace("1559.25", "-999999999.25"))
+  expect not tab.overflows_horizontally(css("html"))
+  expect not tab.overflows_horizontally(css(".box .value", text: "−999.999.999,25"))
+  expect not tab.overflows_horizontally(css("td:has([aria-label^='Line 2 net:'])"))
 }

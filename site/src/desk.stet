@@ -8,9 +8,9 @@ import ./selection
 const max_megabytes = 2
 
 pub table Origin | prefix: Str {
-  file | ""
-  sample | "Sample: "
-  edited_copy | "Edited copy: "
+  file           | ""
+  sample         | "Sample: "
+  edited_copy    | "Edited copy: "
 }
 
 pub data Document { key id: Int, name: Text, origin: Origin, xml: Text, outcome: Outcome }
@@ -67,7 +67,8 @@ fn read_file(file: File) -> Text {
 
 // A file that's opened twice gets one tab, unless it has changed in between.
 fn add(name: Str, origin: Origin, xml: Str, take outcome: Outcome) {
-  if @documents.first_where(open => open.origin == origin and open.name == name and open.xml == xml) is some(same) {
+  if @documents.first_where(open => open.origin == origin and open.name == name and open.xml == xml)
+      is some(same) {
     return show(same.id)
   }
 
@@ -76,7 +77,9 @@ fn add(name: Str, origin: Origin, xml: Str, take outcome: Outcome) {
   @next_id += 1
 }
 
-pub fn edit_copy(original: Document) { add(original.name, :edited_copy, original.xml, original.outcome) }
+pub fn edit_copy(original: Document) {
+  add(original.name, :edited_copy, original.xml, original.outcome)
+}
 
 pub fn rewrite(id: Int, xml: Str) {
   at = @documents.find_where(document => document.id == id) else return

@@ -53,15 +53,18 @@ fn inputs_of(graph: Graph, node: Size) -> List<Size> {
 
 // Each node goes below its inputs, and then the rows that are left empty are closed up.
 fn assign_rows(graph: Graph) -> List<Int> {
-  var rows = List<Int>()
+  var rows = List<Int>(), below_items = 0
   for at, node in graph.nodes {
     below_inputs = inputs_of(graph, at).map(input => rows[input] + 1).max() else 0
     rows.push(match node.subject {
       :figure(:line_amount(_)) => 0
       :figure(:line_discount(_)) => 1
       :figure(:total(:prepaid)) => rows[at - 1]  // That's beside the gross total.
+      :figure(:tax_base(_)) => max(below_inputs, below_items)
       else => max(below_inputs, 2)
     })
+
+    if lane_order(node.subject) is not none { below_items = max(below_items, rows[at] + 1) }
   }
 
   used = Set.of(rows)

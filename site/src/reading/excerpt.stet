@@ -2,15 +2,16 @@
 import ../rules/figure { Source }
 
 const lines_around = 3
-const longest_readable_line = 200
 
 pub data Excerpt { text: Text, first_line: Int }
 
-// Programs often write a whole invoice on one line. The excerpt is then the element alone.
+// Programs often write a whole invoice on one line, so an element is shown alone unless it has a
+// line to itself.
 pub fn excerpt(xml: Str, source: Source) -> Excerpt {
   lines = xml.lines()
-  if lines[source.line - 1].size > longest_readable_line {
-    return Excerpt { text: xml[source.start..source.end], first_line: source.line }
+  element = xml[source.start..source.end]
+  if lines[source.line - 1].trim() != element {
+    return Excerpt { text: element, first_line: source.line }
   }
 
   first_line = max(source.line - lines_around, 1)

@@ -42,5 +42,3 @@ pub fn Exact.rounded(self) -> Money? {
   prove cents == wanted
   Money.of(Euros.units(try Int.of(cents)))
 }
-
-pub fn Exact.is_whole_cents(self) -> Bool { @numerator % @denominator == 0 }

@@ -154,9 +154,8 @@ test "the mistakes are the supplier's slips, and no others" (
   for role, cents in careless.written {
     // A slip that exactly undoes the one before it can't be told from a misprint of that figure.
     undone = report.entry(role).misprint
-    if undone is some(term) {
-      expect careless.slipped.has(report.entry_at(term.figure).figure.role)
-    }
+    undone_role = undone.map(term => report.entry_at(term.figure).figure.role)
+    expect undone is none or careless.slipped.any(slipped => slipped == undone_role)
 
     // By chance, a slip may also leave a figure right, or make the net total the sum of the bases.
     is_own = careless.slipped.has(role)

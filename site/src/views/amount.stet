@@ -1,5 +1,6 @@
 // The numbers on the invoice, each of which opens its working and its source.
 import page
+import ../rules/audit { Entry }
 import ../rules/figure { Role }
 import ../rules/invoice { Quote }
 import ../rules/report { Report }
@@ -8,11 +9,23 @@ import ../words/names { english_name }
 import ../words/notation
 import ./marks { Mark, standing_of }
 
+const digit_pixels = 8
+
+pub fn stated_text(entry: Entry) -> Text {
+  if entry.figure.source is none { "missing" } else { notation.amount(entry.stated()) }
+}
+
+// The room that the longest of these amounts needs. No amount may ever be cut short.
+pub fn amount_pixels(entries: [Entry]) -> Int {
+  largest = entries.map(entry => max(entry.stated().abs(), entry.correct.abs())).max() else 0
+  notation.amount(-largest).char_count() * digit_pixels
+}
+
 // A wrong amount has the correct one pencilled in below it.
 pub view Amount(report: Report, role: Role) {
   entry = report.entry(role)
   standing = standing_of(report, role)
-  text = if entry.figure.source is none { "missing" } else { notation.amount(entry.stated()) }
+  text = stated_text(entry)
 
   <span class="amount" data-standing={standing.name}>
     <FigureButton

@@ -23,7 +23,7 @@ path.stopped { stroke: light-dark(#bd2520, #ff8d84); stroke-width: 1.75; stroke-
 
 .box {
   display: grid;
-  grid-template-columns: minmax(0, 1fr) auto;
+  grid-template-columns: minmax(0, 1fr);
   align-content: center;
   align-items: center;
   gap: 0;
@@ -39,12 +39,15 @@ path.stopped { stroke: light-dark(#bd2520, #ff8d84); stroke-width: 1.75; stroke-
 }
 
 .name, .value { overflow: hidden; text-overflow: ellipsis; white-space: nowrap }
-.name { grid-column: 1 / -1; font-size: 11.5px; opacity: 0.85 }
+.name { font-size: 11.5px; opacity: 0.85 }
 .value { font-size: 13.5px; font-weight: 650; font-variant-numeric: tabular-nums }
 
 .box[data-standing="carried"] { border-color: light-dark(#e0961a, #b98526); background: var(--tint) }
 .box[data-standing="mistake"] { border-color: var(--tone); background: var(--tone); color: var(--paper) }
-.box[data-standing="mistake"] :global(.mark) { background: var(--paper); color: var(--tone) }
+
+.box :global(.mark) { position: absolute; right: -6px; bottom: -6px; box-shadow: 0 0 0 1.5px var(--desk) }
+.box :global(.mark:not([data-standing="mistake"])) { background: var(--tint); border: 1px solid }
+.box :global(.mark svg) { width: 0.7rem; height: 0.7rem }
 
 .box:hover { outline: 2px solid color-mix(in srgb, var(--primary-text) 45%, transparent); outline-offset: 1px }
 .box[aria-current="true"] { outline: 2.5px solid var(--primary-text); outline-offset: 2px }

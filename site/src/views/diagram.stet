@@ -1,26 +1,29 @@
 // The diagram of how the figures lead to the amount due. Its boxes are buttons, over an SVG of
 // links.
-import icons { Icon }
 import ../diagram/graph { Node, Section, graph_of }
 import ../diagram/layout { Layout, box_height, box_width, lay_out }
 import ../rules/figure { Role }
 import ../rules/report { Report }
 import ../selection
 import ../words/names { english_name }
-import ../words/notation
-import ./amount { FigureButton }
+import ./amount { FigureButton, amount_pixels, stated_text }
 import ./marks { Mark, Standing, standing_of }
 
 pub view Diagram(report: Report) {
   live layout = lay_out(graph_of(report, selection.selected?.role))
+  live least_box_pixels = max(amount_pixels(report.audit.entries) + 18, 96)
 
   <section class="diagram" aria-labelledby="diagram-title">
     <header>
       <h2 id="diagram-title">"From the lines to the amount due"</h2>
-      <Legend/>
+      <Legend report={report}/>
     </header>
     <div class="scroller">
-      <div class="canvas" style.min-width="{@layout.width}px" style.height="{@layout.height}px">
+      <div
+        class="canvas"
+        style.min-width="{@layout.width * @least_box_pixels / box_width}px"
+        style.height="{@layout.height}px"
+      >
         <Links layout={@layout}/>
         for box in @layout.boxes key key_of(box.node) {
           <div
@@ -48,9 +51,12 @@ fn key_of(node: Node) -> Text {
   }
 }
 
-view Legend() {
+view Legend(report: Report) {
+  live has_given = report.audit.entries.any(entry => entry.figure.formula.step is :given(_))
+
   <ul class="legend">
-    for standing in [Standing.mistake, :carried, :right] {
+    for standing in [Standing.mistake, :carried, :right, :given] {
+      if standing == :given and not @has_given { continue }
       <li><Mark standing={standing}/>{standing.label}</li>
     }
   </ul>
@@ -73,11 +79,13 @@ view FigureBox(report: Report, role: Role) {
   entry = report.entry(role)
   standing = standing_of(report, role)
 
-  <FigureButton role={role} class="box" data-standing={standing.name}>
-    <span class="name">{english_name(role, report.invoice)}</span>
-    <span class="value">
-      if entry.figure.source is none { "missing" } else { {notation.amount(entry.stated())} }
-    </span>
+  // The supplier names the adjustments, so those names may not fit.
+  name = english_name(role, report.invoice)
+  tip = if role is :adjustment(_) { some(name) } else { none }
+
+  <FigureButton role={role} class="box" data-standing={standing.name} data-tip={tip}>
+    <span class="name">{name}</span>
+    <span class="value">{stated_text(entry)}</span>
     <Mark standing={standing} number={report.mistake_number(role)}/>
     <span class="sr-only">{standing.label}</span>
   </FigureButton>
@@ -102,8 +110,11 @@ view FoldedBox(report: Report, section: Section, node: Node) {
   >
     <span class="name">"{@items} more {if section == :lines { "lines" } else { "items" }}"</span>
     <span class="value">
-      if @mistakes == 0 { "no mistake" } else { {@mistakes.with_noun("mistake", "mistakes")} }
+      if @mistakes == 0 {
+        "no mistake"
+      } else {
+        "{@mistakes} {if @mistakes == 1 { "mistake" } else { "mistakes" }}"
+      }
     </span>
-    <Icon name={icons.chevron_right}/>
   </button>
 }

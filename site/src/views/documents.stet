@@ -44,6 +44,7 @@ view TabLabel(id: Int) {
 
 view Workspace(document: Document) {
   is_copy = document.origin == :edited_copy
+
   <div class="workspace" class.editing={is_copy}>
     match document.outcome {
       :checked(report) => <Summary report={report} is_copy={is_copy}/>

@@ -42,8 +42,9 @@ b { white-space: nowrap }
 .figure-link { display: inline-flex; align-items: center; gap: 0.3rem }
 .figure-link button { text-align: start; white-space: normal }
 
-.working { align-self: start; max-height: 100%; font-size: 0.85rem }
+.working { --background: var(--paper); --row-background: var(--paper); align-self: start; max-height: 100%; font-size: 0.85rem }
 .working :global(:is(th, td, tr)) { height: auto; padding-block: 0.35rem }
+.working :global(th) { background: var(--paper) }
 
 .place { margin: 0 0 0.6rem; color: var(--muted-foreground) }
 

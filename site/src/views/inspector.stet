@@ -74,10 +74,15 @@ view Working(report: Report, at: Size) {
   live has_wrong_input = @rows.any(row => row.from_stated != row.correct)
   live columns = [
     data_table.column("label", "Working", sortable: false, cell_class: "wrap"),
-    data_table.column("from_stated", "Stated figures", sortable: false, numeric: true),
+    data_table.column(
+      "from_stated",
+      if @has_wrong_input { "From stated" } else { "Value" },
+      sortable: false,
+      numeric: true,
+    ),
     data_table.column(
       "correct",
-      "Corrected",
+      "From corrected",
       sortable: false,
       hidden: not @has_wrong_input,
       numeric: true,

@@ -1,5 +1,6 @@
 .lines { max-height: 44rem; border: 0; border-radius: 0; background: none; --row-background: var(--paper) }
 .lines :global(th) { background: var(--paper) }
+.lines :global(th + th) { padding-inline-end: 1.75rem }
 @media (width > 48rem) { .lines :global(td) { padding: 0.55rem 0.2rem; vertical-align: top } }
 
 .item { display: grid; grid-template-columns: minmax(1.3rem, auto) 1fr; column-gap: 0.3rem }

@@ -4,24 +4,38 @@ import extra/data_table
 import ../rules/figure { Role }
 import ../rules/report { Report }
 import ../words/notation
-import ./amount { Amount, QuoteText }
+import ./amount { Amount, QuoteText, amount_pixels }
 
 pub data LineRow { at: Size, description: Text }
 pub LineRow is fields.Fields
 
-const columns = [
-  data_table.column("description", "Item", sortable: false, cell_class: "wrap"),
-  data_table.column("amount", "Amount", width: 104, numeric: true, has_data: false),
-  data_table.column("discount", "Discount", width: 120, numeric: true, has_data: false),
-  data_table.column("net", "Net €", width: 104, numeric: true, has_data: false),
-]
+fn columns_for(report: Report) -> List<data_table.Column> {
+  // Beside its amount, a cell has a mark, and a discount also has its percentage.
+  width = amount_pixels(report.audit.entries) + 34
+  has_no_discounts = report.invoice.lines.all(line => line.discount is none)
+
+  [
+    data_table.column("description", "Item", sortable: false, cell_class: "wrap"),
+    amount_column("amount", "Amount", width, has_no_discounts),
+    amount_column("discount", "Discount", width + 30, has_no_discounts),
+    amount_column("net", "Net €", width, false),
+  ]
+}
+
+fn amount_column(
+  field: Str,
+  label: Str,
+  width: data_table.Width,
+  hidden: Bool,
+) -> data_table.Column {
+  data_table.column(field, label, hidden: hidden, width: width, numeric: true, has_data: false)
+}
 
 pub view LineTable(report: Report) {
   live lines = report.invoice.lines
   live rows = List.filled_by(@lines.size, at => LineRow { at, description: @lines[at].description })
-  live has_discounts = @lines.any(line => line.discount is not none)
-  live shown = columns.filter(column => @has_discounts or column.field is "description" | "net")
-  live table = data_table.table(@rows, row => "{row.at}", @shown, is_paged: false)
+  live columns = columns_for(report)
+  live table = data_table.table(@rows, row => "{row.at}", @columns, is_paged: false)
 
   <data_table.Table table={@table} label="Invoice lines" class="lines">
     view cell(row, field) { <Cell report={report} at={row.at} field={field}/> }

@@ -30,7 +30,7 @@ pub view Mark(standing: Standing, number: Int? = none) {
   <span class="mark" data-standing={standing.name} aria-hidden="true">
     match standing {
       :right => <Icon name={icons.check}/>
-      :given => <Icon name={icons.dot}/>
+      :given => <Icon name={icons.equal}/>
       :mistake => if number is some(shown) { "{shown}" } else { "!" }
       :carried => <Icon name={icons.corner_down_right}/>
     }

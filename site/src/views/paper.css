@@ -27,10 +27,11 @@ h2 { grid-column: 1 / -1; font-size: 1.2rem }
 
 .seller strong { margin-inline-end: auto; font: 700 1.4rem var(--font-heading) }
 .seller span, small, .small-print { color: var(--muted-foreground); font-size: 0.78rem }
-.buyer { display: grid; align-content: start }
+.seller .street { display: flex; flex-wrap: wrap; column-gap: 0.7rem }
+.buyer, .buyer .street { display: grid; align-content: start }
 
 .facts { display: block }
-.facts div { display: flex; justify-content: space-between; gap: 1.25rem }
+.facts div { display: flex; align-items: baseline; justify-content: space-between; gap: 1.25rem }
 
 .totals { display: block; justify-self: end; width: min(100%, 26rem) }
 .totals > div { display: flex; justify-content: space-between; gap: 1rem; padding: 0.25rem 0.2rem }

@@ -41,8 +41,7 @@ view Heading(invoice: Invoice) {
 
 view Address(party: Party) {
   <strong>{party.name}</strong>
-  <span>{party.street}</span>
-  <span>{party.city}</span>
+  <div class="street"><span>{party.street}</span><span>{party.city}</span></div>
 }
 
 view Fact(label: Str, text: Str) {
@@ -73,17 +72,20 @@ view Totals(report: Report) {
 }
 
 view Total(report: Report, role: Role, children: view(), ...div) {
+  is_deducted = role == :total(:prepaid) or report.entry(role).figure.is_deducted
+
   <div ...>
     <dt>{english_name(role, report.invoice)} children()</dt>
-    <dd><Amount report={report} role={role}/></dd>
+    <dd>
+      if is_deducted { "−" }<Amount report={report} role={role}/>
+    </dd>
   </div>
 }
 
 view Terms(adjustment: Adjustment, at: Size) {
   <small>
-    if adjustment.kind == :discount { "less " } else { "plus " }
     match adjustment.basis {
-      :flat => "a flat sum"
+      :flat => "Flat sum"
       :quoted(quote) => <QuoteText quote={quote} role={:adjustment(at)}/>
       :percent(percent) => "{notation.percent(percent)} of the lines at this rate"
     }

@@ -1,4 +1,6 @@
 import test_tabs { css, open_tab }
+import ../samples { Sample }
+import ../test_steps { drop, inspect, open_sample }
 
 with test_tabs
 
@@ -20,4 +22,27 @@ test "wrong amounts are corrected, and only the first is marked as a mistake" {
   expect tab.texts(css(".amount[data-standing=mistake] .correction")) == ["17,33"]
   expect tab.texts(css(".amount[data-standing=carried] .correction")).join(" ")
     == "1,73 15,60 699,00 745,04 652,04 123,89 130,40 875,44 875,44"
+}
+
+test "discounts show their terms, and what's deducted has a minus" {
+  tab = open_sample(:clean)
+  expect tab.texts(css(".lines .rate")) == ["15%"]
+  expect tab.texts(css(".totals small"))
+    == ["2% of the lines at this rate · VAT 19%", "243 kg at 31,50 € per 100 · VAT 19%"]
+  expect tab.texts(css(".totals dd")).filter(text => text.starts_with("−"))
+    == ["− 72,49", "− 1.500,00"]
+  expect tab.texts(css(".amount[data-standing=given] .stated")) == ["1.500,00"]
+}
+
+test "a tax group that the invoice leaves out is shown as missing" {
+  tab = open_tab("/")
+  drop(
+    tab,
+    "a.xml",
+    Sample.clean.xml.replace("<TaxRate>7</TaxRate>\n    <Net>", "<TaxRate>5</TaxRate>\n    <Net>"),
+  )
+  expect tab.count(css(".stated", text: "missing")) == 2
+  inspect(tab, "Base for 5%")
+  expect tab.texts(css(".comparison, .place"))
+    == ["Not stated, should be 114,00 €", "The XML has no element for this."]
 }

@@ -56,7 +56,11 @@ fn too_high_or_low(difference: Euros) -> Text {
 
 pub fn describe_effect(on_due: Euros) -> Text {
   if on_due == 0 { return "It doesn't reach the amount due." }
-  if on_due > 0 { "It adds {euros(on_due)} to the amount due." } else { "It takes {euros(-on_due)} off the amount due." }
+  if on_due > 0 {
+    "It adds {euros(on_due)} to the amount due."
+  } else {
+    "It takes {euros(-on_due)} off the amount due."
+  }
 }
 
 pub fn headline(report: Report) -> Text {
