@@ -63,7 +63,7 @@ test "the XML opens at the selected figure, and a sample can be downloaded" {
   tab = open_tab("/")
   inspect(tab, "Amount due")
   tab.click("XML")
-  expect tab.has_text(css(".pane"), "<Due>2712.38</Due>")
+  expect tab.has_text(css(".pane [class*=marked]"), "<Due>2712.38</Due>")
   tab.click("Download")
   expect tab.downloads().size == 1
 }

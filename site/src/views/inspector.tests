@@ -29,7 +29,7 @@ test "every amount on the invoice leads to the element that states it" {
     inspect(tab, name)
     at = lines.find_where(line => line.contains(element)) else panic("the sample has it")
     expect tab.texts(css(".place"))[0].starts_with("XML line {at + 1} ")
-    expect tab.has_text(css(".source"), element)
+    expect tab.has_text(css(".source [class*=marked]"), element)
   }
 }
 

@@ -60,3 +60,12 @@ test "the letter is copied in the language that's chosen, and is about the invoi
   tab.click("Done")
   expect tab.count(css(".wording")) == 0
 }
+
+test "a mistake has the same number everywhere, and each tab counts its own" {
+  tab = open_sample(:two_mistakes)
+  for part in [".summary", ".paper", ".canvas"] {
+    expect tab.texts(css("{part} .mark[data-standing=mistake]")) == ["1", "2"]
+  }
+
+  expect tab.texts(css(".document-bar .mark")) == ["1", "2"]
+}
