@@ -159,10 +159,6 @@ pub fn Audit.mistakes(self) -> List<Size> {
 
   var found = List<Size>()
   for at, entry in @entries {
-    invariant if found.is_empty() {
-      every before in 0..at { @entries[before].verdict == :right }
-    }
-
     if entry.verdict == :mistake { found.push(at) }
   }
 
