@@ -1,0 +1,168 @@
+// A model supplier works out invoices with its own arithmetic, and slips where it's told to. It
+// shares no calculation with the page, which has to find just those slips.
+import ./figure { Role }
+import ./money { Fine, Percent }
+
+pub table Rate | tenths: Int {
+  standard     | 190
+  reduced      | 70
+  forestry     | 55
+  exempt       | 0
+}
+
+pub fn Rate.percent(self) -> Percent { Fine.units(@tenths * 100_000) }
+
+pub table Per | units: Int {
+  one         | 1
+  dozen       | 12
+  hundred     | 100
+  thousand    | 1000
+}
+
+// The digits of a number, and how many of them come after the point.
+pub data Numeral<Digits> { digits: Digits, places: Places }
+pub type Places = Int where 0 <= it <= 6
+pub type QuantityDigits = Int where -500 <= it <= 50_000
+pub type PriceDigits = Int where -500 <= it <= 999_999
+pub type ShareDigits = Int where 0 <= it <= 100_000_000
+
+// The decimals keep every total within the format's twelve digits.
+pub data Offer { quantity: Numeral<QuantityDigits>, price: Numeral<PriceDigits>, per: Per }
+  where quantity.places + price.places >= 1
+
+// A percentage. Digits that would make it more than 100 wrap around.
+pub data Share { digits: ShareDigits, places: Places }
+
+pub fn Share.wrapped_digits(self) -> Int { @digits % (100 * 10.pow(@places) + 1) }
+
+pub type Reduction = flat(u16) | share(Share)
+pub data Item { offer: Offer, rate: Rate, discount: Reduction? }
+
+pub type Terms = flat(u16) | share(Share) | offer(Offer)
+pub data Extra { is_discount: Bool, terms: Terms, rate: Rate }
+
+pub type Items = List<Item> where 1 <= it.size <= 6
+pub type Extras = List<Extra> where it.size <= 3
+pub data Order { items: Items, extras: Extras, prepaid: u16? }
+
+// Each figure's amount, in cents.
+pub type Ledger = Map<Role, Int>
+
+pub fn Order.rates(self) -> List<Rate> {
+  Rate.all.filter(rate => @items.any(it => it.rate == rate) or @extras.any(it => it.rate == rate))
+}
+
+// Every figure, after all that it's worked out from.
+pub fn Order.roles(self) -> List<Role> {
+  var roles = List<Role>()
+  for at, item in @items {
+    if item.discount is not none { roles += [:line_amount(at), :line_discount(at)] }
+    roles.push(:line_net(at))
+  }
+
+  roles.push(:total(:lines))
+  for at in 0..@extras.size { roles.push(:adjustment(at)) }
+  for rate in @rates() { roles += [:tax_base(rate.percent()), :tax(rate.percent())] }
+  roles += [:total(:net), :total(:tax), :total(:gross)]
+  if @prepaid is not none { roles.push(:total(:prepaid)) }
+  roles + [:total(:due)]
+}
+
+// A flat sum or a prepayment isn't worked out, so it can't be worked out wrongly.
+pub fn Order.calculated_roles(self) -> List<Role> {
+  @roles().filter(role => match role {
+    :line_discount(at) => @items[at].discount is some(:share(_))
+    :adjustment(at) => @extras[at].terms is not :flat(_)
+    else => role != :total(:prepaid)
+  })
+}
+
+// One step of the calculation, from the amounts that are `known` so far.
+pub fn Order.work_out(self, role: Role, known: Ledger) -> Int {
+  match role {
+    :line_amount(at) => @items[at].offer.cents()
+    :line_discount(at) => match @items[at].discount {
+      some(:flat(cents)) => Int(cents)
+      some(:share(share)) => share.taken_of(known[:line_amount(at)])
+      none => panic("the line has no discount")
+    }
+    :line_net(at) if @items[at].discount is none => @items[at].offer.cents()
+    :line_net(at) => known[:line_amount(at)] - known[:line_discount(at)]
+    :total(:lines) => Rate.all.sum(rate => @add_lines_at(rate, known))
+    :adjustment(at) => match @extras[at].terms {
+      :flat(cents) => Int(cents)
+      :share(share) => share.taken_of(@goods_at(@extras[at].rate, known))
+      :offer(offer) => offer.cents()
+    }
+    :tax_base(percent) => @goods_at(rate_of(percent), known) + @extras_at(rate_of(percent), known)
+    :tax(percent) => rounded(known[:tax_base(percent)] * rate_of(percent).tenths, 1000)
+    :total(:net) => known[:total(:lines)] + Rate.all.sum(rate => @extras_at(rate, known))
+    :total(:tax) => @rates().sum(rate => known[:tax(rate.percent())])
+    :total(:gross) => known[:total(:net)] + known[:total(:tax)]
+    :total(:prepaid) => Int(@prepaid else 0)
+    :total(:due) => known[:total(:gross)] - (@prepaid else 0)
+  }
+}
+
+fn Order.goods_at(self, rate: Rate, known: Ledger) -> Int {
+  if @items.all(it => it.rate == rate) { known[:total(:lines)] } else { @add_lines_at(rate, known) }
+}
+
+fn Order.add_lines_at(self, rate: Rate, known: Ledger) -> Int {
+  var total = 0
+  for at, item in @items {
+    if item.rate == rate { total += known[:line_net(at)] }
+  }
+
+  total
+}
+
+fn Order.extras_at(self, rate: Rate, known: Ledger) -> Int {
+  var total = 0
+  for at, extra in @extras {
+    if extra.rate != rate { continue }
+    if extra.is_discount {
+      total -= known[:adjustment(at)]
+    } else {
+      total += known[:adjustment(at)]
+    }
+  }
+
+  total
+}
+
+fn rate_of(percent: Percent) -> Rate {
+  Rate.all.first_where(rate => rate.percent() == percent) else panic("there's no such rate")
+}
+
+fn Offer.cents(self) -> Int {
+  scale = 10.pow(@quantity.places + @price.places)
+  rounded(@quantity.digits * @price.digits * 100, scale * @per.units)
+}
+
+fn Share.taken_of(self, cents: Int) -> Int {
+  rounded(i128(cents) * @wrapped_digits(), 100 * 10.pow(@places))
+}
+
+fn rounded(numerator: i128, denominator: Int) -> Int {
+  size = Int((numerator.abs() + denominator / 2) / denominator)
+  if numerator < 0 { -size } else { size }
+}
+
+// How many cents to add at which step.
+pub data Slip { step: u8, cents: SlipCents }
+pub type SlipCents = Int where -999 <= it <= 999
+
+pub data Bill { order: Order, printed: Ledger = Map(), slipped: List<Role> = [] }
+
+pub fn bill(order: Order, slips: [Slip]) -> Bill {
+  steps = order.calculated_roles()
+  var made = Bill { order }
+  for role in order.roles() {
+    slip = slips.sum(it => if steps[it.step % steps.size] == role { it.cents } else { 0 })
+    if slip != 0 { made.slipped.push(role) }
+    made.printed[role] = order.work_out(role, made.printed) + slip
+  }
+
+  made
+}
