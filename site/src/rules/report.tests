@@ -55,7 +55,8 @@ test "mistyping the gross total adds just one mistake" (order: Order, slips: Lis
 
   before = report_on(careless)
   gross = before.entry(:total(:gross)).stated()
-  after =
-    Report(read_invoice(print(careless).replace("<Gross>{gross}", "<Gross>{gross + 1_000_000}")))
+  after = Report(
+    read_invoice(print(careless).xml.replace("<Gross>{gross}", "<Gross>{gross + 1_000_000}"))
+  )
   expect after.traces.size == before.traces.size + 1
 }

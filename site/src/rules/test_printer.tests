@@ -1,23 +1,46 @@
-// Writes the model supplier's bill as XML.
+// Writes the model supplier's bill as XML, and notes where it puts each number.
 import ../reading/reader { read_invoice }
-import ./figure { Role }
+import ./figure { Role, Source }
 import ./report { Report }
 import ./test_supplier { Bill, Extra, Item, Ledger, Offer, Rate, Share }
 
-type Printer { amounts: Ledger, xml: Text = "", open_tags: List<Text> = [] }
+// What stands between two tags. The remark has wide characters, and elements that aren't there.
+pub table Spacing | text: Str {
+  tight           | ""
+  indented        | "\n  "
+  remarked        | "\n<!-- Größe: <Net>1 €</Net>\n <Tax/> -->\n\t"
+}
 
-pub fn report_on(bill: Bill) -> Report { Report(read_invoice(print(bill))) }
+pub data Style { spacing: Spacing = :tight, has_totals_first: Bool = false }
 
-pub fn print(bill: Bill) -> Text {
-  var printer = Printer { amounts: bill.printed }
+pub data Printout {
+  xml: Text = "",
+  amounts: Map<Role, Source> = Map(),
+  // These are kept under the figure that they go into.
+  quantities: Map<Role, Source> = Map(),
+  prices: Map<Role, Source> = Map(),
+}
+
+type Printer {
+  ledger: Ledger,
+  spacing: Spacing,
+  out: Printout = Printout {},
+  open_tags: List<Text> = [],
+}
+
+pub fn report_on(bill: Bill) -> Report { Report(read_invoice(print(bill).xml)) }
+
+pub fn print(bill: Bill, style: Style = Style {}) -> Printout {
+  var printer = Printer { ledger: bill.printed, spacing: style.spacing }
   printer.open("Invoice")
   printer.heading()
+  if style.has_totals_first { printer.totals() }
   for at, item in bill.order.items { printer.line(at, item) }
   for at, extra in bill.order.extras { printer.extra(at, extra) }
   for rate in bill.order.rates() { printer.group(rate) }
-  printer.totals()
+  if not style.has_totals_first { printer.totals() }
   printer.close()
-  printer.xml
+  printer.out
 }
 
 fn Printer.heading(edit self) {
@@ -33,7 +56,7 @@ fn Printer.heading(edit self) {
 fn Printer.line(edit self, at: Size, item: Item) {
   @open("Line")
   @leaf("Description", "Part")
-  @offer(item.offer)
+  @offer(if item.discount is none { :line_net(at) } else { :line_amount(at) }, item.offer)
   @rate(item.rate)
   percent = if item.discount is some(:share(share)) { " percent='{share_text(share)}'" } else { "" }
   @amount(:line_amount(at), "Amount")
@@ -48,7 +71,7 @@ fn Printer.extra(edit self, at: Size, extra: Extra) {
   match extra.terms {
     :flat(_) => {}
     :share(share) => @leaf("Percent", share_text(share))
-    :offer(offer) => @offer(offer)
+    :offer(offer) => @offer(:adjustment(at), offer)
   }
 
   @rate(extra.rate)
@@ -75,35 +98,38 @@ fn Printer.totals(edit self) {
   @close()
 }
 
-fn Printer.offer(edit self, offer: Offer) {
-  @leaf("Quantity", decimal(offer.quantity.digits, offer.quantity.places))
-  @leaf(
-    "Price",
-    decimal(offer.price.digits, offer.price.places),
-    attribute: " per='{offer.per.units}'",
-  )
+fn Printer.offer(edit self, role: Role, offer: Offer) {
+  quantity = @leaf("Quantity", decimal(offer.quantity.digits, offer.quantity.places))
+  per = " per='{offer.per.units}'"
+  price = @leaf("Price", decimal(offer.price.digits, offer.price.places), attribute: per)
+  @out.quantities[role] = quantity
+  @out.prices[role] = price
 }
 
 fn Printer.rate(edit self, rate: Rate) { @leaf("TaxRate", decimal(rate.tenths, 1)) }
 
 // Writes nothing if the bill has no such figure.
 fn Printer.amount(edit self, role: Role, tag: Str, attribute: Str = "") {
-  cents = @amounts.get(role) else return
-  @leaf(tag, decimal(cents, 2), attribute: attribute)
+  cents = @ledger.get(role) else return
+  source = @leaf(tag, decimal(cents, 2), attribute: attribute)
+  @out.amounts[role] = source
 }
 
-fn Printer.leaf(edit self, tag: Str, text: Str, attribute: Str = "") {
-  @xml += "<{tag}{attribute}>{text}</{tag}>"
+fn Printer.leaf(edit self, tag: Str, text: Str, attribute: Str = "") -> ignorable Source {
+  @out.xml += @spacing.text
+  (start, line) = (@out.xml.size, @out.xml.bytes.count(byte => byte == '\n') + 1)
+  @out.xml += "<{tag}{attribute}>{text}</{tag}>"
+  Source { path: "/{@open_tags.join("/")}/{tag}", line, start, end: @out.xml.size }
 }
 
 fn Printer.open(edit self, tag: Str) {
-  @xml += "<{tag}>"
+  @out.xml += "{@spacing.text}<{tag}>"
   @open_tags.push(tag)
 }
 
 fn Printer.close(edit self) {
   tag = @open_tags.pop() else panic("no element is open")
-  @xml += "</{tag}>"
+  @out.xml += "{@spacing.text}</{tag}>"
 }
 
 fn share_text(share: Share) -> Text { decimal(share.wrapped_digits(), share.places) }

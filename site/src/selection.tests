@@ -1,0 +1,22 @@
+import ./reading/reader { read_invoice }
+import ./rules/test_printer { Style, print }
+import ./rules/test_supplier { Order, Slip, bill }
+
+test "each amount, quantity and price leads to the very element that states it" (
+  order: Order,
+  slips: List<Slip>,
+  style: Style,
+) {
+  careless = bill(order, slips)
+  printout = print(careless, style: style)
+  report = Report(read_invoice(printout.xml))
+  for role in order.roles() {
+    expect report.entry(role).stated().units == careless.printed[role]
+    expect Selection { role, part: :amount }.source(report) == printout.amounts.get(role)
+  }
+
+  for role, quantity in printout.quantities {
+    expect Selection { role, part: :quantity }.source(report) == quantity
+    expect Selection { role, part: :price }.source(report) == printout.prices[role]
+  }
+}
