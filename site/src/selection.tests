@@ -1,13 +1,13 @@
 import ./reading/reader { read_invoice }
 import ./rules/test_printer { Style, print }
-import ./rules/test_supplier { Order, Slip, bill }
+import ./rules/test_supplier { Faults, Order }
 
 test "each amount, quantity and price leads to the very element that states it" (
   order: Order,
-  slips: List<Slip>,
+  faults: Faults,
   style: Style,
 ) {
-  careless = bill(order, slips)
+  careless = faults.on(order)
   printout = print(careless, style: style)
   report = Report(read_invoice(printout.xml))
   for role in order.roles() {

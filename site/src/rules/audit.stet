@@ -85,16 +85,29 @@ pub spec fn has_wrong_input(entry: Entry, earlier: [Entry]) -> Bool {
 
 // Each formula may name only the figures before its own.
 pub fn Audit.new(figures: [Figure]) -> Audit {
-  claim if succeeds { result.entries.map(entry => entry.figure) == figures }
+  claim if succeeds {
+    result.entries.size == figures.size and every at, entry in result.entries {
+      entry.figure == figures[at] or entry.figure == figures[at].by_other_way()
+    }
+  }
 
   var audit = Audit {}
-
-  // allow(slow-guard): It only goes over the terms that are about to be added up.
   for figure in figures { audit.add(figure) }
   audit
 }
 
+// The entry keeps the way by which it was judged, so that's the one that the page shows.
 fn Audit.add(edit self, figure: Figure) {
+  var entry = @entry_for(figure)
+  if entry.verdict == :mistake and figure.other_terms is not none {
+    other = @entry_for(figure.by_other_way())
+    if other.verdict != :mistake { entry = other }
+  }
+
+  @entries.push(entry)
+}
+
+fn Audit.entry_for(self, figure: Figure) -> Entry {
   require every term in figure.formula.terms { term.figure < @entries.size }
 
   (step, terms) = (figure.formula.step, figure.formula.terms)
@@ -104,7 +117,7 @@ fn Audit.add(edit self, figure: Figure) {
   is_explained = figure.stated == correct or figure.stated == from_stated
   misprint = if is_explained { none } else { @find_misprint(figure) }
   verdict = judge(figure.stated == correct, figure.stated == from_stated, misprint is not none)
-  @entries.push(Entry { figure, from_stated, correct, verdict, misprint })
+  Entry { figure, from_stated, correct, verdict, misprint }
 }
 
 table judge(is_correct: Bool, follows_from_stated: Bool, passes_over_misprint: Bool) -> Verdict {

@@ -1,14 +1,22 @@
 // The page against the model supplier, from the XML to the report.
-import ../reading/reader { read_invoice }
 import ./audit { Verdict }
-import ./test_printer { print, report_on }
-import ./test_supplier { Order, Slip, bill }
+import ./test_judge { judge }
+import ./test_printer { report_on }
+import ./test_supplier { Faults, Mishap, Order, Slip, SlipCents, bill }
+
+// No slips add up to this, so nothing explains it by chance.
+const glaring_cents = 100_000_000
+
+fn blamed(report: Report) -> List<Role> {
+  report.traces.map(trace => report.entry_at(trace.mistake).figure.role)
+}
 
 test "every figure is recomputed as a careful supplier would have written it" (
   order: Order,
   slips: List<Slip>,
+  mishaps: List<Mishap>,
 ) {
-  report = report_on(bill(order, slips))
+  report = report_on(bill(order, slips, mishaps: mishaps))
   expect report.audit.entries.size == order.roles().size
   for role, cents in bill(order, []).printed { expect report.entry(role).correct.units == cents }
 }
@@ -42,8 +50,9 @@ test "the mistakes are the supplier's slips, and no others" (order: Order, slips
 test "the mistakes' shares add up to each figure's whole difference" (
   order: Order,
   slips: List<Slip>,
+  mishaps: List<Mishap>,
 ) {
-  report = report_on(bill(order, slips))
+  report = report_on(bill(order, slips, mishaps: mishaps))
   for at, entry in report.audit.entries {
     expect report.traces.sum(trace => trace.shares.get(at) else 0) == entry.difference()
   }
@@ -53,10 +62,51 @@ test "mistyping the gross total adds just one mistake" (order: Order, slips: Lis
   careless = bill(order, slips)
   if careless.slipped.any(role => role is :total(:gross | :due)) { return }
 
-  before = report_on(careless)
-  gross = before.entry(:total(:gross)).stated()
-  after = Report(
-    read_invoice(print(careless).xml.replace("<Gross>{gross}", "<Gross>{gross + 1_000_000}"))
-  )
-  expect after.traces.size == before.traces.size + 1
+  after = report_on(careless.misprinted(:total(:gross), glaring_cents))
+  expect after.traces.size == report_on(careless).traces.size + 1
+}
+
+test "a lone slip or misprint is found just where it's made, whichever figure that is" (
+  order: Order,
+  cents: SlipCents,
+) {
+  for step, role in order.calculated_roles() {
+    made: List<Role> = if cents == 0 { [] } else { [role] }
+    expect blamed(report_on(bill(order, [Slip { step: u8(step), cents }]))) == made
+    expect blamed(report_on(bill(order, []).misprinted(role, cents))) == made
+  }
+}
+
+test "whichever figure is mistyped, no honest one is blamed for it" (
+  order: Order,
+  faults: Faults,
+  cents: SlipCents?,
+) {
+  careless = bill(order, faults.slips)
+  for role in order.calculated_roles() {
+    if careless.slipped.has(role) { continue }
+
+    // A small misprint may just undo an earlier slip. The invoice is then the very one that a slip
+    // in the next total would give.
+    mistyped = careless.misprinted(role, cents else glaring_cents)
+    if cents is not none and judge(mistyped)[role] != :mistake { continue }
+    expect blamed(report_on(mistyped)).filter(it => not careless.slipped.has(it)) == [role]
+  }
+}
+
+test "leaving out a tax group is one mistake, unless its base is zero" (order: Order) {
+  for rate in order.rates() {
+    base: Role = :tax_base(rate.percent())
+    made: List<Role> = if bill(order, []).printed[base] == 0 { [] } else { [base] }
+    expect blamed(report_on(bill(order, [], mishaps: [:group_forgotten(rate)]))) == made
+    expect blamed(report_on(bill(order, [], mishaps: [:group_not_printed(rate)]))) == made
+  }
+}
+
+test "any mix of faults gets the verdicts of a plain judge" (order: Order, faults: Faults) {
+  careless = faults.on(order)
+  report = report_on(careless)
+  for role, verdict in judge(careless) {
+    expect (role, report.entry(role).verdict) == (role, verdict)
+  }
 }

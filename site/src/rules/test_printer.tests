@@ -37,7 +37,10 @@ pub fn print(bill: Bill, style: Style = Style {}) -> Printout {
   if style.has_totals_first { printer.totals() }
   for at, item in bill.order.items { printer.line(at, item) }
   for at, extra in bill.order.extras { printer.extra(at, extra) }
-  for rate in bill.order.rates() { printer.group(rate) }
+  for rate in bill.order.rates() {
+    if not bill.left_out.has(:tax_base(rate.percent())) { printer.group(rate) }
+  }
+
   if not style.has_totals_first { printer.totals() }
   printer.close()
   printer.out

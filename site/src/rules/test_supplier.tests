@@ -45,6 +45,9 @@ pub type Items = List<Item> where 1 <= it.size <= 6
 pub type Extras = List<Extra> where it.size <= 3
 pub data Order { items: Items, extras: Extras, prepaid: u16? }
 
+// Where there are two honest ways to a figure, which one the supplier takes.
+pub data Habits { adds_up_bases: Bool = false }
+
 // Each figure's amount, in cents.
 pub type Ledger = Map<Role, Int>
 
@@ -78,7 +81,7 @@ pub fn Order.calculated_roles(self) -> List<Role> {
 }
 
 // One step of the calculation, from the amounts that are `known` so far.
-pub fn Order.work_out(self, role: Role, known: Ledger) -> Int {
+pub fn Order.work_out(self, role: Role, known: Ledger, habits: Habits = Habits {}) -> Int {
   match role {
     :line_amount(at) => @items[at].offer.cents()
     :line_discount(at) => match @items[at].discount {
@@ -96,6 +99,7 @@ pub fn Order.work_out(self, role: Role, known: Ledger) -> Int {
     }
     :tax_base(percent) => @goods_at(rate_of(percent), known) + @extras_at(rate_of(percent), known)
     :tax(percent) => rounded(known[:tax_base(percent)] * rate_of(percent).tenths, 1000)
+    :total(:net) if habits.adds_up_bases => @rates().sum(rate => known[:tax_base(rate.percent())])
     :total(:net) => known[:total(:lines)] + Rate.all.sum(rate => @extras_at(rate, known))
     :total(:tax) => @rates().sum(rate => known[:tax(rate.percent())])
     :total(:gross) => known[:total(:net)] + known[:total(:tax)]
@@ -153,16 +157,52 @@ fn rounded(numerator: i128, denominator: Int) -> Int {
 pub data Slip { step: u8, cents: SlipCents }
 pub type SlipCents = Int where -999 <= it <= 999
 
-pub data Bill { order: Order, printed: Ledger = Map(), slipped: List<Role> = [] }
+// After a slip the supplier calculates on with the wrong amount, and after a misprint with the one
+// that it meant. A tax group can go missing in either of those ways.
+pub type Mishap = misprint(Slip) | group_forgotten(Rate) | group_not_printed(Rate)
 
-pub fn bill(order: Order, slips: [Slip]) -> Bill {
+// With only a few, most figures are honest, and so can be blamed unfairly.
+pub data Faults { slips: List<Slip>, mishaps: List<Mishap> }
+  where slips.size <= 4 and mishaps.size <= 3
+
+pub data Bill {
+  order: Order,
+  // A figure that's left out is here as zero.
+  printed: Ledger = Map(),
+  slipped: List<Role> = [],
+  left_out: List<Role> = [],
+}
+
+pub fn bill(order: Order, slips: [Slip], mishaps: [Mishap] = []) -> Bill {
+  misprints = mishaps.filter_map(it => if it is :misprint(slip) { some(slip) } else { none })
   steps = order.calculated_roles()
-  var made = Bill { order }
+  var made = Bill { order }, meant: Ledger = Map()
   for role in order.roles() {
-    slip = slips.sum(it => if steps[it.step % steps.size] == role { it.cents } else { 0 })
+    slip = cents_at(role, steps, slips)
     if slip != 0 { made.slipped.push(role) }
-    made.printed[role] = order.work_out(role, made.printed) + slip
+    meant[role] = order.work_out(role, meant) + slip
+    made.printed[role] = meant[role] + cents_at(role, steps, misprints)
+
+    if role is :tax_base(percent) | :tax(percent) {
+      is_forgotten = mishaps.has(:group_forgotten(rate_of(percent)))
+      if is_forgotten { meant[role] = 0 }
+      if is_forgotten or mishaps.has(:group_not_printed(rate_of(percent))) {
+        made.printed[role] = 0
+        made.left_out.push(role)
+      }
+    }
   }
 
   made
+}
+
+pub fn Faults.on(self, order: Order) -> Bill { bill(order, @slips, mishaps: @mishaps) }
+
+pub fn Bill.misprinted(take self, role: Role, cents: Int) -> Bill {
+  @printed[role] += cents
+  self
+}
+
+fn cents_at(role: Role, steps: [Role], slips: [Slip]) -> Int {
+  slips.sum(slip => if steps[slip.step % steps.size] == role { slip.cents } else { 0 })
 }

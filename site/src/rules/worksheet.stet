@@ -24,6 +24,7 @@ fn Worksheet.add(
   role: Role,
   amount: Amount,
   formula: Formula,
+  other_terms: List<Term>? = none,
   taxed_at: Percent? = none,
   is_deducted: Bool = false,
 ) -> Term {
@@ -31,6 +32,7 @@ fn Worksheet.add(
     role,
     stated: amount.value,
     formula,
+    other_terms,
     source: amount.source,
     taxed_at,
     is_deducted,
@@ -91,7 +93,7 @@ fn Worksheet.lines_at(self, rate: Percent) -> List<Term> {
 }
 
 fn Worksheet.add_totals(edit self, totals: Totals) {
-  net = @add(:total(:net), totals.net, @net_formula(totals.net))
+  net = @add_net(totals)
   tax = @add(:total(:tax), totals.tax, @sum_of(role => role is :tax(_)))
   gross = @add(:total(:gross), totals.gross, Formula { step: :sum, terms: [net, tax] })
   due = match totals.prepaid {
@@ -102,12 +104,16 @@ fn Worksheet.add_totals(edit self, totals: Totals) {
   _ = @add(:total(:due), totals.due, due)
 }
 
-// There are two honest ways to the net total, which agree unless an earlier figure is wrong. A
-// supplier who added up the tax bases correctly mustn't be blamed for taking that way.
-fn Worksheet.net_formula(self, net: Amount) -> Formula {
+// The net total follows from the items, and also from the tax bases. The way that the supplier
+// seems to have taken comes first.
+fn Worksheet.add_net(edit self, totals: Totals) -> Term {
   by_items = @sum_of(role => role is :total(:lines) | :adjustment(_))
   by_bases = @sum_of(role => role is :tax_base(_))
-  if @adds_up_to(by_bases, net) and not @adds_up_to(by_items, net) { by_bases } else { by_items }
+  if @adds_up_to(by_bases, totals.net) and not @adds_up_to(by_items, totals.net) {
+    @add(:total(:net), totals.net, by_bases, other_terms: by_items.terms)
+  } else {
+    @add(:total(:net), totals.net, by_items, other_terms: by_bases.terms)
+  }
 }
 
 fn Worksheet.adds_up_to(self, sum: Formula, amount: Amount) -> Bool {

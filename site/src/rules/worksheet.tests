@@ -39,3 +39,10 @@ test "a tax group with nothing in it is one mistake" {
   groups = group_xml(19, 100, 19) + group_xml(7, 100, 7)
   expect mistakes_in([line_xml(100, 100, 19), groups, totals_xml(100, 100, 26)]) == [:tax_base(7)]
 }
+
+test "a net total that adds a wrong base, and passes over a misprint in another, isn't blamed" {
+  lines = line_xml(100, 100, 19) + line_xml(100, 100, 7)
+  groups = group_xml(19, 100, 19) + group_xml(7, 1000, 7)
+  expect mistakes_in([lines, freight, groups, totals_xml(200, 200, 26)])
+    == [:tax_base(19), :tax_base(7)]
+}
