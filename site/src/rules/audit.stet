@@ -4,6 +4,7 @@
 // they should be. The second says whether it's wrong, and the first says whose fault that is.
 import ./figure { Figure }
 import ./formula { Term, cents_after }
+import ./hindsight { fits_better }
 import ./money { Euros, Money, TooLarge }
 
 pub type Verdict = right | mistake | carried
@@ -92,16 +93,19 @@ pub fn Audit.new(figures: [Figure]) -> Audit {
   }
 
   var audit = Audit {}
-  for figure in figures { audit.add(figure) }
+  for _ in figures { audit.add_next(figures) }
   audit
 }
 
 // The entry keeps the way by which it was judged, so that's the one that the page shows.
-fn Audit.add(edit self, figure: Figure) {
-  var entry = @entry_for(figure)
-  if entry.verdict == :mistake and figure.other_terms is not none {
-    other = @entry_for(figure.by_other_way())
-    if other.verdict != :mistake { entry = other }
+fn Audit.add_next(edit self, figures: [Figure]) {
+  at = @entries.size
+  var entry = @entry_for(figures[at])
+  if entry.verdict == :mistake and figures[at].other_terms is not none {
+    other = @entry_for(figures[at].by_other_way())
+    if other.verdict != :mistake or fits_better(figures, at, other.from_stated, entry.from_stated) {
+      entry = other
+    }
   }
 
   @entries.push(entry)

@@ -1,6 +1,6 @@
 // The page against the model supplier, from the XML to the report.
 import ./audit { Verdict }
-import ./test_judge { judge }
+import ./test_judge { follows, judge }
 import ./test_printer { report_on }
 import ./test_supplier { Faults, Mishap, Order, Slip, SlipCents, bill }
 
@@ -24,17 +24,14 @@ test "every figure is recomputed as a careful supplier would have written it" (
 test "the mistakes are the supplier's slips, and no others" (order: Order, slips: List<Slip>) {
   (careless, careful) = (bill(order, slips), bill(order, []))
   report = report_on(careless)
-  bases = careless.printed.map((role, cents) => if role is :tax_base(_) { cents } else { 0 }).sum()
   for role, cents in careless.printed {
     // A slip that exactly undoes the one before it can't be told from a misprint of that figure.
     undone = report.entry(role).misprint
     undone_role = undone.map(term => report.entry_at(term.figure).figure.role)
     expect undone is none or careless.slipped.any(slipped => slipped == undone_role)
 
-    // By chance, a slip may also leave a figure right, or make the net total the sum of the bases.
-    is_own = careless.slipped.has(role)
-      and undone is none
-      and not (role == :total(:net) and cents == bases)
+    // By chance, a slip may also leave a figure right, or give just what its other way does.
+    is_own = careless.slipped.has(role) and undone is none and not follows(careless, role)
     expected: Verdict = if cents == careful.printed.get(role) {
       :right
     } else if is_own {
@@ -83,13 +80,17 @@ test "whichever figure is mistyped, no honest one is blamed for it" (
   cents: SlipCents?,
 ) {
   careless = bill(order, faults.slips)
+  slips_found = blamed(report_on(careless))
   for role in order.calculated_roles() {
     if careless.slipped.has(role) { continue }
-
-    // A small misprint may just undo an earlier slip. The invoice is then the very one that a slip
-    // in the next total would give.
     mistyped = careless.misprinted(role, cents else glaring_cents)
-    if cents is not none and judge(mistyped)[role] != :mistake { continue }
+
+    // By chance, a small misprint may undo an earlier slip, or a later slip may give just what the
+    // mistyped figure's other way does. Other faults would then have printed the very same invoice.
+    verdicts = judge(mistyped)
+    if cents is not none and verdicts[role] != :mistake { continue }
+    if slips_found.any(slip => verdicts[slip] != :mistake) { continue }
+
     expect blamed(report_on(mistyped)).filter(it => not careless.slipped.has(it)) == [role]
   }
 }

@@ -30,7 +30,8 @@ pub fn tax_figures(items: [Figure], groups: Map<Percent, TaxGroup>) -> List<Figu
     group = groups.get(rate)
     base = Term { figure: items.size + figures.size }
     combined = Formula { step: :sum, terms: taxed_terms(items, rate) }
-    figures.push(group_figure(:tax_base(rate), group?.base, combined))
+    other_terms = line_by_line(combined.terms, items)
+    figures.push(Figure { ..group_figure(:tax_base(rate), group?.base, combined), other_terms })
     figures.push(group_figure(:tax(rate), group?.tax, Formula {
       step: :percent(rate),
       terms: [base],
@@ -79,6 +80,12 @@ pub fn taxed_terms(items: [Figure], rate: Percent) -> List<Term> {
   }
 
   terms
+}
+
+// If the terms begin with the sum of the lines, returns them with the lines in its place.
+pub fn line_by_line(terms: [Term], items: [Figure]) -> List<Term>? {
+  first = items[(try terms.first()).figure]
+  if first.role == :total(:lines) { first.formula.terms + terms[1..] } else { none }
 }
 
 fn rates_in_use(items: [Figure], groups: Map<Percent, TaxGroup>) -> Set<Percent> {

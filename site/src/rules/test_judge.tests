@@ -4,6 +4,8 @@ import ./audit { Verdict }
 import ./figure { Role }
 import ./test_supplier { Bill, Habits, bill }
 
+const ways: List<Habits> = [Habits {}, Habits { adds_up_bases: true, adds_lines_afresh: true }]
+
 pub fn judge(sent: Bill) -> Map<Role, Verdict> {
   careful = bill(sent.order, [])
   var verdicts = Map<Role, Verdict>(), mistakes = List<Role>()
@@ -21,13 +23,18 @@ pub fn judge(sent: Bill) -> Map<Role, Verdict> {
   verdicts
 }
 
-fn follows(sent: Bill, role: Role) -> Bool {
-  [Habits {}, Habits { adds_up_bases: true }].any(
-    habits => sent.order.work_out(role, sent.printed, habits: habits) == sent.printed[role]
-  )
+pub fn follows(sent: Bill, role: Role) -> Bool {
+  ways.any(way => sent.order.work_out(role, sent.printed, way) == sent.printed[role])
 }
 
+// What a mistake should have said is the amount that leaves the fewest figures unexplained.
 fn passes_over(sent: Bill, role: Role, mistake: Role) -> Bool {
-  meant = sent.order.work_out(mistake, sent.printed)
-  follows(sent.misprinted(mistake, meant - sent.printed[mistake]), role)
+  amended = ways.map(way => {
+    meant = sent.order.work_out(mistake, sent.printed, way)
+    sent.misprinted(mistake, meant - sent.printed[mistake])
+  })
+
+  best = amended.min_by(it => it.printed.count((other, _) => not follows(it, other)))
+    else panic("there are two ways")
+  follows(best, role)
 }

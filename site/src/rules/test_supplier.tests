@@ -43,10 +43,15 @@ pub data Extra { is_discount: Bool, terms: Terms, rate: Rate }
 
 pub type Items = List<Item> where 1 <= it.size <= 6
 pub type Extras = List<Extra> where it.size <= 3
-pub data Order { items: Items, extras: Extras, prepaid: u16? }
+pub data Order { items: Items, extras: Extras, prepaid: u16?, habits: Habits }
 
 // Where there are two honest ways to a figure, which one the supplier takes.
-pub data Habits { adds_up_bases: Bool = false }
+pub data Habits {
+  // Its net total is the sum of its tax bases.
+  adds_up_bases: Bool = false,
+  // Its bases and percentages start from the lines themselves, even if all have one rate.
+  adds_lines_afresh: Bool = false,
+}
 
 // Each figure's amount, in cents.
 pub type Ledger = Map<Role, Int>
@@ -81,7 +86,7 @@ pub fn Order.calculated_roles(self) -> List<Role> {
 }
 
 // One step of the calculation, from the amounts that are `known` so far.
-pub fn Order.work_out(self, role: Role, known: Ledger, habits: Habits = Habits {}) -> Int {
+pub fn Order.work_out(self, role: Role, known: Ledger, habits: Habits) -> Int {
   match role {
     :line_amount(at) => @items[at].offer.cents()
     :line_discount(at) => match @items[at].discount {
@@ -94,10 +99,11 @@ pub fn Order.work_out(self, role: Role, known: Ledger, habits: Habits = Habits {
     :total(:lines) => Rate.all.sum(rate => @add_lines_at(rate, known))
     :adjustment(at) => match @extras[at].terms {
       :flat(cents) => Int(cents)
-      :share(share) => share.taken_of(@goods_at(@extras[at].rate, known))
+      :share(share) => share.taken_of(@goods_at(@extras[at].rate, known, habits))
       :offer(offer) => offer.cents()
     }
-    :tax_base(percent) => @goods_at(rate_of(percent), known) + @extras_at(rate_of(percent), known)
+    :tax_base(percent) =>
+      @goods_at(rate_of(percent), known, habits) + @extras_at(rate_of(percent), known)
     :tax(percent) => rounded(known[:tax_base(percent)] * rate_of(percent).tenths, 1000)
     :total(:net) if habits.adds_up_bases => @rates().sum(rate => known[:tax_base(rate.percent())])
     :total(:net) => known[:total(:lines)] + Rate.all.sum(rate => @extras_at(rate, known))
@@ -108,8 +114,12 @@ pub fn Order.work_out(self, role: Role, known: Ledger, habits: Habits = Habits {
   }
 }
 
-fn Order.goods_at(self, rate: Rate, known: Ledger) -> Int {
-  if @items.all(it => it.rate == rate) { known[:total(:lines)] } else { @add_lines_at(rate, known) }
+fn Order.goods_at(self, rate: Rate, known: Ledger, habits: Habits) -> Int {
+  if @items.all(it => it.rate == rate) and not habits.adds_lines_afresh {
+    known[:total(:lines)]
+  } else {
+    @add_lines_at(rate, known)
+  }
 }
 
 fn Order.add_lines_at(self, rate: Rate, known: Ledger) -> Int {
@@ -180,7 +190,7 @@ pub fn bill(order: Order, slips: [Slip], mishaps: [Mishap] = []) -> Bill {
   for role in order.roles() {
     slip = cents_at(role, steps, slips)
     if slip != 0 { made.slipped.push(role) }
-    meant[role] = order.work_out(role, meant) + slip
+    meant[role] = order.work_out(role, meant, order.habits) + slip
     made.printed[role] = meant[role] + cents_at(role, steps, misprints)
 
     if role is :tax_base(percent) | :tax(percent) {

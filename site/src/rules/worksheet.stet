@@ -3,7 +3,7 @@ import ./figure { Figure, Role }
 import ./formula { Formula, Term }
 import ./invoice { Adjustment, Amount, Invoice, Line, Totals }
 import ./money { Percent }
-import ./tax { tax_figures, taxed_terms }
+import ./tax { line_by_line, tax_figures, taxed_terms }
 
 type Worksheet { figures: List<Figure> = [] }
 
@@ -83,6 +83,7 @@ fn Worksheet.add_adjustment(edit self, at: Size, adjustment: Adjustment) {
     :adjustment(at),
     adjustment.amount,
     formula,
+    other_terms: line_by_line(formula.terms, @figures),
     taxed_at: adjustment.rate,
     is_deducted: adjustment.kind == :discount,
   )

@@ -46,3 +46,21 @@ test "a net total that adds a wrong base, and passes over a misprint in another,
   expect mistakes_in([lines, freight, groups, totals_xml(200, 200, 26)])
     == [:tax_base(19), :tax_base(7)]
 }
+
+test "a gross total isn't blamed when a net total that was added up from the bases is mistyped" {
+  totals = totals_xml(100, 100, 19).replace("<Net>100", "<Net>1000")
+  expect mistakes_in([line_xml(100, 100, 19), freight, group_xml(19, 100, 19), totals])
+    == [:tax_base(19), :total(:net)]
+}
+
+test "a base that correctly adds a wrong line isn't blamed, though the sum of the lines is right" {
+  parts = [line_xml(100, 110, 19), group_xml(19, 110, 20.90), totals_xml(100, 100, 20.90)]
+  expect mistakes_in(parts) == [:line_net(0)]
+}
+
+test "a percentage of a wrong line isn't blamed, though the sum of the lines is right" {
+  terms = "<Reason>Rebate</Reason><Percent>10</Percent><TaxRate>19</TaxRate>"
+  rebate = "<Discount>{terms}<Amount>11</Amount></Discount>"
+  parts = [line_xml(100, 110, 19), rebate, group_xml(19, 89, 16.91), totals_xml(100, 89, 16.91)]
+  expect mistakes_in(parts) == [:line_net(0)]
+}
