@@ -58,6 +58,14 @@ pub type Audit { pub readonly entries: List<Entry> = [] }
   claim every entry in @entries {
     if entry.figure.stated == entry.from_stated { entry.verdict != :mistake }
   }
+  // Nor is one that's worked out correctly by its other way, or that by either way follows from
+  // what one mistyped figure should have said.
+  claim every at in 0..@entries.size {
+    if @entries[at].verdict == :mistake {
+      has_no_excuse(@entries[at].figure, @entries[..at])
+        and has_no_excuse(@entries[at].figure.by_other_way(), @entries[..at])
+    }
+  }
   // No wrong figure goes unexplained: one that's carried has a wrong input. So the first wrong
   // figure is always reported as a mistake.
   claim every at in 0..@entries.size {
@@ -67,6 +75,17 @@ pub type Audit { pub readonly entries: List<Entry> = [] }
   claim every at in 0..@entries.size {
     if @entries[at].verdict == :carried { follows_from_inputs(@entries[at], @entries[..at]) }
   }
+
+pub spec fn has_no_excuse(figure: Figure, earlier: [Entry]) -> Bool {
+  (step, terms) = (figure.formula.step, figure.formula.terms)
+  if any term in terms { term.figure >= earlier.size } { return false }
+  total = stated_total(terms, earlier)
+  figure.stated.units != cents_after(step, total) and every term in terms {
+    input = earlier[term.figure]
+    slip = term.sign() * (input.figure.stated.units - input.from_stated.units)
+    if input.verdict == :mistake { figure.stated.units != cents_after(step, total - slip) }
+  }
+}
 
 pub spec fn follows_from_inputs(entry: Entry, earlier: [Entry]) -> Bool {
   term = entry.misprint else return entry.figure.stated == entry.from_stated
@@ -113,6 +132,14 @@ fn Audit.add_next(edit self, figures: [Figure]) {
 
 fn Audit.entry_for(self, figure: Figure) -> Entry {
   require every term in figure.formula.terms { term.figure < @entries.size }
+  claim if succeeds { result.figure == figure and is_recomputed(result, @entries) }
+  claim if succeeds {
+    (result.verdict == :right) == (figure.stated == result.correct) and match result.verdict {
+      :right => true
+      :carried => has_wrong_input(result, @entries) and follows_from_inputs(result, @entries)
+      :mistake => has_no_excuse(figure, @entries)
+    }
+  }
 
   (step, terms) = (figure.formula.step, figure.formula.terms)
   from_stated = step.apply(@sum_as_stated(terms)) else fail TooLarge {}
