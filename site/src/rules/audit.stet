@@ -195,6 +195,8 @@ pub fn Audit.sum_as_correct(self, terms: [Term]) -> i128 {
 // The positions of the figures where a disagreement begins.
 pub fn Audit.mistakes(self) -> List<Size> {
   claim every at in 0..@entries.size { result.has(at) == (@entries[at].verdict == :mistake) }
+  claim every at in result { at < @entries.size }
+  claim every number in 1..result.size { result[number - 1] < result[number] }
 
   // An invoice with a wrong figure is never passed as clean.
   claim if result.is_empty() {

@@ -9,10 +9,22 @@ import ./worksheet { figures_of }
 pub type Report {
   pub readonly invoice: Invoice,
   pub readonly audit: Audit,
-  // There's one trace for each mistake, in the order of the calculation.
   pub readonly traces: List<Trace>,
   positions: Map<Role, Size>,
 }
+  // The headline, the tab's mark and the letter go by the traces. Those are the mistakes, each once
+  // and in the order of the calculation.
+  claim every at, entry in @audit.entries {
+    if entry.verdict == :mistake {
+      any trace in @traces { trace.mistake == at }
+    }
+  }
+  claim every trace in @traces {
+    trace.mistake < @audit.entries.size and @audit.entries[trace.mistake].verdict == :mistake
+  }
+  claim every number in 1..@traces.size { @traces[number - 1].mistake < @traces[number].mistake }
+  // An invoice is passed as clean just when every figure is correct.
+  claim @traces.is_empty() == every entry in @audit.entries { entry.figure.stated == entry.correct }
 
 pub fn Report.new(take invoice: Invoice) -> Report {
   audit = Audit(figures_of(invoice))
@@ -33,6 +45,12 @@ pub fn Report.entry(self, role: Role) -> read Entry {
 
 // Mistakes are numbered from 1. Returns none for a figure that isn't one.
 pub fn Report.mistake_number(self, role: Role) -> Int? {
+  claim if result is some(number) {
+    @traces.get(number - 1) is some(trace) and trace.mistake == @position(role)
+  }
+
+  claim (result is none) == every trace in @traces { trace.mistake != @position(role) }
+
   at = try @position(role)
   if @entry_at(at).verdict != :mistake { return none }
   @traces.partition_point(trace => trace.mistake < at) + 1

@@ -13,6 +13,8 @@ pub data Trace { key mistake: Size, shares: Map<Size, Euros> }
 data Use { by: Size, sign: Int }
 
 pub fn trace_mistakes(audit: Audit) -> List<Trace> {
+  claim if succeeds { result.map(trace => trace.mistake) == audit.mistakes() }
+
   uses = uses_of(audit.entries)
   var totals = audit.entries.map(entry => total_used(audit, entry))
   var traces = List<Trace>()
@@ -41,6 +43,8 @@ fn total_used(audit: Audit, entry: Entry) -> i128 {
 }
 
 fn mend(mistake: Size, entries: [Entry], uses: [List<Use>], edit totals: List<i128>) -> Trace {
+  claim if succeeds { result.mistake == mistake }
+
   var shares = Map<Size, Euros>()
 
   // The figures that are still to be moved, and how many cents each one's total loses.

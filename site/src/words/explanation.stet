@@ -64,6 +64,9 @@ pub fn describe_effect(on_due: Euros) -> Text {
 }
 
 pub fn headline(report: Report) -> Text {
+  claim (result == "This invoice adds up")
+    == every entry in report.audit.entries { entry.figure.stated == entry.correct }
+
   mistakes = match report.traces.size {
     0 => return "This invoice adds up"
     1 => "One mistake"
