@@ -103,13 +103,15 @@ pub spec fn has_wrong_input(entry: Entry, earlier: [Entry]) -> Bool {
   }
 }
 
+pub spec fn are_entries_for(entries: [Entry], figures: [Figure]) -> Bool {
+  entries.size == figures.size and every at, entry in entries {
+    entry.figure == figures[at] or entry.figure == figures[at].by_other_way()
+  }
+}
+
 // Each formula may name only the figures before its own.
 pub fn Audit.new(figures: [Figure]) -> Audit {
-  claim if succeeds {
-    result.entries.size == figures.size and every at, entry in result.entries {
-      entry.figure == figures[at] or entry.figure == figures[at].by_other_way()
-    }
-  }
+  claim if succeeds { are_entries_for(result.entries, figures) }
 
   var audit = Audit {}
   for _ in figures { audit.add_next(figures) }

@@ -1,10 +1,13 @@
 // An invoice with all that checking it has found.
-import ./audit { Audit, Entry }
-import ./figure { Role }
+import ./audit { Audit, Entry, are_entries_for }
+import ./figure { Figure, Role }
 import ./invoice { Invoice }
 import ./money { Euros }
+import ./statement { amount_for, has_figure, repeats, times_listed }
 import ./trace { Trace, trace_mistakes }
 import ./worksheet { figures_of }
+
+part proofs/report
 
 pub type Report {
   pub readonly invoice: Invoice,
@@ -12,6 +15,13 @@ pub type Report {
   pub readonly traces: List<Trace>,
   positions: Map<Role, Size>,
 }
+  // Each amount that the invoice states is exactly one entry, which has its value and its source.
+  claim every role: Role { @positions.has(role) == has_figure(@invoice, role) }
+  claim every role, at in @positions { @audit.entries.get(at)?.figure.role == role }
+  claim every at, entry in @audit.entries {
+    @positions.get(entry.figure.role) == at
+      and repeats(entry.figure, amount_for(@invoice, entry.figure.role))
+  }
   // The headline, the tab's mark and the letter go by the traces. Those are the mistakes, each once
   // and in the order of the calculation.
   claim every at, entry in @audit.entries {
@@ -27,12 +37,23 @@ pub type Report {
   claim @traces.is_empty() == every entry in @audit.entries { entry.figure.stated == entry.correct }
 
 pub fn Report.new(take invoice: Invoice) -> Report {
-  audit = Audit(figures_of(invoice))
-  var positions = Map<Role, Size>()
-  for at, entry in audit.entries { positions[entry.figure.role] = at }
+  figures = figures_of(invoice)
+  audit = Audit(figures)
+  proof entries_are_the_amounts(audit.entries, figures, invoice)
 
+  positions = positions_of(audit.entries)
   traces = trace_mistakes(audit)
   Report { invoice, audit, traces, positions }
+}
+
+fn positions_of(entries: [Entry]) -> Map<Role, Size> {
+  proved require entries.all_distinct(entry => entry.figure.role)
+  claim every role, at in result { entries.get(at)?.figure.role == role }
+  claim every at, entry in entries { result.get(entry.figure.role) == at }
+
+  var positions = Map<Role, Size>()
+  for at, entry in entries { positions[entry.figure.role] = at }
+  positions
 }
 
 pub fn Report.position(self, role: Role) -> Size? { @positions.get(role) }

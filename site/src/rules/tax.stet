@@ -3,6 +3,7 @@ import ./figure { Figure, Role }
 import ./formula { Formula, Term }
 import ./invoice { Amount, TaxGroup }
 import ./money { Percent }
+import ./statement { repeats, times_listed }
 
 // Returns a base and then a tax for each rate. They're meant to come straight after `items`.
 pub fn tax_figures(items: [Figure], groups: Map<Percent, TaxGroup>) -> List<Figure> {
@@ -19,12 +20,20 @@ pub fn tax_figures(items: [Figure], groups: Map<Percent, TaxGroup>) -> List<Figu
     }
   }
 
+  // A rate that's stated or in use has one base and one tax, and there's nothing else.
+  claim every role: Role {
+    times_listed(result, role)
+      == Int(role is :tax_base(rate) | :tax(rate) and is_in_use(rate, items, groups))
+  }
+
+  claim every figure in result { is_from_group(figure, groups) }
+
   var figures = List<Figure>()
   rates = rates_in_use(items, groups)
   for rate in rates {
-    invariant every other: Percent {
-      is_done = rates.has(other) and not _rest.has(other)
-      figures.count(figure => figure.role == :tax(other)) == if is_done { 1 } else { 0 }
+    invariant every role: Role {
+      is_done = role is :tax_base(other) | :tax(other) and rates.has(other) and not _rest.has(other)
+      times_listed(figures, role) == Int(is_done)
     }
 
     group = groups.get(rate)
@@ -38,7 +47,23 @@ pub fn tax_figures(items: [Figure], groups: Map<Percent, TaxGroup>) -> List<Figu
     }))
   }
 
+  prove every item in items {
+    if item.taxed_at is some(rate) { times_listed(figures, :tax(rate)) == 1 }
+  }
+
   figures
+}
+
+pub spec fn is_in_use(rate: Percent, items: [Figure], groups: Map<Percent, TaxGroup>) -> Bool {
+  groups.has(rate) or any item in items { item.taxed_at == rate }
+}
+
+pub spec fn is_from_group(figure: Figure, groups: Map<Percent, TaxGroup>) -> Bool {
+  figure.taxed_at is none and not figure.is_deducted and match figure.role {
+    :tax_base(rate) => repeats(figure, groups.get(rate)?.base)
+    :tax(rate) => repeats(figure, groups.get(rate)?.tax)
+    else => false
+  }
 }
 
 spec fn is_base(figure: Figure, rate: Percent, items: [Figure]) -> Bool {
@@ -89,9 +114,7 @@ pub fn line_by_line(terms: [Term], items: [Figure]) -> List<Term>? {
 }
 
 fn rates_in_use(items: [Figure], groups: Map<Percent, TaxGroup>) -> Set<Percent> {
-  claim every item in items {
-    if item.taxed_at is some(rate) { result.has(rate) }
-  }
+  claim every rate: Percent { result.has(rate) == is_in_use(rate, items, groups) }
 
   var rates = Set.of(groups.keys())
   for item in items {

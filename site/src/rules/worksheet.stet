@@ -3,18 +3,25 @@ import ./figure { Figure, Role }
 import ./formula { Formula, Term }
 import ./invoice { Adjustment, Amount, Invoice, Line, Totals }
 import ./money { Percent }
-import ./tax { line_by_line, tax_figures, taxed_terms }
+import ./statement { amount_for, has_figure, has_rate, repeats, times_listed }
+import ./tax { is_in_use, line_by_line, tax_figures, taxed_terms }
+
+part proofs/worksheet
 
 type Worksheet { figures: List<Figure> = [] }
 
 // The amount due comes last.
 pub fn figures_of(invoice: Invoice) -> List<Figure> {
-  var sheet = Worksheet {}
-  sheet.add_lines(invoice.lines, invoice.totals.lines)
-  for at, adjustment in invoice.adjustments { sheet.add_adjustment(at, adjustment) }
+  // Each stated amount becomes exactly one figure, with its own value and source.
+  claim every role: Role { times_listed(result, role) == Int(has_figure(invoice, role)) }
 
-  sheet.figures.append(tax_figures(sheet.figures, invoice.tax_groups))
-  sheet.add_totals(invoice.totals)
+  claim every figure in result { repeats(figure, amount_for(invoice, figure.role)) }
+
+  var sheet = Worksheet {}
+  sheet.add_lines(invoice)
+  sheet.add_adjustments(invoice)
+  sheet.add_taxes(invoice)
+  sheet.add_totals(invoice)
   sheet.figures
 }
 
@@ -43,7 +50,11 @@ fn Worksheet.add(
 
 // If all the lines have one rate, their stated sum is what goes into that rate's base. Adding them
 // up afresh would report a slip in that sum a second time.
-fn Worksheet.add_lines(edit self, lines: [Line], total: Amount) {
+fn Worksheet.add_lines(edit self, invoice: Invoice) {
+  proved require @figures.is_empty()
+  claim has_reached(@figures, invoice, :adjustment(0))
+
+  lines = invoice.lines
   shared_rate = if lines.all(line => line.rate == lines[0].rate) {
     lines.first()?.rate
   } else {
@@ -51,12 +62,19 @@ fn Worksheet.add_lines(edit self, lines: [Line], total: Amount) {
   }
 
   for at, line in lines {
+    invariant has_reached(@figures, invoice, :line(at))
+
     formula = @add_line_steps(at, line)
     taxed_at = if shared_rate is none { some(line.rate) } else { none }
     _ = @add(:line_net(at), line.net, formula, taxed_at: taxed_at)
   }
 
-  _ = @add(:total(:lines), total, @sum_of(role => role is :line_net(_)), taxed_at: shared_rate)
+  _ = @add(
+    :total(:lines),
+    invoice.totals.lines,
+    @sum_of(role => role is :line_net(_)),
+    taxed_at: shared_rate,
+  )
 }
 
 // Adds the figures that come before a line's net amount, and returns the formula for that.
@@ -70,6 +88,17 @@ fn Worksheet.add_line_steps(edit self, at: Size, line: Line) -> Formula {
   }
 
   difference(before, @add(:line_discount(at), discount.amount, formula))
+}
+
+fn Worksheet.add_adjustments(edit self, invoice: Invoice) {
+  proved require has_reached(@figures, invoice, :adjustment(0))
+  claim has_reached(@figures, invoice, :adjustment(invoice.adjustments.size))
+
+  for at, adjustment in invoice.adjustments {
+    invariant has_reached(@figures, invoice, :adjustment(at))
+
+    @add_adjustment(at, adjustment)
+  }
 }
 
 fn Worksheet.add_adjustment(edit self, at: Size, adjustment: Adjustment) {
@@ -93,7 +122,19 @@ fn Worksheet.lines_at(self, rate: Percent) -> List<Term> {
   taxed_terms(@figures, rate).filter(term => @figures[term.figure].role is not :adjustment(_))
 }
 
-fn Worksheet.add_totals(edit self, totals: Totals) {
+fn Worksheet.add_taxes(edit self, invoice: Invoice) {
+  proved require has_reached(@figures, invoice, :adjustment(invoice.adjustments.size))
+  claim has_reached(@figures, invoice, :totals)
+
+  proof rates_are_the_invoices(@figures, invoice)
+  @figures.append(tax_figures(@figures, invoice.tax_groups))
+}
+
+fn Worksheet.add_totals(edit self, invoice: Invoice) {
+  proved require has_reached(@figures, invoice, :totals)
+  claim has_reached(@figures, invoice, :end)
+
+  totals = invoice.totals
   net = @add_net(totals)
   tax = @add(:total(:tax), totals.tax, @sum_of(role => role is :tax(_)))
   gross = @add(:total(:gross), totals.gross, Formula { step: :sum, terms: [net, tax] })
