@@ -28,6 +28,15 @@ pub fn tax_figures(items: [Figure], groups: Map<Percent, TaxGroup>) -> List<Figu
 
   claim every figure in result { is_from_group(figure, groups) }
 
+  claim every figure in result {
+    if figure.role is :tax_base(rate) {
+      is_base(figure, rate, items)
+        and is_line_by_line(figure.other_terms, figure.formula.terms, items)
+    } else {
+      figure.other_terms is none
+    }
+  }
+
   var figures = List<Figure>()
   rates = rates_in_use(items, groups)
   for rate in rates {
@@ -66,20 +75,18 @@ pub spec fn is_from_group(figure: Figure, groups: Map<Percent, TaxGroup>) -> Boo
   }
 }
 
-spec fn is_base(figure: Figure, rate: Percent, items: [Figure]) -> Bool {
+pub spec fn is_base(figure: Figure, rate: Percent, items: [Figure]) -> Bool {
   figure.role == :tax_base(rate)
     and figure.formula.step == :sum
-    and counts_each_once(figure.formula.terms, rate, items)
+    and counts_each_once(figure.formula.terms, items, item => item.taxed_at == rate)
 }
 
-spec fn counts_each_once(terms: [Term], rate: Percent, items: [Figure]) -> Bool {
-  has_no_others = every term in terms {
-    term.figure < items.size and items[term.figure].taxed_at == rate
-  }
+pub spec fn counts_each_once(terms: [Term], items: [Figure], is_part: fn(Figure) -> Bool) -> Bool {
+  has_no_others = every term in terms { term.figure < items.size and is_part(items[term.figure]) }
 
   has_none_twice = every at in 1..terms.size { terms[at - 1].figure < terms[at].figure }
   has_all = every at in 0..items.size {
-    if items[at].taxed_at == rate {
+    if is_part(items[at]) {
       terms.has(Term { figure: at, is_subtracted: items[at].is_deducted })
     }
   }
@@ -87,15 +94,15 @@ spec fn counts_each_once(terms: [Term], rate: Percent, items: [Figure]) -> Bool 
   has_no_others and has_none_twice and has_all
 }
 
-spec fn is_percent_of(formula: Formula, rate: Percent, base: Int) -> Bool {
+pub spec fn is_percent_of(formula: Formula, rate: Percent, base: Int) -> Bool {
   formula.step == :percent(rate)
     and formula.terms is [term]
     and term.figure == base
     and not term.is_subtracted
 }
 
-pub fn taxed_terms(items: [Figure], rate: Percent) -> List<Term> {
-  claim counts_each_once(result, rate, items)
+fn taxed_terms(items: [Figure], rate: Percent) -> List<Term> {
+  claim counts_each_once(result, items, item => item.taxed_at == rate)
 
   var terms = List<Term>()
   for at, item in items {
@@ -109,8 +116,18 @@ pub fn taxed_terms(items: [Figure], rate: Percent) -> List<Term> {
 
 // If the terms begin with the sum of the lines, returns them with the lines in its place.
 pub fn line_by_line(terms: [Term], items: [Figure]) -> List<Term>? {
+  claim is_line_by_line(result, terms, items)
+
   first = items[(try terms.first()).figure]
   if first.role == :total(:lines) { first.formula.terms + terms[1..] } else { none }
+}
+
+pub spec fn is_line_by_line(other: List<Term>?, terms: [Term], items: [Figure]) -> Bool {
+  if terms is [first, ..] and items.get(first.figure) is some(sum) and sum.role == :total(:lines) {
+    other is some(lines) and lines == sum.formula.terms + terms[1..]
+  } else {
+    other is none
+  }
 }
 
 fn rates_in_use(items: [Figure], groups: Map<Percent, TaxGroup>) -> Set<Percent> {

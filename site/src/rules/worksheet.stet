@@ -1,14 +1,23 @@
 // Lists an invoice's figures in the order in which they're worked out, each with its formula.
+import ./arithmetic {
+  Reading, Way, adjustments_at, all_adjustments, all_bases, all_lines, all_taxes, cents, goods_at,
+  is_only_rate, line_net, lines_at, rates_of, signed_amount, worked_out,
+}
+import ./faithful { are_faithful, gives, is_faithful, term_cents, terms_total }
 import ./figure { Figure, Role }
-import ./formula { Formula, Term }
-import ./invoice { Adjustment, Amount, Invoice, Line, Totals }
+import ./formula { Formula, Term, cents_after }
+import ./invoice { Adjustment, Amount, Invoice, Line }
 import ./money { Percent }
 import ./statement { amount_for, has_figure, has_rate, repeats, times_listed }
-import ./tax { is_in_use, line_by_line, tax_figures, taxed_terms }
+import ./tax {
+  counts_each_once, is_base, is_in_use, is_line_by_line, is_percent_of, line_by_line, tax_figures,
+}
 
-part proofs/worksheet
+part proofs/worksheet, proofs/sums, proofs/formulas
 
-type Worksheet { figures: List<Figure> = [] }
+type Worksheet { invoice: read Invoice, figures: List<Figure> = [] }
+  claim are_faithful(@figures, @invoice)
+  claim every method { identical(@invoice, old @invoice) }
 
 // The amount due comes last.
 pub fn figures_of(invoice: Invoice) -> List<Figure> {
@@ -17,11 +26,14 @@ pub fn figures_of(invoice: Invoice) -> List<Figure> {
 
   claim every figure in result { repeats(figure, amount_for(invoice, figure.role)) }
 
-  var sheet = Worksheet {}
-  sheet.add_lines(invoice)
-  sheet.add_adjustments(invoice)
-  sheet.add_taxes(invoice)
-  sheet.add_totals(invoice)
+  // Each formula takes in just the figures that it should, with their signs.
+  claim are_faithful(result, invoice)
+
+  var sheet = Worksheet { invoice }
+  sheet.add_lines()
+  sheet.add_adjustments()
+  sheet.add_taxes()
+  sheet.add_totals()
   sheet.figures
 }
 
@@ -35,6 +47,24 @@ fn Worksheet.add(
   taxed_at: Percent? = none,
   is_deducted: Bool = false,
 ) -> Term {
+  spec added = Figure {
+    role,
+    stated: amount.value,
+    formula,
+    other_terms,
+    source: amount.source,
+    taxed_at,
+    is_deducted,
+  }
+
+  proved require is_faithful(added, @figures, @invoice)
+  claim @figures == old @figures + [added]
+    and result.figure == old @figures.size
+    and not result.is_subtracted
+  claim every other: Role {
+    times_listed(@figures, other) == times_listed(old @figures, other) + Int(other == role)
+  }
+
   @figures.push(Figure {
     role,
     stated: amount.value,
@@ -48,13 +78,13 @@ fn Worksheet.add(
   Term { figure: @figures.size - 1 }
 }
 
-// If all the lines have one rate, their stated sum is what goes into that rate's base. Adding them
-// up afresh would report a slip in that sum a second time.
-fn Worksheet.add_lines(edit self, invoice: Invoice) {
+// If all the lines have one rate, their stated sum is what goes into that rate's base, and adding
+// them up afresh is its other way.
+fn Worksheet.add_lines(edit self) {
   proved require @figures.is_empty()
-  claim has_reached(@figures, invoice, :adjustment(0))
+  claim has_reached(@figures, @invoice, :adjustment(0))
 
-  lines = invoice.lines
+  lines = @invoice.lines
   shared_rate = if lines.all(line => line.rate == lines[0].rate) {
     lines.first()?.rate
   } else {
@@ -62,23 +92,23 @@ fn Worksheet.add_lines(edit self, invoice: Invoice) {
   }
 
   for at, line in lines {
-    invariant has_reached(@figures, invoice, :line(at))
+    invariant has_reached(@figures, @invoice, :line(at))
 
     formula = @add_line_steps(at, line)
     taxed_at = if shared_rate is none { some(line.rate) } else { none }
     _ = @add(:line_net(at), line.net, formula, taxed_at: taxed_at)
   }
 
-  _ = @add(
-    :total(:lines),
-    invoice.totals.lines,
-    @sum_of(role => role is :line_net(_)),
-    taxed_at: shared_rate,
-  )
+  sum = @sum_of(it => it.role is :line_net(_))
+  proof lines_add_up(@figures, @invoice, :line(lines.size))
+  proof terms_add_pile(sum.terms, @figures, :lines, @invoice)
+  _ = @add(:total(:lines), @invoice.totals.lines, sum, taxed_at: shared_rate)
 }
 
 // Adds the figures that come before a line's net amount, and returns the formula for that.
 fn Worksheet.add_line_steps(edit self, at: Size, line: Line) -> Formula {
+  proved require @invoice.lines.get(at) == line
+
   priced = Formula { step: :priced(line.quote.pricing()) }
   discount = line.discount else return priced
   before = @add(:line_amount(at), discount.before, priced)
@@ -90,53 +120,77 @@ fn Worksheet.add_line_steps(edit self, at: Size, line: Line) -> Formula {
   difference(before, @add(:line_discount(at), discount.amount, formula))
 }
 
-fn Worksheet.add_adjustments(edit self, invoice: Invoice) {
-  proved require has_reached(@figures, invoice, :adjustment(0))
-  claim has_reached(@figures, invoice, :adjustment(invoice.adjustments.size))
+fn Worksheet.add_adjustments(edit self) {
+  proved require has_reached(@figures, @invoice, :adjustment(0))
+  claim has_reached(@figures, @invoice, :adjustment(@invoice.adjustments.size))
 
-  for at, adjustment in invoice.adjustments {
-    invariant has_reached(@figures, invoice, :adjustment(at))
+  for at, adjustment in @invoice.adjustments {
+    invariant has_reached(@figures, @invoice, :adjustment(at))
 
     @add_adjustment(at, adjustment)
   }
 }
 
 fn Worksheet.add_adjustment(edit self, at: Size, adjustment: Adjustment) {
+  proved require has_reached(@figures, @invoice, :adjustment(at))
+    and @invoice.adjustments.get(at) == adjustment
+  claim has_reached(@figures, @invoice, :adjustment(at + 1))
+
   formula = match adjustment.basis {
     :flat => given(adjustment.amount)
     :quoted(quote) => Formula { step: :priced(quote.pricing()) }
     :percent(percent) => Formula { step: :percent(percent), terms: @lines_at(adjustment.rate) }
   }
 
+  other_terms = line_by_line(formula.terms, @figures)
+  proof if adjustment.basis is :percent(_) {
+    goods_add_up(@figures, @invoice, at, adjustment.rate)
+    terms_add_pile(formula.terms, @figures, :goods(adjustment.rate), @invoice)
+    lines_replace_their_sum(
+      other_terms,
+      formula.terms,
+      @figures,
+      @invoice,
+      at,
+      adjustment.rate,
+      :goods(adjustment.rate),
+    )
+  }
+
   _ = @add(
     :adjustment(at),
     adjustment.amount,
     formula,
-    other_terms: line_by_line(formula.terms, @figures),
+    other_terms: other_terms,
     taxed_at: adjustment.rate,
     is_deducted: adjustment.kind == :discount,
   )
 }
 
 fn Worksheet.lines_at(self, rate: Percent) -> List<Term> {
-  taxed_terms(@figures, rate).filter(term => @figures[term.figure].role is not :adjustment(_))
+  @sum_of(it => it.taxed_at == rate and it.role is not :adjustment(_)).terms
 }
 
-fn Worksheet.add_taxes(edit self, invoice: Invoice) {
-  proved require has_reached(@figures, invoice, :adjustment(invoice.adjustments.size))
-  claim has_reached(@figures, invoice, :totals)
+fn Worksheet.add_taxes(edit self) {
+  proved require has_reached(@figures, @invoice, :adjustment(@invoice.adjustments.size))
+  claim has_reached(@figures, @invoice, :totals)
 
-  proof rates_are_the_invoices(@figures, invoice)
-  @figures.append(tax_figures(@figures, invoice.tax_groups))
+  proof rates_are_the_invoices(@figures, @invoice)
+  taxes = tax_figures(@figures, @invoice.tax_groups)
+  proof taxes_are_faithful(@figures, taxes, @invoice)
+  @figures.append(taxes)
 }
 
-fn Worksheet.add_totals(edit self, invoice: Invoice) {
-  proved require has_reached(@figures, invoice, :totals)
-  claim has_reached(@figures, invoice, :end)
+fn Worksheet.add_totals(edit self) {
+  proved require has_reached(@figures, @invoice, :totals)
+  claim has_reached(@figures, @invoice, :end)
 
-  totals = invoice.totals
-  net = @add_net(totals)
-  tax = @add(:total(:tax), totals.tax, @sum_of(role => role is :tax(_)))
+  totals = @invoice.totals
+  proof groups_add_up(@figures, @invoice)
+  net = @add_net()
+  taxes = @sum_of(it => it.role is :tax(_))
+  proof terms_add_pile(taxes.terms, @figures, :taxes, @invoice)
+  tax = @add(:total(:tax), totals.tax, taxes)
   gross = @add(:total(:gross), totals.gross, Formula { step: :sum, terms: [net, tax] })
   due = match totals.prepaid {
     some(prepaid) => difference(gross, @add(:total(:prepaid), prepaid, given(prepaid)))
@@ -148,13 +202,28 @@ fn Worksheet.add_totals(edit self, invoice: Invoice) {
 
 // The net total follows from the items, and also from the tax bases. The way that the supplier
 // seems to have taken comes first.
-fn Worksheet.add_net(edit self, totals: Totals) -> Term {
-  by_items = @sum_of(role => role is :total(:lines) | :adjustment(_))
-  by_bases = @sum_of(role => role is :tax_base(_))
-  if @adds_up_to(by_bases, totals.net) and not @adds_up_to(by_items, totals.net) {
-    @add(:total(:net), totals.net, by_bases, other_terms: by_items.terms)
+fn Worksheet.add_net(edit self) -> Term {
+  proved require has_reached(@figures, @invoice, :totals)
+  claim result.figure == old @figures.size and not result.is_subtracted
+  claim @figures.last() is some(added)
+    and @figures == old @figures + [added]
+    and added.role == :total(:net)
+    and is_labeled(added, @invoice)
+
+  net = @invoice.totals.net
+  by_items = @sum_of(it => it.role is :total(:lines) | :adjustment(_))
+  by_bases = @sum_of(it => it.role is :tax_base(_))
+  proof {
+    items_add_up(@figures, @invoice)
+    terms_add_pile(by_items.terms, @figures, :items, @invoice)
+    groups_add_up(@figures, @invoice)
+    terms_add_pile(by_bases.terms, @figures, :bases, @invoice)
+  }
+
+  if @adds_up_to(by_bases, net) and not @adds_up_to(by_items, net) {
+    @add(:total(:net), net, by_bases, other_terms: by_items.terms)
   } else {
-    @add(:total(:net), totals.net, by_items, other_terms: by_bases.terms)
+    @add(:total(:net), net, by_items, other_terms: by_bases.terms)
   }
 }
 
@@ -163,10 +232,12 @@ fn Worksheet.adds_up_to(self, sum: Formula, amount: Amount) -> Bool {
     == amount.value.units
 }
 
-fn Worksheet.sum_of(self, is_part: fn(Role) -> Bool) -> Formula {
+fn Worksheet.sum_of(self, is_part: fn(Figure) -> Bool) -> Formula {
+  claim result.step == :sum and counts_each_once(result.terms, @figures, is_part)
+
   var terms = List<Term>()
   for at, figure in @figures {
-    if is_part(figure.role) {
+    if is_part(figure) {
       terms.push(Term { figure: at, is_subtracted: figure.is_deducted })
     }
   }

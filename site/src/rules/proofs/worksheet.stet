@@ -23,7 +23,16 @@ spec fn has_reached(figures: [Figure], invoice: Invoice, stage: Stage) -> Bool {
     times_listed(figures, role) == Int(has_figure(invoice, role) and comes_before(role, stage))
   }
 
-  has_each_once and every figure in figures {
+  // Only lines come before the sum of the lines.
+  is_in_order = every at, figure in figures {
+    if figure.role == :total(:lines) {
+      every earlier in 0..at {
+        comes_before(figures[earlier].role, :line(invoice.lines.size))
+      }
+    }
+  }
+
+  has_each_once and is_in_order and every figure in figures {
     comes_before(figure.role, stage) and is_labeled(figure, invoice)
   }
 }
@@ -31,6 +40,7 @@ spec fn has_reached(figures: [Figure], invoice: Invoice, stage: Stage) -> Bool {
 spec fn is_labeled(figure: Figure, invoice: Invoice) -> Bool {
   has_figure(invoice, figure.role)
     and repeats(figure, amount_for(invoice, figure.role))
+    and (figure.role != :total(:lines) or figure.formula.step == :sum)
     and figure.taxed_at == rate_for(invoice, figure.role)
     and figure.is_deducted
       == (figure.role is :adjustment(at) and invoice.adjustments.get(at)?.kind == :discount)

@@ -1,0 +1,179 @@
+// How an invoice is calculated, in cents, written from the brief with no formulas or positions.
+// Only claims use this. It's what worksheet.stet is proved against, so keep the two apart.
+import ./figure { Role }
+import ./invoice { Adjustment, Invoice, Line, Quote }
+import ./money { Percent, nearest }
+import ./statement { amount_for, has_rate }
+
+// What a figure should be. Of the stated amounts, this reads only flat sums and the prepayment.
+pub spec fn correct_cents(invoice: Invoice, role: Role) -> Int {
+  match role {
+    :line_amount(at) => if invoice.lines.get(at) is some(line) { priced(line.quote) } else { 0 }
+    :line_discount(at) => if invoice.lines.get(at) is some(line) {
+      discount_on(line, priced(line.quote))
+    } else {
+      0
+    }
+    :line_net(at) => if invoice.lines.get(at) is some(line) { line_net(line, :correct) } else { 0 }
+    :adjustment(at) => if invoice.adjustments.get(at) is some(it) {
+      adjustment_amount(invoice, it, :correct)
+    } else {
+      0
+    }
+    :tax_base(rate) => base_at(invoice, rate)
+    :tax(rate) => percent_of(base_at(invoice, rate), rate)
+    :total(:lines) => all_lines(invoice, :correct)
+    :total(:net) => net_total(invoice)
+    :total(:tax) => total_tax(invoice)
+    :total(:gross) => net_total(invoice) + total_tax(invoice)
+    :total(:prepaid) => prepaid(invoice)
+    :total(:due) => net_total(invoice) + total_tax(invoice) - prepaid(invoice)
+  }
+}
+
+pub spec fn base_at(invoice: Invoice, rate: Percent) -> Int {
+  lines_at(invoice, rate, :correct) + adjustments_at(invoice, rate, :correct)
+}
+
+pub spec fn net_total(invoice: Invoice) -> Int {
+  all_lines(invoice, :correct) + all_adjustments(invoice, :correct)
+}
+
+spec fn total_tax(invoice: Invoice) -> Int {
+  rates_of(invoice).sum(rate => percent_of(base_at(invoice, rate), rate))
+}
+
+spec fn prepaid(invoice: Invoice) -> Int { invoice.totals.prepaid?.value.units else 0 }
+
+// Figures can be read as they're stated, or as they should be.
+pub spec type Reading = stated | correct
+
+pub spec fn cents(invoice: Invoice, role: Role, reading: Reading) -> Int {
+  match reading {
+    :stated => amount_for(invoice, role)?.value.units else 0
+    :correct => correct_cents(invoice, role)
+  }
+}
+
+// By subtotals, the net total is the sum of the tax bases, and the sum of the lines stands for the
+// lines if all have one rate.
+pub spec type Way = direct | by_subtotals
+
+// One step of the calculation: what a figure comes to from those just before it.
+pub spec fn worked_out(invoice: Invoice, role: Role, way: Way, reading: Reading) -> Int {
+  match role {
+    :line_discount(at) if invoice.lines.get(at) is some(line) =>
+      discount_on(line, cents(invoice, :line_amount(at), reading))
+    :line_net(at) if invoice.lines.get(at) is some(line) and line.discount is not none =>
+      cents(invoice, :line_amount(at), reading) - cents(invoice, :line_discount(at), reading)
+    :adjustment(at) if invoice.adjustments.get(at) is some(it) =>
+      adjustment_on(it, goods_at(invoice, it.rate, way, reading))
+    :tax_base(rate) =>
+      goods_at(invoice, rate, way, reading) + adjustments_at(invoice, rate, reading)
+    :tax(rate) => percent_of(cents(invoice, :tax_base(rate), reading), rate)
+    :total(:lines) => all_lines(invoice, reading)
+    :total(:net) if way == :by_subtotals => all_bases(invoice, reading)
+    :total(:net) => cents(invoice, :total(:lines), reading) + all_adjustments(invoice, reading)
+    :total(:tax) => all_taxes(invoice, reading)
+    :total(:gross) => cents(invoice, :total(:net), reading) + cents(invoice, :total(:tax), reading)
+    :total(:due) => cents(invoice, :total(:gross), reading) - prepaid(invoice)
+    else => correct_cents(invoice, role)  // No other figure goes into it.
+  }
+}
+
+pub spec fn goods_at(invoice: Invoice, rate: Percent, way: Way, reading: Reading) -> Int {
+  if way == :by_subtotals and is_only_rate(invoice, rate) {
+    cents(invoice, :total(:lines), reading)
+  } else {
+    lines_at(invoice, rate, reading)
+  }
+}
+
+pub spec fn is_only_rate(invoice: Invoice, rate: Percent) -> Bool {
+  invoice.lines.size > 0 and every line in invoice.lines { line.rate == rate }
+}
+
+pub spec fn all_lines(invoice: Invoice, reading: Reading) -> Int {
+  invoice.lines.sum(line => line_net(line, reading))
+}
+
+pub spec fn lines_at(invoice: Invoice, rate: Percent, reading: Reading) -> Int {
+  invoice.lines.sum(line => if line.rate == rate { line_net(line, reading) } else { 0 })
+}
+
+pub spec fn all_adjustments(invoice: Invoice, reading: Reading) -> Int {
+  invoice.adjustments.sum(it => signed_amount(invoice, it, reading))
+}
+
+pub spec fn adjustments_at(invoice: Invoice, rate: Percent, reading: Reading) -> Int {
+  invoice.adjustments.sum(it => if it.rate == rate {
+    signed_amount(invoice, it, reading)
+  } else {
+    0
+  })
+}
+
+pub spec fn all_bases(invoice: Invoice, reading: Reading) -> Int {
+  rates_of(invoice).sum(rate => cents(invoice, :tax_base(rate), reading))
+}
+
+pub spec fn all_taxes(invoice: Invoice, reading: Reading) -> Int {
+  rates_of(invoice).sum(rate => cents(invoice, :tax(rate), reading))
+}
+
+pub spec fn rates_of(invoice: Invoice) -> [Percent] {
+  opaque
+
+  claim every rate: Percent { result.has(rate) == has_rate(invoice, rate) }
+  claim result.all_distinct(rate => rate)
+
+  used = invoice.lines.map(line => line.rate) + invoice.adjustments.map(it => it.rate)
+  SpecSet.of(used + invoice.tax_groups.keys()).keys()
+}
+
+pub spec fn line_net(line: Line, reading: Reading) -> Int {
+  match reading {
+    :stated => line.net.value.units
+    :correct => priced(line.quote) - discount_on(line, priced(line.quote))
+  }
+}
+
+spec fn discount_on(line: Line, amount: Int) -> Int {
+  discount = line.discount else return 0
+  if discount.percent is some(percent) {
+    percent_of(amount, percent)
+  } else {
+    discount.amount.value.units
+  }
+}
+
+pub spec fn signed_amount(invoice: Invoice, adjustment: Adjustment, reading: Reading) -> Int {
+  match adjustment.kind {
+    :charge => adjustment_amount(invoice, adjustment, reading)
+    :discount => -adjustment_amount(invoice, adjustment, reading)
+  }
+}
+
+spec fn adjustment_amount(invoice: Invoice, adjustment: Adjustment, reading: Reading) -> Int {
+  match reading {
+    :stated => adjustment.amount.value.units
+    :correct => adjustment_on(adjustment, lines_at(invoice, adjustment.rate, :correct))
+  }
+}
+
+spec fn adjustment_on(adjustment: Adjustment, goods: Int) -> Int {
+  match adjustment.basis {
+    :flat => adjustment.amount.value.units
+    :quoted(quote) => priced(quote)
+    :percent(percent) => percent_of(goods, percent)
+  }
+}
+
+// Quantities, prices and percentages are in millionths.
+spec fn priced(quote: Quote) -> Int {
+  nearest(quote.quantity.value.units * quote.price.value.units, quote.per * 10_000_000_000)
+}
+
+spec fn percent_of(amount: Int, percent: Percent) -> Int {
+  nearest(amount * percent.units, 100_000_000)
+}

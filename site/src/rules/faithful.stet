@@ -1,0 +1,48 @@
+// What it means for a figure's formula to say the same as arithmetic.stet. Only claims use this.
+import ./arithmetic { Reading, Way, cents, worked_out }
+import ./figure { Figure }
+import ./formula { Term, cents_after }
+import ./invoice { Invoice }
+
+pub spec fn are_faithful(figures: [Figure], invoice: Invoice) -> Bool {
+  every at, figure in figures { is_faithful(figure, figures[..at], invoice) }
+}
+
+// The figure's two ways are the two that the invoice has, in either order.
+pub spec fn is_faithful(figure: Figure, earlier: [Figure], invoice: Invoice) -> Bool {
+  opaque
+
+  (terms, other_terms) = (figure.formula.terms, figure.other_terms else figure.formula.terms)
+  (gives(figure, terms, :direct, earlier, invoice)
+      and gives(figure, other_terms, :by_subtotals, earlier, invoice))
+    or (gives(figure, terms, :by_subtotals, earlier, invoice)
+      and gives(figure, other_terms, :direct, earlier, invoice))
+}
+
+pub spec fn gives(
+  figure: Figure,
+  terms: [Term],
+  way: Way,
+  earlier: [Figure],
+  invoice: Invoice,
+) -> Bool {
+  (every term in terms { term.figure < earlier.size }) and every reading: Reading {
+    cents_after(figure.formula.step, terms_total(terms, earlier, invoice, reading))
+      == worked_out(invoice, figure.role, way, reading)
+  }
+}
+
+pub spec fn terms_total(
+  terms: [Term],
+  figures: [Figure],
+  invoice: Invoice,
+  reading: Reading,
+) -> Int {
+  terms.sum(term => term_cents(term, figures, invoice, reading))
+}
+
+pub spec fn term_cents(term: Term, figures: [Figure], invoice: Invoice, reading: Reading) -> Int {
+  input = figures.get(term.figure) else return 0
+  amount = cents(invoice, input.role, reading)
+  if term.is_subtracted { -amount } else { amount }
+}
