@@ -3,7 +3,17 @@
 import ./figure { Role }
 import ./invoice { Adjustment, Invoice, Line, Quote }
 import ./money { Percent, nearest }
-import ./statement { amount_for, has_rate }
+import ./statement { amount_for, has_figure, has_rate }
+
+part proofs/rates
+
+pub spec fn adds_up(invoice: Invoice) -> Bool {
+  every role: Role {
+    if has_figure(invoice, role) {
+      cents(invoice, role, :stated) == correct_cents(invoice, role)
+    }
+  }
+}
 
 // What a figure should be. Of the stated amounts, this reads only flat sums and the prepayment.
 pub spec fn correct_cents(invoice: Invoice, role: Role) -> Int {
@@ -31,11 +41,11 @@ pub spec fn correct_cents(invoice: Invoice, role: Role) -> Int {
   }
 }
 
-pub spec fn base_at(invoice: Invoice, rate: Percent) -> Int {
+spec fn base_at(invoice: Invoice, rate: Percent) -> Int {
   lines_at(invoice, rate, :correct) + adjustments_at(invoice, rate, :correct)
 }
 
-pub spec fn net_total(invoice: Invoice) -> Int {
+spec fn net_total(invoice: Invoice) -> Int {
   all_lines(invoice, :correct) + all_adjustments(invoice, :correct)
 }
 
@@ -78,6 +88,16 @@ pub spec fn worked_out(invoice: Invoice, role: Role, way: Way, reading: Reading)
     :total(:gross) => cents(invoice, :total(:net), reading) + cents(invoice, :total(:tax), reading)
     :total(:due) => cents(invoice, :total(:gross), reading) - prepaid(invoice)
     else => correct_cents(invoice, role)  // No other figure goes into it.
+  }
+}
+
+// From correct figures, every step gives the correct figure, by either way.
+pub proof fn ways_agree(invoice: Invoice, role: Role, way: Way) {
+  claim worked_out(invoice, role, way, :correct) == correct_cents(invoice, role)
+
+  bases_add_up_to_net(invoice)
+  prove every rate: Percent {
+    goods_at(invoice, rate, way, :correct) == lines_at(invoice, rate, :correct)
   }
 }
 

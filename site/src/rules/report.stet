@@ -1,6 +1,9 @@
 // An invoice with all that checking it has found.
-import ./audit { Audit, Entry, are_entries_for }
+import ./arithmetic { Reading, Way, adds_up, cents, correct_cents, ways_agree, worked_out }
+import ./audit { Audit, Entry, are_entries_for, correct_total, stated_total }
+import ./faithful { are_faithful, gives, is_faithful, term_cents, terms_total }
 import ./figure { Figure, Role }
+import ./formula { Term }
 import ./invoice { Invoice }
 import ./money { Euros }
 import ./statement { amount_for, has_figure, repeats, times_listed }
@@ -22,6 +25,26 @@ pub type Report {
     @positions.get(entry.figure.role) == at
       and repeats(entry.figure, amount_for(@invoice, entry.figure.role))
   }
+  // Each recomputed amount, down to the amount due, is the one that the invoice's quantities,
+  // prices and rates give.
+  claim every entry in @audit.entries {
+    entry.correct.units == correct_cents(@invoice, entry.figure.role)
+  }
+  // What the page says that the stated figures come to is what they do come to, by one of the ways.
+  claim every entry in @audit.entries {
+    any way: Way {
+      entry.from_stated.units == worked_out(@invoice, entry.figure.role, way, :stated)
+    }
+  }
+  // A supplier is never blamed for a figure that they worked out correctly from those on their
+  // invoice, whichever way they took.
+  claim every entry in @audit.entries {
+    if entry.verdict == :mistake {
+      every way: Way {
+        entry.figure.stated.units != worked_out(@invoice, entry.figure.role, way, :stated)
+      }
+    }
+  }
   // The headline, the tab's mark and the letter go by the traces. Those are the mistakes, each once
   // and in the order of the calculation.
   claim every at, entry in @audit.entries {
@@ -34,12 +57,15 @@ pub type Report {
   }
   claim every number in 1..@traces.size { @traces[number - 1].mistake < @traces[number].mistake }
   // An invoice is passed as clean just when every figure is correct.
-  claim @traces.is_empty() == every entry in @audit.entries { entry.figure.stated == entry.correct }
+  claim @traces.is_empty() == adds_up(@invoice)
 
 pub fn Report.new(take invoice: Invoice) -> Report {
+  claim if succeeds { identical(result.invoice, invoice) }
+
   figures = figures_of(invoice)
   audit = Audit(figures)
   proof entries_are_the_amounts(audit.entries, figures, invoice)
+  proof entries_follow_the_arithmetic(audit, figures, invoice)
 
   positions = positions_of(audit.entries)
   traces = trace_mistakes(audit)
@@ -61,6 +87,8 @@ pub fn Report.position(self, role: Role) -> Size? { @positions.get(role) }
 pub fn Report.entry_at(self, at: Size) -> read Entry { @audit.entries[at] }
 
 pub fn Report.entry(self, role: Role) -> read Entry {
+  claim result.figure.role == role and result.correct.units == correct_cents(@invoice, role)
+
   @entry_at(@position(role) else panic("the invoice has no such figure"))
 }
 

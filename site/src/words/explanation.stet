@@ -1,4 +1,5 @@
 // Says in a sentence or two what became of a figure, or of the whole invoice.
+import ../rules/arithmetic { adds_up }
 import ../rules/audit { Entry }
 import ../rules/cause { Cause, likely_cause }
 import ../rules/money { Euros }
@@ -64,8 +65,7 @@ pub fn describe_effect(on_due: Euros) -> Text {
 }
 
 pub fn headline(report: Report) -> Text {
-  claim (result == "This invoice adds up")
-    == every entry in report.audit.entries { entry.figure.stated == entry.correct }
+  claim (result == "This invoice adds up") == adds_up(report.invoice)
 
   mistakes = match report.traces.size {
     0 => return "This invoice adds up"

@@ -1,10 +1,6 @@
 // Each figure's formula gives what arithmetic.stet says of that step.
 part of worksheet
 
-spec fn are_all_faithful(figures: [Figure], invoice: Invoice) -> Bool {
-  every at, figure in figures { is_faithful(figure, figures[..at], invoice) }
-}
-
 // The terms name only these figures, and add up to the pile.
 spec fn adds_pile(terms: [Term], figures: [Figure], pile: Pile, invoice: Invoice) -> Bool {
   (every term in terms { term.figure < figures.size }) and every reading: Reading {
@@ -16,7 +12,7 @@ proof fn terms_add_pile(terms: [Term], figures: [Figure], pile: Pile, invoice: I
   require counts_each_once(terms, figures, figure => is_in(figure, pile))
   claim adds_pile(terms, figures, pile, invoice)
 
-  prove every at, term in terms { term.is_subtracted == figures[term.figure].is_deducted }
+  prove every term in terms { term.is_subtracted == figures[term.figure].is_deducted }
 
   terms_add_pile_up_to(terms, terms.size, figures, figures.size, pile, invoice, :stated)
   terms_add_pile_up_to(terms, terms.size, figures, figures.size, pile, invoice, :correct)

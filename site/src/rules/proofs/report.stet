@@ -31,3 +31,66 @@ proof fn is_listed_twice(figures: [Figure], earlier: Int, later: Int) {
     times_listed(figures, figures[later].role) >= 2
   }
 }
+
+proof fn entries_follow_the_arithmetic(audit: Audit, figures: [Figure], invoice: Invoice) {
+  require is_audit_of(audit, figures, invoice)
+  claim every entry in audit.entries { follows_the_arithmetic(entry, invoice) }
+
+  first_entries_follow(audit, figures, invoice, figures.size)
+}
+
+spec fn is_audit_of(audit: Audit, figures: [Figure], invoice: Invoice) -> Bool {
+  are_entries_for(audit.entries, figures)
+    and are_faithful(figures, invoice)
+    and every figure in figures { repeats(figure, amount_for(invoice, figure.role)) }
+}
+
+spec fn follows_the_arithmetic(entry: Entry, invoice: Invoice) -> Bool {
+  role = entry.figure.role
+  direct = worked_out(invoice, role, :direct, :stated)
+  by_subtotals = worked_out(invoice, role, :by_subtotals, :stated)
+  entry.correct.units == correct_cents(invoice, role)
+    and (entry.from_stated.units == direct or entry.from_stated.units == by_subtotals)
+    and (entry.verdict != :mistake
+      or (entry.figure.stated.units != direct and entry.figure.stated.units != by_subtotals))
+}
+
+proof fn first_entries_follow(audit: Audit, figures: [Figure], invoice: Invoice, count: Int) {
+  require is_audit_of(audit, figures, invoice), 0 <= count <= figures.size
+  claim every at in 0..count { follows_the_arithmetic(audit.entries[at], invoice) }
+
+  if count > 0 {
+    first_entries_follow(audit, figures, invoice, count - 1)
+    next_entry_follows(audit, figures, invoice, count - 1)
+  }
+}
+
+proof fn next_entry_follows(audit: Audit, figures: [Figure], invoice: Invoice, next: Int) {
+  require is_audit_of(audit, figures, invoice), 0 <= next < figures.size
+  require every at in 0..next { follows_the_arithmetic(audit.entries[at], invoice) }
+  claim follows_the_arithmetic(audit.entries[next], invoice)
+
+  figure = figures[next]
+  prove is_faithful(figure, figures[..next], invoice)
+  unfold is_faithful(figure, figures[..next], invoice)
+  ways_agree(invoice, figure.role, :direct)
+  ways_agree(invoice, figure.role, :by_subtotals)
+  totals_agree(figure.formula.terms, audit.entries[..next], figures[..next], invoice)
+  totals_agree(
+    figure.other_terms else figure.formula.terms,
+    audit.entries[..next],
+    figures[..next],
+    invoice,
+  )
+}
+
+proof fn totals_agree(terms: [Term], entries: [Entry], figures: [Figure], invoice: Invoice) {
+  require entries.size == figures.size, every term in terms { term.figure < entries.size }
+  require every at, entry in entries {
+    entry.figure.stated.units == cents(invoice, figures[at].role, :stated)
+      and entry.correct.units == cents(invoice, figures[at].role, :correct)
+  }
+
+  claim stated_total(terms, entries) == terms_total(terms, figures, invoice, :stated)
+  claim correct_total(terms, entries) == terms_total(terms, figures, invoice, :correct)
+}

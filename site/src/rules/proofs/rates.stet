@@ -1,0 +1,64 @@
+// Every line, discount and charge is in just one rate's base.
+part of arithmetic
+
+proof fn bases_add_up_to_net(invoice: Invoice) {
+  claim all_bases(invoice, :correct) == net_total(invoice)
+
+  rates = rates_of(invoice)
+  sum_by_rate(
+    invoice.lines,
+    line => line.rate,
+    line => line_net(line, :correct),
+    rates,
+    rate => lines_at(invoice, rate, :correct),
+  )
+  sum_by_rate(
+    invoice.adjustments,
+    it => it.rate,
+    it => signed_amount(invoice, it, :correct),
+    rates,
+    rate => adjustments_at(invoice, rate, :correct),
+  )
+  bases_have_two_parts(invoice, rates)
+}
+
+proof fn bases_have_two_parts(invoice: Invoice, rates: [Percent]) {
+  claim rates.sum(rate => cents(invoice, :tax_base(rate), :correct))
+    == rates.sum(rate => lines_at(invoice, rate, :correct))
+      + rates.sum(rate => adjustments_at(invoice, rate, :correct))
+}
+
+proof fn sum_by_rate<T>(
+  items: [T],
+  rate_of: fn(T) -> Percent,
+  amount: fn(T) -> Int,
+  rates: [Percent],
+  subtotal: fn(Percent) -> Int,
+) {
+  require rates.all_distinct(rate => rate), every item in items { rates.has(rate_of(item)) }
+  require every rate in rates {
+    subtotal(rate) == items.sum(item => if rate_of(item) == rate { amount(item) } else { 0 })
+  }
+
+  claim rates.sum(subtotal) == items.sum(amount)
+
+  prove every item in items {
+    amount(item) == rates.sum(rate => if rate_of(item) == rate { amount(item) } else { 0 })
+  } by {
+    one_rate_counts(rates, rate_of(item), amount(item))
+  }
+
+  sum_by_rows_or_columns(
+    items,
+    rates,
+    (item, rate) => if rate_of(item) == rate { amount(item) } else { 0 },
+    amount,
+    subtotal,
+  )
+}
+
+proof fn one_rate_counts(rates: [Percent], own: Percent, amount: Int) {
+  require rates.all_distinct(rate => rate)
+  claim rates.sum(rate => if own == rate { amount } else { 0 })
+    == if rates.has(own) { amount } else { 0 }
+}
