@@ -1,3 +1,5 @@
+import ../rules/test_printer { report_on }
+import ../rules/test_supplier { Faults, Order }
 import ../rules/test_xml { long_invoice_xml }
 import ../samples { Sample }
 import ../words/test_reports { report_of }
@@ -44,4 +46,23 @@ test "a long invoice shows its selected and its wrong lines, and folds the rest"
 test "a mistake that's folded away still colors its link" {
   graph = graph_of(report_of(long_invoice_xml(30, [1, 2, 3, 12])), none)
   expect links_with(graph, :carrying).has((:folded(:lines), :figure(:total(:lines))))
+}
+
+test "every figure is in one node, and a link that carries a mistake ends at each that carries one" (
+  order: Order,
+  faults: Faults,
+) {
+  report = report_on(faults.on(order))
+  graph = graph_of(report, none)
+  carriers = links_with(graph, :carrying).map(((_, to)) => to)
+  for at, entry in report.audit.entries {
+    holders = graph.nodes.filter(node => node.figures.has(at))
+    expect holders.size == 1
+
+    // A mistake may carry an earlier one as well, or may not.
+    if holders[0].subject is :figure(role) and entry.verdict != :mistake {
+      expect role == entry.figure.role
+      expect carriers.has(:figure(role)) == (entry.verdict == :carried)
+    }
+  }
 }

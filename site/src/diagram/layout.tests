@@ -1,3 +1,5 @@
+import ../rules/test_printer { report_on }
+import ../rules/test_supplier { Faults, Order }
 import ../rules/test_xml { group_xml, long_invoice_xml }
 import ../samples { Sample }
 import ../words/test_reports { report_of }
@@ -40,4 +42,11 @@ test "a link's path goes from the foot of one box to the head of the other" {
     expect layout.path(link).starts_with("M{from.x} {from.top() + box_height} ")
     expect layout.path(link).ends_with(" {to.x} {to.top()}")
   }
+}
+
+test "the model supplier's invoices are laid out tidily, whichever ways it takes" (
+  order: Order,
+  faults: Faults,
+) {
+  expect_tidy(lay_out(graph_of(report_on(faults.on(order)), none)))
 }

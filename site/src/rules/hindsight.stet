@@ -3,21 +3,32 @@
 import ./figure { Figure }
 import ./money { Money }
 
-// Whether more of the later figures would follow if the one at `at` said `amount` than `rival`.
+// Whether `amount`, in place of the figure at `at`, would explain more later figures than `rival`.
 pub fn fits_better(figures: [Figure], at: Size, amount: Money, rival: Money) -> Bool {
-  amount != rival and count_followers(figures, at, amount) > count_followers(figures, at, rival)
-}
+  if amount == rival { return false }
 
-fn count_followers(figures: [Figure], at: Size, amount: Money) -> Int {
-  figures[at + 1..].count(
-    later => takes_in(later, at)
-      and [later, later.by_other_way()].any(way => would_follow(way, figures, at, amount))
-  )
+  var lead = 0
+  for later in figures[at + 1..] {
+    // One that follows from the stated amount needs no explaining.
+    if not takes_in(later, at) or follows_either_way(later, figures, at, figures[at].stated) {
+      continue
+    }
+
+    if follows_either_way(later, figures, at, amount) { lead += 1 }
+    if follows_either_way(later, figures, at, rival) { lead -= 1 }
+  }
+
+  lead > 0
 }
 
 fn takes_in(later: Figure, at: Size) -> Bool {
   later.formula.terms.any(term => term.figure == at)
     or (later.other_terms is some(terms) and terms.any(term => term.figure == at))
+}
+
+fn follows_either_way(later: Figure, figures: [Figure], at: Size, amount: Money) -> Bool {
+  would_follow(later, figures, at, amount)
+    or would_follow(later.by_other_way(), figures, at, amount)
 }
 
 fn would_follow(later: Figure, figures: [Figure], at: Size, amount: Money) -> Bool {

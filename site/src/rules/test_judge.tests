@@ -34,7 +34,8 @@ fn passes_over(sent: Bill, role: Role, mistake: Role) -> Bool {
     sent.misprinted(mistake, meant - sent.printed[mistake])
   })
 
-  best = amended.min_by(it => it.printed.count((other, _) => not follows(it, other)))
-    else panic("there are two ways")
+  best = amended.min_by(
+    it => it.printed.count((other, _) => not follows(sent, other) and not follows(it, other))
+  ) else panic("there are two ways")
   follows(best, role)
 }

@@ -1,3 +1,6 @@
+import ../rules/test_judge { judge }
+import ../rules/test_printer { report_on }
+import ../rules/test_supplier { Faults, Order, bill }
 import ../rules/test_xml { invoice_xml, line_xml, totals_xml }
 import ../samples { Sample }
 import ./test_reports { report_of }
@@ -46,4 +49,40 @@ test "a missing tax group isn't said to state zero" {
   body =
     write_letter(report_of(invoice_xml(line_xml(5, 5, 19) + totals_xml(5, 5, 0))), :english).body
   expect body.contains("1. Base for 19%\nWe calculate 5.00 €")
+}
+
+test "a letter raises each mistake once, only names what carries it, and gives the right amount due" (
+  order: Order,
+  faults: Faults,
+  language: Language,
+) {
+  sent = faults.on(order)
+  verdicts = judge(sent)
+  mistakes = order.roles().filter(role => verdicts[role] == :mistake)
+  if mistakes.is_empty() { return }
+
+  report = report_on(sent)
+  writer = Writer { report, language }
+  letter = write_letter(report, language)
+  paragraphs = letter.body.split_text("\n\n").list()
+  points = paragraphs.filter(paragraph => paragraph[0].is_digit())
+  expect points.size == mistakes.size
+  for role in mistakes {
+    raised = points.filter(point => point.contains(". {writer.heading(role)}\n"))
+    expect raised.size == 1
+    expect sent.left_out.has(role)
+      or raised[0].contains(" {writer.euros(Euros.units(sent.printed[role]))}. W")
+  }
+
+  carriers = order.roles().filter(role => verdicts[role] == :carried).map(role => writer.name(role))
+  expect names_listed(paragraphs[2 + points.size]).sorted() == carriers.sorted()
+
+  due = writer.euros(Euros.units(bill(order, []).printed[:total(:due)]))
+  expect paragraphs[paragraphs.size - 2].cut_text("€").0.ends_with(" {due.replace("€", "")}")
+}
+
+// The names after a paragraph's colon, if it has one.
+fn names_listed(paragraph: Str) -> List<Text> {
+  (_, some(names)) = paragraph.cut_text(": ") else return []
+  (names.strip_suffix(".") else names).split_text("; ").list().map(name => "{name}")
 }

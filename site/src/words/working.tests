@@ -1,4 +1,6 @@
 import ../rules/figure { Role }
+import ../rules/test_printer { report_on }
+import ../rules/test_supplier { Faults, Order, bill }
 import ../samples { Sample }
 import ./test_reports { report_of }
 
@@ -33,4 +35,41 @@ test "a base takes off a discount, and leaves out the other rate" {
     "+ Freight | 76,55 | 76,55",
     "= Total | 3.628,72 | 3.628,72",
   ]
+}
+
+// Reads a number as the page writes it, in millionths.
+fn millionths(text: Str) -> i128 {
+  plain = text.replace(".", "").replace("…", "").replace("−", "")
+  (whole, decimals) = plain.cut(',')
+  digits = "{whole}{(decimals else "").pad_end(6).replace(" ", "0")}"
+  size = digits.to_int() else panic("it isn't a number")
+  if text.starts_with("−") { -size } else { size }
+}
+
+// Works down a column as a clerk would. Each row is a label and the number beside it.
+fn expect_checkable(column: [(Text, Text)]) {
+  var total: i128 = 0
+  for at, (label, text) in column {
+    value = millionths(text)
+    if label == "= Total" { expect value == total }
+    if label == "Rounded to cents" {
+      exact = millionths(column[at - 1].1)
+      expect value.abs() == (exact.abs() + 5_000) / 10_000 * 10_000 and value * exact >= 0
+    }
+
+    total += if label.starts_with("− ") { -value } else { value }
+  }
+}
+
+test "each working adds up as it's written, and ends at the correct amount" (
+  order: Order,
+  faults: Faults,
+) {
+  report = report_on(faults.on(order))
+  for role, cents in bill(order, []).printed {
+    shown = working(report, report.entry(role))
+    expect_checkable(shown.map(row => (row.label, row.from_stated)))
+    expect_checkable(shown.map(row => (row.label, row.correct)))
+    expect millionths(shown[shown.size - 1].correct) == i128(cents) * 10_000
+  }
 }
