@@ -1,9 +1,9 @@
 // Guesses how a mistake was made. A cause is offered only if it gives the stated figure to the
 // cent.
-import ./audit { Entry }
+import ./audit { Entry, stated_total }
 import ./figure { Role }
-import ./formula { PriceBase, Pricing, Step }
-import ./money { Euros, Fine, Money, Number, Percent }
+import ./formula { PriceBase, Pricing, Step, cents_after }
+import ./money { Euros, Fine, Money, Number, Percent, nearest }
 import ./report { Report }
 
 pub type Cause =
@@ -21,7 +21,63 @@ pub type Cause =
 
 const usual_price_bases: [PriceBase] = [1, 10, 100, 1000]
 
+// A supplier who erred in this way would have stated just what the invoice does.
+spec fn gives_stated(cause: Cause, report: Report, entry: Entry) -> Bool {
+  (step, terms) = (entry.figure.formula.step, entry.figure.formula.terms)
+  if any term in terms { term.figure >= report.audit.entries.size } { return false }
+  (stated, meant) = (entry.figure.stated.units, entry.from_stated.units)
+  match cause {
+    :group_missing => entry.figure.source is none
+    :other_price_base(_, _) | :unit_price_rounded =>
+      step is :priced(pricing) and prices_at(cause, pricing, stated)
+    :other_percent(agreed, used) => step == :percent(agreed)
+      and stated == cents_after(:percent(used), stated_total(terms, report.audit.entries))
+    :left_out(_) | :counted_twice(_) | :wrong_sign(_) =>
+      step == :sum and miscounts(cause, report, entry)
+    :point_moved => any shift in [10, 100, 1000] {
+      stated == meant * shift or meant == stated * shift
+    }
+    :tax_by_item | :misrounded | :digits_swapped => true  // These are only tested.
+  }
+}
+
+spec fn prices_at(cause: Cause, pricing: Pricing, stated: Int) -> Bool {
+  (quantity, price) = (pricing.quantity.units, pricing.price.units)
+  cents_each = nearest(1_000_000 * price, pricing.per * 10_000_000_000)
+  match cause {
+    :other_price_base(quoted, used) =>
+      quoted == pricing.per and stated == nearest(quantity * price, used * 10_000_000_000)
+    :unit_price_rounded => stated == nearest(quantity * (cents_each * 10_000), 10_000_000_000)
+    else => false
+  }
+}
+
+spec fn miscounts(cause: Cause, report: Report, entry: Entry) -> Bool {
+  any term in entry.figure.formula.terms {
+    report.audit.entries.get(term.figure) is some(input)
+      and is_off_by(
+        cause,
+        input.figure.role,
+        term.sign() * input.figure.stated.units,
+        entry.figure.stated.units - entry.from_stated.units,
+      )
+  }
+}
+
+spec fn is_off_by(cause: Cause, role: Role, cents: Int, error: Int) -> Bool {
+  match cause {
+    :left_out(part) => part == role and error == -cents
+    :counted_twice(part) => part == role and error == cents
+    :wrong_sign(part) => part == role and error == -2 * cents
+    else => false
+  }
+}
+
 pub fn likely_cause(report: Report, entry: Entry) -> Cause? {
+  claim if result is some(cause) and report.audit.entries.has(entry) {
+    entry.verdict == :mistake and gives_stated(cause, report, entry)
+  }
+
   if entry.verdict != :mistake { return none }
   if entry.figure.source is none { return :group_missing }
   if entry.figure.role is :tax(rate) and is_taxed_by_item(report, rate, entry.stated()) {
@@ -59,6 +115,8 @@ fn is_misrounded(report: Report, entry: Entry) -> Bool {
 }
 
 fn pricing_cause(pricing: Pricing, stated: Money) -> Cause? {
+  claim if result is some(cause) { prices_at(cause, pricing, stated.units) }
+
   for per in usual_price_bases {
     if Step.priced(Pricing { ..pricing, per }).apply(0) == stated {
       return :other_price_base(pricing.per, per)
@@ -76,6 +134,11 @@ fn pricing_cause(pricing: Pricing, stated: Money) -> Cause? {
 
 // Tries each half percent. On a small base several may fit, which shows nothing.
 fn percent_used(report: Report, entry: Entry) -> Percent? {
+  claim if result is some(used) and report.audit.entries.has(entry) {
+    entry.figure.stated.units
+      == cents_after(:percent(used), stated_total(entry.figure.formula.terms, report.audit.entries))
+  }
+
   base = report.audit.sum_as_stated(entry.figure.formula.terms)
   var fitting = List<Percent>()
   for halves in 0..=200 {
@@ -88,6 +151,8 @@ fn percent_used(report: Report, entry: Entry) -> Percent? {
 
 // If two parts have the same amount, there's no telling which is to blame.
 fn sum_cause(report: Report, entry: Entry) -> Cause? {
+  claim if result is some(cause) { miscounts(cause, report, entry) }
+
   var fitting = List<Cause>()
   for term in entry.figure.formula.terms {
     part = report.entry_at(term.figure).figure
