@@ -1,5 +1,6 @@
 import ../rules/money { Fine }
-import ../rules/test_xml { line_xml }
+import ../rules/test_xml { invoice_xml, line_xml, totals_xml }
+import ../samples { Sample }
 
 const sample: Str = embed "../samples/per_hundred.xml"
 
@@ -61,4 +62,40 @@ test "an invoice may have 100 adjustments and 20 rates, but no more" {
   lines = List.filled_by(21, rate => line_xml(1, 1, Fine(rate)))
   expect refusal("<Totals>", "{lines[..20].join("")}<Totals>") == "It was accepted."
   expect refusal("<Totals>", "{lines.join("")}<Totals>").contains("20 tax rates")
+}
+
+test "a quantity, a price or a percentage may have six decimals, but no more" {
+  expect refusal(">2400<", ">2400.000001<") == "It was accepted."
+  expect refusal(">2400<", ">2400.0000001<").starts_with("<Quantity> has “2400.0000001”")
+  expect refusal(">3.85<", ">3.8500001<").starts_with("<Price> has “3.8500001”")
+  expect refusal(`percent="5"`, `percent="5.0000001"`).starts_with("<Discount> has “5.0000001”")
+}
+
+test "an invoice needs a line, and a number" {
+  expect read_invoice(invoice_xml(totals_xml(0, 0, 0))) fails Problem {
+    message: "<Invoice> has no <Line>.",
+    ..,
+  }
+
+  expect refusal("RE-26-4817", " ") == "<Number> is empty."
+}
+
+fn descendants(element: Element) -> List<Element> {
+  element.children.flat_map(child => [child] + descendants(child))
+}
+
+test "wherever it stands, an unknown or repeated element or an unknown attribute is refused" {
+  xml = Sample.clean.xml
+  for element in descendants(parse(xml)) {
+    (start, end) = (element.source.start, element.source.end)
+    (after_name, before_closing) = (start + 1 + element.name.size, end - 3 - element.name.size)
+    expect read_invoice("{xml[..before_closing]}<Extra/>{xml[before_closing..]}") fails Problem {
+      ..,
+    }
+
+    expect read_invoice("{xml[..after_name]} extra='1'{xml[after_name..]}") fails Problem { .. }
+    if element.source.path is not "/Invoice/Line" | "/Invoice/Discount" | "/Invoice/Charge" {
+      expect read_invoice(xml[..end] + xml[start..]) fails Problem { .. }
+    }
+  }
 }

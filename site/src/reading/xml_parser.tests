@@ -34,3 +34,5 @@ test "bad attributes, entities and nesting are refused" {
   expect parse(`<!DOCTYPE A [<!ENTITY x "y">]><A/>`) fails Problem { .. }
   expect parse("<A>".repeat(100) + "</A>".repeat(100)) fails Problem { .. }
 }
+
+expect parse("<A>&gt;&quot;&apos;</A>").value() == `>"'`

@@ -34,3 +34,11 @@ test "no cause is made up" {
   twins = line_xml(100, 100, 19).repeat(2) + group_xml(19, 100, 19) + totals_xml(100, 100, 19)
   expect causes(invoice_xml(twins)) == [none]
 }
+
+test "a near miss isn't put down to rounding, to tax by item or to swapped digits" {
+  expect causes_after("350.46", "350.47") == [none]
+  expect causes_after("2940.16", "2940.15") == [none]
+  expect causes_after("2940.16", "4920.16") == [none]
+  expect causes(Sample.tax_by_line.xml.replace("49.80", "49.81").replace("311.80", "311.81"))
+    == [none]
+}

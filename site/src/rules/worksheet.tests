@@ -64,3 +64,12 @@ test "a percentage of a wrong line isn't blamed, though the sum of the lines is 
   parts = [line_xml(100, 110, 19), rebate, group_xml(19, 89, 16.91), totals_xml(100, 89, 16.91)]
   expect mistakes_in(parts) == [:line_net(0)]
 }
+
+test "a total VAT that includes a missing group's tax is blamed only if it's wrong as well" {
+  reduced = line_xml(100, 100, 7)
+  right = [line_xml(100, 100, 19), reduced, group_xml(19, 100, 19), totals_xml(200, 200, 26)]
+  expect mistakes_in(right) == [:tax_base(7)]
+
+  wrong = [line_xml(100, 200, 19), reduced, group_xml(19, 200, 38), totals_xml(300, 300, 45)]
+  expect mistakes_in(wrong) == [:line_net(0), :tax_base(7), :total(:tax)]
+}
