@@ -1,6 +1,7 @@
 import test_tabs { css, open_tab }
-import ../rules/test_xml { long_invoice_xml }
-import ../test_steps { drop, open_sample }
+import ../rules/test_xml { group_xml, invoice_xml, line_xml, long_invoice_xml, totals_xml }
+import ../samples { Sample }
+import ../test_steps { drop, inspect, open_sample }
 
 with test_tabs
 
@@ -68,4 +69,30 @@ test "a mistake has the same number everywhere, and each tab counts its own" {
   }
 
   expect tab.texts(css(".document-bar .mark")) == ["1", "2"]
+}
+
+test "a tab is ticked only if its invoice adds up, even when a mistake costs nothing" {
+  tab = open_sample(:clean)
+  expect tab.attribute(css(".document-bar [aria-selected=true] .mark"), "data-standing") == "right"
+  tab.click("Samples")
+  tab.click(Sample.misprint.title)
+  expect tab.attribute(css(".document-bar [aria-selected=true] .mark"), "data-standing")
+    == "mistake"
+  expect tab.is_visible("Write to the supplier")
+}
+
+test "a base that was added up from the lines themselves is shown that way, and isn't blamed" {
+  tab = open_tab("/")
+  drop(
+    tab,
+    "a.xml",
+    invoice_xml(line_xml(100, 110, 19) + group_xml(19, 110, 20.90) + totals_xml(100, 100, 20.90)),
+  )
+  expect tab.texts(css(".summary h2, .summary .where, .effect")) == [
+    "One mistake, carried into 5 more figures",
+    "Line 1 net",
+    "It adds 1,90 € to the amount due.",
+  ]
+  inspect(tab, "Base for 19%")
+  expect tab.texts(css(".working td button")) == ["Line 1 net"]
 }
