@@ -96,9 +96,6 @@ pub proof fn ways_agree(invoice: Invoice, role: Role, way: Way) {
   claim worked_out(invoice, role, way, :correct) == correct_cents(invoice, role)
 
   bases_add_up_to_net(invoice)
-  prove every rate: Percent {
-    goods_at(invoice, rate, way, :correct) == lines_at(invoice, rate, :correct)
-  }
 }
 
 pub spec fn goods_at(invoice: Invoice, rate: Percent, way: Way, reading: Reading) -> Int {

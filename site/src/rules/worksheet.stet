@@ -124,11 +124,7 @@ fn Worksheet.add_adjustments(edit self) {
   proved require has_reached(@figures, @invoice, :adjustment(0))
   claim has_reached(@figures, @invoice, :adjustment(@invoice.adjustments.size))
 
-  for at, adjustment in @invoice.adjustments {
-    invariant has_reached(@figures, @invoice, :adjustment(at))
-
-    @add_adjustment(at, adjustment)
-  }
+  for at, adjustment in @invoice.adjustments { @add_adjustment(at, adjustment) }
 }
 
 fn Worksheet.add_adjustment(edit self, at: Size, adjustment: Adjustment) {

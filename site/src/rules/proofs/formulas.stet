@@ -12,8 +12,6 @@ proof fn terms_add_pile(terms: [Term], figures: [Figure], pile: Pile, invoice: I
   require counts_each_once(terms, figures, figure => is_in(figure, pile))
   claim adds_pile(terms, figures, pile, invoice)
 
-  prove every term in terms { term.is_subtracted == figures[term.figure].is_deducted }
-
   terms_add_pile_up_to(terms, terms.size, figures, figures.size, pile, invoice, :stated)
   terms_add_pile_up_to(terms, terms.size, figures, figures.size, pile, invoice, :correct)
 }
@@ -57,12 +55,6 @@ proof fn later_figures_change_nothing(
   require every term in terms { term.figure < earlier.size }
   claim every reading: Reading {
     terms_total(terms, figures, invoice, reading) == terms_total(terms, earlier, invoice, reading)
-  } by {
-    sum_same(
-      terms,
-      term => term_cents(term, figures, invoice, reading),
-      term => term_cents(term, earlier, invoice, reading),
-    )
   }
 }
 
@@ -96,14 +88,10 @@ proof fn lines_replace_their_sum(
     prove terms[0].figure == sum
   }
 
-  prove (other is not none) == is_only_rate(invoice, rate)
-
   if other is not none {
     at = terms[0].figure
     prove is_faithful(figures[at], figures[..at], invoice)
-    prove gives(figures[at], figures[at].formula.terms, :direct, figures[..at], invoice) by {
-      unfold is_faithful(figures[at], figures[..at], invoice)
-    }
+    prove gives(figures[at], figures[at].formula.terms, :direct, figures[..at], invoice)
 
     later_figures_change_nothing(figures[at].formula.terms, figures[..at], figures, invoice)
     prove every reading: Reading {
@@ -120,16 +108,6 @@ proof fn taxes_are_faithful(items: [Figure], taxes: [Figure], invoice: Invoice) 
 
   prove every at, figure in taxes { is_faithful(figure, items + taxes[..at], invoice) } by {
     group_figure_is_faithful(items, taxes, at, invoice)
-  }
-
-  prove every at, figure in items + taxes {
-    is_faithful(figure, (items + taxes)[..at], invoice)
-  } by {
-    if at < items.size {
-      prove (items + taxes)[..at] == items[..at]
-    } else {
-      prove (items + taxes)[..at] == items + taxes[..at - items.size]
-    }
   }
 }
 
@@ -170,6 +148,7 @@ proof fn group_figure_is_faithful(items: [Figure], taxes: [Figure], at: Int, inv
     later_figures_change_nothing(other_terms, items, earlier, invoice)
   }
 
+  // A base's first way is by the sum of the lines, and its other way is line by line.
   prove gives(figure, terms, :by_subtotals, earlier, invoice)
-  prove gives(figure, other_terms, :direct, earlier, invoice)
+    and gives(figure, other_terms, :direct, earlier, invoice)
 }

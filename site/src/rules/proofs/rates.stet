@@ -19,13 +19,6 @@ proof fn bases_add_up_to_net(invoice: Invoice) {
     rates,
     rate => adjustments_at(invoice, rate, :correct),
   )
-  bases_have_two_parts(invoice, rates)
-}
-
-proof fn bases_have_two_parts(invoice: Invoice, rates: [Percent]) {
-  claim rates.sum(rate => cents(invoice, :tax_base(rate), :correct))
-    == rates.sum(rate => lines_at(invoice, rate, :correct))
-      + rates.sum(rate => adjustments_at(invoice, rate, :correct))
 }
 
 proof fn sum_by_rate<T>(
@@ -42,12 +35,6 @@ proof fn sum_by_rate<T>(
 
   claim rates.sum(subtotal) == items.sum(amount)
 
-  prove every item in items {
-    amount(item) == rates.sum(rate => if rate_of(item) == rate { amount(item) } else { 0 })
-  } by {
-    one_rate_counts(rates, rate_of(item), amount(item))
-  }
-
   sum_by_rows_or_columns(
     items,
     rates,
@@ -55,10 +42,4 @@ proof fn sum_by_rate<T>(
     amount,
     subtotal,
   )
-}
-
-proof fn one_rate_counts(rates: [Percent], own: Percent, amount: Int) {
-  require rates.all_distinct(rate => rate)
-  claim rates.sum(rate => if own == rate { amount } else { 0 })
-    == if rates.has(own) { amount } else { 0 }
 }

@@ -16,20 +16,6 @@ proof fn entries_are_the_amounts(entries: [Entry], figures: [Figure], invoice: I
   claim every entry in entries {
     repeats(entry.figure, amount_for(invoice, entry.figure.role))
   }
-
-  prove every at, figure in figures { entries[at].figure.role == figure.role }
-  prove every later in 0..figures.size {
-    every earlier in 0..later { figures[earlier].role != figures[later].role }
-  } by {
-    is_listed_twice(figures, earlier, later)
-  }
-}
-
-proof fn is_listed_twice(figures: [Figure], earlier: Int, later: Int) {
-  require 0 <= earlier < later < figures.size
-  claim if figures[earlier].role == figures[later].role {
-    times_listed(figures, figures[later].role) >= 2
-  }
 }
 
 proof fn entries_follow_the_arithmetic(audit: Audit, figures: [Figure], invoice: Invoice) {
@@ -72,7 +58,6 @@ proof fn next_entry_follows(audit: Audit, figures: [Figure], invoice: Invoice, n
 
   figure = figures[next]
   prove is_faithful(figure, figures[..next], invoice)
-  unfold is_faithful(figure, figures[..next], invoice)
   ways_agree(invoice, figure.role, :direct)
   ways_agree(invoice, figure.role, :by_subtotals)
   totals_agree(figure.formula.terms, audit.entries[..next], figures[..next], invoice)

@@ -63,7 +63,6 @@ proof fn sum_by_role<T>(
 
   if items.size > 0
       and figures.find_where(it => it.role == role_at(items.size - 1)) is some(found) {
-    sum_without(figures, found, of_figure)
     sum_by_role(
       figures.without(found),
       of_figure,
@@ -167,12 +166,6 @@ proof fn items_add_up(figures: [Figure], invoice: Invoice) {
       == cents(invoice, :total(:lines), reading) + all_adjustments(invoice, reading)
   } by {
     lines = cents(invoice, :total(:lines), reading)
-    one_figure_counts(
-      figures,
-      :total(:lines),
-      figure => if figure.role == :total(:lines) { lines } else { 0 },
-      lines,
-    )
     sum_by_role(
       figures,
       figure => weight(figure, :adjustments, invoice, reading),
