@@ -7,6 +7,7 @@ import ./test_supplier { Bill, Extra, Item, Ledger, Offer, Rate, Share }
 // What stands between two tags. The remark has wide characters, and elements that aren't there.
 pub table Spacing | text: Str {
   tight           | ""
+  flush           | "\n"
   indented        | "\n  "
   remarked        | "\n<!-- Größe: <Net>1 €</Net>\n <Tax/> -->\n\t"
 }
