@@ -8,6 +8,10 @@ A web page that shows an XML invoice as an ordinary one, recomputes every total,
 
 It's written in Stet, whose pages are experimental. It has been tried only in Chromium.
 
+## An open question
+
+Should a total be let off if it passes over two misprints at once? Today it's let off for one, or if it's right. A missing tax group is two missing figures. So a total VAT that includes that group's tax, and also carries some other mistake, is reported as a mistake of its own.
+
 ## Using it
 
 - Drop XML files anywhere, or pick one of the five **Samples**. Each gets a tab.
@@ -20,34 +24,45 @@ The page reads its own simplified format, and not full XRechnung or ZUGFeRD. **G
 
 ## The rules, and what's proved
 
-These are proved for any list of figures and their formulas, in site/src/rules.
+These are proved for every invoice that gets a report, starting from the numbers that were read. [arithmetic.stet](site/src/rules/arithmetic.stet) says what each figure should be, and the main claims are on `Report` and `Audit`, beside it.
 
+- **Each stated amount is exactly one figure,** with the value and the source that were read for it. Each rate has one base and one tax, even if its group is missing.
+- **Each recomputed amount, down to the amount due, is the one that the quantities, prices, rates and flat sums give.**
 - **Money is exact, and each step is rounded once.** A price times a quantity, divided by the units that it's quoted for, is rounded to the nearest cent, and so is a percentage. Half a cent goes away from zero. Sums aren't rounded.
-- **Tax is figured on each rate's combined base.** Each rate in use gets just one tax. It's that percentage of a base which counts every figure at the rate once, and no other.
-- **A total that correctly adds incorrect figures is never a mistake of its own.**
-- **No mistake hides.** A figure is called correct just when it is. One that's called carried has a wrong input, and follows from its inputs to the cent, allowing for one misprint (below). If no mistake is found, every figure is correct.
+- **Tax is figured on each rate's combined base.** That base counts each line and charge at the rate once, takes off each discount at the rate once, and has nothing else.
+- **A total that correctly adds incorrect figures is never a mistake of its own,** by either of its ways (below). Nor is one that follows once a single mistake among its inputs is replaced by what the page works out for it.
+- **No mistake hides.** A figure is called correct just when it is. One that's called carried has a wrong input, and follows from its inputs to the cent, allowing for one misprint.
+- **The headline is "This invoice adds up" just when every figure is correct.** The list that the summary, the tab's mark and the letter go by has each mistake once, in order, and nothing else. A mistake's number is its place in that list.
+- **A suggested cause gives the stated figure exactly,** if it's a price base, a rounded unit price, another percentage, a miscounted part or a moved decimal point.
 
-The rest is only tested:
+The proofs don't say that an invoice gets a report at all, that nothing panics, or that a cause is ever suggested. Those and the rest are only tested. A model supplier, with arithmetic of its own, writes generated invoices with every kind of discount and charge. It takes either way to a figure, slips or misprints anywhere, and leaves out tax groups. Its invoices test:
 
-- Reading the XML, and choosing each figure's formula and rate. A model supplier, with arithmetic of its own, writes generated invoices with slips in them, and the page has to find just those.
+- Reading the XML, and that each amount, quantity and price has the path, line and bytes of its own element.
+- Every verdict, against what the supplier did and against a plain judge. That includes which of its two ways a mistyped figure is taken to have meant.
 - Each mistake's share of a later difference, and that the shares add up to it.
-- The likely causes, the written working, the letter, the diagram and all that's drawn.
+- The written working, the mistakes and the amount due in the letter, and the diagram's links and layout.
+
+Examples alone test the refusals and limits, the encodings, the other causes, the wording and all that's drawn.
+
+The compiler refuses any code that uses the browser's storage or sends a request (package.stet). That doesn't cover links, such as the one that opens the letter as an email.
 
 ## What was decided where the brief is silent
 
 - There's no tolerance, so one cent is a mistake. Quantities, prices, rates, flat sums and prepayments are taken as stated.
 - A figure that's only mistyped is one mistake. The next total isn't blamed if it's right, or if it follows from what that one figure should have said.
-- If all the lines have one rate, its base starts from the stated sum of the lines. The net total may follow either from the lines, discounts and charges, or from the tax bases. With several rates, a line that's left out of both the sum and its base counts as two mistakes.
+- Some figures have two honest ways. If all the lines have one rate, its base and any percentage at that rate may start from the stated sum of the lines, or from the lines themselves. The net total may follow from the sum of the lines with the discounts and charges, or from the tax bases.
+- A figure that's a mistake by both ways is shown by the first, unless the second explains more of the figures after it.
+- With several rates, a line that's left out of both the sum and its base counts as two mistakes.
 - A missing tax group counts as stating zero.
 - A cause, such as a price per hundred charged per piece, is suggested only if it gives the stated figure exactly. It's still a guess, and is worded as one.
 - Unknown or repeated elements are refused, and so is a number with too many decimals. A skipped discount would put the blame on the supplier.
-- The format allows euros only, twelve digits before the point in an amount, nine in a quantity or a price, 20 tax rates, and 100 discounts and charges besides those on lines. A file may have 2 MB, in UTF-8, UTF-16 or Windows-1252.
+- The format allows euros only, twelve digits before the point in an amount, nine in a quantity or a price, 20 tax rates, and 100 discounts and charges besides those on lines. A file may have 2 MB, in UTF-8, UTF-16 or Windows-1252. An invoice is also refused if a figure works out to more than twelve digits.
 - The page is in English, and writes amounts as a German office does: 1.234,56 €.
 - The diagram folds a long invoice. It shows the selected line and the first that have mistakes, and counts the mistakes in the rest.
 
 ## The code
 
-In site/src, reading/ turns a file into an invoice, rules/ checks it, words/ explains it, and diagram/ lays it out. None of those has vars or views. desk.stet and selection.stet hold the state, and views/ draws it. Start with rules/audit.stet.
+In site/src, reading/ turns a file into an invoice, rules/ checks it, words/ explains it, and diagram/ lays it out. None of those has vars or views. desk.stet and selection.stet hold the state, and views/ draws it. Start with rules/audit.stet. In rules/, only claims use arithmetic.stet, statement.stet and faithful.stet, the lemmas are in proofs/, and the model supplier is in test_supplier.tests.
 
 It uses Stet's look, data_table, code_view, uploads, icons, tabs, menus, dialog and tooltips. These parts might have fitted, and were left:
 
