@@ -14,6 +14,15 @@ test "each mistake is listed with its effect on the amount due" {
   expect tab.texts(css(".summary dd")) == ["4.700,33 €", "4.633,62 €"]
 }
 
+test "two mistakes that cancel out in the sum of the lines each cost their whole amount" {
+  lines = line_xml(100, 200, 19) + line_xml(200, 100, 7)
+  groups = group_xml(19, 200, 38) + group_xml(7, 100, 7)
+  tab = open_tab("/")
+  drop(tab, "a.xml", invoice_xml(lines + groups + totals_xml(300, 300, 45)))
+  expect tab.texts(css(".effect"))
+    == ["It adds 119,00 € to the amount due.", "It takes 107,00 € off the amount due."]
+}
+
 test "tax that's rounded line by line is two cents out" {
   tab = open_sample(:tax_by_line)
   expect tab.texts(css(".summary h2")) == ["One mistake, carried into 3 more figures"]
