@@ -34,19 +34,35 @@ test "mistakes that cancel out have no share in the total, or in anything after 
 }
 
 test "a mistake's share is how far each figure moves when the supplier mends that slip" (
-  drawn: Order,
+  order: Order,
   faults: Faults,
 ) {
+  expect_true_shares(order, faults.slips)
+}
+
+test "the shares are also true if a second slip offsets the first, at whichever step" (
+  order: Order,
+  slip: Slip,
+) {
+  for step in 0..order.calculated_roles().size {
+    // A discount offsets a slip by one of the same sign.
+    for cents in [slip.cents, -slip.cents] {
+      expect_true_shares(order, [slip, Slip { step: u8(step), cents }])
+    }
+  }
+}
+
+fn expect_true_shares(drawn: Order, slips: [Slip]) {
   // An invoice doesn't always show which way led to a figure, and the page then takes its first.
   order = Order { ..drawn, habits: Habits {} }
-  careless = bill(order, faults.slips)
+  careless = bill(order, slips)
   report = report_on(careless)
 
   // A slip that another hides by chance has no share to compare.
   if report.traces.size != careless.slipped.size { return }
 
   steps = order.calculated_roles()
-  var left: List<Slip> = faults.slips
+  var left: List<Slip> = slips
   for trace in report.traces {
     mended = report.entry_at(trace.mistake).figure.role
     before = bill(order, left).printed
@@ -55,9 +71,6 @@ test "a mistake's share is how far each figure moves when the supplier mends tha
 
     for at, entry in report.audit.entries {
       moved = before[entry.figure.role] - after[entry.figure.role]
-
-      // Slips have canceled out here, which the test above covers.
-      if moved != 0 and not entry.is_wrong() { return }
       expect (trace.shares.get(at)?.units else 0) == moved
     }
 
