@@ -52,6 +52,7 @@ The compiler refuses any code that uses the browser's storage or sends a request
 - A figure that's only mistyped is one mistake. The next total isn't blamed if it's right, or if it follows from what that one figure should have said.
 - Some figures have two honest ways. If all the lines have one rate, its base and any percentage at that rate may start from the stated sum of the lines, or from the lines themselves. The net total may follow from the sum of the lines with the discounts and charges, or from the tax bases.
 - A figure that's a mistake by both ways is shown by the first, unless the second explains more of the figures after it.
+- What a mistake adds to the amount due is how far that would move if the supplier mended the mistakes one by one, in order. Two that cancel out each keep their own cost, unless another figure shows that they were only misprinted.
 - With several rates, a line that's left out of both the sum and its base counts as two mistakes.
 - A missing tax group counts as stating zero.
 - A cause, such as a price per hundred charged per piece, is suggested only if it gives the stated figure exactly. It's still a guess, and is worded as one.

@@ -22,17 +22,37 @@ pub fn trace_mistakes(audit: Audit) -> List<Trace> {
   traces
 }
 
-// A figure that's right has nothing to account for, so a mistake stops there.
 fn uses_of(entries: [Entry]) -> List<List<Use>> {
+  misprints = misprints_in(entries)
   var uses = List.filled(entries.size, List<Use>())
   for at, entry in entries {
-    if not entry.is_wrong() { continue }
+    if stops_mistakes(entry, misprints) { continue }
     for term in entry.figure.formula.terms {
       uses[term.figure].push(Use { by: at, sign: term.sign() })
     }
   }
 
   uses
+}
+
+// Mistakes stop at a figure that's right because it passed over them. If they only cancel out
+// there, each goes on, since mending one alone would move the figure.
+fn stops_mistakes(entry: Entry, misprints: Set<Size>) -> Bool {
+  not entry.is_wrong() and entry.figure.formula.terms.any(term => misprints.has(term.figure))
+}
+
+// The wrong figures that some later figure shows the supplier not to have calculated with.
+fn misprints_in(entries: [Entry]) -> Set<Size> {
+  var misprints = Set<Size>()
+  for entry in entries {
+    if entry.misprint is some(term) { misprints.add(term.figure) }
+    if entry.is_wrong() or entry.own_error() == 0 { continue }
+    for term in entry.figure.formula.terms {
+      if entries[term.figure].is_wrong() { misprints.add(term.figure) }
+    }
+  }
+
+  misprints
 }
 
 // The total of a figure's inputs that the supplier worked with, in cents.

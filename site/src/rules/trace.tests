@@ -28,9 +28,14 @@ test "a total that took its other way has a share only of the mistake on that wa
   expect shares([item(11, 10), item(13, 10), total]) == ["0: 1.00", "1: 3.00, 2: 3.00"]
 }
 
-test "mistakes that cancel out have no share in the total, or in anything after it" {
+test "mistakes that cancel out have opposite shares in the total, and in what comes after it" {
   figures = [item(11, 10), item(4, 5), derived(15, [0, 1]), derived(17, [2])]
-  expect shares(figures) == ["0: 1.00", "1: -1.00", "3: 2.00"]
+  expect shares(figures) == ["0: 1.00, 2: 1.00, 3: 1.00", "1: -1.00, 2: -1.00, 3: -1.00", "3: 2.00"]
+}
+
+test "misprints that cancel out have no share, if another figure shows that they weren't used" {
+  figures = [item(11, 10), item(4, 5), derived(15, [0, 1]), derived(10, [0]), derived(5, [1])]
+  expect shares(figures) == ["0: 1.00", "1: -1.00"]
 }
 
 test "a mistake's share is how far each figure moves when the supplier mends that slip" (

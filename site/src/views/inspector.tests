@@ -1,4 +1,5 @@
 import test_tabs { css, open_tab }
+import ../rules/test_xml { group_xml, invoice_xml, line_xml, totals_xml }
 import ../samples { Sample }
 import ../test_steps { drop, inspect, open_sample }
 
@@ -67,6 +68,15 @@ test "a total shows both workings, and each mistake's share of its difference" {
     == ["+101,99 from Line 1 discount", "−35,28 from Base for 19%"]
   tab.click("−35,28 from Base for 19%")
   expect tab.texts(css("#inspector h2")) == ["Base for 19%"]
+}
+
+test "a total that's right lists the mistakes that cancel out in it" {
+  lines = line_xml(100, 200, 19) + line_xml(200, 100, 19)
+  tab = open_tab("/")
+  drop(tab, "a.xml", invoice_xml(lines + group_xml(19, 300, 57) + totals_xml(300, 300, 57)))
+  inspect(tab, "Sum of lines")
+  expect tab.texts(css(".comparison, .origins button"))
+    == ["Stated 300,00 €", "+100,00 from Line 1 net", "−100,00 from Line 2 net"]
 }
 
 test "an invoice that's all on one line shows just the element" {
