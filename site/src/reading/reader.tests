@@ -25,6 +25,11 @@ test "a number that would have to be guessed at or rounded is refused" {
     == "<Net> has “{text}”, but needs an amount such as 1234.50, with at most two decimals."
 }
 
+test "a prepayment with a German thousands point isn't read as a thousandth of itself" {
+  expect refusal("<Due>", "<Prepaid>1.500</Prepaid><Due>")
+    == "<Prepaid> has “1.500”, but needs an amount such as 1234.50, with at most two decimals."
+}
+
 test "values outside the format's range are refused" {
   expect refusal("419.52", "1000000000000") == "<Net> has more than twelve digits before the point."
   expect refusal(">2400<", ">1000000000<")
