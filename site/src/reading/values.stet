@@ -6,9 +6,20 @@ import ../rules/invoice { Amount, Stated }
 import ../rules/money { Euros, Fine, Money, Number, Percent }
 import ./element { Element }
 
+const digits = ascii_set("0123456789")
+
+// Zeros count as decimals too, since a German supplier who writes 1.500 doesn't mean 1.50.
+fn read_decimal<D: Decimal>(text: Str) -> D? {
+  if text.cut('.') is (_, some(decimals)) and decimals.bytes.skip(0, digits) > D.places {
+    return none
+  }
+
+  D.read(text)
+}
+
 pub fn read_amount(element: Element, attributes: [Str] = []) -> Amount {
   text = element.value(attributes: attributes)
-  euros = Euros.read(text) else fail element.problem(
+  euros = read_decimal<Euros>(text) else fail element.problem(
     "has “{text}”, but needs an amount such as 1234.50, with at most two decimals."
   )
   value = Money.of(euros) else fail element.problem("has more than twelve digits before the point.")
@@ -17,7 +28,7 @@ pub fn read_amount(element: Element, attributes: [Str] = []) -> Amount {
 
 pub fn read_number(element: Element, attributes: [Str]) -> Stated<Number> {
   text = element.value(attributes: attributes)
-  number = Fine.read(text) else fail element.problem(
+  number = read_decimal<Fine>(text) else fail element.problem(
     "has “{text}”, but needs a number such as 1234.5, with at most six decimals."
   )
   value = Number.of(number) else fail element.problem("has more than nine digits before the point.")
@@ -28,7 +39,7 @@ pub fn read_percent(element: Element) -> Percent { percent_in(element, element.v
 
 // `text` is the element's value, or that of one of its attributes.
 pub fn percent_in(element: Element, text: Str) -> Percent {
-  if Fine.read(text.trim()) is some(number) and Percent.of(number) is some(percent) {
+  if read_decimal<Fine>(text.trim()) is some(number) and Percent.of(number) is some(percent) {
     return percent
   }
 
