@@ -59,6 +59,11 @@ test "a real XRechnung is recognized, and a schema's name is let through" {
   expect refusal("<Invoice>", `<Invoice xmlns="urn:sample" version="1">`) == "It was accepted."
 }
 
+test "an invoice whose root names another currency isn't shown in euros" {
+  expect refusal("<Invoice>", `<Invoice currency="USD">`)
+    == "<Invoice> can't have the attribute “currency”."
+}
+
 test "an invoice may have 100 adjustments and 20 rates, but no more" {
   fee = "<Charge><Reason>Fee</Reason><TaxRate>19</TaxRate><Amount>1</Amount></Charge>"
   expect refusal("<Totals>", "{fee.repeat(99)}<Totals>") == "It was accepted."
