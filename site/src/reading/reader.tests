@@ -96,7 +96,8 @@ fn descendants(element: Element) -> List<Element> {
 
 test "wherever it stands, an unknown or repeated element or an unknown attribute is refused" {
   xml = Sample.clean.xml
-  for element in descendants(parse(xml)) {
+  root = parse(xml)
+  for element in [root] + descendants(root) {
     (start, end) = (element.source.start, element.source.end)
     (after_name, before_closing) = (start + 1 + element.name.size, end - 3 - element.name.size)
     expect read_invoice("{xml[..before_closing]}<Extra/>{xml[before_closing..]}") fails Problem {
