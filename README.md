@@ -56,7 +56,8 @@ The compiler refuses any code that uses the browser's storage or sends a request
 - With several rates, a line that's left out of both the sum and its base counts as two mistakes.
 - A missing tax group counts as stating zero.
 - A cause, such as a price per hundred charged per piece, is suggested only if it gives the stated figure exactly. It's still a guess, and is worded as one.
-- Unknown or repeated elements are refused, since a skipped discount would put the blame on the supplier. So is an amount with more than two decimals, or another number with more than six, even if they're zeros: 1.500 may be meant as 1500.
+- Unknown or repeated elements and attributes are refused, since a skipped discount would put the blame on the supplier. The root may name its namespaces, schema and version.
+- An amount with more than two decimals is refused, and so is another number with more than six, even if they're zeros: 1.500 may be meant as 1500.
 - The format allows euros only, twelve digits before the point in an amount, nine in a quantity or a price, 20 tax rates, and 100 discounts and charges besides those on lines. A file may have 2 MB, in UTF-8, UTF-16 or Windows-1252. An invoice is also refused if a figure works out to more than twelve digits.
 - The page is in English, and writes amounts as a German office does: 1.234,56 €.
 - The diagram folds a long invoice. It shows the selected line and the first that have mistakes, and counts the mistakes in the rest.

@@ -20,16 +20,23 @@ pub fn Element.problem(self, rest: Str) -> Problem {
 // Anything unknown is refused. If a misspelled discount were skipped, the page would accuse the
 // supplier of a mistake that they didn't make.
 pub fn Element.allow(self, children: [Str], attributes: [Str] = []) {
+  @allow_children(children)
+  @allow_attributes(name => attributes.has(name))
+}
+
+pub fn Element.allow_children(self, children: [Str]) {
   if @children.first_where(child => not children.has(child.name)) is some(stranger) {
     fail stranger.problem("doesn't belong in <{@name}>.")
   }
 
-  for name, _ in @attributes {
-    if not attributes.has(name) { fail @problem("can't have the attribute “{name}”.") }
-  }
-
   if not children.is_empty() and not @text.is_blank() {
     fail @problem("has text between its elements.")
+  }
+}
+
+pub fn Element.allow_attributes(self, is_known: fn(Str) -> Bool) {
+  for name, _ in @attributes {
+    if not is_known(name) { fail @problem("can't have the attribute “{name}”.") }
   }
 }
 

@@ -65,11 +65,18 @@ fn check_format(root: Element) {
     fail root.problem("is the outermost element, where <Invoice> should be.")
   }
 
-  // The root's attributes are let through, since they only name a schema or a version.
-  root.allow(invoice_parts, attributes: root.attributes.map((name, _) => name[..]))
+  root.allow_children(invoice_parts)
+  root.allow_attributes(names_schema_or_version)
   if root.optional("Currency") is some(currency) and currency.value() != "EUR" {
     fail currency.problem("has to be EUR.")
   }
+}
+
+fn names_schema_or_version(attribute: Str) -> Bool {
+  (prefix, name) = attribute.cut(':')
+  prefix == "xmlns"
+    or attribute == "version"
+    or name is some("schemaLocation" | "noNamespaceSchemaLocation")
 }
 
 fn read_party(party: Element) -> Party {

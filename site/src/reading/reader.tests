@@ -57,6 +57,14 @@ test "a real XRechnung is recognized, and a schema's name is let through" {
   ubl = `<Invoice xmlns="urn:oasis:names:specification:ubl:schema:xsd:Invoice-2">`
   expect refusal("<Invoice>", ubl).starts_with("This is a full XRechnung")
   expect refusal("<Invoice>", `<Invoice xmlns="urn:sample" version="1">`) == "It was accepted."
+
+  schema = `xmlns:xsi="urn:xsi" xsi:schemaLocation="a b" xsi:noNamespaceSchemaLocation="c.xsd"`
+  expect refusal("<Invoice>", "<Invoice {schema}>") == "It was accepted."
+}
+
+test "a file that's full of namespaces is read without stalling" {
+  namespaces = List.filled_by(110_000, at => " xmlns:n{at}=''").join("")
+  expect refusal("<Invoice>", "<Invoice{namespaces}>") == "It was accepted."
 }
 
 test "an invoice whose root names another currency isn't shown in euros" {
