@@ -71,6 +71,14 @@ test "the letter is copied in the language that's chosen, and is about the invoi
   expect tab.count(css(".wording")) == 0
 }
 
+test "the letter still opens as an email if the seller gives two addresses" {
+  tab = open_tab("/")
+  drop(tab, "a.xml", Sample.tax_by_line.xml.replace("</Email>", ", chef@aumueller.example</Email>"))
+  tab.click("Write to the supplier")
+  link = tab.attribute(css(".letter a"), "href") else ""
+  expect link.starts_with("mailto:?subject=Rechnung%20D-77105")
+}
+
 test "a mistake has the same number everywhere, and each tab counts its own" {
   tab = open_sample(:two_mistakes)
   for part in [".summary", ".paper", ".canvas"] {
