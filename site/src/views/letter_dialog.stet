@@ -28,8 +28,7 @@ pub view LetterDialog(report: Report, is_copy: Bool, on.close) {
   fn choose(choice: Language) { (@language, @notice) = (choice, "") }
 
   seller = report.invoice.seller
-  mail: Href =
-    "mailto:{seller.email}?subject={@letter.subject}&body={@letter.body.replace("\n", "\r\n")}"
+  mail = @letter.mail_link(seller.email)
 
   <dialog.Dialog class="letter" aria-label="Letter to the supplier" on.close={on.close()}>
     <header>

@@ -14,6 +14,10 @@ const most_terms_shown = 6
 
 pub data Letter { subject: Text, body: Text }
 
+pub fn Letter.mail_link(self, recipient: Str) -> Href {
+  "mailto:{recipient}?subject={@subject}&body={@body.replace("\n", "\r\n")}"
+}
+
 pub fn write_letter(report: Report, language: Language) -> Letter {
   require not report.traces.is_empty()
 

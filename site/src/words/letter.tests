@@ -51,6 +51,14 @@ test "a missing tax group isn't said to state zero" {
   expect body.contains("1. Base for 19%\nWe calculate 5.00 €")
 }
 
+test "whatever the invoice gives as an address, the link opens the letter, and adds nothing to it" (
+  recipient: Text,
+) {
+  link = Letter { subject: "A&B", body: "1\n2" }.mail_link(recipient)
+  expect link.is_valid()
+  expect "{link}".cut('?').1 == "subject=A%26B&body=1%0D%0A2"
+}
+
 test "a letter raises each mistake once, only names what carries it, and gives the right amount due" (
   order: Order,
   faults: Faults,
