@@ -17,7 +17,7 @@ Should a total be let off if it passes over two misprints at once? Today it's le
 - Drop XML files anywhere, or pick one of the five **Samples**. Each gets a tab.
 - On the invoice and in the diagram, red is a mistake, and amber only carries one forward.
 - Click any amount for its working, and for its line in the XML. From there, click an input to follow it back.
-- **Write to the supplier** gives a letter in German or English, to copy or to open as an email.
+- **Write to the supplier** gives a letter in German or English, to copy or, unless it's long, to open as an email. That's addressed if the invoice gives one plain address.
 - Under **XML**, **Edit a copy** checks your changes as you type. The original stays as it came.
 
 The page reads its own simplified format, and not full XRechnung or ZUGFeRD. **Guide** shows it, from [site/src/samples/format.xml](site/src/samples/format.xml).

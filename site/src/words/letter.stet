@@ -14,8 +14,11 @@ const most_terms_shown = 6
 
 pub data Letter { subject: Text, body: Text }
 
+// A link can't hold a list of addresses, or a name beside one. The clerk then fills that in.
 pub fn Letter.mail_link(self, recipient: Str) -> Href {
-  "mailto:{recipient}?subject={@subject}&body={@body.replace("\n", "\r\n")}"
+  body = @body.replace("\n", "\r\n")
+  addressed: Href = "mailto:{recipient}?subject={@subject}&body={body}"
+  if addressed.is_valid() { addressed } else { "mailto:?subject={@subject}&body={body}" }
 }
 
 pub fn write_letter(report: Report, language: Language) -> Letter {
