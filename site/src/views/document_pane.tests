@@ -67,3 +67,15 @@ test "the XML opens at the selected figure, and a sample can be downloaded" {
   tab.click("Download")
   expect tab.downloads().size == 1
 }
+
+test "a copy of a Windows-1252 invoice is downloaded as UTF-8, and says so" {
+  tab = open_tab("/")
+  (before, after) = Sample.clean.xml.replace("UTF-8", "windows-1252").cut_text("ß")
+  drop(tab, "a.xml", concat([before, [0xdf], (after else "").replace("ß", "ss")]))
+  tab.click("XML")
+  tab.click("Edit a copy")
+  tab.click("Download")
+  saved = tab.downloads()[0].text()
+  expect saved.lines()[0] == `<?xml version="1.0" encoding="UTF-8"?>`
+  expect saved.contains("Spulenstraße")
+}
