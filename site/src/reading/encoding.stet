@@ -36,3 +36,6 @@ fn from_windows_1252(bytes: [u8]) -> Text {
 
   text
 }
+
+// The bytes of a file that holds this XML.
+pub fn encode(xml: Str) -> List<u8> { xml.bytes }

@@ -9,3 +9,16 @@ test "umlauts survive each encoding" {
 test "a file that isn't text is refused" {
   expect decode([0x50, 0x4b, 3, 4, 0]) fails Problem { .. }
 }
+
+test "a saved file declares the encoding that it has, and is otherwise unchanged" (body: Text) {
+  (quote, equals) = (each("'", "\""), each("=", " = "))
+  rest = "{each("", " standalone='yes'")}?><A encoding='x'>{body}</A>"
+  start = "<?xml{each(" ", "\n")}version='1.0' encoding{equals}{quote}"
+  declared = each("UTF-8", "UTF-16", "windows-1252", "ISO-8859-1")
+  expect encode("{start}{declared}{quote}{rest}").utf8() == "{start}UTF-8{quote}{rest}"
+}
+
+test "a file that declares no encoding is saved as it is" {
+  xml = each("", "<?xml version='1.0'?><A encoding='x'/>", "<A encoding='x'><?b?></A>", "<?xml enc")
+  expect encode(xml) == xml.bytes
+}

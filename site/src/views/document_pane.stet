@@ -2,6 +2,7 @@
 import icons { Icon }
 import extra/code_view
 import ../desk { Document }
+import ../reading/encoding { encode }
 import ../selection
 import ./paper { Paper }
 
@@ -49,7 +50,7 @@ view XmlButtons(document: Document) {
   if document.origin != :file {
     <button
       class="ghost small"
-      on.click={Files.download(Files.from_bytes("invoice.xml", "text/xml", document.xml))}
+      on.click={Files.download(Files.from_bytes("invoice.xml", "text/xml", encode(document.xml)))}
     >
       <Icon name={icons.download}/>"Download"
     </button>
