@@ -5,6 +5,8 @@ import ./element { Problem }
 // Windows-1252 is Latin-1, apart from these characters for the bytes 0x80 to 0x9f.
 const windows_extras: List<Char> = "€�‚ƒ„…†‡ˆ‰Š‹Œ�Ž��‘’“”•–—˜™š›œ�žŸ".chars.list()
 
+const quotes = ascii_set(`"'`)
+
 pub fn decode(bytes: [u8]) -> Text {
   if bytes.starts_with("%PDF") {
     fail Problem { message: "This is a PDF. Open the XML file that came with it." }
@@ -37,5 +39,17 @@ fn from_windows_1252(bytes: [u8]) -> Text {
   text
 }
 
-// The bytes of a file that holds this XML.
-pub fn encode(xml: Str) -> List<u8> { xml.bytes }
+// A file is always saved as UTF-8, so its declaration has to say that, whatever it came in.
+pub fn encode(xml: Str) -> List<u8> {
+  (start, end) = find_declared_encoding(xml) else return xml.bytes
+  concat([xml[..start], "UTF-8", xml[end..]])
+}
+
+// Where the encoding's name starts and ends.
+fn find_declared_encoding(xml: Str) -> (Int, Int)? {
+  if not xml.starts_with("<?xml") { return none }
+  declaration = xml.bytes[..try xml.find_bytes("?>")]
+  attribute = try declaration.find_bytes("encoding")
+  start = attribute + (try declaration[attribute..].find_in(quotes)) + 1
+  (start, start + (try declaration[start..].find_in(quotes)))
+}
