@@ -44,6 +44,13 @@ test "a file that can't be read says why, and shows no figures from the one befo
   expect tab.is_visible("The page reads files of up to 2 MB, and this one is larger.")
 }
 
+test "a file that replaces one which was too large is refused for its own reason" {
+  tab = open_tab("/")
+  drop(tab, "a.xml", " ".repeat(2_000_001))
+  drop(tab, "a.xml", "%PDF-1.7")
+  expect tab.texts(css(".unreadable p")) == ["This is a PDF. Open the XML file that came with it."]
+}
+
 test "closing an invoice shows its neighbor, and closing the last offers the samples" {
   tab = open_sample(:clean)
   tab.click("Close this invoice")
