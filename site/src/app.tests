@@ -51,6 +51,19 @@ test "a file that replaces one which was too large is refused for its own reason
   expect tab.texts(css(".unreadable p")) == ["This is a PDF. Open the XML file that came with it."]
 }
 
+test "what's said of a file doesn't depend on an earlier one with its name" {
+  set_time_limit(120s)
+  contents: List<Text> = ["", "%PDF-1.7", "PK\u{0}", "<Invoice>", Sample.clean.xml]
+  (earlier, later) = (contents[each(0..contents.size)], contents[each(0..contents.size)])
+  verdict = css(".unreadable p, .summary h2")
+  tab = open_tab("/")
+  drop(tab, "alone.xml", later)
+  alone = tab.texts(verdict)
+  drop(tab, "a.xml", earlier)
+  drop(tab, "a.xml", later)
+  expect alone.size == 1 and tab.texts(verdict) == alone
+}
+
 test "closing an invoice shows its neighbor, and closing the last offers the samples" {
   tab = open_sample(:clean)
   tab.click("Close this invoice")
