@@ -65,14 +65,15 @@ fn read_file(file: File) -> Text {
   decode(bytes)
 }
 
-// A file that's opened twice gets one tab, unless it has changed in between.
+// A file that's opened twice gets one tab, unless it has changed in between. One that couldn't be
+// decoded has no XML, so only its outcome shows that.
 fn add(name: Str, origin: Origin, xml: Str, take outcome: Outcome) {
-  if @documents.first_where(open => open.origin == origin and open.name == name and open.xml == xml)
-      is some(same) {
+  added = Document { id: @next_id, name, origin, xml, outcome }
+  if @documents.first_where(open => Document { ..open, id: added.id } == added) is some(same) {
     return show(same.id)
   }
 
-  @documents.push(Document { id: @next_id, name, origin, xml, outcome })
+  @documents.push(added)
   show(@next_id)
   @next_id += 1
 }
