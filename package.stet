@@ -4,6 +4,6 @@ stet 56 sha384:658c0ceddce032c2ec93ad0d6c2df790ca35b82e3f3ce2910de0543e517042ed5
 limits site
   may connect to self
   // An invoice never leaves the computer, and is gone after a reload.
-  nobody may use Http, Storage
+  nobody may use Http, Storage, Nav, Dom.load
 
 ui site/
