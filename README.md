@@ -8,9 +8,15 @@ A web page that shows an XML invoice as an ordinary one, recomputes every total,
 
 It's written in Stet, whose pages are experimental. It has been tried only in Chromium.
 
-## An open question
+## Open questions
 
-Should a total be let off if it passes over two misprints at once? Today it's let off for one, or if it's right. A missing tax group is two missing figures. So a total VAT that includes that group's tax, and also carries some other mistake, is reported as a mistake of its own.
+The first three blame a supplier for more mistakes than they made. The recomputed amount due is right all the same.
+
+1. **Should a total be let off if it passes over two misprints at once?** Today it's let off for one, or if it's right. With one overcharged line and two that are only mistyped, the sum of the lines is a fourth mistake. A missing tax group is two missing figures, so a total VAT that includes its tax, and carries some other mistake, is blamed too. Letting off any set of misprints would excuse more real slips by chance.
+2. **Should one slip that shows in two figures count once?** With several rates, a line that's left out of both the sum and its base is two mistakes. So is a line that's put in the wrong rate's base, and a group that's headed 16% for lines at 19%. Neither figure is worked out from the other, so the letter raises both.
+3. **May a total skip a subtotal?** A net total of 210 that adds up the lines themselves, one of them 10 too high, is a second mistake if the sum of the lines and the bases all say 200. Only the ways that are listed below excuse a figure.
+4. **Should closing an edited copy ask first?** Today its edits are gone at once, as they are after a reload.
+5. **Should a file in another encoding be refused?** Today it's read as Windows-1252, whatever it declares. The numbers are safe, but a € in ISO-8859-15 shows as ¤, on the page and in the letter.
 
 ## Using it
 
@@ -31,7 +37,7 @@ These are proved for every invoice that gets a report, starting from the numbers
 - **Money is exact, and each step is rounded once.** A price times a quantity, divided by the units that it's quoted for, is rounded to the nearest cent, and so is a percentage. Half a cent goes away from zero. Sums aren't rounded.
 - **Tax is figured on each rate's combined base.** That base counts each line and charge at the rate once, takes off each discount at the rate once, and has nothing else.
 - **A total that correctly adds incorrect figures is never a mistake of its own,** by either of its ways (below). Nor is one that follows once a single mistake among its inputs is replaced by what the page works out for it.
-- **No mistake hides.** A figure is called correct just when it is. One that's called carried has a wrong input, and follows from its inputs to the cent, allowing for one misprint.
+- **A figure is called correct just when it is.** One that's called carried has a wrong input, and follows from its inputs to the cent, allowing for one misprint. So a slip that happens to give that very amount is called carried too.
 - **The headline is "This invoice adds up" just when every figure is correct.** The list that the summary, the tab's mark and the letter go by has each mistake once, in order, and nothing else. A mistake's number is its place in that list.
 - **A suggested cause gives the stated figure exactly,** if it's a price base, a rounded unit price, another percentage, a miscounted part or a moved decimal point.
 
@@ -39,12 +45,12 @@ The proofs don't say that an invoice gets a report at all, that nothing panics, 
 
 - Reading the XML, and that each amount, quantity and price has the path, line and bytes of its own element.
 - Every verdict, against what the supplier did and against a plain judge. That includes which of its two ways a mistyped figure is taken to have meant.
-- Each mistake's share of a later difference, and that the shares add up to it.
+- What each mistake adds to the amount due and to every other figure, also where two cancel out, and that those shares add up to the difference.
 - The written working, the mistakes and the amount due in the letter, and the diagram's links and layout.
 
-Examples alone test the refusals and limits, the encodings, the other causes, the wording and all that's drawn.
+Generated values also test the limits on decimals, the email link and a download's encoding. Examples alone test the other refusals and limits, the encodings that are read, the other causes, the wording and all that's drawn.
 
-The compiler refuses any code that uses the browser's storage or sends a request (package.stet). That doesn't cover links, such as the one that opens the letter as an email.
+The compiler refuses any code that uses the browser's storage, sends a request or loads an image (package.stet). That doesn't cover style sheets, the clipboard, or links, such as the one that opens the letter as an email.
 
 ## What was decided where the brief is silent
 
@@ -53,7 +59,6 @@ The compiler refuses any code that uses the browser's storage or sends a request
 - Some figures have two honest ways. If all the lines have one rate, its base and any percentage at that rate may start from the stated sum of the lines, or from the lines themselves. The net total may follow from the sum of the lines with the discounts and charges, or from the tax bases.
 - A figure that's a mistake by both ways is shown by the first, unless the second explains more of the figures after it.
 - What a mistake adds to the amount due is how far that would move if the supplier mended the mistakes one by one, in order. Two that cancel out each keep their own cost, unless another figure shows that they were only misprinted.
-- With several rates, a line that's left out of both the sum and its base counts as two mistakes.
 - A missing tax group counts as stating zero.
 - A cause, such as a price per hundred charged per piece, is suggested only if it gives the stated figure exactly. It's still a guess, and is worded as one.
 - Unknown or repeated elements and attributes are refused, since a skipped discount would put the blame on the supplier. The root may name its namespaces, schema and version.
