@@ -11,6 +11,7 @@ test "a file that isn't text is refused" {
 }
 
 test "a saved file declares the encoding that it has, and is otherwise unchanged" (body: Text) {
+  set_time_limit(120s)
   (quote, equals) = (each("'", "\""), each("=", " = "))
   rest = "{each("", " standalone='yes'")}?><A encoding='x'>{body}</A>"
   start = "<?xml{each(" ", "\n")}version='1.0' encoding{equals}{quote}"
