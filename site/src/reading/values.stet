@@ -9,17 +9,22 @@ import ./element { Element }
 const digits = ascii_set("0123456789")
 
 // Zeros count as decimals too, since a German supplier who writes 1.500 doesn't mean 1.50.
-fn read_decimal<D: Decimal>(text: Str) -> D? {
-  if text.cut('.') is (_, some(decimals)) and decimals.bytes.skip(0, digits) > D.places {
-    return none
-  }
+fn count_decimals(text: Str) -> Int {
+  (_, some(decimals)) = text.cut('.') else return 0
+  decimals.bytes.skip(0, digits)
+}
 
-  D.read(text)
+fn read_euros(text: Str) -> Euros? {
+  if count_decimals(text) <= Euros.places { Euros.read(text) } else { none }
+}
+
+fn read_fine(text: Str) -> Fine? {
+  if count_decimals(text) <= Fine.places { Fine.read(text) } else { none }
 }
 
 pub fn read_amount(element: Element, attributes: [Str] = []) -> Amount {
   text = element.value(attributes: attributes)
-  euros = read_decimal<Euros>(text) else fail element.problem(
+  euros = read_euros(text) else fail element.problem(
     "has “{text}”, but needs an amount such as 1234.50, with at most two decimals."
   )
   value = Money.of(euros) else fail element.problem("has more than twelve digits before the point.")
@@ -28,7 +33,7 @@ pub fn read_amount(element: Element, attributes: [Str] = []) -> Amount {
 
 pub fn read_number(element: Element, attributes: [Str]) -> Stated<Number> {
   text = element.value(attributes: attributes)
-  number = read_decimal<Fine>(text) else fail element.problem(
+  number = read_fine(text) else fail element.problem(
     "has “{text}”, but needs a number such as 1234.5, with at most six decimals."
   )
   value = Number.of(number) else fail element.problem("has more than nine digits before the point.")
@@ -39,7 +44,7 @@ pub fn read_percent(element: Element) -> Percent { percent_in(element, element.v
 
 // `text` is the element's value, or that of one of its attributes.
 pub fn percent_in(element: Element, text: Str) -> Percent {
-  if read_decimal<Fine>(text.trim()) is some(number) and Percent.of(number) is some(percent) {
+  if read_fine(text.trim()) is some(number) and Percent.of(number) is some(percent) {
     return percent
   }
 
