@@ -10,9 +10,10 @@ pub fn group_xml(rate: Percent, base: Money, tax: Money) -> Text {
   "<TaxGroup><TaxRate>{rate}</TaxRate><Base>{base}</Base><Tax>{tax}</Tax></TaxGroup>"
 }
 
-pub fn totals_xml(lines: Money, net: Money, tax: Money) -> Text {
-  gross = "<Gross>{net + tax}</Gross><Due>{net + tax}</Due>"
-  "<Totals><Lines>{lines}</Lines><Net>{net}</Net><Tax>{tax}</Tax>{gross}</Totals>"
+pub fn totals_xml(lines: Money, net: Money, tax: Money, gross: Money? = none) -> Text {
+  due: Euros = gross else (net + tax)
+  rest = "<Gross>{due}</Gross><Due>{due}</Due>"
+  "<Totals><Lines>{lines}</Lines><Net>{net}</Net><Tax>{tax}</Tax>{rest}</Totals>"
 }
 
 pub fn line_xml(price: Money, net: Money, rate: Percent) -> Text {

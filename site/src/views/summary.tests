@@ -1,4 +1,5 @@
-import test_tabs { css, open_tab }
+import test_tabs { BrowserTab, css, open_tab }
+import ../rules/test_shortcuts { gross_from_bases_xml, net_from_lines_xml, vat_from_lines_xml }
 import ../rules/test_xml { group_xml, invoice_xml, line_xml, long_invoice_xml, totals_xml }
 import ../samples { Sample }
 import ../test_steps { drop, inspect, open_sample }
@@ -112,4 +113,74 @@ test "a base that was added up from the lines themselves is shown that way, and 
   ]
   inspect(tab, "Base for 19%")
   expect tab.texts(css(".working td button")) == ["Line 1 net"]
+}
+
+fn open_xml(xml: Str) -> BrowserTab {
+  tab = open_tab("/")
+  drop(tab, "a.xml", xml)
+  tab
+}
+
+fn findings(tab: BrowserTab) -> List<Text> {
+  tab.texts(css(".summary :is(h2, .where, .effect, .recomputed dd)"))
+}
+
+fn carriers(tab: BrowserTab) -> List<Text> { tab.texts(css(".box[data-standing=carried] .name")) }
+
+test "a net total that adds the printed lines isn't a second mistake" {
+  tab = open_xml(net_from_lines_xml())
+  expect findings(tab) == [
+    "One mistake, carried into 3 more figures",
+    "Line 1 net",
+    "It adds 10,00 € to the amount due.",
+    "238,00 €",
+  ]
+  expect carriers(tab) == ["Net total", "Gross total", "Amount due"]
+
+  tab.click("Write to the supplier")
+  expect tab.has_text(css(".wording"), "1. Position 1, Nettobetrag")
+  expect tab.has_text(css(".wording"), "eine Abweichung")
+}
+
+test "a VAT that's taken from the printed lines isn't a second mistake" {
+  tab = open_xml(vat_from_lines_xml())
+  expect findings(tab) == [
+    "One mistake, carried into 4 more figures",
+    "Line 1 net",
+    "It adds 1,90 € to the amount due.",
+    "238,00 €",
+  ]
+  inspect(tab, "VAT at 19%")
+  expect not tab.has_text(css("body"), "item by item")
+}
+
+test "a gross total that adds the bases and the VAT isn't a second mistake" {
+  tab = open_xml(gross_from_bases_xml())
+  expect findings(tab) == [
+    "One mistake, carried into 4 more figures",
+    "Base for 19%",
+    "It takes 59,50 € off the amount due.",
+    "297,50 €",
+  ]
+  expect carriers(tab) == ["VAT at 19%", "Total VAT", "Gross total", "Amount due"]
+}
+
+test "a net total that's a cent off the printed lines is a mistake of its own" {
+  tab = open_xml(net_from_lines_xml().replace("210.00", "210.01").replace("248.00", "248.01"))
+  expect findings(tab) == [
+    "2 separate mistakes, carried into 2 more figures",
+    "Line 1 net",
+    "It doesn't reach the amount due.",
+    "Net total",
+    "It adds 10,01 € to the amount due.",
+    "238,00 €",
+  ]
+}
+
+test "a sum that passes over two misprints and carries a mistake is a mistake too" {
+  lines = line_xml(100, 110, 19) + line_xml(100, 102, 19) + line_xml(100, 103, 19)
+  tab = open_xml(invoice_xml(lines + group_xml(19, 310, 58.90) + totals_xml(310, 310, 58.90)))
+  tab.click("Show all 4")
+  expect tab.texts(css(".summary .where"))
+    == ["Line 1 net", "Line 2 net", "Line 3 net", "Sum of lines"]
 }
