@@ -3,7 +3,7 @@
 // Each figure is recomputed twice: from the figures as they're stated, and from those figures as
 // they should be. The second says whether it's wrong, and the first says whose fault that is.
 import ./figure { Figure }
-import ./formula { Term, cents_after }
+import ./formula { Formula, Term, cents_after }
 import ./hindsight { fits_better }
 import ./money { Euros, Money, TooLarge }
 
@@ -58,8 +58,8 @@ pub type Audit { pub readonly entries: List<Entry> = [] }
   claim every entry in @entries {
     if entry.figure.stated == entry.from_stated { entry.verdict != :mistake }
   }
-  // Nor is one that's worked out correctly by its other way, or that by either way follows from
-  // what one mistyped figure should have said.
+  // Nor is one that's worked out correctly by its other way, or that by either way follows once one
+  // input is replaced by what that input's own stated inputs give.
   claim every at in 0..@entries.size {
     if @entries[at].verdict == :mistake {
       has_no_excuse(@entries[at].figure, @entries[..at])
@@ -79,12 +79,25 @@ pub type Audit { pub readonly entries: List<Entry> = [] }
 pub spec fn has_no_excuse(figure: Figure, earlier: [Entry]) -> Bool {
   (step, terms) = (figure.formula.step, figure.formula.terms)
   if any term in terms { term.figure >= earlier.size } { return false }
-  total = stated_total(terms, earlier)
-  figure.stated.units != cents_after(step, total) and every term in terms {
-    input = earlier[term.figure]
-    slip = term.sign() * (input.figure.stated.units - input.from_stated.units)
-    if input.verdict == :mistake { figure.stated.units != cents_after(step, total - slip) }
+  figure.stated.units != cents_after(step, stated_total(terms, earlier)) and every term in terms {
+    input = earlier[term.figure].figure
+    not excuses(figure, term, input.formula, earlier)
+      and not excuses(figure, term, input.by_other_way().formula, earlier)
   }
+}
+
+// The figure follows once `stand_in` takes the place of one input. That can only make a difference
+// if the input, or a figure that replaces it, is wrong.
+spec fn excuses(figure: Figure, skipped: Term, stand_in: Formula, earlier: [Entry]) -> Bool {
+  (step, terms) = (figure.formula.step, figure.formula.terms)
+  if any term in terms { term.figure >= earlier.size } { return false }
+  if any term in stand_in.terms { term.figure >= earlier.size } { return false }
+  input = earlier.get(skipped.figure) else return false
+  afresh = cents_after(stand_in.step, stated_total(stand_in.terms, earlier))
+  total = stated_total(terms, earlier) + skipped.sign() * (afresh - input.figure.stated.units)
+  figure.stated.units == cents_after(step, total)
+    and (input.verdict != :right
+      or any term in stand_in.terms { earlier[term.figure].verdict != :right })
 }
 
 pub spec fn follows_from_inputs(entry: Entry, earlier: [Entry]) -> Bool {

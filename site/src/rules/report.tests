@@ -104,6 +104,16 @@ test "leaving out a tax group is one mistake, unless its base is zero" (order: O
   }
 }
 
+test "whichever figure skips whichever input, it isn't blamed" (order: Order, faults: Faults) {
+  set_time_limit(120s)
+  plain = bill(order, faults.slips, mishaps: faults.mishaps)
+  for shortcut in plain.shortcuts() {
+    honest =
+      plain.misprinted(shortcut.role, plain.by_shortcut(shortcut) - plain.printed[shortcut.role])
+    expect (shortcut, report_on(honest).entry(shortcut.role).verdict) is not (_, :mistake)
+  }
+}
+
 test "any mix of faults gets the verdicts of a plain judge" (order: Order, faults: Faults) {
   careless = faults.on(order)
   report = report_on(careless)

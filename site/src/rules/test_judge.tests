@@ -2,20 +2,17 @@
 // the page, it sees only what's printed.
 import ./audit { Verdict }
 import ./figure { Role }
-import ./test_supplier { Bill, Habits, bill }
-
-const ways: List<Habits> = [Habits {}, Habits { adds_up_bases: true, adds_lines_afresh: true }]
+import ./test_supplier { Bill, bill, ways }
 
 pub fn judge(sent: Bill) -> Map<Role, Verdict> {
   careful = bill(sent.order, [])
-  var verdicts = Map<Role, Verdict>(), mistakes = List<Role>()
+  var verdicts = Map<Role, Verdict>()
   for role, cents in sent.printed {
     verdicts[role] = if cents == careful.printed[role] {
       :right
-    } else if follows(sent, role) or mistakes.any(mistake => passes_over(sent, role, mistake)) {
+    } else if follows(sent, role) or skips_an_input(sent, role) {
       :carried
     } else {
-      mistakes.push(role)
       :mistake
     }
   }
@@ -27,15 +24,13 @@ pub fn follows(sent: Bill, role: Role) -> Bool {
   ways.any(way => sent.order.work_out(role, sent.printed, way) == sent.printed[role])
 }
 
-// What a mistake should have said is the amount that leaves the fewest figures unexplained.
-fn passes_over(sent: Bill, role: Role, mistake: Role) -> Bool {
-  amended = ways.map(way => {
-    meant = sent.order.work_out(mistake, sent.printed, way)
-    sent.misprinted(mistake, meant - sent.printed[mistake])
-  })
-
-  best = amended.min_by(
-    it => it.printed.count((other, _) => not follows(sent, other) and not follows(it, other))
-  ) else panic("there are two ways")
-  follows(best, role)
+// It would follow if one input said what its own inputs give.
+pub fn skips_an_input(sent: Bill, role: Role) -> Bool {
+  sent.order.roles().any(
+    input => input != role and ways.any(way => {
+      afresh = sent.order.work_out(input, sent.printed, way)
+      afresh != sent.printed[input]
+        and follows(sent.misprinted(input, afresh - sent.printed[input]), role)
+    })
+  )
 }

@@ -53,6 +53,8 @@ pub data Habits {
   adds_lines_afresh: Bool = false,
 }
 
+pub const ways: List<Habits> = [Habits {}, Habits { adds_up_bases: true, adds_lines_afresh: true }]
+
 // Each figure's amount, in cents.
 pub type Ledger = Map<Role, Int>
 
@@ -172,8 +174,13 @@ pub type SlipCents = Int where -999 <= it <= 999
 pub type Mishap = misprint(Slip) | group_forgotten(Rate) | group_not_printed(Rate)
 
 // With only a few, most figures are honest, and so can be blamed unfairly.
-pub data Faults { slips: List<Slip>, mishaps: List<Mishap> }
+// `shortcut` picks one of the shortcuts that the other faults open up.
+pub data Faults { slips: List<Slip>, mishaps: List<Mishap>, shortcut: u8? }
   where slips.size <= 4 and mishaps.size <= 3
+
+// An honest way to a figure, from what's printed: one of its inputs is skipped, and is worked out
+// afresh from the figures before that.
+pub data Shortcut { role: Role, way: Habits, skipped: Role, skipped_way: Habits }
 
 pub data Bill {
   order: Order,
@@ -183,14 +190,25 @@ pub data Bill {
   left_out: List<Role> = [],
 }
 
-pub fn bill(order: Order, slips: [Slip], mishaps: [Mishap] = []) -> Bill {
+pub fn bill(
+  order: Order,
+  slips: [Slip],
+  mishaps: [Mishap] = [],
+  shortcut: Shortcut? = none,
+) -> Bill {
   misprints = mishaps.filter_map(it => if it is :misprint(slip) { some(slip) } else { none })
   steps = order.calculated_roles()
   var made = Bill { order }, meant: Ledger = Map()
   for role in order.roles() {
     slip = cents_at(role, steps, slips)
     if slip != 0 { made.slipped.push(role) }
-    meant[role] = order.work_out(role, meant, order.habits) + slip
+    meant[role] = slip
+      + if shortcut is some(taken) and taken.role == role {
+        made.by_shortcut(taken)
+      } else {
+        order.work_out(role, meant, order.habits)
+      }
+
     made.printed[role] = meant[role] + cents_at(role, steps, misprints)
 
     if role is :tax_base(percent) | :tax(percent) {
@@ -206,7 +224,39 @@ pub fn bill(order: Order, slips: [Slip], mishaps: [Mishap] = []) -> Bill {
   made
 }
 
-pub fn Faults.on(self, order: Order) -> Bill { bill(order, @slips, mishaps: @mishaps) }
+pub fn Faults.on(self, order: Order) -> Bill {
+  plain = bill(order, @slips, mishaps: @mishaps)
+  pick = @shortcut else return plain
+  choices = plain.shortcuts()
+  if choices.is_empty() { return plain }
+  bill(order, @slips, mishaps: @mishaps, shortcut: choices[pick % choices.size])
+}
+
+// The shortcuts on which the skipped figure makes a difference.
+pub fn Bill.shortcuts(self) -> List<Shortcut> {
+  roles = @order.roles()
+  var found = List<Shortcut>()
+  for at, skipped in roles {
+    for skipped_way in ways.filter(way => @afresh(skipped, way) != @printed[skipped]) {
+      for role in roles[at + 1..].filter(later => not @left_out.has(later)) {
+        for way in ways {
+          shortcut = Shortcut { role, way, skipped, skipped_way }
+          if @by_shortcut(shortcut) != @order.work_out(role, @printed, way) { found.push(shortcut) }
+        }
+      }
+    }
+  }
+
+  found
+}
+
+pub fn Bill.by_shortcut(self, shortcut: Shortcut) -> Int {
+  var known = copy @printed
+  known[shortcut.skipped] = @afresh(shortcut.skipped, shortcut.skipped_way)
+  @order.work_out(shortcut.role, known, shortcut.way)
+}
+
+fn Bill.afresh(self, role: Role, way: Habits) -> Int { @order.work_out(role, @printed, way) }
 
 pub fn Bill.misprinted(take self, role: Role, cents: Int) -> Bill {
   @printed[role] += cents
