@@ -10,13 +10,9 @@ It's written in Stet, whose pages are experimental. It has been tried only in Ch
 
 ## Open questions
 
-The first three blame a supplier for more mistakes than they made. The recomputed amount due is right all the same.
-
-1. **Should a total be let off if it passes over two misprints at once?** Today it's let off for one, or if it's right. With one overcharged line and two that are only mistyped, the sum of the lines is a fourth mistake. A missing tax group is two missing figures, so a total VAT that includes its tax, and carries some other mistake, is blamed too. Letting off any set of misprints would excuse more real slips by chance.
-2. **Should one slip that shows in two figures count once?** With several rates, a line that's left out of both the sum and its base is two mistakes. So is a line that's put in the wrong rate's base, and a group that's headed 16% for lines at 19%. Neither figure is worked out from the other, so the letter raises both.
-3. **May a total skip a subtotal?** A net total of 210 that adds up the lines themselves, one of them 10 too high, is a second mistake if the sum of the lines and the bases all say 200. Only the ways that are listed below excuse a figure.
-4. **Should closing an edited copy ask first?** Today its edits are gone at once, as they are after a reload.
-5. **Should a file in another encoding be refused?** Today it's read as Windows-1252, whatever it declares. The numbers are safe, but a € in ISO-8859-15 shows as ¤, on the page and in the letter.
+1. **Should a total VAT be let off for a missing group's tax?** A missing tax group is two missing figures, so a total VAT that includes its tax, and carries some other mistake, is blamed too.
+2. **Should closing an edited copy ask first?** Today its edits are gone at once, as they are after a reload.
+3. **Should a file in another encoding be refused?** Today it's read as Windows-1252, whatever it declares. The numbers are safe, but a € in ISO-8859-15 shows as ¤, on the page and in the letter.
 
 ## Using it
 
@@ -36,15 +32,15 @@ These are proved for every invoice that gets a report, starting from the numbers
 - **Each recomputed amount, down to the amount due, is the one that the quantities, prices, rates and flat sums give.**
 - **Money is exact, and each step is rounded once.** A price times a quantity, divided by the units that it's quoted for, is rounded to the nearest cent, and so is a percentage. Half a cent goes away from zero. Sums aren't rounded.
 - **Tax is figured on each rate's combined base.** That base counts each line and charge at the rate once, takes off each discount at the rate once, and has nothing else.
-- **A total that correctly adds incorrect figures is never a mistake of its own,** by either of its ways (below). Nor is one that follows once a single mistake among its inputs is replaced by what the page works out for it.
-- **A figure is called correct just when it is.** One that's called carried has a wrong input, and follows from its inputs to the cent, allowing for one misprint. So a slip that happens to give that very amount is called carried too.
+- **A total that correctly adds incorrect figures is never a mistake of its own,** by either of its ways (below). Nor is one that follows once a single input is replaced by what that input's own stated inputs give, by either of its ways, where that input or one of those is wrong.
+- **A figure is called correct just when it is.** One that's called carried has a wrong figure behind it, and follows to the cent from its stated inputs, with at most one of them replaced in that way. So a slip that happens to give that very amount is called carried too.
 - **The headline is "This invoice adds up" just when every figure is correct.** The list that the summary, the tab's mark and the letter go by has each mistake once, in order, and nothing else. A mistake's number is its place in that list.
 - **A suggested cause gives the stated figure exactly,** if it's a price base, a rounded unit price, another percentage, a miscounted part or a moved decimal point.
 
-The proofs don't say that an invoice gets a report at all, that nothing panics, or that a cause is ever suggested. Those and the rest are only tested. A model supplier, with arithmetic of its own, writes generated invoices with every kind of discount and charge. It takes either way to a figure, slips or misprints anywhere, and leaves out tax groups. Its invoices test:
+The proofs don't say that an invoice gets a report at all, that nothing panics, or that a cause is ever suggested. Those and the rest are only tested. A model supplier, with arithmetic of its own, writes generated invoices with every kind of discount and charge. It takes either way to a figure, slips, misprints or skips an input anywhere, and leaves out tax groups. Its invoices test:
 
 - Reading the XML, and that each amount, quantity and price has the path, line and bytes of its own element.
-- Every verdict, against what the supplier did and against a plain judge. That includes which of its two ways a mistyped figure is taken to have meant.
+- Every verdict, against what the supplier did and against a plain judge.
 - What each mistake adds to the amount due and to every other figure, also where two cancel out, and that those shares add up to the difference.
 - The written working, the mistakes and the amount due in the letter, and the diagram's links and layout.
 
@@ -55,7 +51,8 @@ The compiler refuses any code that uses the browser's storage, sends a request o
 ## What was decided where the brief is silent
 
 - There's no tolerance, so one cent is a mistake. Quantities, prices, rates, flat sums and prepayments are taken as stated.
-- A figure that's only mistyped is one mistake. The next total isn't blamed if it's right, or if it follows from what that one figure should have said.
+- A wrong figure is carried if it follows, by either of its ways, once one of its inputs is replaced by what that input's own stated inputs give, by either of that input's ways. The input may be correct, carried or a mistake. So a total may skip a subtotal, and a figure that's only mistyped is one mistake. The difference goes to the mistakes behind the figures that it really follows from.
+- If several readings fit, one that replaces nothing or passes over a mistake is shown before one that skips another figure.
 - Some figures have two honest ways. If all the lines have one rate, its base and any percentage at that rate may start from the stated sum of the lines, or from the lines themselves. The net total may follow from the sum of the lines with the discounts and charges, or from the tax bases.
 - A figure that's a mistake by both ways is shown by the first, unless the second explains more of the figures after it.
 - What a mistake adds to the amount due is how far that would move if the supplier mended the mistakes one by one, in order. Two that cancel out each keep their own cost, unless another figure shows that they were only misprinted.
@@ -66,6 +63,13 @@ The compiler refuses any code that uses the browser's storage, sends a request o
 - The format allows euros only, twelve digits before the point in an amount, nine in a quantity or a price, 20 tax rates, and 100 discounts and charges besides those on lines. A file may have 2 MB, in UTF-8, UTF-16 or Windows-1252. An invoice is also refused if a figure works out to more than twelve digits.
 - The page is in English, and writes amounts as a German office does: 1.234,56 €.
 - The diagram folds a long invoice. It shows the selected line and the first that have mistakes, and counts the mistakes in the rest.
+
+## Limits
+
+These blame a supplier for more mistakes than they made. The recomputed amount due is right all the same.
+
+- **Only one input is replaced, and only one step back.** A total that passes over two misprints and also carries a mistake is still a mistake. With one overcharged line and two that are only mistyped, the sum of the lines is a fourth.
+- **One slip that shows in two figures is two mistakes,** where neither is worked out from the other. The supplier has to correct both. With several rates, that's so for a line that's left out of both the sum and its base, a line in the wrong rate's base, and a group that's headed 16% for lines at 19%.
 
 ## The code
 

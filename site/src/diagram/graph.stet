@@ -2,7 +2,6 @@
 // long invoice, most lines and adjustments are folded into one node each.
 import ../rules/audit { Entry }
 import ../rules/figure { Role }
-import ../rules/formula { Term }
 import ../rules/report { Report }
 
 pub table Section | most_lanes: Size {
@@ -18,8 +17,9 @@ pub type Subject = figure(Role) | folded(Section)
 // `figures` are the positions of the figures that the node stands for.
 pub data Node { subject: Subject, figures: List<Size> = [] }
 
-// What goes along a link, from the least to the most serious.
-pub type Flow = sound | stopped | carrying
+// What goes along a link, from the least to the most serious. An `unused` link comes from a right
+// figure that's skipped. It isn't drawn, and only keeps the two in their usual order.
+pub type Flow = unused | sound | stopped | carrying
 
 pub data Graph { nodes: List<Node>, links: Map<(Size, Size), Flow> }
 
@@ -80,10 +80,9 @@ fn shown_items(report: Report, section: Section, selected: Role?) -> List<Item> 
 fn links_between(entries: [Entry], node_of: [Size]) -> Map<(Size, Size), Flow> {
   var links = Map<(Size, Size), Flow>()
   for at, entry in entries {
-    for term in entry.figure.formula.terms {
-      (from, to) = (node_of[term.figure], node_of[at])
+    for (input, flow) in flows_into(entry, entries) {
+      (from, to) = (node_of[input], node_of[at])
       if from == to { continue }
-      flow = flow_into(entry, term, entries[term.figure])
       edit worst = links.get_or_insert((from, to), flow)
       if Int(flow) > Int(worst) { worst = flow }
     }
@@ -92,8 +91,23 @@ fn links_between(entries: [Entry], node_of: [Size]) -> Map<(Size, Size), Flow> {
   links
 }
 
-fn flow_into(entry: Entry, term: Term, input: Entry) -> Flow {
-  if not input.is_wrong() { return :sound }
-  is_only_misprinted = entry.misprint == term and input.from_stated == input.correct
-  if entry.is_wrong() and not is_only_misprinted { :carrying } else { :stopped }
+// Each figure that leads to this one, by its position, with what comes from it.
+fn flows_into(entry: Entry, entries: [Entry]) -> List<(Size, Flow)> {
+  inputs = entry.figure.formula.terms.map(
+    term => (
+      term.figure,
+      flow(entries[term.figure].is_wrong(), term == entry.shortcut?.skipped, entry.is_wrong()),
+    )
+  )
+  shortcut = entry.shortcut else return inputs
+  inputs + shortcut.stand_in.terms.map(
+    term => (term.figure, flow(entries[term.figure].is_wrong(), false, entry.is_wrong()))
+  )
+}
+
+table flow(is_input_wrong: Bool, is_skipped: Bool, is_result_wrong: Bool) -> Flow {
+  false | true  | _    => :unused
+  false | false | _    => :sound
+  true  | false | true => :carrying
+  true  | _     | _    => :stopped
 }

@@ -1,4 +1,5 @@
 import ../rules/test_printer { report_on }
+import ../rules/test_shortcuts { gross_from_bases_xml, net_from_lines_xml }
 import ../rules/test_supplier { Faults, Order }
 import ../rules/test_xml { long_invoice_xml }
 import ../samples { Sample }
@@ -35,6 +36,35 @@ test "a misprint stops at the next total" {
   graph = graph_of(report_of(Sample.misprint.xml), none)
   expect links_with(graph, :carrying).is_empty()
   expect links_with(graph, :stopped) == [(:figure(:line_net(0)), :figure(:total(:lines)))]
+}
+
+fn flows_to(xml: Str, role: Role) -> List<(Subject, Flow)> {
+  graph = graph_of(report_of(xml), none)
+  graph.links
+    .filter(((_, to), _) => graph.nodes[to].subject == :figure(role))
+    .map(((from, _), flow) => (graph.nodes[from].subject, flow))
+}
+
+test "a total that skips a subtotal is linked to the figures that it really follows from" {
+  expect flows_to(net_from_lines_xml(), :total(:net)) == [
+    (:figure(:total(:lines)), :unused),
+    (:figure(:line_net(0)), :carrying),
+    (:figure(:line_net(1)), :sound),
+  ]
+  expect flows_to(gross_from_bases_xml(), :total(:gross)) == [
+    (:figure(:total(:net)), :unused),
+    (:figure(:total(:tax)), :carrying),
+    (:figure(:tax_base(19)), :carrying),
+  ]
+}
+
+test "a misprint stops at a total that passes over it, while the mistake before it goes on" {
+  mistyped = net_from_lines_xml().replace("<Lines>200", "<Lines>999")
+  expect flows_to(mistyped, :total(:net)) == [
+    (:figure(:total(:lines)), :stopped),
+    (:figure(:line_net(0)), :carrying),
+    (:figure(:line_net(1)), :sound),
+  ]
 }
 
 test "a long invoice shows its selected and its wrong lines, and folds the rest" {

@@ -37,7 +37,7 @@ pub fn lay_out(graph: Graph) -> Layout {
     spread(edit boxes, members.sorted_by(at => boxes[at].x), width)
   }
 
-  links = graph.links.map(((from, to), flow) => Link {
+  links = graph.links.filter((_, flow) => flow != :unused).map(((from, to), flow) => Link {
     from,
     to,
     flow,

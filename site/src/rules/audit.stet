@@ -6,6 +6,7 @@ import ./figure { Figure }
 import ./formula { Formula, Term, cents_after }
 import ./hindsight { fits_better }
 import ./money { Euros, Money, TooLarge }
+import ./shortcut { Shortcut, find_shortcut, has_no_shortcut, is_shortcut_to }
 
 pub type Verdict = right | mistake | carried
 
@@ -14,8 +15,8 @@ pub data Entry {
   from_stated: Money,
   correct: Money,
   verdict: Verdict,
-  // An input that was only misprinted, since this figure follows from what it should have said.
-  misprint: Term? = none,
+  // How the figure follows from earlier ones, if it's carried and its stated inputs don't give it.
+  shortcut: Shortcut? = none,
 }
 
 pub fn Entry.stated(self) -> Money { @figure.stated }
@@ -66,8 +67,8 @@ pub type Audit { pub readonly entries: List<Entry> = [] }
         and has_no_excuse(@entries[at].figure.by_other_way(), @entries[..at])
     }
   }
-  // No wrong figure goes unexplained: one that's carried has a wrong input. So the first wrong
-  // figure is always reported as a mistake.
+  // No wrong figure goes unexplained: one that's carried has a wrong input, or a wrong figure in
+  // place of the one that it skips. So the first wrong figure is always reported as a mistake.
   claim every at in 0..@entries.size {
     if @entries[at].verdict == :carried { has_wrong_input(@entries[at], @entries[..at]) }
   }
@@ -79,39 +80,22 @@ pub type Audit { pub readonly entries: List<Entry> = [] }
 pub spec fn has_no_excuse(figure: Figure, earlier: [Entry]) -> Bool {
   (step, terms) = (figure.formula.step, figure.formula.terms)
   if any term in terms { term.figure >= earlier.size } { return false }
-  figure.stated.units != cents_after(step, stated_total(terms, earlier)) and every term in terms {
-    input = earlier[term.figure].figure
-    not excuses(figure, term, input.formula, earlier)
-      and not excuses(figure, term, input.by_other_way().formula, earlier)
-  }
-}
-
-// The figure follows once `stand_in` takes the place of one input. That can only make a difference
-// if the input, or a figure that replaces it, is wrong.
-spec fn excuses(figure: Figure, skipped: Term, stand_in: Formula, earlier: [Entry]) -> Bool {
-  (step, terms) = (figure.formula.step, figure.formula.terms)
-  if any term in terms { term.figure >= earlier.size } { return false }
-  if any term in stand_in.terms { term.figure >= earlier.size } { return false }
-  input = earlier.get(skipped.figure) else return false
-  afresh = cents_after(stand_in.step, stated_total(stand_in.terms, earlier))
-  total = stated_total(terms, earlier) + skipped.sign() * (afresh - input.figure.stated.units)
-  figure.stated.units == cents_after(step, total)
-    and (input.verdict != :right
-      or any term in stand_in.terms { earlier[term.figure].verdict != :right })
+  figure.stated.units != cents_after(step, stated_total(terms, earlier))
+    and has_no_shortcut(figure, earlier)
 }
 
 pub spec fn follows_from_inputs(entry: Entry, earlier: [Entry]) -> Bool {
-  term = entry.misprint else return entry.figure.stated == entry.from_stated
-  (step, terms) = (entry.figure.formula.step, entry.figure.formula.terms)
-  if not is_recomputed(entry, earlier) or not terms.has(term) { return false }
-  input = earlier[term.figure]
-  slip = term.sign() * (input.figure.stated.units - input.from_stated.units)
-  input.verdict == :mistake
-    and entry.figure.stated.units == cents_after(step, stated_total(terms, earlier) - slip)
+  shortcut = entry.shortcut else return entry.figure.stated == entry.from_stated
+  is_shortcut_to(entry.figure, shortcut, earlier)
 }
 
 pub spec fn has_wrong_input(entry: Entry, earlier: [Entry]) -> Bool {
-  any term in entry.figure.formula.terms {
+  has_wrong_term(entry.figure.formula, earlier)
+    or (entry.shortcut is some(shortcut) and has_wrong_term(shortcut.stand_in, earlier))
+}
+
+pub spec fn has_wrong_term(formula: Formula, earlier: [Entry]) -> Bool {
+  any term in formula.terms {
     term.figure < earlier.size and earlier[term.figure].verdict != :right
   }
 }
@@ -135,14 +119,25 @@ pub fn Audit.new(figures: [Figure]) -> Audit {
 fn Audit.add_next(edit self, figures: [Figure]) {
   at = @entries.size
   var entry = @entry_for(figures[at])
-  if entry.verdict == :mistake and figures[at].other_terms is not none {
+  doubt = @doubt(entry)
+  if doubt > 0 and figures[at].other_terms is not none {
     other = @entry_for(figures[at].by_other_way())
-    if other.verdict != :mistake or fits_better(figures, at, other.from_stated, entry.from_stated) {
+    if @doubt(other) < doubt
+        or (entry.verdict == :mistake
+          and fits_better(figures, at, other.from_stated, entry.from_stated)) {
       entry = other
     }
   }
 
   @entries.push(entry)
+}
+
+// Of a figure's two ways, the one that leaves less doubt is shown. To skip a subtotal that isn't a
+// mistake is more far-fetched than to take the other way, or to pass over a misprint.
+fn Audit.doubt(self, entry: Entry) -> Int {
+  if entry.verdict == :mistake { return 2 }
+  shortcut = entry.shortcut else return 0
+  if @entries[shortcut.skipped.figure].verdict == :mistake { 0 } else { 1 }
 }
 
 fn Audit.entry_for(self, figure: Figure) -> Entry {
@@ -161,29 +156,24 @@ fn Audit.entry_for(self, figure: Figure) -> Entry {
   correct = step.apply(@sum_as_correct(terms)) else fail TooLarge {}
 
   is_explained = figure.stated == correct or figure.stated == from_stated
-  misprint = if is_explained { none } else { @find_misprint(figure) }
-  verdict = judge(figure.stated == correct, figure.stated == from_stated, misprint is not none)
-  Entry { figure, from_stated, correct, verdict, misprint }
+  shortcut = if is_explained { none } else { find_shortcut(self, figure) }
+  verdict = judge(figure.stated == correct, figure.stated == from_stated, shortcut is not none)
+  Entry { figure, from_stated, correct, verdict, shortcut }
 }
 
-table judge(is_correct: Bool, follows_from_stated: Bool, passes_over_misprint: Bool) -> Verdict {
+table judge(is_correct: Bool, follows_from_stated: Bool, has_shortcut: Bool) -> Verdict {
   true  | _     | _     => :right
   false | true  | _     => :carried
   false | false | true  => :carried
   false | false | false => :mistake
 }
 
-// A supplier may mistype one figure, and still calculate on with the amount that they meant. The
-// next total then doesn't match the printed figures, but has no fault of its own.
-fn Audit.find_misprint(self, figure: Figure) -> Term? {
-  require every term in figure.formula.terms { term.figure < @entries.size }
+// A skipped subtotal is never printed, so it may have more digits than the format allows.
+pub fn Audit.cents_from_stated(self, formula: Formula) -> i128 {
+  require every term in formula.terms { term.figure < @entries.size }
+  claim result == cents_after(formula.step, stated_total(formula.terms, @entries))
 
-  total = @sum_as_stated(figure.formula.terms)
-  figure.formula.terms.first_where(term => {
-    input = @entries[term.figure]
-    input.verdict == :mistake
-      and figure.formula.step.apply(total - term.sign() * input.own_error().units) == figure.stated
-  })
+  formula.step.cents(@sum_as_stated(formula.terms))
 }
 
 pub fn Audit.sum_as_stated(self, terms: [Term]) -> i128 {

@@ -30,3 +30,10 @@ test "two mistakes that cancel out are both reported" {
 test "a total that's too large is refused" {
   expect Audit([item(999_999_999_999, 1), item(1, 1), derived(2, [0, 1])]) fails TooLarge {}
 }
+
+test "a total may skip a subtotal that has more digits than the format allows" {
+  subtotal = Figure { ..derived(2, [2]), other_terms: [Term { figure: 0 }, Term { figure: 1 }] }
+  lines = [item(600_000_000_000, 1), item(600_000_000_000, 1), item(2, 2)]
+  figures = lines[..] + [subtotal, derived(120_000_000_000, [3], step: :percent(10))]
+  expect verdicts(figures) == [:mistake, :mistake, :right, :right, :carried]
+}

@@ -39,6 +39,12 @@ pub fn Step.exact(self, total: i128) -> Exact {
   }
 }
 
+pub fn Step.cents(self, total: i128) -> i128 {
+  claim result == cents_after(self, total)
+
+  @exact(total).cents()
+}
+
 // Returns none if the amount is too large for an invoice.
 pub fn Step.apply(self, total: i128) -> Money? {
   claim if result is some(amount) { amount.units == cents_after(self, total) }

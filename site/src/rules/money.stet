@@ -27,6 +27,12 @@ pub spec fn nearest(numerator: Int, denominator: Int) -> Int {
   }
 }
 
+pub fn Exact.cents(self) -> i128 {
+  claim result == nearest(@numerator, @denominator)
+
+  @numerator.div_round(@denominator, :half_up) else never
+}
+
 // Returns none if the amount is too large for an invoice.
 pub fn Exact.rounded(self) -> Money? {
   spec wanted = nearest(@numerator, @denominator)
@@ -38,7 +44,5 @@ pub fn Exact.rounded(self) -> Money? {
     -@denominator <= 2 * (amount.units * @denominator - @numerator) <= @denominator
   }
 
-  cents = @numerator.div_round(@denominator, :half_up) else never
-  prove cents == wanted
-  Money.of(Euros.units(try Int.of(cents)))
+  Money.of(Euros.units(try Int.of(@cents())))
 }

@@ -1,6 +1,6 @@
 // The page against the model supplier, from the XML to the report.
 import ./audit { Verdict }
-import ./test_judge { follows, judge }
+import ./test_judge { follows, judge, skips_an_input }
 import ./test_printer { report_on }
 import ./test_supplier { Faults, Mishap, Order, Slip, SlipCents, bill }
 
@@ -25,13 +25,16 @@ test "the mistakes are the supplier's slips, and no others" (order: Order, slips
   (careless, careful) = (bill(order, slips), bill(order, []))
   report = report_on(careless)
   for role, cents in careless.printed {
-    // A slip that exactly undoes the one before it can't be told from a misprint of that figure.
-    undone = report.entry(role).misprint
-    undone_role = undone.map(term => report.entry_at(term.figure).figure.role)
-    expect undone is none or careless.slipped.any(slipped => slipped == undone_role)
+    // A slip that exactly undoes the one before it can't be told from a shortcut.
+    if report.entry(role).shortcut is some(shortcut) {
+      skipped = report.entry_at(shortcut.skipped.figure).figure.role
+      expect careless.slipped.has(skipped) or careless.slipped.has(role)
+    }
 
     // By chance, a slip may also leave a figure right, or give just what its other way does.
-    is_own = careless.slipped.has(role) and undone is none and not follows(careless, role)
+    is_own = careless.slipped.has(role)
+      and not skips_an_input(careless, role)
+      and not follows(careless, role)
     expected: Verdict = if cents == careful.printed.get(role) {
       :right
     } else if is_own {
@@ -49,7 +52,14 @@ test "the mistakes' shares add up to each figure's whole difference" (
   slips: List<Slip>,
   mishaps: List<Mishap>,
 ) {
-  report = report_on(bill(order, slips, mishaps: mishaps))
+  expect_shares_add_up(report_on(bill(order, slips, mishaps: mishaps)))
+}
+
+test "the shares still add up if a figure skips an input" (order: Order, faults: Faults, pick: u8) {
+  expect_shares_add_up(report_on(Faults { ..faults, shortcut: pick }.on(order)))
+}
+
+fn expect_shares_add_up(report: Report) {
   for at, entry in report.audit.entries {
     expect report.traces.sum(trace => trace.shares.get(at) else 0) == entry.difference()
   }

@@ -4,19 +4,27 @@
 // turn, so its shares add up to its whole difference in spite of rounding.
 import ./audit { Audit, Entry }
 import ./formula { Step }
-import ./money { Euros, TooLarge }
+import ./money { Euros }
+import ./shortcut { total_used }
 
 // `shares` has each figure that the mistake moves, by position, beginning with the mistake itself.
 pub data Trace { key mistake: Size, shares: Map<Size, Euros> }
 
-// A later figure that takes this one in.
-data Use { by: Size, sign: Int }
+// A later figure that takes this one in, either as an input or in place of one that it skips.
+data Use { by: Size, sign: Int, is_in_stand_in: Bool = false }
+
+// In cents, what a figure's inputs come to, and what the terms of its shortcut's stand-in do.
+data Totals { inputs: i128 = 0, stand_in: i128 = 0 }
 
 pub fn trace_mistakes(audit: Audit) -> List<Trace> {
-  claim if succeeds { result.map(trace => trace.mistake) == audit.mistakes() }
+  claim result.map(trace => trace.mistake) == audit.mistakes()
 
   uses = uses_of(audit.entries)
-  var totals = audit.entries.map(entry => total_used(audit, entry))
+  var totals = audit.entries.map(entry => Totals {
+    inputs: total_used(audit, entry),
+    stand_in: if entry.shortcut is some(it) { audit.sum_as_stated(it.stand_in.terms) } else { 0 },
+  })
+
   var traces = List<Trace>()
   for mistake in audit.mistakes() { traces.push(mend(mistake, audit.entries, uses, edit totals)) }
   traces
@@ -28,7 +36,13 @@ fn uses_of(entries: [Entry]) -> List<List<Use>> {
   for at, entry in entries {
     if stops_mistakes(entry, misprints) { continue }
     for term in entry.figure.formula.terms {
+      if term == entry.shortcut?.skipped { continue }
       uses[term.figure].push(Use { by: at, sign: term.sign() })
+    }
+
+    shortcut = entry.shortcut else continue
+    for term in shortcut.stand_in.terms {
+      uses[term.figure].push(Use { by: at, sign: term.sign(), is_in_stand_in: true })
     }
   }
 
@@ -45,7 +59,10 @@ fn stops_mistakes(entry: Entry, misprints: Set<Size>) -> Bool {
 fn misprints_in(entries: [Entry]) -> Set<Size> {
   var misprints = Set<Size>()
   for entry in entries {
-    if entry.misprint is some(term) { misprints.add(term.figure) }
+    if entry.shortcut?.skipped is some(term) and entries[term.figure].verdict == :mistake {
+      misprints.add(term.figure)
+    }
+
     if entry.is_wrong() or entry.own_error() == 0 { continue }
     for term in entry.figure.formula.terms {
       if entries[term.figure].is_wrong() { misprints.add(term.figure) }
@@ -55,46 +72,47 @@ fn misprints_in(entries: [Entry]) -> Set<Size> {
   misprints
 }
 
-// The total of a figure's inputs that the supplier worked with, in cents.
-fn total_used(audit: Audit, entry: Entry) -> i128 {
-  as_stated = audit.sum_as_stated(entry.figure.formula.terms)
-  term = entry.misprint else return as_stated
-  as_stated - term.sign() * audit.entries[term.figure].own_error().units
-}
-
-fn mend(mistake: Size, entries: [Entry], uses: [List<Use>], edit totals: List<i128>) -> Trace {
-  claim if succeeds { result.mistake == mistake }
+fn mend(mistake: Size, entries: [Entry], uses: [List<Use>], edit totals: List<Totals>) -> Trace {
+  claim result.mistake == mistake
 
   var shares = Map<Size, Euros>()
 
-  // The figures that are still to be moved, and how many cents each one's total loses.
-  var pending = Map<Size, i128>()
-  pending[mistake] = 0
+  // The figures that are still to be moved, and how many cents each one's totals lose.
+  var pending = Map<Size, Totals>()
+  pending[mistake] = Totals {}
   while pending.keys().min() is some(at) {
     lost = pending.swap_remove(at) else panic("it's one of the keys")
     entry = entries[at]
-    share = if at == mistake {
-      entry.own_error()
-    } else {
-      fall(entry.figure.formula.step, totals[at], lost)
-    }
-
-    totals[at] -= lost
+    share = if at == mistake { entry.own_error() } else { move(entry, edit totals[at], lost) }
     if share == 0 { continue }
 
     shares[at] = share
     for use in uses[at] {
-      is_passed_over = at == mistake and entries[use.by].misprint?.figure == mistake
-      if not is_passed_over { pending.get_or_insert(use.by, 0) += use.sign * share.units }
+      edit loss = pending.get_or_insert(use.by, Totals {})
+      if use.is_in_stand_in {
+        loss.stand_in += use.sign * share.units
+      } else {
+        loss.inputs += use.sign * share.units
+      }
     }
   }
 
   Trace { mistake, shares }
 }
 
-// How far a step's result falls when its total loses some cents.
-fn fall(step: Step, total: i128, lost: i128) -> Euros {
-  before = step.apply(total) else fail TooLarge {}
-  after = step.apply(total - lost) else fail TooLarge {}
-  before - after
+// Takes what's lost off a figure's totals, and returns how far the figure falls.
+fn move(entry: Entry, edit totals: Totals, lost: Totals) -> Euros {
+  var inputs_lose = lost.inputs
+  if entry.shortcut is some(it) {
+    inputs_lose += it.skipped.sign() * fall(it.stand_in.step, edit totals.stand_in, lost.stand_in)
+  }
+
+  Euros.units(Int(fall(entry.figure.formula.step, edit totals.inputs, inputs_lose)))
+}
+
+// Takes some cents off a step's total, and returns how far its result falls.
+fn fall(step: Step, edit total: i128, lost: i128) -> i128 {
+  before = step.cents(total)
+  total -= lost
+  before - step.cents(total)
 }

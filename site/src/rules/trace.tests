@@ -1,8 +1,12 @@
-import ./figure { Figure }
+import ./figure { Figure, Role }
 import ./formula { Term }
+import ./report { Report }
 import ./test_figures { derived, item }
 import ./test_printer { report_on }
-import ./test_supplier { Faults, Habits, Order, Slip, bill }
+import ./test_supplier {
+  Bill, Extra, Faults, Habits, Item, Ledger, Mishap, Numeral, Offer, Order, PriceDigits,
+  QuantityDigits, Rate, Reduction, Share, Slip, bill, ways,
+}
 
 fn shares(figures: [Figure]) -> List<Text> {
   trace_mistakes(Audit(figures))
@@ -72,13 +76,76 @@ fn expect_true_shares(drawn: Order, slips: [Slip]) {
     mended = report.entry_at(trace.mistake).figure.role
     before = bill(order, left).printed
     left = left.filter(slip => steps[slip.step % steps.size] != mended)
-    after = bill(order, left).printed
-
-    for at, entry in report.audit.entries {
-      moved = before[entry.figure.role] - after[entry.figure.role]
-      expect (trace.shares.get(at)?.units else 0) == moved
-    }
-
-    expect report.effect_on_due(trace).units == before[:total(:due)] - after[:total(:due)]
+    expect_moves(report, trace, before, bill(order, left).printed)
   }
+}
+
+fn expect_moves(report: Report, trace: Trace, before: Ledger, after: Ledger) {
+  for at, entry in report.audit.entries {
+    moved = before[entry.figure.role] - after[entry.figure.role]
+    expect (trace.shares.get(at)?.units else 0) == moved
+  }
+
+  expect report.effect_on_due(trace).units == before[:total(:due)] - after[:total(:due)]
+}
+
+fn plain_item(price: PriceDigits, rate: Rate, discount: Reduction? = none) -> Item {
+  (quantity, cents) =
+    (Numeral<QuantityDigits> { digits: 1, places: 0 }, Numeral { digits: price, places: 2 })
+  Item { offer: Offer { quantity, price: cents, per: :one }, rate, discount }
+}
+
+// The figure is off its printed inputs by just these cents, whichever way it's worked out.
+fn is_plainly_off(sent: Bill, role: Role, cents: Int) -> Bool {
+  ways.all(way => sent.order.work_out(role, sent.printed, way) + cents == sent.printed[role])
+}
+
+test "the shares are also true if a figure skips an input, after whichever misprint and slip" {
+  set_time_limit(120s)
+
+  // With amounts as unlike as these, no figure follows by chance.
+  rebate = Extra {
+    is_discount: true,
+    terms: :share(Share { digits: 3, places: 0 }),
+    rate: :standard,
+  }
+
+  order = Order {
+    items: [
+      plain_item(123_457, :standard, discount: :share(Share { digits: 15, places: 0 })),
+      plain_item(76_543, each(Rate.standard, :reduced)),
+    ],
+    extras: [rebate],
+    prepaid: 5000,
+    habits: Habits {},
+  }
+
+  steps = order.calculated_roles()
+  var compared = 0
+  for mistyped in 0..steps.size {
+    for slipped in 0..steps.size {
+      slips = [Slip { step: u8(slipped), cents: -317 }]
+      misprints: List<Mishap> = [:misprint(Slip { step: u8(mistyped), cents: 911 })]
+      for shortcut in bill(order, slips, mishaps: misprints).shortcuts() {
+        // An invoice doesn't show which way led to a mistake, or which amounts went into it.
+        both = bill(order, slips, mishaps: misprints, shortcut: shortcut)
+        if not is_plainly_off(both, steps[slipped], -317) { continue }
+        if not is_plainly_off(both, steps[mistyped], 911) { continue }
+
+        second = if slipped < mistyped {
+          bill(order, [], mishaps: misprints, shortcut: shortcut)
+        } else {
+          bill(order, slips, shortcut: shortcut)
+        }
+
+        report = report_on(both)
+        expect report.traces.size == 2
+        expect_moves(report, report.traces[0], both.printed, second.printed)
+        expect_moves(report, report.traces[1], second.printed, bill(order, []).printed)
+        compared += 1
+      }
+    }
+  }
+
+  expect compared > 500
 }

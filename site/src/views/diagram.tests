@@ -1,4 +1,5 @@
 import test_tabs { css, open_tab }
+import ../rules/test_shortcuts { net_from_lines_xml }
 import ../rules/test_xml { long_invoice_xml }
 import ../test_steps { drop, open_sample }
 
@@ -20,6 +21,13 @@ test "a box and its amount on the invoice are selected together" {
   tab.click(css(".box .name", text: "Net total"))
   expect tab.texts(css(".paper [aria-current=true]")) == ["3.979,51"]
   expect tab.count(css("path.selected")) == 2
+}
+
+test "no link is drawn from a right subtotal to the total that skips it" {
+  tab = open_tab("/")
+  drop(tab, "a.xml", net_from_lines_xml())
+  tab.click(css(".box .name", text: "Net total"))
+  expect tab.count(css("path.selected")) == 2 and tab.count(css("path.selected.carrying")) == 1
 }
 
 test "a fold counts the mistakes in it, and brings them out one after another" {

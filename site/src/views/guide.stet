@@ -29,7 +29,7 @@ view Guide(on.close) {
         <b>"mistake"</b>
         " only if it doesn't follow from the figures before it. If it does, it's "
         <b>"carried forward"</b>
-        ", and will come right along with them."
+        ", and will come right along with them. It may skip one subtotal or misprint, and go by the figures before that."
       </li>
       <li>"Quantities, prices, rates and flat sums are taken as stated."</li>
     </ul>

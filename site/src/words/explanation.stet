@@ -31,10 +31,15 @@ fn explain_right(report: Report, entry: Entry) -> Str {
 
 fn explain_carried(report: Report, entry: Entry) -> Text {
   inherited = "It's {too_high_or_low(entry.difference())} only because of an earlier mistake."
-  term =
-    entry.misprint else return "This is worked out correctly from the stated figures. {inherited}"
-  name = english_name(report.entry_at(term.figure).figure.role, report.invoice)
-  "This is worked out correctly, once the misprint in “{name}” is set aside. {inherited}"
+  shortcut =
+    entry.shortcut else return "This is worked out correctly from the stated figures. {inherited}"
+  skipped = report.entry_at(shortcut.skipped.figure)
+  name = english_name(skipped.figure.role, report.invoice)
+  if skipped.verdict == :mistake {
+    "This is worked out correctly, once the misprint in “{name}” is set aside. {inherited}"
+  } else {
+    "This skips “{name}”, and is worked out correctly from the stated figures before that. {inherited}"
+  }
 }
 
 fn explain_mistake(report: Report, entry: Entry) -> Text {

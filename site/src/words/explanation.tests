@@ -1,4 +1,5 @@
 import ../rules/figure { Role }
+import ../rules/test_shortcuts { net_from_lines_xml }
 import ../samples { Sample }
 import ./test_reports { report_of }
 
@@ -18,6 +19,11 @@ test "a carried figure says which way it's off" {
 
   mistyped = Sample.per_hundred.xml.replace("2288.69", "9999.99")
   expect explanation(mistyped, :total(:gross)).contains("the misprint in “Net total”")
+}
+
+test "a right subtotal that's skipped isn't called a misprint" {
+  expect explanation(net_from_lines_xml(), :total(:net))
+    == "This skips “Sum of lines”, and is worked out correctly from the stated figures before that. It's 10,00 € too high only because of an earlier mistake."
 }
 
 test "a right figure says how far it could be checked" {

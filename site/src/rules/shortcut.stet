@@ -1,0 +1,83 @@
+// A supplier may skip a subtotal and add up its parts instead, or mistype a figure and calculate on
+// with the amount that they meant. The next figure then doesn't match the inputs that are printed
+// for it, but has no fault of its own.
+import ./audit { Audit, Entry, stated_total }
+import ./figure { Figure }
+import ./formula { Formula, Term, cents_after }
+
+// `stand_in` is the skipped input's own formula, by one of its ways. Its result takes that input's
+// place.
+pub data Shortcut { skipped: Term, stand_in: Formula }
+
+pub spec fn is_shortcut_to(figure: Figure, shortcut: Shortcut, earlier: [Entry]) -> Bool {
+  (skipped, stand_in) = (shortcut.skipped, shortcut.stand_in)
+  input = earlier.get(skipped.figure)?.figure else return false
+  figure.formula.terms.has(skipped)
+    and (stand_in == input.formula or stand_in == input.by_other_way().formula)
+    and excuses(figure, skipped, stand_in, earlier)
+}
+
+pub spec fn has_no_shortcut(figure: Figure, earlier: [Entry]) -> Bool {
+  every term in figure.formula.terms {
+    earlier.get(term.figure)?.figure is some(input)
+      and not excuses(figure, term, input.formula, earlier)
+      and not excuses(figure, term, input.by_other_way().formula, earlier)
+  }
+}
+
+// The figure follows to the cent once `stand_in` takes the place of one input. That can only make a
+// difference if the input, or a figure that replaces it, is wrong.
+spec fn excuses(figure: Figure, skipped: Term, stand_in: Formula, earlier: [Entry]) -> Bool {
+  (step, terms) = (figure.formula.step, figure.formula.terms)
+  if any term in terms { term.figure >= earlier.size } { return false }
+  if any term in stand_in.terms { term.figure >= earlier.size } { return false }
+  input = earlier.get(skipped.figure) else return false
+  afresh = cents_after(stand_in.step, stated_total(stand_in.terms, earlier))
+  total = stated_total(terms, earlier) + skipped.sign() * (afresh - input.figure.stated.units)
+  figure.stated.units == cents_after(step, total)
+    and (input.verdict != :right
+      or any term in stand_in.terms { earlier[term.figure].verdict != :right })
+}
+
+// A misprint is the likeliest reason to do without an input, so the mistakes are tried first.
+pub fn find_shortcut(audit: Audit, figure: Figure) -> Shortcut? {
+  require every term in figure.formula.terms { term.figure < audit.entries.size }
+  claim if result is some(found) { is_shortcut_to(figure, found, audit.entries) }
+  claim if result is none { has_no_shortcut(figure, audit.entries) }
+
+  total = audit.sum_as_stated(figure.formula.terms)
+  var found: Shortcut? = none
+  for skipped in figure.formula.terms {
+    input = audit.entries[skipped.figure]
+    for stand_in in stand_ins(input) {
+      if not input.is_wrong()
+          and not stand_in.terms.any(term => audit.entries[term.figure].is_wrong()) {
+        continue
+      }
+
+      change = audit.cents_from_stated(stand_in) - input.stated().units
+      if figure.formula.step.cents(total + skipped.sign() * change) != figure.stated.units {
+        continue
+      }
+
+      if input.verdict == :mistake { return Shortcut { skipped, stand_in } }
+      if found is none { found = Shortcut { skipped, stand_in } }
+    }
+  }
+
+  found
+}
+
+fn stand_ins(input: Entry) -> List<Formula> {
+  formula = input.figure.formula
+  terms = input.figure.other_terms else return [formula]
+  [formula, Formula { step: formula.step, terms }]
+}
+
+// The total of a figure's inputs that the supplier worked with, in cents.
+pub fn total_used(audit: Audit, entry: Entry) -> i128 {
+  as_stated = audit.sum_as_stated(entry.figure.formula.terms)
+  Shortcut { skipped, stand_in } = entry.shortcut else return as_stated
+  change = audit.cents_from_stated(stand_in) - audit.entries[skipped.figure].stated().units
+  as_stated + skipped.sign() * change
+}
