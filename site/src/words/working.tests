@@ -1,11 +1,14 @@
 import ../rules/figure { Role }
 import ../rules/test_printer { report_on }
+import ../rules/test_shortcuts { gross_from_bases_xml, net_from_lines_xml, vat_from_lines_xml }
 import ../rules/test_supplier { Faults, Order, bill }
 import ../samples { Sample }
 import ./test_reports { report_of }
 
-fn rows(sample: Sample, role: Role) -> List<Text> {
-  report = report_of(sample.xml)
+fn rows(sample: Sample, role: Role) -> List<Text> { rows_in(sample.xml, role) }
+
+fn rows_in(xml: Str, role: Role) -> List<Text> {
+  report = report_of(xml)
   working(report, report.entry(role)).map(row => "{row.label} | {row.from_stated} | {row.correct}")
 }
 
@@ -34,6 +37,28 @@ test "a base takes off a discount, and leaves out the other rate" {
     "− Framework discount | 72,49 | 72,49",
     "+ Freight | 76,55 | 76,55",
     "= Total | 3.628,72 | 3.628,72",
+  ]
+}
+
+test "a figure that skips a subtotal shows the figures that it really follows from" {
+  expect rows_in(net_from_lines_xml(), :total(:net)) == [
+    "Line 1 net | 110,00 | 100,00",
+    "+ Line 2 net | 100,00 | 100,00",
+    "= In place of “Sum of lines” | 210,00 | 200,00",
+    "= Total | 210,00 | 200,00",
+  ]
+  expect rows_in(vat_from_lines_xml(), :tax(19)) == [
+    "Line 1 net | 110,00 | 100,00",
+    "+ Line 2 net | 100,00 | 100,00",
+    "= In place of “Base for 19%” | 210,00 | 200,00",
+    "× 19%, exactly | 39,90 | 38,00",
+    "Rounded to cents | 39,90 | 38,00",
+  ]
+  expect rows_in(gross_from_bases_xml(), :total(:gross)) == [
+    "Base for 19% | 200,00 | 250,00",
+    "= In place of “Net total” | 200,00 | 250,00",
+    "+ Total VAT | 38,00 | 47,50",
+    "= Total | 238,00 | 297,50",
   ]
 }
 
