@@ -77,6 +77,17 @@ fn expect_checkable(column: [(Text, Text)]) {
   for at, (label, text) in column {
     value = millionths(text)
     if label == "= Total" { expect value == total }
+    if label.starts_with("= In place of") {
+      (last_label, last_text) = column[at - 1]
+      afresh = if last_label == "Rounded to cents" { millionths(last_text) } else { total }
+      expect value == if label.ends_with("taken off") { -afresh } else { afresh }
+      total = 0
+    }
+
+    if label.strip_prefix("× ")?.strip_suffix("%, exactly") is some(percent) {
+      expect value == millionths(column[at - 1].1) * millionths(percent) / 100_000_000
+    }
+
     if label == "Rounded to cents" {
       exact = millionths(column[at - 1].1)
       expect value.abs() == (exact.abs() + 5_000) / 10_000 * 10_000 and value * exact >= 0
@@ -96,5 +107,23 @@ test "each working adds up as it's written, and ends at the correct amount" (
     expect_checkable(shown.map(row => (row.label, row.from_stated)))
     expect_checkable(shown.map(row => (row.label, row.correct)))
     expect millionths(shown[shown.size - 1].correct) == i128(cents) * 10_000
+  }
+}
+
+test "a carried figure follows, to the cent, from the stated figures that its working shows" (
+  order: Order,
+  faults: Faults,
+) {
+  sent = faults.on(order)
+  report = report_on(sent)
+  for entry in report.audit.entries.filter(entry => entry.verdict == :carried) {
+    shown = working(report, entry)
+    expect_checkable(shown.map(row => (row.label, row.from_stated)))
+    expect millionths(shown[shown.size - 1].from_stated)
+      == i128(sent.printed[entry.figure.role]) * 10_000
+    for row in shown {
+      input = report.entry_at(row.input else continue).figure.role
+      expect millionths(row.from_stated) == i128(sent.printed[input]) * 10_000
+    }
   }
 }
