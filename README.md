@@ -42,7 +42,8 @@ The proofs don't say that an invoice gets a report at all, that nothing panics, 
 - Reading the XML, and that each amount, quantity and price has the path, line and bytes of its own element.
 - Every verdict, against what the supplier did and against a plain judge.
 - What each mistake adds to the amount due and to every other figure, also where two cancel out, and that those shares add up to the difference.
-- The written working, the mistakes and the amount due in the letter, and the diagram's links and layout.
+- The written working, and that a carried figure follows from the figures that it shows.
+- The mistakes and the amount due in the letter, and the diagram's links and layout.
 
 Generated values also test the limits on decimals, the email link and a download's encoding. Examples alone test the other refusals and limits, the encodings that are read, the other causes, the wording and all that's drawn.
 

@@ -88,8 +88,7 @@ view Working(report: Report, at: Size) {
       numeric: true,
     ),
   ]
-  live table =
-    data_table.table(@rows, row => "{row.input else -1} {row.label}", @columns, is_paged: false)
+  live table = data_table.table(@rows, row => "{row.at}", @columns, is_paged: false)
 
   <data_table.Table table={@table} label="Working" class="working" cards={false}>
     view cell(row, field) {

@@ -1,4 +1,5 @@
 import test_tabs { css, open_tab }
+import ../rules/test_shortcuts { net_from_lines_xml }
 import ../rules/test_xml { group_xml, invoice_xml, line_xml, totals_xml }
 import ../samples { Sample }
 import ../test_steps { drop, inspect, open_sample }
@@ -68,6 +69,27 @@ test "a total shows both workings, and each mistake's share of its difference" {
     == ["+101,99 from Line 1 discount", "−35,28 from Base for 19%"]
   tab.click("−35,28 from Base for 19%")
   expect tab.texts(css("#inspector h2")) == ["Base for 19%"]
+}
+
+test "a total that skips a subtotal is followed back past it" {
+  tab = open_tab("/")
+  drop(tab, "a.xml", net_from_lines_xml())
+  inspect(tab, "Net total")
+  expect tab.texts(css(".working td button")) == ["Line 1 net", "+ Line 2 net"]
+  expect tab.texts(css(".working td:nth-child(2) span")) == ["110,00", "100,00", "210,00", "210,00"]
+  expect tab.texts(css(".origins button")) == ["+10,00 from Line 1 net"]
+}
+
+test "a working shows a figure twice if it goes in twice" {
+  // The rebate is mistyped, and the base takes off 10% of the sum of the lines.
+  terms = "<Reason>Rebate</Reason><Percent>10</Percent><TaxRate>19</TaxRate>"
+  items = line_xml(100, 200, 19) + "<Discount>{terms}<Amount>2</Amount></Discount>"
+  tab = open_tab("/")
+  drop(tab, "a.xml", invoice_xml(items + group_xml(19, 180, 34.20) + totals_xml(200, 180, 34.20)))
+  inspect(tab, "Base for 19%")
+  expect tab.texts(css(".working td button")) == ["Sum of lines", "+ Sum of lines"]
+  expect tab.texts(css(".working td:nth-child(2) span"))
+    == ["200,00", "20,00", "20,00", "−20,00", "200,00", "180,00"]
 }
 
 test "a total that's right lists the mistakes that cancel out in it" {

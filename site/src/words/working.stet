@@ -1,31 +1,61 @@
 // A figure's calculation, written out row by row. Every rounding has a row of its own.
 import fields
 import ../rules/audit { Entry }
-import ../rules/formula { Pricing, Step, Term }
+import ../rules/formula { Formula, Pricing, Step, Term }
 import ../rules/report { Report }
+import ../rules/shortcut { Shortcut, total_used }
 import ./names { english_name }
 import ./notation
 
-// `input` is the position of the figure that the row stands for, if it stands for one.
-pub data Row { label: Text, from_stated: Text, correct: Text, input: Size? = none }
+// `input` is the position of the figure that the row stands for, if it stands for one. `at` is the
+// row's own, since two rows may say the same.
+pub data Row { label: Text, from_stated: Text, correct: Text, input: Size? = none, at: Size = 0 }
 pub Row is fields.Fields
 
+// If the figure skips an input, what takes that input's place is worked out first.
 pub fn working(report: Report, entry: Entry) -> List<Row> {
-  (step, terms) = (entry.figure.formula.step, entry.figure.formula.terms)
+  formula = entry.figure.formula
+  var rows = List<Row>()
+  if entry.shortcut is some(shortcut) { rows = stand_in_rows(report, shortcut) }
+  for term in formula.terms {
+    if term != entry.shortcut?.skipped { rows.push(input_row(report, term, rows.is_empty())) }
+  }
+
+  totals = (total_used(report.audit, entry), report.audit.sum_as_correct(formula.terms))
+  rows.append(step_rows(formula, totals))
+  for at, edit row in rows { row.at = at }
+  rows
+}
+
+fn stand_in_rows(report: Report, shortcut: Shortcut) -> List<Row> {
+  (step, terms) = (shortcut.stand_in.step, shortcut.stand_in.terms)
   totals = (report.audit.sum_as_stated(terms), report.audit.sum_as_correct(terms))
   var rows = List.filled_by(terms.size, at => input_row(report, terms[at], at == 0))
+  if step != :sum { rows.append(step_rows(shortcut.stand_in, totals)) }
+
+  skipped = shortcut.skipped
+  name = english_name(report.entry_at(skipped.figure).figure.role, report.invoice)
+  label = "= In place of “{name}”{if skipped.is_subtracted { ", taken off" } else { "" }}"
+  rows.push(result_row(label, step, totals, sign: skipped.sign()))
+  rows
+}
+
+// `totals` are those of the formula's terms, from the stated figures and from the correct ones.
+fn step_rows(formula: Formula, totals: (i128, i128)) -> List<Row> {
+  step = formula.step
+  var rows = List<Row>()
   match step {
-    :given(_) => rows.push(result_row("Stated as a flat sum", entry))
-    :sum => rows.push(result_row("= Total", entry))
+    :given(_) => rows.push(result_row("Stated as a flat sum", step, totals))
+    :sum => rows.push(result_row("= Total", step, totals))
     :priced(pricing) => {
       rows.append(pricing_rows(pricing))
       rows.push(exact_row("= Exactly", step, totals))
-      rows.push(result_row("Rounded to cents", entry))
+      rows.push(result_row("Rounded to cents", step, totals))
     }
     :percent(rate) => {
-      if terms.size != 1 { rows.push(exact_row("= Total", :sum, totals)) }
+      if formula.terms.size != 1 { rows.push(exact_row("= Total", :sum, totals)) }
       rows.push(exact_row("× {notation.percent(rate)}, exactly", step, totals))
-      rows.push(result_row("Rounded to cents", entry))
+      rows.push(result_row("Rounded to cents", step, totals))
     }
   }
 
@@ -66,10 +96,7 @@ fn exact_row(label: Str, step: Step, totals: (i128, i128)) -> Row {
   }
 }
 
-fn result_row(label: Str, entry: Entry) -> Row {
-  Row {
-    label,
-    from_stated: notation.amount(entry.from_stated),
-    correct: notation.amount(entry.correct),
-  }
+fn result_row(label: Str, step: Step, totals: (i128, i128), sign: Int = 1) -> Row {
+  (as_stated, as_correct) = totals
+  exact_row(label, :sum, (sign * step.cents(as_stated), sign * step.cents(as_correct)))
 }
