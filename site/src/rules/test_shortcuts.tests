@@ -20,3 +20,9 @@ pub fn gross_from_bases_xml() -> Text {
   items = line_xml(100, 100, 19).repeat(2) + freight
   invoice_xml(items + group_xml(19, 200, 38) + totals_xml(200, 250, 38, gross: 238))
 }
+
+// Line 1 is 10.00 too high. There's no group for line 2's 7%, but the total VAT includes its tax.
+pub fn group_missing_xml() -> Text {
+  lines = line_xml(100, 110, 19) + line_xml(100, 100, 7)
+  invoice_xml(lines + group_xml(19, 110, 20.90) + totals_xml(210, 210, 27.90))
+}

@@ -65,11 +65,21 @@ test "a percentage of a wrong line isn't blamed, though the sum of the lines is 
   expect mistakes_in(parts) == [:line_net(0)]
 }
 
-test "a total VAT that includes a missing group's tax is blamed only if it's wrong as well" {
+test "a total VAT that includes a missing group's tax isn't blamed, even if it carries a mistake" {
   reduced = line_xml(100, 100, 7)
   right = [line_xml(100, 100, 19), reduced, group_xml(19, 100, 19), totals_xml(200, 200, 26)]
   expect mistakes_in(right) == [:tax_base(7)]
 
   wrong = [line_xml(100, 200, 19), reduced, group_xml(19, 200, 38), totals_xml(300, 300, 45)]
-  expect mistakes_in(wrong) == [:line_net(0), :tax_base(7), :total(:tax)]
+  expect mistakes_in(wrong) == [:line_net(0), :tax_base(7)]
+
+  off = [line_xml(100, 200, 19), reduced, group_xml(19, 200, 38), totals_xml(300, 300, 45.01)]
+  expect mistakes_in(off) == [:line_net(0), :tax_base(7), :total(:tax)]
+}
+
+test "a group that states zeros isn't missing, so its tax is replaced only one step back" {
+  lines = line_xml(100, 200, 19) + line_xml(100, 100, 7)
+  groups = group_xml(19, 200, 38) + group_xml(7, 0, 0)
+  expect mistakes_in([lines, groups, totals_xml(300, 300, 45)])
+    == [:line_net(0), :tax_base(7), :total(:tax)]
 }

@@ -1,5 +1,7 @@
 import test_tabs { BrowserTab, css, open_tab }
-import ../rules/test_shortcuts { gross_from_bases_xml, net_from_lines_xml, vat_from_lines_xml }
+import ../rules/test_shortcuts {
+  gross_from_bases_xml, group_missing_xml, net_from_lines_xml, vat_from_lines_xml,
+}
 import ../rules/test_xml { group_xml, invoice_xml, line_xml, long_invoice_xml, totals_xml }
 import ../samples { Sample }
 import ../test_steps { drop, inspect, open_sample }
@@ -163,6 +165,24 @@ test "a gross total that adds the bases and the VAT isn't a second mistake" {
     "297,50 €",
   ]
   expect carriers(tab) == ["VAT at 19%", "Total VAT", "Gross total", "Amount due"]
+}
+
+test "a total VAT that includes a missing group's tax, and carries a mistake, isn't a third one" {
+  tab = open_xml(group_missing_xml())
+  expect findings(tab) == [
+    "2 separate mistakes, carried into 8 more figures",
+    "Line 1 net",
+    "It adds 11,90 € to the amount due.",
+    "Base for 7%",
+    "It doesn't reach the amount due.",
+    "226,00 €",
+  ]
+  expect carriers(tab).has("Total VAT")
+
+  inspect(tab, "Total VAT")
+  expect tab.texts(css(".working td button")) == ["Line 2 net", "+ VAT at 19%"]
+  expect tab.texts(css(".working td:nth-child(2) span"))
+    == ["100,00", "7,00", "7,00", "7,00", "20,90", "27,90"]
 }
 
 test "a net total that's a cent off the printed lines is a mistake of its own" {
