@@ -124,6 +124,20 @@ test "whichever figure skips whichever input, it isn't blamed" (order: Order, fa
   }
 }
 
+test "a group that isn't printed gets no honest figure blamed, whichever slips came before" (
+  order: Order,
+  faults: Faults,
+) {
+  for rate in order.rates() {
+    (base, tax) = (Role.tax_base(rate.percent()), Role.tax(rate.percent()))
+    careless = bill(order, faults.slips, mishaps: [:group_not_printed(rate)])
+
+    // A slip inside the group is out of sight, and shows only in the next figure.
+    if careless.slipped.has(base) or careless.slipped.has(tax) { continue }
+    expect blamed(report_on(careless)).all(role => role == base or careless.slipped.has(role))
+  }
+}
+
 test "any mix of faults gets the verdicts of a plain judge" (order: Order, faults: Faults) {
   careless = faults.on(order)
   report = report_on(careless)

@@ -5,24 +5,37 @@ import ./audit { Audit, Entry, stated_total }
 import ./figure { Figure }
 import ./formula { Formula, Term, cents_after }
 
-// `stand_in` is the skipped input's own formula, by one of its ways. Its result takes that input's
-// place.
+// The result of `stand_in` takes the skipped input's place.
 pub data Shortcut { skipped: Term, stand_in: Formula }
 
 pub spec fn is_shortcut_to(figure: Figure, shortcut: Shortcut, earlier: [Entry]) -> Bool {
   (skipped, stand_in) = (shortcut.skipped, shortcut.stand_in)
   input = earlier.get(skipped.figure)?.figure else return false
   figure.formula.terms.has(skipped)
-    and (stand_in == input.formula or stand_in == input.by_other_way().formula)
+    and (stand_in == afresh(input, false, earlier) or stand_in == afresh(input, true, earlier))
     and excuses(figure, skipped, stand_in, earlier)
 }
 
 pub spec fn has_no_shortcut(figure: Figure, earlier: [Entry]) -> Bool {
   every term in figure.formula.terms {
     earlier.get(term.figure)?.figure is some(input)
-      and not excuses(figure, term, input.formula, earlier)
-      and not excuses(figure, term, input.by_other_way().formula, earlier)
+      and not excuses(figure, term, afresh(input, false, earlier), earlier)
+      and not excuses(figure, term, afresh(input, true, earlier), earlier)
   }
+}
+
+// An input's own formula, by one of its ways. A missing group's tax is taken of the items at its
+// rate.
+spec fn afresh(input: Figure, by_other_way: Bool, earlier: [Entry]) -> Formula {
+  is_missing_tax = input.role is :tax(_) and input.source is none
+  made_like = if is_missing_tax and input.formula.terms is [base] {
+    earlier.get(base.figure)?.figure else input
+  } else {
+    input
+  }
+
+  way = if by_other_way { made_like.by_other_way() } else { made_like }
+  Formula { step: input.formula.step, terms: way.formula.terms }
 }
 
 // The figure follows to the cent once `stand_in` takes the place of one input. That can only make a
@@ -32,8 +45,8 @@ spec fn excuses(figure: Figure, skipped: Term, stand_in: Formula, earlier: [Entr
   if any term in terms { term.figure >= earlier.size } { return false }
   if any term in stand_in.terms { term.figure >= earlier.size } { return false }
   input = earlier.get(skipped.figure) else return false
-  afresh = cents_after(stand_in.step, stated_total(stand_in.terms, earlier))
-  total = stated_total(terms, earlier) + skipped.sign() * (afresh - input.figure.stated.units)
+  amount = cents_after(stand_in.step, stated_total(stand_in.terms, earlier))
+  total = stated_total(terms, earlier) + skipped.sign() * (amount - input.figure.stated.units)
   figure.stated.units == cents_after(step, total)
     and (input.verdict != :right
       or any term in stand_in.terms { earlier[term.figure].verdict != :right })

@@ -28,7 +28,7 @@ pub fn follows(sent: Bill, role: Role) -> Bool {
 pub fn skips_an_input(sent: Bill, role: Role) -> Bool {
   sent.order.roles().any(
     input => input != role and ways.any(way => {
-      afresh = sent.order.work_out(input, sent.printed, way)
+      afresh = sent.afresh(input, way)
       afresh != sent.printed[input]
         and follows(sent.misprinted(input, afresh - sent.printed[input]), role)
     })

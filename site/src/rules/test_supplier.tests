@@ -256,7 +256,14 @@ pub fn Bill.by_shortcut(self, shortcut: Shortcut) -> Int {
   @order.work_out(shortcut.role, known, shortcut.way)
 }
 
-fn Bill.afresh(self, role: Role, way: Habits) -> Int { @order.work_out(role, @printed, way) }
+// A group that isn't printed has no base to start from, so its tax starts from the items.
+pub fn Bill.afresh(self, role: Role, way: Habits) -> Int {
+  if role is :tax(percent) and @left_out.has(role) {
+    return rounded(@afresh(:tax_base(percent), way) * rate_of(percent).tenths, 1000)
+  }
+
+  @order.work_out(role, @printed, way)
+}
 
 pub fn Bill.misprinted(take self, role: Role, cents: Int) -> Bill {
   @printed[role] += cents
