@@ -10,9 +10,8 @@ It's written in Stet, whose pages are experimental. It has been tried only in Ch
 
 ## Open questions
 
-1. **Should a total VAT be let off for a missing group's tax?** A missing tax group is two missing figures, so a total VAT that includes its tax, and carries some other mistake, is blamed too.
-2. **Should closing an edited copy ask first?** Today its edits are gone at once, as they are after a reload.
-3. **Should a file in another encoding be refused?** Today it's read as Windows-1252, whatever it declares. The numbers are safe, but a € in ISO-8859-15 shows as ¤, on the page and in the letter.
+1. **Should closing an edited copy ask first?** Today its edits are gone at once, as they are after a reload.
+2. **Should a file in another encoding be refused?** Today it's read as Windows-1252, whatever it declares. The numbers are safe, but a € in ISO-8859-15 shows as ¤, on the page and in the letter.
 
 ## Using it
 
@@ -32,7 +31,7 @@ These are proved for every invoice that gets a report, starting from the numbers
 - **Each recomputed amount, down to the amount due, is the one that the quantities, prices, rates and flat sums give.**
 - **Money is exact, and each step is rounded once.** A price times a quantity, divided by the units that it's quoted for, is rounded to the nearest cent, and so is a percentage. Half a cent goes away from zero. Sums aren't rounded.
 - **Tax is figured on each rate's combined base.** That base counts each line and charge at the rate once, takes off each discount at the rate once, and has nothing else.
-- **A total that correctly adds incorrect figures is never a mistake of its own,** by either of its ways (below). Nor is one that follows once a single input is replaced by what that input's own stated inputs give, by either of its ways, where that input or one of those is wrong.
+- **A total that correctly adds incorrect figures is never a mistake of its own,** by either of its ways (below). Nor is one that follows once a single input is replaced by what that input's own stated inputs give, by either of its ways, where that input or one of those is wrong. A missing group's tax is replaced by the tax on its base's inputs.
 - **A figure is called correct just when it is.** One that's called carried has a wrong figure behind it, and follows to the cent from its stated inputs, with at most one of them replaced in that way. So a slip that happens to give that very amount is called carried too.
 - **The headline is "This invoice adds up" just when every figure is correct.** The list that the summary, the tab's mark and the letter go by has each mistake once, in order, and nothing else. A mistake's number is its place in that list.
 - **A suggested cause gives the stated figure exactly,** if it's a price base, a rounded unit price, another percentage, a miscounted part or a moved decimal point.
@@ -57,7 +56,7 @@ The compiler refuses any code that uses the browser's storage, sends a request o
 - Some figures have two honest ways. If all the lines have one rate, its base and any percentage at that rate may start from the stated sum of the lines, or from the lines themselves. The net total may follow from the sum of the lines with the discounts and charges, or from the tax bases.
 - A figure that's a mistake by both ways is shown by the first, unless the second explains more of the figures after it.
 - What a mistake adds to the amount due is how far that would move if the supplier mended the mistakes one by one, in order. Two that cancel out each keep their own cost, unless another figure shows that they were only misprinted.
-- A missing tax group counts as stating zero.
+- A missing tax group counts as stating zero. Its tax is one input to the total VAT, and may be replaced by the tax on the stated items at its rate, by either of the base's ways.
 - A cause, such as a price per hundred charged per piece, is suggested only if it gives the stated figure exactly. It's still a guess, and is worded as one.
 - Unknown or repeated elements and attributes are refused, since a skipped discount would put the blame on the supplier. The root may name its namespaces, schema and version.
 - An amount with more than two decimals is refused, and so is another number with more than six, even if they're zeros: 1.500 may be meant as 1500.

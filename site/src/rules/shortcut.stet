@@ -3,7 +3,7 @@
 // for it, but has no fault of its own.
 import ./audit { Audit, Entry, stated_total }
 import ./figure { Figure }
-import ./formula { Formula, Term, cents_after }
+import ./formula { Formula, Step, Term, cents_after }
 
 // The result of `stand_in` takes the skipped input's place.
 pub data Shortcut { skipped: Term, stand_in: Formula }
@@ -17,11 +17,13 @@ pub spec fn is_shortcut_to(figure: Figure, shortcut: Shortcut, earlier: [Entry])
 }
 
 pub spec fn has_no_shortcut(figure: Figure, earlier: [Entry]) -> Bool {
-  every term in figure.formula.terms {
-    earlier.get(term.figure)?.figure is some(input)
-      and not excuses(figure, term, afresh(input, false, earlier), earlier)
-      and not excuses(figure, term, afresh(input, true, earlier), earlier)
-  }
+  every term in figure.formula.terms { has_none_past(term, figure, earlier) }
+}
+
+spec fn has_none_past(skipped: Term, figure: Figure, earlier: [Entry]) -> Bool {
+  input = earlier.get(skipped.figure)?.figure else return false
+  not excuses(figure, skipped, afresh(input, false, earlier), earlier)
+    and not excuses(figure, skipped, afresh(input, true, earlier), earlier)
 }
 
 // An input's own formula, by one of its ways. A missing group's tax is taken of the items at its
@@ -61,30 +63,49 @@ pub fn find_shortcut(audit: Audit, figure: Figure) -> Shortcut? {
   total = audit.sum_as_stated(figure.formula.terms)
   var found: Shortcut? = none
   for skipped in figure.formula.terms {
-    input = audit.entries[skipped.figure]
-    for stand_in in stand_ins(input) {
-      if not input.is_wrong()
-          and not stand_in.terms.any(term => audit.entries[term.figure].is_wrong()) {
-        continue
-      }
-
-      change = audit.cents_from_stated(stand_in) - input.stated().units
-      if figure.formula.step.cents(total + skipped.sign() * change) != figure.stated.units {
-        continue
-      }
-
-      if input.verdict == :mistake { return Shortcut { skipped, stand_in } }
-      if found is none { found = Shortcut { skipped, stand_in } }
-    }
+    shortcut = shortcut_past(skipped, audit, figure, total) else continue
+    if audit.entries[skipped.figure].verdict == :mistake { return shortcut }
+    if found is none { found = shortcut }
   }
 
   found
 }
 
-fn stand_ins(input: Entry) -> List<Formula> {
-  formula = input.figure.formula
-  terms = input.figure.other_terms else return [formula]
-  [formula, Formula { step: formula.step, terms }]
+// `total` is what the figure's stated inputs come to.
+fn shortcut_past(skipped: Term, audit: Audit, figure: Figure, total: i128) -> Shortcut? {
+  proved require every term in figure.formula.terms { term.figure < audit.entries.size }
+  proved require figure.formula.terms.has(skipped)
+  proved require total == stated_total(figure.formula.terms, audit.entries)
+  claim if result is some(found) { is_shortcut_to(figure, found, audit.entries) }
+  claim if result is none { has_none_past(skipped, figure, audit.entries) }
+
+  input = audit.entries[skipped.figure]
+  for stand_in in stand_ins(input.figure, audit.entries) {
+    has_wrong_term = stand_in.terms.any(term => audit.entries[term.figure].is_wrong())
+    if not input.is_wrong() and not has_wrong_term { continue }
+
+    change = audit.cents_from_stated(stand_in) - input.stated().units
+    if figure.formula.step.cents(total + skipped.sign() * change) == figure.stated.units {
+      return Shortcut { skipped, stand_in }
+    }
+  }
+
+  none
+}
+
+// A missing group states no base to take its tax from, so that's taken from the base's own terms.
+fn stand_ins(input: Figure, entries: [Entry]) -> List<Formula> {
+  if input.role is :tax(_) and input.source is none and input.formula.terms is [base] {
+    by_each_way(input.formula.step, entries[base.figure].figure)
+  } else {
+    by_each_way(input.formula.step, input)
+  }
+}
+
+fn by_each_way(step: Step, figure: Figure) -> List<Formula> {
+  first = Formula { step, terms: figure.formula.terms }
+  terms = figure.other_terms else return [first]
+  [first, Formula { step, terms }]
 }
 
 // The total of a figure's inputs that the supplier worked with, in cents.

@@ -53,7 +53,8 @@ fn step_rows(formula: Formula, totals: (i128, i128)) -> List<Row> {
       rows.push(result_row("Rounded to cents", step, totals))
     }
     :percent(rate) => {
-      if formula.terms.size != 1 { rows.push(exact_row("= Total", :sum, totals)) }
+      is_total_shown = formula.terms is [only] and not only.is_subtracted
+      if not is_total_shown { rows.push(exact_row("= Total", :sum, totals)) }
       rows.push(exact_row("× {notation.percent(rate)}, exactly", step, totals))
       rows.push(result_row("Rounded to cents", step, totals))
     }

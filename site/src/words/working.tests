@@ -2,6 +2,7 @@ import ../rules/figure { Role }
 import ../rules/test_printer { report_on }
 import ../rules/test_shortcuts { gross_from_bases_xml, net_from_lines_xml, vat_from_lines_xml }
 import ../rules/test_supplier { Faults, Order, bill }
+import ../rules/test_xml { group_xml, invoice_xml, line_xml, totals_xml }
 import ../samples { Sample }
 import ./test_reports { report_of }
 
@@ -59,6 +60,16 @@ test "a figure that skips a subtotal shows the figures that it really follows fr
     "= In place of “Net total” | 200,00 | 250,00",
     "+ Total VAT | 38,00 | 47,50",
     "= Total | 238,00 | 297,50",
+  ]
+}
+
+test "a missing group's tax on nothing but a discount is taken of a negative total" {
+  discount = "<Discount><Reason>Credit</Reason><TaxRate>7</TaxRate><Amount>100</Amount></Discount>"
+  rest = group_xml(19, 200, 38) + totals_xml(200, 100, 31)
+  expect rows_in(invoice_xml(line_xml(100, 200, 19) + discount + rest), :total(:tax))[..3] == [
+    "− Credit | 100,00 | 100,00",
+    "= Total | −100,00 | −100,00",
+    "× 7%, exactly | −7,00 | −7,00",
   ]
 }
 
