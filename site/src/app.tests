@@ -1,4 +1,4 @@
-import test_tabs { css, open_tab }
+import test_tabs { BrowserTab, css, open_tab }
 import ./rules/test_xml { long_invoice_xml }
 import ./test_steps { drop, open_sample }
 
@@ -96,4 +96,25 @@ test "the page fits a phone and a laptop, and no amount is cut short" {
   expect not tab.overflows_horizontally(css("html"))
   expect not tab.overflows_horizontally(css(".box .value", text: "−999.999.999,25"))
   expect not tab.overflows_horizontally(css("td:has([aria-label^='Line 2 net:'])"))
+}
+
+// An invoice with a mistake in a line for "Träger 5 €", whose bytes are those of ISO-8859-15.
+fn drop_declared_as(tab: BrowserTab, encoding: Str) {
+  (before, after) = long_invoice_xml(1, [0]).cut_text("Part")
+  start = "<?xml version='1.0' encoding='{encoding}'?>{before}"
+  drop(tab, "a.xml", concat([start, "Tr", [0xe4], "ger 5 ", [0xa4], after else ""]))
+}
+
+test "a file that isn't UTF-8 goes by its declaration, on the page and in the letter" {
+  tab = open_tab("/")
+  drop_declared_as(tab, "iso-8859-15")
+  expect tab.texts(css(".description")) == ["Träger 5 €"]
+  tab.click("Write to the supplier")
+  expect tab.has_text(css(".wording"), "(Träger 5 €)")
+  tab.click("Done")
+
+  drop_declared_as(tab, "ISO-8859-1")
+  expect tab.texts(css(".description")) == ["Träger 5 ¤"]
+  drop_declared_as(tab, "ISO-8859-2")
+  expect tab.has_text(css(".unreadable p"), "“ISO-8859-2”") and tab.count(css(".description")) == 0
 }
