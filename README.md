@@ -11,7 +11,6 @@ It's written in Stet, whose pages are experimental. It has been tried only in Ch
 ## Open questions
 
 1. **Should closing an edited copy ask first?** Today its edits are gone at once, as they are after a reload.
-2. **Should a file in another encoding be refused?** Today it's read as Windows-1252, whatever it declares. The numbers are safe, but a € in ISO-8859-15 shows as ¤, on the page and in the letter.
 
 ## Using it
 
@@ -44,7 +43,7 @@ The proofs don't say that an invoice gets a report at all, that nothing panics, 
 - The written working, and that a carried figure follows from the figures that it shows.
 - The mistakes and the amount due in the letter, and the diagram's links and layout.
 
-Generated values also test the limits on decimals, the email link and a download's encoding. Examples alone test the other refusals and limits, the encodings that are read, the other causes, the wording and all that's drawn.
+Generated values also test the limits on decimals, the email link, the encodings that are refused and a download's encoding. Examples alone test the other refusals and limits, the encodings that are read, the other causes, the wording and all that's drawn.
 
 The compiler refuses any code that uses the browser's storage, sends a request or loads an image (package.stet). That doesn't cover style sheets, the clipboard, or links, such as the one that opens the letter as an email.
 
@@ -60,7 +59,8 @@ The compiler refuses any code that uses the browser's storage, sends a request o
 - A cause, such as a price per hundred charged per piece, is suggested only if it gives the stated figure exactly. It's still a guess, and is worded as one.
 - Unknown or repeated elements and attributes are refused, since a skipped discount would put the blame on the supplier. The root may name its namespaces, schema and version.
 - An amount with more than two decimals is refused, and so is another number with more than six, even if they're zeros: 1.500 may be meant as 1500.
-- The format allows euros only, twelve digits before the point in an amount, nine in a quantity or a price, 20 tax rates, and 100 discounts and charges besides those on lines. A file may have 2 MB, in UTF-8, UTF-16 or Windows-1252. An invoice is also refused if a figure works out to more than twelve digits.
+- The format allows euros only, twelve digits before the point in an amount, nine in a quantity or a price, 20 tax rates, and 100 discounts and charges besides those on lines. A file may have 2 MB. An invoice is also refused if a figure works out to more than twelve digits.
+- A file whose bytes are UTF-8 or UTF-16 is read as that, whatever it declares. Any other goes by its declaration, whatever the name's case. ISO-8859-15 or latin9 is read as that. Windows-1252, cp1252, ISO-8859-1, latin1, UTF-8 or no name is read as Windows-1252. Anything else is refused, by its name.
 - The page is in English, and writes amounts as a German office does: 1.234,56 €.
 - The diagram folds a long invoice. It shows the selected line and the first that have mistakes, and counts the mistakes in the rest.
 
