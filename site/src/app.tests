@@ -105,6 +105,29 @@ fn drop_declared_as(tab: BrowserTab, encoding: Str) {
   drop(tab, "a.xml", concat([start, "Tr", [0xe4], "ger 5 ", [0xa4], after else ""]))
 }
 
+test "a copy closes at once unless it has been changed, and again once it's downloaded" {
+  tab = open_tab("/")
+  drop_declared_as(tab, "iso-8859-15")
+  tab.click("XML")
+  tab.click("Edit a copy")
+  tab.click("Close this invoice")
+  expect tab.count(css("dialog")) == 0 and tab.count(css(".document-bar .name")) == 2
+
+  tab.click("XML")
+  tab.click("Edit a copy")
+  tab.press_in("The copy's XML", "control+end")
+  tab.press("x")
+  tab.click("Close this invoice")
+  expect tab.is_visible("Close this copy and lose your changes?")
+  tab.click("Keep editing")
+  expect tab.value("The copy's XML").ends_with("</Invoice>x")
+
+  tab.click("Download")
+  expect tab.downloads()[0].text().contains("Träger 5 €")
+  tab.click("Close this invoice")
+  expect tab.count(css("dialog")) == 0 and tab.count(css(".document-bar .name")) == 2
+}
+
 test "a file that isn't UTF-8 goes by its declaration, on the page and in the letter" {
   tab = open_tab("/")
   drop_declared_as(tab, "iso-8859-15")
