@@ -79,3 +79,55 @@ test "a copy of a Windows-1252 invoice is downloaded as UTF-8, and says so" {
   expect saved.lines()[0] == `<?xml version="1.0" encoding="UTF-8"?>`
   expect saved.contains("Spulenstraße")
 }
+
+table Move | text: Str? {
+  change   | "<b>"
+  restore  | "<a>"
+  download | none
+}
+
+test "whatever was typed and downloaded, Close asks just if it would lose the text" {
+  set_time_limit(3m)
+  tab = open_tab("/")
+  drop(tab, "a.xml", "<a>")
+  (first, tabs) = (each(Move.all), css(".document-bar .name"))
+  for second in Move.all {
+    for third in Move.all {
+      tab.click("Edit a copy")
+      var text = "<a>", kept = "<a>"
+      for move in [first, second, third] {
+        if move.text is some(typed) {
+          tab.type(editor, typed)
+          text = typed
+        } else {
+          tab.click("Download")
+          kept = text
+        }
+      }
+
+      tab.click("Close this invoice")
+      expect tab.count(css("dialog")) == Int(text != kept)
+      if text != kept {
+        tab.press("escape")
+        expect tab.count(tabs) == 3 and tab.value(editor) == text
+        tab.click("Close this invoice")
+        tab.click("Close the copy")
+      }
+
+      expect tab.count(tabs) == 2
+    }
+  }
+}
+
+test "a file that arrives while Close is asking isn't closed in the copy's place" {
+  tab = open_tab("/")
+  tab.click("XML")
+  tab.click("Edit a copy")
+  tab.type(editor, "<a>")
+  tab.click("Close this invoice")
+  tab.add_file("a.xml", "text/xml", Sample.clean.xml.bytes)
+  tab.drop_files(css("dialog"), ["a.xml"])
+  tab.click("Close the copy")
+  expect tab.texts(css(".document-bar .name")) == ["Sample: {Sample.per_hundred.title}", "a.xml"]
+  expect tab.is_visible("Invoice KA-5530")
+}
