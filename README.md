@@ -8,17 +8,13 @@ A web page that shows an XML invoice as an ordinary one, recomputes every total,
 
 It's written in Stet, whose pages are experimental. It has been tried only in Chromium.
 
-## Open questions
-
-1. **Should closing an edited copy ask first?** Today its edits are gone at once, as they are after a reload.
-
 ## Using it
 
 - Drop XML files anywhere, or pick one of the five **Samples**. Each gets a tab.
 - On the invoice and in the diagram, red is a mistake, and amber only carries one forward.
 - Click any amount for its working, and for its line in the XML. From there, click an input to follow it back.
 - **Write to the supplier** gives a letter in German or English, to copy or, unless it's long, to open as an email. That's addressed if the invoice gives one plain address.
-- Under **XML**, **Edit a copy** checks your changes as you type. The original stays as it came.
+- Under **XML**, **Edit a copy** checks your changes as you type. The original stays as it came. **Close** asks first if the copy's text differs from what it was when it was made or last downloaded. A reload doesn't ask.
 
 The page reads its own simplified format, and not full XRechnung or ZUGFeRD. **Guide** shows it, from [site/src/samples/format.xml](site/src/samples/format.xml).
 

@@ -1,5 +1,6 @@
 import icons { Icon }
 import uploads
+import widgets/dialog
 import widgets/menus
 import widgets/tooltips
 import ./desk
@@ -26,6 +27,7 @@ view Page() {
     <main tabindex="-1">
       if desk.current is some(document) { <Documents current={document}/> } else { <Welcome/> }
     </main>
+    <dialog.ConfirmDialog/>
     <tooltips.Tooltips/>
   </uploads.DropZone>
 }

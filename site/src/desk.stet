@@ -1,6 +1,6 @@
 // The invoices that are open. They're kept only in memory, and are never saved or sent anywhere.
 import ./reading/element { Problem }
-import ./reading/encoding { decode }
+import ./reading/encoding { decode, encode }
 import ./reading/outcome { Outcome, examine }
 import ./samples { Sample }
 import ./selection
@@ -13,7 +13,17 @@ pub table Origin | prefix: Str {
   edited_copy    | "Edited copy: "
 }
 
-pub data Document { key id: Int, name: Text, origin: Origin, xml: Text, outcome: Outcome }
+pub data Document {
+  key id: Int,
+  name: Text,
+  origin: Origin,
+  xml: Text,
+  // The XML as it was when the document was made or last downloaded.
+  saved_xml: Text,
+  outcome: Outcome,
+}
+
+pub fn Document.has_unsaved_changes(self) -> Bool { @xml != @saved_xml }
 
 pub var documents: List<Document> = [first_document(Sample.per_hundred)]
 pub var current_id = 0
@@ -27,6 +37,7 @@ fn first_document(sample: Sample) -> Document {
     name: sample.title,
     origin: :sample,
     xml: sample.xml,
+    saved_xml: sample.xml,
     outcome: examine(sample.xml),
   }
 }
@@ -68,10 +79,9 @@ fn read_file(file: File) -> Text {
 // A file that's opened twice gets one tab, unless it has changed in between. One that couldn't be
 // decoded has no XML, so only its outcome shows that.
 fn add(name: Str, origin: Origin, xml: Str, take outcome: Outcome) {
-  added = Document { id: @next_id, name, origin, xml, outcome }
-  if @documents.first_where(open => Document { ..open, id: added.id } == added) is some(same) {
-    return show(same.id)
-  }
+  added = Document { id: @next_id, name, origin, xml, saved_xml: xml, outcome }
+  twin = @documents.first_where(open => Document { ..open, id: added.id, saved_xml: xml } == added)
+  if twin is some(same) { return show(same.id) }
 
   @documents.push(added)
   show(@next_id)
@@ -87,8 +97,15 @@ pub fn rewrite(id: Int, xml: Str) {
   @documents[at] = Document { ..@documents[at], xml, outcome: examine(xml) }
 }
 
-pub fn close_current() {
-  at = @documents.find_where(document => document.id == @current_id) else return
+pub fn download(id: Int) {
+  at = @documents.find_where(document => document.id == id) else return
+  xml = @documents[at].xml
+  Files.download(Files.from_bytes("invoice.xml", "text/xml", encode(xml)))
+  @documents[at].saved_xml = xml
+}
+
+pub fn close(id: Int) {
+  at = @documents.find_where(document => document.id == id) else return
   _ = @documents.remove(at)
-  if @documents.get(max(at - 1, 0)) is some(neighbor) { show(neighbor.id) }
+  if id == @current_id and @documents.get(max(at - 1, 0)) is some(neighbor) { show(neighbor.id) }
 }

@@ -2,7 +2,6 @@
 import icons { Icon }
 import extra/code_view
 import ../desk { Document }
-import ../reading/encoding { encode }
 import ../selection
 import ./paper { Paper }
 
@@ -48,10 +47,7 @@ view XmlButtons(document: Document) {
     </button>
   }
   if document.origin != :file {
-    <button
-      class="ghost small"
-      on.click={Files.download(Files.from_bytes("invoice.xml", "text/xml", encode(document.xml)))}
-    >
+    <button class="ghost small" on.click={desk.download(document.id)}>
       <Icon name={icons.download}/>"Download"
     </button>
   }

@@ -1,5 +1,6 @@
 // A tab for each open invoice, and the one that's chosen.
 import icons { Icon }
+import widgets/dialog
 import widgets/tabs
 import ../desk { Document }
 import ../reading/element { Problem }
@@ -24,11 +25,27 @@ pub view Documents(current: Document) {
     >
       view label(id) { <TabLabel id={id}/> }
     </tabs.Tabs>
-    <button class="ghost small" aria-label="Close this invoice" on.click={desk.close_current()}>
+    <button class="ghost small" aria-label="Close this invoice" on.click={await close(current)}>
       <Icon name={icons.x}/><span class="wide-only">"Close"</span>
     </button>
   </div>
   <tabs.Panel id="documents"><Workspace key={current.id} document={current}/></tabs.Panel>
+}
+
+// A file may be opened while the question is up, so this goes by the id and not by what's current.
+fn close(take document: Document) {
+  if document.has_unsaved_changes() {
+    is_sure = await dialog.confirm(
+      "Close this copy and lose your changes?",
+      detail: "To keep them, download its XML first.",
+      accept: "Close the copy",
+      decline: "Keep editing",
+      is_destructive: true,
+    )
+    if not is_sure { return }
+  }
+
+  desk.close(document.id)
 }
 
 view TabLabel(id: Int) {
