@@ -1,5 +1,5 @@
 // Invoices on which a total skips a subtotal. Each line is worth 100.00.
-import ./test_xml { group_xml, invoice_xml, line_xml, totals_xml }
+import ./test_xml { freight_xml, group_xml, invoice_xml, line_xml, totals_xml }
 
 // Line 1 is 10.00 too high, but the sum of the lines and the base are right.
 fn with_wrong_line(rest: Str) -> Text {
@@ -16,8 +16,7 @@ pub fn vat_from_lines_xml() -> Text {
 
 // The base leaves out the freight, but the net total is right.
 pub fn gross_from_bases_xml() -> Text {
-  freight = "<Charge><Reason>Freight</Reason><TaxRate>19</TaxRate><Amount>50</Amount></Charge>"
-  items = line_xml(100, 100, 19).repeat(2) + freight
+  items = line_xml(100, 100, 19).repeat(2) + freight_xml(50)
   invoice_xml(items + group_xml(19, 200, 38) + totals_xml(200, 250, 38, gross: 238))
 }
 

@@ -28,3 +28,22 @@ pub fn long_invoice_xml(line_count: Size, wrong: [Size]) -> Text {
   (net, tax) = (Euros(euros), Euros.units(19 * euros))
   invoice_xml("\n{lines.join("\n")}\n{group_xml(19, net, tax)}\n{totals_xml(net, net, tax)}")
 }
+
+pub fn freight_xml(amount: Money) -> Text {
+  "<Charge><Reason>Freight</Reason><TaxRate>19</TaxRate><Amount>{amount}</Amount></Charge>"
+}
+
+pub fn rebate_xml(percent: Percent, amount: Money) -> Text {
+  terms = "<Reason>Rebate</Reason><Percent>{percent}</Percent><TaxRate>19</TaxRate>"
+  "<Discount>{terms}<Amount>{amount}</Amount></Discount>"
+}
+
+// Forty lines at two rates, with freight and a rebate. Line 1's price per hundred is charged per
+// piece, which the rest carries.
+pub fn wide_invoice_xml() -> Text {
+  first = line_xml(25, 12_500, 19).replace(">1<", ">500<").replace("<Price>", "<Price per='100'>")
+  lines = first + line_xml(10, 10, 19).repeat(37) + line_xml(10, 10, 7).repeat(2)
+  groups = group_xml(19, 12_533.90, 2381.44) + group_xml(7, 20, 1.40)
+  rest = freight_xml(50) + rebate_xml(3, 386.10) + groups + totals_xml(12_890, 12_553.90, 2382.84)
+  invoice_xml(lines + rest)
+}

@@ -1,6 +1,6 @@
-import test_tabs { css, open_tab }
+import test_tabs { BoundingBox, BrowserTab, css, open_tab }
 import ../rules/test_shortcuts { net_from_lines_xml }
-import ../rules/test_xml { long_invoice_xml }
+import ../rules/test_xml { long_invoice_xml, wide_invoice_xml }
 import ../test_steps { drop, open_sample }
 
 with test_tabs
@@ -38,4 +38,26 @@ test "a fold counts the mistakes in it, and brings them out one after another" {
     tab.click(css(".folded"))
     expect tab.texts(css(".box[aria-current=true] .name")) == [name]
   }
+}
+
+fn open_at(width: Int, height: Int, xml: Str) -> BrowserTab {
+  tab = open_tab("/")
+  tab.resize(width, height)
+  drop(tab, "a.xml", xml)
+  tab
+}
+
+fn is_within(inner: BoundingBox, outer: BoundingBox) -> Bool {
+  outer.x <= inner.x
+    and inner.x + inner.width <= outer.x + outer.width
+    and outer.y <= inner.y
+    and inner.y + inner.height <= outer.y + outer.height
+}
+
+test "forty lines with freight and a rebate fit an office screen" {
+  tab = open_at(1366, 768, wide_invoice_xml())
+  expect tab.texts(css(".summary dd")) == ["14.936,74 €", "652,28 €"]
+  expect not tab.overflows_horizontally(css("html, .scroller, .box .name, .box .value"))
+  frame = tab.bounding_box(css(".scroller"))
+  expect tab.bounding_boxes(css(".box, .canvas > svg > path")).all(it => is_within(it, frame))
 }

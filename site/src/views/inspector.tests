@@ -1,6 +1,6 @@
 import test_tabs { css, open_tab }
 import ../rules/test_shortcuts { net_from_lines_xml }
-import ../rules/test_xml { group_xml, invoice_xml, line_xml, totals_xml }
+import ../rules/test_xml { group_xml, invoice_xml, line_xml, rebate_xml, totals_xml }
 import ../samples { Sample }
 import ../test_steps { drop, inspect, open_sample }
 
@@ -82,8 +82,7 @@ test "a total that skips a subtotal is followed back past it" {
 
 test "a working shows a figure twice if it goes in twice" {
   // The rebate is mistyped, and the base takes off 10% of the sum of the lines.
-  terms = "<Reason>Rebate</Reason><Percent>10</Percent><TaxRate>19</TaxRate>"
-  items = line_xml(100, 200, 19) + "<Discount>{terms}<Amount>2</Amount></Discount>"
+  items = line_xml(100, 200, 19) + rebate_xml(10, 2)
   tab = open_tab("/")
   drop(tab, "a.xml", invoice_xml(items + group_xml(19, 180, 34.20) + totals_xml(200, 180, 34.20)))
   inspect(tab, "Base for 19%")
