@@ -14,9 +14,14 @@ fn expect_tidy(layout: Layout) {
     )
   }
 
+  // Five lanes fit an office screen, and only a row with more boxes is a reason to go beyond that.
+  fullest_row =
+    layout.boxes.map(box => layout.boxes.count(other => other.row == box.row)).max() else 0
+  expect layout.width <= max(fullest_row, 5) * lane_width
+
   for link in layout.links {
     (from, to) = (layout.boxes[link.from], layout.boxes[link.to])
-    expect from.row < to.row
+    expect from.row < to.row and 0 <= link.passage <= layout.width
     passed = layout.boxes.filter(box => from.row < box.row < to.row)
     expect passed.all(box => (box.x - link.passage).abs() > box_width / 2)
   }

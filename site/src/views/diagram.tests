@@ -1,6 +1,6 @@
 import test_tabs { BoundingBox, BrowserTab, css, open_tab }
 import ../rules/test_shortcuts { net_from_lines_xml }
-import ../rules/test_xml { long_invoice_xml, wide_invoice_xml }
+import ../rules/test_xml { freight_xml, long_invoice_xml, wide_invoice_xml }
 import ../test_steps { drop, open_sample }
 
 with test_tabs
@@ -60,4 +60,20 @@ test "forty lines with freight and a rebate fit an office screen" {
   expect not tab.overflows_horizontally(css("html, .scroller, .box .name, .box .value"))
   frame = tab.bounding_box(css(".scroller"))
   expect tab.bounding_boxes(css(".box, .canvas > svg > path")).all(it => is_within(it, frame))
+}
+
+test "the diagram says that there's more just when it doesn't fit" {
+  set_time_limit(120s)
+  extras = freight_xml(1).repeat(each(0, 2))
+  tab = open_at(390, 768, wide_invoice_xml().replace("<Totals>", "{extras}<Totals>"))
+  var seen = Set<Bool>()
+  for width in [390, 600, 640, 900, 1240, 1366, 1920] {
+    tab.resize(width, 768)
+    is_cut = tab.overflows_horizontally(css(".scroller"))
+    says_so = tab.bounding_box(css(".more")).height > 10.0
+    expect (width, says_so) == (width, is_cut)
+    seen.add(is_cut)
+  }
+
+  expect seen.size == 2
 }
