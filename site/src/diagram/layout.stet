@@ -9,6 +9,9 @@ const row_gap = 32
 const row_height = box_height + row_gap
 const least_lanes = 4
 
+// An office screen fits this many. Beyond that, items in different rows share a lane.
+const roomy_lanes = 5
+
 // `x` is the middle of the box.
 pub data Placed { node: Node, row: Int, x: Int }
 
@@ -24,7 +27,8 @@ pub fn lay_out(graph: Graph) -> Layout {
   lanes = assign_lanes(graph.nodes)
   row_count = (rows.max() else 0) + 1
   fullest_row = rows.map(row => rows.count(other => other == row)).max() else 0
-  width = max(max((lanes.values().max() else 0) + 1, fullest_row), least_lanes) * lane_width
+  wanted_lanes = (lanes.values().max() else 0) + 1
+  width = max(wanted_lanes.clamp(least_lanes, roomy_lanes), fullest_row) * lane_width
 
   var boxes = List.filled_by(rows.size, at => Placed { node: graph.nodes[at], row: rows[at], x: 0 })
   for row in 0..row_count {
@@ -71,7 +75,7 @@ fn assign_rows(graph: Graph) -> List<Int> {
   rows.map(row => used.count(other => other < row))
 }
 
-// Each line, adjustment and fold has a lane of its own. The totals have none.
+// Each line, adjustment and fold would like a lane of its own. The totals have none.
 fn assign_lanes(nodes: [Node]) -> Map<Size, Int> {
   var owners = Map<Size, (Int, Int)>()
   for at, node in nodes {

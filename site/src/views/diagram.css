@@ -4,8 +4,36 @@ h2 { margin: 0; font: 700 1.1rem var(--font-heading) }
 .legend { display: flex; flex-wrap: wrap; gap: 0 0.7rem; margin: 0; padding: 0; font-size: 0.75rem }
 .legend li { display: flex; align-items: center; gap: 0.25rem; margin: 0 }
 
-.scroller { padding: 0.9rem 2px; overflow-x: auto }
-.canvas { position: relative }
+/* A shadow marks each edge beyond which there's more. The strips that hide them scroll away. */
+.scroller {
+  --shade: light-dark(#0003, #fff3);
+  container-type: inline-size;
+  padding: 0 2px 0.9rem;
+  overflow-x: auto;
+  background:
+    linear-gradient(to right, var(--desk) 50%, transparent) left / 2rem 100% no-repeat local,
+    linear-gradient(to left, var(--desk) 50%, transparent) right / 2rem 100% no-repeat local,
+    linear-gradient(to right, var(--shade), transparent) left / 1rem 100% no-repeat,
+    linear-gradient(to left, var(--shade), transparent) right / 1rem 100% no-repeat;
+}
+
+/* This has a height only while the canvas is wider than the scroller. */
+.more {
+  position: sticky;
+  left: 0;
+  display: flex;
+  align-items: center;
+  justify-content: center;
+  gap: 0.3rem;
+  height: clamp(0px, (var(--least-width) - 100cqw) * 100, 1.6rem);
+  margin: 0;
+  overflow: hidden;
+  color: var(--primary-text);
+  font-size: 0.8rem;
+  font-weight: 600;
+}
+
+.canvas { position: relative; min-width: var(--least-width); margin-top: 0.9rem }
 .canvas > svg { position: absolute; inset: 0; width: 100%; height: 100%; overflow: visible }
 
 path {

@@ -1,5 +1,6 @@
 // The diagram of how the figures lead to the amount due. Its boxes are buttons, over an SVG of
 // links.
+import icons { Icon }
 import ../diagram/graph { Node, Section, graph_of }
 import ../diagram/layout { Layout, box_height, box_width, lay_out }
 import ../rules/figure { Role }
@@ -18,12 +19,11 @@ pub view Diagram(report: Report) {
       <h2 id="diagram-title">"From the lines to the amount due"</h2>
       <Legend report={report}/>
     </header>
-    <div class="scroller">
-      <div
-        class="canvas"
-        style.min-width="{@layout.width * @least_box_pixels / box_width}px"
-        style.height="{@layout.height}px"
-      >
+    <div class="scroller" style.--least-width="{@layout.width * @least_box_pixels / box_width}px">
+      <p class="more" aria-hidden="true">
+        "Scroll sideways for more"<Icon name={icons.move_horizontal}/>
+      </p>
+      <div class="canvas" style.height="{@layout.height}px">
         <Links layout={@layout}/>
         for box in @layout.boxes key key_of(box.node) {
           <div
