@@ -77,3 +77,17 @@ test "the diagram says that there's more just when it doesn't fit" {
 
   expect seen.size == 2
 }
+
+fn window(width: Int, height: Int) -> BoundingBox {
+  BoundingBox { x: 0.0, y: 0.0, width: F64(width), height: F64(height) }
+}
+
+test "the diagram is still beside a long invoice's amount due" {
+  tab = open_at(1366, 768, wide_invoice_xml())
+  tab.scroll_by(css(".summary"), 0.0, 5000.0)
+  due = tab.bounding_box(css(".totals .due"))
+  expect is_within(due, window(1366, 768))
+  for box in tab.bounding_boxes(css(".box")) {
+    expect is_within(box, window(1366, 768)) and box.x > due.x + due.width
+  }
+}
