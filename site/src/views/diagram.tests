@@ -1,7 +1,7 @@
 import test_tabs { BoundingBox, BrowserTab, css, open_tab }
 import ../rules/test_shortcuts { net_from_lines_xml }
 import ../rules/test_xml { freight_xml, long_invoice_xml, wide_invoice_xml }
-import ../test_steps { drop, open_sample }
+import ../test_steps { drop, inspect, open_sample }
 
 with test_tabs
 
@@ -90,4 +90,30 @@ test "the diagram is still beside a long invoice's amount due" {
   for box in tab.bounding_boxes(css(".box")) {
     expect is_within(box, window(1366, 768)) and box.x > due.x + due.width
   }
+}
+
+test "beside the totals, both ends of the diagram can be reached, however little room there is" {
+  set_time_limit(120s)
+  height = each(500, 768, 1080)
+  tab = open_at(1366, height, wide_invoice_xml())
+  is_inspecting = each(false, true)
+  if is_inspecting { inspect(tab, "Amount due") }
+  tab.scroll_by(css(".totals .due"), 0.0, 5000.0)
+
+  free = if is_inspecting { tab.bounding_box(css("#inspector")).y } else { F64(height) }
+  room = BoundingBox { ..window(1366, height), height: free }
+  for name in ["Line 1 net", "Amount due", "Line 1 net"] {
+    box = css(".box", showing: name)
+    tab.focus(box)
+    expect is_within(tab.bounding_box(box), room)
+    expect is_within(tab.bounding_box(box), tab.bounding_box(css(".scroller")))
+    expect is_within(tab.bounding_box(css(".totals .due")), room)
+  }
+}
+
+test "a diagram that's below the invoice, or on paper, has its whole height" {
+  is_printing = each(false, true)
+  tab = open_at(if is_printing { 1366 } else { 900 }, 400, wide_invoice_xml())
+  tab.set_printing(is_printing)
+  expect is_within(tab.bounding_box(css(".canvas")), tab.bounding_box(css(".scroller")))
 }
