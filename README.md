@@ -58,7 +58,7 @@ The compiler refuses any code that uses the browser's storage, sends a request o
 - The format allows euros only, twelve digits before the point in an amount, nine in a quantity or a price, 20 tax rates, and 100 discounts and charges besides those on lines. A file may have 2 MB. An invoice is also refused if a figure works out to more than twelve digits.
 - A file whose bytes are UTF-8 or UTF-16 is read as that, whatever it declares. Any other goes by its declaration, whatever the name's case. ISO-8859-15 or latin9 is read as that. Windows-1252, cp1252, ISO-8859-1, latin1, UTF-8 or no name is read as Windows-1252. Anything else is refused, by its name.
 - The page is in English, and writes amounts as a German office does: 1.234,56 €.
-- The diagram folds a long invoice. It shows the selected line and the first that have mistakes, and counts the mistakes in the rest. If it's still too wide, it scrolls sideways and says so.
+- The diagram folds a long invoice. It shows the selected line and the first that have mistakes, and counts the mistakes in the rest. If it's still too wide, it scrolls sideways and says so. Beside the invoice it stays in view, and scrolls by itself if it's taller than the window.
 
 ## Limits
 
@@ -73,7 +73,7 @@ In site/src, reading/ turns a file into an invoice, rules/ checks it, words/ exp
 
 It uses Stet's look, data_table, code_view, uploads, icons, tabs, menus, dialog and tooltips. These parts might have fitted, and were left:
 
-- **panes**, since the invoice and the diagram scroll as one page, and stack on a narrow screen.
+- **panes**, since the invoice scrolls with the page, and the diagram goes below it on a narrow screen.
 - **zoomable**, since the diagram's boxes are buttons whose amounts have to stay readable. It folds and scrolls instead.
 - **tree_view**, since a figure can go into several totals, so the figures aren't a tree.
 - **diff_view**, since the page asks the supplier for a corrected invoice, and doesn't write one.

@@ -1,3 +1,5 @@
+.diagram { display: flex; flex-direction: column }
+
 header { display: flex; flex-wrap: wrap; align-items: center; justify-content: space-between; gap: 0.3rem 1rem }
 h2 { margin: 0; font: 700 1.1rem var(--font-heading) }
 
@@ -9,10 +11,15 @@ h2 { margin: 0; font: 700 1.1rem var(--font-heading) }
   --shade: light-dark(#0003, #fff3);
   container-type: inline-size;
   padding: 0 2px 0.9rem;
-  overflow-x: auto;
+  overflow: auto;
+  scroll-padding: 0.9rem;
   background:
     linear-gradient(to right, var(--desk) 50%, transparent) left / 2rem 100% no-repeat local,
     linear-gradient(to left, var(--desk) 50%, transparent) right / 2rem 100% no-repeat local,
+    linear-gradient(to bottom, var(--desk) 50%, transparent) top / 100% 2rem no-repeat local,
+    linear-gradient(to top, var(--desk) 50%, transparent) bottom / 100% 2rem no-repeat local,
+    linear-gradient(to bottom, var(--shade), transparent) top / 100% 1rem no-repeat,
+    linear-gradient(to top, var(--shade), transparent) bottom / 100% 1rem no-repeat,
     linear-gradient(to right, var(--shade), transparent) left / 1rem 100% no-repeat,
     linear-gradient(to left, var(--shade), transparent) right / 1rem 100% no-repeat;
 }

@@ -111,6 +111,15 @@ test "beside the totals, both ends of the diagram can be reached, however little
   }
 }
 
+test "a box that's clicked stays in view when the inspector takes some of the diagram's room" {
+  tab = open_at(1366, 768, wide_invoice_xml())
+  tab.scroll_by(css(".summary"), 0.0, 5000.0)
+  due = css(".box", showing: "Amount due")
+  tab.click(due)
+  expect is_within(tab.bounding_box(due), tab.bounding_box(css(".scroller")))
+  expect not tab.bounding_box(due).overlaps(tab.bounding_box(css("#inspector")))
+}
+
 test "a diagram that's below the invoice, or on paper, has its whole height" {
   is_printing = each(false, true)
   tab = open_at(if is_printing { 1366 } else { 900 }, 400, wide_invoice_xml())

@@ -19,4 +19,14 @@
 .editing > :global(:first-child) { height: 7.5rem; overflow-y: auto }
 
 @media (width < 77rem) { .workspace { grid-template-columns: minmax(0, 1fr) } }
+
+/* Beside the invoice, the diagram stays in view, and scrolls by itself if it's taller than that. */
+@media screen and (width >= 77rem) {
+  .workspace > :global(.diagram) {
+    position: sticky;
+    top: 1rem;
+    max-height: calc(100dvh - var(--inspector-height, 0px) - 3.5rem);
+  }
+}
+
 @media print { .document-bar { display: none } }
