@@ -38,7 +38,7 @@ fn explain_carried(report: Report, entry: Entry) -> Text {
   if skipped.verdict == :mistake {
     "This is worked out correctly, once the misprint in “{name}” is set aside. {inherited}"
   } else {
-    "This skips “{name}”, and is worked out correctly from the stated figures before that. {inherited}"
+    "This is worked out correctly, with “{name}” taken afresh from the stated figures before it. {inherited}"
   }
 }
 

@@ -23,7 +23,7 @@ test "a carried figure says which way it's off" {
 
 test "a right subtotal that's skipped isn't called a misprint" {
   expect explanation(net_from_lines_xml(), :total(:net))
-    == "This skips “Sum of lines”, and is worked out correctly from the stated figures before that. It's 10,00 € too high only because of an earlier mistake."
+    == "This is worked out correctly, with “Sum of lines” taken afresh from the stated figures before it. It's 10,00 € too high only because of an earlier mistake."
 }
 
 test "a right figure says how far it could be checked" {
