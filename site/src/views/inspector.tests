@@ -117,3 +117,11 @@ test "Escape closes the inspector and gives the focus back, and another invoice 
   drop(tab, "a.xml", Sample.tax_by_line.xml)
   expect tab.count(css("#inspector")) == 0
 }
+
+test "the working doesn't cut a long amount short" {
+  tab = open_tab("/")
+  drop(tab, "a.xml", Sample.clean.xml.replace("<Gross>4440.16", "<Gross>123456789124.46"))
+  inspect(tab, "Amount due")
+  expect tab.texts(css(".working td:nth-child(2) span"))[0] == "123.456.789.124,46"
+  expect not tab.overflows_horizontally(css(".working, .working td"))
+}
