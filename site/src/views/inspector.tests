@@ -1,4 +1,5 @@
 import test_tabs { css, open_tab }
+import ../rules/money { Money }
 import ../rules/test_shortcuts { net_from_lines_xml }
 import ../rules/test_xml { group_xml, invoice_xml, line_xml, rebate_xml, totals_xml }
 import ../samples { Sample }
@@ -124,4 +125,29 @@ test "the working doesn't cut a long amount short" {
   inspect(tab, "Amount due")
   expect tab.texts(css(".working td:nth-child(2) span"))[0] == "123.456.789.124,46"
   expect not tab.overflows_horizontally(css(".working, .working td"))
+}
+
+// One line, whose numbers are all as long as the format allows, and whose totals are all wrong.
+fn longest_numbers_xml() -> Text {
+  amount: Money = -888_888_888_888.88
+  quote = "<Quantity>-999999999.999999</Quantity><Price per='999997'>999999.999999</Price>"
+  discount = "<Amount>{amount}</Amount><Discount percent='12.345678'>{amount}</Discount>"
+  line = "<Line><Description>Part</Description>{quote}<TaxRate>19.123456</TaxRate>{discount}<Net>{amount}</Net></Line>"
+  invoice_xml(line + group_xml(19.123456, amount, amount) + totals_xml(amount, amount, 0))
+}
+
+test "no number is cut short, however long it is and whichever the screen" {
+  set_time_limit(3m)
+  tab = open_tab("/")
+  tab.resize(each(390, 800, 900, 1366), 800)
+  odd_percent = Sample.clean.xml.replace(`percent="15"`, `percent="14.999999"`)
+  for xml in [odd_percent, longest_numbers_xml()] {
+    drop(tab, "a.xml", xml)
+    expect not tab.overflows_horizontally(css("html, .lines td, .totals, .summary, .box .value"))
+    for name in ["Line 1 amount", "Line 1 discount", "Amount due"] {
+      inspect(tab, name)
+      expect not tab.overflows_horizontally(css("#inspector, .finding, .working, .working td"))
+      tab.press("escape")
+    }
+  }
 }
