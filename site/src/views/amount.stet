@@ -18,8 +18,10 @@ pub fn stated_text(entry: Entry) -> Text {
 // The room that the longest of these amounts needs. No amount may ever be cut short.
 pub fn amount_pixels(entries: [Entry]) -> Int {
   largest = entries.map(entry => max(entry.stated().abs(), entry.correct.abs())).max() else 0
-  notation.amount(-largest).char_count() * digit_pixels
+  number_pixels(notation.amount(-largest))
 }
+
+pub fn number_pixels(number: Str) -> Int { number.char_count() * digit_pixels }
 
 // A wrong amount has the correct one pencilled in below it.
 pub view Amount(report: Report, role: Role) {

@@ -3,7 +3,7 @@
   inset: auto 0 0;
   z-index: 10;
   display: grid;
-  grid-template-columns: minmax(0, 1fr) minmax(0, 1.1fr) minmax(0, 1.1fr);
+  grid-template-columns: minmax(13rem, 1fr) minmax(min-content, 1.1fr) minmax(0, 1.1fr);
   grid-template-rows: minmax(0, 1fr);
   gap: 0.75rem 2rem;
   height: var(--inspector-height);
@@ -40,10 +40,11 @@ b { white-space: nowrap }
 .origins { display: grid; gap: 0.2rem; margin: 0.5rem 0 0; padding: 0; list-style: none }
 .origins li { margin: 0 }
 .figure-link { display: inline-flex; align-items: center; gap: 0.3rem }
-.figure-link button { text-align: start; white-space: normal }
+.figure-link button { flex-shrink: 1; text-align: start; white-space: normal }
 
 .working { --background: var(--paper); --row-background: var(--paper); align-self: start; max-height: 100%; font-size: 0.85rem }
 .working :global(:is(th, td, tr)) { height: auto; padding-block: 0.35rem }
+.working :global(td) { overflow-wrap: anywhere }
 .working :global(th) { background: var(--paper) }
 
 .place { margin: 0 0 0.6rem; color: var(--muted-foreground) }

@@ -10,7 +10,14 @@ import ../words/explanation { explain }
 import ../words/names { english_name }
 import ../words/notation
 import ../words/working { working }
+import ./amount { number_pixels }
 import ./marks { Mark, standing_of }
+
+// A column of numbers needs this much for its heading, and a phone has room for two such.
+const usual_column_pixels = 124
+
+// Three panes still fit side by side with two of these.
+const widest_column_pixels = 204
 
 pub view Inspector(report: Report, xml: Str, selected: Selection) {
   at = report.position(selected.role) else return
@@ -72,25 +79,39 @@ view Finding(report: Report, at: Size) {
 view Working(report: Report, at: Size) {
   live rows = working(report, report.entry_at(at))
   live has_wrong_input = @rows.any(row => row.from_stated != row.correct)
+
+  // A number that needs more room than this wraps, and so is never cut short.
+  live longest =
+    @rows.map(row => max(number_pixels(row.from_stated), number_pixels(row.correct))).max() else 0
+  live width = (@longest + 24).clamp(usual_column_pixels, widest_column_pixels)
   live columns = [
     data_table.column("label", "Working", sortable: false, cell_class: "wrap"),
     data_table.column(
       "from_stated",
       if @has_wrong_input { "From stated" } else { "Value" },
       sortable: false,
+      width: @width,
       numeric: true,
+      cell_class: "wrap",
     ),
     data_table.column(
       "correct",
       "From corrected",
       sortable: false,
       hidden: not @has_wrong_input,
+      width: @width,
       numeric: true,
+      cell_class: "wrap",
     ),
   ]
   live table = data_table.table(@rows, row => "{row.at}", @columns, is_paged: false)
 
-  <data_table.Table table={@table} label="Working" class="working" cards={false}>
+  <data_table.Table
+    table={@table}
+    label="Working"
+    class="working"
+    cards={@width > usual_column_pixels}
+  >
     view cell(row, field) {
       if field == "label" and row.input is some(input) {
         <FigureLink report={report} role={report.entry_at(input).figure.role} text={row.label}/>
@@ -119,6 +140,7 @@ view SourceLines(xml: Str, source: Source?) {
         title="Source"
         first_number={u32(shown.first_line)}
         marked={(place.line, place.line)}
+        wrap
       />
     } else {
       <p class="place">"The XML has no element for this."</p>

@@ -143,10 +143,15 @@ test "no number is cut short, however long it is and whichever the screen" {
   odd_percent = Sample.clean.xml.replace(`percent="15"`, `percent="14.999999"`)
   for xml in [odd_percent, longest_numbers_xml()] {
     drop(tab, "a.xml", xml)
-    expect not tab.overflows_horizontally(css("html, .lines td, .totals, .summary, .box .value"))
+    expect not tab.overflows_horizontally(
+      css("html, .lines, .lines td, .totals, .summary, .box .value")
+    )
     for name in ["Line 1 amount", "Line 1 discount", "Amount due"] {
       inspect(tab, name)
-      expect not tab.overflows_horizontally(css("#inspector, .finding, .working, .working td"))
+      for part in ["#inspector", ".finding", ".working", ".working td"] {
+        expect (name, part, tab.overflows_horizontally(css(part))) == (name, part, false)
+      }
+
       tab.press("escape")
     }
   }

@@ -6,11 +6,15 @@ import ../rules/report { Report }
 import ../words/notation
 import ./amount { Amount, QuoteText, amount_pixels }
 
+// The room on the invoice, on an office screen. Rows that need more become cards.
+const paper_pixels = 575
+
 pub data LineRow { at: Size, description: Text }
 pub LineRow is fields.Fields
 
 fn columns_for(report: Report) -> List<data_table.Column> {
-  // Beside its amount, a cell has a mark, and a discount also has its percentage.
+  // Beside its amount, a cell has a mark, and a discount also has its percentage. If that's
+  // long, the amount goes below it.
   width = amount_pixels(report.audit.entries) + 34
   has_no_discounts = report.invoice.lines.all(line => line.discount is none)
 
@@ -28,7 +32,15 @@ fn amount_column(
   width: data_table.Width,
   hidden: Bool,
 ) -> data_table.Column {
-  data_table.column(field, label, hidden: hidden, width: width, numeric: true, has_data: false)
+  data_table.column(
+    field,
+    label,
+    hidden: hidden,
+    width: width,
+    numeric: true,
+    cell_class: "wrap",
+    has_data: false,
+  )
 }
 
 pub view LineTable(report: Report) {
@@ -36,8 +48,9 @@ pub view LineTable(report: Report) {
   live rows = List.filled_by(@lines.size, at => LineRow { at, description: @lines[at].description })
   live columns = columns_for(report)
   live table = data_table.table(@rows, row => "{row.at}", @columns, is_paged: false)
+  live is_too_wide = data_table.total_width(@table.visible_columns) > paper_pixels
 
-  <data_table.Table table={@table} label="Invoice lines" class="lines">
+  <data_table.Table table={@table} label="Invoice lines" class="lines" class.in-pane={@is_too_wide}>
     view cell(row, field) { <Cell report={report} at={row.at} field={field}/> }
   </data_table.Table>
 }
