@@ -126,3 +126,9 @@ test "a diagram that's below the invoice, or on paper, has its whole height" {
   tab.set_printing(is_printing)
   expect is_within(tab.bounding_box(css(".canvas")), tab.bounding_box(css(".scroller")))
 }
+
+test "a rate isn't cut short in its box's name" {
+  tab = open_at(390, 800, long_invoice_xml(1, []).replace("19.000000", "18.888888"))
+  expect tab.texts(css(".box .name")).has("Base for 18.888888%")
+  expect not tab.overflows_horizontally(css(".box .name"))
+}
