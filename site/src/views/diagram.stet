@@ -10,9 +10,12 @@ import ../words/names { english_name }
 import ./amount { FigureButton, amount_pixels, stated_text }
 import ./marks { Mark, Standing, standing_of }
 
+const letter_pixels = 6
+
 pub view Diagram(report: Report) {
   live layout = lay_out(graph_of(report, selection.selected?.role))
-  live least_box_pixels = max(amount_pixels(report.audit.entries) + 18, 96)
+  live least_box_pixels =
+    max(max(amount_pixels(report.audit.entries), rate_name_pixels(report)) + 18, 96)
 
   <section class="diagram" aria-labelledby="diagram-title">
     <header>
@@ -42,6 +45,12 @@ pub view Diagram(report: Report) {
       </div>
     </div>
   </section>
+}
+
+// A base's name ends in its rate, which mustn't be cut short either.
+fn rate_name_pixels(report: Report) -> Int {
+  bases = report.audit.entries.map(entry => entry.figure.role).filter(role => role is :tax_base(_))
+  (bases.map(role => english_name(role, report.invoice).char_count()).max() else 0) * letter_pixels
 }
 
 fn key_of(node: Node) -> Text {
