@@ -39,7 +39,7 @@ The proofs don't say that an invoice gets a report at all, that nothing panics, 
 - The written working, and that a carried figure follows from the figures that it shows.
 - The mistakes and the amount due in the letter, and the diagram's links and layout.
 
-Generated values also test the limits on decimals, the email link, the encodings that are refused and a download's encoding. Examples alone test the other refusals and limits, the encodings that are read, the other causes, the wording and all that's drawn.
+Generated values also test the limits on decimals, the email link, the encodings that are refused and a download's encoding. Examples alone test the other refusals and limits, the encodings that are read, which way a mistake is shown by, the other causes, when Close asks, the wording and all that's drawn.
 
 The compiler refuses any code that uses the browser's storage, sends a request or loads an image (package.stet). That doesn't cover style sheets, the clipboard, or links, such as the one that opens the letter as an email.
 

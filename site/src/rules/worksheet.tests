@@ -1,5 +1,6 @@
 import ../reading/reader { read_invoice }
 import ./audit { Audit }
+import ./money { Money }
 import ./test_xml { group_xml, invoice_xml, line_xml, totals_xml }
 
 const sample: Str = embed "../samples/per_hundred.xml"
@@ -51,6 +52,16 @@ test "a gross total isn't blamed when a net total that was added up from the bas
   totals = totals_xml(100, 100, 19).replace("<Net>100", "<Net>1000")
   expect mistakes_in([line_xml(100, 100, 19), freight, group_xml(19, 100, 19), totals])
     == [:tax_base(19), :total(:net)]
+}
+
+test "a mistyped net total is shown by the way that the gross total went on with" {
+  items = line_xml(100, 100, 19) + freight + group_xml(19, 100, 19)
+  for (gross, meant) in [(Money(119), Money(100)), (Money(129), Money(110))] {
+    audit =
+      Audit(figures_of(read_invoice(invoice_xml(items + totals_xml(100, 1000, 19, gross: gross)))))
+    expect audit.entries.first_where(entry => entry.figure.role == :total(:net))?.from_stated
+      == meant
+  }
 }
 
 test "a base that correctly adds a wrong line isn't blamed, though the sum of the lines is right" {
