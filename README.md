@@ -12,11 +12,30 @@ It's written in Stet, whose pages are experimental. It has been tried only in Ch
 
 - Drop XML files anywhere, or pick one of the five **Samples**. Each gets a tab.
 - On the invoice and in the diagram, red is a mistake, and amber only carries one forward.
-- Click any amount for its working, and for its line in the XML. From there, click an input to follow it back.
+- Click any amount for its working, and for its line in the XML. From there, click an input to follow it back. If the diagram is beside the invoice, the amount's box comes into view too.
 - **Write to the supplier** gives a letter in German or English, to copy or, unless it's long, to open as an email. That's addressed if the invoice gives one plain address.
 - Under **XML**, **Edit a copy** checks your changes as you type. The original stays as it came. **Close** asks first if the copy's text differs from what it was when it was made or last downloaded. A reload doesn't ask.
 
-The page reads its own simplified format, and not full XRechnung or ZUGFeRD. **Guide** shows it, from [site/src/samples/format.xml](site/src/samples/format.xml).
+The page reads XRechnung, the XML of a ZUGFeRD invoice, and a simplified format of its own. **Guide** shows that one, from [site/src/samples/format.xml](site/src/samples/format.xml).
+
+## XRechnung and ZUGFeRD
+
+Both syntaxes of EN 16931 are read, UBL and CII, whatever their namespace prefixes. An invoice gets the same figures, verdicts and costs in either.
+
+**Shown** are the parties, dates, order number, IBAN, notes, payment terms, reasons for a tax exemption and attachments' names. Lines go by the supplier's own numbers, also in the letter. H87 and C62 show as pcs, KGM as kg, MTR as m, HUR as h, and other units as their codes. A list price, its discount and the VAT total in a second currency are shown and linked to their elements, but go into no figure.
+
+**Checked,** by the same rules for carried figures, costs and causes as in the page's own format:
+
+- A line's amount comes from its quantity, net price and base quantity. Its net is that amount with its discounts and charges.
+- A discount or charge that states both a percentage and a basis is that percentage of that basis, rounded once. Any other is a flat sum.
+- A basis is a figure too. If it equals the line's amount or, for the whole invoice, the stated lines at its rate by either way, it follows from that. Failing that, if it equals the same with all the earlier stated discounts and charges of that line or rate, it follows from those. Any other is taken as stated, and the summary says so.
+- These files don't state a line's amount, so it's worked out. But if the line's stated net equals its first basis with all its stated discounts and charges, that basis counts as its stated amount, and can be the mistake.
+- The sum of the discounts and the sum of the charges are figures, where they're stated. They stand for their parts in the net total. On an invoice with one rate, the tax base may use them too.
+- Those two sums and the total VAT may be left out, and are never blamed for that. Their parts then go straight into the next total.
+- A rounding amount is taken as stated, and added to the amount due.
+- The tax category O counts as 0%.
+
+**Refused,** each with its reason, are a credit note (UBL's CreditNote, or type 381), an invoice or an amount that isn't in euros, an invoice without lines, a line with more than 20 discounts and charges, two tax groups at one rate, a PDF, and anything over the limits below. Zeros at the end of a number's decimals don't count against its limit. Elements that the page doesn't use are skipped, but one whose name ends in "Amount" gets the file refused, with its name and line. So no amount is passed over silently.
 
 ## The rules, and what's proved
 
@@ -53,9 +72,9 @@ The compiler refuses any code that uses the browser's storage, sends a request o
 - What a mistake adds to the amount due is how far that would move if the supplier mended the mistakes one by one, in order. Two that cancel out each keep their own cost, unless another figure shows that they were only misprinted.
 - A missing tax group counts as stating zero. Its tax is one input to the total VAT, and may be replaced by the tax on the stated items at its rate, by either of the base's ways.
 - A cause, such as a price per hundred charged per piece, is suggested only if it gives the stated figure exactly. It's still a guess, and is worded as one.
-- Unknown or repeated elements and attributes are refused, since a skipped discount would put the blame on the supplier. The root may name its namespaces, schema and version.
-- An amount with more than two decimals is refused, and so is another number with more than six, even if they're zeros: 1.500 may be meant as 1500.
-- The format allows euros only, twelve digits before the point in an amount, nine in a quantity or a price, 20 tax rates, and 100 discounts and charges besides those on lines. A file may have 2 MB. An invoice is also refused if a figure works out to more than twelve digits.
+- In the page's own format, unknown or repeated elements and attributes are refused, since a skipped discount would put the blame on the supplier. The root may name its namespaces, schema and version.
+- An amount with more than two decimals is refused, and so is another number with more than six. In the page's own format that's so even if they're zeros: 1.500 may be meant as 1500.
+- Every format allows euros only, twelve digits before the point in an amount, nine in a quantity or a price, 20 tax rates, and 100 discounts and charges besides those on lines. A file may have 2 MB. An invoice is also refused if a figure works out to more than twelve digits.
 - A file whose bytes are UTF-8 or UTF-16 is read as that, whatever it declares. Any other goes by its declaration, whatever the name's case. ISO-8859-15 or latin9 is read as that. Windows-1252, cp1252, ISO-8859-1, latin1, UTF-8 or no name is read as Windows-1252. Anything else is refused, by its name.
 - The page is in English, and writes amounts as a German office does: 1.234,56 €.
 - No number is cut short. Columns widen, and rows become cards on a phone, or if the invoice's lines wouldn't fit a window 1366 pixels wide. In a somewhat narrower one, lines with discounts and amounts in the millions scroll sideways. In the working, "…" only ends an exact result that has more than six decimals.
@@ -67,6 +86,10 @@ These blame a supplier for more mistakes than they made. The recomputed amount d
 
 - **Only one input is replaced, and only one step back.** A total that passes over two misprints and also carries a mistake is still a mistake. With one overcharged line and two that are only mistyped, the sum of the lines is a fourth.
 - **One slip that shows in two figures is two mistakes,** where neither is worked out from the other. The supplier has to correct both. With several rates, that's so for a line that's left out of both the sum and its base, a line in the wrong rate's base, and a group that's headed 16% for lines at 19%.
+
+This one can let a mistake through, or put it in the wrong place.
+
+- **A basis that follows from nothing on the invoice is taken as stated.** It may be meant for some of the lines only, or it may be wrong, and the page can't tell which. The recomputed amount due rests on it, so the summary names it for the clerk to check.
 
 ## The code
 
