@@ -7,6 +7,9 @@ import ./rules/report { Report }
 pub type Part = amount | quantity | price
 pub data Selection { role: Role, part: Part }
 
+// The windows in which views/documents.css puts the diagram beside the invoice.
+const side_by_side = "(width >= 77rem)"
+
 pub var selected: Selection? = none
 
 // The id of the button on the page that opened the inspector.
@@ -22,6 +25,12 @@ pub fn open_from(button_id: Str, role: Role, part: Part) {
   @opener = button_id
   select(role, part: part)
   Window.scroll_into_view(button_id)
+}
+
+// A diagram that's below the invoice is left alone, since the amount would scroll out of view.
+pub fn open_from_invoice(button_id: Str, role: Role, part: Part) {
+  if Window.matches_media(side_by_side) { Window.scroll_into_view("selected-box") }
+  open_from(button_id, role, part)
 }
 
 pub fn close() {

@@ -15,6 +15,7 @@
 
 .stated, .factor {
   cursor: pointer;
+  scroll-margin-top: 0.5rem;
   text-decoration: underline dotted color-mix(in srgb, currentColor 45%, transparent);
   text-underline-offset: 0.22em;
 }

@@ -32,6 +32,7 @@ pub view Amount(report: Report, role: Role) {
   <span class="amount" data-standing={standing.name}>
     <FigureButton
       role={role}
+      is_on_invoice
       class="stated"
       aria-label="{english_name(role, report.invoice)}: {text}. {standing.label}"
     >
@@ -47,24 +48,32 @@ pub view Amount(report: Report, role: Role) {
 
 // `role` is the figure that the quantity and the price go into.
 pub view QuoteText(quote: Quote, role: Role) {
-  <FigureButton role={role} part={:quantity} class="factor">
+  <FigureButton role={role} part={:quantity} is_on_invoice class="factor">
     {notation.number(quote.quantity.value)}
   </FigureButton>
   " {quote.unit} at "
-  <FigureButton role={role} part={:price} class="factor">
+  <FigureButton role={role} part={:price} is_on_invoice class="factor">
     "{notation.price(quote.price.value)} €"
   </FigureButton>
   if quote.per > 1 { " per {quote.per}" }
 }
 
-pub view FigureButton(role: Role, part: Part = :amount, children: view(), ...button) {
+pub view FigureButton(role: Role, part: Part = :amount, is_on_invoice: Bool = false, children: view(), ...button) {
   var id = page.uuid()
+
+  fn open() {
+    if is_on_invoice {
+      selection.open_from_invoice("figure-{@id}", role, part)
+    } else {
+      selection.open_from("figure-{@id}", role, part)
+    }
+  }
 
   <button
     id="figure-{@id}"
     class="plain"
     aria-current={selection.selected == Selection { role, part }}
-    on.click={selection.open_from("figure-{@id}", role, part)}
+    on.click={open()}
     ...
   >
     children()

@@ -29,7 +29,9 @@ pub view Diagram(report: Report) {
       <div class="canvas" style.height="{@layout.height}px">
         <Links layout={@layout}/>
         for box in @layout.boxes key key_of(box.node) {
+          is_selected = box.node.subject is :figure(role) and role == selection.selected?.role
           <div
+            id={if is_selected { some("selected-box") } else { none }}
             class="slot"
             style.left="{100.0 * F64(box.x) / F64(@layout.width)}%"
             style.width="{100.0 * F64(box_width) / F64(@layout.width)}%"

@@ -120,6 +120,32 @@ test "a box that's clicked stays in view when the inspector takes some of the di
   expect not tab.bounding_box(due).overlaps(tab.bounding_box(css("#inspector")))
 }
 
+// The selected box and the amount on the invoice both show, above the working.
+fn expect_both_in_view(tab: BrowserTab, name: Str) {
+  room = BoundingBox { ..window(1366, 0), height: tab.bounding_box(css("#inspector")).y }
+  box = tab.bounding_box(css(".box[aria-current=true]"))
+  expect (name, is_within(box, room)) == (name, true)
+  expect (name, is_within(box, tab.bounding_box(css(".scroller")))) == (name, true)
+  expect (name, is_within(tab.bounding_box(css(".paper [aria-label^='{name}:']")), room))
+    == (name, true)
+}
+
+test "clicking an amount on the invoice brings its box into view, even out of a fold" {
+  set_time_limit(120s)
+  tab = open_at(1366, each(500, 768), wide_invoice_xml())
+  for name in ["Line 1 net", "Amount due", "Line 7 net", "VAT at 7%", "Freight", "Line 2 net"] {
+    inspect(tab, name)
+    expect_both_in_view(tab, name)
+  }
+}
+
+test "the page doesn't jump to a diagram that's below the invoice" {
+  tab = open_at(900, 1600, long_invoice_xml(6, []))
+  before = tab.bounding_box(css(".paper"))
+  inspect(tab, "Line 1 net")
+  expect tab.bounding_box(css(".paper")) == before
+}
+
 test "a diagram that's below the invoice, or on paper, has its whole height" {
   is_printing = each(false, true)
   tab = open_at(if is_printing { 1366 } else { 900 }, 400, wide_invoice_xml())
