@@ -1,9 +1,11 @@
-// Reads the page's simplified invoice format.
+// Reads the page's simplified invoice format, and passes UBL and CII on to their own reader.
 import ../rules/invoice {
   Adjustment, AdjustmentKind, Basis, Invoice, Line, LineDiscount, Party, Quote, TaxGroup, Totals,
 }
 import ../rules/money { Percent }
 import ./element { Element, Problem }
+import ./standard_reader { read_standard }
+import ./syntax { Node, syntax_of }
 import ./values {
   optional_text, percent_in, read_amount, read_date, read_number, read_percent, read_price_base,
   required_text,
@@ -21,9 +23,19 @@ const invoice_parts: [Str] = [
 
 pub fn read_invoice(text: Str) -> Invoice {
   root = parse(text)
+  invoice = match syntax_of(root) {
+    some(syntax) => read_standard(Node { element: root, syntax })
+    none => read_simplified(root)
+  }
+
+  check_size(invoice)
+  invoice
+}
+
+fn read_simplified(root: Element) -> Invoice {
   check_format(root)
 
-  invoice = Invoice {
+  Invoice {
     number: required_text(root, "Number"),
     issued_on: read_date(root.required("IssueDate")),
     due_on: root.optional("DueDate").map(date => read_date(date)),
@@ -36,9 +48,6 @@ pub fn read_invoice(text: Str) -> Invoice {
     tax_groups: read_tax_groups(root),
     totals: read_totals(root.required("Totals")),
   }
-
-  check_size(invoice)
-  invoice
 }
 
 fn check_size(invoice: Invoice) {
@@ -54,13 +63,6 @@ fn check_size(invoice: Invoice) {
 }
 
 fn check_format(root: Element) {
-  is_ubl = root.attributes.any((_, value) => value.starts_with("urn:oasis:names:specification:ubl"))
-  if is_ubl or root.name == "CrossIndustryInvoice" {
-    fail Problem {
-      message: "This is a full XRechnung or ZUGFeRD invoice. The page reads only its own simplified format.",
-    }
-  }
-
   if root.name != "Invoice" {
     fail root.problem("is the outermost element, where <Invoice> should be.")
   }
@@ -94,16 +96,17 @@ fn read_party(party: Element) -> Party {
 fn read_lines(root: Element) -> List<Line> {
   var lines = List<Line>()
   for child in root.children {
-    if child.name == "Line" { lines.push(read_line(child)) }
+    if child.name == "Line" { lines.push(read_line(child, lines.size + 1)) }
   }
 
   if lines.is_empty() { fail root.problem("has no <Line>.") }
   lines
 }
 
-fn read_line(line: Element) -> Line {
+fn read_line(line: Element, number: Int) -> Line {
   line.allow(["Description", "Quantity", "Price", "TaxRate", "Amount", "Discount", "Net"])
   Line {
+    number: "{number}",
     description: required_text(line, "Description"),
     quote: read_quote(line),
     rate: read_percent(line.required("TaxRate")),

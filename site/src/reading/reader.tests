@@ -53,9 +53,9 @@ test "a rate can't have two groups, however it's spelled" {
   expect refusal("<TaxRate>7<", "<TaxRate>19.00<").starts_with("<TaxGroup> repeats a rate.")
 }
 
-test "a real XRechnung is recognized, and a schema's name is let through" {
+test "UBL is told by its namespace, and a schema's name is let through" {
   ubl = `<Invoice xmlns="urn:oasis:names:specification:ubl:schema:xsd:Invoice-2">`
-  expect refusal("<Invoice>", ubl).starts_with("This is a full XRechnung")
+  expect refusal("<Invoice>", ubl) == "<Invoice> has no <DocumentCurrencyCode>."
   expect refusal("<Invoice>", `<Invoice xmlns="urn:sample" version="1">`) == "It was accepted."
 
   schema = `xmlns:xsi="urn:xsi" xsi:schemaLocation="a b" xsi:noNamespaceSchemaLocation="c.xsd"`

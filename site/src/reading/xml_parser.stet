@@ -4,7 +4,7 @@ import scan { LineIndex, Scanner }
 import ../rules/figure { Source }
 import ./element { Element, Problem }
 
-// The format itself nests three deep.
+// The page's own format nests three deep, and UBL and CII about eight.
 const deepest_nesting = 32
 
 const space = ascii_set(" \t\r\n")

@@ -21,6 +21,8 @@ pub fn Quote.pricing(self) -> Pricing {
 pub data LineDiscount { before: Amount, percent: Percent?, amount: Amount }
 
 pub data Line {
+  // The supplier's own, or else the line's place on the invoice.
+  number: Text,
   description: Text,
   quote: Quote,
   rate: Percent,
@@ -36,7 +38,7 @@ pub type Basis = flat | quoted(Quote) | percent(Percent)
 // A discount on the whole invoice, or a charge such as freight.
 pub data Adjustment {
   kind: AdjustmentKind,
-  reason: Text,
+  reason: Text,  // This may be empty.
   basis: Basis,
   rate: Percent,
   amount: Amount,

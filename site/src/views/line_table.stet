@@ -62,7 +62,7 @@ view Cell(report: Report, at: Size, field: Str) {
 
   match field {
     "description" => <div class="item">
-      <span class="position">"{at + 1}"</span>
+      <span class="position">{line.number}</span>
       <span class="description">{line.description}</span>
       <small>
         <QuoteText quote={line.quote} role={priced}/>" · VAT {notation.percent(line.rate)}"

@@ -1,14 +1,14 @@
 // What the figures are called.
 import ../rules/figure { Role, Total }
-import ../rules/invoice { Invoice }
+import ../rules/invoice { AdjustmentKind, Invoice }
 import ./notation { Language }
 
 pub fn english_name(role: Role, invoice: Invoice) -> Text {
   match role {
-    :line_amount(at) => "Line {at + 1} amount"
-    :line_discount(at) => "Line {at + 1} discount"
-    :line_net(at) => "Line {at + 1} net"
-    :adjustment(at) => adjustment_name(invoice, at)
+    :line_amount(at) => "Line {invoice.lines[at].number} amount"
+    :line_discount(at) => "Line {invoice.lines[at].number} discount"
+    :line_net(at) => "Line {invoice.lines[at].number} net"
+    :adjustment(at) => adjustment_name(invoice, at, :english)
     :tax_base(rate) => "Base for {notation.percent(rate, language: :english)}"
     :tax(rate) => "VAT at {notation.percent(rate, language: :english)}"
     :total(total) => total_name(total, :english)
@@ -17,10 +17,10 @@ pub fn english_name(role: Role, invoice: Invoice) -> Text {
 
 pub fn german_name(role: Role, invoice: Invoice) -> Text {
   match role {
-    :line_amount(at) => "Position {at + 1}, Betrag vor Rabatt"
-    :line_discount(at) => "Position {at + 1}, Rabatt"
-    :line_net(at) => "Position {at + 1}, Nettobetrag"
-    :adjustment(at) => adjustment_name(invoice, at)
+    :line_amount(at) => "Position {invoice.lines[at].number}, Betrag vor Rabatt"
+    :line_discount(at) => "Position {invoice.lines[at].number}, Rabatt"
+    :line_net(at) => "Position {invoice.lines[at].number}, Nettobetrag"
+    :adjustment(at) => adjustment_name(invoice, at, :german)
     :tax_base(rate) => "Bemessungsgrundlage {notation.percent(rate)}"
     :tax(rate) => "Umsatzsteuer {notation.percent(rate)}"
     :total(total) => total_name(total, :german)
@@ -28,10 +28,21 @@ pub fn german_name(role: Role, invoice: Invoice) -> Text {
 }
 
 // Freight is often split between two rates, so adjustments that share a reason are numbered.
-fn adjustment_name(invoice: Invoice, at: Size) -> Text {
-  reason = invoice.adjustments[at].reason
-  if invoice.adjustments.count(other => other.reason == reason) == 1 { return reason }
-  "{reason} ({invoice.adjustments[..at + 1].count(other => other.reason == reason)})"
+fn adjustment_name(invoice: Invoice, at: Size, language: Language) -> Text {
+  titles = invoice.adjustments.map(it => title(it.kind, it.reason, language))
+  if titles.count(other => other == titles[at]) == 1 { return titles[at] }
+  "{titles[at]} ({titles[..at + 1].count(other => other == titles[at])})"
+}
+
+fn title(kind: AdjustmentKind, reason: Str, language: Language) -> Text {
+  if reason.is_empty() { kind_name(kind, language) } else { reason }
+}
+
+table kind_name(kind: AdjustmentKind, language: Language) -> Str {
+  :discount | :english => "Discount"
+  :discount | :german => "Rabatt"
+  :charge | :english => "Charge"
+  :charge | :german => "Zuschlag"
 }
 
 table total_name(total: Total, language: Language) -> Str {

@@ -1,0 +1,50 @@
+// UBL and CII have far more elements than the page uses, and those are skipped. But to skip an
+// amount could put the blame on an honest supplier, so each has to be in the invoice that was read.
+import ../rules/invoice { Amount, Invoice }
+import ./element { Element, Problem }
+
+pub fn refuse_leftovers(root: Element, invoice: Invoice) {
+  check_amounts(root, starts_of_amounts(invoice))
+}
+
+fn check_amounts(element: Element, kept: Set<Size>) fails Problem {
+  if element.name.ends_with("Amount") {
+    if not kept.has(element.source.start) {
+      fail element.problem(
+        "is an amount that the page can't place. Skipping it could blame an honest supplier."
+      )
+    }
+
+    if element.attributes.get("currencyID") is some(currency) and currency.trim() != "EUR" {
+      fail element.problem("is in “{currency}”, but the page checks only amounts in euros.")
+    }
+  }
+
+  for child in element.children { check_amounts(child, kept) }
+}
+
+// Where the element of each of the invoice's amounts and prices starts.
+fn starts_of_amounts(invoice: Invoice) -> Set<Size> {
+  totals = invoice.totals
+  var amounts: List<Amount?> = [
+    totals.lines,
+    totals.net,
+    totals.tax,
+    totals.gross,
+    totals.prepaid,
+    totals.due,
+  ]
+  var starts = Set<Size>()
+  for line in invoice.lines {
+    starts.add(line.quote.price.source.start)
+    amounts.push(line.net)
+  }
+
+  for adjustment in invoice.adjustments { amounts.push(adjustment.amount) }
+  for _, group in invoice.tax_groups { amounts += [group.base, group.tax] }
+  for amount in amounts {
+    if amount is some(stated) { starts.add(stated.source.start) }
+  }
+
+  starts
+}

@@ -1,0 +1,102 @@
+import ../rules/report { Report }
+import ../words/names { english_name, german_name }
+import ./reader { read_invoice }
+import ./syntax { Syntax }
+import ./test_standard_xml { Category, TestGroup, TestInvoice, simple_invoice }
+
+fn refusal(xml: Str) -> Text {
+  _ = read_invoice(xml) catch problem { return problem.message }
+  "It was accepted."
+}
+
+fn changed(original: Str, replacement: Str) -> Text {
+  xml = simple_invoice().xml(each(Syntax.all))
+  expect xml.contains(original)
+  xml.replace(original, replacement)
+}
+
+test "a plain invoice is read, and adds up" {
+  invoice = read_invoice(simple_invoice().xml(each(Syntax.all)))
+  expect invoice.number == "T-1" and "{invoice.issued_on}" == "2026-12-01"
+  expect invoice.seller.name == "Seller" and invoice.buyer.name == "Buyer"
+  expect english_name(:line_net(0), invoice) == "Line 10 net"
+  expect english_name(:adjustment(0), invoice) == "Charge"
+  expect german_name(:adjustment(0), invoice) == "Zuschlag"
+  report = Report(invoice)
+  expect report.traces.is_empty() and report.entry(:total(:due)).correct == 166.60
+}
+
+test "the usual units get their names, and others keep their codes" {
+  (code, name) =
+    each(("H87", "pcs"), ("C62", "pcs"), ("KGM", "kg"), ("MTR", "m"), ("HUR", "h"), ("TNE", "TNE"))
+  expect read_invoice(changed("H87", code)).lines[0].quote.unit == name
+}
+
+test "zeros at the end of the decimals don't count against a limit, and other digits do" {
+  zeros = "0".repeat(each(0, 1, 5, 50))
+  xml = simple_invoice().xml(each(Syntax.all))
+  for (number, finest) in [
+    ("125.00", "125.01"), ("25.00", "25.000001"), ("500", "500.000001"), ("100", "100."),
+  ] {
+    expect refusal(xml.replace(">{number}<", ">{finest}{zeros}<")) == "It was accepted."
+    expect refusal(xml.replace(">{number}<", ">{finest}1{zeros}<")).contains("has “{finest}1")
+  }
+
+  line =
+    read_invoice(xml.replace(">500<", ">500.{zeros}<").replace(">19<", ">19.{zeros}<")).lines[0]
+  expect line.quote.quantity.value == 500 and line.rate == 19
+}
+
+test "a base quantity is a whole number from 1 up" {
+  expect refusal(changed(">100<", ">{each("0", "-100", "0.5")}<"))
+    .ends_with("needs a whole number such as 100.")
+}
+
+test "a date may have a time zone in UBL, and has to exist" {
+  ubl = simple_invoice().xml(:ubl)
+  dated = read_invoice(ubl.replace("2026-12-01", "2026-12-01{each("Z", "+01:00", "-05:00")}"))
+  expect "{dated.issued_on}" == "2026-12-01"
+  expect refusal(ubl.replace("2026-12-01", each("2026-02-30", "2026-12-011", "2026-12-0ä")))
+    .contains("needs a date")
+  expect refusal(
+    simple_invoice().xml(:cii).replace("20261201", each("20260230", "202612", "202ä612"))
+  ).contains("needs a date")
+}
+
+test "a charge may be marked by 1, and a discount by 0, but not by anything else" {
+  xml = simple_invoice().xml(each(Syntax.all))
+  expect read_invoice(xml.replace("true", "1")).adjustments[0].kind == :charge
+  expect read_invoice(xml.replace("true", "0")).adjustments[0].kind == :discount
+  expect refusal(xml.replace("true", "ja")).ends_with("needs true or false.")
+}
+
+test "category O counts as 0%, and any other needs its rate" {
+  syntax = each(Syntax.all)
+  var invoice = simple_invoice()
+  invoice.lines[0].category = Category { code: "O", rate: each("", "0") }
+  expect read_invoice(invoice.xml(syntax)).lines[0].rate == 0
+  invoice.lines[0].category = Category { rate: "" }
+  expect refusal(invoice.xml(syntax)).contains("Percent>.")
+}
+
+test "a credit note, an invoice without lines and two groups at one rate are refused" {
+  syntax = each(Syntax.all)
+  credit_note = simple_invoice().xml(:ubl).replace("Invoice", "CreditNote")
+  expect refusal(credit_note) == "This is a credit note. The page checks only invoices."
+  expect refusal(TestInvoice { ..simple_invoice(), lines: [], total_lines: "" }.xml(syntax))
+    .starts_with("This invoice has no lines")
+
+  groups = ["E", "O"].map(code => TestGroup {
+    category: Category { code, rate: "0" },
+    base: "0",
+    tax: "0",
+  })
+
+  expect refusal(TestInvoice { ..simple_invoice(), groups }.xml(syntax)).contains("repeats a rate")
+}
+
+test "the limit on discounts and charges holds here too" {
+  var invoice = simple_invoice()
+  invoice.adjustments = List.filled(101, invoice.adjustments[0])
+  expect refusal(invoice.xml(each(Syntax.all))).contains("100 discounts and charges")
+}

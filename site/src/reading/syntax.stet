@@ -1,0 +1,129 @@
+// Where the two syntaxes of EN 16931 keep what the page uses. XRechnung comes in both, and ZUGFeRD
+// in CII. One reader goes by this table, so an invoice is the same in either.
+import ./element { Element, Problem }
+
+pub type Syntax = ubl | cii
+
+const trade = "SupplyChainTradeTransaction"
+const agreement = "{trade}/ApplicableHeaderTradeAgreement"
+const settlement = "{trade}/ApplicableHeaderTradeSettlement"
+const line_settlement = "SpecifiedLineTradeSettlement"
+const net_price = "SpecifiedLineTradeAgreement/NetPriceProductTradePrice"
+
+// A path starts at the element that the comment above it names.
+pub table Field  | ubl: Str                            | cii: Str {
+  // The invoice.
+  number         | "ID"                                | "ExchangedDocument/ID"
+  type_code      | "InvoiceTypeCode"                   | "ExchangedDocument/TypeCode"
+  issued_on      | "IssueDate"                         | "ExchangedDocument/IssueDateTime/DateTimeString"
+  due_on         | "DueDate"                           | "{settlement}/SpecifiedTradePaymentTerms/DueDateDateTime/DateTimeString"
+  currency       | "DocumentCurrencyCode"              | "{settlement}/InvoiceCurrencyCode"
+  seller         | "AccountingSupplierParty/Party"     | "{agreement}/SellerTradeParty"
+  buyer          | "AccountingCustomerParty/Party"     | "{agreement}/BuyerTradeParty"
+  line           | "InvoiceLine"                       | "{trade}/IncludedSupplyChainTradeLineItem"
+  adjustment     | "AllowanceCharge"                   | "{settlement}/SpecifiedTradeAllowanceCharge"
+  tax_group      | "TaxTotal/TaxSubtotal"              | "{settlement}/ApplicableTradeTax"
+  total_tax      | "TaxTotal/TaxAmount"                | "{settlement}/SpecifiedTradeSettlementHeaderMonetarySummation/TaxTotalAmount"
+  totals         | "LegalMonetaryTotal"                | "{settlement}/SpecifiedTradeSettlementHeaderMonetarySummation"
+
+  // A party.
+  legal_name     | "PartyLegalEntity/RegistrationName" | "Name"
+  trading_name   | "PartyName/Name"                    | "SpecifiedLegalOrganization/TradingBusinessName"
+
+  // A line.
+  line_number    | "ID"                                | "AssociatedDocumentLineDocument/LineID"
+  item_name      | "Item/Name"                         | "SpecifiedTradeProduct/Name"
+  quantity       | "InvoicedQuantity"                  | "SpecifiedLineTradeDelivery/BilledQuantity"
+  price          | "Price/PriceAmount"                 | "{net_price}/ChargeAmount"
+  price_base     | "Price/BaseQuantity"                | "{net_price}/BasisQuantity"
+  line_category  | "Item/ClassifiedTaxCategory"        | "{line_settlement}/ApplicableTradeTax"
+  line_net       | "LineExtensionAmount"               | "{line_settlement}/SpecifiedTradeSettlementLineMonetarySummation/LineTotalAmount"
+
+  // A discount or a charge.
+  is_charge      | "ChargeIndicator"                   | "ChargeIndicator/Indicator"
+  reason         | "AllowanceChargeReason"             | "Reason"
+  amount         | "Amount"                            | "ActualAmount"
+  category       | "TaxCategory"                       | "CategoryTradeTax"
+
+  // A tax group. In CII, it's its own category.
+  base           | "TaxableAmount"                     | "BasisAmount"
+  tax            | "TaxAmount"                         | "CalculatedAmount"
+  group_category | "TaxCategory"                       | ""
+
+  // A tax category.
+  category_code  | "ID"                                | "CategoryCode"
+  rate           | "Percent"                           | "RateApplicablePercent"
+
+  // The totals.
+  total_lines    | "LineExtensionAmount"               | "LineTotalAmount"
+  total_net      | "TaxExclusiveAmount"                | "TaxBasisTotalAmount"
+  total_gross    | "TaxInclusiveAmount"                | "GrandTotalAmount"
+  prepaid        | "PrepaidAmount"                     | "TotalPrepaidAmount"
+  due            | "PayableAmount"                     | "DuePayableAmount"
+}
+
+// Returns none for the page's own format, whose outermost element is called Invoice as UBL's is.
+pub fn syntax_of(root: Element) -> Syntax? {
+  if root.name == "CrossIndustryInvoice" { return :cii }
+  is_ubl = root.attributes.any((_, value) => value.starts_with("urn:oasis:names:specification:ubl"))
+  if is_ubl and root.name is "Invoice" | "CreditNote" { :ubl } else { none }
+}
+
+// An element whose parts are found by their fields.
+pub data Node { element: read Element, syntax: Syntax }
+
+fn Node.path(self, field: Field) -> Str {
+  if @syntax == :ubl { field.ubl } else { field.cii }
+}
+
+pub fn Node.all(self, field: Field) -> List<Node> {
+  var found: List<Node> = [self]
+  for name in @path(field).split('/') {
+    if name.is_empty() { continue }
+    var children = List<Node>()
+    for parent in found {
+      for child in parent.element.children {
+        if child.name == name { children.push(Node { element: child, syntax: @syntax }) }
+      }
+    }
+
+    found = children
+  }
+
+  found
+}
+
+// Of two numbers, there's no telling which is meant.
+pub fn Node.optional(self, field: Field) -> Node? {
+  found = @all(field)
+  if found is [_, second, ..] {
+    fail second.element.problem("appears twice in <{@element.name}>.")
+  }
+
+  found.first()
+}
+
+pub fn Node.required(self, field: Field) -> Node { @optional(field) else fail @lacks(field) }
+
+pub fn Node.lacks(self, field: Field) -> Problem {
+  (parent, name) = @path(field).cut_last('/')
+  @element.problem("has no <{name else parent}>.")
+}
+
+pub fn Node.value(self) -> Text { @element.text.words().list().join(" ") }
+
+pub fn Node.attribute(self, name: Str) -> Text { (@element.attributes.get(name) else "").trim() }
+
+// Those that aren't empty.
+pub fn Node.texts(self, field: Field) -> List<Text> {
+  @all(field).map(node => node.value()).filter(text => not text.is_empty())
+}
+
+// The first, or an empty text if there's none.
+pub fn Node.text(self, field: Field) -> Text { @texts(field).first() else "" }
+
+pub fn Node.required_text(self, field: Field) -> Text {
+  node = @required(field)
+  if node.value().is_empty() { fail node.element.problem("is empty.") }
+  node.value()
+}
