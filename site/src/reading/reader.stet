@@ -40,7 +40,7 @@ fn read_simplified(root: Element) -> Invoice {
     issued_on: read_date(root.required("IssueDate")),
     due_on: root.optional("DueDate").map(date => read_date(date)),
     order: optional_text(root, "Order"),
-    note: optional_text(root, "Note"),
+    notes: [optional_text(root, "Note")].filter(note => not note.is_empty()),
     seller: read_party(root.required("Seller")),
     buyer: read_party(root.required("Buyer")),
     lines: read_lines(root),

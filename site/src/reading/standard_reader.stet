@@ -26,10 +26,13 @@ pub fn read_standard(root: Node) -> Invoice {
     number: root.required_text(:number),
     issued_on: date_of(root.required(:issued_on)),
     due_on: root.all(:due_on).first().map(date => date_of(date)),
-    order: "",
-    note: "",
-    seller: read_party(root.required(:seller)),
-    buyer: read_party(root.required(:buyer)),
+    delivered_on: root.all(:delivered_on).first().map(date => date_of(date)),
+    order: root.text(:order),
+    notes: root.texts(:note).map(note => without_subject_code(note)),
+    payment_terms: root.texts(:payment_terms),
+    attachment_names: root.all(:document).filter_map(document => attachment_name(document)),
+    seller: read_party(root.required(:seller), root.texts(:iban)),
+    buyer: read_party(root.required(:buyer), []),
     lines,
     adjustments: root.all(:adjustment).map(adjustment => read_adjustment(adjustment)),
     tax_groups: read_tax_groups(root),
@@ -53,10 +56,43 @@ fn check_kind(root: Node) {
   }
 }
 
-fn read_party(party: Node) -> Party {
+// UBL has no element for a note's subject, and puts a code such as #AAI# before the text.
+fn without_subject_code(note: Str) -> Text {
+  if note.bytes is ['#', 'A'..='Z', 'A'..='Z', 'A'..='Z', '#', ..] {
+    note[5..].trim()
+  } else {
+    note
+  }
+}
+
+// Returns none for a mere reference, such as a project's number.
+fn attachment_name(document: Node) -> Text? {
+  files = document.all(:embedded)
+  if files.is_empty() and document.all(:link).is_empty() { return none }
+  names = files.map(file => file.attribute("filename")).filter(name => not name.is_empty())
+  (names + document.texts(:document_id)).first()
+}
+
+fn read_party(party: Node, ibans: [Text]) -> Party {
   names = party.texts(:legal_name) + party.texts(:trading_name)
-  name = names.first() else fail party.lacks(:legal_name)
-  Party { name, street: "", city: "", vat_id: "", email: "", iban: "" }
+  abroad = party.texts(:country).filter(country => country != "DE").map(country => "({country})")
+  mailboxes = party.all(:endpoint).filter(endpoint => endpoint.attribute("schemeID") == "EM")
+  Party {
+    name: names.first() else fail party.lacks(:legal_name),
+    street: (party.texts(:street) + party.texts(:street_2) + party.texts(:street_3)).join(", "),
+    city: (party.texts(:postcode) + party.texts(:city) + abroad).join(" "),
+    vat_id: party.all(:registration).first_where(is_for_vat)?.text(:tax_id) else "",
+    email: (party.texts(:email) + mailboxes.map(mailbox => mailbox.value())).first() else "",
+    iban: ibans.join(", "),
+  }
+}
+
+// A party may give its tax number as well.
+fn is_for_vat(registration: Node) -> Bool {
+  registration.all(:tax_scheme).any(scheme => match scheme.syntax {
+    :ubl => scheme.value() == "VAT"
+    :cii => scheme.attribute("schemeID") == "VA"
+  })
 }
 
 fn read_line(line: Node) -> Line {
@@ -64,6 +100,7 @@ fn read_line(line: Node) -> Line {
   Line {
     number: line.required_text(:line_number),
     description: line.required_text(:item_name),
+    notes: line.texts(:line_note),
     quote: Quote {
       quantity: number_of(quantity),
       unit: unit_name(quantity.attribute("unitCode")),
@@ -108,7 +145,8 @@ fn read_kind(adjustment: Node) -> AdjustmentKind {
 fn read_tax_groups(root: Node) -> Map<Percent, TaxGroup> {
   var groups = Map<Percent, TaxGroup>()
   for group in root.all(:tax_group) {
-    rate = read_rate(group.required(:group_category))
+    category = group.required(:group_category)
+    rate = read_rate(category)
     if groups.has(rate) {
       fail group.element.problem("repeats a rate. Each rate has one group, for its combined base.")
     }
@@ -116,6 +154,8 @@ fn read_tax_groups(root: Node) -> Map<Percent, TaxGroup> {
     groups[rate] = TaxGroup {
       base: amount_of(group.required(:base)),
       tax: amount_of(group.required(:tax)),
+      exemption_reason: (category.texts(:exemption) + category.texts(:exemption_code)).first()
+        else "",
     }
   }
 

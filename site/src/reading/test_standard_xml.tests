@@ -174,3 +174,113 @@ pub fn simple_invoice() -> TestInvoice {
     due: "166.60",
   }
 }
+
+// The simple invoice, with all that's shown beside the figures.
+pub fn wordy_xml(syntax: Syntax) -> Text {
+  var invoice = simple_invoice()
+  invoice.groups.push(TestGroup {
+    category: Category { code: "AE", rate: "0" },
+    base: "0",
+    tax: "0",
+    exemption: "Reverse charge",
+  })
+
+  var xml = invoice.xml(syntax)
+  for (before, added) in if syntax == :ubl { ubl_words() } else { cii_words() } {
+    (start, some(rest)) = xml.cut_text(before) else panic("the invoice has that tag")
+    xml = "{start}{added}{before}{rest}"
+  }
+
+  xml
+}
+
+fn ubl_words() -> List<(Text, Text)> {
+  address = "<StreetName>Weg 1</StreetName><AdditionalStreetName>Halle 2</AdditionalStreetName><CityName>Linz</CityName><PostalZone>4020</PostalZone>"
+  [
+    (
+      "<DocumentCurrencyCode>",
+      "<DueDate>2026-12-31</DueDate><Note>#AAI#Ab Werk</Note><Note>Danke</Note>",
+    ),
+    (
+      "<TaxTotal>",
+      tagged("OrderReference/ID", "B-1") + tagged("Delivery/ActualDeliveryDate", "2026-11-30"),
+    ),
+    ("<TaxTotal>", tagged("PaymentTerms/Note", "30 Tage netto")),
+    (
+      "<TaxTotal>",
+      ["AT01", "AT02"].map(iban => tagged("PaymentMeans/PayeeFinancialAccount/ID", iban)).join(""),
+    ),
+    ("<TaxTotal>", tagged("AdditionalDocumentReference/ID", "Projekt 7")),
+    (
+      "<TaxTotal>",
+      tagged(
+        "AdditionalDocumentReference/Attachment",
+        "<EmbeddedDocumentBinaryObject filename='a.pdf'>QQ==</EmbeddedDocumentBinaryObject>",
+      ),
+    ),
+    (
+      "<TaxTotal>",
+      tagged(
+        "AdditionalDocumentReference",
+        "<ID>Zeugnis</ID>" + tagged("Attachment/ExternalReference/URI", "urn:z"),
+      ),
+    ),
+    ("<PartyLegalEntity>", "<EndpointID schemeID='EM'>post@seller.example</EndpointID>"),
+    (
+      "<PartyLegalEntity>",
+      tagged("PostalAddress", address + tagged("Country/IdentificationCode", "AT")),
+    ),
+    (
+      "<PartyLegalEntity>",
+      tagged("PartyTaxScheme", "<CompanyID>12/345</CompanyID>" + tagged("TaxScheme/ID", "FC")),
+    ),
+    (
+      "<PartyLegalEntity>",
+      tagged("PartyTaxScheme", "<CompanyID>ATU1</CompanyID>" + tagged("TaxScheme/ID", "VAT")),
+    ),
+    ("<InvoicedQuantity", "<Note>Charge 88</Note>"),
+  ]
+}
+
+fn cii_words() -> List<(Text, Text)> {
+  address = "<PostcodeCode>4020</PostcodeCode><LineOne>Weg 1</LineOne><LineTwo>Halle 2</LineTwo><CityName>Linz</CityName><CountryID>AT</CountryID>"
+  account = "SpecifiedTradeSettlementPaymentMeans/PayeePartyCreditorFinancialAccount/IBANID"
+  delivery =
+    "ApplicableHeaderTradeDelivery/ActualDeliverySupplyChainEvent/OccurrenceDateTime/DateTimeString"
+  terms = "<Description>30 Tage netto</Description>"
+    + tagged("DueDateDateTime/DateTimeString", "20261231")
+  agreed = "</ApplicableHeaderTradeAgreement>"
+  [
+    (
+      "</ExchangedDocument>",
+      ["Ab Werk", "Danke"].map(note => tagged("IncludedNote/Content", note)).join(""),
+    ),
+    ("<ApplicableHeaderTradeSettlement>", tagged(delivery, "20261130")),
+    ("<InvoiceCurrencyCode>", tagged("SpecifiedTradePaymentTerms", terms)),
+    ("<InvoiceCurrencyCode>", tagged(account, "AT01") + tagged(account, "AT02")),
+    (agreed, tagged("BuyerOrderReferencedDocument/IssuerAssignedID", "B-1")),
+    (agreed, tagged("AdditionalReferencedDocument/IssuerAssignedID", "Projekt 7")),
+    (
+      agreed,
+      tagged(
+        "AdditionalReferencedDocument",
+        "<AttachmentBinaryObject filename='a.pdf'>QQ==</AttachmentBinaryObject>",
+      ),
+    ),
+    (
+      agreed,
+      tagged(
+        "AdditionalReferencedDocument",
+        "<IssuerAssignedID>Zeugnis</IssuerAssignedID><URIID>urn:z</URIID>",
+      ),
+    ),
+    (
+      "</SellerTradeParty>",
+      tagged("URIUniversalCommunication", "<URIID schemeID='EM'>post@seller.example</URIID>"),
+    ),
+    ("</SellerTradeParty>", tagged("PostalTradeAddress", address)),
+    ("</SellerTradeParty>", tagged("SpecifiedTaxRegistration", "<ID schemeID='FC'>12/345</ID>")),
+    ("</SellerTradeParty>", tagged("SpecifiedTaxRegistration", "<ID schemeID='VA'>ATU1</ID>")),
+    ("</AssociatedDocumentLineDocument>", tagged("IncludedNote/Content", "Charge 88")),
+  ]
+}

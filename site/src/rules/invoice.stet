@@ -24,6 +24,7 @@ pub data Line {
   // The supplier's own, or else the line's place on the invoice.
   number: Text,
   description: Text,
+  notes: List<Text> = [],
   quote: Quote,
   rate: Percent,
   discount: LineDiscount?,
@@ -44,7 +45,7 @@ pub data Adjustment {
   amount: Amount,
 }
 
-pub data TaxGroup { base: Amount, tax: Amount }
+pub data TaxGroup { base: Amount, tax: Amount, exemption_reason: Text = "" }
 
 pub data Totals {
   lines: Amount,
@@ -59,8 +60,11 @@ pub data Invoice {
   number: Text,
   issued_on: time.Date,
   due_on: time.Date?,
+  delivered_on: time.Date? = none,
   order: Text,
-  note: Text,
+  notes: List<Text>,
+  payment_terms: List<Text> = [],
+  attachment_names: List<Text> = [],
   seller: Party,
   buyer: Party,
   lines: List<Line>,

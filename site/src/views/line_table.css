@@ -5,6 +5,7 @@
 
 .item { display: grid; grid-template-columns: minmax(1.3rem, auto) 1fr; column-gap: 0.3rem }
 .position { grid-row: span 2; color: var(--muted-foreground); font-weight: 400 }
+.item > :not(.position) { grid-column: 2 }
 .description { font-weight: 500; overflow-wrap: anywhere }
 small { color: var(--muted-foreground); font-size: 0.78rem; font-weight: 400 }
 .rate { margin-inline-end: 0.2rem }

@@ -67,6 +67,7 @@ view Cell(report: Report, at: Size, field: Str) {
       <small>
         <QuoteText quote={line.quote} role={priced}/>" · VAT {notation.percent(line.rate)}"
       </small>
+      for number, note in line.notes key number { <small>{note}</small> }
     </div>
     "amount" => if line.discount is not none { <Amount report={report} role={:line_amount(at)}/> }
     "discount" => if line.discount is some(discount) {

@@ -13,6 +13,7 @@
 dl, dd, h2, p { margin: 0 }
 
 header { display: grid; grid-template-columns: 1fr auto; gap: 1.1rem }
+b { font-weight: 600 }
 h2 { grid-column: 1 / -1; font-size: 1.2rem }
 
 .seller {

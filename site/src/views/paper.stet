@@ -14,13 +14,28 @@ pub view Paper(report: Report) {
     <Heading invoice={invoice}/>
     <LineTable report={report}/>
     <Totals report={report}/>
-    if not invoice.note.is_empty() { <p>{invoice.note}</p> }
+    <Remarks invoice={invoice}/>
     <dl class="small-print">
       <Fact label="VAT ID" text={invoice.seller.vat_id}/>
       <Fact label="IBAN" text={invoice.seller.iban}/>
       <Fact label="Email" text={invoice.seller.email}/>
     </dl>
   </article>
+}
+
+view Remarks(invoice: Invoice) {
+  exemptions = invoice.tax_groups.values()
+    .map(group => group.exemption_reason)
+    .filter(reason => not reason.is_empty())
+
+  for at, note in invoice.notes key at { <p class="remark">{note}</p> }
+  <Labeled label="Tax exemption" texts={exemptions}/>
+  <Labeled label="Payment terms" texts={invoice.payment_terms}/>
+  <Labeled label="Attachment" texts={invoice.attachment_names}/>
+}
+
+view Labeled(label: Str, texts: [Text]) {
+  for at, text in texts key at { <p class="remark"><b>"{label}: "</b>{text}</p> }
 }
 
 view Heading(invoice: Invoice) {
@@ -30,6 +45,7 @@ view Heading(invoice: Invoice) {
     <dl class="facts">
       <Fact label="Date" text={notation.date(invoice.issued_on)}/>
       if invoice.due_on is some(day) { <Fact label="Payable by" text={notation.date(day)}/> }
+      if invoice.delivered_on is some(day) { <Fact label="Delivered" text={notation.date(day)}/> }
       <Fact label="Your order" text={invoice.order}/>
       <Fact label="Your VAT ID" text={invoice.buyer.vat_id}/>
       <Fact label="Your IBAN" text={invoice.buyer.iban}/>

@@ -1,4 +1,6 @@
 import test_tabs { css, open_tab }
+import ../reading/syntax { Syntax }
+import ../reading/test_standard_xml { wordy_xml }
 import ../samples { Sample }
 import ../test_steps { drop, inspect, open_sample }
 
@@ -45,4 +47,19 @@ test "a tax group that the invoice leaves out is shown as missing" {
   inspect(tab, "Base for 5%")
   expect tab.texts(css(".comparison, .place"))
     == ["Not stated, should be 114,00 €", "The XML has no element for this."]
+}
+
+test "an XRechnung shows its parties, dates, notes, terms and attachments" {
+  tab = open_tab("/")
+  drop(tab, "a.xml", wordy_xml(each(Syntax.all)))
+  expect tab.texts(css(".seller :is(strong, span)"))
+    == ["Seller", "Weg 1, Halle 2", "4020 Linz (AT)"]
+  expect tab.texts(css(".facts dd")) == ["01.12.2026", "31.12.2026", "30.11.2026", "B-1"]
+  expect tab.texts(css(".small-print dd")) == ["ATU1", "AT01, AT02", "post@seller.example"]
+  expect tab.texts(css(".item > *"))
+    == ["10", "Part", "500 pcs at 25,00 € per 100 · VAT 19%", "Charge 88"]
+  expect tab.texts(css(".remark")) == [
+    "Ab Werk", "Danke", "Tax exemption: Reverse charge", "Payment terms: 30 Tage netto",
+    "Attachment: a.pdf", "Attachment: Zeugnis",
+  ]
 }
