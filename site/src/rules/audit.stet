@@ -2,7 +2,7 @@
 //
 // Each figure is recomputed twice: from the figures as they're stated, and from those figures as
 // they should be. The second says whether it's wrong, and the first says whose fault that is.
-import ./figure { Figure }
+import ./figure { Figure, formulas_of, is_same_figure }
 import ./formula { Formula, Term, cents_after }
 import ./hindsight { fits_better }
 import ./money { Euros, Money, TooLarge }
@@ -59,12 +59,13 @@ pub type Audit { pub readonly entries: List<Entry> = [] }
   claim every entry in @entries {
     if entry.figure.stated == entry.from_stated { entry.verdict != :mistake }
   }
-  // Nor is one that's worked out correctly by its other way, or that by either way follows once one
+  // Nor is one that's worked out correctly by another way, or that by any way follows once one
   // input is replaced by what that input's own stated inputs give.
   claim every at in 0..@entries.size {
     if @entries[at].verdict == :mistake {
-      has_no_excuse(@entries[at].figure, @entries[..at])
-        and has_no_excuse(@entries[at].figure.by_other_way(), @entries[..at])
+      every formula in formulas_of(@entries[at].figure) {
+        has_no_excuse(@entries[at].figure.stated, formula, @entries[..at])
+      }
     }
   }
   // No wrong figure goes unexplained: one that's carried has a wrong input, or a wrong figure in
@@ -77,11 +78,11 @@ pub type Audit { pub readonly entries: List<Entry> = [] }
     if @entries[at].verdict == :carried { follows_from_inputs(@entries[at], @entries[..at]) }
   }
 
-pub spec fn has_no_excuse(figure: Figure, earlier: [Entry]) -> Bool {
-  (step, terms) = (figure.formula.step, figure.formula.terms)
+pub spec fn has_no_excuse(stated: Money, formula: Formula, earlier: [Entry]) -> Bool {
+  (step, terms) = (formula.step, formula.terms)
   if any term in terms { term.figure >= earlier.size } { return false }
-  figure.stated.units != cents_after(step, stated_total(terms, earlier))
-    and has_no_shortcut(figure, earlier)
+  stated.units != cents_after(step, stated_total(terms, earlier))
+    and has_no_shortcut(stated, formula, earlier)
 }
 
 pub spec fn follows_from_inputs(entry: Entry, earlier: [Entry]) -> Bool {
@@ -101,9 +102,8 @@ pub spec fn has_wrong_term(formula: Formula, earlier: [Entry]) -> Bool {
 }
 
 pub spec fn are_entries_for(entries: [Entry], figures: [Figure]) -> Bool {
-  entries.size == figures.size and every at, entry in entries {
-    entry.figure == figures[at] or entry.figure == figures[at].by_other_way()
-  }
+  entries.size == figures.size
+    and every at, entry in entries { is_same_figure(entry.figure, figures[at]) }
 }
 
 // Each formula may name only the figures before its own.
@@ -119,9 +119,11 @@ pub fn Audit.new(figures: [Figure]) -> Audit {
 fn Audit.add_next(edit self, figures: [Figure]) {
   at = @entries.size
   var entry = @entry_for(figures[at])
-  doubt = @doubt(entry)
-  if doubt > 0 and figures[at].other_terms is not none {
-    other = @entry_for(figures[at].by_other_way())
+  for way in 0..figures[at].other_ways.size {
+    doubt = @doubt(entry)
+    if doubt == 0 { break }
+
+    other = @entry_for(figures[at].by_other_way(way))
     if @doubt(other) < doubt
         or (entry.verdict == :mistake
           and fits_better(figures, at, other.from_stated, entry.from_stated)) {
@@ -132,8 +134,8 @@ fn Audit.add_next(edit self, figures: [Figure]) {
   @entries.push(entry)
 }
 
-// Of a figure's two ways, the one that leaves less doubt is shown. To skip a subtotal that isn't a
-// mistake is more far-fetched than to take the other way, or to pass over a misprint.
+// Of a figure's ways, the first that leaves the least doubt is shown. To skip a subtotal that isn't
+// a mistake is more far-fetched than to take another way, or to pass over a misprint.
 fn Audit.doubt(self, entry: Entry) -> Int {
   if entry.verdict == :mistake { return 2 }
   shortcut = entry.shortcut else return 0
@@ -147,7 +149,7 @@ fn Audit.entry_for(self, figure: Figure) -> Entry {
     (result.verdict == :right) == (figure.stated == result.correct) and match result.verdict {
       :right => true
       :carried => has_wrong_input(result, @entries) and follows_from_inputs(result, @entries)
-      :mistake => has_no_excuse(figure, @entries)
+      :mistake => has_no_excuse(figure.stated, figure.formula, @entries)
     }
   }
 

@@ -1,6 +1,6 @@
 // What it means for a figure's formula to say the same as arithmetic.stet. Only claims use this.
 import ./arithmetic { Reading, Way, cents, worked_out }
-import ./figure { Figure }
+import ./figure { Figure, formulas_of }
 import ./formula { Term, cents_after }
 import ./invoice { Invoice }
 
@@ -8,15 +8,16 @@ pub spec fn are_faithful(figures: [Figure], invoice: Invoice) -> Bool {
   every at, figure in figures { is_faithful(figure, figures[..at], invoice) }
 }
 
-// The figure's two ways are the two that the invoice has, in either order.
+// Each of the figure's ways is one that the invoice has, and it lacks none of those.
 pub spec fn is_faithful(figure: Figure, earlier: [Figure], invoice: Invoice) -> Bool {
   opaque
 
-  (terms, other_terms) = (figure.formula.terms, figure.other_terms else figure.formula.terms)
-  (gives(figure, terms, :direct, earlier, invoice)
-      and gives(figure, other_terms, :by_subtotals, earlier, invoice))
-    or (gives(figure, terms, :by_subtotals, earlier, invoice)
-      and gives(figure, other_terms, :direct, earlier, invoice))
+  (every formula in formulas_of(figure) {
+    any way: Way { gives(figure, formula.terms, way, earlier, invoice) }
+  })
+    and every way: Way {
+      any formula in formulas_of(figure) { gives(figure, formula.terms, way, earlier, invoice) }
+    }
 }
 
 pub spec fn gives(

@@ -22,9 +22,9 @@ pub data Figure {
   role: Role,
   stated: Money,
   formula: Formula,
-  // The terms of a second honest way to this figure. The two agree unless an earlier figure is
-  // wrong, and the supplier mustn't be blamed for taking either.
-  other_terms: List<Term>? = none,
+  // The terms of each other honest way to this figure. They all agree unless an earlier figure is
+  // wrong, and the supplier mustn't be blamed for taking any.
+  other_ways: List<List<Term>> = [],
   // This is none for a tax group that the invoice leaves out, which counts as stating zero.
   source: Source? = none,
   // The rate whose base this figure belongs to, if it's a line's net amount or an adjustment.
@@ -33,8 +33,32 @@ pub data Figure {
   is_deducted: Bool = false,
 }
 
-// The same figure with its two ways exchanged. One that has a single way stays as it is.
-pub fn Figure.by_other_way(self) -> Figure {
-  terms = @other_terms else return self
-  Figure { ..self, formula: Formula { step: @formula.step, terms }, other_terms: @formula.terms }
+// The figure's formula by each of its ways, beginning with the one that it takes.
+pub fn Figure.formulas(self) -> List<Formula> {
+  claim result == formulas_of(self)
+
+  [@formula] + @other_ways.map(terms => Formula { step: @formula.step, terms })
+}
+
+pub spec fn formulas_of(figure: Figure) -> [Formula] {
+  [figure.formula] + figure.other_ways.map(terms => Formula { step: figure.formula.step, terms })
+}
+
+// The same figure, with its first way and one of the others exchanged.
+pub fn Figure.by_other_way(self, way: Size) -> Figure {
+  require way < @other_ways.size
+  claim is_same_figure(result, self) and result.formula.terms == @other_ways[way]
+
+  var turned = self
+  turned.formula.terms = @other_ways[way]
+  turned.other_ways[way] = @formula.terms
+  turned
+}
+
+// The two differ at most in the order of their ways.
+pub spec fn is_same_figure(a: Figure, b: Figure) -> Bool {
+  a == Figure { ..b, formula: a.formula, other_ways: a.other_ways }
+    and a.formula.step == b.formula.step
+    and (every formula in formulas_of(a) { formulas_of(b).has(formula) })
+    and (every formula in formulas_of(b) { formulas_of(a).has(formula) })
 }

@@ -1,6 +1,7 @@
-// A figure that's wrong by both of its ways may be a misprint of either. The figures after it show
+// A figure that's wrong by all of its ways may be a misprint of any. The figures after it show
 // which amount the supplier went on with.
 import ./figure { Figure }
+import ./formula { Term }
 import ./money { Money }
 
 // Whether `amount`, in place of the figure at `at`, would explain more later figures than `rival`.
@@ -10,12 +11,12 @@ pub fn fits_better(figures: [Figure], at: Size, amount: Money, rival: Money) -> 
   var lead = 0
   for later in figures[at + 1..] {
     // One that follows from the stated amount needs no explaining.
-    if not takes_in(later, at) or follows_either_way(later, figures, at, figures[at].stated) {
+    if not takes_in(later, at) or follows_by_any_way(later, figures, at, figures[at].stated) {
       continue
     }
 
-    if follows_either_way(later, figures, at, amount) { lead += 1 }
-    if follows_either_way(later, figures, at, rival) { lead -= 1 }
+    if follows_by_any_way(later, figures, at, amount) { lead += 1 }
+    if follows_by_any_way(later, figures, at, rival) { lead -= 1 }
   }
 
   lead > 0
@@ -23,16 +24,16 @@ pub fn fits_better(figures: [Figure], at: Size, amount: Money, rival: Money) -> 
 
 fn takes_in(later: Figure, at: Size) -> Bool {
   later.formula.terms.any(term => term.figure == at)
-    or (later.other_terms is some(terms) and terms.any(term => term.figure == at))
+    or later.other_ways.any(terms => terms.any(term => term.figure == at))
 }
 
-fn follows_either_way(later: Figure, figures: [Figure], at: Size, amount: Money) -> Bool {
-  would_follow(later, figures, at, amount)
-    or would_follow(later.by_other_way(), figures, at, amount)
+fn follows_by_any_way(later: Figure, figures: [Figure], at: Size, amount: Money) -> Bool {
+  would_follow(later, later.formula.terms, figures, at, amount)
+    or later.other_ways.any(terms => would_follow(later, terms, figures, at, amount))
 }
 
-fn would_follow(later: Figure, figures: [Figure], at: Size, amount: Money) -> Bool {
-  total = later.formula.terms.sum(term => {
+fn would_follow(later: Figure, terms: [Term], figures: [Figure], at: Size, amount: Money) -> Bool {
+  total = terms.sum(term => {
     input = if term.figure == at { amount } else { figures[term.figure].stated }
     i128(term.sign() * input.units)
   })

@@ -2,7 +2,7 @@
 import ./arithmetic { Reading, Way, adds_up, cents, correct_cents, ways_agree, worked_out }
 import ./audit { Audit, Entry, are_entries_for, correct_total, stated_total }
 import ./faithful { are_faithful, gives, is_faithful, term_cents, terms_total }
-import ./figure { Figure, Role }
+import ./figure { Figure, Role, formulas_of }
 import ./formula { Term }
 import ./invoice { Invoice }
 import ./money { Euros }

@@ -2,8 +2,9 @@
 // with the amount that they meant. The next figure then doesn't match the inputs that are printed
 // for it, but has no fault of its own.
 import ./audit { Audit, Entry, stated_total }
-import ./figure { Figure }
-import ./formula { Formula, Step, Term, cents_after }
+import ./figure { Figure, formulas_of }
+import ./formula { Formula, Term, cents_after }
+import ./money { Money }
 
 // The result of `stand_in` takes the skipped input's place.
 pub data Shortcut { skipped: Term, stand_in: Formula }
@@ -12,23 +13,24 @@ pub spec fn is_shortcut_to(figure: Figure, shortcut: Shortcut, earlier: [Entry])
   (skipped, stand_in) = (shortcut.skipped, shortcut.stand_in)
   input = earlier.get(skipped.figure)?.figure else return false
   figure.formula.terms.has(skipped)
-    and (stand_in == afresh(input, false, earlier) or stand_in == afresh(input, true, earlier))
-    and excuses(figure, skipped, stand_in, earlier)
+    and afresh(input, earlier).has(stand_in)
+    and excuses(figure.stated, figure.formula, skipped, stand_in, earlier)
 }
 
-pub spec fn has_no_shortcut(figure: Figure, earlier: [Entry]) -> Bool {
-  every term in figure.formula.terms { has_none_past(term, figure, earlier) }
+pub spec fn has_no_shortcut(stated: Money, formula: Formula, earlier: [Entry]) -> Bool {
+  every term in formula.terms { has_none_past(term, stated, formula, earlier) }
 }
 
-spec fn has_none_past(skipped: Term, figure: Figure, earlier: [Entry]) -> Bool {
+spec fn has_none_past(skipped: Term, stated: Money, formula: Formula, earlier: [Entry]) -> Bool {
   input = earlier.get(skipped.figure)?.figure else return false
-  not excuses(figure, skipped, afresh(input, false, earlier), earlier)
-    and not excuses(figure, skipped, afresh(input, true, earlier), earlier)
+  every stand_in in afresh(input, earlier) {
+    not excuses(stated, formula, skipped, stand_in, earlier)
+  }
 }
 
-// An input's own formula, by one of its ways. A missing group's tax is taken of the items at its
+// An input's own formula, by each of its ways. A missing group's tax is taken of the items at its
 // rate.
-spec fn afresh(input: Figure, by_other_way: Bool, earlier: [Entry]) -> Formula {
+spec fn afresh(input: Figure, earlier: [Entry]) -> [Formula] {
   is_missing_tax = input.role is :tax(_) and input.source is none
   made_like = if is_missing_tax and input.formula.terms is [base] {
     earlier.get(base.figure)?.figure else input
@@ -36,20 +38,25 @@ spec fn afresh(input: Figure, by_other_way: Bool, earlier: [Entry]) -> Formula {
     input
   }
 
-  way = if by_other_way { made_like.by_other_way() } else { made_like }
-  Formula { step: input.formula.step, terms: way.formula.terms }
+  formulas_of(made_like).map(way => Formula { step: input.formula.step, terms: way.terms })
 }
 
 // The figure follows to the cent once `stand_in` takes the place of one input. That can only make a
 // difference if the input, or a figure that replaces it, is wrong.
-spec fn excuses(figure: Figure, skipped: Term, stand_in: Formula, earlier: [Entry]) -> Bool {
-  (step, terms) = (figure.formula.step, figure.formula.terms)
+spec fn excuses(
+  stated: Money,
+  formula: Formula,
+  skipped: Term,
+  stand_in: Formula,
+  earlier: [Entry],
+) -> Bool {
+  (step, terms) = (formula.step, formula.terms)
   if any term in terms { term.figure >= earlier.size } { return false }
   if any term in stand_in.terms { term.figure >= earlier.size } { return false }
   input = earlier.get(skipped.figure) else return false
   amount = cents_after(stand_in.step, stated_total(stand_in.terms, earlier))
   total = stated_total(terms, earlier) + skipped.sign() * (amount - input.figure.stated.units)
-  figure.stated.units == cents_after(step, total)
+  stated.units == cents_after(step, total)
     and (input.verdict != :right
       or any term in stand_in.terms { earlier[term.figure].verdict != :right })
 }
@@ -58,7 +65,9 @@ spec fn excuses(figure: Figure, skipped: Term, stand_in: Formula, earlier: [Entr
 pub fn find_shortcut(audit: Audit, figure: Figure) -> Shortcut? {
   require every term in figure.formula.terms { term.figure < audit.entries.size }
   claim if result is some(found) { is_shortcut_to(figure, found, audit.entries) }
-  claim if result is none { has_no_shortcut(figure, audit.entries) }
+  claim if result is none {
+    has_no_shortcut(figure.stated, figure.formula, audit.entries)
+  }
 
   total = audit.sum_as_stated(figure.formula.terms)
   var found: Shortcut? = none
@@ -77,7 +86,9 @@ fn shortcut_past(skipped: Term, audit: Audit, figure: Figure, total: i128) -> Sh
   proved require figure.formula.terms.has(skipped)
   proved require total == stated_total(figure.formula.terms, audit.entries)
   claim if result is some(found) { is_shortcut_to(figure, found, audit.entries) }
-  claim if result is none { has_none_past(skipped, figure, audit.entries) }
+  claim if result is none {
+    has_none_past(skipped, figure.stated, figure.formula, audit.entries)
+  }
 
   input = audit.entries[skipped.figure]
   for stand_in in stand_ins(input.figure, audit.entries) {
@@ -96,16 +107,10 @@ fn shortcut_past(skipped: Term, audit: Audit, figure: Figure, total: i128) -> Sh
 // A missing group states no base to take its tax from, so that's taken from the base's own terms.
 fn stand_ins(input: Figure, entries: [Entry]) -> List<Formula> {
   if input.role is :tax(_) and input.source is none and input.formula.terms is [base] {
-    by_each_way(input.formula.step, entries[base.figure].figure)
+    entries[base.figure].figure.formulas().map(way => Formula { ..way, step: input.formula.step })
   } else {
-    by_each_way(input.formula.step, input)
+    input.formulas()
   }
-}
-
-fn by_each_way(step: Step, figure: Figure) -> List<Formula> {
-  first = Formula { step, terms: figure.formula.terms }
-  terms = figure.other_terms else return [first]
-  [first, Formula { step, terms }]
 }
 
 // The total of a figure's inputs that the supplier worked with, in cents.

@@ -31,9 +31,9 @@ pub fn tax_figures(items: [Figure], groups: Map<Percent, TaxGroup>) -> List<Figu
   claim every figure in result {
     if figure.role is :tax_base(rate) {
       is_base(figure, rate, items)
-        and is_line_by_line(figure.other_terms, figure.formula.terms, items)
+        and is_line_by_line(figure.other_ways, figure.formula.terms, items)
     } else {
-      figure.other_terms is none
+      figure.other_ways.is_empty()
     }
   }
 
@@ -48,8 +48,8 @@ pub fn tax_figures(items: [Figure], groups: Map<Percent, TaxGroup>) -> List<Figu
     group = groups.get(rate)
     base = Term { figure: items.size + figures.size }
     combined = Formula { step: :sum, terms: taxed_terms(items, rate) }
-    other_terms = line_by_line(combined.terms, items)
-    figures.push(Figure { ..group_figure(:tax_base(rate), group?.base, combined), other_terms })
+    other_ways = line_by_line(combined.terms, items)
+    figures.push(Figure { ..group_figure(:tax_base(rate), group?.base, combined), other_ways })
     figures.push(group_figure(:tax(rate), group?.tax, Formula {
       step: :percent(rate),
       terms: [base],
@@ -114,19 +114,19 @@ fn taxed_terms(items: [Figure], rate: Percent) -> List<Term> {
   terms
 }
 
-// If the terms begin with the sum of the lines, returns them with the lines in its place.
-pub fn line_by_line(terms: [Term], items: [Figure]) -> List<Term>? {
+// If the terms begin with the sum of the lines, there's another way, with the lines in its place.
+pub fn line_by_line(terms: [Term], items: [Figure]) -> List<List<Term>> {
   claim is_line_by_line(result, terms, items)
 
-  first = items[(try terms.first()).figure]
-  if first.role == :total(:lines) { first.formula.terms + terms[1..] } else { none }
+  first = items[(terms.first() else return []).figure]
+  if first.role == :total(:lines) { [first.formula.terms + terms[1..]] } else { [] }
 }
 
-pub spec fn is_line_by_line(other: List<Term>?, terms: [Term], items: [Figure]) -> Bool {
+pub spec fn is_line_by_line(others: [List<Term>], terms: [Term], items: [Figure]) -> Bool {
   if terms is [first, ..] and items.get(first.figure) is some(sum) and sum.role == :total(:lines) {
-    other is some(lines) and lines == sum.formula.terms + terms[1..]
+    others is [lines] and lines == sum.formula.terms + terms[1..]
   } else {
-    other is none
+    others.is_empty()
   }
 }
 

@@ -28,7 +28,7 @@ test "a misprint has no share in a total that passes over it" {
 }
 
 test "a total that took its other way has a share only of the mistake on that way" {
-  total = Figure { ..derived(13, [0]), other_terms: [Term { figure: 1 }] }
+  total = Figure { ..derived(13, [0]), other_ways: [[Term { figure: 1 }]] }
   expect shares([item(11, 10), item(13, 10), total]) == ["0: 1.00", "1: 3.00, 2: 3.00"]
 }
 

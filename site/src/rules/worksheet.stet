@@ -43,7 +43,7 @@ fn Worksheet.add(
   role: Role,
   amount: Amount,
   formula: Formula,
-  other_terms: List<Term>? = none,
+  other_ways: List<List<Term>> = [],
   taxed_at: Percent? = none,
   is_deducted: Bool = false,
 ) -> Term {
@@ -51,7 +51,7 @@ fn Worksheet.add(
     role,
     stated: amount.value,
     formula,
-    other_terms,
+    other_ways,
     source: amount.source,
     taxed_at,
     is_deducted,
@@ -69,7 +69,7 @@ fn Worksheet.add(
     role,
     stated: amount.value,
     formula,
-    other_terms,
+    other_ways,
     source: amount.source,
     taxed_at,
     is_deducted,
@@ -138,12 +138,12 @@ fn Worksheet.add_adjustment(edit self, at: Size, adjustment: Adjustment) {
     :percent(percent) => Formula { step: :percent(percent), terms: @lines_at(adjustment.rate) }
   }
 
-  other_terms = line_by_line(formula.terms, @figures)
+  other_ways = line_by_line(formula.terms, @figures)
   proof if adjustment.basis is :percent(_) {
     goods_add_up(@figures, @invoice, at, adjustment.rate)
     terms_add_pile(formula.terms, @figures, :goods(adjustment.rate), @invoice)
     lines_replace_their_sum(
-      other_terms,
+      other_ways,
       formula.terms,
       @figures,
       @invoice,
@@ -157,7 +157,7 @@ fn Worksheet.add_adjustment(edit self, at: Size, adjustment: Adjustment) {
     :adjustment(at),
     adjustment.amount,
     formula,
-    other_terms: other_terms,
+    other_ways: other_ways,
     taxed_at: adjustment.rate,
     is_deducted: adjustment.kind == :discount,
   )
@@ -217,9 +217,9 @@ fn Worksheet.add_net(edit self) -> Term {
   }
 
   if @adds_up_to(by_bases, net) and not @adds_up_to(by_items, net) {
-    @add(:total(:net), net, by_bases, other_terms: by_items.terms)
+    @add(:total(:net), net, by_bases, other_ways: [by_items.terms])
   } else {
-    @add(:total(:net), net, by_items, other_terms: by_bases.terms)
+    @add(:total(:net), net, by_items, other_ways: [by_bases.terms])
   }
 }
 

@@ -59,7 +59,7 @@ proof fn later_figures_change_nothing(
 }
 
 proof fn lines_replace_their_sum(
-  other: List<Term>?,
+  others: [List<Term>],
   terms: [Term],
   figures: [Figure],
   invoice: Invoice,
@@ -70,9 +70,9 @@ proof fn lines_replace_their_sum(
   require has_reached(figures, invoice, :adjustment(next)), are_faithful(figures, invoice)
   require pile == :goods(rate) or pile == :taxed(rate)
   require counts_each_once(terms, figures, figure => is_in(figure, pile))
-  require is_line_by_line(other, terms, figures)
-  claim (other is not none) == is_only_rate(invoice, rate)
-  claim if other is some(lines) {
+  require is_line_by_line(others, terms, figures)
+  claim (not others.is_empty()) == is_only_rate(invoice, rate)
+  claim if others is [lines] {
     (every term in lines { term.figure < figures.size }) and every reading: Reading {
       terms_total(lines, figures, invoice, reading) - lines_at(invoice, rate, reading)
         == terms_total(terms, figures, invoice, reading) - cents(invoice, :total(:lines), reading)
@@ -88,7 +88,7 @@ proof fn lines_replace_their_sum(
     prove terms[0].figure == sum
   }
 
-  if other is not none {
+  if not others.is_empty() {
     at = terms[0].figure
     prove is_faithful(figures[at], figures[..at], invoice)
     prove gives(figures[at], figures[at].formula.terms, :direct, figures[..at], invoice)
@@ -115,11 +115,11 @@ spec fn is_group_figure(items: [Figure], taxes: [Figure], at: Int) -> Bool {
   figure = taxes.get(at) else return false
   match figure.role {
     :tax_base(rate) => is_base(figure, rate, items)
-      and is_line_by_line(figure.other_terms, figure.formula.terms, items)
+      and is_line_by_line(figure.other_ways, figure.formula.terms, items)
     :tax(rate) => at >= 1
       and taxes[at - 1].role == :tax_base(rate)
       and is_percent_of(figure.formula, rate, items.size + at - 1)
-      and figure.other_terms is none
+      and figure.other_ways.is_empty()
     else => false
   }
 }
@@ -131,12 +131,12 @@ proof fn group_figure_is_faithful(items: [Figure], taxes: [Figure], at: Int, inv
   claim is_faithful(taxes[at], items + taxes[..at], invoice)
 
   (figure, earlier) = (taxes[at], items + taxes[..at])
-  (terms, other_terms) = (figure.formula.terms, figure.other_terms else figure.formula.terms)
+  (terms, other_terms) = (figure.formula.terms, figure.other_ways.first() else figure.formula.terms)
   if figure.role is :tax_base(rate) {
     taxed_items_add_up(items, invoice, rate)
     terms_add_pile(terms, items, :taxed(rate), invoice)
     lines_replace_their_sum(
-      figure.other_terms,
+      figure.other_ways,
       terms,
       items,
       invoice,

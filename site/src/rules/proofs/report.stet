@@ -60,13 +60,14 @@ proof fn next_entry_follows(audit: Audit, figures: [Figure], invoice: Invoice, n
   prove is_faithful(figure, figures[..next], invoice)
   ways_agree(invoice, figure.role, :direct)
   ways_agree(invoice, figure.role, :by_subtotals)
-  totals_agree(figure.formula.terms, audit.entries[..next], figures[..next], invoice)
-  totals_agree(
-    figure.other_terms else figure.formula.terms,
-    audit.entries[..next],
-    figures[..next],
-    invoice,
-  )
+  prove every formula in formulas_of(figure) {
+    stated_total(formula.terms, audit.entries[..next])
+        == terms_total(formula.terms, figures[..next], invoice, :stated)
+      and correct_total(formula.terms, audit.entries[..next])
+        == terms_total(formula.terms, figures[..next], invoice, :correct)
+  } by {
+    totals_agree(formula.terms, audit.entries[..next], figures[..next], invoice)
+  }
 }
 
 proof fn totals_agree(terms: [Term], entries: [Entry], figures: [Figure], invoice: Invoice) {
