@@ -63,8 +63,8 @@ fn assign_rows(graph: Graph) -> List<Int> {
     rows.push(match node.subject {
       :figure(:line_amount(_)) => 0
       :figure(:line_discount(_)) => 1
-      :figure(:total(:prepaid)) => rows[at - 1]  // That's beside the gross total.
-      :figure(:tax_base(_)) => max(below_inputs, below_items)
+      :figure(:total(:prepaid | :rounding)) => rows[at - 1]  // That's beside the gross total.
+      :figure(:tax_base(_) | :total(:discounts | :charges)) => max(below_inputs, below_items)
       else => max(below_inputs, 2)
     })
 

@@ -28,10 +28,13 @@ fn starts_of_amounts(invoice: Invoice) -> Set<Size> {
   totals = invoice.totals
   var amounts: List<Amount?> = [
     totals.lines,
+    totals.discounts,
+    totals.charges,
     totals.net,
     totals.tax,
     totals.gross,
     totals.prepaid,
+    totals.rounding,
     totals.due,
   ]
   var starts = Set<Size>()

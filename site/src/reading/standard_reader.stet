@@ -1,6 +1,6 @@
 // Reads an XRechnung, or the XML of a ZUGFeRD invoice.
 import ../rules/invoice {
-  Adjustment, AdjustmentKind, Invoice, Line, Party, Quote, TaxGroup, Totals,
+  Adjustment, AdjustmentKind, Amount, Invoice, Line, Party, Quote, TaxGroup, Totals,
 }
 import ../rules/money { Percent }
 import ./element { Problem }
@@ -166,10 +166,15 @@ fn read_totals(root: Node) -> Totals {
   totals = root.required(:totals)
   Totals {
     lines: amount_of(totals.required(:total_lines)),
+    discounts: optional_amount(totals, :discounts),
+    charges: optional_amount(totals, :charges),
     net: amount_of(totals.required(:total_net)),
-    tax: amount_of(root.required(:total_tax)),
+    tax: optional_amount(root, :total_tax),
     gross: amount_of(totals.required(:total_gross)),
-    prepaid: totals.optional(:prepaid).map(prepaid => amount_of(prepaid)),
+    prepaid: optional_amount(totals, :prepaid),
+    rounding: optional_amount(totals, :rounding),
     due: amount_of(totals.required(:due)),
   }
 }
+
+fn optional_amount(parent: Node, field: Field) -> Amount? { amount_of(try parent.optional(field)) }

@@ -85,9 +85,12 @@ pub table Field  | ubl: Str                                   | cii: Str {
 
   // The totals.
   total_lines    | "LineExtensionAmount"                      | "LineTotalAmount"
+  discounts | "AllowanceTotalAmount" | "AllowanceTotalAmount"
+  charges | "ChargeTotalAmount" | "ChargeTotalAmount"
   total_net      | "TaxExclusiveAmount"                       | "TaxBasisTotalAmount"
   total_gross    | "TaxInclusiveAmount"                       | "GrandTotalAmount"
   prepaid        | "PrepaidAmount"                            | "TotalPrepaidAmount"
+  rounding | "PayableRoundingAmount" | "RoundingAmount"
   due            | "PayableAmount"                            | "DuePayableAmount"
 }
 

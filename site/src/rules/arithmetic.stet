@@ -1,7 +1,7 @@
 // How an invoice is calculated, in cents, written from the brief with no formulas or positions.
 // Only claims use this. It's what worksheet.stet is proved against, so keep the two apart.
 import ./figure { Role }
-import ./invoice { Adjustment, Invoice, Line, Quote }
+import ./invoice { Adjustment, AdjustmentKind, Invoice, Line, Quote }
 import ./money { Percent, nearest }
 import ./statement { amount_for, has_figure, has_rate }
 
@@ -15,7 +15,7 @@ pub spec fn adds_up(invoice: Invoice) -> Bool {
   }
 }
 
-// What a figure should be. Of the stated amounts, this reads only flat sums and the prepayment.
+// What a figure should be. Of the stated amounts, this reads only those that are taken as stated.
 pub spec fn correct_cents(invoice: Invoice, role: Role) -> Int {
   match role {
     :line_amount(at) => if invoice.lines.get(at) is some(line) { priced(line.quote) } else { 0 }
@@ -33,11 +33,14 @@ pub spec fn correct_cents(invoice: Invoice, role: Role) -> Int {
     :tax_base(rate) => base_at(invoice, rate)
     :tax(rate) => percent_of(base_at(invoice, rate), rate)
     :total(:lines) => all_lines(invoice, :correct)
+    :total(:discounts) => adjustments_of(invoice, :discount, :correct)
+    :total(:charges) => adjustments_of(invoice, :charge, :correct)
     :total(:net) => net_total(invoice)
     :total(:tax) => total_tax(invoice)
     :total(:gross) => net_total(invoice) + total_tax(invoice)
     :total(:prepaid) => prepaid(invoice)
-    :total(:due) => net_total(invoice) + total_tax(invoice) - prepaid(invoice)
+    :total(:rounding) => rounding(invoice)
+    :total(:due) => net_total(invoice) + total_tax(invoice) - prepaid(invoice) + rounding(invoice)
   }
 }
 
@@ -55,6 +58,8 @@ spec fn total_tax(invoice: Invoice) -> Int {
 
 spec fn prepaid(invoice: Invoice) -> Int { invoice.totals.prepaid?.value.units else 0 }
 
+spec fn rounding(invoice: Invoice) -> Int { invoice.totals.rounding?.value.units else 0 }
+
 // Figures can be read as they're stated, or as they should be.
 pub spec type Reading = stated | correct
 
@@ -66,8 +71,9 @@ pub spec fn cents(invoice: Invoice, role: Role, reading: Reading) -> Int {
 }
 
 // By subtotals, the net total is the sum of the tax bases, and the sum of the lines stands for the
-// lines if all have one rate.
-pub spec type Way = direct | by_subtotals
+// lines if all have one rate. By sums, the base of an invoice with one rate takes in the sum of the
+// discounts and the sum of the charges.
+pub spec data Way { by_subtotals: Bool, by_sums: Bool }
 
 // One step of the calculation: what a figure comes to from those just before it.
 pub spec fn worked_out(invoice: Invoice, role: Role, way: Way, reading: Reading) -> Int {
@@ -77,29 +83,35 @@ pub spec fn worked_out(invoice: Invoice, role: Role, way: Way, reading: Reading)
     :line_net(at) if invoice.lines.get(at) is some(line) and line.discount is not none =>
       cents(invoice, :line_amount(at), reading) - cents(invoice, :line_discount(at), reading)
     :adjustment(at) if invoice.adjustments.get(at) is some(it) =>
-      adjustment_on(it, goods_at(invoice, it.rate, way, reading))
+      adjustment_on(it, goods_at(invoice, it.rate, way.by_subtotals, reading))
+    :tax_base(rate) if way.by_sums and has_one_rate(invoice, rate) =>
+      goods_at(invoice, rate, way.by_subtotals, reading) + summed_adjustments(invoice, reading)
     :tax_base(rate) =>
-      goods_at(invoice, rate, way, reading) + adjustments_at(invoice, rate, reading)
+      goods_at(invoice, rate, way.by_subtotals, reading) + adjustments_at(invoice, rate, reading)
     :tax(rate) => percent_of(cents(invoice, :tax_base(rate), reading), rate)
     :total(:lines) => all_lines(invoice, reading)
-    :total(:net) if way == :by_subtotals => all_bases(invoice, reading)
-    :total(:net) => cents(invoice, :total(:lines), reading) + all_adjustments(invoice, reading)
+    :total(:discounts) => adjustments_of(invoice, :discount, reading)
+    :total(:charges) => adjustments_of(invoice, :charge, reading)
+    :total(:net) if way.by_subtotals => all_bases(invoice, reading)
+    :total(:net) => cents(invoice, :total(:lines), reading) + summed_adjustments(invoice, reading)
     :total(:tax) => all_taxes(invoice, reading)
+    :total(:gross) if invoice.totals.tax is none =>
+      cents(invoice, :total(:net), reading) + all_taxes(invoice, reading)
     :total(:gross) => cents(invoice, :total(:net), reading) + cents(invoice, :total(:tax), reading)
-    :total(:due) => cents(invoice, :total(:gross), reading) - prepaid(invoice)
+    :total(:due) => cents(invoice, :total(:gross), reading) - prepaid(invoice) + rounding(invoice)
     else => correct_cents(invoice, role)  // No other figure goes into it.
   }
 }
 
-// From correct figures, every step gives the correct figure, by either way.
+// From correct figures, every step gives the correct figure, by any way.
 pub proof fn ways_agree(invoice: Invoice, role: Role, way: Way) {
   claim worked_out(invoice, role, way, :correct) == correct_cents(invoice, role)
 
   bases_add_up_to_net(invoice)
 }
 
-pub spec fn goods_at(invoice: Invoice, rate: Percent, way: Way, reading: Reading) -> Int {
-  if way == :by_subtotals and is_only_rate(invoice, rate) {
+pub spec fn goods_at(invoice: Invoice, rate: Percent, by_subtotals: Bool, reading: Reading) -> Int {
+  if by_subtotals and is_only_rate(invoice, rate) {
     cents(invoice, :total(:lines), reading)
   } else {
     lines_at(invoice, rate, reading)
@@ -108,6 +120,10 @@ pub spec fn goods_at(invoice: Invoice, rate: Percent, way: Way, reading: Reading
 
 pub spec fn is_only_rate(invoice: Invoice, rate: Percent) -> Bool {
   invoice.lines.size > 0 and every line in invoice.lines { line.rate == rate }
+}
+
+pub spec fn has_one_rate(invoice: Invoice, rate: Percent) -> Bool {
+  is_only_rate(invoice, rate) and every it in invoice.adjustments { it.rate == rate }
 }
 
 pub spec fn all_lines(invoice: Invoice, reading: Reading) -> Int {
@@ -120,6 +136,33 @@ pub spec fn lines_at(invoice: Invoice, rate: Percent, reading: Reading) -> Int {
 
 pub spec fn all_adjustments(invoice: Invoice, reading: Reading) -> Int {
   invoice.adjustments.sum(it => signed_amount(invoice, it, reading))
+}
+
+// The charges less the discounts, where each sum that's stated stands for its parts.
+pub spec fn summed_adjustments(invoice: Invoice, reading: Reading) -> Int {
+  sum_or_parts(invoice, :total(:charges), :charge, reading)
+    - sum_or_parts(invoice, :total(:discounts), :discount, reading)
+}
+
+pub spec fn sum_or_parts(
+  invoice: Invoice,
+  sum: Role,
+  kind: AdjustmentKind,
+  reading: Reading,
+) -> Int {
+  if has_figure(invoice, sum) {
+    cents(invoice, sum, reading)
+  } else {
+    adjustments_of(invoice, kind, reading)
+  }
+}
+
+pub spec fn adjustments_of(invoice: Invoice, kind: AdjustmentKind, reading: Reading) -> Int {
+  invoice.adjustments.sum(it => if it.kind == kind {
+    adjustment_amount(invoice, it, reading)
+  } else {
+    0
+  })
 }
 
 pub spec fn adjustments_at(invoice: Invoice, rate: Percent, reading: Reading) -> Int {

@@ -2,7 +2,7 @@
 import ./formula { Formula, Term }
 import ./money { Money, Percent }
 
-pub type Total = lines | net | tax | gross | prepaid | due
+pub type Total = lines | discounts | charges | net | tax | gross | prepaid | rounding | due
 
 // What a figure is. Lines and adjustments are known by their positions, and tax groups by their
 // rates.
@@ -29,7 +29,8 @@ pub data Figure {
   source: Source? = none,
   // The rate whose base this figure belongs to, if it's a line's net amount or an adjustment.
   taxed_at: Percent? = none,
-  // A discount on the whole invoice is stated as a positive amount, and taken off that base.
+  // A discount on the whole invoice, or the sum of those, is stated as a positive amount, and is
+  // taken off that base and the net total.
   is_deducted: Bool = false,
 }
 

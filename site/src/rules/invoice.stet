@@ -47,12 +47,16 @@ pub data Adjustment {
 
 pub data TaxGroup { base: Amount, tax: Amount, exemption_reason: Text = "" }
 
+// The page's own format always states the total VAT, and never a rounding or the two sums.
 pub data Totals {
   lines: Amount,
+  discounts: Amount? = none,
+  charges: Amount? = none,
   net: Amount,
-  tax: Amount,
+  tax: Amount?,
   gross: Amount,
   prepaid: Amount?,
+  rounding: Amount? = none,
   due: Amount,
 }
 

@@ -12,10 +12,13 @@ pub spec fn amount_for(invoice: Invoice, role: Role) -> Amount? {
     :tax_base(rate) => invoice.tax_groups.get(rate)?.base
     :tax(rate) => invoice.tax_groups.get(rate)?.tax
     :total(:lines) => invoice.totals.lines
+    :total(:discounts) => invoice.totals.discounts
+    :total(:charges) => invoice.totals.charges
     :total(:net) => invoice.totals.net
     :total(:tax) => invoice.totals.tax
     :total(:gross) => invoice.totals.gross
     :total(:prepaid) => invoice.totals.prepaid
+    :total(:rounding) => invoice.totals.rounding
     :total(:due) => invoice.totals.due
   }
 }

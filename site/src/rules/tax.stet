@@ -6,7 +6,12 @@ import ./money { Percent }
 import ./statement { repeats, times_listed }
 
 // Returns a base and then a tax for each rate. They're meant to come straight after `items`.
-pub fn tax_figures(items: [Figure], groups: Map<Percent, TaxGroup>) -> List<Figure> {
+// `more_ways` has any ways to a rate's base besides adding up its items.
+pub fn tax_figures(
+  items: [Figure],
+  groups: Map<Percent, TaxGroup>,
+  more_ways: Map<Percent, List<List<Term>>> = Map(),
+) -> List<Figure> {
   // Nothing escapes tax or is taxed twice, even if the invoice has no group for its rate.
   claim every item in items {
     if item.taxed_at is some(rate) { result.count(figure => figure.role == :tax(rate)) == 1 }
@@ -30,8 +35,7 @@ pub fn tax_figures(items: [Figure], groups: Map<Percent, TaxGroup>) -> List<Figu
 
   claim every figure in result {
     if figure.role is :tax_base(rate) {
-      is_base(figure, rate, items)
-        and is_line_by_line(figure.other_ways, figure.formula.terms, items)
+      is_base(figure, rate, items) and has_other_ways(figure, more_ways.get(rate) else [], items)
     } else {
       figure.other_ways.is_empty()
     }
@@ -48,7 +52,7 @@ pub fn tax_figures(items: [Figure], groups: Map<Percent, TaxGroup>) -> List<Figu
     group = groups.get(rate)
     base = Term { figure: items.size + figures.size }
     combined = Formula { step: :sum, terms: taxed_terms(items, rate) }
-    other_ways = line_by_line(combined.terms, items)
+    other_ways = line_by_line(combined.terms, items) + (more_ways.get(rate) else [])
     figures.push(Figure { ..group_figure(:tax_base(rate), group?.base, combined), other_ways })
     figures.push(group_figure(:tax(rate), group?.tax, Formula {
       step: :percent(rate),
@@ -79,6 +83,13 @@ pub spec fn is_base(figure: Figure, rate: Percent, items: [Figure]) -> Bool {
   figure.role == :tax_base(rate)
     and figure.formula.step == :sum
     and counts_each_once(figure.formula.terms, items, item => item.taxed_at == rate)
+}
+
+pub spec fn has_other_ways(base: Figure, more: [List<Term>], items: [Figure]) -> Bool {
+  count = base.other_ways.size - more.size
+  count >= 0
+    and is_line_by_line(base.other_ways[..count], base.formula.terms, items)
+    and base.other_ways[count..] == more
 }
 
 pub spec fn counts_each_once(terms: [Term], items: [Figure], is_part: fn(Figure) -> Bool) -> Bool {

@@ -4,7 +4,7 @@ import ./arithmetic {
   is_only_rate, line_net, lines_at, rates_of, signed_amount, worked_out,
 }
 import ./faithful { are_faithful, gives, is_faithful, term_cents, terms_total }
-import ./figure { Figure, Role }
+import ./figure { Figure, Role, Total }
 import ./formula { Formula, Term, cents_after }
 import ./invoice { Adjustment, Amount, Invoice, Line }
 import ./money { Percent }
@@ -32,6 +32,7 @@ pub fn figures_of(invoice: Invoice) -> List<Figure> {
   var sheet = Worksheet { invoice }
   sheet.add_lines()
   sheet.add_adjustments()
+  sheet.add_sums()
   sheet.add_taxes()
   sheet.add_totals()
   sheet.figures
@@ -167,12 +168,52 @@ fn Worksheet.lines_at(self, rate: Percent) -> List<Term> {
   @sum_of(it => it.taxed_at == rate and it.role is not :adjustment(_)).terms
 }
 
-fn Worksheet.add_taxes(edit self) {
+fn Worksheet.add_sums(edit self) {
   proved require has_reached(@figures, @invoice, :adjustment(@invoice.adjustments.size))
+  claim has_reached(@figures, @invoice, :groups)
+
+  if @invoice.totals.discounts is some(sum) { @add_sum(:discounts, sum) }
+  if @invoice.totals.charges is some(sum) { @add_sum(:charges, sum) }
+}
+
+fn Worksheet.add_sum(edit self, total: Total, sum: Amount) {
+  is_deducted = total == :discounts
+  parts = @sum_of(it => it.role is :adjustment(_) and it.is_deducted == is_deducted).terms
+  terms = parts.map(part => Term { figure: part.figure })
+  _ = @add(:total(total), sum, Formula { step: :sum, terms }, is_deducted: is_deducted)
+}
+
+// The sum of the lines with the discounts and charges. A sum of those stands for its parts.
+fn Worksheet.sum_of_items(self) -> Formula {
+  (has_discounts, has_charges) =
+    (@invoice.totals.discounts is not none, @invoice.totals.charges is not none)
+  @sum_of(it => match it.role {
+    :total(:lines | :discounts | :charges) => true
+    :adjustment(_) => if it.is_deducted { not has_discounts } else { not has_charges }
+    else => false
+  })
+}
+
+// On an invoice with one rate, the base may use the sums as the net total does.
+fn Worksheet.ways_by_sums(self) -> Map<Percent, List<List<Term>>> {
+  var ways = Map<Percent, List<List<Term>>>()
+  if @invoice.totals.discounts is none and @invoice.totals.charges is none { return ways }
+
+  rate = @invoice.lines.first()?.rate else return ways
+  if @invoice.lines.all(it => it.rate == rate) and @invoice.adjustments.all(it => it.rate == rate) {
+    terms = @sum_of_items().terms
+    ways[rate] = [terms] + line_by_line(terms, @figures)
+  }
+
+  ways
+}
+
+fn Worksheet.add_taxes(edit self) {
+  proved require has_reached(@figures, @invoice, :groups)
   claim has_reached(@figures, @invoice, :totals)
 
   proof rates_are_the_invoices(@figures, @invoice)
-  taxes = tax_figures(@figures, @invoice.tax_groups)
+  taxes = tax_figures(@figures, @invoice.tax_groups, more_ways: @ways_by_sums())
   proof taxes_are_faithful(@figures, taxes, @invoice)
   @figures.append(taxes)
 }
@@ -186,14 +227,26 @@ fn Worksheet.add_totals(edit self) {
   net = @add_net()
   taxes = @sum_of(it => it.role is :tax(_))
   proof terms_add_pile(taxes.terms, @figures, :taxes, @invoice)
-  tax = @add(:total(:tax), totals.tax, taxes)
-  gross = @add(:total(:gross), totals.gross, Formula { step: :sum, terms: [net, tax] })
-  due = match totals.prepaid {
-    some(prepaid) => difference(gross, @add(:total(:prepaid), prepaid, given(prepaid)))
-    none => Formula { step: :sum, terms: [gross] }
+
+  // If the total VAT is left out, its parts go straight into the gross total.
+  vat: List<Term> = if totals.tax is some(tax) {
+    [@add(:total(:tax), tax, taxes)]
+  } else {
+    taxes.terms
   }
 
-  _ = @add(:total(:due), totals.due, due)
+  var due: List<Term> = [
+    @add(:total(:gross), totals.gross, Formula { step: :sum, terms: [net] + vat }),
+  ]
+  if totals.prepaid is some(prepaid) {
+    due.push(Term { ..@add(:total(:prepaid), prepaid, given(prepaid)), is_subtracted: true })
+  }
+
+  if totals.rounding is some(rounding) {
+    due.push(@add(:total(:rounding), rounding, given(rounding)))
+  }
+
+  _ = @add(:total(:due), totals.due, Formula { step: :sum, terms: due })
 }
 
 // The net total follows from the items, and also from the tax bases. The way that the supplier
@@ -207,7 +260,7 @@ fn Worksheet.add_net(edit self) -> Term {
     and is_labeled(added, @invoice)
 
   net = @invoice.totals.net
-  by_items = @sum_of(it => it.role is :total(:lines) | :adjustment(_))
+  by_items = @sum_of_items()
   by_bases = @sum_of(it => it.role is :tax_base(_))
   proof {
     items_add_up(@figures, @invoice)

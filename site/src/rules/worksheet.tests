@@ -1,4 +1,8 @@
 import ../reading/reader { read_invoice }
+import ../reading/syntax { Syntax }
+import ../reading/test_standard_xml {
+  Category, TestAdjustment, TestGroup, TestInvoice, simple_invoice,
+}
 import ./audit { Audit }
 import ./money { Money }
 import ./test_xml { group_xml, invoice_xml, line_xml, totals_xml }
@@ -93,4 +97,57 @@ test "a group that states zeros isn't missing, so its tax is replaced only one s
   groups = group_xml(19, 200, 38) + group_xml(7, 0, 0)
   expect mistakes_in([lines, groups, totals_xml(300, 300, 45)])
     == [:line_net(0), :tax_base(7), :total(:tax)]
+}
+
+fn standard_mistakes(invoice: TestInvoice) -> List<Role> {
+  audit = Audit(figures_of(read_invoice(invoice.xml(each(Syntax.all)))))
+  audit.mistakes().map(at => audit.entries[at].figure.role)
+}
+
+test "a total that may be left out isn't blamed for that, and is checked if it's there" {
+  invoice = TestInvoice {
+    ..simple_invoice(),
+    discounts: each("", "0"),
+    charges: each("", "15"),
+    tax: each("", "26.60"),
+  }
+
+  expect standard_mistakes(invoice).is_empty()
+  expect standard_mistakes(TestInvoice { ..invoice, discounts: "1" }) == [:total(:discounts)]
+  expect standard_mistakes(TestInvoice { ..invoice, gross: "140", due: "140" }) == [:total(:gross)]
+}
+
+test "a rounding amount is added to the amount due" {
+  invoice = TestInvoice { ..simple_invoice(), prepaid: "100", rounding: "0.40" }
+  expect standard_mistakes(TestInvoice { ..invoice, due: "67" }).is_empty()
+  expect standard_mistakes(TestInvoice { ..invoice, due: "66.20" }) == [:total(:due)]
+}
+
+// A line of 125.00, a charge of 15.00 and a discount of 40.00, all at 0%, whose sums are all wrong.
+fn with_wrong_sums(base: Int) -> TestInvoice {
+  zero = Category { code: "Z", rate: "0" }
+  var invoice = TestInvoice {
+    ..simple_invoice(),
+    total_lines: "126",
+    discounts: "44",
+    charges: "35",
+  }
+
+  invoice.lines[0].category = zero
+  invoice.adjustments[0].category = zero
+  invoice.adjustments.push(TestAdjustment { amount: "40", category: zero })
+  invoice.groups = [TestGroup { category: zero, base: "{base}", tax: "0" }]
+  TestInvoice { ..invoice, net: "117", tax: "0", gross: "117", due: "117" }
+}
+
+test "with one rate, a base may use any of the three sums, or none" {
+  base = each(125, 126) - each(40, 44) + each(15, 35)
+  expect standard_mistakes(with_wrong_sums(base))
+    == [:total(:lines), :total(:discounts), :total(:charges)]
+}
+
+test "a base can't use the sum of the charges if one of them has another rate" {
+  var invoice = with_wrong_sums(117)
+  invoice.adjustments.push(TestAdjustment { is_charge: true, amount: "0", category: Category {} })
+  expect standard_mistakes(invoice).has(:tax_base(0))
 }

@@ -74,21 +74,24 @@ view Totals(report: Report) {
     for at, adjustment in report.invoice.adjustments key at {
       <Total report={report} role={:adjustment(at)}><Terms adjustment={adjustment} at={at}/></Total>
     }
+    <Total report={report} role={:total(:discounts)} class="aside"/>
+    <Total report={report} role={:total(:charges)} class="aside"/>
     <Total report={report} role={:total(:net)} class="ruled"/>
     for at, role in @tax_roles key at {
-      <Total report={report} role={role} class="tax-group"/>
+      <Total report={report} role={role} class="aside"/>
     }
     <Total report={report} role={:total(:tax)}/>
     <Total report={report} role={:total(:gross)} class="ruled"/>
-    if report.invoice.totals.prepaid is not none {
-      <Total report={report} role={:total(:prepaid)}/>
-    }
+    <Total report={report} role={:total(:prepaid)}/>
+    <Total report={report} role={:total(:rounding)}/>
     <Total report={report} role={:total(:due)} class="due"/>
   </dl>
 }
 
+// Draws nothing if the invoice has no such figure.
 view Total(report: Report, role: Role, children: view(), ...div) {
-  is_deducted = role == :total(:prepaid) or report.entry(role).figure.is_deducted
+  at = report.position(role) else return
+  is_deducted = role == :total(:prepaid) or report.entry_at(at).figure.is_deducted
 
   <div ...>
     <dt>{english_name(role, report.invoice)} children()</dt>

@@ -114,6 +114,8 @@ fn Writer.calculation(self, entry: Entry) -> Text {
   terms = entry.figure.formula.terms
   match entry.figure.formula.step {
     :given(amount) => @euros(amount)
+    :sum if terms.is_empty() and entry.figure.role is :total(:discounts | :charges) =>
+      @pick("keine solchen Posten", "no such items")
     :sum => @sum(terms)
     :percent(rate) => {
       base = if terms.size == 1 { @sum(terms) } else { "[{@sum(terms)}]" }

@@ -48,6 +48,10 @@ table kind_name(kind: AdjustmentKind, language: Language) -> Str {
 table total_name(total: Total, language: Language) -> Str {
   :lines   | :english => "Sum of lines"
   :lines   | :german  => "Summe der Positionen"
+  :discounts | :english => "Sum of discounts"
+  :discounts | :german => "Summe der Nachlässe"
+  :charges | :english => "Sum of charges"
+  :charges | :german => "Summe der Zuschläge"
   :net     | :english => "Net total"
   :net     | :german  => "Gesamtbetrag netto"
   :tax     | :english => "Total VAT"
@@ -56,6 +60,8 @@ table total_name(total: Total, language: Language) -> Str {
   :gross   | :german  => "Gesamtbetrag brutto"
   :prepaid | :english => "Already paid"
   :prepaid | :german  => "Anzahlung"
+  :rounding | :english => "Rounding"
+  :rounding | :german => "Rundungsbetrag"
   :due     | :english => "Amount due"
   :due     | :german  => "Zahlbetrag"
 }

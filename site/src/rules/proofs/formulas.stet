@@ -91,7 +91,13 @@ proof fn lines_replace_their_sum(
   if not others.is_empty() {
     at = terms[0].figure
     prove is_faithful(figures[at], figures[..at], invoice)
-    prove gives(figures[at], figures[at].formula.terms, :direct, figures[..at], invoice)
+    prove gives(
+      figures[at],
+      figures[at].formula.terms,
+      Way { by_subtotals: false, by_sums: false },
+      figures[..at],
+      invoice,
+    )
 
     later_figures_change_nothing(figures[at].formula.terms, figures[..at], figures, invoice)
     prove every reading: Reading {
@@ -149,6 +155,6 @@ proof fn group_figure_is_faithful(items: [Figure], taxes: [Figure], at: Int, inv
   }
 
   // A base's first way is by the sum of the lines, and its other way is line by line.
-  prove gives(figure, terms, :by_subtotals, earlier, invoice)
-    and gives(figure, other_terms, :direct, earlier, invoice)
+  prove gives(figure, terms, Way { by_subtotals: true, by_sums: false }, earlier, invoice)
+    and gives(figure, other_terms, Way { by_subtotals: false, by_sums: false }, earlier, invoice)
 }

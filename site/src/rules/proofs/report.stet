@@ -33,12 +33,13 @@ spec fn is_audit_of(audit: Audit, figures: [Figure], invoice: Invoice) -> Bool {
 
 spec fn follows_the_arithmetic(entry: Entry, invoice: Invoice) -> Bool {
   role = entry.figure.role
-  direct = worked_out(invoice, role, :direct, :stated)
-  by_subtotals = worked_out(invoice, role, :by_subtotals, :stated)
   entry.correct.units == correct_cents(invoice, role)
-    and (entry.from_stated.units == direct or entry.from_stated.units == by_subtotals)
-    and (entry.verdict != :mistake
-      or (entry.figure.stated.units != direct and entry.figure.stated.units != by_subtotals))
+    and (any way: Way {
+      entry.from_stated.units == worked_out(invoice, role, way, :stated)
+    })
+    and (entry.verdict != :mistake or every way: Way {
+      entry.figure.stated.units != worked_out(invoice, role, way, :stated)
+    })
 }
 
 proof fn first_entries_follow(audit: Audit, figures: [Figure], invoice: Invoice, count: Int) {
@@ -58,8 +59,12 @@ proof fn next_entry_follows(audit: Audit, figures: [Figure], invoice: Invoice, n
 
   figure = figures[next]
   prove is_faithful(figure, figures[..next], invoice)
-  ways_agree(invoice, figure.role, :direct)
-  ways_agree(invoice, figure.role, :by_subtotals)
+  prove every way: Way {
+    worked_out(invoice, figure.role, way, :correct) == correct_cents(invoice, figure.role)
+  } by {
+    ways_agree(invoice, figure.role, way)
+  }
+
   prove every formula in formulas_of(figure) {
     stated_total(formula.terms, audit.entries[..next])
         == terms_total(formula.terms, figures[..next], invoice, :stated)

@@ -94,15 +94,14 @@ proof fn lines_add_up(figures: [Figure], invoice: Invoice, stage: Stage) {
 proof fn goods_add_up(figures: [Figure], invoice: Invoice, next: Int, rate: Percent) {
   require has_reached(figures, invoice, :adjustment(next))
   claim every reading: Reading {
-    pile_total(figures, :goods(rate), invoice, reading)
-      == goods_at(invoice, rate, :by_subtotals, reading)
+    pile_total(figures, :goods(rate), invoice, reading) == goods_at(invoice, rate, true, reading)
   } by {
     if every line in invoice.lines { line.rate == invoice.lines[0].rate } {
       one_figure_counts(
         figures,
         :total(:lines),
         figure => weight(figure, :goods(rate), invoice, reading),
-        goods_at(invoice, rate, :by_subtotals, reading),
+        goods_at(invoice, rate, true, reading),
       )
     } else {
       sum_by_role(
@@ -134,7 +133,7 @@ proof fn taxed_items_add_up(figures: [Figure], invoice: Invoice, rate: Percent) 
   require has_reached(figures, invoice, :adjustment(invoice.adjustments.size))
   claim every reading: Reading {
     pile_total(figures, :taxed(rate), invoice, reading)
-      == goods_at(invoice, rate, :by_subtotals, reading) + adjustments_at(invoice, rate, reading)
+      == goods_at(invoice, rate, true, reading) + adjustments_at(invoice, rate, reading)
   } by {
     goods_add_up(figures, invoice, invoice.adjustments.size, rate)
     sum_by_role(

@@ -2,7 +2,7 @@
 part of worksheet
 
 // What's to be added next.
-spec type Stage = line(Int) | adjustment(Int) | totals | end
+spec type Stage = line(Int) | adjustment(Int) | groups | totals | end
 
 spec fn comes_before(role: Role, stage: Stage) -> Bool {
   match role {
@@ -13,6 +13,7 @@ spec fn comes_before(role: Role, stage: Stage) -> Bool {
     }
     :total(:lines) => stage is not :line(_)
     :adjustment(at) => if stage is :adjustment(next) { at < next } else { stage is not :line(_) }
+    :total(:discounts | :charges) => stage is :groups | :totals | :end
     :tax_base(_) | :tax(_) => stage is :totals | :end
     :total(_) => stage is :end
   }
@@ -43,7 +44,8 @@ spec fn is_labeled(figure: Figure, invoice: Invoice) -> Bool {
     and (figure.role != :total(:lines) or figure.formula.step == :sum)
     and figure.taxed_at == rate_for(invoice, figure.role)
     and figure.is_deducted
-      == (figure.role is :adjustment(at) and invoice.adjustments.get(at)?.kind == :discount)
+      == (figure.role == :total(:discounts)
+        or (figure.role is :adjustment(at) and invoice.adjustments.get(at)?.kind == :discount))
 }
 
 spec fn rate_for(invoice: Invoice, role: Role) -> Percent? {
