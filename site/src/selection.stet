@@ -54,7 +54,7 @@ pub fn Selection.source(self, report: Report) -> Source? {
 fn quote_of(role: Role, report: Report) -> Quote? {
   match role {
     :line_amount(at) | :line_net(at) => report.invoice.lines[at].quote
-    :adjustment(at) if report.invoice.adjustments[at].basis is :quoted(quote) => quote
+    :adjustment(at) if report.invoice.adjustments[at].method is :quoted(quote) => quote
     else => none
   }
 }

@@ -49,7 +49,7 @@ pub fn Node.next_to_unfold(self, report: Report, selected: Role?) -> Role {
 pub fn item_of(role: Role) -> Item? {
   match role {
     :line_amount(at) | :line_discount(at) | :line_net(at) => Item { section: :lines, at }
-    :adjustment(at) => Item { section: :adjustments, at }
+    :basis(at) | :adjustment(at) => Item { section: :adjustments, at }
     :tax_base(_) | :tax(_) | :total(_) => none
   }
 }

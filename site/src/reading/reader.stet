@@ -1,6 +1,6 @@
 // Reads the page's simplified invoice format, and passes UBL and CII on to their own reader.
 import ../rules/invoice {
-  Adjustment, AdjustmentKind, Basis, Invoice, Line, LineDiscount, Party, Quote, TaxGroup, Totals,
+  Adjustment, AdjustmentKind, Invoice, Line, LineDiscount, Method, Party, Quote, TaxGroup, Totals,
 }
 import ../rules/money { Percent }
 import ./element { Element, Problem }
@@ -152,13 +152,13 @@ fn read_adjustment(adjustment: Element, kind: AdjustmentKind) -> Adjustment {
   Adjustment {
     kind,
     reason: required_text(adjustment, "Reason"),
-    basis: read_basis(adjustment),
+    method: read_method(adjustment),
     rate: read_percent(adjustment.required("TaxRate")),
     amount: read_amount(adjustment.required("Amount")),
   }
 }
 
-fn read_basis(adjustment: Element) -> Basis {
+fn read_method(adjustment: Element) -> Method {
   is_quoted = adjustment.children.any(child => child.name is "Quantity" | "Price")
   if adjustment.optional("Percent") is some(percent) {
     if is_quoted {

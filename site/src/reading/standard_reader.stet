@@ -132,10 +132,17 @@ fn read_adjustment(adjustment: Node) -> Adjustment {
   Adjustment {
     kind: read_kind(adjustment),
     reason: adjustment.text(:reason),
-    basis: :flat,
+    method: if read_percent(adjustment) is some(percent) { :percent(percent) } else { :flat },
+    basis: optional_amount(adjustment, :basis),
     rate: read_rate(adjustment.required(:category)),
     amount: amount_of(adjustment.required(:amount)),
   }
+}
+
+// Without a basis, there's no telling what a percentage is taken of, so that's a flat sum.
+fn read_percent(adjustment: Node) -> Percent? {
+  if adjustment.optional(:basis) is none { return none }
+  percent_of(try adjustment.optional(:percent))
 }
 
 fn read_kind(adjustment: Node) -> AdjustmentKind {

@@ -69,6 +69,8 @@ pub table Field  | ubl: Str                                   | cii: Str {
   // A discount or a charge.
   is_charge      | "ChargeIndicator"                          | "ChargeIndicator/Indicator"
   reason         | "AllowanceChargeReason"                    | "Reason"
+  percent | "MultiplierFactorNumeric" | "CalculationPercent"
+  basis | "BaseAmount" | "BasisAmount"
   amount         | "Amount"                                   | "ActualAmount"
   category       | "TaxCategory"                              | "CategoryTradeTax"
 

@@ -25,11 +25,8 @@ pub spec fn correct_cents(invoice: Invoice, role: Role) -> Int {
       0
     }
     :line_net(at) => if invoice.lines.get(at) is some(line) { line_net(line, :correct) } else { 0 }
-    :adjustment(at) => if invoice.adjustments.get(at) is some(it) {
-      adjustment_amount(invoice, it, :correct)
-    } else {
-      0
-    }
+    :basis(at) => correct_basis(invoice, at)
+    :adjustment(at) => adjustment_amount(invoice, at, :correct)
     :tax_base(rate) => base_at(invoice, rate)
     :tax(rate) => percent_of(base_at(invoice, rate), rate)
     :total(:lines) => all_lines(invoice, :correct)
@@ -82,6 +79,14 @@ pub spec fn worked_out(invoice: Invoice, role: Role, way: Way, reading: Reading)
       discount_on(line, cents(invoice, :line_amount(at), reading))
     :line_net(at) if invoice.lines.get(at) is some(line) and line.discount is not none =>
       cents(invoice, :line_amount(at), reading) - cents(invoice, :line_discount(at), reading)
+    :basis(at) if invoice.adjustments.get(at) is some(it) => basis_on(
+      invoice,
+      at,
+      goods_at(invoice, it.rate, way.by_subtotals, reading),
+      adjustments_before(invoice, it.rate, at, reading),
+    )
+    :adjustment(at) if invoice.adjustments.get(at) is some(it) and it.basis is not none =>
+      adjustment_on(it, cents(invoice, :basis(at), reading))
     :adjustment(at) if invoice.adjustments.get(at) is some(it) =>
       adjustment_on(it, goods_at(invoice, it.rate, way.by_subtotals, reading))
     :tax_base(rate) if way.by_sums and has_one_rate(invoice, rate) =>
@@ -135,7 +140,7 @@ pub spec fn lines_at(invoice: Invoice, rate: Percent, reading: Reading) -> Int {
 }
 
 pub spec fn all_adjustments(invoice: Invoice, reading: Reading) -> Int {
-  invoice.adjustments.sum(it => signed_amount(invoice, it, reading))
+  range_list(0, invoice.adjustments.size).sum(at => signed_amount(invoice, at, reading))
 }
 
 // The charges less the discounts, where each sum that's stated stands for its parts.
@@ -158,16 +163,20 @@ pub spec fn sum_or_parts(
 }
 
 pub spec fn adjustments_of(invoice: Invoice, kind: AdjustmentKind, reading: Reading) -> Int {
-  invoice.adjustments.sum(it => if it.kind == kind {
-    adjustment_amount(invoice, it, reading)
+  range_list(0, invoice.adjustments.size).sum(at => if invoice.adjustments.get(at)?.kind == kind {
+    adjustment_amount(invoice, at, reading)
   } else {
     0
   })
 }
 
 pub spec fn adjustments_at(invoice: Invoice, rate: Percent, reading: Reading) -> Int {
-  invoice.adjustments.sum(it => if it.rate == rate {
-    signed_amount(invoice, it, reading)
+  adjustments_before(invoice, rate, invoice.adjustments.size, reading)
+}
+
+pub spec fn adjustments_before(invoice: Invoice, rate: Percent, end: Int, reading: Reading) -> Int {
+  range_list(0, end).sum(at => if invoice.adjustments.get(at)?.rate == rate {
+    signed_amount(invoice, at, reading)
   } else {
     0
   })
@@ -207,25 +216,76 @@ spec fn discount_on(line: Line, amount: Int) -> Int {
   }
 }
 
-pub spec fn signed_amount(invoice: Invoice, adjustment: Adjustment, reading: Reading) -> Int {
-  match adjustment.kind {
-    :charge => adjustment_amount(invoice, adjustment, reading)
-    :discount => -adjustment_amount(invoice, adjustment, reading)
+pub spec fn signed_amount(invoice: Invoice, at: Int, reading: Reading) -> Int {
+  adjustment = invoice.adjustments.get(at) else return 0
+  signed(adjustment.kind, adjustment_amount(invoice, at, reading))
+}
+
+pub spec fn signed(kind: AdjustmentKind, amount: Int) -> Int {
+  match kind {
+    :charge => amount
+    :discount => -amount
   }
 }
 
-spec fn adjustment_amount(invoice: Invoice, adjustment: Adjustment, reading: Reading) -> Int {
+pub spec fn adjustment_amount(invoice: Invoice, at: Int, reading: Reading) -> Int {
+  adjustment = invoice.adjustments.get(at) else return 0
   match reading {
     :stated => adjustment.amount.value.units
-    :correct => adjustment_on(adjustment, lines_at(invoice, adjustment.rate, :correct))
+    :correct => adjustment_on(adjustment, correct_basis(invoice, at))
   }
 }
 
-spec fn adjustment_on(adjustment: Adjustment, goods: Int) -> Int {
-  match adjustment.basis {
+spec fn correct_basis(invoice: Invoice, at: Int) -> Int {
+  rate = invoice.adjustments.get(at)?.rate else return 0
+  basis_on(invoice, at, lines_at(invoice, rate, :correct), correct_before(invoice, rate, at))
+}
+
+// What a rate's discounts and charges before `end` should come to. Each may rest on those before
+// it.
+spec fn correct_before(invoice: Invoice, rate: Percent, end: Int) -> Int {
+  decreases end
+
+  last = invoice.adjustments.get(end - 1) else return 0
+  earlier = correct_before(invoice, rate, end - 1)
+  if last.rate != rate { return earlier }
+  basis = basis_on(invoice, end - 1, lines_at(invoice, rate, :correct), earlier)
+  earlier + signed(last.kind, adjustment_on(last, basis))
+}
+
+// What an adjustment is taken of, given the lines and the earlier adjustments at its rate. It's the
+// stated figures that show which of those a basis follows from.
+pub spec fn basis_on(invoice: Invoice, at: Int, goods: Int, earlier: Int) -> Int {
+  adjustment = invoice.adjustments.get(at) else return 0
+  stated = adjustment.basis?.value.units else return goods
+  rate = adjustment.rate
+  if are_stated_goods(invoice, rate, stated) {
+    goods
+  } else if are_stated_goods(invoice, rate, stated - stated_before(invoice, rate, at)) {
+    goods + earlier
+  } else {
+    stated
+  }
+}
+
+pub spec fn are_stated_goods(invoice: Invoice, rate: Percent, amount: Int) -> Bool {
+  amount == lines_at(invoice, rate, :stated)
+    or (is_only_rate(invoice, rate) and amount == invoice.totals.lines.value.units)
+}
+
+spec fn stated_before(invoice: Invoice, rate: Percent, end: Int) -> Int {
+  range_list(0, end).sum(at => if invoice.adjustments.get(at) is some(it) and it.rate == rate {
+    signed(it.kind, it.amount.value.units)
+  } else {
+    0
+  })
+}
+
+spec fn adjustment_on(adjustment: Adjustment, basis: Int) -> Int {
+  match adjustment.method {
     :flat => adjustment.amount.value.units
     :quoted(quote) => priced(quote)
-    :percent(percent) => percent_of(goods, percent)
+    :percent(percent) => percent_of(basis, percent)
   }
 }
 

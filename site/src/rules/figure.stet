@@ -10,6 +10,7 @@ pub type Role =
   | line_amount(Size)
   | line_discount(Size)
   | line_net(Size)
+  | basis(Size)
   | adjustment(Size)
   | tax_base(Percent)
   | tax(Percent)
@@ -32,6 +33,10 @@ pub data Figure {
   // A discount on the whole invoice, or the sum of those, is stated as a positive amount, and is
   // taken off that base and the net total.
   is_deducted: Bool = false,
+}
+
+pub fn Figure.is_basis_taken_as_stated(self) -> Bool {
+  @role is :basis(_) and @formula.step is :given(_)
 }
 
 // The figure's formula by each of its ways, beginning with the one that it takes.

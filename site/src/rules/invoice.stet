@@ -33,14 +33,15 @@ pub data Line {
 
 pub type AdjustmentKind = discount | charge
 
-// A percentage is taken of the lines that have the adjustment's tax rate.
-pub type Basis = flat | quoted(Quote) | percent(Percent)
+// A percentage is taken of the adjustment's basis, or else of the lines that have its tax rate.
+pub type Method = flat | quoted(Quote) | percent(Percent)
 
 // A discount on the whole invoice, or a charge such as freight.
 pub data Adjustment {
   kind: AdjustmentKind,
   reason: Text,  // This may be empty.
-  basis: Basis,
+  method: Method,
+  basis: Amount? = none,
   rate: Percent,
   amount: Amount,
 }

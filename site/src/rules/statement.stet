@@ -8,6 +8,7 @@ pub spec fn amount_for(invoice: Invoice, role: Role) -> Amount? {
     :line_amount(at) => (try invoice.lines.get(at)).discount?.before
     :line_discount(at) => (try invoice.lines.get(at)).discount?.amount
     :line_net(at) => invoice.lines.get(at)?.net
+    :basis(at) => (try invoice.adjustments.get(at)).basis
     :adjustment(at) => invoice.adjustments.get(at)?.amount
     :tax_base(rate) => invoice.tax_groups.get(rate)?.base
     :tax(rate) => invoice.tax_groups.get(rate)?.tax

@@ -112,7 +112,8 @@ pub fn Order.work_out(self, role: Role, known: Ledger, habits: Habits) -> Int {
     :total(:tax) => @rates().sum(rate => known[:tax(rate.percent())])
     :total(:gross) => known[:total(:net)] + known[:total(:tax)]
     :total(:prepaid) => Int(@prepaid else 0)
-    :total(:discounts | :charges | :rounding) => panic("the page's own format has no such figure")
+    :basis(_) | :total(:discounts | :charges | :rounding) =>
+      panic("the page's own format has no such figure")
     :total(:due) => known[:total(:gross)] - (@prepaid else 0)
   }
 }

@@ -133,14 +133,18 @@ fn Worksheet.add_adjustment(edit self, at: Size, adjustment: Adjustment) {
     and @invoice.adjustments.get(at) == adjustment
   claim has_reached(@figures, @invoice, :adjustment(at + 1))
 
-  formula = match adjustment.basis {
+  basis = adjustment.basis.map(stated => @add_basis(at, stated, adjustment.rate))
+  formula = match adjustment.method {
     :flat => given(adjustment.amount)
     :quoted(quote) => Formula { step: :priced(quote.pricing()) }
-    :percent(percent) => Formula { step: :percent(percent), terms: @lines_at(adjustment.rate) }
+    :percent(percent) => Formula {
+      step: :percent(percent),
+      terms: if basis is some(term) { [term] } else { @lines_at(adjustment.rate) },
+    }
   }
 
   other_ways = line_by_line(formula.terms, @figures)
-  proof if adjustment.basis is :percent(_) {
+  proof if adjustment.method is :percent(_) {
     goods_add_up(@figures, @invoice, at, adjustment.rate)
     terms_add_pile(formula.terms, @figures, :goods(adjustment.rate), @invoice)
     lines_replace_their_sum(
@@ -162,6 +166,19 @@ fn Worksheet.add_adjustment(edit self, at: Size, adjustment: Adjustment) {
     taxed_at: adjustment.rate,
     is_deducted: adjustment.kind == :discount,
   )
+}
+
+// A basis follows from the lines at its rate, or else from those with the earlier discounts and
+// charges. Any other is taken as stated.
+fn Worksheet.add_basis(edit self, at: Size, basis: Amount, rate: Percent) -> Term {
+  for terms in [@lines_at(rate), @sum_of(it => it.taxed_at == rate).terms] {
+    other_ways = line_by_line(terms, @figures)
+    if @adds_up_to(terms, basis) or other_ways.any(lines => @adds_up_to(lines, basis)) {
+      return @add(:basis(at), basis, Formula { step: :sum, terms }, other_ways: other_ways)
+    }
+  }
+
+  @add(:basis(at), basis, given(basis))
 }
 
 fn Worksheet.lines_at(self, rate: Percent) -> List<Term> {
@@ -269,16 +286,15 @@ fn Worksheet.add_net(edit self) -> Term {
     terms_add_pile(by_bases.terms, @figures, :bases, @invoice)
   }
 
-  if @adds_up_to(by_bases, net) and not @adds_up_to(by_items, net) {
+  if @adds_up_to(by_bases.terms, net) and not @adds_up_to(by_items.terms, net) {
     @add(:total(:net), net, by_bases, other_ways: [by_items.terms])
   } else {
     @add(:total(:net), net, by_items, other_ways: [by_bases.terms])
   }
 }
 
-fn Worksheet.adds_up_to(self, sum: Formula, amount: Amount) -> Bool {
-  sum.terms.sum(term => i128(term.sign() * @figures[term.figure].stated.units))
-    == amount.value.units
+fn Worksheet.adds_up_to(self, terms: [Term], amount: Amount) -> Bool {
+  terms.sum(term => i128(term.sign() * @figures[term.figure].stated.units)) == amount.value.units
 }
 
 fn Worksheet.sum_of(self, is_part: fn(Figure) -> Bool) -> Formula {

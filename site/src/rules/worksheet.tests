@@ -3,8 +3,9 @@ import ../reading/syntax { Syntax }
 import ../reading/test_standard_xml {
   Category, TestAdjustment, TestGroup, TestInvoice, simple_invoice,
 }
-import ./audit { Audit }
+import ./audit { Audit, Verdict }
 import ./money { Money }
+import ./report { Report }
 import ./test_xml { group_xml, invoice_xml, line_xml, totals_xml }
 
 const sample: Str = embed "../samples/per_hundred.xml"
@@ -150,4 +151,38 @@ test "a base can't use the sum of the charges if one of them has another rate" {
   var invoice = with_wrong_sums(117)
   invoice.adjustments.push(TestAdjustment { is_charge: true, amount: "0", category: Category {} })
   expect standard_mistakes(invoice).has(:tax_base(0))
+}
+
+// The line says 135.00 for 125.00, and the sum of the lines 130.00. After the freight of 15.00 come
+// 5.00 at another rate, and a discount on this basis.
+fn discount_on(basis: Str, percent: Str = "10") -> (Text, Text, Verdict) {
+  var invoice = TestInvoice { ..simple_invoice(), total_lines: "130" }
+  invoice.lines[0].net = "135"
+  invoice.adjustments += [
+    TestAdjustment { is_charge: true, amount: "5", category: Category { rate: "7" } },
+    TestAdjustment { percent, basis, amount: "1", category: Category {} },
+  ]
+  report = Report(read_invoice(invoice.xml(each(Syntax.all))))
+  figure = report.entry(:basis(2))
+  ("{figure.correct}", "{report.entry(:adjustment(2)).correct}", figure.verdict)
+}
+
+test "a basis follows from the lines at its rate by either way, with or without what came before" {
+  expect discount_on(each("135", "130")) == ("125.00", "12.50", :carried)
+  expect discount_on(each("150", "145")) == ("140.00", "14.00", :carried)
+}
+
+test "any other basis is taken as stated" {
+  basis = each("155.00", "125.00", "135.01")
+  expect discount_on(basis) == (basis, "{basis[..2]}.{basis[2..3]}0", :right)
+}
+
+test "a basis without a percentage is checked, but its discount is a flat sum" {
+  expect discount_on("135", percent: "") == ("125.00", "1.00", :carried)
+}
+
+test "a percentage without a basis is a flat sum" {
+  var invoice = simple_invoice()
+  invoice.adjustments[0].percent = "3"
+  expect standard_mistakes(invoice).is_empty()
 }

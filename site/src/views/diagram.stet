@@ -92,7 +92,7 @@ view FigureBox(report: Report, role: Role) {
 
   // The supplier names the adjustments, so those names may not fit.
   name = english_name(role, report.invoice)
-  tip = if role is :adjustment(_) { some(name) } else { none }
+  tip = if role is :basis(_) | :adjustment(_) { some(name) } else { none }
 
   <FigureButton role={role} class="box" data-standing={standing.name} data-tip={tip}>
     <span class="name">{name}</span>

@@ -2,7 +2,7 @@
 import ../rules/figure { Role }
 import ../rules/invoice { Adjustment, Invoice, Party }
 import ../rules/report { Report }
-import ../words/names { english_name }
+import ../words/names { basis_lead, english_name }
 import ../words/notation
 import ./amount { Amount, QuoteText }
 import ./line_table { LineTable }
@@ -72,7 +72,7 @@ view Totals(report: Report) {
   <dl class="totals">
     <Total report={report} role={:total(:lines)}/>
     for at, adjustment in report.invoice.adjustments key at {
-      <Total report={report} role={:adjustment(at)}><Terms adjustment={adjustment} at={at}/></Total>
+      <Total report={report} role={:adjustment(at)}><Terms report={report} adjustment={adjustment} at={at}/></Total>
     }
     <Total report={report} role={:total(:discounts)} class="aside"/>
     <Total report={report} role={:total(:charges)} class="aside"/>
@@ -101,9 +101,13 @@ view Total(report: Report, role: Role, children: view(), ...div) {
   </div>
 }
 
-view Terms(adjustment: Adjustment, at: Size) {
+view Terms(report: Report, adjustment: Adjustment, at: Size) {
   <small>
-    match adjustment.basis {
+    match adjustment.method {
+      :flat | :percent(_) if adjustment.basis is not none => {
+        percent = if adjustment.method is :percent(it) { some(it) } else { none }
+        {basis_lead(percent)}<Amount report={report} role={:basis(at)}/>
+      }
       :flat => "Flat sum"
       :quoted(quote) => <QuoteText quote={quote} role={:adjustment(at)}/>
       :percent(percent) => "{notation.percent(percent)} of the lines at this rate"

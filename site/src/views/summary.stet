@@ -10,6 +10,7 @@ import ./letter_dialog { LetterDialog }
 import ./marks { Mark, Standing }
 
 const mistakes_shown_at_first = 3
+const most_bases_named = 3
 
 pub view Summary(report: Report, is_copy: Bool) {
   var is_writing = false
@@ -26,6 +27,7 @@ pub view Summary(report: Report, is_copy: Bool) {
       } else {
         <Mistakes report={report}/>
       }
+      <StatedBases report={report}/>
     </div>
     <AmountDue report={report}/>
     if standing == :mistake {
@@ -70,6 +72,26 @@ view Mistake(report: Report, trace: Trace, number: Int) {
       <span class="effect">{describe_effect(report.effect_on_due(trace))}</span>
     </p>
   </li>
+}
+
+// The verdict rests on these, and nothing has checked them.
+view StatedBases(report: Report) {
+  live bases = report.bases_taken_as_stated()
+
+  for at in @bases[..min(@bases.size, most_bases_named)] {
+    entry = report.entry_at(at)
+    <p class="unchecked" data-standing="given">
+      <FigureButton role={entry.figure.role} class="basis">
+        {english_name(entry.figure.role, report.invoice)}
+      </FigureButton>
+      ": {notation.euros(entry.stated())} is taken as stated, since it follows from nothing else on the invoice."
+    </p>
+  }
+  if @bases.size > most_bases_named {
+    <p class="unchecked">
+      "In all, {@bases.size} bases are taken as stated. Each is marked on the invoice."
+    </p>
+  }
 }
 
 view AmountDue(report: Report) {

@@ -1,4 +1,6 @@
 import test_tabs { BrowserTab, css, open_tab }
+import ../reading/syntax { Syntax }
+import ../reading/test_standard_xml { Category, TestAdjustment, simple_invoice }
 import ../rules/test_shortcuts {
   gross_from_bases_xml, group_missing_xml, net_from_lines_xml, vat_from_lines_xml,
 }
@@ -203,4 +205,24 @@ test "a sum that passes over two misprints and carries a mistake is a mistake to
   tab.click("Show all 4")
   expect tab.texts(css(".summary .where"))
     == ["Line 1 net", "Line 2 net", "Line 3 net", "Sum of lines"]
+}
+
+test "the summary names the first bases that are taken as stated, and counts them all" {
+  var invoice = simple_invoice()
+  for basis in ["125", "1", "2", "3", "4"] {
+    invoice.adjustments.push(TestAdjustment {
+      reason: "R{basis}",
+      percent: "0",
+      basis,
+      amount: "0",
+      category: Category {},
+    })
+  }
+
+  tab = open_xml(invoice.xml(each(Syntax.all)))
+  expect tab.texts(css(".summary :is(h2, .basis)"))
+    == ["This invoice adds up", "Basis of R1", "Basis of R2", "Basis of R3"]
+  expect tab.has_text(css(".summary"), "In all, 4 bases are taken as stated.")
+  expect tab.texts(css(".totals small [data-standing=given] .stated"))
+    == ["1,00", "2,00", "3,00", "4,00"]
 }

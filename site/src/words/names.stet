@@ -1,6 +1,7 @@
 // What the figures are called.
 import ../rules/figure { Role, Total }
 import ../rules/invoice { AdjustmentKind, Invoice }
+import ../rules/money { Percent }
 import ./notation { Language }
 
 pub fn english_name(role: Role, invoice: Invoice) -> Text {
@@ -8,6 +9,7 @@ pub fn english_name(role: Role, invoice: Invoice) -> Text {
     :line_amount(at) => "Line {invoice.lines[at].number} amount"
     :line_discount(at) => "Line {invoice.lines[at].number} discount"
     :line_net(at) => "Line {invoice.lines[at].number} net"
+    :basis(at) => "Basis of {adjustment_name(invoice, at, :english)}"
     :adjustment(at) => adjustment_name(invoice, at, :english)
     :tax_base(rate) => "Base for {notation.percent(rate, language: :english)}"
     :tax(rate) => "VAT at {notation.percent(rate, language: :english)}"
@@ -20,11 +22,17 @@ pub fn german_name(role: Role, invoice: Invoice) -> Text {
     :line_amount(at) => "Position {invoice.lines[at].number}, Betrag vor Rabatt"
     :line_discount(at) => "Position {invoice.lines[at].number}, Rabatt"
     :line_net(at) => "Position {invoice.lines[at].number}, Nettobetrag"
+    :basis(at) => "Grundbetrag für {adjustment_name(invoice, at, :german)}"
     :adjustment(at) => adjustment_name(invoice, at, :german)
     :tax_base(rate) => "Bemessungsgrundlage {notation.percent(rate)}"
     :tax(rate) => "Umsatzsteuer {notation.percent(rate)}"
     :total(total) => total_name(total, :german)
   }
+}
+
+// The words that come before a basis on the invoice.
+pub fn basis_lead(percent: Percent?) -> Text {
+  if percent is some(share) { "{notation.percent(share)} of " } else { "Flat sum, on a basis of " }
 }
 
 // Freight is often split between two rates, so adjustments that share a reason are numbered.

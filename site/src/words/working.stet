@@ -14,6 +14,10 @@ pub Row is fields.Fields
 
 // If the figure skips an input, what takes that input's place is worked out first.
 pub fn working(report: Report, entry: Entry) -> List<Row> {
+  if entry.figure.is_basis_taken_as_stated() {
+    return [fact_row("Taken as stated", notation.amount(entry.stated()))]
+  }
+
   formula = entry.figure.formula
   var rows = List<Row>()
   if entry.shortcut is some(shortcut) { rows = stand_in_rows(report, shortcut) }

@@ -13,9 +13,9 @@ proof fn bases_add_up_to_net(invoice: Invoice) {
     rate => lines_at(invoice, rate, :correct),
   )
   sum_by_rate(
-    invoice.adjustments,
-    it => it.rate,
-    it => signed_amount(invoice, it, :correct),
+    range_list(0, invoice.adjustments.size),
+    at => invoice.adjustments.get(at)?.rate else 0,
+    at => signed_amount(invoice, at, :correct),
     rates,
     rate => adjustments_at(invoice, rate, :correct),
   )

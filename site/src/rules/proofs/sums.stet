@@ -139,8 +139,12 @@ proof fn taxed_items_add_up(figures: [Figure], invoice: Invoice, rate: Percent) 
     sum_by_role(
       figures,
       figure => weight(figure, :extras(rate), invoice, reading),
-      invoice.adjustments,
-      it => if it.rate == rate { signed_amount(invoice, it, reading) } else { 0 },
+      range_list(0, invoice.adjustments.size),
+      at => if invoice.adjustments.get(at)?.rate == rate {
+        signed_amount(invoice, at, reading)
+      } else {
+        0
+      },
       at => :adjustment(Size.of(at) else 0),
       role => if role is :adjustment(at) { some(at) } else { none },
     )
@@ -168,8 +172,8 @@ proof fn items_add_up(figures: [Figure], invoice: Invoice) {
     sum_by_role(
       figures,
       figure => weight(figure, :adjustments, invoice, reading),
-      invoice.adjustments,
-      it => signed_amount(invoice, it, reading),
+      range_list(0, invoice.adjustments.size),
+      at => signed_amount(invoice, at, reading),
       at => :adjustment(Size.of(at) else 0),
       role => if role is :adjustment(at) { some(at) } else { none },
     )

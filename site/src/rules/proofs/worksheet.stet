@@ -12,7 +12,11 @@ spec fn comes_before(role: Role, stage: Stage) -> Bool {
       true
     }
     :total(:lines) => stage is not :line(_)
-    :adjustment(at) => if stage is :adjustment(next) { at < next } else { stage is not :line(_) }
+    :basis(at) | :adjustment(at) => if stage is :adjustment(next) {
+      at < next
+    } else {
+      stage is not :line(_)
+    }
     :total(:discounts | :charges) => stage is :groups | :totals | :end
     :tax_base(_) | :tax(_) => stage is :totals | :end
     :total(_) => stage is :end
