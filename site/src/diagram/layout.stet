@@ -57,15 +57,22 @@ fn inputs_of(graph: Graph, node: Size) -> List<Size> {
 
 // Each node goes below its inputs, and then the rows that are left empty are closed up.
 fn assign_rows(graph: Graph) -> List<Int> {
+  // A line's steps stand one below the other, and all the nets below the longest of those columns.
+  steps = graph.nodes.filter_map(node => match node.subject {
+    :figure(:line_amount(line) | :line_basis(line, _) | :line_adjustment(line, _)) => some(line)
+    else => none
+  })
+
+  below_steps = steps.map(line => steps.count(other => other == line)).max() else 0
   var rows = List<Int>(), below_items = 0
   for at, node in graph.nodes {
     below_inputs = inputs_of(graph, at).map(input => rows[input] + 1).max() else 0
     rows.push(match node.subject {
       :figure(:line_amount(_)) => 0
-      :figure(:line_discount(_)) => 1
+      :figure(:line_basis(_, _) | :line_adjustment(_, _)) => rows[at - 1] + 1
       :figure(:total(:prepaid | :rounding)) => rows[at - 1]  // That's beside the gross total.
       :figure(:tax_base(_) | :total(:discounts | :charges)) => max(below_inputs, below_items)
-      else => max(below_inputs, 2)
+      else => max(below_inputs, below_steps)
     })
 
     if lane_order(node.subject) is not none { below_items = max(below_items, rows[at] + 1) }

@@ -41,6 +41,7 @@ fn starts_of_amounts(invoice: Invoice) -> Set<Size> {
   for line in invoice.lines {
     starts.add(line.quote.price.source.start)
     amounts.push(line.net)
+    for adjustment in line.adjustments { amounts += [adjustment.basis, adjustment.amount] }
   }
 
   for adjustment in invoice.adjustments { amounts += [adjustment.basis, adjustment.amount] }

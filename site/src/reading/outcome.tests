@@ -1,5 +1,7 @@
 import ../rules/test_xml { group_xml, invoice_xml, line_xml, totals_xml }
 import ../samples { Sample }
+import ./syntax { Syntax }
+import ./test_standard_xml { TestAdjustment, simple_invoice }
 
 test "an invoice that works out to an impossible sum is refused" {
   huge = Sample.clean.xml.replace(">3<", ">999999999<").replace("1284.00", "999999999")
@@ -26,4 +28,12 @@ test "the largest amount that the format allows is checked to the cent" {
 test "an invoice is refused if only its corrected total is too large" {
   xml = invoice_xml(large_line("600000000", "1").repeat(2) + totals_xml(2, 2, 0))
   expect examine(xml) is :unreadable(problem) and problem.message.contains("twelve digits")
+}
+
+test "so is one with a line whose amount is too large, though no file states that" {
+  var invoice = simple_invoice()
+  invoice.lines[0].adjustments = [TestAdjustment { amount: "1" }]
+  (invoice.lines[0].quantity, invoice.lines[0].price) = ("999999999", "999999999")
+  expect examine(invoice.xml(each(Syntax.all))) is :unreadable(problem)
+    and problem.message.contains("twelve digits")
 }

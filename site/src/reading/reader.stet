@@ -1,6 +1,6 @@
 // Reads the page's simplified invoice format, and passes UBL and CII on to their own reader.
 import ../rules/invoice {
-  Adjustment, AdjustmentKind, Invoice, Line, LineDiscount, Method, Party, Quote, TaxGroup, Totals,
+  Adjustment, AdjustmentKind, Invoice, Line, LineAdjustment, Method, Party, Quote, TaxGroup, Totals,
 }
 import ../rules/money { Percent }
 import ./element { Element, Problem }
@@ -110,7 +110,8 @@ fn read_line(line: Element, number: Int) -> Line {
     description: required_text(line, "Description"),
     quote: read_quote(line),
     rate: read_percent(line.required("TaxRate")),
-    discount: read_line_discount(line),
+    amount: line.optional("Discount").map(_ => read_amount(line.required("Amount"))),
+    adjustments: read_line_discount(line),
     net: read_amount(line.required("Net")),
   }
 }
@@ -126,17 +127,20 @@ fn read_quote(parent: Element) -> Quote {
   }
 }
 
-fn read_line_discount(line: Element) -> LineDiscount? {
+fn read_line_discount(line: Element) -> List<LineAdjustment> {
   if line.optional("Amount") is some(before) and line.optional("Discount") is none {
     fail before.problem("is the amount before a discount, but its line has no <Discount>.")
   }
 
-  discount = try line.optional("Discount")
-  LineDiscount {
-    before: read_amount(line.required("Amount")),
-    percent: discount.attributes.get("percent").map(text => percent_in(discount, text)),
-    amount: read_amount(discount, attributes: ["percent"]),
-  }
+  discount = line.optional("Discount") else return []
+  percent = discount.attributes.get("percent").map(text => percent_in(discount, text))
+  [
+    LineAdjustment {
+      kind: :discount,
+      percent,
+      amount: read_amount(discount, attributes: ["percent"]),
+    },
+  ]
 }
 
 fn read_adjustments(root: Element) -> List<Adjustment> {

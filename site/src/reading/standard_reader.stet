@@ -1,6 +1,6 @@
 // Reads an XRechnung, or the XML of a ZUGFeRD invoice.
 import ../rules/invoice {
-  Adjustment, AdjustmentKind, Amount, Invoice, Line, Party, Quote, TaxGroup, Totals,
+  Adjustment, AdjustmentKind, Amount, Invoice, Line, LineAdjustment, Party, Quote, TaxGroup, Totals,
 }
 import ../rules/money { Percent }
 import ./element { Problem }
@@ -8,6 +8,7 @@ import ./leftovers { refuse_leftovers }
 import ./standard_values { amount_of, date_of, number_of, percent_of, price_base_of, truth_of }
 import ./syntax { Field, Node }
 
+const most_on_a_line = 20
 const credit_note_type = "381"
 
 // What isn't subject to VAT has no rate.
@@ -108,9 +109,24 @@ fn read_line(line: Node) -> Line {
       per: line.optional(:price_base).map(base => price_base_of(base)) else 1,
     },
     rate: read_rate(line.required(:line_category)),
-    discount: none,
+    adjustments: read_line_adjustments(line),
     net: amount_of(line.required(:line_net)),
   }
+}
+
+fn read_line_adjustments(line: Node) -> List<LineAdjustment> {
+  adjustments = line.all(:line_adjustment)
+  if adjustments.size > most_on_a_line {
+    fail line.element.problem("has more than {most_on_a_line} discounts and charges.")
+  }
+
+  adjustments.map(adjustment => LineAdjustment {
+    kind: read_kind(adjustment),
+    reason: adjustment.text(:reason),
+    percent: read_percent(adjustment),
+    basis: optional_amount(adjustment, :basis),
+    amount: amount_of(adjustment.required(:amount)),
+  })
 }
 
 fn unit_name(code: Str) -> Text {

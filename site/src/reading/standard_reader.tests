@@ -2,7 +2,7 @@ import ../rules/report { Report }
 import ../words/names { english_name, german_name }
 import ./reader { read_invoice }
 import ./syntax { Syntax }
-import ./test_standard_xml { Category, TestGroup, TestInvoice, simple_invoice }
+import ./test_standard_xml { Category, TestAdjustment, TestGroup, TestInvoice, simple_invoice }
 
 fn refusal(xml: Str) -> Text {
   _ = read_invoice(xml) catch problem { return problem.message }
@@ -99,4 +99,13 @@ test "the limit on discounts and charges holds here too" {
   var invoice = simple_invoice()
   invoice.adjustments = List.filled(101, invoice.adjustments[0])
   expect refusal(invoice.xml(each(Syntax.all))).contains("100 discounts and charges")
+}
+
+test "a line may have 20 discounts and charges, but no more" {
+  syntax = each(Syntax.all)
+  var invoice = simple_invoice()
+  invoice.lines[0].adjustments = List.filled(20, TestAdjustment { amount: "1" })
+  expect refusal(invoice.xml(syntax)) == "It was accepted."
+  invoice.lines[0].adjustments.push(TestAdjustment { is_charge: true, amount: "1" })
+  expect refusal(invoice.xml(syntax)).ends_with("has more than 20 discounts and charges.")
 }

@@ -13,87 +13,88 @@ const line_settlement = "SpecifiedLineTradeSettlement"
 const net_price = "SpecifiedLineTradeAgreement/NetPriceProductTradePrice"
 
 // A path starts at the element that the comment above it names.
-pub table Field  | ubl: Str                                   | cii: Str {
+pub table Field   | ubl: Str                                   | cii: Str {
   // The invoice.
-  number         | "ID"                                       | "ExchangedDocument/ID"
-  type_code      | "InvoiceTypeCode"                          | "ExchangedDocument/TypeCode"
-  issued_on      | "IssueDate"                                | "ExchangedDocument/IssueDateTime/DateTimeString"
-  due_on         | "DueDate"                                  | "{settlement}/SpecifiedTradePaymentTerms/DueDateDateTime/DateTimeString"
-  delivered_on   | "Delivery/ActualDeliveryDate"              | "{delivery}/OccurrenceDateTime/DateTimeString"
-  order          | "OrderReference/ID"                        | "{agreement}/BuyerOrderReferencedDocument/IssuerAssignedID"
-  note           | "Note"                                     | "ExchangedDocument/IncludedNote/Content"
-  payment_terms  | "PaymentTerms/Note"                        | "{settlement}/SpecifiedTradePaymentTerms/Description"
-  iban           | "PaymentMeans/PayeeFinancialAccount/ID"    | "{payment}/PayeePartyCreditorFinancialAccount/IBANID"
-  document       | "AdditionalDocumentReference"              | "{agreement}/AdditionalReferencedDocument"
-  currency       | "DocumentCurrencyCode"                     | "{settlement}/InvoiceCurrencyCode"
-  seller         | "AccountingSupplierParty/Party"            | "{agreement}/SellerTradeParty"
-  buyer          | "AccountingCustomerParty/Party"            | "{agreement}/BuyerTradeParty"
-  line           | "InvoiceLine"                              | "{trade}/IncludedSupplyChainTradeLineItem"
-  adjustment     | "AllowanceCharge"                          | "{settlement}/SpecifiedTradeAllowanceCharge"
-  tax_group      | "TaxTotal/TaxSubtotal"                     | "{settlement}/ApplicableTradeTax"
-  total_tax      | "TaxTotal/TaxAmount"                       | "{settlement}/SpecifiedTradeSettlementHeaderMonetarySummation/TaxTotalAmount"
-  totals         | "LegalMonetaryTotal"                       | "{settlement}/SpecifiedTradeSettlementHeaderMonetarySummation"
+  number          | "ID"                                       | "ExchangedDocument/ID"
+  type_code       | "InvoiceTypeCode"                          | "ExchangedDocument/TypeCode"
+  issued_on       | "IssueDate"                                | "ExchangedDocument/IssueDateTime/DateTimeString"
+  due_on          | "DueDate"                                  | "{settlement}/SpecifiedTradePaymentTerms/DueDateDateTime/DateTimeString"
+  delivered_on    | "Delivery/ActualDeliveryDate"              | "{delivery}/OccurrenceDateTime/DateTimeString"
+  order           | "OrderReference/ID"                        | "{agreement}/BuyerOrderReferencedDocument/IssuerAssignedID"
+  note            | "Note"                                     | "ExchangedDocument/IncludedNote/Content"
+  payment_terms   | "PaymentTerms/Note"                        | "{settlement}/SpecifiedTradePaymentTerms/Description"
+  iban            | "PaymentMeans/PayeeFinancialAccount/ID"    | "{payment}/PayeePartyCreditorFinancialAccount/IBANID"
+  document        | "AdditionalDocumentReference"              | "{agreement}/AdditionalReferencedDocument"
+  currency        | "DocumentCurrencyCode"                     | "{settlement}/InvoiceCurrencyCode"
+  seller          | "AccountingSupplierParty/Party"            | "{agreement}/SellerTradeParty"
+  buyer           | "AccountingCustomerParty/Party"            | "{agreement}/BuyerTradeParty"
+  line            | "InvoiceLine"                              | "{trade}/IncludedSupplyChainTradeLineItem"
+  adjustment      | "AllowanceCharge"                          | "{settlement}/SpecifiedTradeAllowanceCharge"
+  tax_group       | "TaxTotal/TaxSubtotal"                     | "{settlement}/ApplicableTradeTax"
+  total_tax       | "TaxTotal/TaxAmount"                       | "{settlement}/SpecifiedTradeSettlementHeaderMonetarySummation/TaxTotalAmount"
+  totals          | "LegalMonetaryTotal"                       | "{settlement}/SpecifiedTradeSettlementHeaderMonetarySummation"
 
   // A party.
-  legal_name     | "PartyLegalEntity/RegistrationName"        | "Name"
-  trading_name   | "PartyName/Name"                           | "SpecifiedLegalOrganization/TradingBusinessName"
-  street         | "PostalAddress/StreetName"                 | "PostalTradeAddress/LineOne"
-  street_2       | "PostalAddress/AdditionalStreetName"       | "PostalTradeAddress/LineTwo"
-  street_3       | "PostalAddress/AddressLine/Line"           | "PostalTradeAddress/LineThree"
-  postcode       | "PostalAddress/PostalZone"                 | "PostalTradeAddress/PostcodeCode"
-  city           | "PostalAddress/CityName"                   | "PostalTradeAddress/CityName"
-  country        | "PostalAddress/Country/IdentificationCode" | "PostalTradeAddress/CountryID"
-  email          | "Contact/ElectronicMail"                   | "DefinedTradeContact/EmailURIUniversalCommunication/URIID"
-  endpoint       | "EndpointID"                               | "URIUniversalCommunication/URIID"
-  registration   | "PartyTaxScheme"                           | "SpecifiedTaxRegistration"
+  legal_name      | "PartyLegalEntity/RegistrationName"        | "Name"
+  trading_name    | "PartyName/Name"                           | "SpecifiedLegalOrganization/TradingBusinessName"
+  street          | "PostalAddress/StreetName"                 | "PostalTradeAddress/LineOne"
+  street_2        | "PostalAddress/AdditionalStreetName"       | "PostalTradeAddress/LineTwo"
+  street_3        | "PostalAddress/AddressLine/Line"           | "PostalTradeAddress/LineThree"
+  postcode        | "PostalAddress/PostalZone"                 | "PostalTradeAddress/PostcodeCode"
+  city            | "PostalAddress/CityName"                   | "PostalTradeAddress/CityName"
+  country         | "PostalAddress/Country/IdentificationCode" | "PostalTradeAddress/CountryID"
+  email           | "Contact/ElectronicMail"                   | "DefinedTradeContact/EmailURIUniversalCommunication/URIID"
+  endpoint        | "EndpointID"                               | "URIUniversalCommunication/URIID"
+  registration    | "PartyTaxScheme"                           | "SpecifiedTaxRegistration"
 
   // A party's tax registration.
-  tax_id         | "CompanyID"                                | "ID"
-  tax_scheme     | "TaxScheme/ID"                             | "ID"
+  tax_id          | "CompanyID"                                | "ID"
+  tax_scheme      | "TaxScheme/ID"                             | "ID"
 
   // A document that the invoice refers to.
-  document_id    | "ID"                                       | "IssuerAssignedID"
-  embedded       | "Attachment/EmbeddedDocumentBinaryObject"  | "AttachmentBinaryObject"
-  link           | "Attachment/ExternalReference/URI"         | "URIID"
+  document_id     | "ID"                                       | "IssuerAssignedID"
+  embedded        | "Attachment/EmbeddedDocumentBinaryObject"  | "AttachmentBinaryObject"
+  link            | "Attachment/ExternalReference/URI"         | "URIID"
 
   // A line.
-  line_number    | "ID"                                       | "AssociatedDocumentLineDocument/LineID"
-  item_name      | "Item/Name"                                | "SpecifiedTradeProduct/Name"
-  line_note      | "Note"                                     | "AssociatedDocumentLineDocument/IncludedNote/Content"
-  quantity       | "InvoicedQuantity"                         | "SpecifiedLineTradeDelivery/BilledQuantity"
-  price          | "Price/PriceAmount"                        | "{net_price}/ChargeAmount"
-  price_base     | "Price/BaseQuantity"                       | "{net_price}/BasisQuantity"
-  line_category  | "Item/ClassifiedTaxCategory"               | "{line_settlement}/ApplicableTradeTax"
-  line_net       | "LineExtensionAmount"                      | "{line_settlement}/SpecifiedTradeSettlementLineMonetarySummation/LineTotalAmount"
+  line_number     | "ID"                                       | "AssociatedDocumentLineDocument/LineID"
+  item_name       | "Item/Name"                                | "SpecifiedTradeProduct/Name"
+  line_note       | "Note"                                     | "AssociatedDocumentLineDocument/IncludedNote/Content"
+  quantity        | "InvoicedQuantity"                         | "SpecifiedLineTradeDelivery/BilledQuantity"
+  price           | "Price/PriceAmount"                        | "{net_price}/ChargeAmount"
+  price_base      | "Price/BaseQuantity"                       | "{net_price}/BasisQuantity"
+  line_category   | "Item/ClassifiedTaxCategory"               | "{line_settlement}/ApplicableTradeTax"
+  line_adjustment | "AllowanceCharge"                          | "{line_settlement}/SpecifiedTradeAllowanceCharge"
+  line_net        | "LineExtensionAmount"                      | "{line_settlement}/SpecifiedTradeSettlementLineMonetarySummation/LineTotalAmount"
 
   // A discount or a charge.
-  is_charge      | "ChargeIndicator"                          | "ChargeIndicator/Indicator"
-  reason         | "AllowanceChargeReason"                    | "Reason"
-  percent | "MultiplierFactorNumeric" | "CalculationPercent"
-  basis | "BaseAmount" | "BasisAmount"
-  amount         | "Amount"                                   | "ActualAmount"
-  category       | "TaxCategory"                              | "CategoryTradeTax"
+  is_charge       | "ChargeIndicator"                          | "ChargeIndicator/Indicator"
+  reason          | "AllowanceChargeReason"                    | "Reason"
+  percent         | "MultiplierFactorNumeric"                  | "CalculationPercent"
+  basis           | "BaseAmount"                               | "BasisAmount"
+  amount          | "Amount"                                   | "ActualAmount"
+  category        | "TaxCategory"                              | "CategoryTradeTax"
 
   // A tax group. In CII, it's its own category.
-  base           | "TaxableAmount"                            | "BasisAmount"
-  tax            | "TaxAmount"                                | "CalculatedAmount"
-  group_category | "TaxCategory"                              | ""
+  base            | "TaxableAmount"                            | "BasisAmount"
+  tax             | "TaxAmount"                                | "CalculatedAmount"
+  group_category  | "TaxCategory"                              | ""
 
   // A tax category.
-  category_code  | "ID"                                       | "CategoryCode"
-  rate           | "Percent"                                  | "RateApplicablePercent"
-  exemption      | "TaxExemptionReason"                       | "ExemptionReason"
-  exemption_code | "TaxExemptionReasonCode"                   | "ExemptionReasonCode"
+  category_code   | "ID"                                       | "CategoryCode"
+  rate            | "Percent"                                  | "RateApplicablePercent"
+  exemption       | "TaxExemptionReason"                       | "ExemptionReason"
+  exemption_code  | "TaxExemptionReasonCode"                   | "ExemptionReasonCode"
 
   // The totals.
-  total_lines    | "LineExtensionAmount"                      | "LineTotalAmount"
-  discounts | "AllowanceTotalAmount" | "AllowanceTotalAmount"
-  charges | "ChargeTotalAmount" | "ChargeTotalAmount"
-  total_net      | "TaxExclusiveAmount"                       | "TaxBasisTotalAmount"
-  total_gross    | "TaxInclusiveAmount"                       | "GrandTotalAmount"
-  prepaid        | "PrepaidAmount"                            | "TotalPrepaidAmount"
-  rounding | "PayableRoundingAmount" | "RoundingAmount"
-  due            | "PayableAmount"                            | "DuePayableAmount"
+  total_lines     | "LineExtensionAmount"                      | "LineTotalAmount"
+  discounts       | "AllowanceTotalAmount"                     | "AllowanceTotalAmount"
+  charges         | "ChargeTotalAmount"                        | "ChargeTotalAmount"
+  total_net       | "TaxExclusiveAmount"                       | "TaxBasisTotalAmount"
+  total_gross     | "TaxInclusiveAmount"                       | "GrandTotalAmount"
+  prepaid         | "PrepaidAmount"                            | "TotalPrepaidAmount"
+  rounding        | "PayableRoundingAmount"                    | "RoundingAmount"
+  due             | "PayableAmount"                            | "DuePayableAmount"
 }
 
 // Returns none for the page's own format, whose outermost element is called Invoice as UBL's is.

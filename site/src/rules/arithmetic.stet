@@ -3,7 +3,7 @@
 import ./figure { Role }
 import ./invoice { Adjustment, AdjustmentKind, Invoice, Line, Quote }
 import ./money { Percent, nearest }
-import ./statement { amount_for, has_figure, has_rate }
+import ./statement { amount_for, has_figure, has_rate, signed, stated_amount, stated_on_line }
 
 part proofs/rates
 
@@ -19,8 +19,13 @@ pub spec fn adds_up(invoice: Invoice) -> Bool {
 pub spec fn correct_cents(invoice: Invoice, role: Role) -> Int {
   match role {
     :line_amount(at) => if invoice.lines.get(at) is some(line) { priced(line.quote) } else { 0 }
-    :line_discount(at) => if invoice.lines.get(at) is some(line) {
-      discount_on(line, priced(line.quote))
+    :line_basis(at, step) => if invoice.lines.get(at) is some(line) {
+      correct_line_basis(line, step)
+    } else {
+      0
+    }
+    :line_adjustment(at, step) => if invoice.lines.get(at) is some(line) {
+      line_adjustment_on(line, step, correct_line_basis(line, step))
     } else {
       0
     }
@@ -57,11 +62,14 @@ spec fn prepaid(invoice: Invoice) -> Int { invoice.totals.prepaid?.value.units e
 
 spec fn rounding(invoice: Invoice) -> Int { invoice.totals.rounding?.value.units else 0 }
 
-// Figures can be read as they're stated, or as they should be.
+// Figures can be read as they're stated, or as they should be. Where a line's amount isn't stated,
+// it's worked out either way.
 pub spec type Reading = stated | correct
 
 pub spec fn cents(invoice: Invoice, role: Role, reading: Reading) -> Int {
   match reading {
+    :stated if role is :line_amount(at) and invoice.lines.get(at) is some(line) =>
+      stated_line_amount(line)
     :stated => amount_for(invoice, role)?.value.units else 0
     :correct => correct_cents(invoice, role)
   }
@@ -75,10 +83,24 @@ pub spec data Way { by_subtotals: Bool, by_sums: Bool }
 // One step of the calculation: what a figure comes to from those just before it.
 pub spec fn worked_out(invoice: Invoice, role: Role, way: Way, reading: Reading) -> Int {
   match role {
-    :line_discount(at) if invoice.lines.get(at) is some(line) =>
-      discount_on(line, cents(invoice, :line_amount(at), reading))
-    :line_net(at) if invoice.lines.get(at) is some(line) and line.discount is not none =>
-      cents(invoice, :line_amount(at), reading) - cents(invoice, :line_discount(at), reading)
+    :line_basis(at, step) if invoice.lines.get(at) is some(line) and step < line.adjustments.size =>
+      line_basis_on(
+        line,
+        step,
+        cents(invoice, :line_amount(at), reading),
+        on_line(line, step, reading),
+      )
+    :line_adjustment(at, step) if invoice.lines.get(at) is some(line) => {
+      basis: Role = if has_figure(invoice, :line_basis(at, step)) {
+        :line_basis(at, step)
+      } else {
+        :line_amount(at)
+      }
+
+      line_adjustment_on(line, step, cents(invoice, basis, reading))
+    }
+    :line_net(at) if invoice.lines.get(at) is some(line) and not line.adjustments.is_empty() =>
+      cents(invoice, :line_amount(at), reading) + on_line(line, line.adjustments.size, reading)
     :basis(at) if invoice.adjustments.get(at) is some(it) => basis_on(
       invoice,
       at,
@@ -110,6 +132,7 @@ pub spec fn worked_out(invoice: Invoice, role: Role, way: Way, reading: Reading)
 
 // From correct figures, every step gives the correct figure, by any way.
 pub proof fn ways_agree(invoice: Invoice, role: Role, way: Way) {
+  require has_figure(invoice, role)
   claim worked_out(invoice, role, way, :correct) == correct_cents(invoice, role)
 
   bases_add_up_to_net(invoice)
@@ -203,29 +226,63 @@ pub spec fn rates_of(invoice: Invoice) -> [Percent] {
 pub spec fn line_net(line: Line, reading: Reading) -> Int {
   match reading {
     :stated => line.net.value.units
-    :correct => priced(line.quote) - discount_on(line, priced(line.quote))
+    :correct => priced(line.quote) + correct_on_line(line, line.adjustments.size)
   }
 }
 
-spec fn discount_on(line: Line, amount: Int) -> Int {
-  discount = line.discount else return 0
-  if discount.percent is some(percent) {
-    percent_of(amount, percent)
+// What a line's discounts and charges before `end` come to.
+pub spec fn on_line(line: Line, end: Int, reading: Reading) -> Int {
+  require 0 <= end <= line.adjustments.size
+
+  match reading {
+    :stated => stated_on_line(line, end)
+    :correct => correct_on_line(line, end)
+  }
+}
+
+spec fn correct_on_line(line: Line, end: Int) -> Int {
+  decreases end
+
+  last = line.adjustments.get(end - 1) else return 0
+  earlier = correct_on_line(line, end - 1)
+  basis = line_basis_on(line, end - 1, priced(line.quote), earlier)
+  earlier + signed(last.kind, line_adjustment_on(line, end - 1, basis))
+}
+
+spec fn correct_line_basis(line: Line, step: Int) -> Int {
+  line_basis_on(line, step, priced(line.quote), correct_on_line(line, step))
+}
+
+// What a line's adjustment is taken of, given the line's amount and its earlier adjustments. It's
+// the stated figures that show which of those a basis follows from.
+spec fn line_basis_on(line: Line, step: Int, amount: Int, earlier: Int) -> Int {
+  adjustment = line.adjustments.get(step) else return 0
+  stated = adjustment.basis?.value.units else return amount
+  if stated == stated_line_amount(line) {
+    amount
+  } else if stated == stated_line_amount(line) + stated_on_line(line, step) {
+    amount + earlier
   } else {
-    discount.amount.value.units
+    stated
+  }
+}
+
+spec fn stated_line_amount(line: Line) -> Int {
+  stated_amount(line)?.value.units else priced(line.quote)
+}
+
+spec fn line_adjustment_on(line: Line, step: Int, basis: Int) -> Int {
+  adjustment = line.adjustments.get(step) else return 0
+  if adjustment.percent is some(percent) {
+    percent_of(basis, percent)
+  } else {
+    adjustment.amount.value.units
   }
 }
 
 pub spec fn signed_amount(invoice: Invoice, at: Int, reading: Reading) -> Int {
   adjustment = invoice.adjustments.get(at) else return 0
   signed(adjustment.kind, adjustment_amount(invoice, at, reading))
-}
-
-pub spec fn signed(kind: AdjustmentKind, amount: Int) -> Int {
-  match kind {
-    :charge => amount
-    :discount => -amount
-  }
 }
 
 pub spec fn adjustment_amount(invoice: Invoice, at: Int, reading: Reading) -> Int {

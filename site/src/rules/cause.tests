@@ -24,7 +24,7 @@ test "the other usual slips are recognized" {
   expect causes_after("350.46", "350.20") == [:unit_price_rounded]
   expect causes_after("2940.16", "29401.60") == [:point_moved]
   expect causes_after("2940.16", "1440.16") == [:counted_twice(:total(:prepaid))]
-  expect causes_after("3274.20", "4429.80") == [:wrong_sign(:line_discount(0))]
+  expect causes_after("3274.20", "4429.80") == [:wrong_sign(:line_adjustment(0, 0))]
   expect causes(invoice_xml(line_xml(5, 5, 19) + totals_xml(5, 5, 0))) == [:group_missing]
 }
 

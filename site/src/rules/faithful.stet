@@ -3,6 +3,13 @@ import ./arithmetic { Reading, Way, cents, worked_out }
 import ./figure { Figure, formulas_of }
 import ./formula { Term, cents_after }
 import ./invoice { Invoice }
+import ./statement { amount_for }
+
+// The figure has the value and the source that the invoice gives it.
+pub spec fn is_as_stated(figure: Figure, invoice: Invoice) -> Bool {
+  figure.stated.units == cents(invoice, figure.role, :stated)
+    and figure.source == amount_for(invoice, figure.role)?.source
+}
 
 pub spec fn are_faithful(figures: [Figure], invoice: Invoice) -> Bool {
   every at, figure in figures { is_faithful(figure, figures[..at], invoice) }

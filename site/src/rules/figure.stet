@@ -5,10 +5,11 @@ import ./money { Money, Percent }
 pub type Total = lines | discounts | charges | net | tax | gross | prepaid | rounding | due
 
 // What a figure is. Lines and adjustments are known by their positions, and tax groups by their
-// rates.
+// rates. A line's adjustment has the line's position, and then its own on that line.
 pub type Role =
   | line_amount(Size)
-  | line_discount(Size)
+  | line_basis(Size, Size)
+  | line_adjustment(Size, Size)
   | line_net(Size)
   | basis(Size)
   | adjustment(Size)
@@ -26,7 +27,8 @@ pub data Figure {
   // The terms of each other honest way to this figure. They all agree unless an earlier figure is
   // wrong, and the supplier mustn't be blamed for taking any.
   other_ways: List<List<Term>> = [],
-  // This is none for a tax group that the invoice leaves out, which counts as stating zero.
+  // This is none for a tax group that the invoice leaves out, which counts as stating zero, and for
+  // a line's amount that's only worked out.
   source: Source? = none,
   // The rate whose base this figure belongs to, if it's a line's net amount or an adjustment.
   taxed_at: Percent? = none,
@@ -35,8 +37,10 @@ pub data Figure {
   is_deducted: Bool = false,
 }
 
+pub fn Figure.is_worked_out(self) -> Bool { @role is :line_amount(_) and @source is none }
+
 pub fn Figure.is_basis_taken_as_stated(self) -> Bool {
-  @role is :basis(_) and @formula.step is :given(_)
+  @role is :line_basis(_, _) | :basis(_) and @formula.step is :given(_)
 }
 
 // The figure's formula by each of its ways, beginning with the one that it takes.

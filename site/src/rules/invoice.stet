@@ -17,8 +17,17 @@ pub fn Quote.pricing(self) -> Pricing {
   Pricing { quantity: @quantity.value, price: @price.value, per: @per }
 }
 
-// `before` is the line's amount before the discount. Without a percentage, it's a flat sum.
-pub data LineDiscount { before: Amount, percent: Percent?, amount: Amount }
+pub type AdjustmentKind = discount | charge
+
+// A discount or a charge on one line. A percentage is taken of its basis, or else of the line's
+// amount. Without a percentage, it's a flat sum.
+pub data LineAdjustment {
+  kind: AdjustmentKind,
+  reason: Text = "",
+  percent: Percent?,
+  basis: Amount? = none,
+  amount: Amount,
+}
 
 pub data Line {
   // The supplier's own, or else the line's place on the invoice.
@@ -27,11 +36,11 @@ pub data Line {
   notes: List<Text> = [],
   quote: Quote,
   rate: Percent,
-  discount: LineDiscount?,
+  // The amount before a discount, which only the page's own format states.
+  amount: Amount? = none,
+  adjustments: List<LineAdjustment>,
   net: Amount,
-}
-
-pub type AdjustmentKind = discount | charge
+} where amount is none or not adjustments.is_empty()
 
 // A percentage is taken of the adjustment's basis, or else of the lines that have its tax rate.
 pub type Method = flat | quoted(Quote) | percent(Percent)

@@ -1,12 +1,12 @@
 // An invoice with all that checking it has found.
 import ./arithmetic { Reading, Way, adds_up, cents, correct_cents, ways_agree, worked_out }
 import ./audit { Audit, Entry, are_entries_for, correct_total, stated_total }
-import ./faithful { are_faithful, gives, is_faithful, term_cents, terms_total }
+import ./faithful { are_faithful, gives, is_as_stated, is_faithful, term_cents, terms_total }
 import ./figure { Figure, Role, formulas_of }
 import ./formula { Term }
 import ./invoice { Invoice }
 import ./money { Euros }
-import ./statement { amount_for, has_figure, repeats, times_listed }
+import ./statement { amount_for, has_figure, times_listed }
 import ./trace { Trace, trace_mistakes }
 import ./worksheet { figures_of }
 
@@ -22,8 +22,7 @@ pub type Report {
   claim every role: Role { @positions.has(role) == has_figure(@invoice, role) }
   claim every role, at in @positions { @audit.entries.get(at)?.figure.role == role }
   claim every at, entry in @audit.entries {
-    @positions.get(entry.figure.role) == at
-      and repeats(entry.figure, amount_for(@invoice, entry.figure.role))
+    @positions.get(entry.figure.role) == at and is_as_stated(entry.figure, @invoice)
   }
   // Each recomputed amount, down to the amount due, is the one that the invoice's quantities,
   // prices and rates give.

@@ -1,12 +1,16 @@
 // Which figures an invoice has, and what it states for each. Only claims use this.
 import ./figure { Figure, Role }
-import ./invoice { Amount, Invoice }
+import ./invoice { AdjustmentKind, Amount, Invoice, Line }
 import ./money { Percent }
 
 pub spec fn amount_for(invoice: Invoice, role: Role) -> Amount? {
   match role {
-    :line_amount(at) => (try invoice.lines.get(at)).discount?.before
-    :line_discount(at) => (try invoice.lines.get(at)).discount?.amount
+    :line_amount(at) => stated_amount(try invoice.lines.get(at))
+    :line_basis(at, step) => {
+      line = try invoice.lines.get(at)
+      if amount_step(line) == step { none } else { (try line.adjustments.get(step)).basis }
+    }
+    :line_adjustment(at, step) => (try invoice.lines.get(at)).adjustments.get(step)?.amount
     :line_net(at) => invoice.lines.get(at)?.net
     :basis(at) => (try invoice.adjustments.get(at)).basis
     :adjustment(at) => invoice.adjustments.get(at)?.amount
@@ -24,15 +28,46 @@ pub spec fn amount_for(invoice: Invoice, role: Role) -> Amount? {
   }
 }
 
+pub spec fn stated_amount(line: Line) -> Amount? {
+  step = amount_step(line) else return line.amount
+  (try line.adjustments.get(step)).basis
+}
+
+// A line's first basis counts as its stated amount if, with all the line's stated discounts and
+// charges, it gives the stated net.
+pub spec fn amount_step(line: Line) -> Size? {
+  first = try line.adjustments.find_where(it => it.basis is not none)
+  basis = try line.adjustments[first].basis
+  gives_net =
+    basis.value.units + stated_on_line(line, line.adjustments.size) == line.net.value.units
+  if line.amount is none and gives_net { first } else { none }
+}
+
+// What a line's discounts and charges before `end` are stated to come to.
+pub spec fn stated_on_line(line: Line, end: Int) -> Int {
+  require 0 <= end <= line.adjustments.size
+
+  line.adjustments[..end].sum(it => signed(it.kind, it.amount.value.units))
+}
+
+pub spec fn signed(kind: AdjustmentKind, amount: Int) -> Int {
+  match kind {
+    :charge => amount
+    :discount => -amount
+  }
+}
+
 pub spec fn has_rate(invoice: Invoice, rate: Percent) -> Bool {
   invoice.tax_groups.has(rate)
     or (any line in invoice.lines { line.rate == rate })
     or (any adjustment in invoice.adjustments { adjustment.rate == rate })
 }
 
-// A rate has a base and a tax even if its group is left out.
+// A rate has a base and a tax even if its group is left out, and a line with a discount or a charge
+// has an amount even if that's only worked out.
 pub spec fn has_figure(invoice: Invoice, role: Role) -> Bool {
   match role {
+    :line_amount(at) => invoice.lines.get(at) is some(line) and not line.adjustments.is_empty()
     :tax_base(rate) | :tax(rate) => has_rate(invoice, rate)
     else => amount_for(invoice, role) is not none
   }

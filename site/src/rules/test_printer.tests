@@ -64,7 +64,7 @@ fn Printer.line(edit self, at: Size, item: Item) {
   @rate(item.rate)
   percent = if item.discount is some(:share(share)) { " percent='{share_text(share)}'" } else { "" }
   @amount(:line_amount(at), "Amount")
-  @amount(:line_discount(at), "Discount", attribute: percent)
+  @amount(:line_adjustment(at, 0), "Discount", attribute: percent)
   @amount(:line_net(at), "Net")
   @close()
 }

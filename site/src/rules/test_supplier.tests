@@ -66,7 +66,7 @@ pub fn Order.rates(self) -> List<Rate> {
 pub fn Order.roles(self) -> List<Role> {
   var roles = List<Role>()
   for at, item in @items {
-    if item.discount is not none { roles += [:line_amount(at), :line_discount(at)] }
+    if item.discount is not none { roles += [:line_amount(at), :line_adjustment(at, 0)] }
     roles.push(:line_net(at))
   }
 
@@ -81,7 +81,7 @@ pub fn Order.roles(self) -> List<Role> {
 // A flat sum or a prepayment isn't worked out, so it can't be worked out wrongly.
 pub fn Order.calculated_roles(self) -> List<Role> {
   @roles().filter(role => match role {
-    :line_discount(at) => @items[at].discount is some(:share(_))
+    :line_adjustment(at, _) => @items[at].discount is some(:share(_))
     :adjustment(at) => @extras[at].terms is not :flat(_)
     else => role != :total(:prepaid)
   })
@@ -91,13 +91,13 @@ pub fn Order.calculated_roles(self) -> List<Role> {
 pub fn Order.work_out(self, role: Role, known: Ledger, habits: Habits) -> Int {
   match role {
     :line_amount(at) => @items[at].offer.cents()
-    :line_discount(at) => match @items[at].discount {
+    :line_adjustment(at, _) => match @items[at].discount {
       some(:flat(cents)) => Int(cents)
       some(:share(share)) => share.taken_of(known[:line_amount(at)])
       none => panic("the line has no discount")
     }
     :line_net(at) if @items[at].discount is none => @items[at].offer.cents()
-    :line_net(at) => known[:line_amount(at)] - known[:line_discount(at)]
+    :line_net(at) => known[:line_amount(at)] - known[:line_adjustment(at, 0)]
     :total(:lines) => Rate.all.sum(rate => @add_lines_at(rate, known))
     :adjustment(at) => match @extras[at].terms {
       :flat(cents) => Int(cents)
@@ -112,7 +112,7 @@ pub fn Order.work_out(self, role: Role, known: Ledger, habits: Habits) -> Int {
     :total(:tax) => @rates().sum(rate => known[:tax(rate.percent())])
     :total(:gross) => known[:total(:net)] + known[:total(:tax)]
     :total(:prepaid) => Int(@prepaid else 0)
-    :basis(_) | :total(:discounts | :charges | :rounding) =>
+    :line_basis(_, _) | :basis(_) | :total(:discounts | :charges | :rounding) =>
       panic("the page's own format has no such figure")
     :total(:due) => known[:total(:gross)] - (@prepaid else 0)
   }

@@ -3,12 +3,13 @@ import ./arithmetic {
   Reading, Way, adjustments_at, all_adjustments, all_bases, all_lines, all_taxes, cents, goods_at,
   is_only_rate, line_net, lines_at, rates_of, signed_amount, worked_out,
 }
-import ./faithful { are_faithful, gives, is_faithful, term_cents, terms_total }
+import ./faithful { are_faithful, gives, is_as_stated, is_faithful, term_cents, terms_total }
 import ./figure { Figure, Role, Total }
+import ./first_basis { basis_as_amount }
 import ./formula { Formula, Term, cents_after }
 import ./invoice { Adjustment, Amount, Invoice, Line }
-import ./money { Percent }
-import ./statement { amount_for, has_figure, has_rate, repeats, times_listed }
+import ./money { Percent, TooLarge }
+import ./statement { amount_for, has_figure, has_rate, times_listed }
 import ./tax {
   counts_each_once, is_base, is_in_use, is_line_by_line, is_percent_of, line_by_line, tax_figures,
 }
@@ -22,12 +23,16 @@ type Worksheet { invoice: read Invoice, figures: List<Figure> = [] }
 // The amount due comes last.
 pub fn figures_of(invoice: Invoice) -> List<Figure> {
   // Each stated amount becomes exactly one figure, with its own value and source.
-  claim every role: Role { times_listed(result, role) == Int(has_figure(invoice, role)) }
+  claim if succeeds {
+    every role: Role { times_listed(result, role) == Int(has_figure(invoice, role)) }
+  }
 
-  claim every figure in result { repeats(figure, amount_for(invoice, figure.role)) }
+  claim if succeeds {
+    every figure in result { is_as_stated(figure, invoice) }
+  }
 
   // Each formula takes in just the figures that it should, with their signs.
-  claim are_faithful(result, invoice)
+  claim if succeeds { are_faithful(result, invoice) }
 
   var sheet = Worksheet { invoice }
   sheet.add_lines()
@@ -83,7 +88,7 @@ fn Worksheet.add(
 // them up afresh is its other way.
 fn Worksheet.add_lines(edit self) {
   proved require @figures.is_empty()
-  claim has_reached(@figures, @invoice, :adjustment(0))
+  claim if succeeds { has_reached(@figures, @invoice, :adjustment(0)) }
 
   lines = @invoice.lines
   shared_rate = if lines.all(line => line.rate == lines[0].rate) {
@@ -111,14 +116,59 @@ fn Worksheet.add_line_steps(edit self, at: Size, line: Line) -> Formula {
   proved require @invoice.lines.get(at) == line
 
   priced = Formula { step: :priced(line.quote.pricing()) }
-  discount = line.discount else return priced
-  before = @add(:line_amount(at), discount.before, priced)
-  formula = match discount.percent {
-    some(percent) => Formula { step: :percent(percent), terms: [before] }
-    none => given(discount.amount)
+  if line.adjustments.is_empty() { return priced }
+
+  var terms: List<Term> = [@add_line_amount(at, line, priced)]
+  for step, adjustment in line.adjustments {
+    basis = if adjustment.basis is some(stated) and basis_as_amount(line) != step {
+      @add_line_basis(at, step, stated, terms)
+    } else {
+      terms[0]
+    }
+
+    formula = match adjustment.percent {
+      some(percent) => Formula { step: :percent(percent), terms: [basis] }
+      none => given(adjustment.amount)
+    }
+
+    added = @add(:line_adjustment(at, step), adjustment.amount, formula)
+    terms.push(Term { ..added, is_subtracted: adjustment.kind == :discount })
   }
 
-  difference(before, @add(:line_discount(at), discount.amount, formula))
+  Formula { step: :sum, terms }
+}
+
+fn Worksheet.add_line_amount(edit self, at: Size, line: Line, priced: Formula) -> Term {
+  stated = if basis_as_amount(line) is some(step) {
+    line.adjustments[step].basis
+  } else {
+    line.amount
+  }
+
+  if stated is some(amount) { return @add(:line_amount(at), amount, priced) }
+
+  amount_priced = priced.step.apply(0) else fail TooLarge {}
+  @figures.push(Figure { role: :line_amount(at), stated: amount_priced, formula: priced })
+  Term { figure: @figures.size - 1 }
+}
+
+// `so_far` is the line's amount, and then the discounts and charges before this one.
+fn Worksheet.add_line_basis(
+  edit self,
+  at: Size,
+  step: Size,
+  basis: Amount,
+  so_far: List<Term>,
+) -> Term {
+  formula = if @adds_up_to([so_far[0]], basis) {
+    Formula { step: :sum, terms: [so_far[0]] }
+  } else if @adds_up_to(so_far, basis) {
+    Formula { step: :sum, terms: so_far }
+  } else {
+    given(basis)
+  }
+
+  @add(:line_basis(at, step), basis, formula)
 }
 
 fn Worksheet.add_adjustments(edit self) {
@@ -311,7 +361,3 @@ fn Worksheet.sum_of(self, is_part: fn(Figure) -> Bool) -> Formula {
 }
 
 fn given(amount: Amount) -> Formula { Formula { step: :given(amount.value) } }
-
-fn difference(whole: Term, part: Term) -> Formula {
-  Formula { step: :sum, terms: [whole, Term { ..part, is_subtracted: true }] }
-}

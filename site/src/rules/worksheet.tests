@@ -1,7 +1,7 @@
 import ../reading/reader { read_invoice }
 import ../reading/syntax { Syntax }
 import ../reading/test_standard_xml {
-  Category, TestAdjustment, TestGroup, TestInvoice, simple_invoice,
+  Category, TestAdjustment, TestGroup, TestInvoice, TestLine, simple_invoice,
 }
 import ./audit { Audit, Verdict }
 import ./money { Money }
@@ -185,4 +185,33 @@ test "a percentage without a basis is a flat sum" {
   var invoice = simple_invoice()
   invoice.adjustments[0].percent = "3"
   expect standard_mistakes(invoice).is_empty()
+}
+
+// The figures of a line that's worth 125.00, each with its verdict and its correct amount.
+fn line_figures(adjustments: List<TestAdjustment>, net: Str) -> Text {
+  var invoice = simple_invoice()
+  invoice.lines[0] = TestLine { ..invoice.lines[0], adjustments, net }
+  report = Report(read_invoice(invoice.xml(each(Syntax.all))))
+  end = report.position(:total(:lines)) else never
+  report.audit.entries[..end].map(it => "{it.correct} {it.verdict.name}").join(", ")
+}
+
+fn off(percent: Str, basis: Str, amount: Str) -> TestAdjustment {
+  TestAdjustment { percent, basis, amount }
+}
+
+test "a first basis that leads to the line's net is the line's amount, and can be the mistake" {
+  expect line_figures([off("10", "150", "15"), off("20", "135", "27"), off("2", "150", "3")], "105")
+    == "125.00 mistake, 12.50 carried, 112.50 carried, 22.50 carried, 125.00 carried, 2.50 carried, 87.50 carried"
+  expect line_figures([off("", "", "5"), off("10", "150", "15")], "130")
+    == "125.00 mistake, 5.00 right, 12.50 carried, 107.50 carried"
+}
+
+test "otherwise a line's amount is worked out, and a basis follows from it or is taken as stated" {
+  expect line_figures([off("", "", "5"), off("10", "120", "12")], "108")
+    == "125.00 right, 5.00 right, 120.00 right, 12.00 right, 108.00 right"
+  expect line_figures([off("10", "150", "15")], "110")
+    == "125.00 right, 150.00 right, 15.00 right, 110.00 right"
+  expect line_figures([off("10", "125", "15"), off("10", "110", "11")], "90")
+    == "125.00 right, 125.00 right, 12.50 mistake, 112.50 carried, 11.25 carried, 101.25 mistake"
 }

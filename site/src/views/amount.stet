@@ -12,7 +12,8 @@ import ./marks { Mark, standing_of }
 const digit_pixels = 8
 
 pub fn stated_text(entry: Entry) -> Text {
-  if entry.figure.source is none { "missing" } else { notation.amount(entry.stated()) }
+  is_missing = entry.figure.source is none and not entry.figure.is_worked_out()
+  if is_missing { "missing" } else { notation.amount(entry.stated()) }
 }
 
 // The room that the longest of these amounts needs. No amount may ever be cut short.
@@ -58,7 +59,13 @@ pub view QuoteText(quote: Quote, role: Role) {
   if quote.per > 1 { " per {quote.per}" }
 }
 
-pub view FigureButton(role: Role, part: Part = :amount, is_on_invoice: Bool = false, children: view(), ...button) {
+pub view FigureButton(
+  role: Role,
+  part: Part = :amount,
+  is_on_invoice: Bool = false,
+  children: view(),
+  ...button,
+) {
   var id = page.uuid()
 
   fn open() {

@@ -92,7 +92,11 @@ view FigureBox(report: Report, role: Role) {
 
   // The supplier names the adjustments, so those names may not fit.
   name = english_name(role, report.invoice)
-  tip = if role is :basis(_) | :adjustment(_) { some(name) } else { none }
+  tip = if role is :basis(_) | :adjustment(_) or is_step_in_standard(role, report) {
+    some(name)
+  } else {
+    none
+  }
 
   <FigureButton role={role} class="box" data-standing={standing.name} data-tip={tip}>
     <span class="name">{name}</span>
@@ -100,6 +104,11 @@ view FigureBox(report: Report, role: Role) {
     <Mark standing={standing} number={report.mistake_number(role)}/>
     <span class="sr-only">{standing.label}</span>
   </FigureButton>
+}
+
+fn is_step_in_standard(role: Role, report: Report) -> Bool {
+  role is :line_amount(at) | :line_basis(at, _) | :line_adjustment(at, _)
+    and report.invoice.lines[at].amount is none
 }
 
 view FoldedBox(report: Report, section: Section, node: Node) {

@@ -52,7 +52,9 @@ view Finding(report: Report, at: Size) {
   entry = report.entry_at(at)
 
   <p class="comparison">
-    if entry.figure.source is none {
+    if entry.figure.is_worked_out() {
+      "Worked out as " <b>{notation.euros(entry.stated())}</b>
+    } else if entry.figure.source is none {
       "Not stated"
     } else {
       "Stated " <b>{notation.euros(entry.stated())}</b>

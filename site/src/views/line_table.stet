@@ -2,9 +2,11 @@
 import fields
 import extra/data_table
 import ../rules/figure { Role }
+import ../rules/invoice { Line }
 import ../rules/report { Report }
+import ../words/names { basis_lead, step_name }
 import ../words/notation
-import ./amount { Amount, QuoteText, amount_pixels }
+import ./amount { Amount, FigureButton, QuoteText, amount_pixels }
 
 // The room on the invoice, on an office screen. Rows that need more become cards.
 const paper_pixels = 575
@@ -16,7 +18,7 @@ fn columns_for(report: Report) -> List<data_table.Column> {
   // Beside its amount, a cell has a mark, and a discount also has its percentage. If that's
   // long, the amount goes below it.
   width = amount_pixels(report.audit.entries) + 34
-  has_no_discounts = report.invoice.lines.all(line => line.discount is none)
+  has_no_discounts = report.invoice.lines.all(line => line.amount is none)
 
   [
     data_table.column("description", "Item", sortable: false, cell_class: "wrap"),
@@ -58,7 +60,7 @@ pub view LineTable(report: Report) {
 view Cell(report: Report, at: Size, field: Str) {
   line = report.invoice.lines.get(at) else return
 
-  priced: Role = if line.discount is none { :line_net(at) } else { :line_amount(at) }
+  priced: Role = if line.adjustments.is_empty() { :line_net(at) } else { :line_amount(at) }
 
   match field {
     "description" => <div class="item">
@@ -68,14 +70,49 @@ view Cell(report: Report, at: Size, field: Str) {
         <QuoteText quote={line.quote} role={priced}/>" · VAT {notation.percent(line.rate)}"
       </small>
       for number, note in line.notes key number { <small>{note}</small> }
+      if line.amount is none and not line.adjustments.is_empty() {
+        <Steps report={report} line={line} at={at}/>
+      }
     </div>
-    "amount" => if line.discount is not none { <Amount report={report} role={:line_amount(at)}/> }
-    "discount" => if line.discount is some(discount) {
+    "amount" => if line.amount is not none { <Amount report={report} role={:line_amount(at)}/> }
+    "discount" => if line.amount is not none and line.adjustments is [discount] {
       if discount.percent is some(percent) {
         <small class="rate">{notation.percent(percent)}</small>
       }
-      <Amount report={report} role={:line_discount(at)}/>
+      <Amount report={report} role={:line_adjustment(at, 0)}/>
     }
     else => <Amount report={report} role={:line_net(at)}/>
   }
+}
+
+// A line in UBL or CII may have many discounts and charges, so they stand below it and not beside
+// it.
+view Steps(report: Report, line: Line, at: Size) {
+  <dl class="steps">
+    <div><dt>"Amount"</dt><dd><Amount report={report} role={:line_amount(at)}/></dd></div>
+    for step, adjustment in line.adjustments key step {
+      <div>
+        <dt>
+          <span class="reason">{step_name(line, step, :english)}</span>
+          if adjustment.basis is some(basis) {
+            <span class="terms">
+              {basis_lead(adjustment.percent)}
+              if report.position(:line_basis(at, step)) is none {
+                // This basis counts as the line's amount, which has its mark just above.
+                <FigureButton role={:line_amount(at)} is_on_invoice class="factor">
+                  {notation.amount(basis.value)}
+                </FigureButton>
+              } else {
+                <Amount report={report} role={:line_basis(at, step)}/>
+              }
+            </span>
+          }
+        </dt>
+        <dd>
+          if adjustment.kind == :discount { "−" } else { "+" }
+          <Amount report={report} role={:line_adjustment(at, step)}/>
+        </dd>
+      </div>
+    }
+  </dl>
 }

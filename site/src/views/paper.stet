@@ -72,7 +72,9 @@ view Totals(report: Report) {
   <dl class="totals">
     <Total report={report} role={:total(:lines)}/>
     for at, adjustment in report.invoice.adjustments key at {
-      <Total report={report} role={:adjustment(at)}><Terms report={report} adjustment={adjustment} at={at}/></Total>
+      <Total report={report} role={:adjustment(at)}>
+        <Terms report={report} adjustment={adjustment} at={at}/>
+      </Total>
     }
     <Total report={report} role={:total(:discounts)} class="aside"/>
     <Total report={report} role={:total(:charges)} class="aside"/>

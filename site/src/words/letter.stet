@@ -103,7 +103,7 @@ fn Writer.mistake(self, entry: Entry) -> Text {
 
 fn Writer.heading(self, role: Role) -> Text {
   match role {
-    :line_amount(at) | :line_discount(at) | :line_net(at) =>
+    :line_amount(at) | :line_basis(at, _) | :line_adjustment(at, _) | :line_net(at) =>
       "{@name(role)} ({@report.invoice.lines[at].description})"
     else => @name(role)
   }

@@ -1,14 +1,14 @@
 // What the figures are called.
 import ../rules/figure { Role, Total }
-import ../rules/invoice { AdjustmentKind, Invoice }
+import ../rules/first_basis { basis_as_amount }
+import ../rules/invoice { AdjustmentKind, Invoice, Line }
 import ../rules/money { Percent }
 import ./notation { Language }
 
 pub fn english_name(role: Role, invoice: Invoice) -> Text {
   match role {
-    :line_amount(at) => "Line {invoice.lines[at].number} amount"
-    :line_discount(at) => "Line {invoice.lines[at].number} discount"
-    :line_net(at) => "Line {invoice.lines[at].number} net"
+    :line_amount(at) | :line_basis(at, _) | :line_adjustment(at, _) | :line_net(at) =>
+      "Line {invoice.lines[at].number} {english_part(role, invoice.lines[at])}"
     :basis(at) => "Basis of {adjustment_name(invoice, at, :english)}"
     :adjustment(at) => adjustment_name(invoice, at, :english)
     :tax_base(rate) => "Base for {notation.percent(rate, language: :english)}"
@@ -19,9 +19,8 @@ pub fn english_name(role: Role, invoice: Invoice) -> Text {
 
 pub fn german_name(role: Role, invoice: Invoice) -> Text {
   match role {
-    :line_amount(at) => "Position {invoice.lines[at].number}, Betrag vor Rabatt"
-    :line_discount(at) => "Position {invoice.lines[at].number}, Rabatt"
-    :line_net(at) => "Position {invoice.lines[at].number}, Nettobetrag"
+    :line_amount(at) | :line_basis(at, _) | :line_adjustment(at, _) | :line_net(at) =>
+      "Position {invoice.lines[at].number}, {german_part(role, invoice.lines[at])}"
     :basis(at) => "Grundbetrag für {adjustment_name(invoice, at, :german)}"
     :adjustment(at) => adjustment_name(invoice, at, :german)
     :tax_base(rate) => "Bemessungsgrundlage {notation.percent(rate)}"
@@ -30,14 +29,47 @@ pub fn german_name(role: Role, invoice: Invoice) -> Text {
   }
 }
 
+fn english_part(role: Role, line: Line) -> Text {
+  match role {
+    :line_amount(_) => if basis_as_amount(line) is none { "amount" } else { "amount (first basis)" }
+    :line_basis(_, step) => "basis of {step_name(line, step, :english)}"
+    :line_adjustment(_, step) => step_name(line, step, :english)
+    else => "net"
+  }
+}
+
+fn german_part(role: Role, line: Line) -> Text {
+  match role {
+    :line_amount(_) if basis_as_amount(line) is some(step) =>
+      "Grundbetrag für {step_name(line, step, :german)}"
+    :line_amount(_) => if line.amount is none { "Menge mal Preis" } else { "Betrag vor Rabatt" }
+    :line_basis(_, step) => "Grundbetrag für {step_name(line, step, :german)}"
+    :line_adjustment(_, step) => step_name(line, step, :german)
+    else => "Nettobetrag"
+  }
+}
+
+// What one of a line's discounts and charges is called, after the line's number.
+pub fn step_name(line: Line, step: Size, language: Language) -> Text {
+  titles = line.adjustments.map(it => {
+    name = title(it.kind, it.reason, language)
+    if it.reason.is_empty() and language == :english { name.lower_ascii() } else { name }
+  })
+
+  numbered(titles, step)
+}
+
 // The words that come before a basis on the invoice.
 pub fn basis_lead(percent: Percent?) -> Text {
   if percent is some(share) { "{notation.percent(share)} of " } else { "Flat sum, on a basis of " }
 }
 
-// Freight is often split between two rates, so adjustments that share a reason are numbered.
 fn adjustment_name(invoice: Invoice, at: Size, language: Language) -> Text {
-  titles = invoice.adjustments.map(it => title(it.kind, it.reason, language))
+  numbered(invoice.adjustments.map(it => title(it.kind, it.reason, language)), at)
+}
+
+// Freight is often split between two rates, so adjustments that share a reason are numbered.
+fn numbered(titles: [Text], at: Size) -> Text {
   if titles.count(other => other == titles[at]) == 1 { return titles[at] }
   "{titles[at]} ({titles[..at + 1].count(other => other == titles[at])})"
 }
@@ -48,28 +80,28 @@ fn title(kind: AdjustmentKind, reason: Str, language: Language) -> Text {
 
 table kind_name(kind: AdjustmentKind, language: Language) -> Str {
   :discount | :english => "Discount"
-  :discount | :german => "Rabatt"
-  :charge | :english => "Charge"
-  :charge | :german => "Zuschlag"
+  :discount | :german  => "Rabatt"
+  :charge   | :english => "Charge"
+  :charge   | :german  => "Zuschlag"
 }
 
 table total_name(total: Total, language: Language) -> Str {
-  :lines   | :english => "Sum of lines"
-  :lines   | :german  => "Summe der Positionen"
+  :lines     | :english => "Sum of lines"
+  :lines     | :german  => "Summe der Positionen"
   :discounts | :english => "Sum of discounts"
-  :discounts | :german => "Summe der Nachlässe"
-  :charges | :english => "Sum of charges"
-  :charges | :german => "Summe der Zuschläge"
-  :net     | :english => "Net total"
-  :net     | :german  => "Gesamtbetrag netto"
-  :tax     | :english => "Total VAT"
-  :tax     | :german  => "Umsatzsteuer gesamt"
-  :gross   | :english => "Gross total"
-  :gross   | :german  => "Gesamtbetrag brutto"
-  :prepaid | :english => "Already paid"
-  :prepaid | :german  => "Anzahlung"
-  :rounding | :english => "Rounding"
-  :rounding | :german => "Rundungsbetrag"
-  :due     | :english => "Amount due"
-  :due     | :german  => "Zahlbetrag"
+  :discounts | :german  => "Summe der Nachlässe"
+  :charges   | :english => "Sum of charges"
+  :charges   | :german  => "Summe der Zuschläge"
+  :net       | :english => "Net total"
+  :net       | :german  => "Gesamtbetrag netto"
+  :tax       | :english => "Total VAT"
+  :tax       | :german  => "Umsatzsteuer gesamt"
+  :gross     | :english => "Gross total"
+  :gross     | :german  => "Gesamtbetrag brutto"
+  :prepaid   | :english => "Already paid"
+  :prepaid   | :german  => "Anzahlung"
+  :rounding  | :english => "Rounding"
+  :rounding  | :german  => "Rundungsbetrag"
+  :due       | :english => "Amount due"
+  :due       | :german  => "Zahlbetrag"
 }

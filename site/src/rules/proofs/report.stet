@@ -7,15 +7,13 @@ proof fn entries_are_the_amounts(entries: [Entry], figures: [Figure], invoice: I
     times_listed(figures, role) == Int(has_figure(invoice, role))
   }
 
-  require every figure in figures { repeats(figure, amount_for(invoice, figure.role)) }
+  require every figure in figures { is_as_stated(figure, invoice) }
   claim entries.all_distinct(entry => entry.figure.role)
   claim every role: Role {
     has_figure(invoice, role) == any entry in entries { entry.figure.role == role }
   }
 
-  claim every entry in entries {
-    repeats(entry.figure, amount_for(invoice, entry.figure.role))
-  }
+  claim every entry in entries { is_as_stated(entry.figure, invoice) }
 }
 
 proof fn entries_follow_the_arithmetic(audit: Audit, figures: [Figure], invoice: Invoice) {
@@ -28,7 +26,7 @@ proof fn entries_follow_the_arithmetic(audit: Audit, figures: [Figure], invoice:
 spec fn is_audit_of(audit: Audit, figures: [Figure], invoice: Invoice) -> Bool {
   are_entries_for(audit.entries, figures)
     and are_faithful(figures, invoice)
-    and every figure in figures { repeats(figure, amount_for(invoice, figure.role)) }
+    and every figure in figures { is_as_stated(figure, invoice) }
 }
 
 spec fn follows_the_arithmetic(entry: Entry, invoice: Invoice) -> Bool {

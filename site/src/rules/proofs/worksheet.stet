@@ -6,7 +6,8 @@ spec type Stage = line(Int) | adjustment(Int) | groups | totals | end
 
 spec fn comes_before(role: Role, stage: Stage) -> Bool {
   match role {
-    :line_amount(at) | :line_discount(at) | :line_net(at) => if stage is :line(next) {
+    :line_amount(at) | :line_basis(at, _) | :line_adjustment(at, _) | :line_net(at) => if stage
+        is :line(next) {
       at < next
     } else {
       true
@@ -44,7 +45,7 @@ spec fn has_reached(figures: [Figure], invoice: Invoice, stage: Stage) -> Bool {
 
 spec fn is_labeled(figure: Figure, invoice: Invoice) -> Bool {
   has_figure(invoice, figure.role)
-    and repeats(figure, amount_for(invoice, figure.role))
+    and is_as_stated(figure, invoice)
     and (figure.role != :total(:lines) or figure.formula.step == :sum)
     and figure.taxed_at == rate_for(invoice, figure.role)
     and figure.is_deducted
