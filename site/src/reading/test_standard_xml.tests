@@ -175,6 +175,21 @@ pub fn simple_invoice() -> TestInvoice {
   }
 }
 
+// 500 pieces at 25.00 per 100, charged per piece, less a flat 10.00. The buyer owes the VAT.
+pub fn per_piece_invoice() -> TestInvoice {
+  (category, net) = (Category { code: "AE", rate: "0" }, "12490.00")
+  adjustments: List<TestAdjustment> = [TestAdjustment { amount: "10.00" }]
+  TestInvoice {
+    lines: [TestLine { quantity: "500", price: "25.00", per: "100", category, adjustments, net }],
+    groups: [TestGroup { category, base: net, tax: "0.00", exemption: "Reverse charge" }],
+    total_lines: net,
+    net,
+    tax: "0.00",
+    gross: net,
+    due: net,
+  }
+}
+
 // The simple invoice, with all that's shown beside the figures.
 pub fn wordy_xml(syntax: Syntax) -> Text {
   var invoice = simple_invoice()

@@ -3,7 +3,7 @@
 import ./audit { Entry, stated_total }
 import ./figure { Role }
 import ./formula { PriceBase, Pricing, Step, cents_after }
-import ./money { Euros, Fine, Money, Number, Percent, nearest }
+import ./money { Euros, Exact, Fine, Money, Number, Percent, nearest }
 import ./report { Report }
 
 pub type Cause =
@@ -28,8 +28,19 @@ spec fn gives_stated(cause: Cause, report: Report, entry: Entry) -> Bool {
   (stated, meant) = (entry.figure.stated.units, entry.from_stated.units)
   match cause {
     :group_missing => entry.figure.source is none
-    :other_price_base(_, _) | :unit_price_rounded =>
-      step is :priced(pricing) and prices_at(cause, pricing, stated)
+    :other_price_base(_, _) | :unit_price_rounded => match step {
+      :priced(pricing) => prices_at(cause, pricing, stated)
+      // The line's amount is one of the parts, and is off by just as much as the net is.
+      :sum => terms is [first, ..]
+        and not first.is_subtracted
+        and report.audit.entries[first.figure].figure.formula.step is :priced(pricing)
+        and prices_at(
+          cause,
+          pricing,
+          report.audit.entries[first.figure].figure.stated.units + stated - meant,
+        )
+      else => false
+    }
     :other_percent(agreed, used) => step == :percent(agreed)
       and stated == cents_after(:percent(used), stated_total(terms, report.audit.entries))
     :left_out(_) | :counted_twice(_) | :wrong_sign(_) =>
@@ -84,9 +95,14 @@ pub fn likely_cause(report: Report, entry: Entry) -> Cause? {
     return :tax_by_item
   }
 
-  if is_misrounded(report, entry) { return :misrounded }
+  formula = entry.figure.formula
+  if is_misrounded(formula.step.exact(report.audit.sum_as_stated(formula.terms)), entry.stated()) {
+    return :misrounded
+  }
 
-  in_step = match entry.figure.formula.step {
+  if cause_in_unstated_amount(report, entry) is some(cause) { return cause }
+
+  in_step = match formula.step {
     :priced(pricing) => pricing_cause(pricing, entry.stated())
     :percent(agreed) => percent_used(report, entry).map(used => Cause.other_percent(agreed, used))
     :sum => sum_cause(report, entry)
@@ -108,10 +124,24 @@ fn is_taxed_by_item(report: Report, rate: Percent, stated: Money) -> Bool {
 }
 
 // The figure is less than a cent from the exact result, but on the wrong side of it.
-fn is_misrounded(report: Report, entry: Entry) -> Bool {
-  formula = entry.figure.formula
-  exact = formula.step.exact(report.audit.sum_as_stated(formula.terms))
-  (entry.stated().units * exact.denominator - exact.numerator).abs() < exact.denominator
+fn is_misrounded(exact: Exact, stated: Money) -> Bool {
+  (stated.units * exact.denominator - exact.numerator).abs() < exact.denominator
+}
+
+// Where the file doesn't state a line's amount, a slip in that first shows in the line's net.
+fn cause_in_unstated_amount(report: Report, entry: Entry) -> Cause? {
+  if entry.figure.role is not :line_net(_) or entry.figure.formula.step != :sum { return none }
+  first = try entry.figure.formula.terms.first()
+  amount = report.entry_at(first.figure).figure
+  :priced(pricing) = amount.formula.step else return none
+  if first.is_subtracted or not amount.is_worked_out() { return none }
+
+  used = try Money.of(amount.stated + entry.own_error())
+  if is_misrounded(amount.formula.step.exact(0), used) {
+    :misrounded
+  } else {
+    pricing_cause(pricing, used)
+  }
 }
 
 fn pricing_cause(pricing: Pricing, stated: Money) -> Cause? {

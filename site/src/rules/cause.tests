@@ -1,4 +1,6 @@
 import ../reading/reader { read_invoice }
+import ../reading/syntax { Syntax }
+import ../reading/test_standard_xml { per_piece_invoice }
 import ../samples { Sample }
 import ./test_xml { group_xml, invoice_xml, line_xml, totals_xml }
 
@@ -41,4 +43,21 @@ test "a near miss isn't put down to rounding, to tax by item or to swapped digit
   expect causes_after("2940.16", "4920.16") == [none]
   expect causes(Sample.tax_by_line.xml.replace("49.80", "49.81").replace("311.80", "311.81"))
     == [none]
+}
+
+test "a slip in a line's amount is recognized in its net, if the file doesn't state that amount" {
+  (price, net, cause) = each(
+    ("25.00", "12490", some(Cause.other_price_base(100, 1))),
+    ("25.40", "115", some(Cause.unit_price_rounded)),
+    ("25.001", "115", some(Cause.misrounded)),
+    ("25.00", "125", some(Cause.left_out(:line_adjustment(0, 0)))),
+    ("25.00", "12491", none),
+  )
+  var invoice = per_piece_invoice()
+  (invoice.lines[0].price, invoice.lines[0].net) = (price, net)
+  expect causes(invoice.xml(each(Syntax.all)))[0] == cause
+}
+
+test "a stated amount that's right isn't suspected of a slip in the line's net" {
+  expect causes(Sample.per_hundred.xml.replace("419.52", "44137.92"))[0] is none
 }

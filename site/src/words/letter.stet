@@ -2,7 +2,7 @@
 import ../rules/audit { Entry }
 import ../rules/cause { Cause, likely_cause }
 import ../rules/figure { Role }
-import ../rules/formula { Term }
+import ../rules/formula { Pricing, Term }
 import ../rules/money { Euros }
 import ../rules/report { Report }
 import ./causes { english_cause, german_cause }
@@ -121,12 +121,14 @@ fn Writer.calculation(self, entry: Entry) -> Text {
       base = if terms.size == 1 { @sum(terms) } else { "[{@sum(terms)}]" }
       "{base} × {notation.percent(rate, language: @language)}"
     }
-    :priced(pricing) => {
-      quantity = notation.number(pricing.quantity, language: @language)
-      price = notation.price(pricing.price, language: @language)
-      "{quantity} × {price} €{if pricing.per > 1 { " ÷ {pricing.per}" } else { "" }}"
-    }
+    :priced(pricing) => @product(pricing)
   }
+}
+
+fn Writer.product(self, pricing: Pricing) -> Text {
+  quantity = notation.number(pricing.quantity, language: @language)
+  price = notation.price(pricing.price, language: @language)
+  "{quantity} × {price} €{if pricing.per > 1 { " ÷ {pricing.per}" } else { "" }}"
 }
 
 fn Writer.sum(self, terms: [Term]) -> Text {
@@ -141,7 +143,12 @@ fn Writer.sum(self, terms: [Term]) -> Text {
   var text = ""
   for at, term in terms {
     if term.is_subtracted { text += " − " } else if at > 0 { text += " + " }
-    text += @euros(@report.entry_at(term.figure).stated())
+    part = @report.entry_at(term.figure).figure
+    text += if part.is_worked_out() and part.formula.step is :priced(pricing) {
+      @product(pricing)
+    } else {
+      @euros(part.stated)
+    }
   }
 
   text.trim()

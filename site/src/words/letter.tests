@@ -1,3 +1,5 @@
+import ../reading/syntax { Syntax }
+import ../reading/test_standard_xml { per_piece_invoice }
 import ../rules/test_judge { judge }
 import ../rules/test_printer { report_on }
 import ../rules/test_supplier { Faults, Order, bill }
@@ -49,6 +51,12 @@ test "a missing tax group isn't said to state zero" {
   body =
     write_letter(report_of(invoice_xml(line_xml(5, 5, 19) + totals_xml(5, 5, 0))), :english).body
   expect body.contains("1. Base for 19%\nWe calculate 5.00 €")
+}
+
+test "a letter works out a line's amount that the supplier's file doesn't state" {
+  body = write_letter(report_of(per_piece_invoice().xml(each(Syntax.all))), :german).body
+  expect body.contains("1. Position 10, Nettobetrag (Part)\n")
+  expect body.contains("115,00 € (500 × 25,00 € ÷ 100 − 10,00 €). Der Preis gilt je 100 Einheiten,")
 }
 
 test "whatever the invoice gives as an address, the link opens the letter, and adds nothing to it" (
