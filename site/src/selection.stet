@@ -1,10 +1,11 @@
 // The figure that the clerk is looking into.
 import ./rules/figure { Role, Source }
-import ./rules/invoice { Quote }
+import ./rules/invoice { ListPrice, Quote }
 import ./rules/report { Report }
 
-// A quantity or a price is shown as a part of the figure that it goes into.
-pub type Part = amount | quantity | price
+// A quantity or a price is shown as a part of the figure that it goes into. What goes into none is
+// shown with the figure that it stands beside.
+pub type Part = amount | quantity | price | list_price | price_change | foreign_tax
 pub data Selection { role: Role, part: Part }
 
 // The windows in which views/documents.css puts the diagram beside the invoice.
@@ -48,6 +49,9 @@ pub fn Selection.source(self, report: Report) -> Source? {
     :amount => report.entry_at(at).figure.source
     :quantity => quote_of(@role, report)?.quantity.source
     :price => quote_of(@role, report)?.price.source
+    :list_price => (try list_price_of(@role, report)).price?.source
+    :price_change => (try list_price_of(@role, report)).change?.amount.source
+    :foreign_tax => report.invoice.totals.foreign_tax?.amount.source
   }
 }
 
@@ -57,4 +61,8 @@ fn quote_of(role: Role, report: Report) -> Quote? {
     :adjustment(at) if report.invoice.adjustments[at].method is :quoted(quote) => quote
     else => none
   }
+}
+
+fn list_price_of(role: Role, report: Report) -> ListPrice? {
+  if role is :line_amount(at) | :line_net(at) { report.invoice.lines[at].list_price } else { none }
 }

@@ -4,26 +4,32 @@ import ../rules/invoice { Amount, Invoice }
 import ./element { Element, Problem }
 
 pub fn refuse_leftovers(root: Element, invoice: Invoice) {
-  check_amounts(root, starts_of_amounts(invoice))
+  check_amounts(root, starts_of_amounts(invoice), invoice.totals.foreign_tax?.amount.source.start)
 }
 
-fn check_amounts(element: Element, kept: Set<Size>) fails Problem {
-  if element.name.ends_with("Amount") {
-    if not kept.has(element.source.start) {
+// Returns none for an amount in euros. One that names no currency has the invoice's.
+pub fn foreign_currency(amount: Element) -> Text? {
+  currency = (try amount.attributes.get("currencyID")).trim()
+  if currency == "EUR" { none } else { currency }
+}
+
+fn check_amounts(element: Element, in_euros: Set<Size>, foreign_tax: Size?) fails Problem {
+  if element.name.ends_with("Amount") and element.source.start != foreign_tax {
+    if foreign_currency(element) is some(currency) {
+      fail element.problem("is in “{currency}”, but the page checks only amounts in euros.")
+    }
+
+    if not in_euros.has(element.source.start) {
       fail element.problem(
         "is an amount that the page can't place. Skipping it could blame an honest supplier."
       )
     }
-
-    if element.attributes.get("currencyID") is some(currency) and currency.trim() != "EUR" {
-      fail element.problem("is in “{currency}”, but the page checks only amounts in euros.")
-    }
   }
 
-  for child in element.children { check_amounts(child, kept) }
+  for child in element.children { check_amounts(child, in_euros, foreign_tax) }
 }
 
-// Where the element of each of the invoice's amounts and prices starts.
+// Where the element of each of the invoice's amounts and prices in euros starts.
 fn starts_of_amounts(invoice: Invoice) -> Set<Size> {
   totals = invoice.totals
   var amounts: List<Amount?> = [
@@ -40,6 +46,11 @@ fn starts_of_amounts(invoice: Invoice) -> Set<Size> {
   var starts = Set<Size>()
   for line in invoice.lines {
     starts.add(line.quote.price.source.start)
+    if line.list_price is some(list) {
+      if list.price is some(price) { starts.add(price.source.start) }
+      if list.change is some(change) { starts.add(change.amount.source.start) }
+    }
+
     amounts.push(line.net)
     for adjustment in line.adjustments { amounts += [adjustment.basis, adjustment.amount] }
   }

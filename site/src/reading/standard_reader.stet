@@ -1,10 +1,12 @@
 // Reads an XRechnung, or the XML of a ZUGFeRD invoice.
+import ../rules/formula { PriceBase }
 import ../rules/invoice {
-  Adjustment, AdjustmentKind, Amount, Invoice, Line, LineAdjustment, Party, Quote, TaxGroup, Totals,
+  Adjustment, AdjustmentKind, Amount, ForeignTax, Invoice, Line, LineAdjustment, ListPrice,
+  PriceChange, Party, Quote, TaxGroup, Totals,
 }
 import ../rules/money { Percent }
 import ./element { Problem }
-import ./leftovers { refuse_leftovers }
+import ./leftovers { foreign_currency, refuse_leftovers }
 import ./standard_values { amount_of, date_of, number_of, percent_of, price_base_of, truth_of }
 import ./syntax { Field, Node }
 
@@ -98,6 +100,7 @@ fn is_for_vat(registration: Node) -> Bool {
 
 fn read_line(line: Node) -> Line {
   quantity = line.required(:quantity)
+  per = line.optional(:price_base).map(base => price_base_of(base)) else 1
   Line {
     number: line.required_text(:line_number),
     description: line.required_text(:item_name),
@@ -106,11 +109,25 @@ fn read_line(line: Node) -> Line {
       quantity: number_of(quantity),
       unit: unit_name(quantity.attribute("unitCode")),
       price: number_of(line.required(:price)),
-      per: line.optional(:price_base).map(base => price_base_of(base)) else 1,
+      per,
     },
+    list_price: read_list_price(line, per),
     rate: read_rate(line.required(:line_category)),
     adjustments: read_line_adjustments(line),
     net: amount_of(line.required(:line_net)),
+  }
+}
+
+fn read_list_price(line: Node, net_per: PriceBase) -> ListPrice? {
+  price = line.optional(:list_price).map(it => number_of(it))
+  change = line.all(:price_change)
+    .first()
+    .map(it => PriceChange { kind: read_kind(it), amount: number_of(it.required(:amount)) })
+  if price is none and change is none { return none }
+  ListPrice {
+    price,
+    per: line.optional(:list_base).map(base => price_base_of(base)) else net_per,
+    change,
   }
 }
 
@@ -187,17 +204,36 @@ fn read_tax_groups(root: Node) -> Map<Percent, TaxGroup> {
 
 fn read_totals(root: Node) -> Totals {
   totals = root.required(:totals)
+  (tax, foreign_tax) = read_total_taxes(root)
   Totals {
     lines: amount_of(totals.required(:total_lines)),
     discounts: optional_amount(totals, :discounts),
     charges: optional_amount(totals, :charges),
     net: amount_of(totals.required(:total_net)),
-    tax: optional_amount(root, :total_tax),
+    tax,
+    foreign_tax,
     gross: amount_of(totals.required(:total_gross)),
     prepaid: optional_amount(totals, :prepaid),
     rounding: optional_amount(totals, :rounding),
     due: amount_of(totals.required(:due)),
   }
+}
+
+// A total VAT that isn't in euros is in a second currency if it stands beside one that is, or if
+// the invoice names that currency for its tax. Any that isn't taken here is left over, and so
+// refused.
+fn read_total_taxes(root: Node) -> (Amount?, ForeignTax?) {
+  stated = root.all(:total_tax)
+  in_euros = stated.first_where(it => foreign_currency(it.element) is none)
+  var foreign: ForeignTax? = none
+  for total in stated {
+    currency = foreign_currency(total.element) else continue
+    if foreign is none and (in_euros is not none or root.texts(:tax_currency).has(currency)) {
+      foreign = ForeignTax { currency, amount: amount_of(total) }
+    }
+  }
+
+  (in_euros.map(total => amount_of(total)), foreign)
 }
 
 fn optional_amount(parent: Node, field: Field) -> Amount? { amount_of(try parent.optional(field)) }

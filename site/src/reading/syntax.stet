@@ -7,9 +7,11 @@ pub type Syntax = ubl | cii
 const trade = "SupplyChainTradeTransaction"
 const agreement = "{trade}/ApplicableHeaderTradeAgreement"
 const settlement = "{trade}/ApplicableHeaderTradeSettlement"
+const summation = "{settlement}/SpecifiedTradeSettlementHeaderMonetarySummation"
 const delivery = "{trade}/ApplicableHeaderTradeDelivery/ActualDeliverySupplyChainEvent"
 const payment = "{settlement}/SpecifiedTradeSettlementPaymentMeans"
 const line_settlement = "SpecifiedLineTradeSettlement"
+const gross_price = "SpecifiedLineTradeAgreement/GrossPriceProductTradePrice"
 const net_price = "SpecifiedLineTradeAgreement/NetPriceProductTradePrice"
 
 // A path starts at the element that the comment above it names.
@@ -26,13 +28,14 @@ pub table Field   | ubl: Str                                   | cii: Str {
   iban            | "PaymentMeans/PayeeFinancialAccount/ID"    | "{payment}/PayeePartyCreditorFinancialAccount/IBANID"
   document        | "AdditionalDocumentReference"              | "{agreement}/AdditionalReferencedDocument"
   currency        | "DocumentCurrencyCode"                     | "{settlement}/InvoiceCurrencyCode"
+  tax_currency    | "TaxCurrencyCode"                          | "{settlement}/TaxCurrencyCode"
   seller          | "AccountingSupplierParty/Party"            | "{agreement}/SellerTradeParty"
   buyer           | "AccountingCustomerParty/Party"            | "{agreement}/BuyerTradeParty"
   line            | "InvoiceLine"                              | "{trade}/IncludedSupplyChainTradeLineItem"
   adjustment      | "AllowanceCharge"                          | "{settlement}/SpecifiedTradeAllowanceCharge"
   tax_group       | "TaxTotal/TaxSubtotal"                     | "{settlement}/ApplicableTradeTax"
-  total_tax       | "TaxTotal/TaxAmount"                       | "{settlement}/SpecifiedTradeSettlementHeaderMonetarySummation/TaxTotalAmount"
-  totals          | "LegalMonetaryTotal"                       | "{settlement}/SpecifiedTradeSettlementHeaderMonetarySummation"
+  total_tax       | "TaxTotal/TaxAmount"                       | "{summation}/TaxTotalAmount"
+  totals          | "LegalMonetaryTotal"                       | summation
 
   // A party.
   legal_name      | "PartyLegalEntity/RegistrationName"        | "Name"
@@ -63,6 +66,9 @@ pub table Field   | ubl: Str                                   | cii: Str {
   quantity        | "InvoicedQuantity"                         | "SpecifiedLineTradeDelivery/BilledQuantity"
   price           | "Price/PriceAmount"                        | "{net_price}/ChargeAmount"
   price_base      | "Price/BaseQuantity"                       | "{net_price}/BasisQuantity"
+  list_price      | "Price/AllowanceCharge/BaseAmount"         | "{gross_price}/ChargeAmount"
+  list_base       | "Price/BaseQuantity"                       | "{gross_price}/BasisQuantity"
+  price_change    | "Price/AllowanceCharge"                    | "{gross_price}/AppliedTradeAllowanceCharge"
   line_category   | "Item/ClassifiedTaxCategory"               | "{line_settlement}/ApplicableTradeTax"
   line_adjustment | "AllowanceCharge"                          | "{line_settlement}/SpecifiedTradeAllowanceCharge"
   line_net        | "LineExtensionAmount"                      | "{line_settlement}/SpecifiedTradeSettlementLineMonetarySummation/LineTotalAmount"

@@ -29,12 +29,18 @@ pub data LineAdjustment {
   amount: Amount,
 }
 
+// What the price was before a discount or, rarely, a charge. A file may state either part alone.
+// It's only shown, since the net price already allows for it.
+pub data ListPrice { price: Stated<Number>?, per: PriceBase, change: PriceChange? }
+pub data PriceChange { kind: AdjustmentKind, amount: Stated<Number> }
+
 pub data Line {
   // The supplier's own, or else the line's place on the invoice.
   number: Text,
   description: Text,
   notes: List<Text> = [],
   quote: Quote,
+  list_price: ListPrice? = none,
   rate: Percent,
   // The amount before a discount, which only the page's own format states.
   amount: Amount? = none,
@@ -57,6 +63,9 @@ pub data Adjustment {
 
 pub data TaxGroup { base: Amount, tax: Amount, exemption_reason: Text = "" }
 
+// The total VAT in a second currency, which is only shown.
+pub data ForeignTax { currency: Text, amount: Amount }
+
 // The page's own format always states the total VAT, and never a rounding or the two sums.
 pub data Totals {
   lines: Amount,
@@ -64,6 +73,7 @@ pub data Totals {
   charges: Amount? = none,
   net: Amount,
   tax: Amount?,
+  foreign_tax: ForeignTax? = none,
   gross: Amount,
   prepaid: Amount?,
   rounding: Amount? = none,

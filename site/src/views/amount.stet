@@ -2,7 +2,7 @@
 import page
 import ../rules/audit { Entry }
 import ../rules/figure { Role }
-import ../rules/invoice { Quote }
+import ../rules/invoice { ListPrice, Quote }
 import ../rules/report { Report }
 import ../selection { Part, Selection }
 import ../words/names { english_name }
@@ -57,6 +57,18 @@ pub view QuoteText(quote: Quote, role: Role) {
     "{notation.price(quote.price.value)} €"
   </FigureButton>
   if quote.per > 1 { " per {quote.per}" }
+}
+
+pub view ListPriceText(list: ListPrice, role: Role) {
+  "List price"
+  if list.price is some(price) {
+    " "<FigureButton role={role} part={:list_price} is_on_invoice class="factor">"{notation.price(price.value)} €"</FigureButton>
+  }
+  if list.change is some(change) {
+    if change.kind == :discount { " less " } else { " plus " }
+    <FigureButton role={role} part={:price_change} is_on_invoice class="factor">"{notation.price(change.amount.value)} €"</FigureButton>
+  }
+  if list.per > 1 { " per {list.per}" }
 }
 
 pub view FigureButton(

@@ -6,7 +6,7 @@ import ../rules/invoice { Line }
 import ../rules/report { Report }
 import ../words/names { basis_lead, step_name }
 import ../words/notation
-import ./amount { Amount, FigureButton, QuoteText, amount_pixels }
+import ./amount { Amount, FigureButton, ListPriceText, QuoteText, amount_pixels }
 
 // The room on the invoice, on an office screen. Rows that need more become cards.
 const paper_pixels = 575
@@ -69,6 +69,7 @@ view Cell(report: Report, at: Size, field: Str) {
       <small>
         <QuoteText quote={line.quote} role={priced}/>" · VAT {notation.percent(line.rate)}"
       </small>
+      if line.list_price is some(list) { <small><ListPriceText list={list} role={priced}/></small> }
       for number, note in line.notes key number { <small>{note}</small> }
       if line.amount is none and not line.adjustments.is_empty() {
         <Steps report={report} line={line} at={at}/>

@@ -4,7 +4,7 @@ import ../rules/invoice { Adjustment, Invoice, Party }
 import ../rules/report { Report }
 import ../words/names { basis_lead, english_name }
 import ../words/notation
-import ./amount { Amount, QuoteText }
+import ./amount { Amount, FigureButton, QuoteText }
 import ./line_table { LineTable }
 
 pub view Paper(report: Report) {
@@ -83,6 +83,7 @@ view Totals(report: Report) {
       <Total report={report} role={role} class="aside"/>
     }
     <Total report={report} role={:total(:tax)}/>
+    <ForeignTax invoice={report.invoice}/>
     <Total report={report} role={:total(:gross)} class="ruled"/>
     <Total report={report} role={:total(:prepaid)}/>
     <Total report={report} role={:total(:rounding)}/>
@@ -99,6 +100,20 @@ view Total(report: Report, role: Role, children: view(), ...div) {
     <dt>{english_name(role, report.invoice)} children()</dt>
     <dd>
       if is_deducted { "−" }<Amount report={report} role={role}/>
+    </dd>
+  </div>
+}
+
+view ForeignTax(invoice: Invoice) {
+  foreign = invoice.totals.foreign_tax else return
+  beside: Role = if invoice.totals.tax is none { :total(:gross) } else { :total(:tax) }
+
+  <div class="aside foreign">
+    <dt>"Total VAT in {foreign.currency}"<small>"Not checked"</small></dt>
+    <dd>
+      <FigureButton role={beside} part={:foreign_tax} is_on_invoice class="factor">
+        {notation.amount(foreign.amount.value)}
+      </FigureButton>
     </dd>
   </div>
 }

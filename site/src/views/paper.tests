@@ -1,6 +1,8 @@
 import test_tabs { css, open_tab }
 import ../reading/syntax { Syntax }
+import ../reading/test_cases { elements_of, with_foreign_tax }
 import ../reading/test_standard_xml { wordy_xml }
+import ../rules/money { Fine }
 import ../samples { Sample }
 import ../test_steps { drop, inspect, open_sample }
 
@@ -62,4 +64,32 @@ test "an XRechnung shows its parties, dates, notes, terms and attachments" {
     "Ab Werk", "Danke", "Tax exemption: Reverse charge", "Payment terms: 30 Tage netto",
     "Attachment: a.pdf", "Attachment: Zeugnis",
   ]
+}
+
+test "every amount in an XRechnung is on the invoice, and leads to its element" {
+  set_time_limit(3m)
+  xml = with_foreign_tax(each(Syntax.all))
+  tab = open_tab("/")
+  drop(tab, "a.xml", xml)
+
+  // This goes through the invoice's buttons by the keyboard, beginning with line 10's quantity.
+  var reached = Set<Text>()
+  tab.focus("2.500")
+  for _ in 0..tab.count(css(".paper :is(.stated, .factor)")) {
+    tab.press("enter")
+    reached.add(
+      tab.texts(css(".paper [aria-current=true]"))[0].replace(" €", "")
+        + " "
+        + tab.texts(css(".place"))[0]
+    )
+    tab.press("escape")
+    tab.press("tab")
+  }
+
+  for element in elements_of(xml).filter(it => it.name.ends_with("Amount")) {
+    shown = notation.price(Fine.read(element.text) else panic("it's a number"))
+    expect reached.has("{shown} XML line {element.source.line} {element.source.path}")
+  }
+
+  expect tab.texts(css(".foreign dt")) == ["Total VAT in CHF Not checked"]
 }
