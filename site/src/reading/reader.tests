@@ -20,7 +20,7 @@ test "an invoice is read as it's stated" {
 }
 
 test "a number that would have to be guessed at or rounded is refused" {
-  text = each("419,52", "419.525", "", "419.52 €", "1.419.52")
+  text = each("419,52", "419.525", "125.0000", "", "419.52 €", "1.419.52")
   expect refusal("419.52", text)
     == "<Net> has “{text}”, but needs an amount such as 1234.50, with at most two decimals."
 }

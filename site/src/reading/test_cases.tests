@@ -43,3 +43,23 @@ pub fn with_foreign_tax(syntax: Syntax) -> Text {
 
   real_xml(syntax).replace(before, "{added}\n{before}")
 }
+
+// Line 10's price per hundred is charged per piece, and all the rest carries that.
+pub fn charged_per_piece(syntax: Syntax) -> Text {
+  line = "465.00>46500.00 46.50>4650.00 418.50>41850.00 8.37>837.00 422.13>41025.00"
+  rest = "596.13>41199.00 527.13>41130.00 15.81>1233.90 559.82>39944.60 106.37>7589.47"
+  totals = "628.82>40013.60 111.20>7594.30 740.02>47607.90 540.00>47407.88"
+  restated(real_xml(syntax), "{line} {rest} {totals}")
+}
+
+// The line of the file that has this text, with its line break.
+pub fn line_with(xml: Str, text: Str) -> Text {
+  "{xml.lines().first_where(line => line.contains(text)) else panic("no line has that text")}\n"
+}
+
+pub fn without_last_line(xml: Str) -> Text {
+  line = elements_of(xml)
+      .last_where(it => it.name is "InvoiceLine" | "IncludedSupplyChainTradeLineItem")
+    else panic("the invoice has a line")
+  xml[..line.source.start] + xml[line.source.end..]
+}

@@ -1,4 +1,6 @@
 import test_tabs { BoundingBox, BrowserTab, css, open_tab }
+import ../reading/syntax { Syntax }
+import ../reading/test_cases { charged_per_piece }
 import ../rules/test_shortcuts { net_from_lines_xml }
 import ../rules/test_xml { freight_xml, long_invoice_xml, wide_invoice_xml }
 import ../test_steps { drop, inspect, open_sample }
@@ -137,6 +139,30 @@ test "clicking an amount on the invoice brings its box into view, even out of a 
     inspect(tab, name)
     expect_both_in_view(tab, name)
   }
+}
+
+test "on an office screen, all of a real invoice's line can be read, clicked and found in the diagram" {
+  set_time_limit(120s)
+  tab = open_at(1366, 768, charged_per_piece(each(Syntax.all)))
+  for name in [
+    "Amount due",
+    "Line 10 amount (first basis)",
+    "Line 10 Mengenrabatt",
+    "Line 10 basis of Aktionsrabatt",
+    "Line 10 Aktionsrabatt",
+    "Line 10 Legierungszuschlag",
+    "Basis of Treuerabatt",
+  ] {
+    inspect(tab, name)
+    expect tab.texts(css("#inspector h2")) == [name]
+    expect_both_in_view(tab, name)
+    expect not tab.overflows_horizontally(
+      css("html, .lines, .lines td, .steps, .totals, .scroller, .box .value, .working td")
+    )
+  }
+
+  tab.click(css(".steps .factor", text: "46.500,00"))
+  expect tab.texts(css("#inspector h2")) == ["Line 10 amount (first basis)"]
 }
 
 test "the page doesn't jump to a diagram that's below the invoice" {
