@@ -10,7 +10,7 @@ It's written in Stet, whose pages are experimental. It has been tried only in Ch
 
 ## Using it
 
-- Drop XML files anywhere, or pick one of the five **Samples**. Each gets a tab.
+- Drop XML files anywhere, or pick one of the seven **Samples**. Each gets a tab.
 - On the invoice and in the diagram, red is a mistake, and amber only carries one forward.
 - Click any amount for its working, and for its line in the XML. From there, click an input to follow it back. If the diagram is beside the invoice, the amount's box comes into view too.
 - **Write to the supplier** gives a letter in German or English, to copy or, unless it's long, to open as an email. That's addressed if the invoice gives one plain address.

@@ -19,6 +19,8 @@ test "each sample has the mistakes that its title promises" {
   expect causes(Sample.tax_by_line.xml) == [:tax_by_item]
   expect causes(Sample.misprint.xml) == [:digits_swapped]
   expect causes(Sample.clean.xml).is_empty()
+  expect causes(Sample.xrechnung.xml) == [:other_price_base(100, 1)]
+  expect causes(Sample.zugferd.xml) == [:left_out(:adjustment(2))]
 }
 
 test "the other usual slips are recognized" {

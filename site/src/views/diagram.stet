@@ -15,7 +15,7 @@ const letter_pixels = 6
 pub view Diagram(report: Report) {
   live layout = lay_out(graph_of(report, selection.selected?.role))
   live least_box_pixels =
-    max(max(amount_pixels(report.audit.entries), rate_name_pixels(report)) + 18, 96)
+    max(max(amount_pixels(report.audit.entries), name_pixels(report)) + 18, 96)
 
   <section class="diagram" aria-labelledby="diagram-title">
     <header>
@@ -47,6 +47,14 @@ pub view Diagram(report: Report) {
       </div>
     </div>
   </section>
+}
+
+fn name_pixels(report: Report) -> Int { max(rate_name_pixels(report), line_name_pixels(report)) }
+
+// A line's name may be cut short, but only after its number.
+fn line_name_pixels(report: Report) -> Int {
+  longest = report.invoice.lines.map(line => line.number.char_count()).max() else 0
+  "Line …".char_count() * letter_pixels + longest * (letter_pixels + 1)
 }
 
 // A base's name ends in its rate, which mustn't be cut short either.
@@ -90,13 +98,8 @@ view FigureBox(report: Report, role: Role) {
   entry = report.entry(role)
   standing = standing_of(report, role)
 
-  // The supplier names the adjustments, so those names may not fit.
   name = english_name(role, report.invoice)
-  tip = if role is :basis(_) | :adjustment(_) or is_step_in_standard(role, report) {
-    some(name)
-  } else {
-    none
-  }
+  tip = if has_suppliers_name(role, report) { some(name) } else { none }
 
   <FigureButton role={role} class="box" data-standing={standing.name} data-tip={tip}>
     <span class="name">{name}</span>
@@ -106,9 +109,15 @@ view FigureBox(report: Report, role: Role) {
   </FigureButton>
 }
 
-fn is_step_in_standard(role: Role, report: Report) -> Bool {
-  role is :line_amount(at) | :line_basis(at, _) | :line_adjustment(at, _)
-    and report.invoice.lines[at].amount is none
+// These names may not fit. In the page's own format, a line's figures have short, fixed ones.
+fn has_suppliers_name(role: Role, report: Report) -> Bool {
+  match role {
+    :basis(_) | :adjustment(_) => true
+    :line_amount(at) | :line_basis(at, _) | :line_adjustment(at, _) =>
+      report.invoice.lines[at].amount is none
+    :line_net(at) => report.invoice.lines[at].number != "{at + 1}"
+    else => false
+  }
 }
 
 view FoldedBox(report: Report, section: Section, node: Node) {

@@ -179,6 +179,11 @@ test "a diagram that's below the invoice, or on paper, has its whole height" {
   expect is_within(tab.bounding_box(css(".canvas")), tab.bounding_box(css(".scroller")))
 }
 
+test "a line's own number isn't cut short in its box's name" {
+  tab = open_at(390, 800, charged_per_piece(:ubl).replace(">20<", ">4500012345-00020<"))
+  expect tab.bounding_box(css(".box .name", text: "Line 4500012345-00020 net")).width > 140.0
+}
+
 test "a rate isn't cut short in its box's name" {
   tab = open_at(390, 800, long_invoice_xml(1, []).replace("19.000000", "18.888888"))
   expect tab.texts(css(".box .name")).has("Base for 18.888888%")

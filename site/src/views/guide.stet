@@ -33,9 +33,21 @@ view Guide(on.close) {
       </li>
       <li>"Quantities, prices, rates and flat sums are taken as stated."</li>
     </ul>
+    <h2>"XRechnung and ZUGFeRD"</h2>
+    <ul>
+      <li>
+        "Open an XRechnung, or the XML of a ZUGFeRD invoice, in UBL or CII. It has to be in euros, and can't be a credit note."
+      </li>
+      <li>
+        "A percentage is taken of the basis that's stated with it. A basis that doesn't follow from the line, or from the lines at its rate, is taken as stated."
+      </li>
+      <li>
+        "A list price and a VAT total in a second currency are only shown. A file with an amount that the page can't place is refused."
+      </li>
+    </ul>
     <h2>"The format"</h2>
     <p>
-      "The page reads this simplified format, and not full XRechnung or ZUGFeRD. Numbers in it have a decimal point and no thousands separator."
+      "The page also reads this simplified format of its own. Numbers in it have a decimal point and no thousands separator."
     </p>
     <div><code_view.Code text={example} title="example.xml"/></div>
   </dialog.Sheet>

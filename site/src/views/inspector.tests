@@ -109,6 +109,18 @@ test "an invoice that's all on one line shows just the element" {
   expect not tab.has_text(css(".source"), "<Prepaid>")
 }
 
+test "an element with a long path and long neighbors shows without scrolling" {
+  set_time_limit(120s)
+  tab = open_sample(each(Sample.xrechnung, :zugferd))
+  tab.resize(1366, 768)
+  for name in ["Amount due", "Line 10 basis of Aktionsrabatt", "Line 10 net", "VAT at 7%"] {
+    inspect(tab, name)
+    (marked, pane) =
+      (tab.bounding_box(css(".source [class*=marked]")), tab.bounding_box(css(".source")))
+    expect (name, marked.y + marked.height <= pane.y + pane.height) == (name, true)
+  }
+}
+
 test "Escape closes the inspector and gives the focus back, and another invoice closes it too" {
   tab = open_tab("/")
   tab.click("186")
