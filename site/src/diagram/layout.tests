@@ -1,4 +1,6 @@
 import ../rules/test_printer { report_on }
+import ../rules/test_standard_printer { standard_report }
+import ../rules/test_standard_supplier
 import ../rules/test_supplier { Faults, Order }
 import ../rules/test_xml { group_xml, long_invoice_xml }
 import ../samples { Sample }
@@ -54,4 +56,13 @@ test "the model supplier's invoices are laid out tidily, whichever ways it takes
   faults: Faults,
 ) {
   expect_tidy(lay_out(graph_of(report_on(faults.on(order)), none)))
+}
+
+test "so are those in UBL and CII" (
+  order: test_standard_supplier.Order,
+  faults: test_standard_supplier.Faults,
+) {
+  expect_tidy(
+    lay_out(graph_of(standard_report(test_standard_supplier.bill(order, faults: faults)), none))
+  )
 }

@@ -1,6 +1,8 @@
 import ../rules/figure { Role }
 import ../rules/test_printer { report_on }
 import ../rules/test_shortcuts { gross_from_bases_xml, net_from_lines_xml, vat_from_lines_xml }
+import ../rules/test_standard_printer { standard_report }
+import ../rules/test_standard_supplier
 import ../rules/test_supplier { Faults, Order, bill }
 import ../rules/test_xml { group_xml, invoice_xml, line_xml, totals_xml }
 import ../samples { Sample }
@@ -89,8 +91,13 @@ fn expect_checkable(column: [(Text, Text)]) {
     value = millionths(text)
     if label == "= Total" { expect value == total }
     if label.starts_with("= In place of") {
-      (last_label, last_text) = column[at - 1]
-      afresh = if last_label == "Rounded to cents" { millionths(last_text) } else { total }
+      // A sum of no charges has no row before it.
+      afresh = if column.get(at - 1) is some(("Rounded to cents", rounded)) {
+        millionths(rounded)
+      } else {
+        total
+      }
+
       expect value == if label.ends_with("taken off") { -afresh } else { afresh }
       total = 0
     }
@@ -135,6 +142,22 @@ test "a carried figure follows, to the cent, from the stated figures that its wo
     for row in shown {
       input = report.entry_at(row.input else continue).figure.role
       expect millionths(row.from_stated) == i128(sent.printed[input]) * 10_000
+    }
+  }
+}
+
+test "in UBL and CII too, each working adds up, and leads to a carried figure's stated amount" (
+  order: test_standard_supplier.Order,
+  faults: test_standard_supplier.Faults,
+) {
+  report = standard_report(test_standard_supplier.bill(order, faults: faults))
+  for entry in report.audit.entries {
+    shown = working(report, entry)
+    expect_checkable(shown.map(row => (row.label, row.from_stated)))
+    expect_checkable(shown.map(row => (row.label, row.correct)))
+    expect shown[shown.size - 1].correct == notation.amount(entry.correct)
+    if entry.verdict == :carried {
+      expect shown[shown.size - 1].from_stated == notation.amount(entry.stated())
     }
   }
 }
