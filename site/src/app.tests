@@ -1,6 +1,8 @@
 import test_tabs { BrowserTab, css, open_tab }
+import ./reading/syntax { Syntax }
+import ./reading/test_standard_xml { crowded_invoice }
 import ./rules/test_xml { long_invoice_xml }
-import ./test_steps { drop, open_sample }
+import ./test_steps { drop, inspect, open_sample }
 
 with test_tabs
 
@@ -80,6 +82,19 @@ test "an invoice of nearly 2 MB is checked to its last line" {
   drop(tab, "long.xml", long_invoice_xml(15_000, [14_999]))
   expect tab.texts(css(".summary :is(.where, dd)"))
     == ["Line 15000 net", "178.501,19 €", "178.500,00 €"]
+}
+
+test "an XRechnung of nearly 2 MB, with all the discounts that it may have, is checked" {
+  set_time_limit(3m)
+  (syntax, lines) = each((Syntax.ubl, 690), (Syntax.cii, 420))
+  xml = crowded_invoice(lines, 20).xml(syntax)
+  expect 1_800_000 < xml.size <= 2_000_000
+  tab = open_tab("/")
+  drop(tab, "long.xml", xml)
+  expect tab.texts(css(".summary .where")) == ["Line {lines} net"]
+  expect tab.texts(css(".summary .effect")) == ["It adds 1,00 € to the amount due."]
+  inspect(tab, "Line 1 basis of discount (20)")
+  expect tab.count(css(".working td button")) > 1
 }
 
 test "random clicking and typing never breaks the page" {

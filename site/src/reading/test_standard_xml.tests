@@ -190,6 +190,32 @@ pub fn per_piece_invoice() -> TestInvoice {
   }
 }
 
+// Each line is worth 1,000.00 at 0%, less `steps` flat discounts of 1.00, and the invoice has 100
+// more. Each has a basis that rests on those before it. The last line's net is 1.00 too high.
+pub fn crowded_invoice(line_count: Size, steps: Size) -> TestInvoice {
+  category = Category { code: "Z", rate: "0" }
+  adjustments = List.filled_by(steps, at => TestAdjustment { basis: "{1000 - at}", amount: "1" })
+  sum = line_count * (1000 - steps) + 1
+  net = "{sum - 100}"
+  TestInvoice {
+    lines: List.filled_by(line_count, at => TestLine {
+      number: "{at + 1}",
+      price: "1000",
+      category,
+      adjustments,
+      net: "{1000 - steps + Int(at + 1 == line_count)}",
+    }),
+    adjustments: List.filled_by(100, at => TestAdjustment { basis: "{sum - at}", amount: "1", category }),
+    groups: [TestGroup { category, base: net, tax: "0" }],
+    total_lines: "{sum}",
+    discounts: "100",
+    net,
+    tax: "0",
+    gross: net,
+    due: net,
+  }
+}
+
 // The simple invoice, with all that's shown beside the figures.
 pub fn wordy_xml(syntax: Syntax) -> Text {
   var invoice = simple_invoice()
