@@ -14,6 +14,6 @@ pub table Sample | title: Str                               | xml: Str {
   tax_by_line    | "VAT rounded line by line"               | tax_by_line
   misprint       | "A misprint that goes no further"        | misprint
   clean          | "An invoice that adds up"                | clean
-  xrechnung | "XRechnung (UBL) with a wrong basis" | xrechnung
-  zugferd | "ZUGFeRD (CII) with a charge left out" | zugferd
+  xrechnung      | "XRechnung (UBL) with a wrong basis"     | xrechnung
+  zugferd        | "ZUGFeRD (CII) with a charge left out"   | zugferd
 }

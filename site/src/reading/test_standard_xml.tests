@@ -205,7 +205,11 @@ pub fn crowded_invoice(line_count: Size, steps: Size) -> TestInvoice {
       adjustments,
       net: "{1000 - steps + Int(at + 1 == line_count)}",
     }),
-    adjustments: List.filled_by(100, at => TestAdjustment { basis: "{sum - at}", amount: "1", category }),
+    adjustments: List.filled_by(100, at => TestAdjustment {
+      basis: "{sum - at}",
+      amount: "1",
+      category,
+    }),
     groups: [TestGroup { category, base: net, tax: "0" }],
     total_lines: "{sum}",
     discounts: "100",

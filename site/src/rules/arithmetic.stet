@@ -136,6 +136,43 @@ pub proof fn ways_agree(invoice: Invoice, role: Role, way: Way) {
   claim worked_out(invoice, role, way, :correct) == correct_cents(invoice, role)
 
   bases_add_up_to_net(invoice)
+  kinds_add_up(invoice, :correct)
+  if role is :basis(at) and invoice.adjustments.get(at) is some(it) {
+    earlier_ones_add_up(invoice, it.rate, at)
+  }
+
+  if role is :tax_base(rate) and has_one_rate(invoice, rate) {
+    prove adjustments_at(invoice, rate, :correct) == all_adjustments(invoice, :correct)
+  }
+}
+
+// A basis is either worked out by one of the ways, or taken as stated.
+pub proof fn basis_follows(invoice: Invoice, role: Role) {
+  require has_figure(invoice, role), role is :basis(_) | :line_basis(_, _)
+  claim any way: Way {
+    worked_out(invoice, role, way, :stated) == cents(invoice, role, :stated)
+  }
+
+  if role is :basis(at) and invoice.adjustments.get(at) is some(it) {
+    prove stated_before(invoice, it.rate, at) == adjustments_before(invoice, it.rate, at, :stated)
+  }
+
+  prove worked_out(invoice, role, Way { by_subtotals: true, by_sums: false }, :stated)
+      == cents(invoice, role, :stated)
+    or worked_out(invoice, role, Way { by_subtotals: false, by_sums: false }, :stated)
+      == cents(invoice, role, :stated)
+}
+
+pub proof fn one_rate_has_all(invoice: Invoice, rate: Percent) {
+  require has_one_rate(invoice, rate),
+    invoice.totals.discounts is none,
+    invoice.totals.charges is none
+  claim every reading: Reading {
+    summed_adjustments(invoice, reading) == adjustments_at(invoice, rate, reading)
+  } by {
+    kinds_add_up(invoice, reading)
+    prove adjustments_at(invoice, rate, reading) == all_adjustments(invoice, reading)
+  }
 }
 
 pub spec fn goods_at(invoice: Invoice, rate: Percent, by_subtotals: Bool, reading: Reading) -> Int {
@@ -330,7 +367,7 @@ pub spec fn are_stated_goods(invoice: Invoice, rate: Percent, amount: Int) -> Bo
     or (is_only_rate(invoice, rate) and amount == invoice.totals.lines.value.units)
 }
 
-spec fn stated_before(invoice: Invoice, rate: Percent, end: Int) -> Int {
+pub spec fn stated_before(invoice: Invoice, rate: Percent, end: Int) -> Int {
   range_list(0, end).sum(at => if invoice.adjustments.get(at) is some(it) and it.rate == rate {
     signed(it.kind, it.amount.value.units)
   } else {

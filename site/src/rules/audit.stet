@@ -120,6 +120,13 @@ fn Audit.add_next(edit self, figures: [Figure]) {
   at = @entries.size
   var entry = @entry_for(figures[at])
   for way in 0..figures[at].other_ways.size {
+    invariant is_same_figure(entry.figure, figures[at]) and is_judged(entry, @entries)
+    invariant if entry.verdict == :mistake {
+      every tried in 0..=way {
+        has_no_excuse(figures[at].stated, formulas_of(figures[at])[tried], @entries)
+      }
+    }
+
     doubt = @doubt(entry)
     if doubt == 0 { break }
 
@@ -134,6 +141,18 @@ fn Audit.add_next(edit self, figures: [Figure]) {
   @entries.push(entry)
 }
 
+// The entry's verdict is right for the one way that it takes.
+spec fn is_judged(entry: Entry, earlier: [Entry]) -> Bool {
+  figure = entry.figure
+  is_recomputed(entry, earlier)
+    and (entry.verdict == :right) == (figure.stated == entry.correct)
+    and match entry.verdict {
+      :right => true
+      :carried => has_wrong_input(entry, earlier) and follows_from_inputs(entry, earlier)
+      :mistake => has_no_excuse(figure.stated, figure.formula, earlier)
+    }
+}
+
 // Of a figure's ways, the first that leaves the least doubt is shown. To skip a subtotal that isn't
 // a mistake is more far-fetched than to take another way, or to pass over a misprint.
 fn Audit.doubt(self, entry: Entry) -> Int {
@@ -144,14 +163,7 @@ fn Audit.doubt(self, entry: Entry) -> Int {
 
 fn Audit.entry_for(self, figure: Figure) -> Entry {
   require every term in figure.formula.terms { term.figure < @entries.size }
-  claim if succeeds { result.figure == figure and is_recomputed(result, @entries) }
-  claim if succeeds {
-    (result.verdict == :right) == (figure.stated == result.correct) and match result.verdict {
-      :right => true
-      :carried => has_wrong_input(result, @entries) and follows_from_inputs(result, @entries)
-      :mistake => has_no_excuse(figure.stated, figure.formula, @entries)
-    }
-  }
+  claim if succeeds { result.figure == figure and is_judged(result, @entries) }
 
   (step, terms) = (figure.formula.step, figure.formula.terms)
   from_stated = step.apply(@sum_as_stated(terms)) else fail TooLarge {}

@@ -1,7 +1,7 @@
 // What it means for a figure's formula to say the same as arithmetic.stet. Only claims use this.
 import ./arithmetic { Reading, Way, cents, worked_out }
-import ./figure { Figure, formulas_of }
-import ./formula { Term, cents_after }
+import ./figure { Figure, Role, formulas_of }
+import ./formula { Formula, Term, cents_after }
 import ./invoice { Invoice }
 import ./statement { amount_for }
 
@@ -20,23 +20,23 @@ pub spec fn is_faithful(figure: Figure, earlier: [Figure], invoice: Invoice) -> 
   opaque
 
   (every formula in formulas_of(figure) {
-    any way: Way { gives(figure, formula.terms, way, earlier, invoice) }
+    any way: Way { gives(formula, figure.role, way, earlier, invoice) }
   })
     and every way: Way {
-      any formula in formulas_of(figure) { gives(figure, formula.terms, way, earlier, invoice) }
+      any formula in formulas_of(figure) { gives(formula, figure.role, way, earlier, invoice) }
     }
 }
 
 pub spec fn gives(
-  figure: Figure,
-  terms: [Term],
+  formula: Formula,
+  role: Role,
   way: Way,
   earlier: [Figure],
   invoice: Invoice,
 ) -> Bool {
-  (every term in terms { term.figure < earlier.size }) and every reading: Reading {
-    cents_after(figure.formula.step, terms_total(terms, earlier, invoice, reading))
-      == worked_out(invoice, figure.role, way, reading)
+  (every term in formula.terms { term.figure < earlier.size }) and every reading: Reading {
+    cents_after(formula.step, terms_total(formula.terms, earlier, invoice, reading))
+      == worked_out(invoice, role, way, reading)
   }
 }
 

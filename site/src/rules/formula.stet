@@ -57,3 +57,5 @@ pub fn Step.apply(self, total: i128) -> Money? {
 pub fn Term.sign(self) -> Int {
   if @is_subtracted { -1 } else { 1 }
 }
+
+pub fn Term.negated(self) -> Term { Term { ..self, is_subtracted: not @is_subtracted } }

@@ -1,8 +1,10 @@
 // An invoice with all that checking it has found.
-import ./arithmetic { Reading, Way, adds_up, cents, correct_cents, ways_agree, worked_out }
+import ./arithmetic {
+  Reading, Way, adds_up, basis_follows, cents, correct_cents, ways_agree, worked_out,
+}
 import ./audit { Audit, Entry, are_entries_for, correct_total, stated_total }
 import ./faithful { are_faithful, gives, is_as_stated, is_faithful, term_cents, terms_total }
-import ./figure { Figure, Role, formulas_of }
+import ./figure { Figure, Role, formulas_of, is_same_figure }
 import ./formula { Term }
 import ./invoice { Invoice }
 import ./money { Euros }
@@ -57,6 +59,23 @@ pub type Report {
   claim every number in 1..@traces.size { @traces[number - 1].mistake < @traces[number].mistake }
   // An invoice is passed as clean just when every figure is correct.
   claim @traces.is_empty() == adds_up(@invoice)
+
+// Nobody is blamed for what they may leave out, such as a line's amount or the sum of the charges.
+pub proof fn only_a_tax_group_is_missed(report: Report) {
+  claim every entry in report.audit.entries {
+    if entry.is_wrong() and entry.figure.source is none {
+      entry.figure.role is :tax_base(_) | :tax(_)
+    }
+  }
+}
+
+// Nor for what they chose to take a percentage of, unless that counts as a line's amount.
+pub proof fn no_basis_is_a_mistake(report: Report, entry: Entry) {
+  require report.audit.entries.has(entry), entry.figure.role is :basis(_) | :line_basis(_, _)
+  claim entry.verdict != :mistake
+
+  basis_follows(report.invoice, entry.figure.role)
+}
 
 pub fn Report.new(take invoice: Invoice) -> Report {
   claim if succeeds { identical(result.invoice, invoice) }

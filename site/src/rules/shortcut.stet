@@ -91,7 +91,12 @@ fn shortcut_past(skipped: Term, audit: Audit, figure: Figure, total: i128) -> Sh
   }
 
   input = audit.entries[skipped.figure]
-  for stand_in in stand_ins(input.figure, audit.entries) {
+  candidates = stand_ins(input.figure, audit.entries)
+  for at, stand_in in candidates {
+    invariant every tried in candidates[..at] {
+      not excuses(figure.stated, figure.formula, skipped, tried, audit.entries)
+    }
+
     has_wrong_term = stand_in.terms.any(term => audit.entries[term.figure].is_wrong())
     if not input.is_wrong() and not has_wrong_term { continue }
 
@@ -106,6 +111,8 @@ fn shortcut_past(skipped: Term, audit: Audit, figure: Figure, total: i128) -> Sh
 
 // A missing group states no base to take its tax from, so that's taken from the base's own terms.
 fn stand_ins(input: Figure, entries: [Entry]) -> List<Formula> {
+  claim result == afresh(input, entries)
+
   if input.role is :tax(_) and input.source is none and input.formula.terms is [base] {
     entries[base.figure].figure.formulas().map(way => Formula { ..way, step: input.formula.step })
   } else {

@@ -16,7 +16,8 @@ pub fn as_seen(sent: Bill) -> Bill {
     for step in 0..item.extras.size {
       stated = sent.printed.get(:line_basis(at, step)) else continue
       earlier = sent.order.on_line(at, step, sent.printed)
-      seen.order.items[at].extras[step].basis = basis_of(stated, [seen.printed[:line_amount(at)]], earlier)
+      seen.order.items[at].extras[step].basis =
+        basis_of(stated, [seen.printed[:line_amount(at)]], earlier)
       if counts and step == first {
         seen.order.items[at].extras[step].basis = :amount
         _ = seen.printed.swap_remove(:line_basis(at, step))
@@ -27,25 +28,38 @@ pub fn as_seen(sent: Bill) -> Bill {
   for at, extra in sent.order.extras {
     stated = sent.printed.get(:basis(at)) else continue
     goods = ways.map(way => sent.order.goods_at(extra.rate, sent.printed, way))
-    seen.order.extras[at].basis = basis_of(stated, goods, sent.order.extras_at(extra.rate, at, sent.printed))
+    seen.order.extras[at].basis =
+      basis_of(stated, goods, sent.order.extras_at(extra.rate, at, sent.printed))
   }
 
   seen
 }
 
 fn basis_of(stated: Int, wholes: [Int], earlier: Int) -> Basis {
-  if wholes.has(stated) { :whole } else if wholes.has(stated - earlier) { :running } else { :own(stated) }
+  if wholes.has(stated) {
+    :whole
+  } else if wholes.has(stated - earlier) {
+    :running
+  } else {
+    :own(stated)
+  }
 }
 
 pub fn judge_seen(seen: Bill) -> Map<Role, Verdict> {
   careful = seen.order.billed()
-  Map.of(seen.order.roles(), role => (role, if seen.printed[role] == careful.printed[role] {
-    Verdict.right
-  } else if follows(seen, role) or skips_an_input(seen, role) {
-    :carried
-  } else {
-    :mistake
-  }))
+  Map.of(
+    seen.order.roles(),
+    role => (
+      role,
+      if seen.printed[role] == careful.printed[role] {
+        Verdict.right
+      } else if follows(seen, role) or skips_an_input(seen, role) {
+        :carried
+      } else {
+        :mistake
+      },
+    ),
+  )
 }
 
 fn follows(seen: Bill, role: Role) -> Bool {

@@ -9,7 +9,9 @@ import ./report { Report }
 import ./test_standard_supplier { Bill, Extra }
 import ./test_supplier { Rate }
 
-pub fn standard_report(sent: Bill, syntax: Syntax = :ubl) -> Report { Report(read_invoice(standard_xml(sent, syntax))) }
+pub fn standard_report(sent: Bill, syntax: Syntax = :ubl) -> Report {
+  Report(read_invoice(standard_xml(sent, syntax)))
+}
 
 pub fn standard_xml(sent: Bill, syntax: Syntax) -> Text {
   order = sent.order
@@ -56,7 +58,15 @@ fn line(sent: Bill, at: Size) -> TestLine {
     price: "{Euros.units(item.price)}00",
     per: "{item.per.units}.0",
     category: category(item.rate),
-    adjustments: List.filled_by(item.extras.size, step => adjustment(sent, item.extras[step], :line_basis(at, step), :line_adjustment(at, step))),
+    adjustments: List.filled_by(
+      item.extras.size,
+      step => adjustment(
+        sent,
+        item.extras[step],
+        :line_basis(at, step),
+        :line_adjustment(at, step),
+      ),
+    ),
     net: amount(sent, :line_net(at)),
   }
 }
@@ -71,5 +81,9 @@ fn adjustment(sent: Bill, extra: Extra, basis: Role, role: Role) -> TestAdjustme
 }
 
 fn category(rate: Rate) -> Category {
-  if rate == :exempt { Category { code: "O", rate: "" } } else { Category { rate: "{rate.percent()}" } }
+  if rate == :exempt {
+    Category { code: "O", rate: "" }
+  } else {
+    Category { rate: "{rate.percent()}" }
+  }
 }

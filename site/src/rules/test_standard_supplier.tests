@@ -100,26 +100,33 @@ pub fn Order.calculated_roles(self) -> List<Role> {
 pub fn Order.work_out(self, role: Role, known: Ledger, way: Way) -> Int {
   match role {
     :line_amount(at) => @items[at].cents()
-    :line_basis(at, step) => @items[at].extras[step].basis_from(known[:line_amount(at)], @on_line(at, step, known))
-    :line_adjustment(at, step) =>
-      @items[at].extras[step].taken_of(known.get(:line_basis(at, step)) else known[:line_amount(at)])
-    :line_net(at) =>
-      (known.get(:line_amount(at)) else @items[at].cents()) + @on_line(at, @items[at].extras.size, known)
+    :line_basis(at, step) =>
+      @items[at].extras[step].basis_from(known[:line_amount(at)], @on_line(at, step, known))
+    :line_adjustment(at, step) => @items[at].extras[step].taken_of(
+      known.get(:line_basis(at, step)) else known[:line_amount(at)]
+    )
+    :line_net(at) => (known.get(:line_amount(at)) else @items[at].cents())
+      + @on_line(at, @items[at].extras.size, known)
     :total(:lines) => Rate.all.sum(rate => @lines_at(rate, known))
-    :basis(at) => @extras[at].basis_from(@goods_at(@extras[at].rate, known, way), @extras_at(@extras[at].rate, at, known))
+    :basis(at) => @extras[at].basis_from(
+      @goods_at(@extras[at].rate, known, way),
+      @extras_at(@extras[at].rate, at, known),
+    )
     :adjustment(at) => @extras[at].taken_of(known.get(:basis(at)) else 0)
     :total(:discounts) => @add_extras(false, known)
     :total(:charges) => @add_extras(true, known)
     :tax_base(percent) => {
       rate = Rate.all.first_where(it => it.percent() == percent) else panic("there's no such rate")
       uses_sums = way.from_other_sums and @rates().size == 1
-      @goods_at(rate, known, way) + if uses_sums { @summed_extras(known) } else { @extras_at(rate, @extras.size, known) }
+      @goods_at(rate, known, way)
+        + if uses_sums { @summed_extras(known) } else { @extras_at(rate, @extras.size, known) }
     }
     :tax(percent) => rounded(known[:tax_base(percent)] * (percent.units / 100_000), 1000)
     :total(:net) if way.from_bases => @rates().sum(rate => known[:tax_base(rate.percent())])
     :total(:net) => known[:total(:lines)] + @summed_extras(known)
     :total(:tax) => @rates().sum(rate => known[:tax(rate.percent())])
-    :total(:gross) => known[:total(:net)] + (known.get(:total(:tax)) else @work_out(:total(:tax), known, way))
+    :total(:gross) =>
+      known[:total(:net)] + (known.get(:total(:tax)) else @work_out(:total(:tax), known, way))
     :total(:prepaid) => Int(@prepaid else 0)
     :total(:rounding) => Int(@rounding else 0)
     :total(:due) => known[:total(:gross)] - (@prepaid else 0) + (@rounding else 0)
@@ -127,11 +134,17 @@ pub fn Order.work_out(self, role: Role, known: Ledger, way: Way) -> Int {
 }
 
 pub fn Order.on_line(self, at: Size, end: Size, known: Ledger) -> Int {
-  List.filled_by(end, step => @items[at].extras[step].sign() * known[:line_adjustment(at, step)]).sum()
+  List
+    .filled_by(end, step => @items[at].extras[step].sign() * known[:line_adjustment(at, step)])
+    .sum()
 }
 
 pub fn Order.goods_at(self, rate: Rate, known: Ledger, way: Way) -> Int {
-  if way.from_sum_of_lines and @items.all(it => it.rate == rate) { known[:total(:lines)] } else { @lines_at(rate, known) }
+  if way.from_sum_of_lines and @items.all(it => it.rate == rate) {
+    known[:total(:lines)]
+  } else {
+    @lines_at(rate, known)
+  }
 }
 
 fn Order.lines_at(self, rate: Rate, known: Ledger) -> Int {
@@ -139,20 +152,30 @@ fn Order.lines_at(self, rate: Rate, known: Ledger) -> Int {
 }
 
 pub fn Order.extras_at(self, rate: Rate, end: Size, known: Ledger) -> Int {
-  List.filled_by(end, at => Int(@extras[at].rate == rate) * @extras[at].sign() * known[:adjustment(at)]).sum()
+  List
+    .filled_by(
+      end,
+      at => Int(@extras[at].rate == rate) * @extras[at].sign() * known[:adjustment(at)],
+    )
+    .sum()
 }
 
 fn Order.add_extras(self, is_charge: Bool, known: Ledger) -> Int {
-  List.filled_by(@extras.size, at => Int(@extras[at].is_charge == is_charge) * known[:adjustment(at)]).sum()
+  List
+    .filled_by(@extras.size, at => Int(@extras[at].is_charge == is_charge) * known[:adjustment(at)])
+    .sum()
 }
 
 fn Order.summed_extras(self, known: Ledger) -> Int {
-  (known.get(:total(:charges)) else @add_extras(true, known)) - (known.get(:total(:discounts)) else @add_extras(false, known))
+  (known.get(:total(:charges)) else @add_extras(true, known))
+    - (known.get(:total(:discounts)) else @add_extras(false, known))
 }
 
 pub fn Item.cents(self) -> Int { rounded(@quantity * @price, @per.units) }
 
-fn Extra.sign(self) -> Int { if @is_charge { 1 } else { -1 } }
+fn Extra.sign(self) -> Int {
+  if @is_charge { 1 } else { -1 }
+}
 
 fn Extra.is_flat(self) -> Bool { @tenths is none or @basis is none }
 
@@ -165,7 +188,11 @@ fn Extra.basis_from(self, whole: Int, earlier: Int) -> Int {
 }
 
 fn Extra.taken_of(self, basis: Int) -> Int {
-  if @basis is not none and @tenths is some(tenths) { rounded(basis * tenths, 1000) } else { Int(@flat) }
+  if @basis is not none and @tenths is some(tenths) {
+    rounded(basis * tenths, 1000)
+  } else {
+    Int(@flat)
+  }
 }
 
 fn rounded(numerator: Int, denominator: Int) -> Int {
@@ -175,7 +202,8 @@ fn rounded(numerator: Int, denominator: Int) -> Int {
 
 // After a slip the supplier calculates on with the wrong amount, and after a misprint with the one
 // that it meant.
-pub data Faults { slips: List<Slip>, misprints: List<Slip> } where slips.size <= 3 and misprints.size <= 2
+pub data Faults { slips: List<Slip>, misprints: List<Slip> }
+  where slips.size <= 3 and misprints.size <= 2
 
 pub data Bill { order: Order, printed: Ledger }
 

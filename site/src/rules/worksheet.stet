@@ -1,17 +1,20 @@
 // Lists an invoice's figures in the order in which they're worked out, each with its formula.
 import ./arithmetic {
-  Reading, Way, adjustments_at, all_adjustments, all_bases, all_lines, all_taxes, cents, goods_at,
-  is_only_rate, line_net, lines_at, rates_of, signed_amount, worked_out,
+  Reading, Way, adjustment_amount, adjustments_before, adjustments_of, all_bases, all_lines,
+  all_taxes, are_stated_goods, cents, goods_at, has_one_rate, is_only_rate, line_net, lines_at,
+  on_line, one_rate_has_all, rates_of, signed_amount, stated_before, sum_or_parts,
+  summed_adjustments, worked_out,
 }
 import ./faithful { are_faithful, gives, is_as_stated, is_faithful, term_cents, terms_total }
-import ./figure { Figure, Role, Total }
+import ./figure { Figure, Role, formulas_of }
 import ./first_basis { basis_as_amount }
 import ./formula { Formula, Term, cents_after }
-import ./invoice { Adjustment, Amount, Invoice, Line }
+import ./invoice { Adjustment, AdjustmentKind, Amount, Invoice, Line, Quote }
 import ./money { Percent, TooLarge }
-import ./statement { amount_for, has_figure, has_rate, times_listed }
+import ./statement { amount_for, has_figure, has_rate, signed, times_listed }
 import ./tax {
-  counts_each_once, is_base, is_in_use, is_line_by_line, is_percent_of, line_by_line, tax_figures,
+  counts_each_once, has_other_ways, is_base, is_in_use, is_line_by_line, is_percent_of,
+  line_by_line, tax_figures,
 }
 
 part proofs/worksheet, proofs/sums, proofs/formulas
@@ -39,7 +42,9 @@ pub fn figures_of(invoice: Invoice) -> List<Figure> {
   sheet.add_adjustments()
   sheet.add_sums()
   sheet.add_taxes()
-  sheet.add_totals()
+  net = sheet.add_net()
+  gross = sheet.add_gross(net)
+  sheet.add_due(gross)
   sheet.figures
 }
 
@@ -63,7 +68,7 @@ fn Worksheet.add(
     is_deducted,
   }
 
-  proved require is_faithful(added, @figures, @invoice)
+  proved require has_its_ways(added, @figures, @invoice)
   claim @figures == old @figures + [added]
     and result.figure == old @figures.size
     and not result.is_subtracted
@@ -71,6 +76,7 @@ fn Worksheet.add(
     times_listed(@figures, other) == times_listed(old @figures, other) + Int(other == role)
   }
 
+  proof ways_are_faithful(added, @figures, @invoice)
   @figures.push(Figure {
     role,
     stated: amount.value,
@@ -105,70 +111,107 @@ fn Worksheet.add_lines(edit self) {
     _ = @add(:line_net(at), line.net, formula, taxed_at: taxed_at)
   }
 
-  sum = @sum_of(it => it.role is :line_net(_))
+  nets = @sum_of(it => it.role is :line_net(_))
   proof lines_add_up(@figures, @invoice, :line(lines.size))
-  proof terms_add_pile(sum.terms, @figures, :lines, @invoice)
-  _ = @add(:total(:lines), @invoice.totals.lines, sum, taxed_at: shared_rate)
+  proof terms_add_pile(nets.terms, @figures, :lines, @invoice)
+  _ = @add(:total(:lines), @invoice.totals.lines, nets, taxed_at: shared_rate)
 }
 
 // Adds the figures that come before a line's net amount, and returns the formula for that.
 fn Worksheet.add_line_steps(edit self, at: Size, line: Line) -> Formula {
-  proved require @invoice.lines.get(at) == line
-
-  priced = Formula { step: :priced(line.quote.pricing()) }
-  if line.adjustments.is_empty() { return priced }
-
-  var terms: List<Term> = [@add_line_amount(at, line, priced)]
-  for step, adjustment in line.adjustments {
-    basis = if adjustment.basis is some(stated) and basis_as_amount(line) != step {
-      @add_line_basis(at, step, stated, terms)
-    } else {
-      terms[0]
-    }
-
-    formula = match adjustment.percent {
-      some(percent) => Formula { step: :percent(percent), terms: [basis] }
-      none => given(adjustment.amount)
-    }
-
-    added = @add(:line_adjustment(at, step), adjustment.amount, formula)
-    terms.push(Term { ..added, is_subtracted: adjustment.kind == :discount })
+  proved require @invoice.lines.get(at) == line and has_reached(@figures, @invoice, :line(at))
+  claim if succeeds {
+    has_reached(@figures, @invoice, :step(at, line.adjustments.size))
+      and every way: Way { gives(result, :line_net(at), way, @figures, @invoice) }
   }
 
-  Formula { step: :sum, terms }
+  if line.adjustments.is_empty() { return priced(line.quote) }
+
+  var terms: List<Term> = [@add_line_amount(at, line)]
+  for step in 0..line.adjustments.size {
+    invariant has_reached(@figures, @invoice, :step(at, step))
+    invariant is_line_so_far(terms, @figures, @invoice, at, step)
+
+    terms.push(@add_line_adjustment(at, step, line, terms))
+  }
+
+  sum(terms)
 }
 
-fn Worksheet.add_line_amount(edit self, at: Size, line: Line, priced: Formula) -> Term {
+fn Worksheet.add_line_amount(edit self, at: Size, line: Line) -> Term {
+  proved require @invoice.lines.get(at) == line and not line.adjustments.is_empty()
+  proved require has_reached(@figures, @invoice, :line(at))
+  claim if succeeds {
+    has_reached(@figures, @invoice, :step(at, 0))
+      and is_term_for(result, :line_amount(at), @figures)
+  }
+
   stated = if basis_as_amount(line) is some(step) {
     line.adjustments[step].basis
   } else {
     line.amount
   }
 
-  if stated is some(amount) { return @add(:line_amount(at), amount, priced) }
+  formula = priced(line.quote)
+  if stated is some(amount) { return @add(:line_amount(at), amount, formula) }
 
-  amount_priced = priced.step.apply(0) else fail TooLarge {}
-  @figures.push(Figure { role: :line_amount(at), stated: amount_priced, formula: priced })
+  figure = Figure {
+    role: :line_amount(at),
+    stated: formula.step.apply(0) else fail TooLarge {},
+    formula,
+  }
+
+  proof ways_are_faithful(figure, @figures, @invoice)
+  @figures.push(figure)
   Term { figure: @figures.size - 1 }
 }
 
-// `so_far` is the line's amount, and then the discounts and charges before this one.
-fn Worksheet.add_line_basis(
+// `so_far` is the line's amount, and then the discounts and charges before this one. Returns the
+// term that comes next.
+fn Worksheet.add_line_adjustment(
   edit self,
   at: Size,
   step: Size,
-  basis: Amount,
+  line: Line,
   so_far: List<Term>,
 ) -> Term {
-  formula = if @adds_up_to([so_far[0]], basis) {
-    Formula { step: :sum, terms: [so_far[0]] }
-  } else if @adds_up_to(so_far, basis) {
-    Formula { step: :sum, terms: so_far }
+  proved require @invoice.lines.get(at) == line and step < line.adjustments.size
+  proved require has_reached(@figures, @invoice, :step(at, step))
+  proved require is_line_so_far(so_far, @figures, @invoice, at, step)
+  claim has_reached(@figures, @invoice, :step(at, step + 1))
+  claim is_line_so_far(so_far + [result], @figures, @invoice, at, step + 1)
+
+  adjustment = line.adjustments[step]
+  basis = if adjustment.basis is some(stated) and basis_as_amount(line) != step {
+    @add(:line_basis(at, step), stated, @line_basis(at, step, stated, so_far))
   } else {
-    given(basis)
+    so_far[0]
   }
 
-  @add(:line_basis(at, step), basis, formula)
+  formula = match adjustment.percent {
+    some(percent) => Formula { step: :percent(percent), terms: [basis] }
+    none => given(adjustment.amount)
+  }
+
+  added = @add(:line_adjustment(at, step), adjustment.amount, formula)
+  term = if adjustment.kind == :discount { added.negated() } else { added }
+  proof line_goes_on(so_far, term, old @figures, @figures, @invoice, at, step)
+  term
+}
+
+// A basis follows from the line's amount, or else from that with the earlier discounts and charges.
+// Any other is taken as stated.
+fn Worksheet.line_basis(self, at: Size, step: Size, basis: Amount, so_far: List<Term>) -> Formula {
+  proved require amount_for(@invoice, :line_basis(at, step)) == basis
+  proved require every figure in @figures { is_as_stated(figure, @invoice) }
+  proved require is_line_so_far(so_far, @figures, @invoice, at, step)
+  claim every way: Way {
+    gives(result, :line_basis(at, step), way, @figures, @invoice)
+  }
+
+  amount: List<Term> = [so_far[0]]
+  if @adds_up_to(amount, basis) { return sum(amount) }
+  if @adds_up_to(so_far, basis) { sum(so_far) } else { given(basis) }
 }
 
 fn Worksheet.add_adjustments(edit self) {
@@ -183,28 +226,27 @@ fn Worksheet.add_adjustment(edit self, at: Size, adjustment: Adjustment) {
     and @invoice.adjustments.get(at) == adjustment
   claim has_reached(@figures, @invoice, :adjustment(at + 1))
 
-  basis = adjustment.basis.map(stated => @add_basis(at, stated, adjustment.rate))
+  rate = adjustment.rate
+  basis = if adjustment.basis is some(stated) { some(@add_basis(at, stated, rate)) } else { none }
   formula = match adjustment.method {
     :flat => given(adjustment.amount)
-    :quoted(quote) => Formula { step: :priced(quote.pricing()) }
+    :quoted(quote) => priced(quote)
     :percent(percent) => Formula {
       step: :percent(percent),
-      terms: if basis is some(term) { [term] } else { @lines_at(adjustment.rate) },
+      terms: if basis is some(term) { [term] } else { @lines_at(rate) },
     }
   }
 
   other_ways = line_by_line(formula.terms, @figures)
-  proof if adjustment.method is :percent(_) {
-    goods_add_up(@figures, @invoice, at, adjustment.rate)
-    terms_add_pile(formula.terms, @figures, :goods(adjustment.rate), @invoice)
-    lines_replace_their_sum(
-      other_ways,
+  proof if adjustment.method is :percent(_) and basis is none {
+    pile_has_both_ways(
       formula.terms,
+      other_ways,
       @figures,
       @invoice,
-      at,
-      adjustment.rate,
-      :goods(adjustment.rate),
+      :adjustment(at),
+      rate,
+      :goods(rate),
     )
   }
 
@@ -213,7 +255,7 @@ fn Worksheet.add_adjustment(edit self, at: Size, adjustment: Adjustment) {
     adjustment.amount,
     formula,
     other_ways: other_ways,
-    taxed_at: adjustment.rate,
+    taxed_at: rate,
     is_deducted: adjustment.kind == :discount,
   )
 }
@@ -221,14 +263,36 @@ fn Worksheet.add_adjustment(edit self, at: Size, adjustment: Adjustment) {
 // A basis follows from the lines at its rate, or else from those with the earlier discounts and
 // charges. Any other is taken as stated.
 fn Worksheet.add_basis(edit self, at: Size, basis: Amount, rate: Percent) -> Term {
-  for terms in [@lines_at(rate), @sum_of(it => it.taxed_at == rate).terms] {
-    other_ways = line_by_line(terms, @figures)
-    if @adds_up_to(terms, basis) or other_ways.any(lines => @adds_up_to(lines, basis)) {
-      return @add(:basis(at), basis, Formula { step: :sum, terms }, other_ways: other_ways)
-    }
+  proved require has_reached(@figures, @invoice, :adjustment(at))
+  proved require @invoice.adjustments.get(at) is some(it) and it.basis == basis and it.rate == rate
+  claim has_reached(@figures, @invoice, :after_basis(at))
+    and is_term_for(result, :basis(at), @figures)
+
+  goods = @lines_at(rate)
+  so_far = @sum_of(it => it.taxed_at == rate).terms
+  (by_goods, by_all) = (line_by_line(goods, @figures), line_by_line(so_far, @figures))
+  proof {
+    pile_has_both_ways(goods, by_goods, @figures, @invoice, :adjustment(at), rate, :goods(rate))
+    pile_has_both_ways(so_far, by_all, @figures, @invoice, :adjustment(at), rate, :taxed(rate))
+    prove stated_before(@invoice, rate, at) == adjustments_before(@invoice, rate, at, :stated)
   }
 
-  @add(:basis(at), basis, given(basis))
+  if @adds_up_either_way(goods, by_goods, basis) {
+    @add(:basis(at), basis, sum(goods), other_ways: by_goods)
+  } else if @adds_up_either_way(so_far, by_all, basis) {
+    @add(:basis(at), basis, sum(so_far), other_ways: by_all)
+  } else {
+    @add(:basis(at), basis, given(basis))
+  }
+}
+
+fn Worksheet.adds_up_either_way(
+  self,
+  terms: [Term],
+  other_ways: [List<Term>],
+  amount: Amount,
+) -> Bool {
+  @adds_up_to(terms, amount) or (other_ways is [other] and @adds_up_to(other, amount))
 }
 
 fn Worksheet.lines_at(self, rate: Percent) -> List<Term> {
@@ -239,19 +303,35 @@ fn Worksheet.add_sums(edit self) {
   proved require has_reached(@figures, @invoice, :adjustment(@invoice.adjustments.size))
   claim has_reached(@figures, @invoice, :groups)
 
-  if @invoice.totals.discounts is some(sum) { @add_sum(:discounts, sum) }
-  if @invoice.totals.charges is some(sum) { @add_sum(:charges, sum) }
+  if @invoice.totals.discounts is some(discounts) {
+    _ = @add(:total(:discounts), discounts, @sum_of_kind(:discount), is_deducted: true)
+  }
+
+  if @invoice.totals.charges is some(charges) {
+    _ = @add(:total(:charges), charges, @sum_of_kind(:charge))
+  }
 }
 
-fn Worksheet.add_sum(edit self, total: Total, sum: Amount) {
-  is_deducted = total == :discounts
-  parts = @sum_of(it => it.role is :adjustment(_) and it.is_deducted == is_deducted).terms
-  terms = parts.map(part => Term { figure: part.figure })
-  _ = @add(:total(total), sum, Formula { step: :sum, terms }, is_deducted: is_deducted)
+// A discount is taken off its base, but counts upward in the sum of the discounts.
+fn Worksheet.sum_of_kind(self, kind: AdjustmentKind) -> Formula {
+  proved require has_adjustments(@figures, @invoice, @invoice.adjustments.size)
+  claim result.step == :sum and are_within(result.terms, @figures)
+  claim every reading: Reading {
+    terms_total(result.terms, @figures, @invoice, reading)
+      == adjustments_of(@invoice, kind, reading)
+  }
+
+  terms = @sum_of(it => it.role is :adjustment(_) and it.is_deducted == (kind == :discount)).terms
+  proof terms_add_pile(terms, @figures, :kind(kind), @invoice)
+  proof kind_adds_up(@figures, @invoice, kind)
+  sum(if kind == :discount { terms.map(term => term.negated()) } else { terms })
 }
 
 // The sum of the lines with the discounts and charges. A sum of those stands for its parts.
 fn Worksheet.sum_of_items(self) -> Formula {
+  claim result.step == :sum
+    and counts_each_once(result.terms, @figures, it => is_in(it, items_of(@invoice)))
+
   (has_discounts, has_charges) =
     (@invoice.totals.discounts is not none, @invoice.totals.charges is not none)
   @sum_of(it => match it.role {
@@ -263,13 +343,20 @@ fn Worksheet.sum_of_items(self) -> Formula {
 
 // On an invoice with one rate, the base may use the sums as the net total does.
 fn Worksheet.ways_by_sums(self) -> Map<Percent, List<List<Term>>> {
+  proved require has_reached(@figures, @invoice, :groups)
+  claim every rate: Percent {
+    are_ways_by_sums(result.get(rate) else [], @figures, @invoice, rate)
+  }
+
   var ways = Map<Percent, List<List<Term>>>()
   if @invoice.totals.discounts is none and @invoice.totals.charges is none { return ways }
 
   rate = @invoice.lines.first()?.rate else return ways
   if @invoice.lines.all(it => it.rate == rate) and @invoice.adjustments.all(it => it.rate == rate) {
     terms = @sum_of_items().terms
-    ways[rate] = [terms] + line_by_line(terms, @figures)
+    by_lines = line_by_line(terms, @figures)
+    proof pile_has_both_ways(terms, by_lines, @figures, @invoice, :groups, rate, items_of(@invoice))
+    ways[rate] = [terms] + by_lines
   }
 
   ways
@@ -277,62 +364,28 @@ fn Worksheet.ways_by_sums(self) -> Map<Percent, List<List<Term>>> {
 
 fn Worksheet.add_taxes(edit self) {
   proved require has_reached(@figures, @invoice, :groups)
-  claim has_reached(@figures, @invoice, :totals)
+  claim has_reached(@figures, @invoice, :net)
 
   proof rates_are_the_invoices(@figures, @invoice)
-  taxes = tax_figures(@figures, @invoice.tax_groups, more_ways: @ways_by_sums())
-  proof taxes_are_faithful(@figures, taxes, @invoice)
+  more_ways = @ways_by_sums()
+  taxes = tax_figures(@figures, @invoice.tax_groups, more_ways: more_ways)
+  proof taxes_are_faithful(@figures, taxes, more_ways, @invoice)
   @figures.append(taxes)
-}
-
-fn Worksheet.add_totals(edit self) {
-  proved require has_reached(@figures, @invoice, :totals)
-  claim has_reached(@figures, @invoice, :end)
-
-  totals = @invoice.totals
-  proof groups_add_up(@figures, @invoice)
-  net = @add_net()
-  taxes = @sum_of(it => it.role is :tax(_))
-  proof terms_add_pile(taxes.terms, @figures, :taxes, @invoice)
-
-  // If the total VAT is left out, its parts go straight into the gross total.
-  vat: List<Term> = if totals.tax is some(tax) {
-    [@add(:total(:tax), tax, taxes)]
-  } else {
-    taxes.terms
-  }
-
-  var due: List<Term> = [
-    @add(:total(:gross), totals.gross, Formula { step: :sum, terms: [net] + vat }),
-  ]
-  if totals.prepaid is some(prepaid) {
-    due.push(Term { ..@add(:total(:prepaid), prepaid, given(prepaid)), is_subtracted: true })
-  }
-
-  if totals.rounding is some(rounding) {
-    due.push(@add(:total(:rounding), rounding, given(rounding)))
-  }
-
-  _ = @add(:total(:due), totals.due, Formula { step: :sum, terms: due })
 }
 
 // The net total follows from the items, and also from the tax bases. The way that the supplier
 // seems to have taken comes first.
 fn Worksheet.add_net(edit self) -> Term {
-  proved require has_reached(@figures, @invoice, :totals)
-  claim result.figure == old @figures.size and not result.is_subtracted
-  claim @figures.last() is some(added)
-    and @figures == old @figures + [added]
-    and added.role == :total(:net)
-    and is_labeled(added, @invoice)
+  proved require has_reached(@figures, @invoice, :net)
+  claim has_reached(@figures, @invoice, :gross) and is_term_for(result, :total(:net), @figures)
 
   net = @invoice.totals.net
   by_items = @sum_of_items()
   by_bases = @sum_of(it => it.role is :tax_base(_))
   proof {
-    items_add_up(@figures, @invoice)
-    terms_add_pile(by_items.terms, @figures, :items, @invoice)
-    groups_add_up(@figures, @invoice)
+    items_add_up(@figures, @invoice, :net)
+    terms_add_pile(by_items.terms, @figures, items_of(@invoice), @invoice)
+    groups_add_up(@figures, @invoice, :net)
     terms_add_pile(by_bases.terms, @figures, :bases, @invoice)
   }
 
@@ -343,7 +396,47 @@ fn Worksheet.add_net(edit self) -> Term {
   }
 }
 
+// If the total VAT is left out, its parts go straight into the gross total.
+fn Worksheet.add_gross(edit self, net: Term) -> Term {
+  proved require has_reached(@figures, @invoice, :gross)
+    and is_term_for(net, :total(:net), @figures)
+  claim has_reached(@figures, @invoice, :due) and is_term_for(result, :total(:gross), @figures)
+
+  taxes = @sum_of(it => it.role is :tax(_))
+  proof groups_add_up(@figures, @invoice, :gross)
+  proof terms_add_pile(taxes.terms, @figures, :taxes, @invoice)
+  terms: List<Term> = match @invoice.totals.tax {
+    some(tax) => [net, @add(:total(:tax), tax, taxes)]
+    none => [net] + taxes.terms
+  }
+
+  @add(:total(:gross), @invoice.totals.gross, sum(terms))
+}
+
+fn Worksheet.add_due(edit self, gross: Term) {
+  proved require has_reached(@figures, @invoice, :due)
+    and is_term_for(gross, :total(:gross), @figures)
+  claim has_reached(@figures, @invoice, :end)
+
+  totals = @invoice.totals
+  var terms: List<Term> = [gross]
+  if totals.prepaid is some(prepaid) {
+    terms.push(@add(:total(:prepaid), prepaid, given(prepaid)).negated())
+  }
+
+  if totals.rounding is some(rounding) {
+    terms.push(@add(:total(:rounding), rounding, given(rounding)))
+  }
+
+  _ = @add(:total(:due), totals.due, sum(terms))
+}
+
 fn Worksheet.adds_up_to(self, terms: [Term], amount: Amount) -> Bool {
+  claim if are_within(terms, @figures)
+      and every figure in @figures { is_as_stated(figure, @invoice) } {
+    result == (terms_total(terms, @figures, @invoice, :stated) == amount.value.units)
+  }
+
   terms.sum(term => i128(term.sign() * @figures[term.figure].stated.units)) == amount.value.units
 }
 
@@ -357,7 +450,11 @@ fn Worksheet.sum_of(self, is_part: fn(Figure) -> Bool) -> Formula {
     }
   }
 
-  Formula { step: :sum, terms }
+  sum(terms)
 }
+
+fn sum(terms: [Term]) -> Formula { Formula { step: :sum, terms } }
+
+fn priced(quote: Quote) -> Formula { Formula { step: :priced(quote.pricing()) } }
 
 fn given(amount: Amount) -> Formula { Formula { step: :given(amount.value) } }

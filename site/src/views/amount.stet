@@ -62,11 +62,16 @@ pub view QuoteText(quote: Quote, role: Role) {
 pub view ListPriceText(list: ListPrice, role: Role) {
   "List price"
   if list.price is some(price) {
-    " "<FigureButton role={role} part={:list_price} is_on_invoice class="factor">"{notation.price(price.value)} €"</FigureButton>
+    " "
+    <FigureButton role={role} part={:list_price} is_on_invoice class="factor">
+      "{notation.price(price.value)} €"
+    </FigureButton>
   }
   if list.change is some(change) {
     if change.kind == :discount { " less " } else { " plus " }
-    <FigureButton role={role} part={:price_change} is_on_invoice class="factor">"{notation.price(change.amount.value)} €"</FigureButton>
+    <FigureButton role={role} part={:price_change} is_on_invoice class="factor">
+      "{notation.price(change.amount.value)} €"
+    </FigureButton>
   }
   if list.per > 1 { " per {list.per}" }
 }

@@ -69,7 +69,9 @@ view Cell(report: Report, at: Size, field: Str) {
       <small>
         <QuoteText quote={line.quote} role={priced}/>" · VAT {notation.percent(line.rate)}"
       </small>
-      if line.list_price is some(list) { <small><ListPriceText list={list} role={priced}/></small> }
+      if line.list_price is some(list) {
+        <small><ListPriceText list={list} role={priced}/></small>
+      }
       for number, note in line.notes key number { <small>{note}</small> }
       if line.amount is none and not line.adjustments.is_empty() {
         <Steps report={report} line={line} at={at}/>

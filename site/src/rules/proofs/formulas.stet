@@ -1,6 +1,67 @@
 // Each figure's formula gives what arithmetic.stet says of that step.
 part of worksheet
 
+// Which of a figure's formulas is for which way. This says as much as `is_faithful`, without
+// leaving the prover to look for them.
+spec fn has_its_ways(figure: Figure, earlier: [Figure], invoice: Invoice) -> Bool {
+  figure.other_ways.size is 0 | 1 | 3
+    and ((every way: Way {
+      gives(formula_for(figure, way.by_subtotals, way.by_sums), figure.role, way, earlier, invoice)
+    })
+      or every way: Way {
+        gives(
+          formula_for(figure, not way.by_subtotals, way.by_sums),
+          figure.role,
+          way,
+          earlier,
+          invoice,
+        )
+      })
+}
+
+spec fn formula_for(figure: Figure, is_first: Bool, by_sums: Bool) -> Formula {
+  step = figure.formula.step
+  if by_sums and figure.other_ways.size == 3 {
+    Formula { step, terms: figure.other_ways[if is_first { 1 } else { 2 }] }
+  } else if is_first or figure.other_ways.is_empty() {
+    figure.formula
+  } else {
+    Formula { step, terms: figure.other_ways[0] }
+  }
+}
+
+proof fn ways_are_faithful(figure: Figure, earlier: [Figure], invoice: Invoice) {
+  require has_its_ways(figure, earlier, invoice)
+  claim is_faithful(figure, earlier, invoice)
+
+  formulas = formulas_of(figure)
+  is_turned = not every way: Way {
+    gives(formula_for(figure, way.by_subtotals, way.by_sums), figure.role, way, earlier, invoice)
+  }
+
+  prove every way: Way {
+    any formula in formulas { gives(formula, figure.role, way, earlier, invoice) }
+  } by {
+    is_first = way.by_subtotals != is_turned
+    at = if figure.other_ways.is_empty() {
+      0
+    } else {
+      Int(not is_first) + if way.by_sums and figure.other_ways.size == 3 { 2 } else { 0 }
+    }
+
+    prove formulas[at] == formula_for(figure, is_first, way.by_sums)
+    prove gives(formulas[at], figure.role, way, earlier, invoice)
+  }
+
+  prove every at, formula in formulas {
+    any way: Way { gives(formula, figure.role, way, earlier, invoice) }
+  } by {
+    taken = Way { by_subtotals: (at is 0 | 2) != is_turned, by_sums: at >= 2 }
+    prove formula == formula_for(figure, at is 0 | 2, at >= 2)
+    prove gives(formula, figure.role, taken, earlier, invoice)
+  }
+}
+
 // The terms name only these figures, and add up to the pile.
 spec fn adds_pile(terms: [Term], figures: [Figure], pile: Pile, invoice: Invoice) -> Bool {
   (every term in terms { term.figure < figures.size }) and every reading: Reading {
@@ -58,20 +119,74 @@ proof fn later_figures_change_nothing(
   }
 }
 
+// What's in a pile beside the lines at a rate.
+spec fn beside_goods(pile: Pile, invoice: Invoice, stage: Stage, reading: Reading) -> Int {
+  match pile {
+    :taxed(rate) =>
+      adjustments_before(invoice, rate, adjustments_done(stage, invoice) else 0, reading)
+    :items(_, _) => summed_adjustments(invoice, reading)
+    else => 0
+  }
+}
+
+// The terms add up a pile that has the lines at a rate, and the other way, if any, takes those one
+// by one.
+proof fn pile_has_both_ways(
+  terms: [Term],
+  others: [List<Term>],
+  figures: [Figure],
+  invoice: Invoice,
+  stage: Stage,
+  rate: Percent,
+  pile: Pile,
+) {
+  require has_reached(figures, invoice, stage), are_faithful(figures, invoice)
+  require adjustments_done(stage, invoice) is not none
+  require pile == :goods(rate)
+    or pile == :taxed(rate)
+    or (pile == items_of(invoice) and stage == :groups and is_only_rate(invoice, rate))
+  require counts_each_once(terms, figures, figure => is_in(figure, pile))
+  require is_line_by_line(others, terms, figures)
+  claim others.size == Int(is_only_rate(invoice, rate))
+  claim are_within(terms, figures) and every reading: Reading {
+    terms_total(terms, figures, invoice, reading)
+      == goods_at(invoice, rate, true, reading) + beside_goods(pile, invoice, stage, reading)
+  }
+
+  claim if others is [lines] {
+    are_within(lines, figures) and every reading: Reading {
+      terms_total(lines, figures, invoice, reading)
+        == lines_at(invoice, rate, reading) + beside_goods(pile, invoice, stage, reading)
+    }
+  }
+
+  terms_add_pile(terms, figures, pile, invoice)
+  lines_replace_their_sum(others, terms, figures, invoice, stage, rate, pile)
+  match pile {
+    :goods(_) => goods_add_up(figures, invoice, stage, rate)
+    :taxed(_) =>
+      taxed_items_add_up(figures, invoice, stage, adjustments_done(stage, invoice) else 0, rate)
+    else => items_add_up(figures, invoice, stage)
+  }
+}
+
 proof fn lines_replace_their_sum(
   others: [List<Term>],
   terms: [Term],
   figures: [Figure],
   invoice: Invoice,
-  next: Int,
+  stage: Stage,
   rate: Percent,
   pile: Pile,
 ) {
-  require has_reached(figures, invoice, :adjustment(next)), are_faithful(figures, invoice)
-  require pile == :goods(rate) or pile == :taxed(rate)
+  require has_reached(figures, invoice, stage), are_faithful(figures, invoice)
+  require comes_before(:total(:lines), stage)
+  require pile == :goods(rate)
+    or pile == :taxed(rate)
+    or (pile is :items(_, _) and is_only_rate(invoice, rate))
   require counts_each_once(terms, figures, figure => is_in(figure, pile))
   require is_line_by_line(others, terms, figures)
-  claim (not others.is_empty()) == is_only_rate(invoice, rate)
+  claim others.size == Int(is_only_rate(invoice, rate))
   claim if others is [lines] {
     (every term in lines { term.figure < figures.size }) and every reading: Reading {
       terms_total(lines, figures, invoice, reading) - lines_at(invoice, rate, reading)
@@ -90,15 +205,7 @@ proof fn lines_replace_their_sum(
 
   if not others.is_empty() {
     at = terms[0].figure
-    prove is_faithful(figures[at], figures[..at], invoice)
-    prove gives(
-      figures[at],
-      figures[at].formula.terms,
-      Way { by_subtotals: false, by_sums: false },
-      figures[..at],
-      invoice,
-    )
-
+    sum_adds_the_lines(figures[at], figures[..at], invoice)
     later_figures_change_nothing(figures[at].formula.terms, figures[..at], figures, invoice)
     prove every reading: Reading {
       lines_at(invoice, rate, reading) == all_lines(invoice, reading)
@@ -106,22 +213,83 @@ proof fn lines_replace_their_sum(
   }
 }
 
-proof fn taxes_are_faithful(items: [Figure], taxes: [Figure], invoice: Invoice) {
-  require has_reached(items, invoice, :adjustment(invoice.adjustments.size)),
-    are_faithful(items, invoice)
-  require every at in 0..taxes.size { is_group_figure(items, taxes, at) }
+proof fn sum_adds_the_lines(figure: Figure, earlier: [Figure], invoice: Invoice) {
+  require is_faithful(figure, earlier, invoice),
+    figure.role == :total(:lines),
+    figure.formula.step == :sum
+  claim are_within(figure.formula.terms, earlier) and every reading: Reading {
+    terms_total(figure.formula.terms, earlier, invoice, reading) == all_lines(invoice, reading)
+  }
+
+  prove formulas_of(figure)[0] == figure.formula
+  prove any way: Way { gives(figure.formula, figure.role, way, earlier, invoice) }
+}
+
+// A base has two more ways if it may use the sums, and otherwise those would make no difference.
+spec fn are_ways_by_sums(
+  ways: [List<Term>],
+  items: [Figure],
+  invoice: Invoice,
+  rate: Percent,
+) -> Bool {
+  if ways.is_empty() {
+    return not has_one_rate(invoice, rate)
+      or (invoice.totals.discounts is none and invoice.totals.charges is none)
+  }
+
+  ways.size == 2
+    and has_one_rate(invoice, rate)
+    and are_within(ways[0], items)
+    and are_within(ways[1], items)
+    and every reading: Reading {
+      terms_total(ways[0], items, invoice, reading)
+          == goods_at(invoice, rate, true, reading) + summed_adjustments(invoice, reading)
+        and terms_total(ways[1], items, invoice, reading)
+          == goods_at(invoice, rate, false, reading) + summed_adjustments(invoice, reading)
+    }
+}
+
+proof fn taxes_are_faithful(
+  items: [Figure],
+  taxes: [Figure],
+  more_ways: Map<Percent, List<List<Term>>>,
+  invoice: Invoice,
+) {
+  require has_reached(items, invoice, :groups), are_faithful(items, invoice)
+  require every rate: Percent {
+    are_ways_by_sums(more_ways.get(rate) else [], items, invoice, rate)
+  }
+
+  require every at in 0..taxes.size { is_group_figure(items, taxes, more_ways, at) }
   claim are_faithful(items + taxes, invoice)
 
   prove every at, figure in taxes { is_faithful(figure, items + taxes[..at], invoice) } by {
-    group_figure_is_faithful(items, taxes, at, invoice)
+    prove is_group_figure(items, taxes, more_ways, at)
+    if figure.role is :tax_base(rate) {
+      base_has_its_ways(
+        figure,
+        more_ways.get(rate) else [],
+        items,
+        items + taxes[..at],
+        invoice,
+        rate,
+      )
+    }
+
+    ways_are_faithful(figure, items + taxes[..at], invoice)
   }
 }
 
-spec fn is_group_figure(items: [Figure], taxes: [Figure], at: Int) -> Bool {
+spec fn is_group_figure(
+  items: [Figure],
+  taxes: [Figure],
+  more_ways: Map<Percent, List<List<Term>>>,
+  at: Int,
+) -> Bool {
   figure = taxes.get(at) else return false
   match figure.role {
-    :tax_base(rate) => is_base(figure, rate, items)
-      and is_line_by_line(figure.other_ways, figure.formula.terms, items)
+    :tax_base(rate) =>
+      is_base(figure, rate, items) and has_other_ways(figure, more_ways.get(rate) else [], items)
     :tax(rate) => at >= 1
       and taxes[at - 1].role == :tax_base(rate)
       and is_percent_of(figure.formula, rate, items.size + at - 1)
@@ -130,31 +298,33 @@ spec fn is_group_figure(items: [Figure], taxes: [Figure], at: Int) -> Bool {
   }
 }
 
-proof fn group_figure_is_faithful(items: [Figure], taxes: [Figure], at: Int, invoice: Invoice) {
-  require has_reached(items, invoice, :adjustment(invoice.adjustments.size)),
-    are_faithful(items, invoice)
-  require 0 <= at < taxes.size, is_group_figure(items, taxes, at)
-  claim is_faithful(taxes[at], items + taxes[..at], invoice)
+proof fn base_has_its_ways(
+  base: Figure,
+  more: [List<Term>],
+  items: [Figure],
+  earlier: [Figure],
+  invoice: Invoice,
+  rate: Percent,
+) {
+  require has_reached(items, invoice, :groups), are_faithful(items, invoice)
+  require is_base(base, rate, items),
+    has_other_ways(base, more, items),
+    are_ways_by_sums(more, items, invoice, rate)
+  require items.size <= earlier.size, earlier[..items.size] == items
+  claim has_its_ways(base, earlier, invoice)
 
-  (figure, earlier) = (taxes[at], items + taxes[..at])
-  (terms, other_terms) = (figure.formula.terms, figure.other_ways.first() else figure.formula.terms)
-  if figure.role is :tax_base(rate) {
-    taxed_items_add_up(items, invoice, rate)
-    terms_add_pile(terms, items, :taxed(rate), invoice)
-    lines_replace_their_sum(
-      figure.other_ways,
-      terms,
-      items,
-      invoice,
-      invoice.adjustments.size,
-      rate,
-      :taxed(rate),
-    )
-    later_figures_change_nothing(terms, items, earlier, invoice)
-    later_figures_change_nothing(other_terms, items, earlier, invoice)
+  by_lines = base.other_ways[..base.other_ways.size - more.size]
+  pile_has_both_ways(base.formula.terms, by_lines, items, invoice, :groups, rate, :taxed(rate))
+  prove every way: Way {
+    gives(formula_for(base, way.by_subtotals, way.by_sums), base.role, way, earlier, invoice)
+  } by {
+    formula = formula_for(base, way.by_subtotals, way.by_sums)
+    prove gives(formula, base.role, way, items, invoice) by {
+      if more.is_empty() and has_one_rate(invoice, rate) { one_rate_has_all(invoice, rate) }
+      cases way.by_subtotals
+      cases way.by_sums
+    }
+
+    later_figures_change_nothing(formula.terms, items, earlier, invoice)
   }
-
-  // A base's first way is by the sum of the lines, and its other way is line by line.
-  prove gives(figure, terms, Way { by_subtotals: true, by_sums: false }, earlier, invoice)
-    and gives(figure, other_terms, Way { by_subtotals: false, by_sums: false }, earlier, invoice)
 }

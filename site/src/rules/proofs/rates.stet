@@ -21,6 +21,18 @@ proof fn bases_add_up_to_net(invoice: Invoice) {
   )
 }
 
+proof fn kinds_add_up(invoice: Invoice, reading: Reading) {
+  claim adjustments_of(invoice, :charge, reading) - adjustments_of(invoice, :discount, reading)
+    == all_adjustments(invoice, reading)
+}
+
+proof fn earlier_ones_add_up(invoice: Invoice, rate: Percent, end: Int) {
+  require 0 <= end <= invoice.adjustments.size
+  claim correct_before(invoice, rate, end) == adjustments_before(invoice, rate, end, :correct)
+
+  if end > 0 { earlier_ones_add_up(invoice, rate, end - 1) }
+}
+
 proof fn sum_by_rate<T>(
   items: [T],
   rate_of: fn(T) -> Percent,

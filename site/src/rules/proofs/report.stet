@@ -26,7 +26,9 @@ proof fn entries_follow_the_arithmetic(audit: Audit, figures: [Figure], invoice:
 spec fn is_audit_of(audit: Audit, figures: [Figure], invoice: Invoice) -> Bool {
   are_entries_for(audit.entries, figures)
     and are_faithful(figures, invoice)
-    and every figure in figures { is_as_stated(figure, invoice) }
+    and every figure in figures {
+      has_figure(invoice, figure.role) and is_as_stated(figure, invoice)
+    }
 }
 
 spec fn follows_the_arithmetic(entry: Entry, invoice: Invoice) -> Bool {
@@ -55,21 +57,32 @@ proof fn next_entry_follows(audit: Audit, figures: [Figure], invoice: Invoice, n
   require every at in 0..next { follows_the_arithmetic(audit.entries[at], invoice) }
   claim follows_the_arithmetic(audit.entries[next], invoice)
 
-  figure = figures[next]
-  prove is_faithful(figure, figures[..next], invoice)
+  (figure, entry) = (figures[next], audit.entries[next])
+  (entries, earlier) = (audit.entries[..next], figures[..next])
+  prove is_faithful(figure, earlier, invoice) and is_same_figure(entry.figure, figure)
+  prove formulas_of(entry.figure)[0] == entry.figure.formula
+  prove formulas_of(figure).has(entry.figure.formula)
+  prove any way: Way {
+    gives(entry.figure.formula, figure.role, way, earlier, invoice)
+  }
+
+  totals_agree(entry.figure.formula.terms, entries, earlier, invoice)
   prove every way: Way {
     worked_out(invoice, figure.role, way, :correct) == correct_cents(invoice, figure.role)
   } by {
     ways_agree(invoice, figure.role, way)
   }
 
-  prove every formula in formulas_of(figure) {
-    stated_total(formula.terms, audit.entries[..next])
-        == terms_total(formula.terms, figures[..next], invoice, :stated)
-      and correct_total(formula.terms, audit.entries[..next])
-        == terms_total(formula.terms, figures[..next], invoice, :correct)
+  prove every way: Way {
+    if entry.verdict == :mistake {
+      figure.stated.units != worked_out(invoice, figure.role, way, :stated)
+    }
   } by {
-    totals_agree(formula.terms, audit.entries[..next], figures[..next], invoice)
+    if formulas_of(figure).first_where(it => gives(it, figure.role, way, earlier, invoice))
+        is some(formula) {
+      prove formulas_of(entry.figure).has(formula)
+      totals_agree(formula.terms, entries, earlier, invoice)
+    }
   }
 }
 

@@ -6,9 +6,9 @@ spec type Pile =
   | lines
   | goods(Percent)
   | extras(Percent)
-  | adjustments
+  | kind(AdjustmentKind)
   | taxed(Percent)
-  | items
+  | items(has_discounts: Bool, has_charges: Bool)
   | bases
   | taxes
 
@@ -17,11 +17,26 @@ spec fn is_in(figure: Figure, pile: Pile) -> Bool {
     :lines => figure.role is :line_net(_)
     :goods(rate) => figure.taxed_at == rate and figure.role is not :adjustment(_)
     :extras(rate) => figure.taxed_at == rate and figure.role is :adjustment(_)
-    :adjustments => figure.role is :adjustment(_)
+    :kind(kind) => figure.role is :adjustment(_) and figure.is_deducted == (kind == :discount)
     :taxed(rate) => figure.taxed_at == rate
-    :items => figure.role is :total(:lines) | :adjustment(_)
+    :items(has_discounts, has_charges) => figure.role is :total(:lines | :discounts | :charges)
+      or (figure.role is :adjustment(_)
+        and not if figure.is_deducted { has_discounts } else { has_charges })
     :bases => figure.role is :tax_base(_)
     :taxes => figure.role is :tax(_)
+  }
+}
+
+spec fn items_of(invoice: Invoice) -> Pile {
+  :items(invoice.totals.discounts is not none, invoice.totals.charges is not none)
+}
+
+// How many adjustments there are at a stage that's past the lines and not past the groups.
+spec fn adjustments_done(stage: Stage, invoice: Invoice) -> Int? {
+  match stage {
+    :adjustment(next) if 0 <= next <= invoice.adjustments.size => next
+    :groups => invoice.adjustments.size
+    else => none
   }
 }
 
@@ -75,8 +90,7 @@ proof fn sum_by_role<T>(
 }
 
 proof fn lines_add_up(figures: [Figure], invoice: Invoice, stage: Stage) {
-  require has_reached(figures, invoice, stage),
-    if stage is :line(next) { next == invoice.lines.size }
+  require has_reached(figures, invoice, stage), stage == :line(invoice.lines.size)
   claim every reading: Reading {
     pile_total(figures, :lines, invoice, reading) == all_lines(invoice, reading)
   } by {
@@ -91,8 +105,8 @@ proof fn lines_add_up(figures: [Figure], invoice: Invoice, stage: Stage) {
   }
 }
 
-proof fn goods_add_up(figures: [Figure], invoice: Invoice, next: Int, rate: Percent) {
-  require has_reached(figures, invoice, :adjustment(next))
+proof fn goods_add_up(figures: [Figure], invoice: Invoice, stage: Stage, rate: Percent) {
+  require has_reached(figures, invoice, stage), comes_before(:total(:lines), stage)
   claim every reading: Reading {
     pile_total(figures, :goods(rate), invoice, reading) == goods_at(invoice, rate, true, reading)
   } by {
@@ -129,17 +143,23 @@ proof fn one_figure_counts(
   claim figures.sum(of_figure) == times_listed(figures, role) * amount
 }
 
-proof fn taxed_items_add_up(figures: [Figure], invoice: Invoice, rate: Percent) {
-  require has_reached(figures, invoice, :adjustment(invoice.adjustments.size))
+proof fn taxed_items_add_up(
+  figures: [Figure],
+  invoice: Invoice,
+  stage: Stage,
+  end: Int,
+  rate: Percent,
+) {
+  require has_reached(figures, invoice, stage), adjustments_done(stage, invoice) == end
   claim every reading: Reading {
     pile_total(figures, :taxed(rate), invoice, reading)
-      == goods_at(invoice, rate, true, reading) + adjustments_at(invoice, rate, reading)
+      == goods_at(invoice, rate, true, reading) + adjustments_before(invoice, rate, end, reading)
   } by {
-    goods_add_up(figures, invoice, invoice.adjustments.size, rate)
+    goods_add_up(figures, invoice, stage, rate)
     sum_by_role(
       figures,
       figure => weight(figure, :extras(rate), invoice, reading),
-      range_list(0, invoice.adjustments.size),
+      range_list(0, end),
       at => if invoice.adjustments.get(at)?.rate == rate {
         signed_amount(invoice, at, reading)
       } else {
@@ -162,32 +182,106 @@ proof fn sum_splits<T>(items: [T], whole: fn(T) -> Int, first: fn(T) -> Int, sec
   claim items.sum(whole) == items.sum(first) + items.sum(second)
 }
 
-proof fn items_add_up(figures: [Figure], invoice: Invoice) {
-  require has_reached(figures, invoice, :totals)
+proof fn kind_adds_up(figures: [Figure], invoice: Invoice, kind: AdjustmentKind) {
+  require has_adjustments(figures, invoice, invoice.adjustments.size)
   claim every reading: Reading {
-    pile_total(figures, :items, invoice, reading)
-      == cents(invoice, :total(:lines), reading) + all_adjustments(invoice, reading)
+    pile_total(figures, :kind(kind), invoice, reading)
+      == signed(kind, adjustments_of(invoice, kind, reading))
   } by {
-    lines = cents(invoice, :total(:lines), reading)
+    places = range_list(0, invoice.adjustments.size)
     sum_by_role(
       figures,
-      figure => weight(figure, :adjustments, invoice, reading),
-      range_list(0, invoice.adjustments.size),
-      at => signed_amount(invoice, at, reading),
+      figure => weight(figure, :kind(kind), invoice, reading),
+      places,
+      at => if invoice.adjustments.get(at)?.kind == kind {
+        signed_amount(invoice, at, reading)
+      } else {
+        0
+      },
       at => :adjustment(Size.of(at) else 0),
       role => if role is :adjustment(at) { some(at) } else { none },
     )
+    cases kind
+  }
+}
+
+proof fn items_add_up(figures: [Figure], invoice: Invoice, stage: Stage) {
+  require has_reached(figures, invoice, stage), stage is :groups | :net
+  claim every reading: Reading {
+    pile_total(figures, items_of(invoice), invoice, reading)
+      == cents(invoice, :total(:lines), reading) + summed_adjustments(invoice, reading)
+  } by {
+    lines = cents(invoice, :total(:lines), reading)
+    one_figure_counts(
+      figures,
+      :total(:lines),
+      figure => if figure.role == :total(:lines) { lines } else { 0 },
+      lines,
+    )
+    sum_or_parts_add_up(figures, invoice, stage, :discount, reading)
+    sum_or_parts_add_up(figures, invoice, stage, :charge, reading)
     sum_splits(
       figures,
-      figure => weight(figure, :items, invoice, reading),
+      figure => share_of(figure, :discount, invoice, reading)
+        + share_of(figure, :charge, invoice, reading),
+      figure => share_of(figure, :discount, invoice, reading),
+      figure => share_of(figure, :charge, invoice, reading),
+    )
+    sum_splits(
+      figures,
+      figure => weight(figure, items_of(invoice), invoice, reading),
       figure => if figure.role == :total(:lines) { lines } else { 0 },
-      figure => weight(figure, :adjustments, invoice, reading),
+      figure => share_of(figure, :discount, invoice, reading)
+        + share_of(figure, :charge, invoice, reading),
     )
   }
 }
 
-proof fn groups_add_up(figures: [Figure], invoice: Invoice) {
-  require has_reached(figures, invoice, :totals)
+spec fn sum_for(kind: AdjustmentKind) -> Role {
+  if kind == :discount { :total(:discounts) } else { :total(:charges) }
+}
+
+// What a figure adds to the net total, as the sum of one kind or else as a part of that.
+spec fn share_of(figure: Figure, kind: AdjustmentKind, invoice: Invoice, reading: Reading) -> Int {
+  if not has_figure(invoice, sum_for(kind)) { return weight(figure, :kind(kind), invoice, reading) }
+  if figure.role == sum_for(kind) {
+    signed(kind, cents(invoice, sum_for(kind), reading))
+  } else {
+    0
+  }
+}
+
+proof fn sum_or_parts_add_up(
+  figures: [Figure],
+  invoice: Invoice,
+  stage: Stage,
+  kind: AdjustmentKind,
+  reading: Reading,
+) {
+  require has_reached(figures, invoice, stage), stage is :groups | :net
+  claim figures.sum(figure => share_of(figure, kind, invoice, reading))
+    == signed(kind, sum_or_parts(invoice, sum_for(kind), kind, reading))
+
+  if has_figure(invoice, sum_for(kind)) {
+    prove times_listed(figures, sum_for(kind)) == 1
+    one_figure_counts(
+      figures,
+      sum_for(kind),
+      figure => share_of(figure, kind, invoice, reading),
+      signed(kind, cents(invoice, sum_for(kind), reading)),
+    )
+  } else {
+    kind_adds_up(figures, invoice, kind)
+    sum_same(
+      figures,
+      figure => share_of(figure, kind, invoice, reading),
+      figure => weight(figure, :kind(kind), invoice, reading),
+    )
+  }
+}
+
+proof fn groups_add_up(figures: [Figure], invoice: Invoice, stage: Stage) {
+  require has_reached(figures, invoice, stage), stage is :net | :gross
   claim every reading: Reading {
     pile_total(figures, :bases, invoice, reading) == all_bases(invoice, reading)
       and pile_total(figures, :taxes, invoice, reading) == all_taxes(invoice, reading)

@@ -1,28 +1,50 @@
 // What's true of a worksheet at each stage of filling it in.
 part of worksheet
 
-// What's to be added next.
-spec type Stage = line(Int) | adjustment(Int) | groups | totals | end
+// What's to be added next. A step is one of a line's discounts and charges.
+spec type Stage =
+  | line(Int)
+  | step(Int, Int)
+  | adjustment(Int)
+  | after_basis(Int)
+  | groups
+  | net
+  | gross
+  | due
+  | end
 
 spec fn comes_before(role: Role, stage: Stage) -> Bool {
-  match role {
-    :line_amount(at) | :line_basis(at, _) | :line_adjustment(at, _) | :line_net(at) => if stage
-        is :line(next) {
-      at < next
-    } else {
-      true
+  match stage {
+    :line(next) => line_of(role) is some(at) and at < next
+    :step(line, next) => match role {
+      :line_amount(at) => at <= line
+      :line_basis(at, step) | :line_adjustment(at, step) =>
+        at < line or (at == line and step < next)
+      :line_net(at) => at < line
+      else => false
     }
-    :total(:lines) => stage is not :line(_)
-    :basis(at) | :adjustment(at) => if stage is :adjustment(next) {
-      at < next
-    } else {
-      stage is not :line(_)
-    }
-    :total(:discounts | :charges) => stage is :groups | :totals | :end
-    :tax_base(_) | :tax(_) => stage is :totals | :end
-    :total(_) => stage is :end
+    :adjustment(next) => is_of_lines(role) or (role is :basis(at) | :adjustment(at) and at < next)
+    :after_basis(next) => is_of_lines(role)
+      or (role is :basis(at) and at <= next)
+      or (role is :adjustment(at) and at < next)
+    :groups =>
+      is_of_lines(role) or role is :basis(_) | :adjustment(_) | :total(:discounts | :charges)
+    :net => role is not :total(:net | :tax | :gross | :prepaid | :rounding | :due)
+    :gross => role is not :total(:tax | :gross | :prepaid | :rounding | :due)
+    :due => role is not :total(:prepaid | :rounding | :due)
+    :end => true
   }
 }
+
+spec fn line_of(role: Role) -> Size? {
+  if role is :line_amount(at) | :line_basis(at, _) | :line_adjustment(at, _) | :line_net(at) {
+    at
+  } else {
+    none
+  }
+}
+
+spec fn is_of_lines(role: Role) -> Bool { line_of(role) is not none or role == :total(:lines) }
 
 spec fn has_reached(figures: [Figure], invoice: Invoice, stage: Stage) -> Bool {
   has_each_once = every role: Role {
@@ -32,14 +54,72 @@ spec fn has_reached(figures: [Figure], invoice: Invoice, stage: Stage) -> Bool {
   // Only lines come before the sum of the lines.
   is_in_order = every at, figure in figures {
     if figure.role == :total(:lines) {
-      every earlier in 0..at {
-        comes_before(figures[earlier].role, :line(invoice.lines.size))
-      }
+      every earlier in 0..at { line_of(figures[earlier].role) is not none }
     }
   }
 
   has_each_once and is_in_order and every figure in figures {
     comes_before(figure.role, stage) and is_labeled(figure, invoice)
+  }
+}
+
+// The figures have the adjustments before `end`, and no others.
+spec fn has_adjustments(figures: [Figure], invoice: Invoice, end: Int) -> Bool {
+  0 <= end <= invoice.adjustments.size
+    and (every at: Size { times_listed(figures, :adjustment(at)) == Int(at < end) })
+    and every figure in figures {
+      is_labeled(figure, invoice) and if figure.role is :adjustment(at) { at < end }
+    }
+}
+
+spec fn are_within(terms: [Term], figures: [Figure]) -> Bool {
+  every term in terms { term.figure < figures.size }
+}
+
+spec fn is_term_for(term: Term, role: Role, figures: [Figure]) -> Bool {
+  not term.is_subtracted and figures.get(term.figure)?.role == role
+}
+
+// The terms are a line's amount, and then its discounts and charges before `step`.
+spec fn is_line_so_far(
+  terms: [Term],
+  figures: [Figure],
+  invoice: Invoice,
+  at: Size,
+  step: Int,
+) -> Bool {
+  line = invoice.lines.get(at) else return false
+  0 <= step <= line.adjustments.size
+    and terms.size > 0
+    and is_term_for(terms[0], :line_amount(at), figures)
+    and are_within(terms, figures)
+    and every reading: Reading {
+      terms_total(terms, figures, invoice, reading)
+        == cents(invoice, :line_amount(at), reading) + on_line(line, step, reading)
+    }
+}
+
+proof fn line_goes_on(
+  terms: [Term],
+  next: Term,
+  earlier: [Figure],
+  figures: [Figure],
+  invoice: Invoice,
+  at: Size,
+  step: Size,
+) {
+  require is_line_so_far(terms, earlier, invoice, at, step)
+  require earlier.size <= figures.size, figures[..earlier.size] == earlier
+  require figures.get(next.figure)?.role == Role.line_adjustment(at, step)
+  require invoice.lines.get(at) is some(line)
+    and line.adjustments.get(step) is some(it)
+    and next.is_subtracted == (it.kind == :discount)
+  claim is_line_so_far(terms + [next], figures, invoice, at, step + 1)
+
+  later_figures_change_nothing(terms, earlier, figures, invoice)
+  prove every reading: Reading {
+    on_line(invoice.lines[at], step + 1, reading)
+      == on_line(invoice.lines[at], step, reading) + term_cents(next, figures, invoice, reading)
   }
 }
 
@@ -54,17 +134,17 @@ spec fn is_labeled(figure: Figure, invoice: Invoice) -> Bool {
 }
 
 spec fn rate_for(invoice: Invoice, role: Role) -> Percent? {
-  has_one_rate = every line in invoice.lines { line.rate == invoice.lines[0].rate }
+  lines_share_a_rate = every line in invoice.lines { line.rate == invoice.lines[0].rate }
   match role {
-    :line_net(at) if not has_one_rate => invoice.lines.get(at)?.rate
-    :total(:lines) if has_one_rate => invoice.lines.first()?.rate
+    :line_net(at) if not lines_share_a_rate => invoice.lines.get(at)?.rate
+    :total(:lines) if lines_share_a_rate => invoice.lines.first()?.rate
     :adjustment(at) => invoice.adjustments.get(at)?.rate
     else => none
   }
 }
 
 proof fn rates_are_the_invoices(items: [Figure], invoice: Invoice) {
-  require has_reached(items, invoice, :adjustment(invoice.adjustments.size))
+  require has_reached(items, invoice, :groups)
   claim every rate: Percent {
     is_in_use(rate, items, invoice.tax_groups) == has_rate(invoice, rate)
   }
