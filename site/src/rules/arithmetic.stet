@@ -171,7 +171,6 @@ pub proof fn one_rate_has_all(invoice: Invoice, rate: Percent) {
     summed_adjustments(invoice, reading) == adjustments_at(invoice, rate, reading)
   } by {
     kinds_add_up(invoice, reading)
-    prove adjustments_at(invoice, rate, reading) == all_adjustments(invoice, reading)
   }
 }
 

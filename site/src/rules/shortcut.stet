@@ -91,12 +91,7 @@ fn shortcut_past(skipped: Term, audit: Audit, figure: Figure, total: i128) -> Sh
   }
 
   input = audit.entries[skipped.figure]
-  candidates = stand_ins(input.figure, audit.entries)
-  for at, stand_in in candidates {
-    invariant every tried in candidates[..at] {
-      not excuses(figure.stated, figure.formula, skipped, tried, audit.entries)
-    }
-
+  for stand_in in stand_ins(input.figure, audit.entries) {
     has_wrong_term = stand_in.terms.any(term => audit.entries[term.figure].is_wrong())
     if not input.is_wrong() and not has_wrong_term { continue }
 

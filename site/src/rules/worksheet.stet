@@ -129,7 +129,7 @@ fn Worksheet.add_line_steps(edit self, at: Size, line: Line) -> Formula {
 
   var terms: List<Term> = [@add_line_amount(at, line)]
   for step in 0..line.adjustments.size {
-    invariant has_reached(@figures, @invoice, :step(at, step))
+    // The terms so far are what a basis may follow from, and in the end they give the net.
     invariant is_line_so_far(terms, @figures, @invoice, at, step)
 
     terms.push(@add_line_adjustment(at, step, line, terms))

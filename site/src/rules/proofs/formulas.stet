@@ -194,8 +194,6 @@ proof fn lines_replace_their_sum(
     }
   }
 
-  prove times_listed(figures, :total(:lines)) == 1
-
   if is_only_rate(invoice, rate)
       and figures.find_where(it => it.role == :total(:lines)) is some(sum) {
     prove terms.has(Term { figure: sum })
@@ -220,9 +218,6 @@ proof fn sum_adds_the_lines(figure: Figure, earlier: [Figure], invoice: Invoice)
   claim are_within(figure.formula.terms, earlier) and every reading: Reading {
     terms_total(figure.formula.terms, earlier, invoice, reading) == all_lines(invoice, reading)
   }
-
-  prove formulas_of(figure)[0] == figure.formula
-  prove any way: Way { gives(figure.formula, figure.role, way, earlier, invoice) }
 }
 
 // A base has two more ways if it may use the sums, and otherwise those would make no difference.
@@ -321,8 +316,6 @@ proof fn base_has_its_ways(
     formula = formula_for(base, way.by_subtotals, way.by_sums)
     prove gives(formula, base.role, way, items, invoice) by {
       if more.is_empty() and has_one_rate(invoice, rate) { one_rate_has_all(invoice, rate) }
-      cases way.by_subtotals
-      cases way.by_sums
     }
 
     later_figures_change_nothing(formula.terms, items, earlier, invoice)

@@ -60,7 +60,6 @@ proof fn next_entry_follows(audit: Audit, figures: [Figure], invoice: Invoice, n
   (figure, entry) = (figures[next], audit.entries[next])
   (entries, earlier) = (audit.entries[..next], figures[..next])
   prove is_faithful(figure, earlier, invoice) and is_same_figure(entry.figure, figure)
-  prove formulas_of(entry.figure)[0] == entry.figure.formula
   prove formulas_of(figure).has(entry.figure.formula)
   prove any way: Way {
     gives(entry.figure.formula, figure.role, way, earlier, invoice)

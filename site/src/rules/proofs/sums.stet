@@ -263,7 +263,6 @@ proof fn sum_or_parts_add_up(
     == signed(kind, sum_or_parts(invoice, sum_for(kind), kind, reading))
 
   if has_figure(invoice, sum_for(kind)) {
-    prove times_listed(figures, sum_for(kind)) == 1
     one_figure_counts(
       figures,
       sum_for(kind),
@@ -272,11 +271,6 @@ proof fn sum_or_parts_add_up(
     )
   } else {
     kind_adds_up(figures, invoice, kind)
-    sum_same(
-      figures,
-      figure => share_of(figure, kind, invoice, reading),
-      figure => weight(figure, :kind(kind), invoice, reading),
-    )
   }
 }
 
