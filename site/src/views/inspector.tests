@@ -1,4 +1,6 @@
 import test_tabs { css, open_tab }
+import ../reading/syntax { Syntax }
+import ../reading/test_cases { restated, with_foreign_tax }
 import ../rules/money { Money }
 import ../rules/test_shortcuts { net_from_lines_xml }
 import ../rules/test_xml { group_xml, invoice_xml, line_xml, rebate_xml, totals_xml }
@@ -166,5 +168,20 @@ test "no number is cut short, however long it is and whichever the screen" {
 
       tab.press("escape")
     }
+  }
+}
+
+test "nor is one on an XRechnung's lines, discounts or totals" {
+  set_time_limit(3m)
+  tab = open_tab("/")
+  tab.resize(each(390, 800, 1366), 800)
+  long = "-88888888888.88"
+  changes = "465.00>{long} 46.50>{long} 418.50>{long} 527.13>{long} 104.53>{long} 20.0000>999999999.999999 2>12.345678"
+  drop(tab, "a.xml", restated(with_foreign_tax(Syntax.ubl), changes))
+  expect tab.count(css(".steps")) == 1
+  for part in [
+    "html", ".lines", ".lines td", ".steps", ".totals", ".totals dt", ".summary", ".box .value",
+  ] {
+    expect (part, tab.overflows_horizontally(css(part))) == (part, false)
   }
 }

@@ -37,11 +37,12 @@ h2 { grid-column: 1 / -1; font-size: 1.2rem }
 .totals { display: block; justify-self: end; width: min(100%, 26rem) }
 .totals > div { display: flex; justify-content: space-between; gap: 1rem; padding: 0.25rem 0.2rem }
 .totals dt { color: inherit; font: inherit }
+.totals dd { white-space: nowrap }
 .totals small { display: block }
 .totals .ruled { border-top: 1px solid var(--border); font-weight: 600 }
 .totals .aside { padding-inline-start: 1.1rem; font-size: 0.84rem }
 .totals .aside dt { color: var(--muted-foreground) }
-.totals .foreign dd { padding-inline-end: 1.55rem; white-space: nowrap }
+.totals .foreign dd { padding-inline-end: 1.55rem }
 .totals .due { padding-top: 0.5rem; border-top: 3px double var(--foreground); font-size: 1.1rem; font-weight: 700 }
 
 .small-print {

@@ -32,8 +32,8 @@ pub fn german_name(role: Role, invoice: Invoice) -> Text {
 fn english_part(role: Role, line: Line) -> Text {
   match role {
     :line_amount(_) => if basis_as_amount(line) is none { "amount" } else { "amount (first basis)" }
-    :line_basis(_, step) => "basis of {step_name(line, step, :english)}"
-    :line_adjustment(_, step) => step_name(line, step, :english)
+    :line_basis(_, step) => "basis of {english_step(line, step)}"
+    :line_adjustment(_, step) => english_step(line, step)
     else => "net"
   }
 }
@@ -49,14 +49,15 @@ fn german_part(role: Role, line: Line) -> Text {
   }
 }
 
-// What one of a line's discounts and charges is called, after the line's number.
+// What one of a line's discounts and charges is called.
 pub fn step_name(line: Line, step: Size, language: Language) -> Text {
-  titles = line.adjustments.map(it => {
-    name = title(it.kind, it.reason, language)
-    if it.reason.is_empty() and language == :english { name.lower_ascii() } else { name }
-  })
+  numbered(line.adjustments.map(it => title(it.kind, it.reason, language)), step)
+}
 
-  numbered(titles, step)
+// The supplier's own words keep their capitals.
+fn english_step(line: Line, step: Size) -> Text {
+  name = step_name(line, step, :english)
+  if line.adjustments[step].reason.is_empty() { name.lower_ascii() } else { name }
 }
 
 // The words that come before a basis on the invoice.
