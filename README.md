@@ -22,7 +22,7 @@ The page reads XRechnung, the XML of a ZUGFeRD invoice, and a simplified format 
 
 Both syntaxes of EN 16931 are read, UBL and CII, whatever their namespace prefixes. An invoice gets the same figures, verdicts and costs in either.
 
-**Shown** are the parties, dates, order number, IBAN, notes, payment terms, reasons for a tax exemption and attachments' names. Lines go by the supplier's own numbers, also in the letter. H87 and C62 show as pcs, KGM as kg, MTR as m, HUR as h, and other units as their codes. A list price, its discount and the VAT total in a second currency are shown and linked to their elements, but go into no figure.
+**Shown** are the seller and the buyer, the dates of issue, payment and delivery, and the order number, IBAN, notes, payment terms, reasons for a tax exemption and attachments' names. Lines go by the supplier's own numbers, also in the letter. H87 and C62 show as pcs, KGM as kg, MTR as m, HUR as h, and other units as their codes. A list price, its discount and the VAT total in a second currency are shown and linked to their elements, but go into no figure.
 
 **Checked,** by the same rules for carried figures, costs and causes as in the page's own format:
 
@@ -41,11 +41,12 @@ Both syntaxes of EN 16931 are read, UBL and CII, whatever their namespace prefix
 
 These are proved for every invoice that gets a report, starting from the numbers that were read. [arithmetic.stet](site/src/rules/arithmetic.stet) says what each figure should be, and the main claims are on `Report` and `Audit`, beside it.
 
-- **Each stated amount is exactly one figure,** with the value and the source that were read for it. Each rate has one base and one tax, even if its group is missing.
-- **Each recomputed amount, down to the amount due, is the one that the quantities, prices, rates and flat sums give.**
+- **Each stated amount is exactly one figure,** with the value and the source that were read for it. Each rate has one base and one tax, even if its group is missing, and a line with a discount or a charge has an amount, even if that's only worked out. A list price, its discount and the VAT in a second currency aren't figures.
+- **Each recomputed amount, down to the amount due, is the one that the quantities, prices, rates and all that's taken as stated give.** That includes what each basis follows from, and when a first basis counts as a line's amount.
 - **Money is exact, and each step is rounded once.** A price times a quantity, divided by the units that it's quoted for, is rounded to the nearest cent, and so is a percentage. Half a cent goes away from zero. Sums aren't rounded.
 - **Tax is figured on each rate's combined base.** That base counts each line and charge at the rate once, takes off each discount at the rate once, and has nothing else.
-- **A total that correctly adds incorrect figures is never a mistake of its own,** by either of its ways (below). Nor is one that follows once a single input is replaced by what that input's own stated inputs give, by either of its ways, where that input or one of those is wrong. A missing group's tax is replaced by the tax on its base's inputs.
+- **A total that correctly adds incorrect figures is never a mistake of its own,** by any of its ways (below). Nor is one that follows once a single input is replaced by what that input's own stated inputs give, by any of its ways, where that input or one of those is wrong. A missing group's tax is replaced by the tax on its base's inputs.
+- **Nothing that a file leaves out is called wrong, except a missing tax group. Nor is a basis ever a mistake, unless it counts as a line's amount.**
 - **A figure is called correct just when it is.** One that's called carried has a wrong figure behind it, and follows to the cent from its stated inputs, with at most one of them replaced in that way. So a slip that happens to give that very amount is called carried too.
 - **The headline is "This invoice adds up" just when every figure is correct.** The list that the summary, the tab's mark and the letter go by has each mistake once, in order, and nothing else. A mistake's number is its place in that list.
 - **A suggested cause gives the stated figure exactly,** if it's a price base, a rounded unit price, another percentage, a miscounted part or a moved decimal point.
@@ -58,6 +59,10 @@ The proofs don't say that an invoice gets a report at all, that nothing panics, 
 - The written working, and that a carried figure follows from the figures that it shows.
 - The mistakes and the amount due in the letter, and the diagram's links and layout.
 
+A second model supplier writes each invoice in both UBL and CII, with every kind of basis, with and without the optional totals, and with slips and misprints anywhere. Its invoices test that the two syntaxes give the same figures, verdicts, costs and causes, and that each figure has its own element. They also test the verdicts and the bases that are taken as stated, against a plain judge, and the cost of a lone fault, that the shares add up, the working and the layout.
+
+That no amount is passed over is checked each time a UBL or CII file is read: every element whose name ends in "Amount" has to be in the invoice that was read. That each of those is drawn and leads to its element is tested on one invoice, in both syntaxes.
+
 Generated values also test the limits on decimals, the email link, the encodings that are refused and a download's encoding. Examples alone test the other refusals and limits, the encodings that are read, which way a mistake is shown by, the other causes, when Close asks, the wording and all that's drawn.
 
 The compiler refuses any code that uses the browser's storage, sends a request or loads an image (package.stet). That doesn't cover style sheets, the clipboard, or links, such as the one that opens the letter as an email.
@@ -65,19 +70,22 @@ The compiler refuses any code that uses the browser's storage, sends a request o
 ## What was decided where the brief is silent
 
 - There's no tolerance, so one cent is a mistake. Quantities, prices, rates, flat sums and prepayments are taken as stated.
-- A wrong figure is carried if it follows, by either of its ways, once one of its inputs is replaced by what that input's own stated inputs give, by either of that input's ways. The input may be correct, carried or a mistake. So a total may skip a subtotal, and a figure that's only mistyped is one mistake. The difference goes to the mistakes behind the figures that it really follows from.
+- A wrong figure is carried if it follows, by any of its ways, once one of its inputs is replaced by what that input's own stated inputs give, by any of that input's ways. The input may be correct, carried or a mistake. So a total may skip a subtotal, and a figure that's only mistyped is one mistake. The difference goes to the mistakes behind the figures that it really follows from.
 - If several readings fit, one that replaces nothing or passes over a mistake is shown before one that skips another figure.
-- Some figures have two honest ways. If all the lines have one rate, its base and any percentage at that rate may start from the stated sum of the lines, or from the lines themselves. The net total may follow from the sum of the lines with the discounts and charges, or from the tax bases.
-- A figure that's a mistake by both ways is shown by the first, unless the second explains more of the figures after it.
+- Some figures have several honest ways. If all the lines have one rate, its base and any percentage at that rate may start from the stated sum of the lines, or from the lines themselves. The net total may follow from the sum of the lines with the discounts and charges, or from the tax bases. If the discounts and charges have that one rate too, the base may take them in one by one, or by their stated sums.
+- A figure that's a mistake by all its ways is shown by the first, unless another explains more of the figures after it.
 - What a mistake adds to the amount due is how far that would move if the supplier mended the mistakes one by one, in order. Two that cancel out each keep their own cost, unless another figure shows that they were only misprinted.
-- A missing tax group counts as stating zero. Its tax is one input to the total VAT, and may be replaced by the tax on the stated items at its rate, by either of the base's ways.
+- A missing tax group counts as stating zero. Its tax is one input to the total VAT, and may be replaced by the tax on the stated items at its rate, by any of the base's ways.
 - A cause, such as a price per hundred charged per piece, is suggested only if it gives the stated figure exactly. It's still a guess, and is worded as one.
+- In UBL and CII, a basis without a percentage is still a figure, though its discount or charge is a flat sum. Where a line's amount isn't stated, a cause such as a price per hundred is looked for in its net.
+- A total VAT that isn't in euros is in a second currency if it stands beside one in euros, or if the invoice names that currency for its tax. Otherwise it's refused.
+- A UBL or CII file is also refused if it names no currency, if it lacks or repeats a number that the check needs, if a category other than O has no rate, or if a base quantity isn't a whole number. Only the net price's base quantity counts, and its unit is taken to be the line's. Only type 381 counts as a credit note.
 - In the page's own format, unknown or repeated elements and attributes are refused, since a skipped discount would put the blame on the supplier. The root may name its namespaces, schema and version.
 - An amount with more than two decimals is refused, and so is another number with more than six. In the page's own format that's so even if they're zeros: 1.500 may be meant as 1500.
 - Every format allows euros only, twelve digits before the point in an amount, nine in a quantity or a price, 20 tax rates, and 100 discounts and charges besides those on lines. A file may have 2 MB. An invoice is also refused if a figure works out to more than twelve digits.
 - A file whose bytes are UTF-8 or UTF-16 is read as that, whatever it declares. Any other goes by its declaration, whatever the name's case. ISO-8859-15 or latin9 is read as that. Windows-1252, cp1252, ISO-8859-1, latin1, UTF-8 or no name is read as Windows-1252. Anything else is refused, by its name.
 - The page is in English, and writes amounts as a German office does: 1.234,56 €.
-- No number is cut short. Columns widen, and rows become cards on a phone, or if the invoice's lines wouldn't fit a window 1366 pixels wide. In a somewhat narrower one, lines with discounts and amounts in the millions scroll sideways. In the working, "…" only ends an exact result that has more than six decimals.
+- No number is cut short. Columns widen, and rows become cards on a phone, or if the invoice's lines wouldn't fit a window 1366 pixels wide. In a somewhat narrower one, lines with discounts and amounts in the millions scroll sideways. A box in the diagram may cut a name short after the line's number, and then has it as a tooltip. In the working, "…" only ends an exact result that has more than six decimals.
 - The diagram folds a long invoice. It shows the selected line and the first that have mistakes, and counts the mistakes in the rest. If it's still too wide, it scrolls sideways and says so. Beside the invoice it stays in view, and scrolls by itself if it's taller than the window.
 
 ## Limits
@@ -93,7 +101,7 @@ This one can let a mistake through, or put it in the wrong place.
 
 ## The code
 
-In site/src, reading/ turns a file into an invoice, rules/ checks it, words/ explains it, and diagram/ lays it out. None of those has vars or views. desk.stet and selection.stet hold the state, and views/ draws it. Start with rules/audit.stet. In rules/, only claims use arithmetic.stet, statement.stet and faithful.stet, the lemmas are in proofs/, and the model supplier is in test_supplier.tests.
+In site/src, reading/ turns a file into an invoice, rules/ checks it, words/ explains it, and diagram/ lays it out. None of those has vars or views. desk.stet and selection.stet hold the state, and views/ draws it. Start with rules/audit.stet. One reader serves UBL and CII, by the table of paths in reading/syntax.stet. In rules/, only claims use arithmetic.stet, statement.stet and faithful.stet, the lemmas are in proofs/, and the model suppliers are in test_supplier.tests and test_standard_supplier.tests.
 
 It uses Stet's look, data_table, code_view, uploads, icons, tabs, menus, dialog and tooltips. These parts might have fitted, and were left:
 
