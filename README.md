@@ -79,7 +79,7 @@ The compiler refuses any code that uses the browser's storage, sends a request o
 - A cause, such as a price per hundred charged per piece, is suggested only if it gives the stated figure exactly. It's still a guess, and is worded as one.
 - In UBL and CII, a basis without a percentage is still a figure, though its discount or charge is a flat sum. Where a line's amount isn't stated, a cause such as a price per hundred is looked for in its net.
 - A total VAT that isn't in euros is in a second currency if it stands beside one in euros, or if the invoice names that currency for its tax. Otherwise it's refused.
-- A UBL or CII file is also refused if it names no currency, if it lacks or repeats a number that the check needs, if a category other than O has no rate, or if a base quantity isn't a whole number. Only the net price's base quantity counts, and its unit is taken to be the line's. Only type 381 counts as a credit note.
+- A UBL or CII file is also refused if it names no currency, if it lacks or repeats a number that the check needs, if a category other than O has no rate, or if a base quantity isn't a whole number. Only the net price's base quantity counts, and its unit is taken to be the line's. Of the type codes, only 381 counts as a credit note.
 - In the page's own format, unknown or repeated elements and attributes are refused, since a skipped discount would put the blame on the supplier. The root may name its namespaces, schema and version.
 - An amount with more than two decimals is refused, and so is another number with more than six. In the page's own format that's so even if they're zeros: 1.500 may be meant as 1500.
 - Every format allows euros only, twelve digits before the point in an amount, nine in a quantity or a price, 20 tax rates, and 100 discounts and charges besides those on lines. A file may have 2 MB. An invoice is also refused if a figure works out to more than twelve digits.

@@ -99,7 +99,7 @@ view FigureBox(report: Report, role: Role) {
   standing = standing_of(report, role)
 
   name = english_name(role, report.invoice)
-  tip = if has_suppliers_name(role, report) { some(name) } else { none }
+  tip = if may_not_fit(role, report) { some(name) } else { none }
 
   <FigureButton role={role} class="box" data-standing={standing.name} data-tip={tip}>
     <span class="name">{name}</span>
@@ -109,10 +109,10 @@ view FigureBox(report: Report, role: Role) {
   </FigureButton>
 }
 
-// These names may not fit. In the page's own format, a line's figures have short, fixed ones.
-fn has_suppliers_name(role: Role, report: Report) -> Bool {
+// The supplier names the adjustments, and in UBL and CII also numbers the lines.
+fn may_not_fit(role: Role, report: Report) -> Bool {
   match role {
-    :basis(_) | :adjustment(_) => true
+    :basis(_) | :adjustment(_) | :total(:discounts | :charges) => true
     :line_amount(at) | :line_basis(at, _) | :line_adjustment(at, _) =>
       report.invoice.lines[at].amount is none
     :line_net(at) => report.invoice.lines[at].number != "{at + 1}"
