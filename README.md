@@ -14,15 +14,27 @@ It's written in Stet, whose pages are experimental. It has been tried only in Ch
 - On the invoice and in the diagram, red is a mistake, and amber only carries one forward.
 - Click any amount for its working, and for its line in the XML. From there, click an input to follow it back. If the diagram is beside the invoice, the amount's box comes into view too.
 - **Write to the supplier** gives a letter in German or English, to copy or, unless it's long, to open as an email. That's addressed if the invoice gives one plain address.
+- **Booking** shows each line with its VAT and its gross amount (below).
 - Under **XML**, **Edit a copy** checks your changes as you type. The original stays as it came. **Close** asks first if the copy's text differs from what it was when it was made or last downloaded. A reload doesn't ask.
 
 The page reads XRechnung, the XML of a ZUGFeRD invoice, and a simplified format of its own. **Guide** shows that one, from [site/src/samples/format.xml](site/src/samples/format.xml).
+
+## Booking
+
+In every format, the table has a row for each line, and then for each discount and charge on the whole invoice, in the invoice's order and under its names. A row has its rate, its recomputed net, its VAT and its gross, which is the net plus the VAT. A discount is negative, and a line's own discounts and charges are in its net. A prepayment and a rounding amount get no row. The last row has the sums, and stays in view. If the invoice has a mistake, a sentence above the table says so.
+
+**A row's VAT may be a cent away from what a calculator gives.** Tax is figured on each rate's combined base, and the rows share that tax out, so that what's booked is the invoice's recomputed VAT and gross total. Three lines of 0,50 at 19% owe 0,29 together, and get 0,10, 0,10 and 0,09, where rounding each alone would book 0,30.
+
+- If the rows at a rate add up to its tax when each is rounded alone, that's what they get.
+- Otherwise, as few as possible are rounded the other way, and each of those says so. They're the ones that are nearest to half a cent. Of two that are equally near, the earlier gets the higher amount.
 
 ## XRechnung and ZUGFeRD
 
 Both syntaxes of EN 16931 are read, UBL and CII, whatever their namespace prefixes. An invoice gets the same figures, verdicts and costs in either.
 
 **Shown** are the seller and the buyer, the dates of issue, payment and delivery, and the order number, IBAN, notes, payment terms, reasons for a tax exemption and attachments' names. Lines go by the supplier's own numbers, also in the letter. H87 and C62 show as pcs, KGM as kg, MTR as m, HUR as h, and other units as their codes. A list price, its discount and the VAT total in a second currency are shown and linked to their elements, but go into no figure.
+
+A separate payee is named beside the IBAN. In the payment terms, a code such as `#SKONTO#TAGE=7#PROZENT=2.50#BASISBETRAG=500.00#` gets a line of its own, as "2,5% Skonto within 7 days on 500,00 €". It goes into no figure. Other text, and a code that doesn't fit this form, stays as it came.
 
 **Checked,** by the same rules for carried figures, costs and causes as in the page's own format:
 
@@ -35,7 +47,7 @@ Both syntaxes of EN 16931 are read, UBL and CII, whatever their namespace prefix
 - A rounding amount is taken as stated, and added to the amount due.
 - The tax category O counts as 0%.
 
-**Refused,** each with its reason, are a credit note (UBL's CreditNote, or type 381), an invoice or an amount that isn't in euros, an invoice without lines, a line with more than 20 discounts and charges, two tax groups at one rate, a PDF, and anything over the limits below. Zeros at the end of a number's decimals don't count against its limit. Elements that the page doesn't use are skipped, but one whose name ends in "Amount" gets the file refused, with its name and line. So no amount is passed over silently.
+**Refused,** each with its reason, are a credit note (UBL's CreditNote, or type 81, 83, 261, 262, 296, 308, 381, 396, 420, 458 or 532), an invoice or an amount that isn't in euros, an invoice without lines, a line with more than 20 discounts and charges, two tax groups at one rate, a PDF, and anything over the limits below. Zeros at the end of a number's decimals don't count against its limit. Elements that the page doesn't use are skipped, but one whose name ends in "Amount" gets the file refused, with its name and line. So no amount is passed over silently.
 
 ## The rules, and what's proved
 
@@ -79,7 +91,9 @@ The compiler refuses any code that uses the browser's storage, sends a request o
 - A cause, such as a price per hundred charged per piece, is suggested only if it gives the stated figure exactly. It's still a guess, and is worded as one.
 - In UBL and CII, a basis without a percentage is still a figure, though its discount or charge is a flat sum. Where a line's amount isn't stated, a cause such as a price per hundred is looked for in its net.
 - A total VAT that isn't in euros is in a second currency if it stands beside one in euros, or if the invoice names that currency for its tax. Otherwise it's refused.
-- A UBL or CII file is also refused if it names no currency, if it lacks or repeats a number that the check needs, if a category other than O has no rate, or if a base quantity isn't a whole number. Only the net price's base quantity counts, and its unit is taken to be the line's. Of the type codes, only 381 counts as a credit note.
+- A UBL or CII file is also refused if it names no currency, if it lacks or repeats a number that the check needs, if a category other than O has no rate, or if a base quantity isn't a whole number. Only the net price's base quantity counts, and its unit is taken to be the line's.
+- A Skonto code fits if it's written as XRechnung prescribes: in capitals, with whole days, two decimals in the percentage and in the basis, and a # at its end. It has to stand apart from other text, by a line break or a space, and its percentage can't be over 100.
+- A payee is shown whenever the file names one, even without an IBAN. One that has no name is skipped.
 - In the page's own format, unknown or repeated elements and attributes are refused, since a skipped discount would put the blame on the supplier. The root may name its namespaces, schema and version.
 - An amount with more than two decimals is refused, and so is another number with more than six. In the page's own format that's so even if they're zeros: 1.500 may be meant as 1500.
 - Every format allows euros only, twelve digits before the point in an amount, nine in a quantity or a price, 20 tax rates, and 100 discounts and charges besides those on lines. A file may have 2 MB. An invoice is also refused if a figure works out to more than twelve digits.
