@@ -11,7 +11,7 @@ import ./standard_values { amount_of, date_of, number_of, percent_of, price_base
 import ./syntax { Field, Node }
 
 const most_on_a_line = 20
-const credit_note_type = "381"
+const credit_note_types: [Str] = ["81", "83", "261", "262", "296", "308", "381", "396", "420", "458", "532"]
 
 // What isn't subject to VAT has no rate.
 const untaxed_category = "O"
@@ -47,7 +47,8 @@ pub fn read_standard(root: Node) -> Invoice {
 }
 
 fn check_kind(root: Node) {
-  if root.element.name == "CreditNote" or root.texts(:type_code).has(credit_note_type) {
+  has_credit_type = root.texts(:type_code).any(code => credit_note_types.has(code))
+  if root.element.name == "CreditNote" or has_credit_type {
     fail Problem { message: "This is a credit note. The page checks only invoices." }
   }
 

@@ -237,6 +237,20 @@ test "a third decimal, a credit note and dollars are refused, each with its reas
     .ends_with("has “USD”, but the page checks only invoices in euros.")
 }
 
+test "every type of credit note is refused, and a corrected or a partial invoice isn't" {
+  xml = real_xml(each(Syntax.all))
+  tab = open_tab("/")
+  for code in [81, 83, 261, 262, 296, 308, 396, 420, 458, 532] {
+    expect refusal(tab, restated(xml, "380>{code}"))
+      == "This is a credit note. The page checks only invoices."
+  }
+
+  for code in [384, 326] {
+    drop(tab, "a.xml", restated(xml, "380>{code}"))
+    expect findings(tab) == adds_up
+  }
+}
+
 test "a charge that the page can't place is refused by its name and line" {
   terms = "<ram:SpecifiedTradePaymentTerms>"
   charge = "<ram:SpecifiedLogisticsServiceCharge>\n<ram:AppliedAmount>5.00</ram:AppliedAmount></ram:SpecifiedLogisticsServiceCharge>"
