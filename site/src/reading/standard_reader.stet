@@ -36,6 +36,7 @@ pub fn read_standard(root: Node) -> Invoice {
     attachment_names: root.all(:document).filter_map(document => attachment_name(document)),
     seller: read_party(root.required(:seller), root.texts(:iban)),
     buyer: read_party(root.required(:buyer), []),
+    payee_name: read_payee_name(root),
     lines,
     adjustments: root.all(:adjustment).map(adjustment => read_adjustment(adjustment)),
     tax_groups: read_tax_groups(root),
@@ -89,6 +90,11 @@ fn read_party(party: Node, ibans: [Text]) -> Party {
     email: (party.texts(:email) + mailboxes.map(mailbox => mailbox.value())).first() else "",
     iban: ibans.join(", "),
   }
+}
+
+// Some programs name a payee as they would a seller.
+fn read_payee_name(root: Node) -> Text {
+  root.all(:payee).flat_map(payee => payee.texts(:payee_name) + payee.texts(:legal_name)).first() else ""
 }
 
 // A party may give its tax number as well.

@@ -63,3 +63,13 @@ pub fn without_last_line(xml: Str) -> Text {
     else panic("the invoice has a line")
   xml[..line.source.start] + xml[line.source.end..]
 }
+
+// `contents` is what the payee's element holds.
+pub fn with_payee(syntax: Syntax, contents: Str) -> Text {
+  (before, tag) = match syntax {
+    :ubl => ("<cac:PaymentMeans>", "cac:PayeeParty")
+    :cii => ("<ram:SpecifiedTradeSettlementPaymentMeans>", "ram:PayeeTradeParty")
+  }
+
+  real_xml(syntax).replace(before, "<{tag}>{contents}</{tag}>\n{before}")
+}

@@ -91,6 +91,8 @@ pub data Invoice {
   attachment_names: List<Text> = [],
   seller: Party,
   buyer: Party,
+  // Who is paid in the seller's place, as with factoring. This is usually empty.
+  payee_name: Text = "",
   lines: List<Line>,
   adjustments: List<Adjustment>,
   tax_groups: Map<Percent, TaxGroup>,

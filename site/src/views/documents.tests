@@ -2,8 +2,10 @@
 // syntaxes.
 import test_tabs { BrowserTab, css, open_tab }
 import ../reading/syntax { Syntax }
-import ../reading/test_cases { charged_per_piece, line_with, real_xml, restated, without_last_line }
-import ../reading/test_standard_xml { TestAdjustment, TestInvoice, per_piece_invoice }
+import ../reading/test_cases {
+  charged_per_piece, line_with, real_xml, restated, with_payee, without_last_line,
+}
+import ../reading/test_standard_xml { TestAdjustment, TestInvoice, per_piece_invoice, tagged }
 import ../test_steps { drop, inspect }
 
 with test_tabs
@@ -219,6 +221,24 @@ test "padded decimals, a delivery address and an embedded PDF of 1 MB change not
   }
 
   expect tab.texts(css(".remark")).has("Attachment: Lieferschein.pdf")
+}
+
+test "a separate payee is named beside the IBAN, and the seller stays the seller" {
+  (syntax, path) = each(
+    (Syntax.ubl, "cac:PartyName/cbc:Name"),
+    (Syntax.ubl, "cac:PartyLegalEntity/cbc:RegistrationName"),
+    (Syntax.cii, "ram:Name"),
+  )
+  xml = with_payee(syntax, tagged(path, "Factor Bank AG"))
+  account = css(".account > *")
+  tab = open_xml(xml)
+  expect tab.texts(account) == ["IBAN", "DE02120300000000202051", "Payee", "Factor Bank AG"]
+  expect tab.texts(css(".seller strong")) == ["Lieferant GmbH"] and findings(tab) == adds_up
+
+  drop(tab, "b.xml", xml.replace("DE02120300000000202051", ""))
+  expect tab.texts(account) == ["Payee", "Factor Bank AG"]
+  drop(tab, "c.xml", with_payee(syntax, ""))
+  expect tab.texts(account) == ["IBAN", "DE02120300000000202051"] and findings(tab) == adds_up
 }
 
 fn refusal(tab: BrowserTab, xml: Str) -> Text {

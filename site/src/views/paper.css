@@ -54,4 +54,7 @@ h2 { grid-column: 1 / -1; font-size: 1.2rem }
   border-top: 1px solid var(--border);
 }
 
+.account { display: grid; grid-template-rows: auto auto; grid-auto-flow: column; column-gap: 1.5rem }
+.payee { color: var(--foreground); font-weight: 600 }
+
 @media (width < 30rem) { header { grid-template-columns: 1fr } }

@@ -17,10 +17,20 @@ pub view Paper(report: Report) {
     <Remarks invoice={invoice}/>
     <dl class="small-print">
       <Fact label="VAT ID" text={invoice.seller.vat_id}/>
-      <Fact label="IBAN" text={invoice.seller.iban}/>
+      <Account iban={invoice.seller.iban} payee={invoice.payee_name}/>
       <Fact label="Email" text={invoice.seller.email}/>
     </dl>
   </article>
+}
+
+// A transfer needs both, so they stay together however the small print wraps.
+view Account(iban: Str, payee: Str) {
+  if iban.is_empty() and payee.is_empty() { return }
+
+  <div class="account">
+    if not iban.is_empty() { <dt>"IBAN"</dt><dd>{iban}</dd> }
+    if not payee.is_empty() { <dt>"Payee"</dt><dd class="payee">{payee}</dd> }
+  </div>
 }
 
 view Remarks(invoice: Invoice) {
