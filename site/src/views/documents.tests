@@ -241,6 +241,22 @@ test "a separate payee is named beside the IBAN, and the seller stays the seller
   expect tab.texts(account) == ["IBAN", "DE02120300000000202051"] and findings(tab) == adds_up
 }
 
+test "Skonto is shown in words, and changes no figure" {
+  (xml, usual) = (real_xml(each(Syntax.all)), "Zahlbar in 30 Tagen ohne Abzug")
+  codes = "#SKONTO#TAGE=7#PROZENT=2.50#BASISBETRAG=500.00#\n#SKONTO#TAGE=14#PROZENT=2.00#\n"
+  tab = open_xml(xml.replace(usual, "{codes}Sonst 30 Tage netto"))
+  expect tab.texts(css(".remark")) == [
+    "Lieferung ab Werk",
+    "Payment terms: 2,5% Skonto within 7 days on 500,00 €",
+    "Payment terms: 2% Skonto within 14 days",
+    "Payment terms: Sonst 30 Tage netto",
+  ]
+  expect findings(tab) == adds_up
+
+  drop(tab, "b.xml", xml.replace(usual, "#SKONTO#TAGE=bald#"))
+  expect tab.texts(css(".remark")) == ["Lieferung ab Werk", "Payment terms: #SKONTO#TAGE=bald#"]
+}
+
 fn refusal(tab: BrowserTab, xml: Str) -> Text {
   drop(tab, "a.xml", xml)
   tab.texts(css(".unreadable p"))[0]

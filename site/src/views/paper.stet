@@ -4,6 +4,7 @@ import ../rules/invoice { Adjustment, Invoice, Party }
 import ../rules/report { Report }
 import ../words/names { basis_lead, english_name }
 import ../words/notation
+import ../words/terms { readable_terms }
 import ./amount { Amount, FigureButton, QuoteText }
 import ./line_table { LineTable }
 
@@ -40,7 +41,7 @@ view Remarks(invoice: Invoice) {
 
   for at, note in invoice.notes key at { <p class="remark">{note}</p> }
   <Labeled label="Tax exemption" texts={exemptions}/>
-  <Labeled label="Payment terms" texts={invoice.payment_terms}/>
+  <Labeled label="Payment terms" texts={invoice.payment_terms.flat_map(terms => readable_terms(terms))}/>
   <Labeled label="Attachment" texts={invoice.attachment_names}/>
 }
 
