@@ -11,7 +11,10 @@ import ./standard_values { amount_of, date_of, number_of, percent_of, price_base
 import ./syntax { Field, Node }
 
 const most_on_a_line = 20
-const credit_note_types: [Str] = ["81", "83", "261", "262", "296", "308", "381", "396", "420", "458", "532"]
+
+const credit_note_types: [Str] = [
+  "81", "83", "261", "262", "296", "308", "381", "396", "420", "458", "532",
+]
 
 // What isn't subject to VAT has no rate.
 const untaxed_category = "O"
@@ -94,7 +97,8 @@ fn read_party(party: Node, ibans: [Text]) -> Party {
 
 // Some programs name a payee as they would a seller.
 fn read_payee_name(root: Node) -> Text {
-  root.all(:payee).flat_map(payee => payee.texts(:payee_name) + payee.texts(:legal_name)).first() else ""
+  root.all(:payee).flat_map(payee => payee.texts(:payee_name) + payee.texts(:legal_name)).first()
+    else ""
 }
 
 // A party may give its tax number as well.

@@ -31,7 +31,7 @@ pub table Field   | ubl: Str                                   | cii: Str {
   tax_currency    | "TaxCurrencyCode"                          | "{settlement}/TaxCurrencyCode"
   seller          | "AccountingSupplierParty/Party"            | "{agreement}/SellerTradeParty"
   buyer           | "AccountingCustomerParty/Party"            | "{agreement}/BuyerTradeParty"
-  payee | "PayeeParty" | "{settlement}/PayeeTradeParty"
+  payee           | "PayeeParty"                               | "{settlement}/PayeeTradeParty"
   line            | "InvoiceLine"                              | "{trade}/IncludedSupplyChainTradeLineItem"
   adjustment      | "AllowanceCharge"                          | "{settlement}/SpecifiedTradeAllowanceCharge"
   tax_group       | "TaxTotal/TaxSubtotal"                     | "{settlement}/ApplicableTradeTax"
@@ -52,7 +52,7 @@ pub table Field   | ubl: Str                                   | cii: Str {
   registration    | "PartyTaxScheme"                           | "SpecifiedTaxRegistration"
 
   // A payee.
-  payee_name | "PartyName/Name" | "Name"
+  payee_name      | "PartyName/Name"                           | "Name"
 
   // A party's tax registration.
   tax_id          | "CompanyID"                                | "ID"

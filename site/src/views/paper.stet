@@ -41,7 +41,10 @@ view Remarks(invoice: Invoice) {
 
   for at, note in invoice.notes key at { <p class="remark">{note}</p> }
   <Labeled label="Tax exemption" texts={exemptions}/>
-  <Labeled label="Payment terms" texts={invoice.payment_terms.flat_map(terms => readable_terms(terms))}/>
+  <Labeled
+    label="Payment terms"
+    texts={invoice.payment_terms.flat_map(terms => readable_terms(terms))}
+  />
   <Labeled label="Attachment" texts={invoice.attachment_names}/>
 }
 
