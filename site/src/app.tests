@@ -82,6 +82,8 @@ test "an invoice of nearly 2 MB is checked to its last line" {
   drop(tab, "long.xml", long_invoice_xml(15_000, [14_999]))
   expect tab.texts(css(".summary :is(.where, dd)"))
     == ["Line 15000 net", "178.501,19 €", "178.500,00 €"]
+  tab.click("Booking")
+  expect tab.texts(css(".booking .sums")) == ["Sums 150.000,00 28.500,00 178.500,00"]
 }
 
 test "an XRechnung of nearly 2 MB, with all the discounts that it may have, is checked" {

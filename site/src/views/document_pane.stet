@@ -1,35 +1,43 @@
-// The document itself, as an invoice or as its XML.
+// The document itself, as an invoice, as its XML or as a table for booking.
 import icons { Icon }
 import extra/code_view
 import ../desk { Document }
 import ../selection
+import ./booking_table { BookingTable }
 import ./paper { Paper }
 
+table Form | label: Str {
+  invoice  | "Invoice"
+  xml      | "XML"
+  booking  | "Booking"
+}
+
 pub view DocumentPane(document: Document) {
-  var prefers_xml = document.origin == :edited_copy
+  var preferred: Form = if document.origin == :edited_copy { :xml } else { :invoice }
   live is_readable = document.outcome is :checked(_)
-  live shows_xml = @prefers_xml or not @is_readable
+  live shown: Form = if @is_readable { @preferred } else { :xml }
 
   <section class="pane" aria-label="Document">
     <header>
       <div class="segmented" role="group" aria-label="Show it as">
-        <button
-          aria-pressed={not @shows_xml}
-          disabled={not @is_readable}
-          on.click={@prefers_xml = false}
-        >
-          "Invoice"
-        </button>
-        <button aria-pressed={@shows_xml} on.click={@prefers_xml = true}>"XML"</button>
+        for form in Form.all {
+          <button
+            aria-pressed={@shown == form}
+            disabled={form != :xml and not @is_readable}
+            on.click={@preferred = form}
+          >
+            {form.label}
+          </button>
+        }
       </div>
-      if @shows_xml {
-        <XmlButtons document={document}/>
-      } else {
-        <p>"Click any amount for its working and its source."</p>
+      match @shown {
+        :invoice => <p>"Click any amount for its working and its source."</p>
+        :xml => <XmlButtons document={document}/>
+        :booking => {}
       }
     </header>
-    if not @shows_xml and document.outcome is :checked(report) {
-      <Paper report={report}/>
+    if @shown != :xml and document.outcome is :checked(report) {
+      if @shown == :invoice { <Paper report={report}/> } else { <BookingTable report={report}/> }
     } else if document.origin == :edited_copy {
       <Editor document={document}/>
     } else {

@@ -68,6 +68,15 @@ test "the XML opens at the selected figure, and a sample can be downloaded" {
   expect tab.downloads().size == 1
 }
 
+test "the buttons above the XML fit a phone" {
+  tab = open_tab("/")
+  tab.resize(360, 800)
+  tab.click("XML")
+  expect not tab.overflows_horizontally(css("html"))
+  tab.click("Edit a copy")
+  expect not tab.overflows_horizontally(css("html"))
+}
+
 test "a copy of a Windows-1252 invoice is downloaded as UTF-8, and says so" {
   tab = open_tab("/")
   (before, after) = Sample.clean.xml.replace("UTF-8", "windows-1252").cut_text("ß")

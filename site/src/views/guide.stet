@@ -31,6 +31,9 @@ view Guide(on.close) {
         <b>"carried forward"</b>
         ", and will come right along with them. It may skip one subtotal or misprint, and go by the figures before that."
       </li>
+      <li>
+        "Under Booking, the rows at a rate share out its VAT. So that they add up, a row may be a cent away from what a calculator gives, and then says so."
+      </li>
       <li>"Quantities, prices, rates and flat sums are taken as stated."</li>
     </ul>
     <h2>"XRechnung and ZUGFeRD"</h2>

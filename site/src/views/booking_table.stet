@@ -1,0 +1,119 @@
+// Each line, discount and charge with its VAT and its gross amount.
+import fields
+import extra/data_table
+import ../rules/booking { Booking, Row, booking_for }
+import ../rules/invoice { Invoice }
+import ../rules/report { Report }
+import ../words/names { english_name }
+import ../words/notation
+import ./amount { number_pixels }
+
+// The room for the table beside the diagram, at its least. Rows that need more become cards.
+const table_pixels = 527
+
+// A row as it's written.
+pub data RowText {
+  at: Size,
+  name: Text,
+  note: Text = "",
+  rate: Text = "",
+  net: Text,
+  vat: Text,
+  gross: Text,
+}
+
+pub RowText is fields.Fields
+
+fn row_text(row: Row, at: Size, invoice: Invoice) -> RowText {
+  rate = notation.percent(row.rate)
+  direction = if row.shift() > 0 { "up" } else { "down" }
+  RowText {
+    at,
+    name: match row.role {
+      :line_net(line) => "Line {invoice.lines[line].number}, {invoice.lines[line].description}"
+      else => english_name(row.role, invoice)
+    },
+    note: if row.shift() == 0 {
+      ""
+    } else {
+      "VAT rounded {direction}, to match the total at {rate}"
+    },
+    rate,
+    net: notation.amount(row.net),
+    vat: notation.amount(row.vat),
+    gross: notation.amount(row.gross()),
+  }
+}
+
+fn sums_text(booking: Booking) -> RowText {
+  RowText {
+    at: booking.rows.size,
+    name: "Sums",
+    net: notation.amount(booking.net),
+    vat: notation.amount(booking.vat),
+    gross: notation.amount(booking.gross),
+  }
+}
+
+fn columns_for(rows: [RowText]) -> List<data_table.Column> {
+  [
+    data_table.column("name", "Item", sortable: false, cell_class: "wrap"),
+    // A percent sign is wider than a digit.
+    number_column("rate", "Rate", rows.map(row => row.rate), padding: 30),
+    number_column("net", "Net €", rows.map(row => row.net)),
+    number_column("vat", "VAT €", rows.map(row => row.vat)),
+    number_column("gross", "Gross €", rows.map(row => row.gross)),
+  ]
+}
+
+fn number_column(field: Str, label: Str, numbers: [Text], padding: Int = 24) -> data_table.Column {
+  widest = (numbers + [label]).map(number => number_pixels(number)).max() else 0
+  data_table.column(field, label, sortable: false, width: widest + padding, numeric: true)
+}
+
+pub view BookingTable(report: Report) {
+  live booking = booking_for(report)
+  live rows =
+    List.filled_by(@booking.rows.size, at => row_text(@booking.rows[at], at, report.invoice))
+  live sums = sums_text(@booking)
+  live columns = columns_for(@rows + [@sums])
+  live table = data_table.table(@rows, row => "{row.at}", @columns, is_paged: false)
+  live is_too_wide = data_table.total_width(@columns) > table_pixels
+
+  <div class="booking">
+    if not report.traces.is_empty() {
+      <p class="caution" data-standing="mistake">
+        "This invoice has a mistake, and the amounts in this table are recomputed."
+      </p>
+    }
+    <data_table.Table table={@table} label="Booking" class="rows" class.in-pane={@is_too_wide}>
+      view body() {
+        <data_table.Rows table={@table}>
+          view row(index, row) {
+            <data_table.TableRow table={@table} index={index} row={row} cell={Cell} class="item"/>
+          }
+        </data_table.Rows>
+        <data_table.TableRow
+          table={@table}
+          index={@rows.size}
+          row={data_table.Row { id: "sums", label: @sums.name, record: @sums }}
+          cell={Cell}
+          class="sums"
+        />
+      }
+    </data_table.Table>
+  </div>
+}
+
+view Cell(row: RowText, field: Str) {
+  match field {
+    "name" => {
+      <span class="name">{row.name}</span>
+      if not row.note.is_empty() { <small>{row.note}</small> }
+    }
+    "rate" => "{row.rate}"
+    "net" => "{row.net}"
+    "vat" => "{row.vat}"
+    else => "{row.gross}"
+  }
+}
