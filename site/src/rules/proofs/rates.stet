@@ -33,7 +33,7 @@ proof fn earlier_ones_add_up(invoice: Invoice, rate: Percent, end: Int) {
   if end > 0 { earlier_ones_add_up(invoice, rate, end - 1) }
 }
 
-proof fn sum_by_rate<T>(
+pub proof fn sum_by_rate<T>(
   items: [T],
   rate_of: fn(T) -> Percent,
   amount: fn(T) -> Int,
