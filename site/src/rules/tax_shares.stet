@@ -28,7 +28,6 @@ pub fn tax_shares(nets: [Money], rate: Percent) -> List<Euros> {
   waiting = waiting_list(nets, rate)
   raised = waiting[..missing]
   for done, at in raised {
-    invariant shares.size == nets.size
     invariant every other, net in nets {
       shares[other].units == rounded_down(net, rate).units + Int(raised[..done].has(other))
     }

@@ -18,6 +18,8 @@ proof fn nets_add_up(rows: [Row], invoice: Invoice) {
   claim rows.sum(row => row.net.units) == correct_cents(invoice, :total(:net))
 
   count = invoice.lines.size
+
+  // The first rows are the lines, and the rest are the discounts and charges.
   prove rows[..count].sum(row => row.net.units) == all_lines(invoice, :correct)
   prove rows[count..].sum(row => row.net.units) == all_adjustments(invoice, :correct)
 }
@@ -27,6 +29,8 @@ proof fn rows_make_up_base(rows: [Row], invoice: Invoice, rate: Percent) {
   claim base_at(rows, rate) == correct_cents(invoice, :tax_base(rate))
 
   count = invoice.lines.size
+
+  // The first rows are the lines, and the rest are the discounts and charges.
   prove base_at(rows[..count], rate) == lines_at(invoice, rate, :correct)
   prove base_at(rows[count..], rate) == adjustments_at(invoice, rate, :correct)
 }
