@@ -4,7 +4,7 @@ import ../reading/test_cases { charged_per_piece, real_xml, restated }
 import ../reading/test_standard_xml {
   TestAdjustment, TestGroup, TestInvoice, TestLine, per_piece_invoice,
 }
-import ../rules/money { Money }
+import ../rules/money { Euros, Fine, Money, Percent }
 import ../rules/test_xml {
   freight_xml, group_xml, invoice_xml, line_xml, long_invoice_xml, rebate_xml, totals_xml,
 }
@@ -120,6 +120,18 @@ fn thousand_lines() -> TestInvoice {
     gross: "124950",
     due: "124950",
   }
+}
+
+test "an invoice at the limits on size, rates, discounts and charges is booked" {
+  set_time_limit(120s)
+  lines = List.filled_by(15_000, at => line_xml(0.50, 0.50, Percent(Fine(at % 20))))
+  groups = List.filled_by(19, at => group_xml(Percent(Fine(at)), 375, Money(Euros.units(375 * at))))
+  rest = freight_xml(1).repeat(100) + group_xml(19, 475, 90.25) + totals_xml(7500, 7600, 731.50)
+  xml = invoice_xml(lines.join("") + groups.join("") + rest)
+  expect 1_800_000 < xml.size <= 2_000_000
+  tab = open_booking(xml)
+  expect shown(tab).first() == "Line 1, Part 0% 0,50 0,00 0,50"
+  expect shown(tab).last() == "Sums 7.600,00 731,50 8.331,50"
 }
 
 fn expect_nothing_cut_short(tab: BrowserTab) {
