@@ -26,7 +26,7 @@ In every format, the table has a row for each line, and then for each discount a
 **A row's VAT may be a cent away from what a calculator gives.** Tax is figured on each rate's combined base, and the rows share that tax out, so that what's booked is the invoice's recomputed VAT and gross total. Three lines of 0,50 at 19% owe 0,29 together, and get 0,10, 0,10 and 0,09, where rounding each alone would book 0,30.
 
 - If the rows at a rate add up to its tax when each is rounded alone, that's what they get.
-- Otherwise, as few as possible are rounded the other way, and each of those says so. They're the ones that are nearest to half a cent. Of two that are equally near, the earlier gets the higher amount.
+- Otherwise, as few as possible are rounded the other way, and each of those says so. They're the ones that are nearest to half a cent. Of two that are equally near, the earlier is the one that's rounded towards the higher amount.
 
 ## XRechnung and ZUGFeRD
 
@@ -62,6 +62,7 @@ These are proved for every invoice that gets a report, starting from the numbers
 - **A figure is called correct just when it is.** One that's called carried has a wrong figure behind it, and follows to the cent from its stated inputs, with at most one of them replaced in that way. So a slip that happens to give that very amount is called carried too.
 - **The headline is "This invoice adds up" just when every figure is correct.** The list that the summary, the tab's mark and the letter go by has each mistake once, in order, and nothing else. A mistake's number is its place in that list.
 - **A suggested cause gives the stated figure exactly,** if it's a price base, a rounded unit price, another percentage, a miscounted part or a moved decimal point.
+- **The booking has one row for each line, discount and charge, in order, with its rate and its recomputed net.** A row's gross is its net plus its VAT. Each column adds up to the last row, which has the recomputed net total, VAT and gross total. The rows at each rate add up to that rate's recomputed tax, and no row's VAT is a whole cent from its exact tax. These claims are in [booking.stet](site/src/rules/booking.stet).
 
 The proofs don't say that an invoice gets a report at all, that nothing panics, or that a cause is ever suggested. Those and the rest are only tested. A model supplier, with arithmetic of its own, writes generated invoices with every kind of discount and charge. It takes either way to a figure, slips, misprints or skips an input anywhere, and leaves out tax groups. Its invoices test:
 
@@ -73,9 +74,11 @@ The proofs don't say that an invoice gets a report at all, that nothing panics, 
 
 A second model supplier writes each invoice in both UBL and CII, with every kind of basis, with and without the optional totals, and with slips and misprints anywhere. Its invoices test that the two syntaxes give the same figures, verdicts, costs and causes, and that each figure has its own element. They also test the verdicts and the bases that are taken as stated, against a plain judge, and the cost of a lone fault, that the shares add up, the working and the layout.
 
+Which booking rows are rounded the other way is tested against a plain model, ties included. Both suppliers' invoices test the whole booking too. The rows' names and notes, and that the table shows what was worked out, are tested by examples.
+
 That no amount is passed over is checked each time a UBL or CII file is read: every element whose name ends in "Amount" has to be in the invoice that was read. That each of those is drawn and leads to its element is tested on one invoice, in both syntaxes.
 
-Generated values also test the limits on decimals, the email link, the encodings that are refused and a download's encoding. Examples alone test the other refusals and limits, the encodings that are read, which way a mistake is shown by, the other causes, when Close asks, the wording and all that's drawn.
+Generated values also test the limits on decimals, the numbers in a Skonto code, the email link, the encodings that are refused and a download's encoding. Examples alone test the other refusals and limits, the encodings that are read, which way a mistake is shown by, the other causes, when Close asks, the payee, the Skonto codes that don't fit, the wording and all that's drawn.
 
 The compiler refuses any code that uses the browser's storage, sends a request or loads an image (package.stet). That doesn't cover style sheets, the clipboard, or links, such as the one that opens the letter as an email.
 
@@ -100,6 +103,7 @@ The compiler refuses any code that uses the browser's storage, sends a request o
 - A file whose bytes are UTF-8 or UTF-16 is read as that, whatever it declares. Any other goes by its declaration, whatever the name's case. ISO-8859-15 or latin9 is read as that. Windows-1252, cp1252, ISO-8859-1, latin1, UTF-8 or no name is read as Windows-1252. Anything else is refused, by its name.
 - The page is in English, and writes amounts as a German office does: 1.234,56 €.
 - No number is cut short. Columns widen, and rows become cards on a phone, or if the invoice's lines wouldn't fit a window 1366 pixels wide. In a somewhat narrower one, lines with discounts and amounts in the millions scroll sideways. A box in the diagram may cut a name short after the line's number, and then has it as a tooltip. In the working, "…" only ends an exact result that has more than six decimals.
+- The booking table scrolls with the page, so on a narrow screen the diagram comes after its last row. Its rows become cards on a phone, or beside the diagram if the amounts run to several million.
 - The diagram folds a long invoice. It shows the selected line and the first that have mistakes, and counts the mistakes in the rest. If it's still too wide, it scrolls sideways and says so. Beside the invoice it stays in view, and scrolls by itself if it's taller than the window.
 
 ## Limits
