@@ -51,20 +51,35 @@ A separate payee is named beside the IBAN. In the payment terms, a code such as 
 
 ## The rules, and what's proved
 
-These are proved for every invoice that gets a report, starting from the numbers that were read. [arithmetic.stet](site/src/rules/arithmetic.stet) says what each figure should be, and the main claims are on `Report` and `Audit`, beside it.
+A *figure* is an amount that the page checks or calculates with, such as a line's net or a total. A list price, its discount and the VAT in a second currency are only shown, and aren't figures. Some figures can honestly be worked out in several *ways*, as the net total can from the lines or from the tax bases.
 
-- **Each stated amount is exactly one figure,** with the value and the source that were read for it. Each rate has one base and one tax, even if its group is missing, and a line with a discount or a charge has an amount, even if that's only worked out. A list price, its discount and the VAT in a second currency aren't figures.
-- **Each recomputed amount, down to the amount due, is the one that the quantities, prices, rates and all that's taken as stated give.** That includes what each basis follows from, and when a first basis counts as a line's amount.
+The rules below are proved for every invoice that isn't refused. They share two gaps:
+
+- **They start from the invoice as it was read, and end before it's drawn or put into words.** Reading is only tested. That includes which lines count, each one's rate and price base, and whether something is a discount or a charge. [REVIEWS.md](REVIEWS.md) has a kind of ZUGFeRD invoice that's misread.
+- **"Correct" and "recomputed" rest on all that's taken as stated.** That's quantities, prices, rates, flat sums, a prepayment, a rounding amount of any size, and a basis that follows from nothing on the invoice. In UBL and CII, a percentage without a basis counts as a flat sum. If one of these is wrong, so are the recomputed amounts and the booking, and the invoice may still be said to add up.
+
+The proved rules are:
+
+- **Each stated amount is exactly one figure,** with the value and the place in the XML that were read for it. Each rate has one base and one tax, even if its group is missing. A line with a discount or a charge also has an amount before those, even if the file doesn't state it.
+- **Every figure is recomputed as this README describes, down to the amount due.** That includes what each basis follows from, and when a first basis counts as a line's amount.
 - **Money is exact, and each step is rounded once.** A price times a quantity, divided by the units that it's quoted for, is rounded to the nearest cent, and so is a percentage. Half a cent goes away from zero. Sums aren't rounded.
-- **Tax is figured on each rate's combined base.** That base counts each line and charge at the rate once, takes off each discount at the rate once, and has nothing else.
-- **A total that correctly adds incorrect figures is never a mistake of its own,** by any of its ways (below). Nor is one that follows once a single input is replaced by what that input's own stated inputs give, by any of its ways, where that input or one of those is wrong. A missing group's tax is replaced by the tax on its base's inputs.
-- **Nothing that a file leaves out is called wrong, except a missing tax group. Nor is a basis ever a mistake, unless it counts as a line's amount.**
-- **A figure is called correct just when it is.** One that's called carried has a wrong figure behind it, and follows to the cent from its stated inputs, with at most one of them replaced in that way. So a slip that happens to give that very amount is called carried too.
-- **The headline is "This invoice adds up" just when every figure is correct.** The list that the summary, the tab's mark and the letter go by has each mistake once, in order, and nothing else. A mistake's number is its place in that list.
-- **A suggested cause gives the stated figure exactly,** if it's a price base, a rounded unit price, another percentage, a miscounted part or a moved decimal point.
-- **The booking has one row for each line, discount and charge, in order, with its rate and its recomputed net.** A row's gross is its net plus its VAT. Each column adds up to the last row, which has the recomputed net total, VAT and gross total. The rows at each rate add up to that rate's recomputed tax, and no row's VAT is a whole cent from its exact tax. These claims are in [booking.stet](site/src/rules/booking.stet).
+- **Tax is figured on each rate's combined base.** That's the lines and charges at the rate, less its discounts, each counted once.
+- **A figure is called correct just when it equals its recomputed amount.** The headline is "This invoice adds up" just when every figure does.
+- **A total that correctly adds incorrect figures is never a mistake of its own,** whichever way it takes. It may also skip one of its inputs, and use what the figures behind that input give. A missing group's tax counts as one input. To skip more can get it blamed (see Limits).
+- **A figure that's called carried has a wrong figure behind it,** and follows to the cent from its stated inputs, with at most one skipped. A new slip that happens to give that very amount is called carried too.
+- **Nothing that a file leaves out is called wrong, except a missing tax group.** Nor is a basis ever a mistake, unless it counts as a line's amount.
+- **The list of mistakes has each one once, numbered in order, and nothing else.** The summary, the tab's mark and the letter go by that list. What each mistake costs is only tested.
+- **A suggested cause gives the stated figure exactly,** though it's still a guess. That's proved for a wrong price base, a rounded unit price, another percentage, a miscounted part and a moved decimal point. Tax rounded item by item, rounding the wrong way and swapped digits are only tested.
+- **The booking has one row for each line, discount and charge,** in order, with its rate and its recomputed net. A row's gross is its net plus its VAT, and that VAT is less than a cent from its exact tax.
+- **The booking adds up to the recomputed invoice.** Its columns come to the net total, the VAT and the gross total, and the rows at each rate come to that rate's tax. Which rows take the odd cents is only tested.
 
-The proofs don't say that an invoice gets a report at all, that nothing panics, or that a cause is ever suggested. Those and the rest are only tested. A model supplier, with arithmetic of its own, writes generated invoices with every kind of discount and charge. It takes either way to a figure, slips, misprints or skips an input anywhere, and leaves out tax groups. Its invoices test:
+[arithmetic.stet](site/src/rules/arithmetic.stet) says what each figure should be. The main claims are beside it, in report.stet, audit.stet and booking.stet.
+
+### What's only tested
+
+The proofs don't say that a sound file is accepted, that the page never crashes, or that a cause is ever suggested. Those and the rest are only tested.
+
+A model supplier, with arithmetic of its own, writes generated invoices with every kind of discount and charge. It takes either way to a figure, slips, misprints or skips an input anywhere, and leaves out tax groups. Its invoices test:
 
 - Reading the XML, and that each amount, quantity and price has the path, line and bytes of its own element.
 - Every verdict, against what the supplier did and against a plain judge.
@@ -74,7 +89,7 @@ The proofs don't say that an invoice gets a report at all, that nothing panics, 
 
 A second model supplier writes each invoice in both UBL and CII, with every kind of basis, with and without the optional totals, and with slips and misprints anywhere. Its invoices test that the two syntaxes give the same figures, verdicts, costs and causes, and that each figure has its own element. They also test the verdicts and the bases that are taken as stated, against a plain judge, and the cost of a lone fault, that the shares add up, the working and the layout.
 
-Which booking rows are rounded the other way is tested against a plain model, ties included. Both suppliers' invoices test the whole booking too. The rows' names and notes, and that the table shows what was worked out, are tested by examples.
+Which booking rows are rounded the other way is tested against a plain model, ties included. The whole booking is tested on the first supplier's invoices, and on those of the second that add up. The rows' names and notes, and that the table shows what was worked out, are tested by examples.
 
 That no amount is passed over is checked each time a UBL or CII file is read: every element whose name ends in "Amount" has to be in the invoice that was read. That each of those is drawn and leads to its element is tested on one invoice, in both syntaxes.
 
