@@ -1,5 +1,41 @@
 # Reviews
 
+## 2027-01-08, second review, of 3920b6d
+
+Two more bugs, neither in the arithmetic. The code hasn't changed since the first review, below, so its bugs are still open too. "Case 1" is RE-2027-014, in site/src/reading/test_files. What's said of the standards is from memory.
+
+**Tried,** on the built page in Chromium, where the first review didn't look:
+
+- 4,689 random invoices in the page's own format, with slips, misprints, returns and missing groups, against a separate model. The amount due always matched, and the costs added up. So did each wrong figure's shares, on the quarter where I clicked them all. Seventeen got more mistakes than were made, each with three faults or more. The three that I read were the limit that README.md names.
+- Optional parts of UBL and CII, such as several payment terms, a direct debit, a corrected invoice, list prices and repeated line numbers.
+- The letter in both languages, the clipboard, and the email link with hostile addresses. Undo, Download and reopening, a file replaced under its name, a folder, and a drop onto the editor or the letter.
+- Clicking every amount of two invoices in eight window sizes. Long invoices by wheel and by keyboard, copying Booking's rows, and printing.
+- The working, the letter and "Show all" with 5,000 mistakes, and viewing and editing files of up to 1.9 MB, also on one line. No step took two seconds.
+
+### Bugs, worst first
+
+1. **Of several due dates, the first is shown as "Payable by", and the rest are dropped.**
+   - Input: case 1 in CII, with a second SpecifiedTradePaymentTerms before its own, as ZUGFeRD's EXTENDED profile allows. The new one offers Skonto. It has a DueDateDateTime of 20270111, and an ApplicableTradePaymentDiscountTerms with a CalculationPercent of 2.
+   - Right: the 540,00 € are payable by 03.02.2027, and 11.01.2027 is the last day for 2% Skonto. Show both dates, or refuse the file with a reason. README.md says that the date of payment and the payment terms are shown.
+   - Seen: "Payable by 11.01.2027", with "Payment terms: Zahlbar in 30 Tagen ohne Abzug" and no warning. The invoice has neither 03.02.2027 nor the 2%. With the two elements the other way round, it says 03.02.2027, and has no trace of the Skonto or its deadline.
+
+2. **Scrolling through a long invoice's lines throws the page back to its top.**
+   - Input: case 1 in UBL, with 120 copies of line 10 as its lines, numbered from 1. In a window of 1366 × 768, scroll the page down 600 pixels, so that the lines fill it. Then turn the wheel over the lines, 100 pixels at a time.
+   - Right: the lines scroll on, and the page stays where it is.
+   - Seen: at the 19th turn, with lines 14 to 17 in view, the page jumps to the summary, and line 18 is at the foot of the window. At 390 × 800, from 1,000 pixels down, it jumps at the 30th turn, and no line is left in view. With 120 plain lines in the page's own format, the jumps are smaller. It happened with 99 lines but not with 81, and only once the table's top had reached the window's.
+
+### For the owner to decide
+
+These follow README.md or a ticket, or nothing rules them out, but each could hurt.
+
+1. **Should a direct debit be named?** Case 1 with the payment means 59 and the buyer's account to be debited looks just like case 1, in UBL and CII. It has "Payable by" and the supplier's IBAN, so the clerk may transfer 540,00 € that are also collected. UBL's PaymentID, the reference for a transfer, isn't shown either.
+2. **Should a corrected invoice say that it is one?** Case 1 with type 384 and a BillingReference to RE-2027-009 is headed "Invoice RE-2027-014", and doesn't name the one that it replaces. The letter asks for just such an invoice, and both could be booked.
+3. **Should a printout of an edited copy say that it's edited?** Take case 1 asking for 640,00, and in a copy change that to 540,00 and put in another IBAN. It prints as the supplier's invoice, under "This invoice adds up", with nothing to tell it from an original. The letter does warn of a copy.
+4. **Is printing meant to be complete?** Booking prints without the invoice's number or the seller. A letter with twelve mistakes is cut off in the ninth, before the amount due. In the diagram, a mistake's box prints in pale grey, fainter than any other.
+5. **Should a base quantity in another unit be refused, or warned of?** You've accepted that it has the line's unit, and the standard asks for that. But price line 20's 12,5 kg at 8.400,00 per 1 TNE, which is the same 105,00. The page shows "12,5 kg at 8.400,00 €", says that the price "is quoted per unit", and recomputes 121.620,29 € for 540,00 €.
+6. **Should more of what's only for information be read?** A CII invoice that adds up is refused if a list price has two discounts, if its discount states a BasisAmount, or if a line has a TotalAllowanceChargeAmount of 0.00. None of those goes into a figure.
+7. **Should an item's description and article number be shown?** Only its name is, so "Rundstahl" loses "42CrMo4, 30 mm". Two lines of one name are then hard to give to their cost centres.
+
 ## 2027-01-08, of c1346d3
 
 Three bugs, none of them in the arithmetic. "Case 1" is RE-2027-014, in site/src/reading/test_files.
