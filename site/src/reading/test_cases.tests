@@ -73,3 +73,14 @@ pub fn with_payee(syntax: Syntax, contents: Str) -> Text {
 
   real_xml(syntax).replace(before, "<{tag}>{contents}</{tag}>\n{before}")
 }
+
+// Adds elements after the LineID of one of a CII invoice's lines.
+pub fn with_marks(xml: Str, line_number: Str, marks: Str) -> Text {
+  end = ">{line_number}</{if xml.contains("ram:") { "ram:" } else { "" }}LineID>"
+  expect xml.contains(end)
+  xml.replace(end, end + marks)
+}
+
+pub fn status(code: Str) -> Text { "<LineStatusReasonCode>{code}</LineStatusReasonCode>" }
+
+pub fn parent(line_number: Str) -> Text { "<ParentLineID>{line_number}</ParentLineID>" }

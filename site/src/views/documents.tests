@@ -3,9 +3,12 @@
 import test_tabs { BrowserTab, css, open_tab }
 import ../reading/syntax { Syntax }
 import ../reading/test_cases {
-  charged_per_piece, line_with, real_xml, restated, with_payee, without_last_line,
+  charged_per_piece, elements_of, line_with, parent, real_xml, restated, status, with_marks,
+  with_payee, without_last_line,
 }
-import ../reading/test_standard_xml { TestAdjustment, TestInvoice, per_piece_invoice, tagged }
+import ../reading/test_standard_xml {
+  TestAdjustment, TestGroup, TestInvoice, TestLine, per_piece_invoice, tagged,
+}
 import ../test_steps { drop, inspect }
 
 with test_tabs
@@ -292,4 +295,45 @@ test "a charge that the page can't place is refused by its name and line" {
   charge = "<ram:SpecifiedLogisticsServiceCharge>\n<ram:AppliedAmount>5.00</ram:AppliedAmount></ram:SpecifiedLogisticsServiceCharge>"
   expect refusal(open_tab("/"), real_xml(:cii).replace(terms, charge + terms))
     == "Line 58: <AppliedAmount> is an amount that the page can't place. Skipping it could blame an honest supplier."
+}
+
+const sub_lines = "The page can't check sub-lines, groups or lines that are only for information. Counting them could blame an honest supplier."
+
+test "an assembly with its parts is refused, and gets no letter or booking" {
+  invoice = TestInvoice {
+    lines: [("1", "300.00"), ("1.1", "100.00"), ("1.2", "200.00")].map(((number, net)) => TestLine {
+      number,
+      price: net,
+      net,
+    }),
+    groups: [TestGroup { base: "300.00", tax: "57.00" }],
+    total_lines: "300.00",
+    net: "300.00",
+    tax: "57.00",
+    gross: "357.00",
+    due: "357.00",
+  }
+
+  var xml = with_marks(invoice.xml(:cii), "1", status("GROUP"))
+  for part in ["1.1", "1.2"] { xml = with_marks(xml, part, parent("1") + status("DETAIL")) }
+  tab = open_xml(xml)
+  expect tab.texts(css(".unreadable p"))
+    == ["Line 5: <LineStatusReasonCode> has “GROUP”. {sub_lines}"]
+  expect not tab.is_visible("Write to the supplier") and tab.is_disabled("Booking")
+}
+
+test "a line that's for information or has a parent is refused, and one marked DETAIL isn't" {
+  xml = real_xml(:cii)
+  second = elements_of(xml).filter(it => it.name == "IncludedSupplyChainTradeLineItem")[1].source
+  informing = with_marks(xml[second.start..second.end], "20", status("INFORMATION"))
+  tab = open_tab("/")
+  expect refusal(tab, "{xml[..second.end]}\n{informing}{xml[second.end..]}")
+    == "Line 27: <LineStatusReasonCode> has “INFORMATION”. {sub_lines}"
+  expect refusal(tab, with_marks(xml, "30", parent("20")))
+    == "Line 27: <ParentLineID> has “20”. {sub_lines}"
+
+  var detailed = xml
+  for number in ["10", "20", "30"] { detailed = with_marks(detailed, number, status("DETAIL")) }
+  drop(tab, "a.xml", detailed)
+  expect findings(tab) == adds_up
 }
