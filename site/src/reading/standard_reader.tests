@@ -1,7 +1,10 @@
 import ../rules/report { Report }
+import ../rules/test_standard_printer { standard_xml }
+import ../rules/test_standard_supplier { Order, bill }
 import ../words/names { english_name, german_name }
 import ./reader { read_invoice }
 import ./syntax { Syntax }
+import ./test_cases { parent, status, with_marks }
 import ./test_standard_xml { Category, TestAdjustment, TestGroup, TestInvoice, simple_invoice }
 
 fn refusal(xml: Str) -> Text {
@@ -108,4 +111,46 @@ test "a line may have 20 discounts and charges, but no more" {
   expect refusal(invoice.xml(syntax)) == "It was accepted."
   invoice.lines[0].adjustments.push(TestAdjustment { is_charge: true, amount: "1" })
   expect refusal(invoice.xml(syntax)).ends_with("has more than 20 discounts and charges.")
+}
+
+// What a CII line may say of its place on the invoice.
+table Marking | xml: Str                  | counts: Bool {
+  detail      | status("DETAIL")          | true
+  spaced      | status(" DETAIL ")        | true
+  group       | status("GROUP")           | false
+  information | status("INFORMATION")     | false
+  unknown     | status("detail")          | false
+  no_status   | "<LineStatusReasonCode/>" | false
+  child       | parent("10")              | false
+  orphan      | parent("DETAIL")          | false
+  no_parent   | "<ParentLineID/>"         | false
+}
+
+test "a CII invoice is read just when each line counts, and else refused at the first that may not" (
+  order: Order,
+  markings: List<(u8, Marking)>,
+  lacks_prices: Bool,
+) {
+  sent = bill(order)
+  var xml = standard_xml(sent, :cii), first: Marking? = none
+  for at in 0..order.items.size {
+    own = markings.filter(((line, _)) => line % 6 == at).map(((_, marking)) => marking)
+    xml = with_marks(xml, "{10 * (at + 1)}", own.map(marking => "\n{marking.xml}").join(""))
+    if first is none { first = own.first_where(marking => not marking.counts) }
+  }
+
+  if first is some(marking) {
+    // A group often has no price, but that isn't the reason to give.
+    if lacks_prices { xml = xml.replace("NetPriceProductTradePrice", "Other") }
+    _ = read_invoice(xml) catch problem {
+      expect problem.line
+        == xml.lines().find_where(it => it.starts_with(marking.xml)).map(at => at + 1)
+      expect problem.message.starts_with(marking.xml.replace("/", "").cut('>').0)
+      return
+    }
+
+    panic("it was accepted")
+  }
+
+  expect Report(read_invoice(xml)).entry(:total(:due)).correct.units == sent.printed[:total(:due)]
 }
