@@ -49,13 +49,15 @@ A separate payee is named beside the IBAN. In the payment terms, a code such as 
 
 **Refused,** each with its reason, are a credit note (UBL's CreditNote, or type 81, 83, 261, 262, 296, 308, 381, 396, 420, 458 or 532), an invoice or an amount that isn't in euros, an invoice without lines, a line with more than 20 discounts and charges, two tax groups at one rate, a PDF, and anything over the limits below. Zeros at the end of a number's decimals don't count against its limit. Elements that the page doesn't use are skipped, but one whose name ends in "Amount" gets the file refused, with its name and line. So no amount is passed over silently.
 
+**Sub-lines are refused too,** since not all of them go into the totals. In CII, that's an invoice in which a line has a ParentLineID, or a LineStatusReasonCode other than DETAIL, even an empty one. The page names the first such element and its line in the XML. In UBL, a SubInvoiceLine is refused for its amounts.
+
 ## The rules, and what's proved
 
 A *figure* is an amount that the page checks or calculates with, such as a line's net or a total. A list price, its discount and the VAT in a second currency are only shown, and aren't figures. Some figures can honestly be worked out in several *ways*, as the net total can from the lines or from the tax bases.
 
 The rules below are proved for every invoice that isn't refused. They share two gaps:
 
-- **They start from the invoice as it was read, and end before it's drawn or put into words.** Reading is only tested. That includes which lines count, each one's rate and price base, and whether something is a discount or a charge. [REVIEWS.md](REVIEWS.md) has a kind of ZUGFeRD invoice that's misread.
+- **They start from the invoice as it was read, and end before it's drawn or put into words.** Reading is only tested. That includes which lines count, each one's rate and price base, and whether something is a discount or a charge.
 - **"Correct" and "recomputed" rest on all that's taken as stated.** That's quantities, prices, rates, flat sums, a prepayment, a rounding amount of any size, and a basis that follows from nothing on the invoice. In UBL and CII, a percentage without a basis counts as a flat sum. If one of these is wrong, so are the recomputed amounts and the booking, and the invoice may still be said to add up.
 
 The proved rules are:
@@ -93,7 +95,7 @@ Which booking rows are rounded the other way is tested against a plain model, ti
 
 That no amount is passed over is checked each time a UBL or CII file is read: every element whose name ends in "Amount" has to be in the invoice that was read. That each of those is drawn and leads to its element is tested on one invoice, in both syntaxes.
 
-Generated values also test the limits on decimals, the numbers in a Skonto code, the email link, the encodings that are refused and a download's encoding. Examples alone test the other refusals and limits, the encodings that are read, which way a mistake is shown by, the other causes, when Close asks, the payee, the Skonto codes that don't fit, the wording and all that's drawn.
+Generated values also test which CII lines get a file refused, the limits on decimals, the numbers in a Skonto code, the email link, the encodings that are refused and a download's encoding. Examples alone test the other refusals and limits, the encodings that are read, which way a mistake is shown by, the other causes, when Close asks, the payee, the Skonto codes that don't fit, the wording and all that's drawn.
 
 The compiler refuses any code that uses the browser's storage, sends a request or loads an image (package.stet). That doesn't cover style sheets, the clipboard, or links, such as the one that opens the letter as an email.
 

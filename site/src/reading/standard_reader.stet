@@ -21,6 +21,7 @@ const untaxed_category = "O"
 
 pub fn read_standard(root: Node) -> Invoice {
   check_kind(root)
+  if root.syntax == :cii { refuse_sub_lines(root) }
   lines = root.all(:line).map(line => read_line(line))
   if lines.is_empty() {
     fail Problem {
@@ -61,6 +62,22 @@ fn check_kind(root: Node) {
     fail currency.element.problem(
       "has “{currency.value()}”, but the page checks only invoices in euros."
     )
+  }
+}
+
+// Such lines don't all go into the totals. UBL has an element of its own for a sub-line, whose
+// amounts are left over, and so refused.
+fn refuse_sub_lines(root: Node) {
+  for heading in root.all(:line).flat_map(line => line.all(:line_heading)) {
+    for element in heading.element.children {
+      value = element.text.trim()
+      if element.name == "ParentLineID"
+          or (element.name == "LineStatusReasonCode" and value != "DETAIL") {
+        fail element.problem(
+          "has “{value}”. The page can't check sub-lines, groups or lines that are only for information. Counting them could blame an honest supplier."
+        )
+      }
+    }
   }
 }
 

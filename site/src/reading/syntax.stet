@@ -63,7 +63,8 @@ pub table Field   | ubl: Str                                   | cii: Str {
   embedded        | "Attachment/EmbeddedDocumentBinaryObject"  | "AttachmentBinaryObject"
   link            | "Attachment/ExternalReference/URI"         | "URIID"
 
-  // A line.
+  // A line. In UBL, it's its own heading.
+  line_heading | "" | "AssociatedDocumentLineDocument"
   line_number     | "ID"                                       | "AssociatedDocumentLineDocument/LineID"
   item_name       | "Item/Name"                                | "SpecifiedTradeProduct/Name"
   line_note       | "Note"                                     | "AssociatedDocumentLineDocument/IncludedNote/Content"

@@ -39,7 +39,7 @@ view Guide(on.close) {
     <h2>"XRechnung and ZUGFeRD"</h2>
     <ul>
       <li>
-        "Open an XRechnung, or the XML of a ZUGFeRD invoice, in UBL or CII. It has to be in euros, and can't be a credit note."
+        "Open an XRechnung, or the XML of a ZUGFeRD invoice, in UBL or CII. It has to be in euros, and can't be a credit note or have sub-lines."
       </li>
       <li>
         "A percentage is taken of the basis that's stated with it. A basis that doesn't follow from the line, or from the lines at its rate, is taken as stated."
