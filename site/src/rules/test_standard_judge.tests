@@ -1,7 +1,7 @@
 // Judges the standard supplier's bill by the rules in README.md, from nothing but what's printed.
 import ./audit { Verdict }
 import ./figure { Role }
-import ./test_standard_supplier { Basis, Bill, ways }
+import ./test_standard_supplier { Basis, Bill, Extra, ways }
 
 // The bill as a reader has to take it, who can't know what the supplier meant each basis to be.
 pub fn as_seen(sent: Bill) -> Bill {
@@ -42,6 +42,25 @@ fn basis_of(stated: Int, wholes: [Int], earlier: Int) -> Basis {
     :running
   } else {
     :own(stated)
+  }
+}
+
+// Each discount or charge whose percentage has a basis that's missing or taken as stated, with
+// whether that's missing, and the cents of the sum or the basis that's kept.
+pub fn judge_unchecked(seen: Bill) -> List<(Role, Bool, Int)> {
+  seen.order.roles().filter_map(role => match role {
+    :line_adjustment(at, step) => kept(seen, role, seen.order.items[at].extras[step])
+    :adjustment(at) => kept(seen, role, seen.order.extras[at])
+    else => none
+  })
+}
+
+fn kept(seen: Bill, role: Role, extra: Extra) -> (Role, Bool, Int)? {
+  if extra.tenths is none { return none }
+  match extra.basis {
+    none => (role, true, seen.printed[role])
+    some(:own(cents)) => (role, false, cents)
+    else => none
   }
 }
 

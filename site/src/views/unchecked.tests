@@ -4,7 +4,12 @@ import ../reading/syntax { Syntax }
 import ../reading/test_cases { elements_of, real_xml }
 import ../reading/test_standard_xml { TestAdjustment, TestGroup, TestInvoice, TestLine }
 import ../rules/money { Euros }
+import ../rules/test_standard_judge { as_seen, judge_unchecked }
+import ../rules/test_standard_printer { standard_report, standard_xml }
+import ../rules/test_standard_supplier { Faults, Order, bill }
 import ../test_steps { drop }
+import ../words/names { english_name }
+import ../words/notation
 
 with test_tabs
 
@@ -115,4 +120,32 @@ test "an invoice that adds up is warned of too, if a discount on the whole of it
 
   drop(tab, "b.xml", xml)
   expect warnings(tab).is_empty()
+}
+
+test "the summary and Booking name each unchecked discount and charge and no other, or count it" (
+  order: Order,
+  faults: Faults,
+  syntax: Syntax,
+) {
+  set_time_limit(5m)
+  sent = bill(order, faults: faults)
+  (unchecked, invoice) = (judge_unchecked(as_seen(sent)), standard_report(sent).invoice)
+  tab = open_tab("/")
+  drop(tab, "a.xml", standard_xml(sent, syntax))
+  said = warnings(tab)
+  if unchecked.is_empty() {
+    expect said.is_empty()
+    return
+  }
+
+  named = min(unchecked.size, 3)
+  expect said.size == named + 1
+  for at, (role, lacks_basis, cents) in unchecked[..named] {
+    kept = "{if lacks_basis { "sum" } else { "basis" }} of {notation.euros(Euros.units(cents))}"
+    expect said[at].starts_with(
+      "{english_name(role, invoice)} is unchecked. Its {kept} is kept as stated"
+    )
+  }
+
+  expect said[named].contains(" {unchecked.size - named} more ") == (unchecked.size > named)
 }

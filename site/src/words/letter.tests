@@ -2,6 +2,9 @@ import ../reading/syntax { Syntax }
 import ../reading/test_standard_xml { per_piece_invoice }
 import ../rules/test_judge { judge }
 import ../rules/test_printer { report_on }
+import ../rules/test_standard_judge { as_seen, judge_unchecked }
+import ../rules/test_standard_printer { standard_report }
+import ../rules/test_standard_supplier
 import ../rules/test_supplier { Faults, Order, bill }
 import ../rules/test_xml { invoice_xml, line_xml, totals_xml }
 import ../samples { Sample }
@@ -95,6 +98,34 @@ test "a letter raises each mistake once, only names what carries it, and gives t
 
   due = writer.euros(Euros.units(bill(order, []).printed[:total(:due)]))
   expect paragraphs[paragraphs.size - 2].cut_text("€").0.ends_with(" {due.replace("€", "")}")
+}
+
+test "a letter names each unchecked discount and charge and no other, or else counts it" (
+  order: test_standard_supplier.Order,
+  faults: test_standard_supplier.Faults,
+  syntax: Syntax,
+  language: Language,
+) {
+  var sent = test_standard_supplier.bill(order, faults: faults)
+  sent.printed[:total(:due)] += 100_000_000  // So there's always something to write about.
+  report = standard_report(sent, syntax: syntax)
+  (writer, body) = (Writer { report, language }, write_letter(report, language).body)
+  unchecked = judge_unchecked(as_seen(sent))
+  points = body.lines().filter(line => line.starts_with("– "))
+  expect points.size == min(unchecked.size, 11)
+  for at, (role, lacks_basis, cents) in unchecked[..min(unchecked.size, 10)] {
+    kept = if lacks_basis {
+      writer.pick("Den Betrag von", "Its sum of")
+    } else {
+      writer.pick("Den Grundbetrag von", "Its basis of")
+    }
+
+    expect points[at].starts_with(
+      "– {writer.heading(role)}: {kept} {writer.euros(Euros.units(cents))} "
+    )
+  }
+
+  if unchecked.size > 10 { expect points[10].contains(" {unchecked.size - 10} ") }
 }
 
 // The names after a paragraph's colon, if it has one.
