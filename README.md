@@ -21,7 +21,7 @@ The page reads XRechnung, the XML of a ZUGFeRD invoice, and a simplified format 
 
 ## Booking
 
-In every format, the table has a row for each line, and then for each discount and charge on the whole invoice, in the invoice's order and under its names. A row has its rate, its recomputed net, its VAT and its gross, which is the net plus the VAT. A discount is negative, and a line's own discounts and charges are in its net. A prepayment and a rounding amount get no row. The last row has the sums, and stays in view. If the invoice has a mistake, a sentence above the table says so.
+In every format, the table has a row for each line, and then for each discount and charge on the whole invoice, in the invoice's order and under its names. A row has its rate, its recomputed net, its VAT and its gross, which is the net plus the VAT. A discount is negative, and a line's own discounts and charges are in its net. A prepayment and a rounding amount get no row. The last row has the sums, and stays in view. If the invoice has a mistake, or an unchecked discount or charge (below), a sentence above the table says so.
 
 **A row's VAT may be a cent away from what a calculator gives.** Tax is figured on each rate's combined base, and the rows share that tax out, so that what's booked is the invoice's recomputed VAT and gross total. Three lines of 0,50 at 19% owe 0,29 together, and get 0,10, 0,10 and 0,09, where rounding each alone would book 0,30.
 
@@ -39,13 +39,19 @@ A separate payee is named beside the IBAN. In the payment terms, a code such as 
 **Checked,** by the same rules for carried figures, costs and causes as in the page's own format:
 
 - A line's amount comes from its quantity, net price and base quantity. Its net is that amount with its discounts and charges.
-- A discount or charge that states both a percentage and a basis is that percentage of that basis, rounded once. Any other is a flat sum.
+- A discount or charge that states both a percentage and a basis is that percentage of that basis, rounded once. Any other keeps its stated sum.
 - A basis is a figure too. If it equals the line's amount or, for the whole invoice, the stated lines at its rate by either way, it follows from that. Failing that, if it equals the same with all the earlier stated discounts and charges of that line or rate, it follows from those. Any other is taken as stated, and the summary says so.
 - These files don't state a line's amount, so it's worked out. But if the line's stated net equals its first basis with all its stated discounts and charges, that basis counts as its stated amount, and can be the mistake.
 - The sum of the discounts and the sum of the charges are figures, where they're stated. They stand for their parts in the net total. On an invoice with one rate, the tax base may use them too.
 - Those two sums and the total VAT may be left out, and are never blamed for that. Their parts then go straight into the next total.
 - A rounding amount is taken as stated, and added to the amount due.
 - The tax category O counts as 0%.
+
+**Unchecked** is a discount or charge whose percentage's basis is missing or taken as stated. The file can't settle what it should be, so it isn't called a mistake for that, and the recomputed amounts rest on it.
+
+- The invoice shows its percentage. One without a basis goes into no figure, so it never gets a file refused, and stays as it came if it can't be read as a number.
+- The summary, Booking and the letter in both languages name it, and say that its sum or its basis is kept as stated. The letter also asks the supplier to work it out again. The summary and Booking name the first three and the letter the first ten, and they count the rest.
+- A flat sum has no percentage, and is never unchecked. If it has a basis that's taken as stated, only the summary names that, since no amount rests on it.
 
 **Refused,** each with its reason, are a credit note (UBL's CreditNote, or type 81, 83, 261, 262, 296, 308, 381, 396, 420, 458 or 532), an invoice or an amount that isn't in euros, an invoice without lines, a line with more than 20 discounts and charges, two tax groups at one rate, a PDF, and anything over the limits below. Zeros at the end of a number's decimals don't count against its limit. Elements that the page doesn't use are skipped, but one whose name ends in "Amount" gets the file refused, with its name and line. So no amount is passed over silently.
 
@@ -58,7 +64,7 @@ A *figure* is an amount that the page checks or calculates with, such as a line'
 The rules below are proved for every invoice that isn't refused. They share two gaps:
 
 - **They start from the invoice as it was read, and end before it's drawn or put into words.** Reading is only tested. That includes which lines count, each one's rate and price base, and whether something is a discount or a charge.
-- **"Correct" and "recomputed" rest on all that's taken as stated.** That's quantities, prices, rates, flat sums, a prepayment, a rounding amount of any size, and a basis that follows from nothing on the invoice. In UBL and CII, a percentage without a basis counts as a flat sum. If one of these is wrong, so are the recomputed amounts and the booking, and the invoice may still be said to add up.
+- **"Correct" and "recomputed" rest on all that's taken as stated.** That's quantities, prices, rates, flat sums, a prepayment, a rounding amount of any size, and a basis that follows from nothing on the invoice. In UBL and CII, a discount or charge whose percentage has no basis keeps its stated sum. If one of these is wrong, so are the recomputed amounts and the booking, and the invoice may still be said to add up.
 
 The proved rules are:
 
@@ -89,7 +95,7 @@ A model supplier, with arithmetic of its own, writes generated invoices with eve
 - The written working, and that a carried figure follows from the figures that it shows.
 - The mistakes and the amount due in the letter, and the diagram's links and layout.
 
-A second model supplier writes each invoice in both UBL and CII, with every kind of basis, with and without the optional totals, and with slips and misprints anywhere. Its invoices test that the two syntaxes give the same figures, verdicts, costs and causes, and that each figure has its own element. They also test the verdicts and the bases that are taken as stated, against a plain judge, and the cost of a lone fault, that the shares add up, the working and the layout.
+A second model supplier writes each invoice in both UBL and CII, with every kind of basis, with and without the optional totals, and with slips and misprints anywhere. Its invoices test that the two syntaxes give the same figures, verdicts, costs and causes, and that each figure has its own element. They also test the verdicts and the bases that are taken as stated, against a plain judge, and the cost of a lone fault, that the shares add up, the working and the layout. Which discounts and charges are unchecked is tested against that judge too, in both letters on generated invoices, and in the summary and Booking for each kind of basis.
 
 Which booking rows are rounded the other way is tested against a plain model, ties included. The whole booking is tested on the first supplier's invoices, and on those of the second that add up. The rows' names and notes, and that the table shows what was worked out, are tested by examples.
 
@@ -132,7 +138,7 @@ These blame a supplier for more mistakes than they made. The recomputed amount d
 
 This one can let a mistake through, or put it in the wrong place.
 
-- **A basis that follows from nothing on the invoice is taken as stated.** It may be meant for some of the lines only, or it may be wrong, and the page can't tell which. The recomputed amount due rests on it, so the summary names it for the clerk to check.
+- **A basis that follows from nothing on the invoice is taken as stated.** It may be meant for some of the lines only, or it may be wrong, and the page can't tell which. Nor can it tell what a percentage without a basis is taken of. The recomputed amount due rests on either, so the discount or charge is named as unchecked.
 
 ## The code
 

@@ -1,13 +1,15 @@
 // Reads an XRechnung, or the XML of a ZUGFeRD invoice.
 import ../rules/formula { PriceBase }
 import ../rules/invoice {
-  Adjustment, AdjustmentKind, Amount, ForeignTax, Invoice, Line, LineAdjustment, ListPrice,
+  Adjustment, AdjustmentKind, Amount, ForeignTax, Invoice, Line, LineAdjustment, ListPrice, Noted,
   PriceChange, Party, Quote, TaxGroup, Totals,
 }
-import ../rules/money { Percent }
+import ../rules/money { Fine, Percent }
 import ./element { Problem }
 import ./leftovers { foreign_currency, refuse_leftovers }
-import ./standard_values { amount_of, date_of, number_of, percent_of, price_base_of, truth_of }
+import ./standard_values {
+  amount_of, date_of, noted_number, number_of, percent_of, price_base_of, truth_of,
+}
 import ./syntax { Field, Node }
 
 const most_on_a_line = 20
@@ -170,6 +172,7 @@ fn read_line_adjustments(line: Node) -> List<LineAdjustment> {
     reason: adjustment.text(:reason),
     percent: read_percent(adjustment),
     basis: optional_amount(adjustment, :basis),
+    bare_percent: read_bare_percent(adjustment),
     amount: amount_of(adjustment.required(:amount)),
   })
 }
@@ -195,15 +198,20 @@ fn read_adjustment(adjustment: Node) -> Adjustment {
     reason: adjustment.text(:reason),
     method: if read_percent(adjustment) is some(percent) { :percent(percent) } else { :flat },
     basis: optional_amount(adjustment, :basis),
+    bare_percent: read_bare_percent(adjustment),
     rate: read_rate(adjustment.required(:category)),
     amount: amount_of(adjustment.required(:amount)),
   }
 }
 
-// Without a basis, there's no telling what a percentage is taken of, so that's a flat sum.
 fn read_percent(adjustment: Node) -> Percent? {
   if adjustment.optional(:basis) is none { return none }
   percent_of(try adjustment.optional(:percent))
+}
+
+fn read_bare_percent(adjustment: Node) -> Noted<Fine>? {
+  if adjustment.optional(:basis) is not none { return none }
+  noted_number(try adjustment.filled(:percent).first())
 }
 
 fn read_kind(adjustment: Node) -> AdjustmentKind {

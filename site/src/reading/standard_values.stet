@@ -1,8 +1,8 @@
 // Reads the numbers and dates in UBL and CII. The limits are those of values.stet.
 import time
 import ../rules/formula { PriceBase }
-import ../rules/invoice { Amount, Stated }
-import ../rules/money { Number, Percent }
+import ../rules/invoice { Amount, Noted, Stated }
+import ../rules/money { Fine, Number, Percent }
 import ./element { Element }
 import ./syntax { Node }
 import ./values { read_amount, read_number, read_percent }
@@ -24,6 +24,11 @@ pub fn amount_of(node: Node) -> Amount { read_amount(unpadded(node)) }
 pub fn number_of(node: Node) -> Stated<Number> { read_number(unpadded(node), []) }
 
 pub fn percent_of(node: Node) -> Percent { read_percent(unpadded(node)) }
+
+pub fn noted_number(node: Node) -> Noted<Fine> {
+  number = number_of(node) catch _ { return :verbatim(node.value()) }
+  :understood(number.value)
+}
 
 pub fn price_base_of(node: Node) -> PriceBase {
   millionths = number_of(node).value.units

@@ -64,7 +64,7 @@ pub table Field   | ubl: Str                                   | cii: Str {
   link            | "Attachment/ExternalReference/URI"         | "URIID"
 
   // A line. In UBL, it's its own heading.
-  line_heading | "" | "AssociatedDocumentLineDocument"
+  line_heading    | ""                                         | "AssociatedDocumentLineDocument"
   line_number     | "ID"                                       | "AssociatedDocumentLineDocument/LineID"
   item_name       | "Item/Name"                                | "SpecifiedTradeProduct/Name"
   line_note       | "Note"                                     | "AssociatedDocumentLineDocument/IncludedNote/Content"
@@ -161,9 +161,11 @@ pub fn Node.value(self) -> Text { @element.text.words().list().join(" ") }
 pub fn Node.attribute(self, name: Str) -> Text { (@element.attributes.get(name) else "").trim() }
 
 // Those that aren't empty.
-pub fn Node.texts(self, field: Field) -> List<Text> {
-  @all(field).map(node => node.value()).filter(text => not text.is_empty())
+pub fn Node.filled(self, field: Field) -> List<Node> {
+  @all(field).filter(node => not node.value().is_empty())
 }
+
+pub fn Node.texts(self, field: Field) -> List<Text> { @filled(field).map(node => node.value()) }
 
 // The first, or an empty text if there's none.
 pub fn Node.text(self, field: Field) -> Text { @texts(field).first() else "" }

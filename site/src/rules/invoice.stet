@@ -2,10 +2,14 @@
 import time
 import ./figure { Source }
 import ./formula { PriceBase, Pricing }
-import ./money { Money, Number, Percent }
+import ./money { Fine, Money, Number, Percent }
 
 pub data Stated<T> { value: T, source: Source }
 pub type Amount = Stated<Money>
+
+// A value that's only shown. It goes into no figure, so one that can't be read stays as it came,
+// and doesn't get its file refused.
+pub type Noted<T> = understood(T) | verbatim(Text)
 
 // All but the name may be empty.
 pub data Party { name: Text, street: Text, city: Text, vat_id: Text, email: Text, iban: Text }
@@ -26,6 +30,9 @@ pub data LineAdjustment {
   reason: Text = "",
   percent: Percent?,
   basis: Amount? = none,
+  // In UBL and CII, there's no telling what a percentage without a basis is taken of. So it's kept
+  // here and not in `percent`, and the sum is taken as stated.
+  bare_percent: Noted<Fine>? = none,
   amount: Amount,
 }
 
@@ -57,6 +64,7 @@ pub data Adjustment {
   reason: Text,  // This may be empty.
   method: Method,
   basis: Amount? = none,
+  bare_percent: Noted<Fine>? = none,  // As on a line. The method is then flat.
   rate: Percent,
   amount: Amount,
 }

@@ -7,6 +7,7 @@ import ../rules/report { Report }
 import ../words/names { english_name }
 import ../words/notation
 import ./amount { number_pixels }
+import ./unchecked { UncheckedWarning }
 
 // The room for the table beside the diagram, at its least. Rows that need more become cards.
 const table_pixels = 527
@@ -86,6 +87,7 @@ pub view BookingTable(report: Report) {
         "This invoice has a mistake, and the amounts in this table are recomputed."
       </p>
     }
+    <UncheckedWarning report={report}/>
     <data_table.Table table={@table} label="Booking" class="rows" class.in-pane={@is_too_wide}>
       view body() {
         <data_table.Rows table={@table}>

@@ -19,9 +19,9 @@ fn open_xml(xml: Str) -> BrowserTab {
   tab
 }
 
-// The headline, each mistake and each basis that's taken as stated, and then the two amounts due.
+// The headline, each mistake and each warning, and then the two amounts due.
 fn findings(tab: BrowserTab) -> List<Text> {
-  tab.texts(css(".summary :is(h2, li p, .unchecked, dd)"))
+  tab.texts(css(".summary :is(h2, li p, .unchecked, .flat-basis, dd)"))
 }
 
 const adds_up: List<Text> = ["This invoice adds up", "540,00 €", "540,00 €"]
@@ -142,7 +142,7 @@ test "a wrong line is carried through two discounts, the second of which rests o
       "559.82>559.10 106.37>106.23 628.82>628.10 111.20>111.06 740.02>739.16 540.00>539.14",
     )
   )
-  expect tab.texts(css(".summary :is(h2, .where, .effect, .unchecked, dd)")) == [
+  expect tab.texts(css(".summary :is(h2, .where, .effect, .unchecked, .flat-basis, dd)")) == [
     "One mistake, carried into 12 more figures",
     "Line 20 net",
     "It adds 11,32 € to the amount due.",
@@ -161,13 +161,20 @@ test "a basis that follows from nothing is taken as stated, and its discount is 
   changes = "527.13>422.13 15.81>12.66 559.82>562.97 106.37>106.96 628.82>631.97 111.20>111.79 740.02>743.76 540.00>543.74"
   xml = restated(real_xml(each(Syntax.all)), changes)
   tab = open_xml(xml)
-  unchecked = "Basis of Treuerabatt: 422,13 € is taken as stated, since it follows from nothing else on the invoice."
-  expect findings(tab) == ["This invoice adds up", unchecked, "543,74 €", "543,74 €"]
+  unchecked = "Treuerabatt is unchecked. Its basis of 422,13 € is kept as stated, since it follows from nothing else on the invoice."
+  rests = "The recomputed amounts rest on it."
+  expect findings(tab) == ["This invoice adds up", unchecked, rests, "543,74 €", "543,74 €"]
 
   slip = "12.66>13.66 562.97>561.97 106.96>106.77 631.97>630.97 111.79>111.60 743.76>742.57 543.74>542.55"
   drop(tab, "b.xml", restated(xml, slip))
-  expect tab.texts(css(".summary :is(.where, .effect, .unchecked, dd)"))
-    == ["Treuerabatt", "It takes 1,19 € off the amount due.", unchecked, "542,55 €", "543,74 €"]
+  expect tab.texts(css(".summary :is(.where, .effect, .unchecked, dd)")) == [
+    "Treuerabatt",
+    "It takes 1,19 € off the amount due.",
+    unchecked,
+    rests,
+    "542,55 €",
+    "543,74 €",
+  ]
 }
 
 test "a line's amount is worked out, unless its first basis leads to its net" {
@@ -177,8 +184,8 @@ test "a line's amount is worked out, unless its first basis leads to its net" {
     TestAdjustment { is_charge: true, percent: "5", basis: "40.00", amount: "2.00" },
   ]
   tab = open_xml(restated(charged.xml(syntax), "12490.00>127.00"))
-  expect tab.texts(css(".summary :is(h2, .basis, dd)"))
-    == ["This invoice adds up", "Line 10 basis of charge", "127,00 €", "127,00 €"]
+  expect tab.texts(css(".summary :is(h2, .which, .basis, dd)"))
+    == ["This invoice adds up", "Line 10 charge", "127,00 €", "127,00 €"]
   expect tab.texts(css(".remark")) == ["Tax exemption: Reverse charge"]
   expect tab.texts(css(".steps > div")) == ["Amount 125,00", "Charge 5% of 40,00 + 2,00"]
   expect comparison(tab, "Line 10 amount") == "Worked out as 125,00 €"

@@ -42,7 +42,7 @@ view Guide(on.close) {
         "Open an XRechnung, or the XML of a ZUGFeRD invoice, in UBL or CII. It has to be in euros, and can't be a credit note or have sub-lines."
       </li>
       <li>
-        "A percentage is taken of the basis that's stated with it. A basis that doesn't follow from the line, or from the lines at its rate, is taken as stated."
+        "A percentage is taken of the basis that's stated with it. A basis that doesn't follow from the line, or from the lines at its rate, is taken as stated. With such a basis, or with none, the discount or charge is unchecked, and the summary, Booking and the letter say so."
       </li>
       <li>
         "A list price and a VAT total in a second currency are only shown. A file with an amount that the page can't place is refused."

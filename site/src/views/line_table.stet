@@ -4,7 +4,7 @@ import extra/data_table
 import ../rules/figure { Role }
 import ../rules/invoice { Line }
 import ../rules/report { Report }
-import ../words/names { basis_lead, step_name }
+import ../words/names { basis_lead, step_name, without_basis }
 import ../words/notation
 import ./amount { Amount, FigureButton, ListPriceText, QuoteText, amount_pixels }
 
@@ -109,6 +109,8 @@ view Steps(report: Report, line: Line, at: Size) {
                 <Amount report={report} role={:line_basis(at, step)}/>
               }
             </span>
+          } else if adjustment.bare_percent is some(percent) {
+            <span class="terms">{without_basis(percent)}</span>
           }
         </dt>
         <dd>

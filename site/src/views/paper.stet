@@ -2,7 +2,7 @@
 import ../rules/figure { Role }
 import ../rules/invoice { Adjustment, Invoice, Party }
 import ../rules/report { Report }
-import ../words/names { basis_lead, english_name }
+import ../words/names { basis_lead, english_name, without_basis }
 import ../words/notation
 import ../words/terms { readable_terms }
 import ./amount { Amount, FigureButton, QuoteText }
@@ -139,6 +139,7 @@ view Terms(report: Report, adjustment: Adjustment, at: Size) {
         percent = if adjustment.method is :percent(it) { some(it) } else { none }
         {basis_lead(percent)}<Amount report={report} role={:basis(at)}/>
       }
+      :flat if adjustment.bare_percent is some(percent) => "{without_basis(percent)}"
       :flat => "Flat sum"
       :quoted(quote) => <QuoteText quote={quote} role={:adjustment(at)}/>
       :percent(percent) => "{notation.percent(percent)} of the lines at this rate"

@@ -18,7 +18,7 @@ ol { display: grid; gap: 0.25rem; margin: 0; padding: 0 }
 li { display: flex; align-items: baseline; gap: 0.45rem; margin: 0 }
 .effect { display: inline-block }
 
-.unchecked { margin-top: 0.25rem }
+.flat-basis { margin-top: 0.25rem }
 
 .where, .basis {
   display: inline;

@@ -1,5 +1,7 @@
 // The verdict on the whole invoice, with each mistake and what it costs.
 import icons { Icon }
+import ../rules/figure { Role }
+import ../rules/invoice { Invoice }
 import ../rules/report { Report }
 import ../rules/trace { Trace }
 import ../words/explanation { describe_effect, explain_slip, headline }
@@ -8,6 +10,7 @@ import ../words/notation
 import ./amount { FigureButton }
 import ./letter_dialog { LetterDialog }
 import ./marks { Mark, Standing }
+import ./unchecked { UncheckedWarning }
 
 const mistakes_shown_at_first = 3
 const most_bases_named = 3
@@ -20,6 +23,8 @@ pub view Summary(report: Report, is_copy: Bool) {
   <section class="summary" aria-label="Result" data-standing={standing.name}>
     <div class="verdict">
       <h2 aria-live="polite">{headline(report)}</h2>
+      // A copy's summary has a fixed height, in which the mistakes could push this out of view.
+      if is_copy { <UncheckedWarning report={report}/> }
       if standing == :right {
         <p>
           "This checks the arithmetic. Whether the prices and rates are the agreed ones is for you to say."
@@ -27,7 +32,8 @@ pub view Summary(report: Report, is_copy: Bool) {
       } else {
         <Mistakes report={report}/>
       }
-      <StatedBases report={report}/>
+      if not is_copy { <UncheckedWarning report={report}/> }
+      <FlatSumBases report={report}/>
     </div>
     <AmountDue report={report}/>
     if standing == :mistake {
@@ -74,13 +80,15 @@ view Mistake(report: Report, trace: Trace, number: Int) {
   </li>
 }
 
-// The verdict rests on these, and nothing has checked them.
-view StatedBases(report: Report) {
-  live bases = report.bases_taken_as_stated()
+// Nothing has checked these either, but no amount rests on them.
+view FlatSumBases(report: Report) {
+  live all_bases = report.bases_taken_as_stated()
+  live bases =
+    @all_bases.filter(at => is_for_flat_sum(report.entry_at(at).figure.role, report.invoice))
 
   for at in @bases[..min(@bases.size, most_bases_named)] {
     entry = report.entry_at(at)
-    <p class="unchecked" data-standing="given">
+    <p class="flat-basis" data-standing="given">
       <FigureButton role={entry.figure.role} class="basis">
         {english_name(entry.figure.role, report.invoice)}
       </FigureButton>
@@ -88,9 +96,17 @@ view StatedBases(report: Report) {
     </p>
   }
   if @bases.size > most_bases_named {
-    <p class="unchecked">
-      "In all, {@bases.size} bases are taken as stated. Each is marked on the invoice."
+    <p class="flat-basis">
+      "In all, {@all_bases.size} bases are taken as stated. Each is marked on the invoice."
     </p>
+  }
+}
+
+fn is_for_flat_sum(basis: Role, invoice: Invoice) -> Bool {
+  match basis {
+    :line_basis(at, step) => invoice.lines[at].adjustments[step].percent is none
+    :basis(at) => invoice.adjustments[at].method == :flat
+    else => false
   }
 }
 

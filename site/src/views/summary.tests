@@ -207,12 +207,11 @@ test "a sum that passes over two misprints and carries a mistake is a mistake to
     == ["Line 1 net", "Line 2 net", "Line 3 net", "Sum of lines"]
 }
 
-test "the summary names the first bases that are taken as stated, and counts them all" {
+test "the summary names the first flat sums' bases that are taken as stated, and counts them all" {
   var invoice = simple_invoice()
   for basis in ["125", "1", "2", "3", "4"] {
     invoice.adjustments.push(TestAdjustment {
       reason: "R{basis}",
-      percent: "0",
       basis,
       amount: "0",
       category: Category {},

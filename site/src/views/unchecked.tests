@@ -2,12 +2,14 @@
 import test_tabs { BrowserTab, css, open_tab }
 import ../reading/syntax { Syntax }
 import ../reading/test_cases { elements_of, real_xml }
-import ../reading/test_standard_xml { TestAdjustment, TestGroup, TestInvoice, TestLine }
+import ../reading/test_standard_xml {
+  Category, TestAdjustment, TestGroup, TestInvoice, TestLine, simple_invoice,
+}
 import ../rules/money { Euros }
 import ../rules/test_standard_judge { as_seen, judge_unchecked }
 import ../rules/test_standard_printer { standard_report, standard_xml }
-import ../rules/test_standard_supplier { Faults, Order, bill }
-import ../test_steps { drop }
+import ../rules/test_standard_supplier { Basis, Extra, Item, Order, bill, ways }
+import ../test_steps { drop, inspect, open_sample }
 import ../words/names { english_name }
 import ../words/notation
 
@@ -122,30 +124,104 @@ test "an invoice that adds up is warned of too, if a discount on the whole of it
   expect warnings(tab).is_empty()
 }
 
-test "the summary and Booking name each unchecked discount and charge and no other, or count it" (
-  order: Order,
-  faults: Faults,
-  syntax: Syntax,
-) {
-  set_time_limit(5m)
-  sent = bill(order, faults: faults)
-  (unchecked, invoice) = (judge_unchecked(as_seen(sent)), standard_report(sent).invoice)
+// The line and the whole invoice each have these discounts and charges.
+fn order_with(extras: List<Extra>) -> Order {
+  Order {
+    items: [Item { quantity: 7, price: 1860, per: :one, rate: :standard, extras }],
+    extras,
+    has_one_rate: true,
+    states_discounts: true,
+    states_charges: true,
+    states_tax: true,
+    prepaid: none,
+    rounding: none,
+    way: ways[0],
+  }
+}
+
+test "with each kind of basis, the summary and Booking name just what's unchecked" {
+  set_time_limit(3m)
+  (syntax, tab) = (each(Syntax.all), open_tab("/"))
+  flat = Extra { is_charge: true, tenths: none, basis: none, flat: 1200, rate: :standard }
+  bases: List<Basis?> = [none, :whole, :running, :own(4000)]
+  for basis in bases {
+    for is_charge in [false, true] {
+      extras: List<Extra> = [
+        flat,
+        Extra { ..flat, basis },
+        Extra { ..flat, is_charge, tenths: 25, basis },
+      ]
+      sent = bill(order_with(extras))
+      (unchecked, invoice) = (judge_unchecked(as_seen(sent)), standard_report(sent).invoice)
+      drop(tab, "a.xml", standard_xml(sent, syntax))
+      said = warnings(tab)
+      expect said.size == if unchecked.is_empty() { 0 } else { unchecked.size + 1 }
+      for at, (role, lacks_basis, cents) in unchecked {
+        kept = "{if lacks_basis { "sum" } else { "basis" }} of {notation.euros(Euros.units(cents))}"
+        expect said[at].starts_with(
+          "{english_name(role, invoice)} is unchecked. Its {kept} is kept as stated"
+        )
+      }
+    }
+  }
+}
+
+test "a long list ends in a count of the rest, and each basis is marked on the invoice" {
+  var invoice = TestInvoice { ..simple_invoice(), due: "1" }
+  for basis in 0..=12 {
+    invoice.adjustments.push(TestAdjustment {
+      reason: "R{basis}",
+      percent: "0",
+      basis: if basis == 0 { "125" } else { "{basis}" },
+      amount: "0",
+      category: Category {},
+    })
+  }
+
   tab = open_tab("/")
-  drop(tab, "a.xml", standard_xml(sent, syntax))
-  said = warnings(tab)
-  if unchecked.is_empty() {
-    expect said.is_empty()
-    return
+  drop(tab, "a.xml", invoice.xml(each(Syntax.all)))
+  expect tab.texts(css(".totals small [data-standing=given] .stated"))
+    == List.filled_by(12, at => "{at + 1},00")
+  expect tab.texts(css(".summary :is(.which, .basis)")) == ["R1", "R2", "R3"]
+  expect warnings(tab)[3..]
+    == ["The recomputed amounts rest on these, and on 9 more that can't be checked."]
+  written = letters(tab)
+  expect written.all(letter => letter.contains("– R10: ") and not letter.contains("R11"))
+  expect written[0].contains("Dasselbe gilt für 2 weitere Posten")
+    and written[1].contains("The same goes for 2 more")
+}
+
+test "whatever stands as a percentage without a basis is shown, and gets no file refused" {
+  syntax = each(Syntax.all)
+  tab = open_tab("/")
+  for (percent, shown) in [
+    ("2.5000000", "2,5%"), ("125", "125%"), ("-10", "−10%"), ("3.33333333", "3.33333333%"),
+    ("10%", "10%"),
+  ] {
+    var invoice = simple_invoice()
+    invoice.adjustments[0].percent = percent
+    drop(tab, "a.xml", invoice.xml(syntax))
+    expect tab.texts(css(".totals small")) == ["{shown}, with no basis · VAT 19%"]
+    expect tab.texts(css(".summary :is(h2, .which, .recomputed dd)"))
+      == ["This invoice adds up", "Charge", "166,60 €"]
   }
 
-  named = min(unchecked.size, 3)
-  expect said.size == named + 1
-  for at, (role, lacks_basis, cents) in unchecked[..named] {
-    kept = "{if lacks_basis { "sum" } else { "basis" }} of {notation.euros(Euros.units(cents))}"
-    expect said[at].starts_with(
-      "{english_name(role, invoice)} is unchecked. Its {kept} is kept as stated"
-    )
-  }
+  inspect(tab, "Charge")
+  expect tab.texts(css(".working td span")) == ["Taken as stated", "15,00"]
+}
 
-  expect said[named].contains(" {unchecked.size - named} more ") == (unchecked.size > named)
+test "a percentage in the page's own format needs no basis" {
+  expect warnings(open_sample(:clean)).is_empty()
+}
+
+test "a copy's warning is in view, however many mistakes it has" {
+  rabatt = TestAdjustment { percent: "10", amount: "4650.00" }
+  tab = open_tab("/")
+  tab.resize(1366, 768)
+  drop(tab, "a.xml", TestInvoice { ..per_piece([rabatt], 41_850, 1), due: "2" }.xml(:cii))
+  tab.click("XML")
+  tab.click("Edit a copy")
+  (summary, warning) = (tab.bounding_box(css(".summary")), tab.bounding_box(css(".summary .which")))
+  expect tab.count(css(".summary li")) == 3
+    and warning.y + warning.height <= summary.y + summary.height
 }

@@ -5,12 +5,16 @@ import ../rules/figure { Role }
 import ../rules/formula { Pricing, Term }
 import ../rules/money { Euros }
 import ../rules/report { Report }
+import ../rules/unchecked { Unchecked, unchecked_in }
 import ./causes { english_cause, german_cause }
+import ./kept { english_kept, german_kept }
 import ./names { english_name, german_name }
 import ./notation { Language }
 
 // A longer sum is described, and not written out.
 const most_terms_shown = 6
+
+const most_unchecked_named = 10
 
 pub data Letter { subject: Text, body: Text }
 
@@ -31,6 +35,8 @@ pub fn write_letter(report: Report, language: Language) -> Letter {
   }
 
   if report.carried_count() > 0 { paragraphs.push(writer.carried()) }
+  unchecked = unchecked_in(report)
+  if not unchecked.is_empty() { paragraphs.push(writer.unchecked(unchecked)) }
   paragraphs.append(writer.closing())
   Letter { subject: writer.subject(), body: paragraphs.join("\n\n") }
 }
@@ -161,6 +167,30 @@ fn Writer.carried(self) -> Text {
     "Folgerichtig gerechnet, aber entsprechend anzupassen: {names}.",
     "Correctly worked out from the above, and so to be changed with it: {names}.",
   )
+}
+
+fn Writer.unchecked(self, items: [Unchecked]) -> Text {
+  lead = @pick(
+    "Unsere Beträge stehen unter Vorbehalt, da wir Folgendes nicht prüfen konnten:",
+    "Our figures rest on the following, which we could not check:",
+  )
+  request = @pick("Bitte berechnen Sie diesen Posten neu.", "Please work this out again.")
+  var points = items[..min(items.size, most_unchecked_named)].map(item => {
+    kept = @pick(german_kept(item.kept), english_kept(item.kept, style: :english))
+    "– {@heading(item.role)}: {kept} {request}"
+  })
+
+  rest = items.size - points.size
+  if rest > 0 {
+    points.push(
+      @pick(
+        "– Dasselbe gilt für {rest} {if rest == 1 { "weiteren" } else { "weitere" }} Posten mit fehlendem oder nicht nachvollziehbarem Grundbetrag.",
+        "– The same goes for {rest} more whose basis is missing or follows from nothing else on the invoice.",
+      )
+    )
+  }
+
+  "{lead}\n{points.join("\n")}"
 }
 
 fn Writer.closing(self) -> List<Text> {

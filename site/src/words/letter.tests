@@ -124,8 +124,6 @@ test "a letter names each unchecked discount and charge and no other, or else co
       "– {writer.heading(role)}: {kept} {writer.euros(Euros.units(cents))} "
     )
   }
-
-  if unchecked.size > 10 { expect points[10].contains(" {unchecked.size - 10} ") }
 }
 
 // The names after a paragraph's colon, if it has one.

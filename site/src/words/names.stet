@@ -1,8 +1,8 @@
 // What the figures are called.
 import ../rules/figure { Role, Total }
 import ../rules/first_basis { basis_as_amount }
-import ../rules/invoice { AdjustmentKind, Invoice, Line }
-import ../rules/money { Percent }
+import ../rules/invoice { AdjustmentKind, Invoice, Line, Noted }
+import ../rules/money { Fine, Percent }
 import ./notation { Language }
 
 pub fn english_name(role: Role, invoice: Invoice) -> Text {
@@ -63,6 +63,11 @@ fn english_step(line: Line, step: Size) -> Text {
 // The words that come before a basis on the invoice.
 pub fn basis_lead(percent: Percent?) -> Text {
   if percent is some(share) { "{notation.percent(share)} of " } else { "Flat sum, on a basis of " }
+}
+
+// What stands in their place, if a percentage has no basis.
+pub fn without_basis(percent: Noted<Fine>) -> Text {
+  "{notation.noted_percent(percent)}, with no basis"
 }
 
 fn adjustment_name(invoice: Invoice, at: Size, language: Language) -> Text {

@@ -1,6 +1,7 @@
 // Writes numbers and dates. The page uses German notation, as the office's other invoices do, and
 // an English letter uses English notation. Neither depends on the browser's language.
 import time
+import ../rules/invoice { Noted }
 import ../rules/money { Euros, Exact, Fine }
 
 pub table Language | label: Str | code: Literal | point: Str | separator: Str {
@@ -29,6 +30,13 @@ pub fn price(value: Fine, language: Language = :german) -> Text { respell("{valu
 
 pub fn percent(value: Fine, language: Language = :german) -> Text {
   "{number(value, language: language)}%"
+}
+
+pub fn noted_percent(noted: Noted<Fine>, language: Language = :german) -> Text {
+  match noted {
+    :understood(value) => percent(value, language: language)
+    :verbatim(text) => "{text.strip_suffix("%") else text}%"
+  }
 }
 
 // Shows up to six decimals of the amount in euros, and then "…" if there are more.

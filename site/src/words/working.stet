@@ -4,6 +4,7 @@ import ../rules/audit { Entry }
 import ../rules/formula { Formula, Pricing, Step, Term }
 import ../rules/report { Report }
 import ../rules/shortcut { Shortcut, total_used }
+import ../rules/unchecked { bare_percent_of }
 import ./names { english_name }
 import ./notation
 
@@ -14,7 +15,8 @@ pub Row is fields.Fields
 
 // If the figure skips an input, what takes that input's place is worked out first.
 pub fn working(report: Report, entry: Entry) -> List<Row> {
-  if entry.figure.is_basis_taken_as_stated() {
+  if entry.figure.is_basis_taken_as_stated()
+      or bare_percent_of(entry.figure.role, report.invoice) is not none {
     return [fact_row("Taken as stated", notation.amount(entry.stated()))]
   }
 

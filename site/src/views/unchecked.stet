@@ -1,0 +1,34 @@
+// The warning that goes with the recomputed amounts, if they rest on something unchecked.
+import ../rules/report { Report }
+import ../rules/unchecked { unchecked_in }
+import ../words/names { english_name }
+import ../words/kept { english_kept }
+import ./amount { FigureButton }
+
+const most_named = 3
+
+pub view UncheckedWarning(report: Report) {
+  live unchecked = unchecked_in(report)
+
+  count = @unchecked.size
+
+  if count == 0 { return }
+
+  <div class="warnings">
+    for item in @unchecked[..min(count, most_named)] {
+      <p class="unchecked">
+        <FigureButton role={item.role} class="which">
+          {english_name(item.role, report.invoice)}
+        </FigureButton>
+        " is unchecked. {english_kept(item.kept)}"
+      </p>
+    }
+    <p class="unchecked">
+      if count > most_named {
+        "The recomputed amounts rest on these, and on {count - most_named} more that can't be checked."
+      } else {
+        "The recomputed amounts rest on {if count == 1 { "it" } else { "these" }}."
+      }
+    </p>
+  </div>
+}
