@@ -1,6 +1,7 @@
 // The tabs, as they're really laid out.
 import test_tabs { BoundingBox, BrowserTab, css, open_blank_tab, open_tab, wait }
 import ../reading/test_cases { real_xml, restated }
+import ../rules/test_xml { long_invoice_xml }
 
 with test_tabs
 
@@ -94,5 +95,38 @@ test "a finger reaches every file" {
     tab.tap(more)
     tab.tap(css("[role=menu] .name", text: batch_name(number)))
     expect_open(tab, batch_name(number), if number == 8 { mistake } else { tick })
+  }
+}
+
+// The number before these words on the button, or zero if it doesn't have them.
+fn counted(tab: BrowserTab, words: Str) -> Int {
+  label = tab.texts(more).first() else return 0
+  (before, some(_)) = label.cut_text(" {words}") else return 0
+  (before.words().list().last() else "").to_int() else 0
+}
+
+const refused = "[role=tab] > svg"
+
+test "whatever the window and the names, each file's mark is in view or is counted" {
+  set_time_limit(3m)
+  (stem, count) =
+    each(("", 1), ("", 24), ("Rechnung 2027 ", 7), ("W".repeat(24), 5), ("m".repeat(240), 3))
+  kinds: List<Text> = [long_invoice_xml(1, []), long_invoice_xml(1, [0]), "<Invoice>"]
+  files = List.filled_by(count, at => ("{stem}{at}.xml", kinds[at % 3]))
+  tab = open_tab("/")
+  tab.click("Close this invoice")
+  drop_all(tab, files)
+  for (key, open) in [("end", count - 1), ("home", 0), ("right", 1 % count)] {
+    tab.press_in(css("[role=tab][aria-selected=true]"), key)
+    for width in [1920, 320, 1366, 600, 700, 1000] {
+      tab.resize(width, 800)
+      expect_open(tab, files[open].0, [tick, mistake, "> svg"][open % 3])
+      (ticks, mistakes, refusals) =
+        (in_view(tab, tick), in_view(tab, mistake), in_view(tab, refused))
+      expect ticks + mistakes + refusals + counted(tab, "more") == count
+      expect mistakes + counted(tab, "with a mistake") == (count + 1) / 3
+      expect refusals + counted(tab, "refused") == count / 3
+      expect not tab.is_visible(more) or not tab.overflows_horizontally(more)
+    }
   }
 }
