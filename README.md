@@ -10,7 +10,8 @@ It's written in Stet, whose pages are experimental. It has been tried only in Ch
 
 ## Using it
 
-- Drop XML files anywhere, or pick one of the seven **Samples**. Each gets a tab.
+- Drop XML files anywhere, or pick one of the seven **Samples**. Each gets a tab, with a tick, its number of mistakes, or a crossed file if it was refused.
+- The open file's name and mark are always in view among the tabs. If some tabs don't fit, a button says how many, and how many of those have a mistake or were refused. It opens a menu of them, for a mouse, a finger or the keyboard. The arrow keys also go through every tab, hidden or not.
 - On the invoice and in the diagram, red is a mistake, and amber only carries one forward.
 - Click any amount for its working, and for its line in the XML. From there, click an input to follow it back. If the diagram is beside the invoice, the amount's box comes into view too.
 - **Write to the supplier** gives a letter in German or English, to copy or, unless it's long, to open as an email. That's addressed if the invoice gives one plain address.
@@ -80,8 +81,9 @@ The proved rules are:
 - **A suggested cause gives the stated figure exactly,** though it's still a guess. That's proved for a wrong price base, a rounded unit price, another percentage, a miscounted part and a moved decimal point. Tax rounded item by item, rounding the wrong way and swapped digits are only tested.
 - **The booking has one row for each line, discount and charge,** in order, with its rate and its recomputed net. A row's gross is its net plus its VAT, and that VAT is less than a cent from its exact tax.
 - **The booking adds up to the recomputed invoice.** Its columns come to the net total, the VAT and the gross total, and the rows at each rate come to that rate's tax. Which rows take the odd cents is only tested.
+- **The open file is never among the hidden tabs, and those with a mistake are counted exactly.** Hidden files are said to add up only if they all do. That the other tabs are really in view is only tested.
 
-[arithmetic.stet](site/src/rules/arithmetic.stet) says what each figure should be. The main claims are beside it, in report.stet, audit.stet and booking.stet.
+[arithmetic.stet](site/src/rules/arithmetic.stet) says what each figure should be. The main claims are beside it, in report.stet, audit.stet and booking.stet, and those on the tabs are in site/src/tab_row.stet.
 
 ### What's only tested
 
@@ -142,7 +144,7 @@ This one can let a mistake through, or put it in the wrong place.
 
 ## The code
 
-In site/src, reading/ turns a file into an invoice, rules/ checks it, words/ explains it, and diagram/ lays it out. None of those has vars or views. desk.stet and selection.stet hold the state, and views/ draws it. Start with rules/audit.stet. One reader serves UBL and CII, by the table of paths in reading/syntax.stet. In rules/, only claims use arithmetic.stet, statement.stet and faithful.stet, the lemmas are in proofs/, and the model suppliers are in test_supplier.tests and test_standard_supplier.tests.
+In site/src, reading/ turns a file into an invoice, rules/ checks it, words/ explains it, and diagram/ lays it out. None of those has vars or views. desk.stet and selection.stet hold the state, tab_row.stet says which tabs fit, and views/ draws it all. Start with rules/audit.stet. One reader serves UBL and CII, by the table of paths in reading/syntax.stet. In rules/, only claims use arithmetic.stet, statement.stet and faithful.stet, the lemmas are in proofs/, and the model suppliers are in test_supplier.tests and test_standard_supplier.tests.
 
 It uses Stet's look, data_table, code_view, uploads, icons, tabs, menus, dialog and tooltips. These parts might have fitted, and were left:
 

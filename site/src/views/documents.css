@@ -1,7 +1,3 @@
-.document-bar { display: flex; align-items: center; gap: 0.5rem; border-bottom: 1px solid var(--border) }
-.document-bar :global([role="tablist"]) { flex: 1; min-width: 0; border: 0; box-shadow: none }
-.name { max-width: min(24rem, 68vw); overflow: hidden; text-overflow: ellipsis }
-
 .workspace {
   display: grid;
   grid-template-columns: repeat(2, minmax(0, 1fr));
@@ -28,5 +24,3 @@
     max-height: calc(100dvh - var(--inspector-height, 0px) - 3.5rem);
   }
 }
-
-@media print { .document-bar { display: none } }

@@ -1,4 +1,4 @@
-// A tab for each open invoice, and the one that's chosen.
+// The tabs, and the invoice that's chosen.
 import icons { Icon }
 import widgets/dialog
 import widgets/tabs
@@ -6,29 +6,18 @@ import ../desk { Document }
 import ../reading/element { Problem }
 import ../selection
 import ./diagram { Diagram }
+import ./document_bar { DocumentBar }
 import ./document_pane { DocumentPane }
 import ./guide { GuideButton }
 import ./inspector { Inspector }
-import ./marks { Mark }
 import ./summary { Summary }
 
 pub view Documents(current: Document) {
-  live ids = desk.documents.map(document => document.id)
-
-  <div class="document-bar">
-    <tabs.Tabs
-      id="documents"
-      aria-label="Open invoices"
-      items={@ids}
-      selected={current.id}
-      on.select={desk.show(value)}
-    >
-      view label(id) { <TabLabel id={id}/> }
-    </tabs.Tabs>
+  <DocumentBar open_id={current.id}>
     <button class="ghost small" aria-label="Close this invoice" on.click={await close(current)}>
       <Icon name={icons.x}/><span class="wide-only">"Close"</span>
     </button>
-  </div>
+  </DocumentBar>
   <tabs.Panel id="documents"><Workspace key={current.id} document={current}/></tabs.Panel>
 }
 
@@ -46,17 +35,6 @@ fn close(take document: Document) {
   }
 
   desk.close(document.id)
-}
-
-view TabLabel(id: Int) {
-  document = desk.documents.first_where(open => open.id == id) else return
-
-  match document.outcome {
-    :unreadable(_) => <Icon name={icons.file_x}/>
-    :checked(report) if report.traces.is_empty() => <Mark standing={:right}/>
-    :checked(report) => <Mark standing={:mistake} number={report.traces.size}/>
-  }
-  <span class="name">"{document.origin.prefix}{document.name}"</span>
 }
 
 view Workspace(document: Document) {
