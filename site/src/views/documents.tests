@@ -344,3 +344,38 @@ test "a line that's for information or has a parent is refused, and one marked D
   drop(tab, "a.xml", detailed)
   expect findings(tab) == adds_up
 }
+
+fn payable_by(tab: BrowserTab) -> Text { tab.texts(css(".facts div"))[1] }
+
+test "each set of terms has a line, and its date if they differ" {
+  xml = real_xml(:cii)
+  usual = line_with(xml, "<ram:SpecifiedTradePaymentTerms>")
+  early = tagged(
+    "ram:SpecifiedTradePaymentTerms",
+    tagged("ram:DueDateDateTime/udt:DateTimeString", "20270111")
+      + tagged("ram:ApplicableTradePaymentDiscountTerms/ram:CalculationPercent", "2"),
+  )
+  lines: List<Text> = [
+    "Payment terms: 2% Skonto · by 11.01.2027",
+    "Payment terms: Zahlbar in 30 Tagen ohne Abzug · by 03.02.2027",
+  ]
+  tab = open_tab("/")
+  for (terms, shown) in [(early + usual, lines), (usual + early, lines.reversed())] {
+    drop(tab, "a.xml", xml.replace(usual, terms))
+    expect tab.texts(css(".remark"))[1..] == shown
+    expect payable_by(tab) == "Payable by See the payment terms" and findings(tab) == adds_up
+  }
+}
+
+test "one set of terms keeps its due date, and shows its Skonto" {
+  end = "</ram:DueDateDateTime>"
+  skonto = tagged(
+    "ram:ApplicableTradePaymentDiscountTerms",
+    `<ram:BasisPeriodMeasure unitCode="DAY">14</ram:BasisPeriodMeasure>`
+      + tagged("ram:CalculationPercent", "2"),
+  )
+  tab = open_xml(real_xml(:cii).replace(end, end + skonto))
+  expect tab.texts(css(".remark"))[1..]
+    == ["Payment terms: Zahlbar in 30 Tagen ohne Abzug · 2% Skonto within 14 days"]
+  expect payable_by(tab) == "Payable by 03.02.2027" and findings(tab) == adds_up
+}
