@@ -161,6 +161,35 @@ fn TestGroup.cii(self) -> Text {
   tagged("ApplicableTradeTax", parts + @category.cii())
 }
 
+// A set of payment terms. A part that's empty is left out, and `due` is written as 2027-01-11.
+pub data TestTerms { texts: List<Text> = [], due: Text = "", percent: Text = "", period: Text = "", unit: Text = "DAY" }
+
+fn TestTerms.xml(self, syntax: Syntax) -> Text {
+  measure = if syntax == :ubl { "DurationMeasure" } else { "BasisPeriodMeasure" }
+  period = tagged(measure, @period).replace("<{measure}>", "<{measure} unitCode='{@unit}'>")
+  match syntax {
+    :ubl => tagged(
+      "PaymentTerms",
+      @texts.map(text => tagged("Note", text)).join("")
+        + tagged("SettlementDiscountPercent", @percent)
+        + tagged("PaymentDueDate", @due)
+        + tagged("SettlementPeriod", period),
+    )
+    :cii => tagged(
+      "SpecifiedTradePaymentTerms",
+      @texts.map(text => tagged("Description", text)).join("")
+        + tagged("DueDateDateTime/DateTimeString", @due.replace("-", ""))
+        + tagged("ApplicableTradePaymentDiscountTerms", period + tagged("CalculationPercent", @percent)),
+    )
+  }
+}
+
+// The simple invoice, with these terms.
+pub fn xml_with_terms(sets: [TestTerms], syntax: Syntax) -> Text {
+  before = if syntax == :ubl { "<TaxTotal>" } else { "<InvoiceCurrencyCode>" }
+  simple_invoice().xml(syntax).replace(before, sets.map(terms => terms.xml(syntax)).join("") + before)
+}
+
 // 500 pieces at 25.00 per 100, and 15.00 of freight. It adds up.
 pub fn simple_invoice() -> TestInvoice {
   TestInvoice {

@@ -1,7 +1,7 @@
 import test_tabs { css, open_tab }
 import ../reading/syntax { Syntax }
 import ../reading/test_cases { elements_of, with_foreign_tax }
-import ../reading/test_standard_xml { wordy_xml }
+import ../reading/test_standard_xml { TestTerms, wordy_xml, xml_with_terms }
 import ../rules/money { Fine }
 import ../samples { Sample }
 import ../test_steps { drop, inspect, open_sample }
@@ -92,4 +92,32 @@ test "every amount in an XRechnung is on the invoice, and leads to its element" 
   }
 
   expect tab.texts(css(".foreign dt")) == ["Total VAT in CHF Not checked"]
+}
+
+test "however three sets of terms are dated, each is shown, and no date is picked from several" {
+  set_time_limit(3m)
+  (syntax, tab) = (each(Syntax.all), open_tab("/"))
+  sets: List<(TestTerms, Text)> = [
+    (TestTerms { percent: "3.50", period: "7" }, "3,5% Skonto within 7 days"),
+    (TestTerms { texts: ["Bar"], percent: "2" }, "Bar · 2% Skonto"),
+    (TestTerms { texts: ["Sonst netto"] }, "Sonst netto"),
+  ]
+  for choice in 0..27 {
+    days = [choice % 3, choice / 3 % 3, choice / 9]  // Day 0 is no date.
+    stated = Set.of(days.filter(day => day > 0)).keys()
+    var dated = List<TestTerms>(), lines = List<Text>()
+    for at, (terms, words) in sets {
+      dated.push(TestTerms { ..terms, due: if days[at] > 0 { "2027-02-0{days[at]}" } else { "" } })
+      date = if stated.size > 1 and days[at] > 0 { " · by 0{days[at]}.02.2027" } else { "" }
+      lines.push("Payment terms: {words}{date}")
+    }
+
+    drop(tab, "a.xml", xml_with_terms(dated, syntax))
+    expect tab.texts(css(".remark")) == lines
+    expect tab.texts(css(".facts dd"))[1..] == match stated {
+      [] => []
+      [day] => ["0{day}.02.2027"]
+      else => ["See the payment terms"]
+    }
+  }
 }
