@@ -35,7 +35,9 @@ Both syntaxes of EN 16931 are read, UBL and CII, whatever their namespace prefix
 
 **Shown** are the seller and the buyer, the dates of issue, payment and delivery, and the order number, IBAN, notes, payment terms, reasons for a tax exemption and attachments' names. Lines go by the supplier's own numbers, also in the letter. H87 and C62 show as pcs, KGM as kg, MTR as m, HUR as h, and other units as their codes. A list price, its discount and the VAT total in a second currency are shown and linked to their elements, but go into no figure.
 
-A separate payee is named beside the IBAN. In the payment terms, a code such as `#SKONTO#TAGE=7#PROZENT=2.50#BASISBETRAG=500.00#` gets a line of its own, as "2,5% Skonto within 7 days on 500,00 €". It goes into no figure. Other text, and a code that doesn't fit this form, stays as it came.
+A separate payee is named beside the IBAN.
+
+**Each set of payment terms** has its own line, in the file's order, with its text and any Skonto's percentage and days. If their dates differ, each line has its date, and "Payable by" points to the terms. In their text, a code such as `#SKONTO#TAGE=7#PROZENT=2.50#BASISBETRAG=500.00#` gets a line of its own, as "2,5% Skonto within 7 days on 500,00 €". Other text, and a code that doesn't fit this form, stays as it came. No Skonto goes into a figure.
 
 **Checked,** by the same rules for carried figures, costs and causes as in the page's own format:
 
@@ -103,7 +105,7 @@ Which booking rows are rounded the other way is tested against a plain model, ti
 
 That no amount is passed over is checked each time a UBL or CII file is read: every element whose name ends in "Amount" has to be in the invoice that was read. That each of those is drawn and leads to its element is tested on one invoice, in both syntaxes.
 
-Generated values also test which CII lines get a file refused, the limits on decimals, the numbers in a Skonto code, the email link, the encodings that are refused and a download's encoding. Examples alone test the other refusals and limits, the encodings that are read, which way a mistake is shown by, the other causes, when Close asks, the payee, the Skonto codes that don't fit, the wording and all that's drawn.
+Generated values also test which CII lines get a file refused, the limits on decimals, the numbers in a Skonto code, the email link, the encodings that are refused and a download's encoding. Examples alone test the other refusals and limits, the encodings that are read, which way a mistake is shown by, the other causes, when Close asks, the payee, the payment terms, the Skonto codes that don't fit, the wording and all that's drawn.
 
 The compiler refuses any code that uses the browser's storage, sends a request or loads an image (package.stet). That doesn't cover style sheets, the clipboard, or links, such as the one that opens the letter as an email.
 
@@ -121,6 +123,8 @@ The compiler refuses any code that uses the browser's storage, sends a request o
 - A total VAT that isn't in euros is in a second currency if it stands beside one in euros, or if the invoice names that currency for its tax. Otherwise it's refused.
 - A UBL or CII file is also refused if it names no currency, if it lacks or repeats a number that the check needs, if a category other than O has no rate, or if a base quantity isn't a whole number. Only the net price's base quantity counts, and its unit is taken to be the line's.
 - A Skonto code fits if it's written as XRechnung prescribes: in capitals, with whole days, two decimals in the percentage and in the basis, and a # at its end. It has to stand apart from other text, by a line break or a space, and its percentage can't be over 100.
+- Only the due dates that are stated can differ, so a lone one is given as "Payable by", even if its set offers Skonto and another set has no date. UBL's DueDate counts as a set of its own, and its PaymentTerms may state a date and a Skonto too. A Skonto's period in a unit other than days keeps its code.
+- An invoice's first due date has to be a date, or the file is refused. Anything else in the terms that can't be read stays as it came.
 - A payee is shown whenever the file names one, even without an IBAN. One that has no name is skipped.
 - In the page's own format, unknown or repeated elements and attributes are refused, since a skipped discount would put the blame on the supplier. The root may name its namespaces, schema and version.
 - An amount with more than two decimals is refused, and so is another number with more than six. In the page's own format that's so even if they're zeros: 1.500 may be meant as 1500.

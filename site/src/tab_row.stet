@@ -55,6 +55,9 @@ pub fn Tally.label(self) -> Text {
   var parts: List<Text> = [@files.with_noun("more file", "more files")]
   if @mistaken > 0 { parts.push("{@mistaken} with a mistake") }
   if @refused > 0 { parts.push("{@refused} refused") }
-  if @is_clean() { parts.push(if @files == 1 { "which adds up" } else { "which all add up" }) }
+  if @is_clean() {
+    parts.push(if @files == 1 { "which adds up" } else { "which all add up" })
+  }
+
   parts.join(", ")
 }

@@ -1,6 +1,7 @@
 // Reads the page's simplified invoice format, and passes UBL and CII on to their own reader.
 import ../rules/invoice {
-  Adjustment, AdjustmentKind, Invoice, Line, LineAdjustment, Method, Party, Quote, TaxGroup, Totals,
+  Adjustment, AdjustmentKind, Invoice, Line, LineAdjustment, Method, Party, PaymentTerms, Quote,
+  TaxGroup, Totals,
 }
 import ../rules/money { Percent }
 import ./element { Element, Problem }
@@ -38,7 +39,7 @@ fn read_simplified(root: Element) -> Invoice {
   Invoice {
     number: required_text(root, "Number"),
     issued_on: read_date(root.required("IssueDate")),
-    due_on: root.optional("DueDate").map(date => read_date(date)),
+    payment_terms: read_due_date(root),
     order: optional_text(root, "Order"),
     notes: [optional_text(root, "Note")].filter(note => not note.is_empty()),
     seller: read_party(root.required("Seller")),
@@ -79,6 +80,11 @@ fn names_schema_or_version(attribute: Str) -> Bool {
   prefix == "xmlns"
     or attribute == "version"
     or name is some("schemaLocation" | "noNamespaceSchemaLocation")
+}
+
+fn read_due_date(root: Element) -> List<PaymentTerms> {
+  date = root.optional("DueDate") else return []
+  [PaymentTerms { due_on: :understood(read_date(date)) }]
 }
 
 fn read_party(party: Element) -> Party {

@@ -2,13 +2,13 @@
 import ../rules/formula { PriceBase }
 import ../rules/invoice {
   Adjustment, AdjustmentKind, Amount, ForeignTax, Invoice, Line, LineAdjustment, ListPrice, Noted,
-  PriceChange, Party, Quote, TaxGroup, Totals,
+  PriceChange, Party, PaymentTerms, Quote, Skonto, TaxGroup, Totals,
 }
 import ../rules/money { Fine, Percent }
 import ./element { Problem }
 import ./leftovers { foreign_currency, refuse_leftovers }
 import ./standard_values {
-  amount_of, date_of, noted_number, number_of, percent_of, price_base_of, truth_of,
+  amount_of, date_of, noted_date, noted_number, number_of, percent_of, price_base_of, truth_of,
 }
 import ./syntax { Field, Node }
 
@@ -34,11 +34,10 @@ pub fn read_standard(root: Node) -> Invoice {
   invoice = Invoice {
     number: root.required_text(:number),
     issued_on: date_of(root.required(:issued_on)),
-    due_on: root.all(:due_on).first().map(date => date_of(date)),
+    payment_terms: read_payment_terms(root),
     delivered_on: root.all(:delivered_on).first().map(date => date_of(date)),
     order: root.text(:order),
     notes: root.texts(:note).map(note => without_subject_code(note)),
-    payment_terms: root.texts(:payment_terms),
     attachment_names: root.all(:document).filter_map(document => attachment_name(document)),
     seller: read_party(root.required(:seller), root.texts(:iban)),
     buyer: read_party(root.required(:buyer), []),
@@ -80,6 +79,42 @@ fn refuse_sub_lines(root: Node) {
         )
       }
     }
+  }
+}
+
+// In UBL, the due date usually stands apart from the terms, and before them.
+fn read_payment_terms(root: Node) -> List<PaymentTerms> {
+  if root.all(:due_on).first() is some(first) { _ = date_of(first) }  // That one has to be a date.
+
+  sets = root.all(:payment_terms).flat_map(terms => read_terms(terms))
+  if root.syntax == :ubl { dates_alone(root.filled(:due_on)) + sets } else { sets }
+}
+
+// A set should have one date at most. Any more stand after it, so that none is dropped.
+fn read_terms(terms: Node) -> List<PaymentTerms> {
+  dates = terms.filled(:terms_due_on)
+  set = PaymentTerms {
+    texts: terms.texts(:terms_text),
+    skontos: terms.all(:skonto).filter_map(skonto => read_skonto(skonto)),
+    due_on: dates.first().map(date => noted_date(date)),
+  }
+
+  if dates.size > 1 { [set] + dates_alone(dates[1..]) } else { [set] }
+}
+
+fn dates_alone(dates: [Node]) -> List<PaymentTerms> {
+  dates.map(date => PaymentTerms { due_on: noted_date(date) })
+}
+
+// In UBL, only a percentage shows that the terms offer Skonto.
+fn read_skonto(skonto: Node) -> Skonto? {
+  (percent, period) =
+    (skonto.filled(:skonto_percent).first(), skonto.filled(:skonto_period).first())
+  if percent is none and (period is none or skonto.syntax == :ubl) { return none }
+  Skonto {
+    percent: percent.map(it => noted_number(it)),
+    period: period.map(it => noted_number(it)),
+    unit: period?.attribute("unitCode") else "",
   }
 }
 

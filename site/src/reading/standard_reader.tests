@@ -4,7 +4,7 @@ import ../rules/test_standard_supplier { Order, bill }
 import ../words/names { english_name, german_name }
 import ./reader { read_invoice }
 import ./syntax { Syntax }
-import ./test_cases { parent, status, with_marks }
+import ./test_cases { parent, real_xml, status, with_marks }
 import ./test_standard_xml { Category, TestAdjustment, TestGroup, TestInvoice, simple_invoice }
 
 fn refusal(xml: Str) -> Text {
@@ -64,6 +64,13 @@ test "a date may have a time zone in UBL, and has to exist" {
   expect refusal(
     simple_invoice().xml(:cii).replace("20261201", each("20260230", "202612", "202ä612"))
   ).contains("needs a date")
+}
+
+test "an invoice's first due date has to exist" {
+  xml = real_xml(each(Syntax.all))
+    .replace("2027-02-03", "2027-02-30")
+    .replace("20270203", "20270230")
+  expect refusal(xml).contains("needs a date")
 }
 
 test "a charge may be marked by 1, and a discount by 0, but not by anything else" {

@@ -57,6 +57,11 @@ pub fn date_of(node: Node) -> time.Date {
   day else fail node.element.problem("has “{text}”, but needs a date such as {example}.")
 }
 
+pub fn noted_date(node: Node) -> Noted<time.Date> {
+  day = date_of(node) catch _ { return :verbatim(node.value()) }
+  :understood(day)
+}
+
 // It may end in a time zone, as in 2026-12-31+01:00.
 fn ubl_date(text: Str) -> time.Date? {
   day = text.first_bytes(10)

@@ -24,7 +24,7 @@ pub table Field   | ubl: Str                                   | cii: Str {
   delivered_on    | "Delivery/ActualDeliveryDate"              | "{delivery}/OccurrenceDateTime/DateTimeString"
   order           | "OrderReference/ID"                        | "{agreement}/BuyerOrderReferencedDocument/IssuerAssignedID"
   note            | "Note"                                     | "ExchangedDocument/IncludedNote/Content"
-  payment_terms   | "PaymentTerms/Note"                        | "{settlement}/SpecifiedTradePaymentTerms/Description"
+  payment_terms   | "PaymentTerms"                             | "{settlement}/SpecifiedTradePaymentTerms"
   iban            | "PaymentMeans/PayeeFinancialAccount/ID"    | "{payment}/PayeePartyCreditorFinancialAccount/IBANID"
   document        | "AdditionalDocumentReference"              | "{agreement}/AdditionalReferencedDocument"
   currency        | "DocumentCurrencyCode"                     | "{settlement}/InvoiceCurrencyCode"
@@ -57,6 +57,15 @@ pub table Field   | ubl: Str                                   | cii: Str {
   // A party's tax registration.
   tax_id          | "CompanyID"                                | "ID"
   tax_scheme      | "TaxScheme/ID"                             | "ID"
+
+  // A set of payment terms. In UBL, it's its own Skonto.
+  terms_text      | "Note"                                     | "Description"
+  terms_due_on    | "PaymentDueDate"                           | "DueDateDateTime/DateTimeString"
+  skonto          | ""                                         | "ApplicableTradePaymentDiscountTerms"
+
+  // A Skonto.
+  skonto_percent  | "SettlementDiscountPercent"                | "CalculationPercent"
+  skonto_period   | "SettlementPeriod/DurationMeasure"         | "BasisPeriodMeasure"
 
   // A document that the invoice refers to.
   document_id     | "ID"                                       | "IssuerAssignedID"

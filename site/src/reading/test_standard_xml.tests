@@ -162,7 +162,13 @@ fn TestGroup.cii(self) -> Text {
 }
 
 // A set of payment terms. A part that's empty is left out, and `due` is written as 2027-01-11.
-pub data TestTerms { texts: List<Text> = [], due: Text = "", percent: Text = "", period: Text = "", unit: Text = "DAY" }
+pub data TestTerms {
+  texts: List<Text> = [],
+  due: Text = "",
+  percent: Text = "",
+  period: Text = "",
+  unit: Text = "DAY",
+}
 
 fn TestTerms.xml(self, syntax: Syntax) -> Text {
   measure = if syntax == :ubl { "DurationMeasure" } else { "BasisPeriodMeasure" }
@@ -179,7 +185,10 @@ fn TestTerms.xml(self, syntax: Syntax) -> Text {
       "SpecifiedTradePaymentTerms",
       @texts.map(text => tagged("Description", text)).join("")
         + tagged("DueDateDateTime/DateTimeString", @due.replace("-", ""))
-        + tagged("ApplicableTradePaymentDiscountTerms", period + tagged("CalculationPercent", @percent)),
+        + tagged(
+          "ApplicableTradePaymentDiscountTerms",
+          period + tagged("CalculationPercent", @percent),
+        ),
     )
   }
 }
@@ -187,7 +196,9 @@ fn TestTerms.xml(self, syntax: Syntax) -> Text {
 // The simple invoice, with these terms.
 pub fn xml_with_terms(sets: [TestTerms], syntax: Syntax) -> Text {
   before = if syntax == :ubl { "<TaxTotal>" } else { "<InvoiceCurrencyCode>" }
-  simple_invoice().xml(syntax).replace(before, sets.map(terms => terms.xml(syntax)).join("") + before)
+  simple_invoice()
+    .xml(syntax)
+    .replace(before, sets.map(terms => terms.xml(syntax)).join("") + before)
 }
 
 // 500 pieces at 25.00 per 100, and 15.00 of freight. It adds up.

@@ -88,14 +88,24 @@ pub data Totals {
   due: Amount,
 }
 
+// `unit` is the code of the period's unit, such as DAY.
+pub data Skonto { percent: Noted<Fine>?, period: Noted<Fine>?, unit: Text }
+
+// One set of terms, none of which goes into a figure. A due date that stands apart from the terms
+// is a set of its own.
+pub data PaymentTerms {
+  texts: List<Text> = [],
+  skontos: List<Skonto> = [],
+  due_on: Noted<time.Date>?,
+}
+
 pub data Invoice {
   number: Text,
   issued_on: time.Date,
-  due_on: time.Date?,
   delivered_on: time.Date? = none,
   order: Text,
   notes: List<Text>,
-  payment_terms: List<Text> = [],
+  payment_terms: List<PaymentTerms>,
   attachment_names: List<Text> = [],
   seller: Party,
   buyer: Party,

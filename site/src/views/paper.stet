@@ -4,7 +4,7 @@ import ../rules/invoice { Adjustment, Invoice, Party }
 import ../rules/report { Report }
 import ../words/names { basis_lead, english_name, without_basis }
 import ../words/notation
-import ../words/terms { readable_terms }
+import ../words/terms { payable_by, terms_lines }
 import ./amount { Amount, FigureButton, QuoteText }
 import ./line_table { LineTable }
 
@@ -41,10 +41,7 @@ view Remarks(invoice: Invoice) {
 
   for at, note in invoice.notes key at { <p class="remark">{note}</p> }
   <Labeled label="Tax exemption" texts={exemptions}/>
-  <Labeled
-    label="Payment terms"
-    texts={invoice.payment_terms.flat_map(terms => readable_terms(terms))}
-  />
+  <Labeled label="Payment terms" texts={terms_lines(invoice.payment_terms)}/>
   <Labeled label="Attachment" texts={invoice.attachment_names}/>
 }
 
@@ -58,7 +55,7 @@ view Heading(invoice: Invoice) {
     <div class="buyer"><Address party={invoice.buyer}/></div>
     <dl class="facts">
       <Fact label="Date" text={notation.date(invoice.issued_on)}/>
-      if invoice.due_on is some(day) { <Fact label="Payable by" text={notation.date(day)}/> }
+      <Fact label="Payable by" text={payable_by(invoice.payment_terms)}/>
       if invoice.delivered_on is some(day) { <Fact label="Delivered" text={notation.date(day)}/> }
       <Fact label="Your order" text={invoice.order}/>
       <Fact label="Your VAT ID" text={invoice.buyer.vat_id}/>

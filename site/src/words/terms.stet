@@ -1,9 +1,64 @@
 // Payment terms, with XRechnung's codes for Skonto put into words.
+import time
+import ../rules/invoice { Noted, PaymentTerms, Skonto }
 import ../rules/money { Euros, Fine, Percent }
 import ./notation
 
+// This is empty if there's no due date.
+pub fn payable_by(sets: [PaymentTerms]) -> Text {
+  if do_dates_differ(sets) { return "See the payment terms" }
+  sets.filter_map(terms => terms.due_on).first().map(day => date_in_words(day)) else ""
+}
+
+pub fn terms_lines(sets: [PaymentTerms]) -> List<Text> {
+  is_dated = do_dates_differ(sets)
+  sets.flat_map(terms => if is_dated { dated_lines(terms) } else { undated_lines(terms) })
+}
+
+fn do_dates_differ(sets: [PaymentTerms]) -> Bool {
+  dates = sets.filter_map(terms => terms.due_on)
+  dates.any(day => day != dates[0])
+}
+
+fn dated_lines(terms: PaymentTerms) -> List<Text> {
+  lines = undated_lines(terms)
+  deadline = "by {date_in_words(terms.due_on else return lines)}"
+  if lines.is_empty() { [deadline] } else { lines.map(line => "{line} · {deadline}") }
+}
+
+// A set is one line, unless its text has codes, which get their own.
+fn undated_lines(terms: PaymentTerms) -> List<Text> {
+  paragraphs = terms.texts.flat_map(text => readable_terms(text))
+  parts = paragraphs + terms.skontos.map(skonto => offer_in_words(skonto))
+  if parts.is_empty() or paragraphs != terms.texts { parts } else { [parts.join(" · ")] }
+}
+
+fn date_in_words(noted: Noted<time.Date>) -> Text {
+  match noted {
+    :understood(day) => notation.date(day)
+    :verbatim(text) => text
+  }
+}
+
+fn offer_in_words(skonto: Skonto) -> Text {
+  share = skonto.percent.map(percent => "{notation.noted_percent(percent)} ") else ""
+  count = match skonto.period {
+    some(:understood(number)) => notation.number(number)
+    some(:verbatim(text)) => text
+    none => return "{share}Skonto"
+  }
+
+  unit: Text = match skonto.unit {
+    "DAY" => if count == "1" { "day" } else { "days" }
+    "" => "(no unit given)"
+    else => skonto.unit
+  }
+
+  "{share}Skonto within {count} {unit}"
+}
+
 // Each code becomes a paragraph of its own, and the text between two codes stays together.
-pub fn readable_terms(terms: Str) -> List<Text> {
+fn readable_terms(terms: Str) -> List<Text> {
   var paragraphs = List<Text>(), plain = List<Str>()
   for word in terms.words() {
     if skonto_in_words(word) is some(skonto) {
