@@ -1,0 +1,62 @@
+import test_tabs { BrowserTab, css, open_tab, wait }
+import ../reading/test_cases { elements_of, real_xml }
+import ../rules/test_xml { long_invoice_xml }
+import ../test_steps { drop }
+
+with test_tabs
+
+// The usual invoice in UBL, with copies of line 10 as its lines.
+fn copies_of_first_line(count: Size) -> Text {
+  xml = real_xml(:ubl)
+  lines = elements_of(xml).filter(it => it.name == "InvoiceLine").map(line => line.source)
+  first = xml[lines[0].start..lines[0].end]
+  copies = List.filled_by(count, at => first.replace("ID>10<", "ID>{at + 1}<"))
+  xml[..lines[0].start] + copies.join("\n") + xml[lines[2].end..]
+}
+
+fn page_offset(tab: BrowserTab) -> F64 { -tab.bounding_box(css(".top-bar")).y }
+
+// The numbers of the lines that are in both the window and the table's box.
+fn lines_in_view(tab: BrowserTab, height: Int) -> List<Int> {
+  table = tab.bounding_box(css(".lines"))
+  (top, foot) = (max(table.y, 0.0), min(table.y + table.height, F64(height)))
+  numbers = tab.texts(css(".position"))
+  var found = List<Int>()
+  for at, box in tab.bounding_boxes(css(".description")) {
+    if box.y >= top and box.y + box.height <= foot {
+      found.push(numbers[at].to_int() else panic("lines are numbered"))
+    }
+  }
+
+  found
+}
+
+// Scrolls the page down by `start`, and then turns the wheel over the lines until the last shows.
+fn expect_wheel_reaches(last: Int, tab: BrowserTab, height: Int, start: F64, turn: F64) {
+  tab.scroll_by(css(".top-bar"), 0.0, start)
+  wait(100ms)
+  var offset = page_offset(tab), reached = lines_in_view(tab, height).max() else 0
+  expect offset == start
+  for _ in 0..600 {
+    if reached == last { break }
+    tab.scroll_by(css(".lines"), 0.0, turn)
+    wait(100ms)
+    expect page_offset(tab) >= offset
+    offset = page_offset(tab)
+    for number in lines_in_view(tab, height) {
+      expect number <= reached + 1
+      reached = max(reached, number)
+    }
+  }
+
+  expect reached == last
+}
+
+test "the wheel goes through 120 lines to the last, and the page never moves back up" {
+  set_time_limit(5m)
+  (width, height, start) = each((1366, 768, 600.0), (390, 800, 1000.0))
+  tab = open_tab("/")
+  tab.resize(width, height)
+  drop(tab, "a.xml", each(copies_of_first_line(120), long_invoice_xml(120, [])))
+  expect_wheel_reaches(120, tab, height, start, 100.0)
+}
