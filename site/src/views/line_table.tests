@@ -1,7 +1,7 @@
 import test_tabs { BrowserTab, css, open_tab, wait }
 import ../reading/test_cases { elements_of, real_xml }
 import ../rules/test_xml { long_invoice_xml }
-import ../test_steps { drop }
+import ../test_steps { drop, inspect }
 
 with test_tabs
 
@@ -59,4 +59,32 @@ test "the wheel goes through 120 lines to the last, and the page never moves bac
   tab.resize(width, height)
   drop(tab, "a.xml", each(copies_of_first_line(120), long_invoice_xml(120, [])))
   expect_wheel_reaches(120, tab, height, start, 100.0)
+}
+
+// Each of these scrolls in a box of its own. Booking scrolls with the page, and has its own test.
+table LongList | buttons: List<Text>    | selector: Str {
+  lines        | []                     | ".lines"
+  listing      | ["XML"]                | "#listing"
+  editor       | ["XML", "Edit a copy"] | ".pane textarea"
+  working      | []                     | ".working"
+}
+
+test "the page stays where it is while any long list scrolls, down or up" {
+  set_time_limit(3m)
+  (list, (width, height)) = (each(LongList.all), each((1366, 768), (390, 800)))
+  tab = open_tab("/")
+  tab.resize(width, height)
+  drop(tab, "a.xml", copies_of_first_line(200))
+  for button in list.buttons { tab.click(button) }
+  if list == :working { inspect(tab, "Sum of lines") }
+
+  // The list's top goes past the window's, if the page is long enough.
+  tab.scroll_by(css(".top-bar"), 0.0, tab.bounding_box(css(list.selector)).y + 100.0)
+  wait(100ms)
+  offset = page_offset(tab)
+  for turn in List.filled(12, 350.0) + List.filled(10, -350.0) {
+    tab.scroll_by(css(list.selector), 0.0, turn)
+    wait(100ms)
+    expect page_offset(tab) == offset
+  }
 }
