@@ -6,4 +6,8 @@ p { flex: 1 1 8rem; margin: 0; color: var(--muted-foreground); font-size: 0.8rem
 
 .listing { border: 1px solid var(--border); border-radius: var(--radius); background: var(--paper) }
 
+/* These hold a list that redraws its rows as it scrolls. If the browser kept the page's place by
+   something in there, the page would jump. */
+.listing, .pane > :global(.paper) { overflow-anchor: none }
+
 @media print { header { display: none } }
