@@ -225,3 +225,22 @@ test "the summary names the first flat sums' bases that are taken as stated, and
   expect tab.texts(css(".totals small [data-standing=given] .stated"))
     == ["1,00", "2,00", "3,00", "4,00"]
 }
+
+test "a rate has a decimal comma, except in the English letter" {
+  tab = open_xml(
+    invoice_xml(line_xml(100, 100, 5.5) + group_xml(5.5, 100, 6.50) + totals_xml(100, 100, 6.50))
+  )
+  expect tab.texts(css(".summary :is(li p, dd)")) == [
+    "VAT at 5,5%: The stated figure matches 6,5% instead of 5,5%. It adds 1,00 € to the amount due.",
+    "106,50 €",
+    "105,50 €",
+  ]
+  expect tab.texts(css(".totals .aside dt")) == ["Base for 5,5%", "VAT at 5,5%"]
+  expect tab.texts(css(".box .name")).filter(name => name.has('%'))
+    == ["Base for 5,5%", "VAT at 5,5%"]
+
+  tab.click("Write to the supplier")
+  tab.click("English")
+  expect tab.has_text(css(".wording"), "1. VAT at 5.5%")
+  expect tab.has_text(css(".wording"), "matches 6.5% instead of 5.5%.")
+}
