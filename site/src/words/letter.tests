@@ -8,7 +8,9 @@ import ../rules/test_standard_supplier
 import ../rules/test_supplier { Faults, Order, bill }
 import ../rules/test_xml { invoice_xml, line_xml, totals_xml }
 import ../samples { Sample }
+import ./explanation { explain }
 import ./test_reports { report_of }
+import ./working { working }
 
 test "the German letter raises one mistake, and only names what follows from it" {
   letter = write_letter(report_of(Sample.per_hundred.xml), :german)
@@ -124,6 +126,28 @@ test "a letter names each unchecked discount and charge and no other, or else co
       "– {writer.heading(role)}: {kept} {writer.euros(Euros.units(cents))} "
     )
   }
+}
+
+// Whether each percentage in the text has this language's decimal point, if it has any.
+fn has_rates_of(language: Language, text: Str) -> Bool {
+  text.words()
+    .list()
+    .all(word => not word.has('%') or not word.cut('%').0.contains(language.separator))
+}
+
+test "every percentage is in German notation, except in the English letter" (
+  order: Order,
+  faults: Faults,
+  language: Language,
+) {
+  report = report_on(faults.on(order))
+  for entry in report.audit.entries {
+    words = [english_name(entry.figure.role, report.invoice), explain(report, entry)]
+      + working(report, entry).map(row => row.label)
+    expect words.filter(text => not has_rates_of(:german, text)) == []
+  }
+
+  expect report.traces.is_empty() or has_rates_of(language, write_letter(report, language).body)
 }
 
 // The names after a paragraph's colon, if it has one.
