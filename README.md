@@ -130,7 +130,7 @@ The compiler refuses any code that uses the browser's storage, sends a request o
 - An amount with more than two decimals is refused, and so is another number with more than six. In the page's own format that's so even if they're zeros: 1.500 may be meant as 1500.
 - Every format allows euros only, twelve digits before the point in an amount, nine in a quantity or a price, 20 tax rates, and 100 discounts and charges besides those on lines. A file may have 2 MB. An invoice is also refused if a figure works out to more than twelve digits.
 - A file whose bytes are UTF-8 or UTF-16 is read as that, whatever it declares. Any other goes by its declaration, whatever the name's case. ISO-8859-15 or latin9 is read as that. Windows-1252, cp1252, ISO-8859-1, latin1, UTF-8 or no name is read as Windows-1252. Anything else is refused, by its name.
-- The page is in English, and writes amounts as a German office does: 1.234,56 €.
+- The page is in English, and writes amounts and rates as a German office does: 1.234,56 € and 5,5%. Only the English letter has 1,234.56 € and 5.5%.
 - No number is cut short. Columns widen, and rows become cards on a phone, or if the invoice's lines wouldn't fit a window 1366 pixels wide. In a somewhat narrower one, lines with discounts and amounts in the millions scroll sideways. A box in the diagram may cut a name short after the line's number, and then has it as a tooltip. In the working, "…" only ends an exact result that has more than six decimals.
 - A long invoice's lines scroll in a box of their own, as its XML does, and the page stays where it is meanwhile.
 - The booking table scrolls with the page, so on a narrow screen the diagram comes after its last row. Its rows become cards on a phone, or beside the diagram if the amounts run to several million.

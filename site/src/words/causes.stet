@@ -2,9 +2,9 @@
 import ../rules/cause { Cause }
 import ../rules/invoice { Invoice }
 import ./names { english_name, german_name }
-import ./notation { percent }
+import ./notation { Language, percent }
 
-pub fn english_cause(cause: Cause, invoice: Invoice) -> Text {
+pub fn english_cause(cause: Cause, invoice: Invoice, style: Language = :german) -> Text {
   match cause {
     :group_missing => "The invoice has items at this rate, but no tax group for it."
     :other_price_base(quoted, used) =>
@@ -13,11 +13,11 @@ pub fn english_cause(cause: Cause, invoice: Invoice) -> Text {
       "The price of one unit seems to have been rounded to cents before it was multiplied."
     :tax_by_item =>
       "VAT seems to have been rounded item by item, and not once on the rate's combined base."
-    :other_percent(agreed, used) => "The stated figure matches {percent(used, language: :english)} instead of {percent(agreed, language: :english)}."
-    :left_out(part) => "“{english_name(part, invoice)}” seems to have been left out."
-    :counted_twice(part) => "“{english_name(part, invoice)}” seems to have been counted twice."
-    :wrong_sign(part) =>
-      "“{english_name(part, invoice)}” seems to have been counted with the wrong sign."
+    :other_percent(agreed, used) => "The stated figure matches {percent(used, language: style)} instead of {percent(agreed, language: style)}."
+    :left_out(part) => "“{english_name(part, invoice, style: style)}” seems to have been left out."
+    :counted_twice(part) =>
+      "“{english_name(part, invoice, style: style)}” seems to have been counted twice."
+    :wrong_sign(part) => "“{english_name(part, invoice, style: style)}” seems to have been counted with the wrong sign."
     :misrounded => "It seems to have been rounded the wrong way."
     :point_moved => "The decimal point seems to have slipped."
     :digits_swapped => "Two digits seem to have been swapped."

@@ -51,7 +51,7 @@ fn Writer.pick(self, german: Str, english: Str) -> Text {
 }
 
 fn Writer.name(self, role: Role) -> Text {
-  @pick(german_name(role, @report.invoice), english_name(role, @report.invoice))
+  @pick(german_name(role, @report.invoice), english_name(role, @report.invoice, style: :english))
 }
 
 fn Writer.euros(self, value: Euros) -> Text { notation.euros(value, language: @language) }
@@ -90,7 +90,10 @@ fn Writer.mistake(self, entry: Entry) -> Text {
   sentences.push("{@pick("Wir errechnen", "We calculate")} {computed} ({@calculation(entry)}).")
   if likely_cause(@report, entry) is some(cause) {
     sentences.push(
-      @pick(german_cause(cause, @report.invoice), english_cause(cause, @report.invoice))
+      @pick(
+        german_cause(cause, @report.invoice),
+        english_cause(cause, @report.invoice, style: :english),
+      )
     )
   }
 

@@ -5,14 +5,15 @@ import ../rules/invoice { AdjustmentKind, Invoice, Line, Noted }
 import ../rules/money { Fine, Percent }
 import ./notation { Language }
 
-pub fn english_name(role: Role, invoice: Invoice) -> Text {
+// `style` is the notation of its numbers, which is German even on the English page.
+pub fn english_name(role: Role, invoice: Invoice, style: Language = :german) -> Text {
   match role {
     :line_amount(at) | :line_basis(at, _) | :line_adjustment(at, _) | :line_net(at) =>
       "Line {invoice.lines[at].number} {english_part(role, invoice.lines[at])}"
     :basis(at) => "Basis of {adjustment_name(invoice, at, :english)}"
     :adjustment(at) => adjustment_name(invoice, at, :english)
-    :tax_base(rate) => "Base for {notation.percent(rate, language: :english)}"
-    :tax(rate) => "VAT at {notation.percent(rate, language: :english)}"
+    :tax_base(rate) => "Base for {notation.percent(rate, language: style)}"
+    :tax(rate) => "VAT at {notation.percent(rate, language: style)}"
     :total(total) => total_name(total, :english)
   }
 }

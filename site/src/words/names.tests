@@ -11,6 +11,7 @@ test "two adjustments with one reason can be told apart" {
 
 test "a tax group is named by its rate" {
   invoice = read_invoice(Sample.clean.xml)
-  expect english_name(:tax(5.5), invoice) == "VAT at 5.5%"
+  expect english_name(:tax(5.5), invoice) == "VAT at 5,5%"
+  expect english_name(:tax(5.5), invoice, style: :english) == "VAT at 5.5%"
   expect german_name(:tax_base(5.5), invoice) == "Bemessungsgrundlage 5,5%"
 }
