@@ -3,7 +3,7 @@
 .document-bar :global([role="tab"]):has(.no-room) { display: none }
 
 /* Where room is short, the other tabs' names are cut, and then the open one's wraps. A mark stays. */
-.document-bar :global([role="tab"]) { flex: 0 1000 auto; min-width: 2.5rem; height: auto }
+.document-bar :global([role="tab"]) { flex: 0 1000 auto; min-width: 2.5rem; height: auto; padding-block: 0.25rem }
 .document-bar :global([role="tab"][aria-selected="true"]) { flex-shrink: 1 }
 .document-bar :global([role="tab"] > svg) { margin: 0 }
 .name { max-width: 24rem; overflow: hidden; text-overflow: ellipsis }
