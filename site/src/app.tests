@@ -1,6 +1,6 @@
 import test_tabs { BrowserTab, css, open_tab }
 import ./reading/syntax { Syntax }
-import ./reading/test_standard_xml { crowded_invoice }
+import ./reading/test_standard_xml { TestAdjustment, TestTerms, crowded_invoice, xml_with_terms }
 import ./rules/test_xml { long_invoice_xml }
 import ./test_steps { drop, inspect, open_sample }
 
@@ -97,6 +97,39 @@ test "an XRechnung of nearly 2 MB, with all the discounts that it may have, is c
   expect tab.texts(css(".summary .effect")) == ["It adds 1,00 € to the amount due."]
   inspect(tab, "Line 1 basis of discount (20)")
   expect tab.count(css(".working td button")) > 1
+}
+
+test "an XRechnung of nearly 2 MB, whose lines' discounts are all unchecked, is checked" {
+  set_time_limit(3m)
+  var invoice = crowded_invoice(600, 20)
+  for edit line in invoice.lines {
+    line.adjustments = List.filled(20, TestAdjustment { percent: "1", amount: "1" })
+  }
+
+  xml = invoice.xml(:ubl)
+  expect 1_800_000 < xml.size <= 2_000_000
+  tab = open_tab("/")
+  drop(tab, "long.xml", xml)
+  tab.click("Booking")
+  for part in [".summary", ".booking"] { expect tab.has_text(css(part), "on 11997 more ") }
+  tab.click("Write to the supplier")
+  expect tab.has_text(css(".wording"), "für 11990 weitere Posten")
+}
+
+test "nearly 2 MB of payment terms are shown to the last" {
+  set_time_limit(3m)
+  sets = List.filled_by(6600, at => TestTerms {
+    texts: ["Rate {at + 1}"],
+    due: "2027-02-0{at % 9 + 1}",
+    percent: "2",
+  })
+
+  xml = xml_with_terms(sets, :cii)
+  expect 1_800_000 < xml.size <= 2_000_000
+  tab = open_tab("/")
+  drop(tab, "long.xml", xml)
+  expect tab.texts(css(".remark:last-of-type"))
+    == ["Payment terms: Rate 6600 · 2% Skonto · by 03.02.2027"]
 }
 
 test "random clicking and typing never breaks the page" {
