@@ -129,7 +129,7 @@ The compiler refuses any code that uses the browser's storage, sends a request o
 - In the page's own format, unknown or repeated elements and attributes are refused, since a skipped discount would put the blame on the supplier. The root may name its namespaces, schema and version.
 - An amount with more than two decimals is refused, and so is another number with more than six. In the page's own format that's so even if they're zeros: 1.500 may be meant as 1500.
 - Every format allows euros only, twelve digits before the point in an amount, nine in a quantity or a price, 20 tax rates, and 100 discounts and charges besides those on lines. A file may have 2 MB. An invoice is also refused if a figure works out to more than twelve digits.
-- A file whose bytes are UTF-8 or UTF-16 is read as that, whatever it declares. Any other goes by its declaration, whatever the name's case. ISO-8859-15 or latin9 is read as that. Windows-1252, cp1252, ISO-8859-1, latin1, UTF-8 or no name is read as Windows-1252. Anything else is refused, by its name.
+- A file whose bytes are UTF-8, or UTF-16 with a byte order mark, is read as that, whatever it declares. Any other goes by its declaration, whatever the name's case. ISO-8859-15 or latin9 is read as that. Windows-1252, cp1252, ISO-8859-1, latin1, UTF-8 or no name is read as Windows-1252. Anything else is refused, by its name.
 - The page is in English, and writes amounts and rates as a German office does: 1.234,56 € and 5,5%. Only the English letter has 1,234.56 € and 5.5%.
 - No number is cut short. Columns widen, and rows become cards on a phone, or if the invoice's lines wouldn't fit a window 1366 pixels wide. In a somewhat narrower one, lines with discounts and amounts in the millions scroll sideways. A box in the diagram may cut a name short after the line's number, and then has it as a tooltip. In the working, "…" only ends an exact result that has more than six decimals.
 - A long invoice's lines scroll in a box of their own, as its XML does, and the page stays where it is meanwhile.
@@ -143,9 +143,28 @@ These blame a supplier for more mistakes than they made. The recomputed amount d
 - **Only one input is replaced, and only one step back.** A total that passes over two misprints and also carries a mistake is still a mistake. With one overcharged line and two that are only mistyped, the sum of the lines is a fourth.
 - **One slip that shows in two figures is two mistakes,** where neither is worked out from the other. The supplier has to correct both. With several rates, that's so for a line that's left out of both the sum and its base, a line in the wrong rate's base, and a group that's headed 16% for lines at 19%.
 
-This one can let a mistake through, or put it in the wrong place.
+These can let a mistake through, or put it in the wrong place.
 
 - **A basis that follows from nothing on the invoice is taken as stated.** It may be meant for some of the lines only, or it may be wrong, and the page can't tell which. Nor can it tell what a percentage without a basis is taken of. The recomputed amount due rests on either, so the discount or charge is named as unchecked.
+- **A rounding amount has no limit.** With 119,00 gross and 500,00 of rounding, 619,00 adds up, and the summary doesn't mention it.
+- **A base quantity that's only on CII's gross price doesn't count,** and one in another unit than the line's is taken to be in the line's. Either can get an honest supplier blamed, with no warning.
+- **The types 502, 503 and 325 are checked as invoices,** though the first two may be credit notes, and the last is a pro forma invoice.
+
+These get a sound file refused.
+
+- **UTF-16 needs a byte order mark.** Without one, the file is said not to be text.
+- **A percentage that has a basis can't be over 100,** even for a charge.
+- **Some amounts that are only for information can't be placed,** such as a list price's second discount, that discount's basis, a line's TotalAllowanceChargeAmount, and the basis or the sum in a Skonto's own elements.
+
+These aren't shown, or aren't kept.
+
+- **A direct debit looks like an invoice to transfer,** with "Payable by" and the supplier's IBAN. Nor is UBL's PaymentID shown.
+- **A corrected invoice doesn't say that it is one,** or name the one that it replaces.
+- **An item has only its name,** without its description or its article number.
+- **Payment terms lose their line breaks.**
+- **A reload drops an edited copy without asking.**
+- **A printout of an edited copy doesn't say that it's edited.**
+- **Printing isn't complete.** Booking prints without the invoice's number or the seller, a long letter is cut off, and a mistake's box in the diagram is pale.
 
 ## The code
 

@@ -1,5 +1,7 @@
 # Reviews
 
+Each is of the page as it was then. What still holds is under Limits in [README.md](README.md).
+
 ## 2027-01-08, second review, of 3920b6d
 
 Two more bugs, neither in the arithmetic. The code hasn't changed since the first review, below, so its bugs are still open too. "Case 1" is RE-2027-014, in site/src/reading/test_files. What's said of the standards is from memory.
