@@ -9,12 +9,12 @@
 .name { max-width: 24rem; overflow: hidden; text-overflow: ellipsis }
 :global(:is([aria-selected="true"], [role="menuitem"])) > .name { white-space: normal; overflow-wrap: anywhere; text-align: start }
 
-.more { flex: none }
-.more[data-standing="mistake"] { background: var(--tint); color: var(--tone) }
+.hidden-files { flex: none }
+.hidden-files[data-standing="mistake"] { background: var(--tint); color: var(--tone) }
 
 @media (width < 40rem) {
   .document-bar { flex-wrap: wrap }
-  .more { order: 1; width: 100%; height: auto; margin-block: 0.3rem; white-space: normal }
+  .hidden-files { order: 1; width: 100%; height: auto; margin-block: 0.3rem; white-space: normal }
 }
 
 @media print { .document-bar { display: none } }

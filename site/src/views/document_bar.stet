@@ -52,7 +52,7 @@ view HiddenMenu(hidden: List<Tab>) {
   live tally = tally_of(hidden)
 
   <menus.Menu
-    class="ghost small more"
+    class="ghost small hidden-files"
     data-standing={if @tally.is_clean() { "right" } else { "mistake" }}
   >
     view label() {

@@ -5,7 +5,7 @@ import ../rules/test_xml { long_invoice_xml }
 
 with test_tabs
 
-const more = css(".document-bar .more")
+const more = css(".document-bar .hidden-files")
 
 fn drop_all(tab: BrowserTab, files: [(Text, Text)]) {
   for (name, xml) in files { tab.add_file(name, "application/xml", xml.bytes) }
