@@ -186,6 +186,6 @@ test "a line's own number isn't cut short in its box's name" {
 
 test "a rate isn't cut short in its box's name" {
   tab = open_at(390, 800, long_invoice_xml(1, []).replace("19.000000", "18.888888"))
-  expect tab.texts(css(".box .name")).has("Base for 18.888888%")
+  expect tab.texts(css(".box .name")).has("Base for 18,888888%")
   expect not tab.overflows_horizontally(css(".box .name"))
 }
