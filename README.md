@@ -168,7 +168,7 @@ These aren't shown, or aren't kept.
 
 ## The code
 
-In site/src, reading/ turns a file into an invoice, rules/ checks it, words/ explains it, and diagram/ lays it out. None of those has vars or views. desk.stet and selection.stet hold the state, tab_row.stet says which tabs fit, and views/ draws it all. Start with rules/audit.stet. One reader serves UBL and CII, by the table of paths in reading/syntax.stet. In rules/, only claims use arithmetic.stet, statement.stet and faithful.stet, the lemmas are in proofs/, and the model suppliers are in test_supplier.tests and test_standard_supplier.tests.
+In site/src, reading/ turns a file into an invoice, rules/ checks it, words/ explains it, and diagram/ lays it out. None of those has vars or views. desk.stet and selection.stet hold the state, tab_row.stet says which tabs fit, and views/ draws it all. Start with rules/audit.stet. One reader serves UBL and CII, by the table of paths in reading/syntax.stet. In rules/, only claims use arithmetic.stet, statement.stet and faithful.stet, the lemmas are in proofs/, and the model suppliers are in testing/, with the other helpers for tests.
 
 It uses Stet's look, data_table, code_view, uploads, icons, tabs, menus, dialog and tooltips. These parts might have fitted, and were left:
 

@@ -1,8 +1,9 @@
 import test_tabs { BrowserTab, css, open_tab }
 import ./reading/syntax { Syntax }
-import ./reading/test_standard_xml { TestAdjustment, TestTerms, crowded_invoice, xml_with_terms }
-import ./rules/test_xml { long_invoice_xml }
-import ./test_steps { drop, inspect, open_sample }
+import ./testing/own_invoices { long_invoice_xml }
+import ./testing/page_steps { drop, inspect, open_sample }
+import ./testing/standard_invoices { crowded_invoice, xml_with_terms }
+import ./testing/standard_xml { TestAdjustment, TestTerms }
 
 with test_tabs
 

@@ -1,6 +1,6 @@
 import ./reading/reader { read_invoice }
-import ./rules/test_printer { Style, print }
-import ./rules/test_supplier { Faults, Order }
+import ./testing/own_printer { Style, print }
+import ./testing/own_supplier { Faults, Order }
 
 test "each amount, quantity and price leads to the very element that states it" (
   order: Order,

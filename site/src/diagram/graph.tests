@@ -1,9 +1,8 @@
-import ../rules/test_printer { report_on }
-import ../rules/test_shortcuts { gross_from_bases_xml, net_from_lines_xml }
-import ../rules/test_supplier { Faults, Order }
-import ../rules/test_xml { long_invoice_xml }
 import ../samples { Sample }
-import ../words/test_reports { report_of }
+import ../testing/own_invoices { gross_from_bases_xml, long_invoice_xml, net_from_lines_xml }
+import ../testing/own_printer { report_on }
+import ../testing/own_supplier { Faults, Order }
+import ../testing/reports { report_of }
 
 fn links_with(graph: Graph, wanted: Flow) -> List<(Subject, Subject)> {
   var found = List<(Subject, Subject)>()

@@ -1,10 +1,11 @@
-import ../rules/test_printer { report_on }
-import ../rules/test_standard_printer { standard_report }
-import ../rules/test_standard_supplier
-import ../rules/test_supplier { Faults, Order }
-import ../rules/test_xml { group_xml, long_invoice_xml }
 import ../samples { Sample }
-import ../words/test_reports { report_of }
+import ../testing/own_invoices { long_invoice_xml }
+import ../testing/own_printer { report_on }
+import ../testing/own_supplier { Faults, Order }
+import ../testing/own_xml { group_xml }
+import ../testing/reports { report_of }
+import ../testing/standard_printer { standard_report }
+import ../testing/standard_supplier
 import ./graph { graph_of }
 
 fn expect_tidy(layout: Layout) {
@@ -59,10 +60,10 @@ test "the model supplier's invoices are laid out tidily, whichever ways it takes
 }
 
 test "so are those in UBL and CII" (
-  order: test_standard_supplier.Order,
-  faults: test_standard_supplier.Faults,
+  order: standard_supplier.Order,
+  faults: standard_supplier.Faults,
 ) {
   expect_tidy(
-    lay_out(graph_of(standard_report(test_standard_supplier.bill(order, faults: faults)), none))
+    lay_out(graph_of(standard_report(standard_supplier.bill(order, faults: faults)), none))
   )
 }

@@ -1,5 +1,5 @@
-import ../rules/test_printer { Style, print }
-import ../rules/test_supplier { Order, bill }
+import ../testing/own_printer { Style, print }
+import ../testing/own_supplier { Order, bill }
 
 test "the line that's marked in an excerpt is the amount's element, and nothing else" (
   order: Order,

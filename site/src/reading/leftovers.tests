@@ -1,6 +1,6 @@
+import ../testing/real_invoice { elements_of, real_xml, with_foreign_tax }
 import ./reader { read_invoice }
 import ./syntax { Syntax }
-import ./test_cases { elements_of, real_xml, with_foreign_tax }
 
 fn refusal(xml: Str) -> Text {
   _ = read_invoice(xml) catch problem { return "{problem.line else 0}: {problem.message}" }

@@ -1,7 +1,8 @@
-import ../rules/test_xml { group_xml, invoice_xml, line_xml, totals_xml }
 import ../samples { Sample }
+import ../testing/own_xml { group_xml, invoice_xml, line_xml, totals_xml }
+import ../testing/standard_invoices { simple_invoice }
+import ../testing/standard_xml { TestAdjustment }
 import ./syntax { Syntax }
-import ./test_standard_xml { TestAdjustment, simple_invoice }
 
 test "an invoice that works out to an impossible sum is refused" {
   huge = Sample.clean.xml.replace(">3<", ">999999999<").replace("1284.00", "999999999")

@@ -1,6 +1,6 @@
 import ../rules/money { Fine }
-import ../rules/test_xml { invoice_xml, line_xml, totals_xml }
 import ../samples { Sample }
+import ../testing/own_xml { invoice_xml, line_xml, totals_xml }
 
 const sample: Str = embed "../samples/per_hundred.xml"
 

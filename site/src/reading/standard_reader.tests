@@ -1,11 +1,12 @@
 import ../rules/report { Report }
-import ../rules/test_standard_printer { standard_xml }
-import ../rules/test_standard_supplier { Order, bill }
+import ../testing/real_invoice { parent, real_xml, status, with_marks }
+import ../testing/standard_invoices { simple_invoice }
+import ../testing/standard_printer { print_standard }
+import ../testing/standard_supplier { Order, bill }
+import ../testing/standard_xml { Category, TestAdjustment, TestGroup, TestInvoice }
 import ../words/names { english_name, german_name }
 import ./reader { read_invoice }
 import ./syntax { Syntax }
-import ./test_cases { parent, real_xml, status, with_marks }
-import ./test_standard_xml { Category, TestAdjustment, TestGroup, TestInvoice, simple_invoice }
 
 fn refusal(xml: Str) -> Text {
   _ = read_invoice(xml) catch problem { return problem.message }
@@ -139,7 +140,7 @@ test "a CII invoice is read just when each line counts, and else refused at the 
   lacks_prices: Bool,
 ) {
   sent = bill(order)
-  var xml = standard_xml(sent, :cii), first: Marking? = none
+  var xml = print_standard(sent, :cii), first: Marking? = none
   for at in 0..order.items.size {
     own = markings.filter(((line, _)) => line % 6 == at).map(((_, marking)) => marking)
     xml = with_marks(xml, "{10 * (at + 1)}", own.map(marking => "\n{marking.xml}").join(""))

@@ -1,4 +1,4 @@
-import ./test_figures { derived, item }
+import ../testing/bare_figures { derived, item }
 
 fn verdicts(figures: [Figure]) -> List<Verdict> {
   Audit(figures).entries.map(entry => entry.verdict)

@@ -1,9 +1,9 @@
 // The booking against the two model suppliers.
 import ../reading/syntax { Syntax }
-import ./test_printer { report_on }
-import ./test_standard_printer { standard_report }
-import ./test_standard_supplier as standard
-import ./test_supplier { Faults, Ledger, Order, Rate, bill }
+import ../testing/own_printer { report_on }
+import ../testing/own_supplier { Faults, Ledger, Order, Rate, bill }
+import ../testing/standard_printer { standard_report }
+import ../testing/standard_supplier as standard
 
 // A row's figure, its rate, and whether it's a discount.
 type Source { role: Role, rate: Rate, is_discount: Bool = false }

@@ -1,8 +1,8 @@
 import ../reading/reader { read_invoice }
 import ../reading/syntax { Syntax }
-import ../reading/test_standard_xml { per_piece_invoice }
 import ../samples { Sample }
-import ./test_xml { group_xml, invoice_xml, line_xml, totals_xml }
+import ../testing/own_xml { group_xml, invoice_xml, line_xml, totals_xml }
+import ../testing/standard_invoices { per_piece_invoice }
 
 fn causes(xml: Str) -> List<Cause?> {
   report = Report(read_invoice(xml))

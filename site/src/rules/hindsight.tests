@@ -1,4 +1,4 @@
-import ./test_figures { derived, item }
+import ../testing/bare_figures { derived, item }
 
 test "the amount that a later figure was worked out from fits better" {
   figures = [item(999, 1), derived(19, [0], step: :percent(19))]

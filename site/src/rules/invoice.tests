@@ -1,12 +1,12 @@
 // The page against the model supplier of XRechnung and ZUGFeRD invoices.
 import ../reading/syntax { Syntax }
+import ../testing/own_supplier { Slip, SlipCents }
+import ../testing/standard_judge { as_seen, judge_seen }
+import ../testing/standard_printer { comment_for, print_standard, standard_report }
+import ../testing/standard_supplier { Basis, Bill, Faults, Order, bill }
 import ./cause { likely_cause }
 import ./figure { Role }
 import ./report { Report }
-import ./test_standard_judge { as_seen, judge_seen }
-import ./test_standard_printer { comment_for, standard_report, standard_xml }
-import ./test_standard_supplier { Basis, Bill, Faults, Order, bill }
-import ./test_supplier { Slip, SlipCents }
 
 fn blamed(report: Report) -> List<Role> {
   report.traces.map(trace => report.entry_at(trace.mistake).figure.role)
@@ -62,7 +62,7 @@ test "each figure leads to the very element that states it" (
   syntax: Syntax,
 ) {
   sent = bill(order, faults: faults)
-  (xml, seen) = (standard_xml(sent, syntax), as_seen(sent))
+  (xml, seen) = (print_standard(sent, syntax), as_seen(sent))
   for entry in standard_report(sent, syntax: syntax).audit.entries {
     var role = entry.figure.role
     if role is :line_amount(at) {

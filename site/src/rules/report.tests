@@ -1,8 +1,8 @@
 // The page against the model supplier, from the XML to the report.
+import ../testing/own_judge { follows, judge, skips_an_input }
+import ../testing/own_printer { report_on }
+import ../testing/own_supplier { Faults, Mishap, Order, Slip, SlipCents, bill }
 import ./audit { Verdict }
-import ./test_judge { follows, judge, skips_an_input }
-import ./test_printer { report_on }
-import ./test_supplier { Faults, Mishap, Order, Slip, SlipCents, bill }
 
 // No slips add up to this, so nothing explains it by chance.
 const glaring_cents = 100_000_000

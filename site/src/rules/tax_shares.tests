@@ -1,4 +1,4 @@
-import ./test_supplier { Rate }
+import ../testing/own_supplier { Rate }
 
 test "nets that add up when each is rounded alone get just that" {
   expect tax_shares([422.13, 105, -15.81, 40, 8.50], 19) == [80.20, 19.95, -3.00, 7.60, 1.62]

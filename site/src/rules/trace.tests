@@ -1,12 +1,12 @@
-import ./figure { Figure, Role }
-import ./formula { Term }
-import ./report { Report }
-import ./test_figures { derived, item }
-import ./test_printer { report_on }
-import ./test_supplier {
+import ../testing/bare_figures { derived, item }
+import ../testing/own_printer { report_on }
+import ../testing/own_supplier {
   Bill, Extra, Faults, Habits, Item, Ledger, Mishap, Numeral, Offer, Order, PriceDigits,
   QuantityDigits, Rate, Reduction, Share, Slip, bill, ways,
 }
+import ./figure { Figure, Role }
+import ./formula { Term }
+import ./report { Report }
 
 fn shares(figures: [Figure]) -> List<Text> {
   trace_mistakes(Audit(figures))

@@ -1,12 +1,11 @@
 import ../reading/reader { read_invoice }
 import ../reading/syntax { Syntax }
-import ../reading/test_standard_xml {
-  Category, TestAdjustment, TestGroup, TestInvoice, TestLine, simple_invoice,
-}
+import ../testing/own_xml { group_xml, invoice_xml, line_xml, totals_xml }
+import ../testing/standard_invoices { simple_invoice }
+import ../testing/standard_xml { Category, TestAdjustment, TestGroup, TestInvoice, TestLine }
 import ./audit { Audit, Verdict }
 import ./money { Money }
 import ./report { Report }
-import ./test_xml { group_xml, invoice_xml, line_xml, totals_xml }
 
 const sample: Str = embed "../samples/per_hundred.xml"
 

@@ -1,14 +1,12 @@
 import test_tabs { BrowserTab, css, open_tab, wait }
 import ../reading/syntax { Syntax }
-import ../reading/test_cases { charged_per_piece, real_xml, restated }
-import ../reading/test_standard_xml {
-  TestAdjustment, TestGroup, TestInvoice, TestLine, per_piece_invoice,
-}
 import ../rules/money { Euros, Fine, Money, Percent }
-import ../rules/test_xml {
-  freight_xml, group_xml, invoice_xml, line_xml, long_invoice_xml, rebate_xml, totals_xml,
-}
-import ../test_steps { drop, inspect }
+import ../testing/own_invoices { long_invoice_xml }
+import ../testing/own_xml { freight_xml, group_xml, invoice_xml, line_xml, rebate_xml, totals_xml }
+import ../testing/page_steps { drop, inspect }
+import ../testing/real_invoice { charged_per_piece, real_xml, restated }
+import ../testing/standard_invoices { per_piece_invoice }
+import ../testing/standard_xml { TestAdjustment, TestGroup, TestInvoice, TestLine }
 
 with test_tabs
 

@@ -1,9 +1,9 @@
 import test_tabs { BoundingBox, BrowserTab, css, open_tab }
 import ../reading/syntax { Syntax }
-import ../reading/test_cases { charged_per_piece }
-import ../rules/test_shortcuts { net_from_lines_xml }
-import ../rules/test_xml { freight_xml, long_invoice_xml, wide_invoice_xml }
-import ../test_steps { drop, inspect, open_sample }
+import ../testing/own_invoices { long_invoice_xml, net_from_lines_xml, wide_invoice_xml }
+import ../testing/own_xml { freight_xml }
+import ../testing/page_steps { drop, inspect, open_sample }
+import ../testing/real_invoice { charged_per_piece }
 
 with test_tabs
 

@@ -1,7 +1,7 @@
 // The tabs, as they're really laid out.
 import test_tabs { BoundingBox, BrowserTab, css, open_blank_tab, open_tab, wait }
-import ../reading/test_cases { real_xml, restated }
-import ../rules/test_xml { long_invoice_xml }
+import ../testing/own_invoices { long_invoice_xml }
+import ../testing/real_invoice { real_xml, restated }
 
 with test_tabs
 

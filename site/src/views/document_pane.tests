@@ -1,6 +1,6 @@
 import test_tabs { BrowserTab, css, open_tab }
 import ../samples { Sample }
-import ../test_steps { drop, inspect }
+import ../testing/page_steps { drop, inspect }
 
 with test_tabs
 

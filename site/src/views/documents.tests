@@ -2,14 +2,10 @@
 // syntaxes.
 import test_tabs { BrowserTab, css, open_tab }
 import ../reading/syntax { Syntax }
-import ../reading/test_cases {
-  charged_per_piece, elements_of, line_with, parent, real_xml, restated, status, with_marks,
-  with_payee, without_last_line,
-}
-import ../reading/test_standard_xml {
-  TestAdjustment, TestGroup, TestInvoice, TestLine, per_piece_invoice, tagged,
-}
-import ../test_steps { drop, inspect }
+import ../testing/page_steps { drop, inspect }
+import ../testing/real_invoice { charged_per_piece, elements_of, line_with, parent, real_xml, restated, status, with_marks, with_payee, without_last_line }
+import ../testing/standard_invoices { per_piece_invoice }
+import ../testing/standard_xml { TestAdjustment, TestGroup, TestInvoice, TestLine, tagged }
 
 with test_tabs
 

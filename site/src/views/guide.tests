@@ -1,5 +1,5 @@
 import test_tabs { open_tab }
-import ../test_steps { drop }
+import ../testing/page_steps { drop }
 
 with test_tabs
 

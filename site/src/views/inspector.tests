@@ -1,11 +1,11 @@
 import test_tabs { css, open_tab }
 import ../reading/syntax { Syntax }
-import ../reading/test_cases { restated, with_foreign_tax }
 import ../rules/money { Money }
-import ../rules/test_shortcuts { net_from_lines_xml }
-import ../rules/test_xml { group_xml, invoice_xml, line_xml, rebate_xml, totals_xml }
 import ../samples { Sample }
-import ../test_steps { drop, inspect, open_sample }
+import ../testing/own_invoices { net_from_lines_xml }
+import ../testing/own_xml { group_xml, invoice_xml, line_xml, rebate_xml, totals_xml }
+import ../testing/page_steps { drop, inspect, open_sample }
+import ../testing/real_invoice { restated, with_foreign_tax }
 
 with test_tabs
 

@@ -1,7 +1,7 @@
 import test_tabs { BrowserTab, css, open_tab, wait }
-import ../reading/test_cases { elements_of, real_xml }
-import ../rules/test_xml { long_invoice_xml }
-import ../test_steps { drop, inspect }
+import ../testing/own_invoices { long_invoice_xml }
+import ../testing/page_steps { drop, inspect }
+import ../testing/real_invoice { elements_of, real_xml }
 
 with test_tabs
 

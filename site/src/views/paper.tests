@@ -1,10 +1,11 @@
 import test_tabs { css, open_tab }
 import ../reading/syntax { Syntax }
-import ../reading/test_cases { elements_of, with_foreign_tax }
-import ../reading/test_standard_xml { TestTerms, wordy_xml, xml_with_terms }
 import ../rules/money { Fine }
 import ../samples { Sample }
-import ../test_steps { drop, inspect, open_sample }
+import ../testing/page_steps { drop, inspect, open_sample }
+import ../testing/real_invoice { elements_of, with_foreign_tax }
+import ../testing/standard_invoices { wordy_xml, xml_with_terms }
+import ../testing/standard_xml { TestTerms }
 
 with test_tabs
 

@@ -1,12 +1,11 @@
 import test_tabs { BrowserTab, css, open_tab }
 import ../reading/syntax { Syntax }
-import ../reading/test_standard_xml { Category, TestAdjustment, simple_invoice }
-import ../rules/test_shortcuts {
-  gross_from_bases_xml, group_missing_xml, net_from_lines_xml, vat_from_lines_xml,
-}
-import ../rules/test_xml { group_xml, invoice_xml, line_xml, long_invoice_xml, totals_xml }
 import ../samples { Sample }
-import ../test_steps { drop, inspect, open_sample }
+import ../testing/own_invoices { gross_from_bases_xml, group_missing_xml, long_invoice_xml, net_from_lines_xml, vat_from_lines_xml }
+import ../testing/own_xml { group_xml, invoice_xml, line_xml, totals_xml }
+import ../testing/page_steps { drop, inspect, open_sample }
+import ../testing/standard_invoices { simple_invoice }
+import ../testing/standard_xml { Category, TestAdjustment }
 
 with test_tabs
 

@@ -1,15 +1,14 @@
 // What the invoice, the summary, Booking and the letters say of a percentage that can't be checked.
 import test_tabs { BrowserTab, css, open_tab }
 import ../reading/syntax { Syntax }
-import ../reading/test_cases { elements_of, real_xml }
-import ../reading/test_standard_xml {
-  Category, TestAdjustment, TestGroup, TestInvoice, TestLine, simple_invoice,
-}
 import ../rules/money { Euros }
-import ../rules/test_standard_judge { as_seen, judge_unchecked }
-import ../rules/test_standard_printer { standard_report, standard_xml }
-import ../rules/test_standard_supplier { Basis, Extra, Item, Order, bill, ways }
-import ../test_steps { drop, inspect, open_sample }
+import ../testing/page_steps { drop, inspect, open_sample }
+import ../testing/real_invoice { elements_of, real_xml }
+import ../testing/standard_invoices { simple_invoice }
+import ../testing/standard_judge { as_seen, judge_unchecked }
+import ../testing/standard_printer { print_standard, standard_report }
+import ../testing/standard_supplier { Basis, Extra, Item, Order, bill, ways }
+import ../testing/standard_xml { Category, TestAdjustment, TestGroup, TestInvoice, TestLine }
 import ../words/names { english_name }
 import ../words/notation
 
@@ -153,7 +152,7 @@ test "with each kind of basis, the summary and Booking name just what's unchecke
       ]
       sent = bill(order_with(extras))
       (unchecked, invoice) = (judge_unchecked(as_seen(sent)), standard_report(sent).invoice)
-      drop(tab, "a.xml", standard_xml(sent, syntax))
+      drop(tab, "a.xml", print_standard(sent, syntax))
       said = warnings(tab)
       expect said.size == if unchecked.is_empty() { 0 } else { unchecked.size + 1 }
       for at, (role, lacks_basis, cents) in unchecked {

@@ -1,7 +1,7 @@
 import ../rules/figure { Role }
-import ../rules/test_shortcuts { net_from_lines_xml }
 import ../samples { Sample }
-import ./test_reports { report_of }
+import ../testing/own_invoices { net_from_lines_xml }
+import ../testing/reports { report_of }
 
 fn explanation(xml: Str, role: Role) -> Text {
   report = report_of(xml)

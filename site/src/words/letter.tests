@@ -1,15 +1,15 @@
 import ../reading/syntax { Syntax }
-import ../reading/test_standard_xml { per_piece_invoice }
-import ../rules/test_judge { judge }
-import ../rules/test_printer { report_on }
-import ../rules/test_standard_judge { as_seen, judge_unchecked }
-import ../rules/test_standard_printer { standard_report }
-import ../rules/test_standard_supplier
-import ../rules/test_supplier { Faults, Order, bill }
-import ../rules/test_xml { invoice_xml, line_xml, totals_xml }
 import ../samples { Sample }
+import ../testing/own_judge { judge }
+import ../testing/own_printer { report_on }
+import ../testing/own_supplier { Faults, Order, bill }
+import ../testing/own_xml { invoice_xml, line_xml, totals_xml }
+import ../testing/reports { report_of }
+import ../testing/standard_invoices { per_piece_invoice }
+import ../testing/standard_judge { as_seen, judge_unchecked }
+import ../testing/standard_printer { standard_report }
+import ../testing/standard_supplier
 import ./explanation { explain }
-import ./test_reports { report_of }
 import ./working { working }
 
 test "the German letter raises one mistake, and only names what follows from it" {
@@ -103,12 +103,12 @@ test "a letter raises each mistake once, only names what carries it, and gives t
 }
 
 test "a letter names each unchecked discount and charge and no other, or else counts it" (
-  order: test_standard_supplier.Order,
-  faults: test_standard_supplier.Faults,
+  order: standard_supplier.Order,
+  faults: standard_supplier.Faults,
   syntax: Syntax,
   language: Language,
 ) {
-  var sent = test_standard_supplier.bill(order, faults: faults)
+  var sent = standard_supplier.bill(order, faults: faults)
   sent.printed[:total(:due)] += 100_000_000  // So there's always something to write about.
   report = standard_report(sent, syntax: syntax)
   (writer, body) = (Writer { report, language }, write_letter(report, language).body)

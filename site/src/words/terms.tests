@@ -1,6 +1,7 @@
 import ../reading/reader { read_invoice }
 import ../reading/syntax { Syntax }
-import ../reading/test_standard_xml { TestTerms, xml_with_terms }
+import ../testing/standard_invoices { xml_with_terms }
+import ../testing/standard_xml { TestTerms }
 
 type Hundredths = Int where 0 <= it <= 10_000
 

@@ -1,12 +1,12 @@
 import ../rules/figure { Role }
-import ../rules/test_printer { report_on }
-import ../rules/test_shortcuts { gross_from_bases_xml, net_from_lines_xml, vat_from_lines_xml }
-import ../rules/test_standard_printer { standard_report }
-import ../rules/test_standard_supplier
-import ../rules/test_supplier { Faults, Order, bill }
-import ../rules/test_xml { group_xml, invoice_xml, line_xml, totals_xml }
 import ../samples { Sample }
-import ./test_reports { report_of }
+import ../testing/own_invoices { gross_from_bases_xml, net_from_lines_xml, vat_from_lines_xml }
+import ../testing/own_printer { report_on }
+import ../testing/own_supplier { Faults, Order, bill }
+import ../testing/own_xml { group_xml, invoice_xml, line_xml, totals_xml }
+import ../testing/reports { report_of }
+import ../testing/standard_printer { standard_report }
+import ../testing/standard_supplier
 
 fn rows(sample: Sample, role: Role) -> List<Text> { rows_in(sample.xml, role) }
 
@@ -147,10 +147,10 @@ test "a carried figure follows, to the cent, from the stated figures that its wo
 }
 
 test "in UBL and CII too, each working adds up, and leads to a carried figure's stated amount" (
-  order: test_standard_supplier.Order,
-  faults: test_standard_supplier.Faults,
+  order: standard_supplier.Order,
+  faults: standard_supplier.Faults,
 ) {
-  report = standard_report(test_standard_supplier.bill(order, faults: faults))
+  report = standard_report(standard_supplier.bill(order, faults: faults))
   for entry in report.audit.entries {
     shown = working(report, entry)
     expect_checkable(shown.map(row => (row.label, row.from_stated)))

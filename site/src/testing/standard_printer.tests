@@ -2,18 +2,18 @@
 // which figure it is.
 import ../reading/reader { read_invoice }
 import ../reading/syntax { Syntax }
-import ../reading/test_standard_xml { Category, TestAdjustment, TestGroup, TestInvoice, TestLine }
-import ./figure { Role }
-import ./money { Euros }
-import ./report { Report }
-import ./test_standard_supplier { Bill, Extra }
-import ./test_supplier { Rate }
+import ../rules/figure { Role }
+import ../rules/money { Euros }
+import ../rules/report { Report }
+import ../testing/own_supplier { Rate }
+import ../testing/standard_supplier { Bill, Extra }
+import ./standard_xml { Category, TestAdjustment, TestGroup, TestInvoice, TestLine }
 
 pub fn standard_report(sent: Bill, syntax: Syntax = :ubl) -> Report {
-  Report(read_invoice(standard_xml(sent, syntax)))
+  Report(read_invoice(print_standard(sent, syntax)))
 }
 
-pub fn standard_xml(sent: Bill, syntax: Syntax) -> Text {
+pub fn print_standard(sent: Bill, syntax: Syntax) -> Text {
   order = sent.order
   invoice = TestInvoice {
     lines: List.filled_by(order.items.size, at => line(sent, at)),

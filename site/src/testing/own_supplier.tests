@@ -1,7 +1,7 @@
 // A model supplier works out invoices with its own arithmetic, and slips where it's told to. It
 // shares no calculation with the page, which has to find just those slips.
-import ./figure { Role }
-import ./money { Fine, Percent }
+import ../rules/figure { Role }
+import ../rules/money { Fine, Percent }
 
 pub table Rate | tenths: Int {
   standard     | 190

@@ -1,6 +1,6 @@
 // Steps that several page tests take.
 import test_tabs { BrowserTab, css, open_tab }
-import ./samples { Sample }
+import ../samples { Sample }
 
 pub fn drop(tab: BrowserTab, name: Str, contents: [u8]) {
   tab.add_file(name, "application/xml", contents)

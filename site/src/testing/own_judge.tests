@@ -1,8 +1,8 @@
 // Judges a bill by the rules in README.md, slowly and with the model supplier's arithmetic. Like
 // the page, it sees only what's printed.
-import ./audit { Verdict }
-import ./figure { Role }
-import ./test_supplier { Bill, bill, ways }
+import ../rules/audit { Verdict }
+import ../rules/figure { Role }
+import ../testing/own_supplier { Bill, bill, ways }
 
 pub fn judge(sent: Bill) -> Map<Role, Verdict> {
   careful = bill(sent.order, [])

@@ -1,7 +1,7 @@
 // Judges the standard supplier's bill by the rules in README.md, from nothing but what's printed.
-import ./audit { Verdict }
-import ./figure { Role }
-import ./test_standard_supplier { Basis, Bill, Extra, ways }
+import ../rules/audit { Verdict }
+import ../rules/figure { Role }
+import ../testing/standard_supplier { Basis, Bill, Extra, ways }
 
 // The bill as a reader has to take it, who can't know what the supplier meant each basis to be.
 pub fn as_seen(sent: Bill) -> Bill {

@@ -1,8 +1,8 @@
 // Writes the model supplier's bill as XML, and notes where it puts each number.
 import ../reading/reader { read_invoice }
-import ./figure { Role, Source }
-import ./report { Report }
-import ./test_supplier { Bill, Extra, Item, Ledger, Offer, Rate, Share }
+import ../rules/figure { Role, Source }
+import ../rules/report { Report }
+import ../testing/own_supplier { Bill, Extra, Item, Ledger, Offer, Rate, Share }
 
 // What stands between two tags. The remark has wide characters, and elements that aren't there.
 pub table Spacing | text: Str {

@@ -1,7 +1,7 @@
 // A model supplier of XRechnung and ZUGFeRD invoices, written from the rules in README.md. Like the
-// one in test_supplier.tests, it shares no calculation with the page.
-import ./figure { Role }
-import ./test_supplier { Ledger, Per, Rate, Slip }
+// one in own_supplier.tests, it shares no calculation with the page.
+import ../rules/figure { Role }
+import ../testing/own_supplier { Ledger, Per, Rate, Slip }
 
 // What the supplier takes a percentage of. An `amount` is a first basis that's the line's amount.
 pub type Basis = whole | running | own(Int) | amount

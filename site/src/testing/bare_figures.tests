@@ -1,7 +1,7 @@
 // Bare figures, for tests that need no invoice.
-import ./figure { Figure }
-import ./formula { Formula, Pricing, Step, Term }
-import ./money { Money, Number }
+import ../rules/figure { Figure }
+import ../rules/formula { Formula, Pricing, Step, Term }
+import ../rules/money { Money, Number }
 
 pub fn item(stated: Money, price: Number) -> Figure {
   Figure {

@@ -1,10 +1,10 @@
 // One invoice as a supplier's program would write it in each syntax, and ways to change it.
-import ./element { Element }
-import ./syntax { Syntax }
-import ./xml_parser { parse }
+import ../reading/element { Element }
+import ../reading/syntax { Syntax }
+import ../reading/xml_parser { parse }
 
-const ubl: Str = embed "test_files/ubl.xml"
-const cii: Str = embed "test_files/cii.xml"
+const ubl: Str = embed "ubl.xml"
+const cii: Str = embed "cii.xml"
 
 // It adds up, with 540.00 due.
 pub fn real_xml(syntax: Syntax) -> Text {
