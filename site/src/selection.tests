@@ -1,6 +1,6 @@
-import ./reading/reader { read_invoice }
 import ./testing/own_printer { Style, print }
 import ./testing/own_supplier { Faults, Order }
+import ./testing/reports { report_of }
 
 test "each amount, quantity and price leads to the very element that states it" (
   order: Order,
@@ -9,7 +9,7 @@ test "each amount, quantity and price leads to the very element that states it" 
 ) {
   careless = faults.on(order)
   printout = print(careless, style: style)
-  report = Report(read_invoice(printout.xml))
+  report = report_of(printout.xml)
   for role in order.roles() {
     expect report.entry(role).stated().units == careless.printed[role]
     expect Selection { role, part: :amount }.source(report) == printout.amounts.get(role)

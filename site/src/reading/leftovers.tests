@@ -1,10 +1,12 @@
 import ../testing/real_invoice { elements_of, real_xml, with_foreign_tax }
+import ../testing/reports { refusal }
 import ./reader { read_invoice }
 import ./syntax { Syntax }
 
-fn refusal(xml: Str) -> Text {
-  _ = read_invoice(xml) catch problem { return "{problem.line else 0}: {problem.message}" }
-  "It was accepted."
+// The file is refused at the element's line, in a sentence that begins with these words.
+fn expect_refused_at(element: Element, xml: Str, words: Str) {
+  problem = refusal(xml)
+  expect problem.line == element.source.line and problem.message.starts_with(words)
 }
 
 test "wherever it stands, an unknown element is skipped, unless it's an amount" {
@@ -12,9 +14,9 @@ test "wherever it stands, an unknown element is skipped, unless it's an amount" 
   xml = real_xml(each(Syntax.all))
   for element in elements_of(xml) {
     (before, after) = (xml[..element.source.start], xml[element.source.start..])
-    expect refusal("{before}<x:Extra>1</x:Extra>{after}") == "It was accepted."
-    expect refusal("{before}<Extra><x:FeeAmount>1</x:FeeAmount></Extra>{after}")
-      .starts_with("{element.source.line}: <FeeAmount> is an amount that the page can't place.")
+    expect read_invoice("{before}<x:Extra>1</x:Extra>{after}") succeeds
+    with_fee = "{before}<Extra><x:FeeAmount>1</x:FeeAmount></Extra>{after}"
+    expect_refused_at(element, with_fee, "<FeeAmount> is an amount that the page can't place.")
   }
 }
 
@@ -22,11 +24,11 @@ test "any amount is refused if it's repeated, or isn't in euros" {
   xml = real_xml(each(Syntax.all))
   for element in elements_of(xml).filter(it => it.name.ends_with("Amount")) {
     (start, end) = (element.source.start, element.source.end)
-    named = "{element.source.line}: <{element.name}> "
-    expect refusal(xml[..end] + xml[start..]).starts_with(named)
+    named = "<{element.name}> "
+    expect_refused_at(element, xml[..end] + xml[start..], named)
 
     in_dollars = "<{element.name} currencyID='USD'>{element.text}</{element.name}>"
-    expect refusal("{xml[..start]}{in_dollars}{xml[end..]}").starts_with("{named}is in “USD”")
+    expect_refused_at(element, "{xml[..start]}{in_dollars}{xml[end..]}", "{named}is in “USD”")
   }
 }
 

@@ -1,5 +1,6 @@
 import ../rules/report { Report }
 import ../testing/real_invoice { parent, real_xml, status, with_marks }
+import ../testing/reports { refusal, report_of }
 import ../testing/standard_invoices { simple_invoice }
 import ../testing/standard_printer { print_standard }
 import ../testing/standard_supplier { Order, bill }
@@ -7,11 +8,6 @@ import ../testing/standard_xml { Category, TestAdjustment, TestGroup, TestInvoic
 import ../words/names { english_name, german_name }
 import ./reader { read_invoice }
 import ./syntax { Syntax }
-
-fn refusal(xml: Str) -> Text {
-  _ = read_invoice(xml) catch problem { return problem.message }
-  "It was accepted."
-}
 
 fn changed(original: Str, replacement: Str) -> Text {
   xml = simple_invoice().xml(each(Syntax.all))
@@ -42,8 +38,9 @@ test "zeros at the end of the decimals don't count against a limit, and other di
   for (number, finest) in [
     ("125.00", "125.01"), ("25.00", "25.000001"), ("500", "500.000001"), ("100", "100."),
   ] {
-    expect refusal(xml.replace(">{number}<", ">{finest}{zeros}<")) == "It was accepted."
-    expect refusal(xml.replace(">{number}<", ">{finest}1{zeros}<")).contains("has “{finest}1")
+    expect read_invoice(xml.replace(">{number}<", ">{finest}{zeros}<")) succeeds
+    expect refusal(xml.replace(">{number}<", ">{finest}1{zeros}<")).message
+      .contains("has “{finest}1")
   }
 
   line =
@@ -52,7 +49,7 @@ test "zeros at the end of the decimals don't count against a limit, and other di
 }
 
 test "a base quantity is a whole number from 1 up" {
-  expect refusal(changed(">100<", ">{each("0", "-100", "0.5")}<"))
+  expect refusal(changed(">100<", ">{each("0", "-100", "0.5")}<")).message
     .ends_with("needs a whole number such as 100.")
 }
 
@@ -60,25 +57,25 @@ test "a date may have a time zone in UBL, and has to exist" {
   ubl = simple_invoice().xml(:ubl)
   dated = read_invoice(ubl.replace("2026-12-01", "2026-12-01{each("Z", "+01:00", "-05:00")}"))
   expect "{dated.issued_on}" == "2026-12-01"
-  expect refusal(ubl.replace("2026-12-01", each("2026-02-30", "2026-12-011", "2026-12-0ä")))
+  expect refusal(ubl.replace("2026-12-01", each("2026-02-30", "2026-12-011", "2026-12-0ä"))).message
     .contains("needs a date")
   expect refusal(
     simple_invoice().xml(:cii).replace("20261201", each("20260230", "202612", "202ä612"))
-  ).contains("needs a date")
+  ).message.contains("needs a date")
 }
 
 test "an invoice's first due date has to exist" {
   xml = real_xml(each(Syntax.all))
     .replace("2027-02-03", "2027-02-30")
     .replace("20270203", "20270230")
-  expect refusal(xml).contains("needs a date")
+  expect refusal(xml).message.contains("needs a date")
 }
 
 test "a charge may be marked by 1, and a discount by 0, but not by anything else" {
   xml = simple_invoice().xml(each(Syntax.all))
   expect read_invoice(xml.replace("true", "1")).adjustments[0].kind == :charge
   expect read_invoice(xml.replace("true", "0")).adjustments[0].kind == :discount
-  expect refusal(xml.replace("true", "ja")).ends_with("needs true or false.")
+  expect refusal(xml.replace("true", "ja")).message.ends_with("needs true or false.")
 }
 
 test "category O counts as 0%, and any other needs its rate" {
@@ -87,14 +84,14 @@ test "category O counts as 0%, and any other needs its rate" {
   invoice.lines[0].category = Category { code: "O", rate: each("", "0") }
   expect read_invoice(invoice.xml(syntax)).lines[0].rate == 0
   invoice.lines[0].category = Category { rate: "" }
-  expect refusal(invoice.xml(syntax)).contains("Percent>.")
+  expect refusal(invoice.xml(syntax)).message.contains("Percent>.")
 }
 
 test "a credit note, an invoice without lines and two groups at one rate are refused" {
   syntax = each(Syntax.all)
   credit_note = simple_invoice().xml(:ubl).replace("Invoice", "CreditNote")
-  expect refusal(credit_note) == "This is a credit note. The page checks only invoices."
-  expect refusal(TestInvoice { ..simple_invoice(), lines: [], total_lines: "" }.xml(syntax))
+  expect refusal(credit_note).message == "This is a credit note. The page checks only invoices."
+  expect refusal(TestInvoice { ..simple_invoice(), lines: [], total_lines: "" }.xml(syntax)).message
     .starts_with("This invoice has no lines")
 
   groups = ["E", "O"].map(code => TestGroup {
@@ -103,22 +100,23 @@ test "a credit note, an invoice without lines and two groups at one rate are ref
     tax: "0",
   })
 
-  expect refusal(TestInvoice { ..simple_invoice(), groups }.xml(syntax)).contains("repeats a rate")
+  expect refusal(TestInvoice { ..simple_invoice(), groups }.xml(syntax)).message
+    .contains("repeats a rate")
 }
 
 test "the limit on discounts and charges holds here too" {
   var invoice = simple_invoice()
   invoice.adjustments = List.filled(101, invoice.adjustments[0])
-  expect refusal(invoice.xml(each(Syntax.all))).contains("100 discounts and charges")
+  expect refusal(invoice.xml(each(Syntax.all))).message.contains("100 discounts and charges")
 }
 
 test "a line may have 20 discounts and charges, but no more" {
   syntax = each(Syntax.all)
   var invoice = simple_invoice()
   invoice.lines[0].adjustments = List.filled(20, TestAdjustment { amount: "1" })
-  expect refusal(invoice.xml(syntax)) == "It was accepted."
+  expect read_invoice(invoice.xml(syntax)) succeeds
   invoice.lines[0].adjustments.push(TestAdjustment { is_charge: true, amount: "1" })
-  expect refusal(invoice.xml(syntax)).ends_with("has more than 20 discounts and charges.")
+  expect refusal(invoice.xml(syntax)).message.ends_with("has more than 20 discounts and charges.")
 }
 
 // What a CII line may say of its place on the invoice.
@@ -150,15 +148,12 @@ test "a CII invoice is read just when each line counts, and else refused at the 
   if first is some(marking) {
     // A group often has no price, but that isn't the reason to give.
     if lacks_prices { xml = xml.replace("NetPriceProductTradePrice", "Other") }
-    _ = read_invoice(xml) catch problem {
-      expect problem.line
-        == xml.lines().find_where(it => it.starts_with(marking.xml)).map(at => at + 1)
-      expect problem.message.starts_with(marking.xml.replace("/", "").cut('>').0)
-      return
-    }
-
-    panic("it was accepted")
+    problem = refusal(xml)
+    expect problem.line
+      == xml.lines().find_where(it => it.starts_with(marking.xml)).map(at => at + 1)
+    expect problem.message.starts_with(marking.xml.replace("/", "").cut('>').0)
+    return
   }
 
-  expect Report(read_invoice(xml)).entry(:total(:due)).correct.units == sent.printed[:total(:due)]
+  expect report_of(xml).entry(:total(:due)).correct.units == sent.printed[:total(:due)]
 }

@@ -1,11 +1,11 @@
-import ../reading/reader { read_invoice }
 import ../reading/syntax { Syntax }
 import ../samples { Sample }
 import ../testing/own_xml { group_xml, invoice_xml, line_xml, totals_xml }
+import ../testing/reports { report_of }
 import ../testing/standard_invoices { per_piece_invoice }
 
 fn causes(xml: Str) -> List<Cause?> {
-  report = Report(read_invoice(xml))
+  report = report_of(xml)
   report.traces.map(trace => likely_cause(report, report.entry_at(trace.mistake)))
 }
 

@@ -1,16 +1,11 @@
 // The page against the model supplier of XRechnung and ZUGFeRD invoices.
 import ../reading/syntax { Syntax }
 import ../testing/own_supplier { Slip, SlipCents }
+import ../testing/reports { blamed }
 import ../testing/standard_judge { as_seen, judge_seen }
 import ../testing/standard_printer { comment_for, print_standard, standard_report }
 import ../testing/standard_supplier { Basis, Bill, Faults, Order, bill }
 import ./cause { likely_cause }
-import ./figure { Role }
-import ./report { Report }
-
-fn blamed(report: Report) -> List<Role> {
-  report.traces.map(trace => report.entry_at(trace.mistake).figure.role)
-}
 
 test "a careful supplier is never blamed, whichever ways it takes" (order: Order, syntax: Syntax) {
   careful = bill(order)

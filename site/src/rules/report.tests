@@ -2,14 +2,11 @@
 import ../testing/own_judge { follows, judge, skips_an_input }
 import ../testing/own_printer { report_on }
 import ../testing/own_supplier { Faults, Mishap, Order, Slip, SlipCents, bill }
+import ../testing/reports { blamed }
 import ./audit { Verdict }
 
 // No slips add up to this, so nothing explains it by chance.
 const glaring_cents = 100_000_000
-
-fn blamed(report: Report) -> List<Role> {
-  report.traces.map(trace => report.entry_at(trace.mistake).figure.role)
-}
 
 test "every figure is recomputed as a careful supplier would have written it" (
   order: Order,

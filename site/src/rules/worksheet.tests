@@ -1,23 +1,17 @@
 import ../reading/reader { read_invoice }
 import ../reading/syntax { Syntax }
-import ../testing/own_xml { group_xml, invoice_xml, line_xml, totals_xml }
+import ../samples { Sample }
+import ../testing/own_xml { freight_xml, group_xml, invoice_xml, line_xml, rebate_xml, totals_xml }
+import ../testing/reports { blamed, report_of }
 import ../testing/standard_invoices { simple_invoice }
 import ../testing/standard_xml { Category, TestAdjustment, TestGroup, TestInvoice, TestLine }
 import ./audit { Audit, Verdict }
 import ./money { Money }
-import ./report { Report }
 
-const sample: Str = embed "../samples/per_hundred.xml"
-
-const freight = "<Charge><Reason>Freight</Reason><TaxRate>19</TaxRate><Amount>10</Amount></Charge>"
-
-fn mistakes_in(parts: [Text]) -> List<Role> {
-  audit = Audit(figures_of(read_invoice(invoice_xml(parts.join("")))))
-  audit.mistakes().map(at => audit.entries[at].figure.role)
-}
+fn mistakes_in(parts: [Text]) -> List<Role> { blamed(report_of(invoice_xml(parts.join("")))) }
 
 test "every figure of the sample is recomputed" {
-  audit = Audit(figures_of(read_invoice(sample)))
+  audit = Audit(figures_of(read_invoice(Sample.per_hundred.xml)))
   lines = "441.60 22.08 419.52 17.33 1.73 15.60 170.88 93.00 699.00"
   rest = "46.04 652.04 123.89 93.00 6.51 745.04 130.40 875.44 875.44"
   expect audit.entries.map(entry => "{entry.correct}").join(" ") == "{lines} {rest}"
@@ -25,14 +19,16 @@ test "every figure of the sample is recomputed" {
 }
 
 test "a slip in the sum of the lines isn't reported again in the tax base" {
-  parts = [line_xml(100, 100, 19), freight, group_xml(19, 200, 38), totals_xml(190, 200, 38)]
+  parts = [
+    line_xml(100, 100, 19), freight_xml(10), group_xml(19, 200, 38), totals_xml(190, 200, 38),
+  ]
   expect mistakes_in(parts) == [:total(:lines)]
 }
 
 test "a net total that correctly adds a wrong tax base isn't a second mistake" {
   lines = line_xml(100, 100, 19) + line_xml(100, 100, 7)
   groups = group_xml(19, 100, 19) + group_xml(7, 100, 7)
-  expect mistakes_in([lines, freight, groups, totals_xml(200, 200, 26)]) == [:tax_base(19)]
+  expect mistakes_in([lines, freight_xml(10), groups, totals_xml(200, 200, 26)]) == [:tax_base(19)]
 }
 
 test "a missing tax group is one mistake" {
@@ -48,18 +44,18 @@ test "a tax group with nothing in it is one mistake" {
 test "a net total that adds a wrong base, and passes over a misprint in another, isn't blamed" {
   lines = line_xml(100, 100, 19) + line_xml(100, 100, 7)
   groups = group_xml(19, 100, 19) + group_xml(7, 1000, 7)
-  expect mistakes_in([lines, freight, groups, totals_xml(200, 200, 26)])
+  expect mistakes_in([lines, freight_xml(10), groups, totals_xml(200, 200, 26)])
     == [:tax_base(19), :tax_base(7)]
 }
 
 test "a gross total isn't blamed when a net total that was added up from the bases is mistyped" {
   totals = totals_xml(100, 100, 19).replace("<Net>100", "<Net>1000")
-  expect mistakes_in([line_xml(100, 100, 19), freight, group_xml(19, 100, 19), totals])
+  expect mistakes_in([line_xml(100, 100, 19), freight_xml(10), group_xml(19, 100, 19), totals])
     == [:tax_base(19), :total(:net)]
 }
 
 test "a mistyped net total is shown by the way that the gross total went on with" {
-  items = line_xml(100, 100, 19) + freight + group_xml(19, 100, 19)
+  items = line_xml(100, 100, 19) + freight_xml(10) + group_xml(19, 100, 19)
   for (gross, meant) in [(Money(119), Money(100)), (Money(129), Money(110))] {
     audit =
       Audit(figures_of(read_invoice(invoice_xml(items + totals_xml(100, 1000, 19, gross: gross)))))
@@ -74,8 +70,7 @@ test "a base that correctly adds a wrong line isn't blamed, though the sum of th
 }
 
 test "a percentage of a wrong line isn't blamed, though the sum of the lines is right" {
-  terms = "<Reason>Rebate</Reason><Percent>10</Percent><TaxRate>19</TaxRate>"
-  rebate = "<Discount>{terms}<Amount>11</Amount></Discount>"
+  rebate = rebate_xml(10, 11)
   parts = [line_xml(100, 110, 19), rebate, group_xml(19, 89, 16.91), totals_xml(100, 89, 16.91)]
   expect mistakes_in(parts) == [:line_net(0)]
 }
@@ -100,8 +95,7 @@ test "a group that states zeros isn't missing, so its tax is replaced only one s
 }
 
 fn standard_mistakes(invoice: TestInvoice) -> List<Role> {
-  audit = Audit(figures_of(read_invoice(invoice.xml(each(Syntax.all)))))
-  audit.mistakes().map(at => audit.entries[at].figure.role)
+  blamed(report_of(invoice.xml(each(Syntax.all))))
 }
 
 test "a total that may be left out isn't blamed for that, and is checked if it's there" {
@@ -161,7 +155,7 @@ fn discount_on(basis: Str, percent: Str = "10") -> (Text, Text, Verdict) {
     TestAdjustment { is_charge: true, amount: "5", category: Category { rate: "7" } },
     TestAdjustment { percent, basis, amount: "1", category: Category {} },
   ]
-  report = Report(read_invoice(invoice.xml(each(Syntax.all))))
+  report = report_of(invoice.xml(each(Syntax.all)))
   figure = report.entry(:basis(2))
   ("{figure.correct}", "{report.entry(:adjustment(2)).correct}", figure.verdict)
 }
@@ -190,7 +184,7 @@ test "a percentage without a basis is a flat sum" {
 fn line_figures(adjustments: List<TestAdjustment>, net: Str) -> Text {
   var invoice = simple_invoice()
   invoice.lines[0] = TestLine { ..invoice.lines[0], adjustments, net }
-  report = Report(read_invoice(invoice.xml(each(Syntax.all))))
+  report = report_of(invoice.xml(each(Syntax.all)))
   end = report.position(:total(:lines)) else never
   report.audit.entries[..end].map(it => "{it.correct} {it.verdict.name}").join(", ")
 }

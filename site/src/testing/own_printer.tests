@@ -1,8 +1,8 @@
 // Writes the model supplier's bill as XML, and notes where it puts each number.
-import ../reading/reader { read_invoice }
 import ../rules/figure { Role, Source }
 import ../rules/report { Report }
 import ../testing/own_supplier { Bill, Extra, Item, Ledger, Offer, Rate, Share }
+import ./reports { report_of }
 
 // What stands between two tags. The remark has wide characters, and elements that aren't there.
 pub table Spacing | text: Str {
@@ -29,7 +29,7 @@ type Printer {
   open_tags: List<Text> = [],
 }
 
-pub fn report_on(bill: Bill) -> Report { Report(read_invoice(print(bill).xml)) }
+pub fn report_on(bill: Bill) -> Report { report_of(print(bill).xml) }
 
 pub fn print(bill: Bill, style: Style = Style {}) -> Printout {
   var printer = Printer { ledger: bill.printed, spacing: style.spacing }

@@ -1,6 +1,8 @@
 // Invoices in UBL and CII that several tests use.
 import ../reading/syntax { Syntax }
-import ./standard_xml { Category, TestAdjustment, TestGroup, TestInvoice, TestLine, TestTerms, tagged }
+import ./standard_xml {
+  Category, TestAdjustment, TestGroup, TestInvoice, TestLine, TestTerms, tagged,
+}
 
 // 500 pieces at 25.00 per 100, and 15.00 of freight. It adds up.
 pub fn simple_invoice() -> TestInvoice {

@@ -1,16 +1,16 @@
 // Writes the standard supplier's bill in UBL or CII. Each amount's element has a comment that says
 // which figure it is.
-import ../reading/reader { read_invoice }
 import ../reading/syntax { Syntax }
 import ../rules/figure { Role }
 import ../rules/money { Euros }
 import ../rules/report { Report }
 import ../testing/own_supplier { Rate }
 import ../testing/standard_supplier { Bill, Extra }
+import ./reports { report_of }
 import ./standard_xml { Category, TestAdjustment, TestGroup, TestInvoice, TestLine }
 
 pub fn standard_report(sent: Bill, syntax: Syntax = :ubl) -> Report {
-  Report(read_invoice(print_standard(sent, syntax)))
+  report_of(print_standard(sent, syntax))
 }
 
 pub fn print_standard(sent: Bill, syntax: Syntax) -> Text {

@@ -3,7 +3,10 @@
 import test_tabs { BrowserTab, css, open_tab }
 import ../reading/syntax { Syntax }
 import ../testing/page_steps { drop, inspect }
-import ../testing/real_invoice { charged_per_piece, elements_of, line_with, parent, real_xml, restated, status, with_marks, with_payee, without_last_line }
+import ../testing/real_invoice {
+  charged_per_piece, elements_of, line_with, parent, real_xml, restated, status, with_marks,
+  with_payee, without_last_line,
+}
 import ../testing/standard_invoices { per_piece_invoice }
 import ../testing/standard_xml { TestAdjustment, TestGroup, TestInvoice, TestLine, tagged }
 

@@ -1,7 +1,9 @@
 import test_tabs { BrowserTab, css, open_tab }
 import ../reading/syntax { Syntax }
 import ../samples { Sample }
-import ../testing/own_invoices { gross_from_bases_xml, group_missing_xml, long_invoice_xml, net_from_lines_xml, vat_from_lines_xml }
+import ../testing/own_invoices {
+  gross_from_bases_xml, group_missing_xml, long_invoice_xml, net_from_lines_xml, vat_from_lines_xml,
+}
 import ../testing/own_xml { group_xml, invoice_xml, line_xml, totals_xml }
 import ../testing/page_steps { drop, inspect, open_sample }
 import ../testing/standard_invoices { simple_invoice }
