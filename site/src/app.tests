@@ -1,7 +1,7 @@
 import test_tabs { BrowserTab, css, open_tab }
 import ./reading/syntax { Syntax }
 import ./testing/own_invoices { long_invoice_xml }
-import ./testing/page_steps { drop, inspect, open_sample }
+import ./testing/page_steps { drop, edit_copy, inspect, open_sample, open_xml, reason_shown }
 import ./testing/standard_invoices { crowded_invoice, xml_with_terms }
 import ./testing/standard_xml { TestAdjustment, TestTerms }
 
@@ -25,8 +25,7 @@ test "a file can be chosen with the button" {
 }
 
 test "a file that's dropped twice gets one tab, but a corrected one gets its own" {
-  tab = open_tab("/")
-  drop(tab, "a.xml", Sample.misprint.xml)
+  tab = open_xml(Sample.misprint.xml)
   drop(tab, "a.xml", Sample.misprint.xml)
   expect tab.count(css(".document-bar .name")) == 2
   drop(tab, "a.xml", Sample.misprint.xml.replace("678.00", "687.00"))
@@ -35,9 +34,8 @@ test "a file that's dropped twice gets one tab, but a corrected one gets its own
 }
 
 test "a file that can't be read says why, and shows no figures from the one before" {
-  tab = open_tab("/")
-  drop(tab, "a.xml", Sample.clean.xml.replace("Order>", "Odrer>"))
-  expect tab.texts(css(".unreadable p")) == ["Line 6: <Odrer> doesn't belong in <Invoice>."]
+  tab = open_xml(Sample.clean.xml.replace("Order>", "Odrer>"))
+  expect reason_shown(tab) == "Line 6: <Odrer> doesn't belong in <Invoice>."
   expect tab.count(css(".amount")) == 0
   drop(tab, "a.pdf", "%PDF-1.7")
   expect tab.is_visible("This is a PDF. Open the XML file that came with it.")
@@ -48,10 +46,9 @@ test "a file that can't be read says why, and shows no figures from the one befo
 }
 
 test "a file that replaces one which was too large is refused for its own reason" {
-  tab = open_tab("/")
-  drop(tab, "a.xml", " ".repeat(2_000_001))
+  tab = open_xml(" ".repeat(2_000_001))
   drop(tab, "a.xml", "%PDF-1.7")
-  expect tab.texts(css(".unreadable p")) == ["This is a PDF. Open the XML file that came with it."]
+  expect reason_shown(tab) == "This is a PDF. Open the XML file that came with it."
 }
 
 test "what's said of a file doesn't depend on an earlier one with its name" {
@@ -79,8 +76,7 @@ test "closing an invoice shows its neighbor, and closing the last offers the sam
 
 test "an invoice of nearly 2 MB is checked to its last line" {
   set_time_limit(120s)
-  tab = open_tab("/")
-  drop(tab, "long.xml", long_invoice_xml(15_000, [14_999]))
+  tab = open_xml(long_invoice_xml(15_000, [14_999]))
   expect tab.texts(css(".summary :is(.where, dd)"))
     == ["Line 15000 net", "178.501,19 €", "178.500,00 €"]
   tab.click("Booking")
@@ -92,8 +88,7 @@ test "an XRechnung of nearly 2 MB, with all the discounts that it may have, is c
   (syntax, lines) = each((Syntax.ubl, 690), (Syntax.cii, 420))
   xml = crowded_invoice(lines, 20).xml(syntax)
   expect 1_800_000 < xml.size <= 2_000_000
-  tab = open_tab("/")
-  drop(tab, "long.xml", xml)
+  tab = open_xml(xml)
   expect tab.texts(css(".summary .where")) == ["Line {lines} net"]
   expect tab.texts(css(".summary .effect")) == ["It adds 1,00 € to the amount due."]
   inspect(tab, "Line 1 basis of discount (20)")
@@ -109,8 +104,7 @@ test "an XRechnung of nearly 2 MB, whose lines' discounts are all unchecked, is 
 
   xml = invoice.xml(:ubl)
   expect 1_800_000 < xml.size <= 2_000_000
-  tab = open_tab("/")
-  drop(tab, "long.xml", xml)
+  tab = open_xml(xml)
   tab.click("Booking")
   for part in [".summary", ".booking"] { expect tab.has_text(css(part), "on 11997 more ") }
   tab.click("Write to the supplier")
@@ -127,8 +121,7 @@ test "nearly 2 MB of payment terms are shown to the last" {
 
   xml = xml_with_terms(sets, :cii)
   expect 1_800_000 < xml.size <= 2_000_000
-  tab = open_tab("/")
-  drop(tab, "long.xml", xml)
+  tab = open_xml(xml)
   expect tab.texts(css(".remark:last-of-type"))
     == ["Payment terms: Rate 6600 · 2% Skonto · by 03.02.2027"]
 }
@@ -141,9 +134,10 @@ test "random clicking and typing never breaks the page" {
 }
 
 test "the page fits a phone and a laptop, and no amount is cut short" {
-  tab = open_tab("/")
-  tab.resize(each(390, 1280), 800)
-  drop(tab, "large.xml", Sample.per_hundred.xml.replace("1559.25", "-999999999.25"))
+  tab = open_xml(
+    Sample.per_hundred.xml.replace("1559.25", "-999999999.25"),
+    window: (each(390, 1280), 800),
+  )
   expect not tab.overflows_horizontally(css("html"))
   expect not tab.overflows_horizontally(css(".box .value", text: "−999.999.999,25"))
   expect not tab.overflows_horizontally(css("td:has([aria-label^='Line 2 net:'])"))
@@ -159,13 +153,11 @@ fn drop_declared_as(tab: BrowserTab, encoding: Str) {
 test "a copy closes at once unless it has been changed, and again once it's downloaded" {
   tab = open_tab("/")
   drop_declared_as(tab, "iso-8859-15")
-  tab.click("XML")
-  tab.click("Edit a copy")
+  edit_copy(tab)
   tab.click("Close this invoice")
   expect tab.count(css("dialog")) == 0 and tab.count(css(".document-bar .name")) == 2
 
-  tab.click("XML")
-  tab.click("Edit a copy")
+  edit_copy(tab)
   tab.press_in("The copy's XML", "control+end")
   tab.press("x")
   tab.click("Close this invoice")
@@ -190,5 +182,5 @@ test "a file that isn't UTF-8 goes by its declaration, on the page and in the le
   drop_declared_as(tab, "ISO-8859-1")
   expect tab.texts(css(".description")) == ["Träger 5 ¤"]
   drop_declared_as(tab, "ISO-8859-2")
-  expect tab.has_text(css(".unreadable p"), "“ISO-8859-2”") and tab.count(css(".description")) == 0
+  expect reason_shown(tab).contains("“ISO-8859-2”") and tab.count(css(".description")) == 0
 }

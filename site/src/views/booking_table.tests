@@ -3,7 +3,7 @@ import ../reading/syntax { Syntax }
 import ../rules/money { Euros, Fine, Money, Percent }
 import ../testing/own_invoices { long_invoice_xml }
 import ../testing/own_xml { freight_xml, group_xml, invoice_xml, line_xml, rebate_xml, totals_xml }
-import ../testing/page_steps { drop, inspect }
+import ../testing/page_steps { drop, edit_copy, inspect, open_xml }
 import ../testing/real_invoice { charged_per_piece, real_xml, restated }
 import ../testing/standard_invoices { per_piece_invoice }
 import ../testing/standard_xml { TestAdjustment, TestGroup, TestInvoice, TestLine }
@@ -11,17 +11,6 @@ import ../testing/standard_xml { TestAdjustment, TestGroup, TestInvoice, TestLin
 with test_tabs
 
 const caution = "This invoice has a mistake, and the amounts in this table are recomputed."
-
-fn open_booking(xml: Str) -> BrowserTab {
-  tab = open_tab("/")
-  book(tab, xml)
-  tab
-}
-
-fn book(tab: BrowserTab, xml: Str) {
-  drop(tab, "a.xml", xml)
-  tab.click("Booking")
-}
 
 // Any sentence above the table, and then each row that's drawn.
 fn shown(tab: BrowserTab) -> List<Text> { tab.texts(css(".booking :is(p, .item, .sums)")) }
@@ -37,10 +26,12 @@ test "a real invoice has a row for each line, discount and charge, whatever it a
     "Verpackung 19% 8,50 1,62 10,12",
     "Sums 628,82 111,20 740,02",
   ]
-  tab = open_booking(real_xml(syntax))
+  tab = open_xml(real_xml(syntax))
+  tab.click("Booking")
   expect tab.texts(css(".booking th")) == ["Item", "Rate", "Net €", "VAT €", "Gross €"]
   expect shown(tab) == rows
-  book(tab, charged_per_piece(syntax))
+  drop(tab, "a.xml", charged_per_piece(syntax))
+  tab.click("Booking")
   expect shown(tab) == [caution] + rows
 }
 
@@ -60,23 +51,27 @@ test "the page's own format is booked too, with a return and without the prepaym
     "Fracht 19% 20,00 3,80 23,80",
     "Sums 102,50 23,08 125,58",
   ]
-  tab = open_booking(invoice_with_return(25.18))
+  tab = open_xml(invoice_with_return(25.18))
+  tab.click("Booking")
   expect shown(tab) == rows
-  book(tab, invoice_with_return(21.20))
+  drop(tab, "a.xml", invoice_with_return(21.20))
+  tab.click("Booking")
   expect shown(tab) == [caution] + rows
 }
 
 test "a line whose VAT the buyer owes has none" {
   var invoice = per_piece_invoice()
   invoice.lines[0].adjustments = [TestAdjustment { is_charge: true, amount: "2.00" }]
-  tab = open_booking(restated(invoice.xml(each(Syntax.all)), "12490.00>127.00"))
+  tab = open_xml(restated(invoice.xml(each(Syntax.all)), "12490.00>127.00"))
+  tab.click("Booking")
   expect shown(tab) == ["Line 10, Part 0% 127,00 0,00 127,00", "Sums 127,00 0,00 127,00"]
 }
 
 test "the rows share out the VAT on their combined base, and one that's a cent off says so" {
   down = line_xml(0.50, 0.50, 19).repeat(3) + group_xml(19, 1.50, 0.29)
   up = line_xml(1.05, 1.05, 7) + line_xml(1.06, 1.06, 7) + group_xml(7, 2.11, 0.15)
-  tab = open_booking(invoice_xml(down + up + totals_xml(3.61, 3.61, 0.44)))
+  tab = open_xml(invoice_xml(down + up + totals_xml(3.61, 3.61, 0.44)))
+  tab.click("Booking")
   expect shown(tab) == [
     "Line 1, Part 19% 0,50 0,10 0,60",
     "Line 2, Part 19% 0,50 0,10 0,60",
@@ -89,15 +84,15 @@ test "the rows share out the VAT on their combined base, and one that's a cent o
 
 test "discounts and charges keep the order and the names that they have on the invoice" {
   extras = freight_xml(10) + rebate_xml(5, 5) + freight_xml(20)
-  tab = open_booking(invoice_xml(line_xml(100, 100, 19) + extras + totals_xml(100, 125, 23.75)))
+  tab = open_xml(invoice_xml(line_xml(100, 100, 19) + extras + totals_xml(100, 125, 23.75)))
+  tab.click("Booking")
   expect tab.texts(css(".booking .name"))
     == ["Line 1, Part", "Freight (1)", "Rebate", "Freight (2)", "Sums"]
 }
 
 test "a copy is booked as it's been edited, and only while it can be read" {
   tab = open_tab("/")
-  tab.click("XML")
-  tab.click("Edit a copy")
+  edit_copy(tab)
   tab.click("Booking")
   expect shown(tab).last() == "Sums 745,04 130,40 875,44"
   tab.click("XML")
@@ -127,7 +122,8 @@ test "an invoice at the limits on size, rates, discounts and charges is booked" 
   rest = freight_xml(1).repeat(100) + group_xml(19, 475, 90.25) + totals_xml(7500, 7600, 731.50)
   xml = invoice_xml(lines.join("") + groups.join("") + rest)
   expect 1_800_000 < xml.size <= 2_000_000
-  tab = open_booking(xml)
+  tab = open_xml(xml)
+  tab.click("Booking")
   expect shown(tab).first() == "Line 1, Part 0% 0,50 0,00 0,50"
   expect shown(tab).last() == "Sums 7.600,00 731,50 8.331,50"
 }
@@ -144,7 +140,8 @@ fn expect_nothing_cut_short(tab: BrowserTab) {
 test "each of 1,000 rows can be scrolled to, and the sums stay in view" {
   set_time_limit(3m)
   (syntax, (width, height)) = (each(Syntax.all), each((1366, 768), (390, 800)))
-  tab = open_booking(thousand_lines().xml(syntax))
+  tab = open_xml(thousand_lines().xml(syntax))
+  tab.click("Booking")
   tab.resize(width, height)
   expect_nothing_cut_short(tab)
 
@@ -170,7 +167,8 @@ test "each of 1,000 rows can be scrolled to, and the sums stay in view" {
 test "the longest numbers and names fit any window" {
   line = line_xml(999_999_999, 0, 99.999999).replace("Part", "W".repeat(90))
   lines = [-998, 999, -500].map(quantity => line.replace(">1<", ">{quantity}<"))
-  tab = open_booking(invoice_xml(lines.join("") + totals_xml(0, 0, 0)))
+  tab = open_xml(invoice_xml(lines.join("") + totals_xml(0, 0, 0)))
+  tab.click("Booking")
   expect shown(tab)[1].ends_with("−997.999.999.002,00 −997.999.989.022,00 −1.995.999.988.024,00")
   for width in [360, 800, 900, 1240, 1366, 1920] {
     tab.resize(width, 768)
@@ -180,9 +178,7 @@ test "the longest numbers and names fit any window" {
 }
 
 test "the sums stand clear of the inspector" {
-  tab = open_tab("/")
-  tab.resize(1366, 768)
-  drop(tab, "a.xml", long_invoice_xml(50, []))
+  tab = open_xml(long_invoice_xml(50, []), window: (1366, 768))
   inspect(tab, "Line 1 net")
   tab.click("Booking")
   sums = tab.bounding_box(css(".booking .sums"))

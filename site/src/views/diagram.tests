@@ -2,7 +2,7 @@ import test_tabs { BoundingBox, BrowserTab, css, open_tab }
 import ../reading/syntax { Syntax }
 import ../testing/own_invoices { long_invoice_xml, net_from_lines_xml, wide_invoice_xml }
 import ../testing/own_xml { freight_xml }
-import ../testing/page_steps { drop, inspect, open_sample }
+import ../testing/page_steps { carriers, inspect, is_within, open_sample, open_xml }
 import ../testing/real_invoice { charged_per_piece }
 
 with test_tabs
@@ -11,7 +11,7 @@ test "the diagram separates the first wrong figure from those that carry it" {
   tab = open_tab("/")
   expect tab.texts(css(".box[data-standing=mistake] :is(.name, .value)"))
     == ["Line 2 amount", "1.732,50"]
-  expect tab.texts(css(".box[data-standing=carried] .name")).join(", ")
+  expect carriers(tab).join(", ")
     == "Line 2 discount, Line 2 net, Sum of lines, Base for 19%, VAT at 19%, Net total, Total VAT, Gross total, Amount due"
   expect tab.texts(css(".box[data-standing=right] .value")).join(" ")
     == "441,60 22,08 419,52 170,88 93,00 46,04 93,00 6,51"
@@ -26,15 +26,13 @@ test "a box and its amount on the invoice are selected together" {
 }
 
 test "no link is drawn from a right subtotal to the total that skips it" {
-  tab = open_tab("/")
-  drop(tab, "a.xml", net_from_lines_xml())
+  tab = open_xml(net_from_lines_xml())
   tab.click(css(".box .name", text: "Net total"))
   expect tab.count(css("path.selected")) == 2 and tab.count(css("path.selected.carrying")) == 1
 }
 
 test "a fold counts the mistakes in it, and brings them out one after another" {
-  tab = open_tab("/")
-  drop(tab, "long.xml", long_invoice_xml(30, [1, 2, 3, 12, 20]))
+  tab = open_xml(long_invoice_xml(30, [1, 2, 3, 12, 20]))
   expect tab.texts(css(".folded :is(.name, .value)")) == ["27 more lines", "2 mistakes"]
   for name in ["Line 13 net", "Line 21 net", "Line 4 net"] {
     tab.click(css(".folded"))
@@ -42,22 +40,8 @@ test "a fold counts the mistakes in it, and brings them out one after another" {
   }
 }
 
-fn open_at(width: Int, height: Int, xml: Str) -> BrowserTab {
-  tab = open_tab("/")
-  tab.resize(width, height)
-  drop(tab, "a.xml", xml)
-  tab
-}
-
-fn is_within(inner: BoundingBox, outer: BoundingBox) -> Bool {
-  outer.x <= inner.x
-    and inner.x + inner.width <= outer.x + outer.width
-    and outer.y <= inner.y
-    and inner.y + inner.height <= outer.y + outer.height
-}
-
 test "forty lines with freight and a rebate fit an office screen" {
-  tab = open_at(1366, 768, wide_invoice_xml())
+  tab = open_xml(wide_invoice_xml(), window: (1366, 768))
   expect tab.texts(css(".summary dd")) == ["14.936,74 €", "652,28 €"]
   expect not tab.overflows_horizontally(css("html, .scroller, .box .name, .box .value"))
   frame = tab.bounding_box(css(".scroller"))
@@ -67,7 +51,7 @@ test "forty lines with freight and a rebate fit an office screen" {
 test "the diagram says that there's more just when it doesn't fit" {
   set_time_limit(120s)
   extras = freight_xml(1).repeat(each(0, 2))
-  tab = open_at(390, 768, wide_invoice_xml().replace("<Totals>", "{extras}<Totals>"))
+  tab = open_xml(wide_invoice_xml().replace("<Totals>", "{extras}<Totals>"), window: (390, 768))
   var seen = Set<Bool>()
   for width in [390, 600, 640, 900, 1240, 1366, 1920] {
     tab.resize(width, 768)
@@ -85,7 +69,7 @@ fn window(width: Int, height: Int) -> BoundingBox {
 }
 
 test "the diagram is still beside a long invoice's amount due" {
-  tab = open_at(1366, 768, wide_invoice_xml())
+  tab = open_xml(wide_invoice_xml(), window: (1366, 768))
   tab.scroll_by(css(".summary"), 0.0, 5000.0)
   due = tab.bounding_box(css(".totals .due"))
   expect is_within(due, window(1366, 768))
@@ -97,7 +81,7 @@ test "the diagram is still beside a long invoice's amount due" {
 test "beside the totals, both ends of the diagram can be reached, however little room there is" {
   set_time_limit(120s)
   height = each(500, 768, 1080)
-  tab = open_at(1366, height, wide_invoice_xml())
+  tab = open_xml(wide_invoice_xml(), window: (1366, height))
   is_inspecting = each(false, true)
   if is_inspecting { inspect(tab, "Amount due") }
   tab.scroll_by(css(".totals .due"), 0.0, 5000.0)
@@ -114,7 +98,7 @@ test "beside the totals, both ends of the diagram can be reached, however little
 }
 
 test "a box that's clicked stays in view when the inspector takes some of the diagram's room" {
-  tab = open_at(1366, 768, wide_invoice_xml())
+  tab = open_xml(wide_invoice_xml(), window: (1366, 768))
   tab.scroll_by(css(".summary"), 0.0, 5000.0)
   due = css(".box", showing: "Amount due")
   tab.click(due)
@@ -134,7 +118,7 @@ fn expect_both_in_view(tab: BrowserTab, name: Str) {
 
 test "clicking an amount on the invoice brings its box into view, even out of a fold" {
   set_time_limit(120s)
-  tab = open_at(1366, each(500, 768), wide_invoice_xml())
+  tab = open_xml(wide_invoice_xml(), window: (1366, each(500, 768)))
   for name in ["Line 1 net", "Amount due", "Line 7 net", "VAT at 7%", "Freight", "Line 2 net"] {
     inspect(tab, name)
     expect_both_in_view(tab, name)
@@ -143,7 +127,7 @@ test "clicking an amount on the invoice brings its box into view, even out of a 
 
 test "on an office screen, all of a real invoice's line can be read, clicked and found in the diagram" {
   set_time_limit(120s)
-  tab = open_at(1366, 768, charged_per_piece(each(Syntax.all)))
+  tab = open_xml(charged_per_piece(each(Syntax.all)), window: (1366, 768))
   for name in [
     "Amount due",
     "Line 10 amount (first basis)",
@@ -166,7 +150,7 @@ test "on an office screen, all of a real invoice's line can be read, clicked and
 }
 
 test "the page doesn't jump to a diagram that's below the invoice" {
-  tab = open_at(900, 1600, long_invoice_xml(6, []))
+  tab = open_xml(long_invoice_xml(6, []), window: (900, 1600))
   before = tab.bounding_box(css(".paper"))
   inspect(tab, "Line 1 net")
   expect tab.bounding_box(css(".paper")) == before
@@ -174,18 +158,18 @@ test "the page doesn't jump to a diagram that's below the invoice" {
 
 test "a diagram that's below the invoice, or on paper, has its whole height" {
   is_printing = each(false, true)
-  tab = open_at(if is_printing { 1366 } else { 900 }, 400, wide_invoice_xml())
+  tab = open_xml(wide_invoice_xml(), window: (if is_printing { 1366 } else { 900 }, 400))
   tab.set_printing(is_printing)
   expect is_within(tab.bounding_box(css(".canvas")), tab.bounding_box(css(".scroller")))
 }
 
 test "a line's own number isn't cut short in its box's name" {
-  tab = open_at(390, 800, charged_per_piece(:ubl).replace(">20<", ">4500012345-00020<"))
+  tab = open_xml(charged_per_piece(:ubl).replace(">20<", ">4500012345-00020<"), window: (390, 800))
   expect tab.bounding_box(css(".box .name", text: "Line 4500012345-00020 net")).width > 140.0
 }
 
 test "a rate isn't cut short in its box's name" {
-  tab = open_at(390, 800, long_invoice_xml(1, []).replace("19.000000", "18.888888"))
+  tab = open_xml(long_invoice_xml(1, []).replace("19.000000", "18.888888"), window: (390, 800))
   expect tab.texts(css(".box .name")).has("Base for 18,888888%")
   expect not tab.overflows_horizontally(css(".box .name"))
 }

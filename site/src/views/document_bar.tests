@@ -1,6 +1,7 @@
 // The tabs, as they're really laid out.
 import test_tabs { BoundingBox, BrowserTab, css, open_blank_tab, open_tab, wait }
 import ../testing/own_invoices { long_invoice_xml }
+import ../testing/page_steps { is_within }
 import ../testing/real_invoice { real_xml, restated }
 
 with test_tabs
@@ -20,19 +21,12 @@ fn drop_batch(tab: BrowserTab) {
   drop_all(tab, List.filled_by(10, at => (batch_name(at + 1), if at == 7 { wrong } else { right })))
 }
 
-fn is_within(inner: BoundingBox, outer: BoundingBox) -> Bool {
-  inner.width > 0.0
-    and inner.x >= outer.x - 1.0
-    and inner.x + inner.width <= outer.x + outer.width + 1.0
-    and inner.y >= outer.y - 1.0
-    and inner.y + inner.height <= outer.y + outer.height + 1.0
-}
-
 // How many of these parts of the tabs can be seen whole.
 fn in_view(tab: BrowserTab, parts: Str) -> Int {
   target = css("[role=tablist] {parts}")
   if not tab.is_visible(target) { return 0 }
-  tab.bounding_boxes(target).count(box => is_within(box, tab.bounding_box(css("[role=tablist]"))))
+  row = tab.bounding_box(css("[role=tablist]"))
+  tab.bounding_boxes(target).count(box => box.width > 0.0 and is_within(box, row))
 }
 
 fn expect_open(tab: BrowserTab, name: Str, mark: Str) {

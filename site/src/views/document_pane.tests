@@ -1,6 +1,6 @@
 import test_tabs { BrowserTab, css, open_tab }
 import ../samples { Sample }
-import ../testing/page_steps { drop, inspect }
+import ../testing/page_steps { edit_copy, inspect, open_xml }
 
 with test_tabs
 
@@ -12,10 +12,8 @@ fn paste_over(tab: BrowserTab, xml: Str) {
 }
 
 test "a copy is checked as it's edited, and the original stays as it came" {
-  tab = open_tab("/")
-  drop(tab, "a.xml", Sample.misprint.xml)
-  tab.click("XML")
-  tab.click("Edit a copy")
+  tab = open_xml(Sample.misprint.xml)
+  edit_copy(tab)
   paste_over(tab, Sample.misprint.xml.replace("678.00", "687.00"))
   expect tab.is_visible("This invoice adds up")
 
@@ -27,8 +25,7 @@ test "a copy is checked as it's edited, and the original stays as it came" {
 
 test "half-typed XML keeps the editor and its focus" {
   tab = open_tab("/")
-  tab.click("XML")
-  tab.click("Edit a copy")
+  edit_copy(tab)
   tab.type(editor, "<Invoice><Num")
   expect tab.is_visible("This file couldn't be checked") and tab.is_focused(editor)
   expect tab.count(css(".box")) == 0 and tab.is_disabled("Invoice")
@@ -39,8 +36,7 @@ test "half-typed XML keeps the editor and its focus" {
 
 test "editing away the selected figure closes its details" {
   tab = open_tab("/")
-  tab.click("XML")
-  tab.click("Edit a copy")
+  edit_copy(tab)
   tab.click(css(".box .name", text: "Amount due"))
   paste_over(tab, Sample.tax_by_line.xml)
   expect tab.texts(css(".comparison")) == ["Stated 311,80 €, should be 311,78 €"]
@@ -51,8 +47,7 @@ test "editing away the selected figure closes its details" {
 
 test "a letter about a copy says so" {
   tab = open_tab("/")
-  tab.click("XML")
-  tab.click("Edit a copy")
+  edit_copy(tab)
   tab.click("Write to the supplier")
   expect tab.is_visible(
     "This is about your edited copy, which may differ from what the supplier sent."
@@ -78,11 +73,9 @@ test "the buttons above the XML fit a phone" {
 }
 
 test "a copy of a Windows-1252 invoice is downloaded as UTF-8, and says so" {
-  tab = open_tab("/")
   (before, after) = Sample.clean.xml.replace("UTF-8", "windows-1252").cut_text("ß")
-  drop(tab, "a.xml", concat([before, [0xdf], (after else "").replace("ß", "ss")]))
-  tab.click("XML")
-  tab.click("Edit a copy")
+  tab = open_xml(concat([before, [0xdf], (after else "").replace("ß", "ss")]))
+  edit_copy(tab)
   tab.click("Download")
   saved = tab.downloads()[0].text()
   expect saved.lines()[0] == `<?xml version="1.0" encoding="UTF-8"?>`
@@ -97,8 +90,7 @@ table Move | text: Str? {
 
 test "whatever was typed and downloaded, Close asks just if it would lose the text" {
   set_time_limit(3m)
-  tab = open_tab("/")
-  drop(tab, "a.xml", "<a>")
+  tab = open_xml("<a>")
   (first, tabs) = (each(Move.all), css(".document-bar .name"))
   for second in Move.all {
     for third in Move.all {
@@ -130,8 +122,7 @@ test "whatever was typed and downloaded, Close asks just if it would lose the te
 
 test "a file that arrives while Close is asking isn't closed in the copy's place" {
   tab = open_tab("/")
-  tab.click("XML")
-  tab.click("Edit a copy")
+  edit_copy(tab)
   tab.type(editor, "<a>")
   tab.click("Close this invoice")
   tab.add_file("a.xml", "text/xml", Sample.clean.xml.bytes)

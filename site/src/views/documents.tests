@@ -2,7 +2,7 @@
 // syntaxes.
 import test_tabs { BrowserTab, css, open_tab }
 import ../reading/syntax { Syntax }
-import ../testing/page_steps { drop, inspect }
+import ../testing/page_steps { carriers, drop, findings, inspect, open_xml, reason_shown }
 import ../testing/real_invoice {
   charged_per_piece, elements_of, line_with, parent, real_xml, restated, status, with_marks,
   with_payee, without_last_line,
@@ -12,20 +12,7 @@ import ../testing/standard_xml { TestAdjustment, TestGroup, TestInvoice, TestLin
 
 with test_tabs
 
-fn open_xml(xml: Str) -> BrowserTab {
-  tab = open_tab("/")
-  drop(tab, "a.xml", xml)
-  tab
-}
-
-// The headline, each mistake and each warning, and then the two amounts due.
-fn findings(tab: BrowserTab) -> List<Text> {
-  tab.texts(css(".summary :is(h2, li p, .unchecked, .flat-basis, dd)"))
-}
-
 const adds_up: List<Text> = ["This invoice adds up", "540,00 €", "540,00 €"]
-
-fn carriers(tab: BrowserTab) -> List<Text> { tab.texts(css(".box[data-standing=carried] .name")) }
 
 fn comparison(tab: BrowserTab, name: Str) -> Text {
   inspect(tab, name)
@@ -266,28 +253,23 @@ test "Skonto is shown in words, and changes no figure" {
   expect tab.texts(css(".remark")) == ["Lieferung ab Werk", "Payment terms: #SKONTO#TAGE=bald#"]
 }
 
-fn refusal(tab: BrowserTab, xml: Str) -> Text {
-  drop(tab, "a.xml", xml)
-  tab.texts(css(".unreadable p"))[0]
-}
-
 test "a third decimal, a credit note and dollars are refused, each with its reason" {
   xml = real_xml(each(Syntax.all))
-  tab = open_tab("/")
-  expect refusal(tab, restated(xml, "422.13>422.131"))
+  tab = open_xml(restated(xml, "422.13>422.131"))
+  expect reason_shown(tab)
     .ends_with("has “422.131”, but needs an amount such as 1234.50, with at most two decimals.")
-  expect refusal(tab, restated(xml, "380>381"))
-    == "This is a credit note. The page checks only invoices."
-  expect refusal(tab, restated(xml, "EUR>USD"))
-    .ends_with("has “USD”, but the page checks only invoices in euros.")
+  drop(tab, "a.xml", restated(xml, "380>381"))
+  expect reason_shown(tab) == "This is a credit note. The page checks only invoices."
+  drop(tab, "a.xml", restated(xml, "EUR>USD"))
+  expect reason_shown(tab).ends_with("has “USD”, but the page checks only invoices in euros.")
 }
 
 test "every type of credit note is refused, and a corrected or a partial invoice isn't" {
   xml = real_xml(each(Syntax.all))
   tab = open_tab("/")
   for code in [81, 83, 261, 262, 296, 308, 396, 420, 458, 532] {
-    expect refusal(tab, restated(xml, "380>{code}"))
-      == "This is a credit note. The page checks only invoices."
+    drop(tab, "a.xml", restated(xml, "380>{code}"))
+    expect reason_shown(tab) == "This is a credit note. The page checks only invoices."
   }
 
   for code in [384, 326] {
@@ -299,7 +281,7 @@ test "every type of credit note is refused, and a corrected or a partial invoice
 test "a charge that the page can't place is refused by its name and line" {
   terms = "<ram:SpecifiedTradePaymentTerms>"
   charge = "<ram:SpecifiedLogisticsServiceCharge>\n<ram:AppliedAmount>5.00</ram:AppliedAmount></ram:SpecifiedLogisticsServiceCharge>"
-  expect refusal(open_tab("/"), real_xml(:cii).replace(terms, charge + terms))
+  expect reason_shown(open_xml(real_xml(:cii).replace(terms, charge + terms)))
     == "Line 58: <AppliedAmount> is an amount that the page can't place. Skipping it could blame an honest supplier."
 }
 
@@ -323,8 +305,7 @@ test "an assembly with its parts is refused, and gets no letter or booking" {
   var xml = with_marks(invoice.xml(:cii), "1", status("GROUP"))
   for part in ["1.1", "1.2"] { xml = with_marks(xml, part, parent("1") + status("DETAIL")) }
   tab = open_xml(xml)
-  expect tab.texts(css(".unreadable p"))
-    == ["Line 5: <LineStatusReasonCode> has “GROUP”. {sub_lines}"]
+  expect reason_shown(tab) == "Line 5: <LineStatusReasonCode> has “GROUP”. {sub_lines}"
   expect not tab.is_visible("Write to the supplier") and tab.is_disabled("Booking")
 }
 
@@ -332,11 +313,10 @@ test "a line that's for information or has a parent is refused, and one marked D
   xml = real_xml(:cii)
   second = elements_of(xml).filter(it => it.name == "IncludedSupplyChainTradeLineItem")[1].source
   informing = with_marks(xml[second.start..second.end], "20", status("INFORMATION"))
-  tab = open_tab("/")
-  expect refusal(tab, "{xml[..second.end]}\n{informing}{xml[second.end..]}")
-    == "Line 27: <LineStatusReasonCode> has “INFORMATION”. {sub_lines}"
-  expect refusal(tab, with_marks(xml, "30", parent("20")))
-    == "Line 27: <ParentLineID> has “20”. {sub_lines}"
+  tab = open_xml("{xml[..second.end]}\n{informing}{xml[second.end..]}")
+  expect reason_shown(tab) == "Line 27: <LineStatusReasonCode> has “INFORMATION”. {sub_lines}"
+  drop(tab, "a.xml", with_marks(xml, "30", parent("20")))
+  expect reason_shown(tab) == "Line 27: <ParentLineID> has “20”. {sub_lines}"
 
   var detailed = xml
   for number in ["10", "20", "30"] { detailed = with_marks(detailed, number, status("DETAIL")) }

@@ -4,7 +4,7 @@ import ../rules/money { Money }
 import ../samples { Sample }
 import ../testing/own_invoices { net_from_lines_xml }
 import ../testing/own_xml { group_xml, invoice_xml, line_xml, rebate_xml, totals_xml }
-import ../testing/page_steps { drop, inspect, open_sample }
+import ../testing/page_steps { drop, inspect, open_sample, open_xml }
 import ../testing/real_invoice { restated, with_foreign_tax }
 
 with test_tabs
@@ -75,8 +75,7 @@ test "a total shows both workings, and each mistake's share of its difference" {
 }
 
 test "a total that skips a subtotal is followed back past it" {
-  tab = open_tab("/")
-  drop(tab, "a.xml", net_from_lines_xml())
+  tab = open_xml(net_from_lines_xml())
   inspect(tab, "Net total")
   expect tab.texts(css(".working td button")) == ["Line 1 net", "+ Line 2 net"]
   expect tab.texts(css(".working td:nth-child(2) span")) == ["110,00", "100,00", "210,00", "210,00"]
@@ -86,8 +85,7 @@ test "a total that skips a subtotal is followed back past it" {
 test "a working shows a figure twice if it goes in twice" {
   // The rebate is mistyped, and the base takes off 10% of the sum of the lines.
   items = line_xml(100, 200, 19) + rebate_xml(10, 2)
-  tab = open_tab("/")
-  drop(tab, "a.xml", invoice_xml(items + group_xml(19, 180, 34.20) + totals_xml(200, 180, 34.20)))
+  tab = open_xml(invoice_xml(items + group_xml(19, 180, 34.20) + totals_xml(200, 180, 34.20)))
   inspect(tab, "Base for 19%")
   expect tab.texts(css(".working td button")) == ["Sum of lines", "+ Sum of lines"]
   expect tab.texts(css(".working td:nth-child(2) span"))
@@ -96,16 +94,14 @@ test "a working shows a figure twice if it goes in twice" {
 
 test "a total that's right lists the mistakes that cancel out in it" {
   lines = line_xml(100, 200, 19) + line_xml(200, 100, 19)
-  tab = open_tab("/")
-  drop(tab, "a.xml", invoice_xml(lines + group_xml(19, 300, 57) + totals_xml(300, 300, 57)))
+  tab = open_xml(invoice_xml(lines + group_xml(19, 300, 57) + totals_xml(300, 300, 57)))
   inspect(tab, "Sum of lines")
   expect tab.texts(css(".comparison, .origins button"))
     == ["Stated 300,00 €", "+100,00 from Line 1 net", "−100,00 from Line 2 net"]
 }
 
 test "an invoice that's all on one line shows just the element" {
-  tab = open_tab("/")
-  drop(tab, "a.xml", Sample.clean.xml.replace("\n", ""))
+  tab = open_xml(Sample.clean.xml.replace("\n", ""))
   inspect(tab, "Amount due")
   expect tab.has_text(css(".source"), "<Due>2940.16</Due>")
   expect not tab.has_text(css(".source"), "<Prepaid>")
@@ -134,8 +130,7 @@ test "Escape closes the inspector and gives the focus back, and another invoice 
 }
 
 test "the working doesn't cut a long amount short" {
-  tab = open_tab("/")
-  drop(tab, "a.xml", Sample.clean.xml.replace("<Gross>4440.16", "<Gross>123456789124.46"))
+  tab = open_xml(Sample.clean.xml.replace("<Gross>4440.16", "<Gross>123456789124.46"))
   inspect(tab, "Amount due")
   expect tab.texts(css(".working td:nth-child(2) span"))[0] == "123.456.789.124,46"
   expect not tab.overflows_horizontally(css(".working, .working td"))

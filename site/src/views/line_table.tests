@@ -1,6 +1,6 @@
 import test_tabs { BrowserTab, css, open_tab, wait }
 import ../testing/own_invoices { long_invoice_xml }
-import ../testing/page_steps { drop, inspect }
+import ../testing/page_steps { inspect, open_xml }
 import ../testing/real_invoice { elements_of, real_xml }
 
 with test_tabs
@@ -55,9 +55,10 @@ fn expect_wheel_reaches(last: Int, tab: BrowserTab, height: Int, start: F64, tur
 test "the wheel goes through 120 lines to the last, and the page never moves back up" {
   set_time_limit(5m)
   (width, height, start) = each((1366, 768, 600.0), (390, 800, 1000.0))
-  tab = open_tab("/")
-  tab.resize(width, height)
-  drop(tab, "a.xml", each(copies_of_first_line(120), long_invoice_xml(120, [])))
+  tab = open_xml(
+    each(copies_of_first_line(120), long_invoice_xml(120, [])),
+    window: (width, height),
+  )
   expect_wheel_reaches(120, tab, height, start, 100.0)
 }
 
@@ -72,9 +73,7 @@ table LongList | buttons: List<Text>    | selector: Str {
 test "the page stays where it is while any long list scrolls, down or up" {
   set_time_limit(3m)
   (list, (width, height)) = (each(LongList.all), each((1366, 768), (390, 800)))
-  tab = open_tab("/")
-  tab.resize(width, height)
-  drop(tab, "a.xml", copies_of_first_line(200))
+  tab = open_xml(copies_of_first_line(200), window: (width, height))
   for button in list.buttons { tab.click(button) }
   if list == :working { inspect(tab, "Sum of lines") }
 

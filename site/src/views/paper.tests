@@ -2,7 +2,7 @@ import test_tabs { css, open_tab }
 import ../reading/syntax { Syntax }
 import ../rules/money { Fine }
 import ../samples { Sample }
-import ../testing/page_steps { drop, inspect, open_sample }
+import ../testing/page_steps { drop, inspect, open_sample, open_xml }
 import ../testing/real_invoice { elements_of, with_foreign_tax }
 import ../testing/standard_invoices { wordy_xml, xml_with_terms }
 import ../testing/standard_xml { TestTerms }
@@ -40,11 +40,8 @@ test "discounts show their terms, and what's deducted has a minus" {
 }
 
 test "a tax group that the invoice leaves out is shown as missing" {
-  tab = open_tab("/")
-  drop(
-    tab,
-    "a.xml",
-    Sample.clean.xml.replace("<TaxRate>7</TaxRate>\n    <Net>", "<TaxRate>5</TaxRate>\n    <Net>"),
+  tab = open_xml(
+    Sample.clean.xml.replace("<TaxRate>7</TaxRate>\n    <Net>", "<TaxRate>5</TaxRate>\n    <Net>")
   )
   expect tab.count(css(".stated", text: "missing")) == 2
   inspect(tab, "Base for 5%")
@@ -53,8 +50,7 @@ test "a tax group that the invoice leaves out is shown as missing" {
 }
 
 test "an XRechnung shows its parties, dates, notes, terms and attachments" {
-  tab = open_tab("/")
-  drop(tab, "a.xml", wordy_xml(each(Syntax.all)))
+  tab = open_xml(wordy_xml(each(Syntax.all)))
   expect tab.texts(css(".seller :is(strong, span)"))
     == ["Seller", "Weg 1, Halle 2", "4020 Linz (AT)"]
   expect tab.texts(css(".facts dd")) == ["01.12.2026", "31.12.2026", "30.11.2026", "B-1"]
@@ -70,8 +66,7 @@ test "an XRechnung shows its parties, dates, notes, terms and attachments" {
 test "every amount in an XRechnung is on the invoice, and leads to its element" {
   set_time_limit(3m)
   xml = with_foreign_tax(each(Syntax.all))
-  tab = open_tab("/")
-  drop(tab, "a.xml", xml)
+  tab = open_xml(xml)
 
   // This goes through the invoice's buttons by the keyboard, beginning with line 10's quantity.
   var reached = Set<Text>()

@@ -5,7 +5,7 @@ import ../testing/own_invoices {
   gross_from_bases_xml, group_missing_xml, long_invoice_xml, net_from_lines_xml, vat_from_lines_xml,
 }
 import ../testing/own_xml { group_xml, invoice_xml, line_xml, totals_xml }
-import ../testing/page_steps { drop, inspect, open_sample }
+import ../testing/page_steps { carriers, findings, inspect, open_sample, open_xml }
 import ../testing/standard_invoices { simple_invoice }
 import ../testing/standard_xml { Category, TestAdjustment }
 
@@ -23,8 +23,7 @@ test "each mistake is listed with its effect on the amount due" {
 test "two mistakes that cancel out in the sum of the lines each cost their whole amount" {
   lines = line_xml(100, 200, 19) + line_xml(200, 100, 7)
   groups = group_xml(19, 200, 38) + group_xml(7, 100, 7)
-  tab = open_tab("/")
-  drop(tab, "a.xml", invoice_xml(lines + groups + totals_xml(300, 300, 45)))
+  tab = open_xml(invoice_xml(lines + groups + totals_xml(300, 300, 45)))
   expect tab.texts(css(".effect"))
     == ["It adds 119,00 € to the amount due.", "It takes 107,00 € off the amount due."]
 }
@@ -49,8 +48,7 @@ test "an invoice that adds up has no letter" {
 }
 
 test "a long list of mistakes starts short" {
-  tab = open_tab("/")
-  drop(tab, "long.xml", long_invoice_xml(9, [0, 2, 4, 6, 8]))
+  tab = open_xml(long_invoice_xml(9, [0, 2, 4, 6, 8]))
   expect tab.count(css(".summary li")) == 3
   tab.click("Show all 5")
   expect tab.texts(css(".summary .where"))[3..] == ["Line 7 net", "Line 9 net"]
@@ -78,8 +76,7 @@ test "the letter is copied in the language that's chosen, and is about the invoi
 }
 
 test "the letter still opens as an email if the seller gives two addresses" {
-  tab = open_tab("/")
-  drop(tab, "a.xml", Sample.tax_by_line.xml.replace("</Email>", ", chef@aumueller.example</Email>"))
+  tab = open_xml(Sample.tax_by_line.xml.replace("</Email>", ", chef@aumueller.example</Email>"))
   tab.click("Write to the supplier")
   link = tab.attribute(css(".letter a"), "href") else ""
   expect link.starts_with("mailto:?subject=Rechnung%20D-77105")
@@ -105,11 +102,8 @@ test "a tab is ticked only if its invoice adds up, even when a mistake costs not
 }
 
 test "a base that was added up from the lines themselves is shown that way, and isn't blamed" {
-  tab = open_tab("/")
-  drop(
-    tab,
-    "a.xml",
-    invoice_xml(line_xml(100, 110, 19) + group_xml(19, 110, 20.90) + totals_xml(100, 100, 20.90)),
+  tab = open_xml(
+    invoice_xml(line_xml(100, 110, 19) + group_xml(19, 110, 20.90) + totals_xml(100, 100, 20.90))
   )
   expect tab.texts(css(".summary h2, .summary .where, .effect")) == [
     "One mistake, carried into 5 more figures",
@@ -120,24 +114,14 @@ test "a base that was added up from the lines themselves is shown that way, and 
   expect tab.texts(css(".working td button")) == ["Line 1 net"]
 }
 
-fn open_xml(xml: Str) -> BrowserTab {
-  tab = open_tab("/")
-  drop(tab, "a.xml", xml)
-  tab
-}
-
-fn findings(tab: BrowserTab) -> List<Text> {
-  tab.texts(css(".summary :is(h2, .where, .effect, .recomputed dd)"))
-}
-
-fn carriers(tab: BrowserTab) -> List<Text> { tab.texts(css(".box[data-standing=carried] .name")) }
+const wrong_line = "Line 1 net: It's 10,00 € too high for the figures that it's worked out from."
 
 test "a net total that adds the printed lines isn't a second mistake" {
   tab = open_xml(net_from_lines_xml())
   expect findings(tab) == [
     "One mistake, carried into 3 more figures",
-    "Line 1 net",
-    "It adds 10,00 € to the amount due.",
+    "{wrong_line} It adds 10,00 € to the amount due.",
+    "248,00 €",
     "238,00 €",
   ]
   expect carriers(tab) == ["Net total", "Gross total", "Amount due"]
@@ -151,8 +135,8 @@ test "a VAT that's taken from the printed lines isn't a second mistake" {
   tab = open_xml(vat_from_lines_xml())
   expect findings(tab) == [
     "One mistake, carried into 4 more figures",
-    "Line 1 net",
-    "It adds 1,90 € to the amount due.",
+    "{wrong_line} It adds 1,90 € to the amount due.",
+    "239,90 €",
     "238,00 €",
   ]
   inspect(tab, "VAT at 19%")
@@ -163,8 +147,8 @@ test "a gross total that adds the bases and the VAT isn't a second mistake" {
   tab = open_xml(gross_from_bases_xml())
   expect findings(tab) == [
     "One mistake, carried into 4 more figures",
-    "Base for 19%",
-    "It takes 59,50 € off the amount due.",
+    "Base for 19%: “Freight” seems to have been left out. It takes 59,50 € off the amount due.",
+    "238,00 €",
     "297,50 €",
   ]
   expect carriers(tab) == ["VAT at 19%", "Total VAT", "Gross total", "Amount due"]
@@ -174,10 +158,9 @@ test "a total VAT that includes a missing group's tax, and carries a mistake, is
   tab = open_xml(group_missing_xml())
   expect findings(tab) == [
     "2 separate mistakes, carried into 8 more figures",
-    "Line 1 net",
-    "It adds 11,90 € to the amount due.",
-    "Base for 7%",
-    "It doesn't reach the amount due.",
+    "{wrong_line} It adds 11,90 € to the amount due.",
+    "Base for 7%: The invoice has items at this rate, but no tax group for it. It doesn't reach the amount due.",
+    "237,90 €",
     "226,00 €",
   ]
   expect carriers(tab).has("Total VAT")
@@ -192,10 +175,9 @@ test "a net total that's a cent off the printed lines is a mistake of its own" {
   tab = open_xml(net_from_lines_xml().replace("210.00", "210.01").replace("248.00", "248.01"))
   expect findings(tab) == [
     "2 separate mistakes, carried into 2 more figures",
-    "Line 1 net",
-    "It doesn't reach the amount due.",
-    "Net total",
-    "It adds 10,01 € to the amount due.",
+    "{wrong_line} It doesn't reach the amount due.",
+    "Net total: It's 10,01 € too high for the figures that it's worked out from. It adds 10,01 € to the amount due.",
+    "248,01 €",
     "238,00 €",
   ]
 }

@@ -2,7 +2,7 @@
 import test_tabs { BrowserTab, css, open_tab }
 import ../reading/syntax { Syntax }
 import ../rules/money { Euros }
-import ../testing/page_steps { drop, inspect, open_sample }
+import ../testing/page_steps { drop, edit_copy, findings, inspect, letters, open_sample, open_xml }
 import ../testing/real_invoice { elements_of, real_xml }
 import ../testing/standard_invoices { simple_invoice }
 import ../testing/standard_judge { as_seen, judge_unchecked }
@@ -36,8 +36,6 @@ fn per_piece(adjustments: List<TestAdjustment>, net: Euros, tax: Euros) -> TestI
   }
 }
 
-fn findings(tab: BrowserTab) -> List<Text> { tab.texts(css(".summary :is(.where, dd)")) }
-
 // The summary's warnings, which Booking has to repeat.
 fn warnings(tab: BrowserTab) -> List<Text> {
   tab.click("Booking")
@@ -46,43 +44,38 @@ fn warnings(tab: BrowserTab) -> List<Text> {
   said
 }
 
-// In German, and then in English.
-fn letters(tab: BrowserTab) -> List<Text> {
-  tab.click("Write to the supplier")
-  both = ["Deutsch", "English"].map(language => {
-    tab.click(language)
-    tab.texts(css(".wording p"))[0]
-  })
-
-  tab.click("Done")
-  both
-}
-
 const rests_on_it = "The recomputed amounts rest on it."
+
+// Whatever its discounts, this is what the summary says first of `per_piece`.
+const per_piece_mistake: List<Text> = [
+  "One mistake, carried into 7 more figures",
+  "Line 1 net: The price is quoted per 100, but seems to have been charged per unit. It adds 54.781,65 € to the amount due.",
+]
 
 test "a percentage without a basis is shown, and its sum is said to be kept as stated" {
   syntax = each(Syntax.all)
   rabatt = TestAdjustment { reason: "Rabatt", percent: "10", amount: "4650.00" }
-  tab = open_tab("/")
-  drop(tab, "a.xml", per_piece([rabatt], 41_850, 7951.50).xml(syntax))
-  expect findings(tab) == ["Line 1 net", "49.801,50 €", "−4.980,15 €"]
+  tab = open_xml(per_piece([rabatt], 41_850, 7951.50).xml(syntax))
   expect tab.texts(css(".steps > div")) == ["Amount 465,00", "Rabatt 10%, with no basis − 4.650,00"]
   expect warnings(tab) == [
     "Line 1 Rabatt is unchecked. Its sum of 4.650,00 € is kept as stated, since its 10% has no basis.",
     rests_on_it,
   ]
-  written = letters(tab)
-  expect written[0].contains(
+  expect findings(tab) == per_piece_mistake + warnings(tab) + ["49.801,50 €", "−4.980,15 €"]
+  (german, english) = letters(tab)
+  expect german.contains(
     "– Position 1, Rabatt (Part): Den Betrag von 4.650,00 € haben wir wie ausgewiesen übernommen, da zu 10% kein Grundbetrag angegeben ist. Bitte berechnen Sie diesen Posten neu."
   )
-  expect written[1].contains(
+  expect english.contains(
     "– Line 1 Rabatt (Part): Its sum of 4,650.00 € is kept as stated, since its 10% has no basis. Please work this out again."
   )
 
   flat = TestAdjustment { ..rabatt, percent: "" }
   drop(tab, "b.xml", per_piece([flat], 41_850, 7951.50).xml(syntax))
-  expect findings(tab) == ["Line 1 net", "49.801,50 €", "−4.980,15 €"]
-  expect warnings(tab).is_empty() and not letters(tab).any(letter => letter.contains("Rabatt"))
+  expect findings(tab) == per_piece_mistake + ["49.801,50 €", "−4.980,15 €"]
+  expect warnings(tab).is_empty()
+  (flat_german, flat_english) = letters(tab)
+  expect not flat_german.contains("Rabatt") and not flat_english.contains("Rabatt")
 }
 
 test "a percentage's basis that follows from nothing is said to be kept as stated" {
@@ -90,28 +83,26 @@ test "a percentage's basis that follows from nothing is said to be kept as state
     TestAdjustment { is_charge: true, reason: "Zuschlag", amount: "12.00" },
     TestAdjustment { reason: "Rabatt", percent: "10", basis: "46512.00", amount: "4651.20" },
   ]
-  tab = open_tab("/")
-  drop(tab, "a.xml", per_piece(adjustments, 41_860.80, 7953.55).xml(each(Syntax.all)))
-  expect findings(tab) == ["Line 1 net", "49.814,35 €", "−4.967,30 €"]
+  tab = open_xml(per_piece(adjustments, 41_860.80, 7953.55).xml(each(Syntax.all)))
+  expect findings(tab) == per_piece_mistake + warnings(tab) + ["49.814,35 €", "−4.967,30 €"]
   expect warnings(tab) == [
     "Line 1 Rabatt is unchecked. Its basis of 46.512,00 € is kept as stated, since it follows from nothing else on the invoice.",
     rests_on_it,
   ]
-  written = letters(tab)
-  expect written[0].contains(
+  (german, english) = letters(tab)
+  expect german.contains(
     "– Position 1, Rabatt (Part): Den Grundbetrag von 46.512,00 € haben wir wie ausgewiesen übernommen, da er sich nicht aus der übrigen Rechnung ergibt. Bitte berechnen Sie diesen Posten neu."
   )
-  expect written[1].contains(
+  expect english.contains(
     "– Line 1 Rabatt (Part): Its basis of 46,512.00 € is kept as stated, since it follows from nothing else on the invoice. Please work this out again."
   )
-  expect not written.any(letter => letter.contains("Zuschlag"))
+  expect not [german, english].any(letter => letter.contains("Zuschlag"))
 }
 
 test "an invoice that adds up is warned of too, if a discount on the whole of it has no basis" {
   xml = real_xml(each(Syntax.all))
   basis = (elements_of(xml).first_where(it => it.text == "527.13") else panic("it has that")).source
-  tab = open_tab("/")
-  drop(tab, "a.xml", xml[..basis.start] + xml[basis.end..])
+  tab = open_xml(xml[..basis.start] + xml[basis.end..])
   expect tab.texts(css(".summary :is(h2, dd)")) == ["This invoice adds up", "540,00 €", "540,00 €"]
   expect tab.texts(css(".totals small"))[0] == "3%, with no basis · VAT 19%"
   expect warnings(tab) == [
@@ -177,17 +168,16 @@ test "a long list ends in a count of the rest, and each basis is marked on the i
     })
   }
 
-  tab = open_tab("/")
-  drop(tab, "a.xml", invoice.xml(each(Syntax.all)))
+  tab = open_xml(invoice.xml(each(Syntax.all)))
   expect tab.texts(css(".totals small [data-standing=given] .stated"))
     == List.filled_by(12, at => "{at + 1},00")
   expect tab.texts(css(".summary :is(.which, .basis)")) == ["R1", "R2", "R3"]
   expect warnings(tab)[3..]
     == ["The recomputed amounts rest on these, and on 9 more that can't be checked."]
-  written = letters(tab)
-  expect written.all(letter => letter.contains("– R10: ") and not letter.contains("R11"))
-  expect written[0].contains("Dasselbe gilt für 2 weitere Posten")
-    and written[1].contains("The same goes for 2 more")
+  (german, english) = letters(tab)
+  expect [german, english].all(letter => letter.contains("– R10: ") and not letter.contains("R11"))
+  expect german.contains("Dasselbe gilt für 2 weitere Posten")
+    and english.contains("The same goes for 2 more")
 }
 
 test "whatever stands as a percentage without a basis is shown, and gets no file refused" {
@@ -215,11 +205,11 @@ test "a percentage in the page's own format needs no basis" {
 
 test "a copy's warning is in view, however many mistakes it has" {
   rabatt = TestAdjustment { percent: "10", amount: "4650.00" }
-  tab = open_tab("/")
-  tab.resize(1366, 768)
-  drop(tab, "a.xml", TestInvoice { ..per_piece([rabatt], 41_850, 1), due: "2" }.xml(:cii))
-  tab.click("XML")
-  tab.click("Edit a copy")
+  tab = open_xml(
+    TestInvoice { ..per_piece([rabatt], 41_850, 1), due: "2" }.xml(:cii),
+    window: (1366, 768),
+  )
+  edit_copy(tab)
   (summary, warning) = (tab.bounding_box(css(".summary")), tab.bounding_box(css(".summary .which")))
   expect tab.count(css(".summary li")) == 3
     and warning.y + warning.height <= summary.y + summary.height
