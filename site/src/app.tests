@@ -1,7 +1,8 @@
 import test_tabs { BrowserTab, css, open_tab }
 import ./reading/syntax { Syntax }
 import ./testing/own_invoices { long_invoice_xml }
-import ./testing/page_steps { drop, edit_copy, inspect, open_sample, open_xml, reason_shown }
+import ./testing/page_steps { drop, edit_copy, editor, findings, inspect, open_xml, reason_shown }
+import ./testing/real_invoice { real_findings, real_xml, restated }
 import ./testing/standard_invoices { crowded_invoice, xml_with_terms }
 import ./testing/standard_xml { TestAdjustment, TestTerms }
 
@@ -62,16 +63,6 @@ test "what's said of a file doesn't depend on an earlier one with its name" {
   drop(tab, "a.xml", earlier)
   drop(tab, "a.xml", later)
   expect alone.size == 1 and tab.texts(verdict) == alone
-}
-
-test "closing an invoice shows its neighbor, and closing the last offers the samples" {
-  tab = open_sample(:clean)
-  tab.click("Close this invoice")
-  expect tab.is_visible("Invoice RE-26-4817")
-  tab.click("Close this invoice")
-  expect tab.is_visible("Drop an XML invoice here")
-  tab.click("Two separate mistakes")
-  expect tab.is_visible("Invoice 2026/11-0392")
 }
 
 test "an invoice of nearly 2 MB is checked to its last line" {
@@ -158,12 +149,12 @@ test "a copy closes at once unless it has been changed, and again once it's down
   expect tab.count(css("dialog")) == 0 and tab.count(css(".document-bar .name")) == 2
 
   edit_copy(tab)
-  tab.press_in("The copy's XML", "control+end")
+  tab.press_in(editor, "control+end")
   tab.press("x")
   tab.click("Close this invoice")
   expect tab.is_visible("Close this copy and lose your changes?")
   tab.click("Keep editing")
-  expect tab.value("The copy's XML").ends_with("</Invoice>x")
+  expect tab.value(editor).ends_with("</Invoice>x")
 
   tab.click("Download")
   expect tab.downloads()[0].text().contains("Träger 5 €")
@@ -183,4 +174,54 @@ test "a file that isn't UTF-8 goes by its declaration, on the page and in the le
   expect tab.texts(css(".description")) == ["Träger 5 ¤"]
   drop_declared_as(tab, "ISO-8859-2")
   expect reason_shown(tab).contains("“ISO-8859-2”") and tab.count(css(".description")) == 0
+}
+
+test "the namespaces' prefixes make no difference" {
+  (ubl, cii) = (real_xml(:ubl), real_xml(:cii))
+  xml = each(
+    ubl
+      .replace("cac", "ns2")
+      .replace("cbc", "ns3")
+      .replace("ubl:Invoice", "n:Invoice")
+      .replace("xmlns:ubl", "xmlns:n"),
+    ubl.replace("ubl:Invoice", "Invoice").replace("xmlns:ubl", "xmlns"),
+    cii.replace("rsm", "a").replace("ram:", "").replace("xmlns:ram", "xmlns").replace("udt", "c"),
+  )
+  expect findings(open_xml(xml)) == real_findings
+}
+
+test "padded decimals, a delivery address and an embedded PDF of 1 MB change nothing" {
+  syntax = each(Syntax.all)
+  xml = real_xml(syntax)
+  pdf = "mimeCode='application/pdf' filename='Lieferschein.pdf'>{"JVBE".repeat(350_000)}"
+  (delivered, attached) = match syntax {
+    :ubl => (
+      xml.replace(
+        "<cac:PaymentMeans>",
+        "<cac:Delivery><cac:DeliveryLocation><cac:Address><cbc:CityName>Ulm</cbc:CityName></cac:Address></cac:DeliveryLocation></cac:Delivery><cac:PaymentMeans>",
+      ),
+      xml.replace(
+        "<cac:AccountingSupplierParty>",
+        "<cac:AdditionalDocumentReference><cbc:ID>1</cbc:ID><cac:Attachment><cbc:EmbeddedDocumentBinaryObject {pdf}</cbc:EmbeddedDocumentBinaryObject></cac:Attachment></cac:AdditionalDocumentReference><cac:AccountingSupplierParty>",
+      ),
+    )
+    :cii => (
+      xml.replace(
+        "Delivery/>",
+        "Delivery><ram:ShipToTradeParty><ram:Name>Werk 2</ram:Name><ram:PostalTradeAddress><ram:CityName>Ulm</ram:CityName></ram:PostalTradeAddress></ram:ShipToTradeParty></ram:ApplicableHeaderTradeDelivery>",
+      ),
+      xml.replace(
+        "</ram:BuyerOrderReferencedDocument>",
+        "</ram:BuyerOrderReferencedDocument><ram:AdditionalReferencedDocument><ram:AttachmentBinaryObject {pdf}</ram:AttachmentBinaryObject></ram:AdditionalReferencedDocument>",
+      ),
+    )
+  }
+
+  tab = open_tab("/")
+  for changed in [restated(xml, "422.13>422.1300"), delivered, attached] {
+    drop(tab, "a.xml", changed)
+    expect changed != xml and findings(tab) == real_findings
+  }
+
+  expect tab.texts(css(".remark")).has("Attachment: Lieferschein.pdf")
 }

@@ -5,7 +5,7 @@ import ../testing/own_supplier { Faults, Order }
 import ../testing/own_xml { group_xml }
 import ../testing/reports { report_of }
 import ../testing/standard_printer { standard_report }
-import ../testing/standard_supplier
+import ../testing/standard_supplier as standard
 import ./graph { graph_of }
 
 fn expect_tidy(layout: Layout) {
@@ -59,11 +59,6 @@ test "the model supplier's invoices are laid out tidily, whichever ways it takes
   expect_tidy(lay_out(graph_of(report_on(faults.on(order)), none)))
 }
 
-test "so are those in UBL and CII" (
-  order: standard_supplier.Order,
-  faults: standard_supplier.Faults,
-) {
-  expect_tidy(
-    lay_out(graph_of(standard_report(standard_supplier.bill(order, faults: faults)), none))
-  )
+test "so are those in UBL and CII" (order: standard.Order, faults: standard.Faults) {
+  expect_tidy(lay_out(graph_of(standard_report(standard.bill(order, faults: faults)), none)))
 }

@@ -25,6 +25,9 @@ pub fn open_sample(sample: Sample) -> BrowserTab {
 // Clicks an amount on the invoice, by its figure's name.
 pub fn inspect(tab: BrowserTab, name: Str) { tab.click(css(".paper [aria-label^='{name}:']")) }
 
+// The label of the field in which a copy is edited.
+pub const editor = "The copy's XML"
+
 pub fn edit_copy(tab: BrowserTab) {
   tab.click("XML")
   tab.click("Edit a copy")

@@ -6,10 +6,13 @@ import ../reading/xml_parser { parse }
 const ubl: Str = embed "ubl.xml"
 const cii: Str = embed "cii.xml"
 
-// It adds up, with 540.00 due.
+// RE-2027-014, which adds up.
 pub fn real_xml(syntax: Syntax) -> Text {
   if syntax == :ubl { ubl } else { cii }
 }
+
+// What the summary says of it.
+pub const real_findings: List<Text> = ["This invoice adds up", "540,00 €", "540,00 €"]
 
 pub fn elements_of(xml: Str) -> List<Element> { descendants(parse(xml)) }
 

@@ -3,7 +3,7 @@ import ../reading/syntax { Syntax }
 import ../rules/money { Euros, Fine, Money, Percent }
 import ../testing/own_invoices { long_invoice_xml }
 import ../testing/own_xml { freight_xml, group_xml, invoice_xml, line_xml, rebate_xml, totals_xml }
-import ../testing/page_steps { drop, edit_copy, inspect, open_xml }
+import ../testing/page_steps { drop, edit_copy, editor, inspect, open_xml }
 import ../testing/real_invoice { charged_per_piece, real_xml, restated }
 import ../testing/standard_invoices { per_piece_invoice }
 import ../testing/standard_xml { TestAdjustment, TestGroup, TestInvoice, TestLine }
@@ -96,9 +96,9 @@ test "a copy is booked as it's been edited, and only while it can be read" {
   tab.click("Booking")
   expect shown(tab).last() == "Sums 745,04 130,40 875,44"
   tab.click("XML")
-  tab.type("The copy's XML", "")
+  tab.type(editor, "")
   expect tab.is_disabled("Booking")
-  tab.paste("The copy's XML", long_invoice_xml(1, []))
+  tab.paste(editor, long_invoice_xml(1, []))
   tab.click("Booking")
   expect shown(tab) == ["Line 1, Part 19% 10,00 1,90 11,90", "Sums 10,00 1,90 11,90"]
 }

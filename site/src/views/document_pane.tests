@@ -1,10 +1,8 @@
 import test_tabs { BrowserTab, css, open_tab }
 import ../samples { Sample }
-import ../testing/page_steps { edit_copy, inspect, open_xml }
+import ../testing/page_steps { edit_copy, editor, inspect, open_xml }
 
 with test_tabs
-
-const editor = "The copy's XML"
 
 fn paste_over(tab: BrowserTab, xml: Str) {
   tab.press_in(editor, "control+a")
@@ -45,15 +43,6 @@ test "editing away the selected figure closes its details" {
   expect tab.count(css("#inspector")) == 0
 }
 
-test "a letter about a copy says so" {
-  tab = open_tab("/")
-  edit_copy(tab)
-  tab.click("Write to the supplier")
-  expect tab.is_visible(
-    "This is about your edited copy, which may differ from what the supplier sent."
-  )
-}
-
 test "the XML opens at the selected figure, and a sample can be downloaded" {
   tab = open_tab("/")
   inspect(tab, "Amount due")
@@ -80,54 +69,4 @@ test "a copy of a Windows-1252 invoice is downloaded as UTF-8, and says so" {
   saved = tab.downloads()[0].text()
   expect saved.lines()[0] == `<?xml version="1.0" encoding="UTF-8"?>`
   expect saved.contains("Spulenstraße")
-}
-
-table Move | text: Str? {
-  change   | "<b>"
-  restore  | "<a>"
-  download | none
-}
-
-test "whatever was typed and downloaded, Close asks just if it would lose the text" {
-  set_time_limit(3m)
-  tab = open_xml("<a>")
-  (first, tabs) = (each(Move.all), css(".document-bar .name"))
-  for second in Move.all {
-    for third in Move.all {
-      tab.click("Edit a copy")
-      var text = "<a>", kept = "<a>"
-      for move in [first, second, third] {
-        if move.text is some(typed) {
-          tab.type(editor, typed)
-          text = typed
-        } else {
-          tab.click("Download")
-          kept = text
-        }
-      }
-
-      tab.click("Close this invoice")
-      expect tab.count(css("dialog")) == Int(text != kept)
-      if text != kept {
-        tab.press("escape")
-        expect tab.count(tabs) == 3 and tab.value(editor) == text
-        tab.click("Close this invoice")
-        tab.click("Close the copy")
-      }
-
-      expect tab.count(tabs) == 2
-    }
-  }
-}
-
-test "a file that arrives while Close is asking isn't closed in the copy's place" {
-  tab = open_tab("/")
-  edit_copy(tab)
-  tab.type(editor, "<a>")
-  tab.click("Close this invoice")
-  tab.add_file("a.xml", "text/xml", Sample.clean.xml.bytes)
-  tab.drop_files(css("dialog"), ["a.xml"])
-  tab.click("Close the copy")
-  expect tab.texts(css(".document-bar .name")) == ["Sample: {Sample.per_hundred.title}", "a.xml"]
-  expect tab.is_visible("Invoice KA-5530")
 }

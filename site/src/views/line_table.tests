@@ -1,6 +1,6 @@
 import test_tabs { BrowserTab, css, open_tab, wait }
 import ../testing/own_invoices { long_invoice_xml }
-import ../testing/page_steps { inspect, open_xml }
+import ../testing/page_steps { editor, inspect, open_xml }
 import ../testing/real_invoice { elements_of, real_xml }
 
 with test_tabs

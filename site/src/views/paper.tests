@@ -1,11 +1,13 @@
-import test_tabs { css, open_tab }
+import test_tabs { BrowserTab, css, open_tab }
 import ../reading/syntax { Syntax }
 import ../rules/money { Fine }
 import ../samples { Sample }
-import ../testing/page_steps { drop, inspect, open_sample, open_xml }
-import ../testing/real_invoice { elements_of, with_foreign_tax }
+import ../testing/page_steps { drop, findings, inspect, open_sample, open_xml }
+import ../testing/real_invoice {
+  elements_of, line_with, real_findings, real_xml, with_foreign_tax, with_payee,
+}
 import ../testing/standard_invoices { wordy_xml, xml_with_terms }
-import ../testing/standard_xml { TestTerms }
+import ../testing/standard_xml { TestTerms, tagged }
 
 with test_tabs
 
@@ -116,4 +118,114 @@ test "however three sets of terms are dated, each is shown, and no date is picke
       else => ["See the payment terms"]
     }
   }
+}
+
+test "a real invoice is shown as it's stated, and adds up" {
+  syntax = each(Syntax.all)
+  tab = open_xml(real_xml(syntax))
+  expect findings(tab) == real_findings
+  expect tab.texts(css(".seller :is(strong, span), .buyer :is(strong, span)")) == [
+    "Lieferant GmbH", "Werkstraße 1", "58095 Hagen", "Kunde AG", "Am Hafen 2", "70327 Stuttgart",
+  ]
+  expect tab.texts(css(".facts dd")) == ["04.01.2027", "03.02.2027", "B-4711"]
+  expect tab.texts(css(".position")) == ["10", "20", "30"]
+  expect tab.texts(css(".item > small")) == [
+    "2.500 pcs at 18,60 € per 100 · VAT 19%",
+    "List price 20,00 € less 1,40 € per 100",
+    "12,5 kg at 8,40 € · VAT 19%",
+    "2 pcs at 34,50 € · VAT 7%",
+  ]
+  expect tab.texts(css(".steps > div")) == [
+    "Amount 465,00",
+    "Mengenrabatt 10% of 465,00 − 46,50",
+    "Aktionsrabatt 2% of 418,50 − 8,37",
+    "Legierungszuschlag + 12,00",
+  ]
+  expect tab.texts(css(".lines td:last-child .stated")) == ["422,13", "105,00", "69,00"]
+  expect tab.texts(css(".totals dd")).join(" | ")
+    == "596,13 | − 15,81 | 40,00 | 8,50 | − 15,81 | 48,50 | 628,82 | 559,82 | 106,37 | 69,00 | 4,83 | 111,20 | 740,02 | − 200,00 | −0,02 | 540,00"
+  expect tab.texts(css(".remark"))
+    == ["Lieferung ab Werk", "Payment terms: Zahlbar in 30 Tagen ohne Abzug"]
+  expect tab.texts(css(".small-print dd"))
+    == ["DE123456789", "DE02120300000000202051", "rechnung@lieferant.example"]
+
+  inspect(tab, "Amount due")
+  (line, element) = if syntax == :ubl {
+    (32, "<cbc:PayableAmount ")
+  } else {
+    (67, "<ram:DuePayableAmount>")
+  }
+
+  expect tab.texts(css(".place"))[0].starts_with("XML line {line} ")
+  expect tab.has_text(css(".source [class*=marked]"), element)
+}
+
+test "a separate payee is named beside the IBAN, and the seller stays the seller" {
+  (syntax, path) = each(
+    (Syntax.ubl, "cac:PartyName/cbc:Name"),
+    (Syntax.ubl, "cac:PartyLegalEntity/cbc:RegistrationName"),
+    (Syntax.cii, "ram:Name"),
+  )
+  xml = with_payee(syntax, tagged(path, "Factor Bank AG"))
+  account = css(".account > *")
+  tab = open_xml(xml)
+  expect tab.texts(account) == ["IBAN", "DE02120300000000202051", "Payee", "Factor Bank AG"]
+  expect tab.texts(css(".seller strong")) == ["Lieferant GmbH"] and findings(tab) == real_findings
+
+  drop(tab, "b.xml", xml.replace("DE02120300000000202051", ""))
+  expect tab.texts(account) == ["Payee", "Factor Bank AG"]
+  drop(tab, "c.xml", with_payee(syntax, ""))
+  expect tab.texts(account) == ["IBAN", "DE02120300000000202051"] and findings(tab) == real_findings
+}
+
+test "Skonto is shown in words, and changes no figure" {
+  (xml, usual) = (real_xml(each(Syntax.all)), "Zahlbar in 30 Tagen ohne Abzug")
+  codes = "#SKONTO#TAGE=7#PROZENT=2.50#BASISBETRAG=500.00#\n#SKONTO#TAGE=14#PROZENT=2.00#\n"
+  tab = open_xml(xml.replace(usual, "{codes}Sonst 30 Tage netto"))
+  expect tab.texts(css(".remark")) == [
+    "Lieferung ab Werk",
+    "Payment terms: 2,5% Skonto within 7 days on 500,00 €",
+    "Payment terms: 2% Skonto within 14 days",
+    "Payment terms: Sonst 30 Tage netto",
+  ]
+  expect findings(tab) == real_findings
+
+  drop(tab, "b.xml", xml.replace(usual, "#SKONTO#TAGE=bald#"))
+  expect tab.texts(css(".remark")) == ["Lieferung ab Werk", "Payment terms: #SKONTO#TAGE=bald#"]
+}
+
+fn due_date_shown(tab: BrowserTab) -> Text { tab.texts(css(".facts div"))[1] }
+
+test "each set of terms has a line, and its date if they differ" {
+  xml = real_xml(:cii)
+  usual = line_with(xml, "<ram:SpecifiedTradePaymentTerms>")
+  early = tagged(
+    "ram:SpecifiedTradePaymentTerms",
+    tagged("ram:DueDateDateTime/udt:DateTimeString", "20270111")
+      + tagged("ram:ApplicableTradePaymentDiscountTerms/ram:CalculationPercent", "2"),
+  )
+  lines: List<Text> = [
+    "Payment terms: 2% Skonto · by 11.01.2027",
+    "Payment terms: Zahlbar in 30 Tagen ohne Abzug · by 03.02.2027",
+  ]
+  tab = open_tab("/")
+  for (terms, shown) in [(early + usual, lines), (usual + early, lines.reversed())] {
+    drop(tab, "a.xml", xml.replace(usual, terms))
+    expect tab.texts(css(".remark"))[1..] == shown
+    expect due_date_shown(tab) == "Payable by See the payment terms"
+      and findings(tab) == real_findings
+  }
+}
+
+test "one set of terms keeps its due date, and shows its Skonto" {
+  end = "</ram:DueDateDateTime>"
+  skonto = tagged(
+    "ram:ApplicableTradePaymentDiscountTerms",
+    `<ram:BasisPeriodMeasure unitCode="DAY">14</ram:BasisPeriodMeasure>`
+      + tagged("ram:CalculationPercent", "2"),
+  )
+  tab = open_xml(real_xml(:cii).replace(end, end + skonto))
+  expect tab.texts(css(".remark"))[1..]
+    == ["Payment terms: Zahlbar in 30 Tagen ohne Abzug · 2% Skonto within 14 days"]
+  expect due_date_shown(tab) == "Payable by 03.02.2027" and findings(tab) == real_findings
 }

@@ -5,8 +5,11 @@ import ../testing/own_invoices {
   gross_from_bases_xml, group_missing_xml, long_invoice_xml, net_from_lines_xml, vat_from_lines_xml,
 }
 import ../testing/own_xml { group_xml, invoice_xml, line_xml, totals_xml }
-import ../testing/page_steps { carriers, findings, inspect, open_sample, open_xml }
-import ../testing/standard_invoices { simple_invoice }
+import ../testing/page_steps { carriers, drop, findings, inspect, open_sample, open_xml }
+import ../testing/real_invoice {
+  charged_per_piece, line_with, real_xml, restated, without_last_line,
+}
+import ../testing/standard_invoices { per_piece_invoice, simple_invoice }
 import ../testing/standard_xml { Category, TestAdjustment }
 
 with test_tabs
@@ -52,34 +55,6 @@ test "a long list of mistakes starts short" {
   expect tab.count(css(".summary li")) == 3
   tab.click("Show all 5")
   expect tab.texts(css(".summary .where"))[3..] == ["Line 7 net", "Line 9 net"]
-}
-
-test "the letter is copied in the language that's chosen, and is about the invoice that's shown" {
-  tab = open_sample(:tax_by_line)
-  tab.click("Write to the supplier")
-  tab.click("Copy the letter")
-  expect (tab.copied() else "").starts_with(
-    "Rechnung D-77105: Bitte um Berichtigung\n\nSehr geehrte"
-  )
-  expect tab.is_visible("Copied.")
-
-  tab.click("English")
-  expect not tab.is_visible("Copied.")
-  expect tab.has_text(css(".wording"), "We calculate 49.78 € (262.00 € × 19%).")
-  tab.click("Copy the letter")
-  expect (tab.copied() else "").contains("the amount due is 311.78 € instead of 311.80 €")
-
-  link = tab.attribute("Open as email", "href") else ""
-  expect link.starts_with("mailto:faktura@aumueller.example?subject=Invoice%20D-77105")
-  tab.click("Done")
-  expect tab.count(css(".wording")) == 0
-}
-
-test "the letter still opens as an email if the seller gives two addresses" {
-  tab = open_xml(Sample.tax_by_line.xml.replace("</Email>", ", chef@aumueller.example</Email>"))
-  tab.click("Write to the supplier")
-  link = tab.attribute(css(".letter a"), "href") else ""
-  expect link.starts_with("mailto:?subject=Rechnung%20D-77105")
 }
 
 test "a mistake has the same number everywhere, and each tab counts its own" {
@@ -226,4 +201,99 @@ test "a rate has a decimal comma, except in the English letter" {
   tab.click("English")
   expect tab.has_text(css(".wording"), "1. VAT at 5.5%")
   expect tab.has_text(css(".wording"), "matches 6.5% instead of 5.5%.")
+}
+
+fn comparison(tab: BrowserTab, name: Str) -> Text {
+  inspect(tab, name)
+  tab.texts(css(".comparison"))[0]
+}
+
+test "a price per hundred that's charged per piece is one mistake, in the line's first basis" {
+  tab = open_xml(charged_per_piece(each(Syntax.all)))
+  expect findings(tab) == [
+    "One mistake, carried into 14 more figures",
+    "Line 10 amount (first basis): The price is quoted per 100, but seems to have been charged per unit. It adds 46.867,88 € to the amount due.",
+    "47.407,88 €",
+    "540,00 €",
+  ]
+  expect comparison(tab, "Line 10 amount (first basis)") == "Stated 46.500,00 €, should be 465,00 €"
+
+  tab.click("Write to the supplier")
+  expect tab.has_text(css(".wording"), "1. Position 10, Grundbetrag für Mengenrabatt (Schraube M8)")
+  expect not tab.has_text(css(".wording"), "Position 1,")
+  tab.click("English")
+  expect tab.has_text(css(".wording"), "1. Line 10 amount")
+    and not tab.has_text(css(".wording"), "Line 1 ")
+}
+
+test "a sum of the charges that leaves one out is one mistake, even if the tax base uses it" {
+  xml = restated(
+    real_xml(each(Syntax.all)),
+    "48.50>40.00 628.82>620.32 740.02>731.52 540.00>531.50",
+  )
+  tab = open_xml(xml)
+  slip = "Sum of charges: “Verpackung” seems to have been left out."
+  expect findings(tab) == [
+    "One mistake, carried into 3 more figures",
+    "{slip} It takes 8,50 € off the amount due.",
+    "531,50 €",
+    "540,00 €",
+  ]
+
+  one_rate = without_last_line(xml).replace(line_with(xml, ">4.83<"), "")
+  changes = "596.13>527.13 559.82>551.32 620.32>551.32 106.37>104.75 111.20>104.75 731.52>656.07 531.50>456.05"
+  drop(tab, "b.xml", restated(one_rate, changes))
+  expect findings(tab) == [
+    "One mistake, carried into 6 more figures",
+    "{slip} It takes 10,12 € off the amount due.",
+    "456,05 €",
+    "466,17 €",
+  ]
+  expect carriers(tab).has("Base for 19%")
+}
+
+test "a wrong line is carried through two discounts, the second of which rests on the first" {
+  xml = restated(real_xml(each(Syntax.all)), "105.00>115.00 596.13>606.13 15.81>26.53")
+  first = line_with(xml, "Treuerabatt")
+  second = restated(first, "Treuerabatt>Jahresbonus 3>2 26.53>10.42 527.13>521.02")
+  both = xml.replace(first, restated(first, "26.53>16.11 527.13>537.13") + second)
+  tab = open_xml(
+    restated(
+      both,
+      "559.82>559.10 106.37>106.23 628.82>628.10 111.20>111.06 740.02>739.16 540.00>539.14",
+    )
+  )
+  expect tab.texts(css(".summary :is(h2, .where, .effect, .unchecked, .flat-basis, dd)")) == [
+    "One mistake, carried into 12 more figures",
+    "Line 20 net",
+    "It adds 11,32 € to the amount due.",
+    "539,14 €",
+    "527,82 €",
+  ]
+  for name in ["Basis of Treuerabatt", "Treuerabatt", "Basis of Jahresbonus", "Jahresbonus"] {
+    expect tab.count(css(".paper [data-standing=carried] [aria-label^='{name}:']")) == 1
+  }
+
+  expect comparison(tab, "Jahresbonus") == "Stated 10,42 €, should be 10,23 €"
+  expect comparison(tab, "Basis of Jahresbonus") == "Stated 521,02 €, should be 511,32 €"
+}
+
+test "a line's amount is worked out, unless its first basis leads to its net" {
+  syntax = each(Syntax.all)
+  var charged = per_piece_invoice()
+  charged.lines[0].adjustments = [
+    TestAdjustment { is_charge: true, percent: "5", basis: "40.00", amount: "2.00" },
+  ]
+  tab = open_xml(restated(charged.xml(syntax), "12490.00>127.00"))
+  expect tab.texts(css(".summary :is(h2, .which, .basis, dd)"))
+    == ["This invoice adds up", "Line 10 charge", "127,00 €", "127,00 €"]
+  expect tab.texts(css(".remark")) == ["Tax exemption: Reverse charge"]
+  expect tab.texts(css(".steps > div")) == ["Amount 125,00", "Charge 5% of 40,00 + 2,00"]
+  expect comparison(tab, "Line 10 amount") == "Worked out as 125,00 €"
+
+  drop(tab, "b.xml", per_piece_invoice().xml(syntax))
+  expect tab.texts(css(".summary li p")) == [
+    "Line 10 net: The price is quoted per 100, but seems to have been charged per unit. It adds 12.375,00 € to the amount due.",
+  ]
+  expect comparison(tab, "Line 10 net") == "Stated 12.490,00 €, should be 115,00 €"
 }

@@ -3,7 +3,7 @@ import test_tabs { BrowserTab, css, open_tab }
 import ../reading/syntax { Syntax }
 import ../rules/money { Euros }
 import ../testing/page_steps { drop, edit_copy, findings, inspect, letters, open_sample, open_xml }
-import ../testing/real_invoice { elements_of, real_xml }
+import ../testing/real_invoice { elements_of, real_xml, restated }
 import ../testing/standard_invoices { simple_invoice }
 import ../testing/standard_judge { as_seen, judge_unchecked }
 import ../testing/standard_printer { print_standard, standard_report }
@@ -213,4 +213,24 @@ test "a copy's warning is in view, however many mistakes it has" {
   (summary, warning) = (tab.bounding_box(css(".summary")), tab.bounding_box(css(".summary .which")))
   expect tab.count(css(".summary li")) == 3
     and warning.y + warning.height <= summary.y + summary.height
+}
+
+test "a basis that follows from nothing is taken as stated, and its discount is still checked" {
+  changes = "527.13>422.13 15.81>12.66 559.82>562.97 106.37>106.96 628.82>631.97 111.20>111.79 740.02>743.76 540.00>543.74"
+  xml = restated(real_xml(each(Syntax.all)), changes)
+  tab = open_xml(xml)
+  unchecked = "Treuerabatt is unchecked. Its basis of 422,13 € is kept as stated, since it follows from nothing else on the invoice."
+  rests = "The recomputed amounts rest on it."
+  expect findings(tab) == ["This invoice adds up", unchecked, rests, "543,74 €", "543,74 €"]
+
+  slip = "12.66>13.66 562.97>561.97 106.96>106.77 631.97>630.97 111.79>111.60 743.76>742.57 543.74>542.55"
+  drop(tab, "b.xml", restated(xml, slip))
+  expect tab.texts(css(".summary :is(.where, .effect, .unchecked, dd)")) == [
+    "Treuerabatt",
+    "It takes 1,19 € off the amount due.",
+    unchecked,
+    rests,
+    "542,55 €",
+    "543,74 €",
+  ]
 }

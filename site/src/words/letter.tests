@@ -8,7 +8,7 @@ import ../testing/reports { report_of }
 import ../testing/standard_invoices { per_piece_invoice }
 import ../testing/standard_judge { as_seen, judge_unchecked }
 import ../testing/standard_printer { standard_report }
-import ../testing/standard_supplier
+import ../testing/standard_supplier as standard
 import ./explanation { explain }
 import ./working { working }
 
@@ -103,12 +103,12 @@ test "a letter raises each mistake once, only names what carries it, and gives t
 }
 
 test "a letter names each unchecked discount and charge and no other, or else counts it" (
-  order: standard_supplier.Order,
-  faults: standard_supplier.Faults,
+  order: standard.Order,
+  faults: standard.Faults,
   syntax: Syntax,
   language: Language,
 ) {
-  var sent = standard_supplier.bill(order, faults: faults)
+  var sent = standard.bill(order, faults: faults)
   sent.printed[:total(:due)] += 100_000_000  // So there's always something to write about.
   report = standard_report(sent, syntax: syntax)
   (writer, body) = (Writer { report, language }, write_letter(report, language).body)

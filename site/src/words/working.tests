@@ -6,7 +6,7 @@ import ../testing/own_supplier { Faults, Order, bill }
 import ../testing/own_xml { group_xml, invoice_xml, line_xml, totals_xml }
 import ../testing/reports { report_of }
 import ../testing/standard_printer { standard_report }
-import ../testing/standard_supplier
+import ../testing/standard_supplier as standard
 
 fn rows(sample: Sample, role: Role) -> List<Text> { rows_in(sample.xml, role) }
 
@@ -147,10 +147,10 @@ test "a carried figure follows, to the cent, from the stated figures that its wo
 }
 
 test "in UBL and CII too, each working adds up, and leads to a carried figure's stated amount" (
-  order: standard_supplier.Order,
-  faults: standard_supplier.Faults,
+  order: standard.Order,
+  faults: standard.Faults,
 ) {
-  report = standard_report(standard_supplier.bill(order, faults: faults))
+  report = standard_report(standard.bill(order, faults: faults))
   for entry in report.audit.entries {
     shown = working(report, entry)
     expect_checkable(shown.map(row => (row.label, row.from_stated)))
