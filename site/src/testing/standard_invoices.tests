@@ -180,3 +180,16 @@ fn cii_words() -> List<(Text, Text)> {
     ("</AssociatedDocumentLineDocument>", tagged("IncludedNote/Content", "Charge 88")),
   ]
 }
+
+// One piece at 1,000.00, at 19%. It adds up.
+pub fn one_line_invoice() -> TestInvoice {
+  TestInvoice {
+    lines: [TestLine { number: "1", price: "1000.00", net: "1000.00" }],
+    groups: [TestGroup { base: "1000.00", tax: "190.00" }],
+    total_lines: "1000.00",
+    net: "1000.00",
+    tax: "190.00",
+    gross: "1190.00",
+    due: "1190.00",
+  }
+}

@@ -1,6 +1,10 @@
 import test_tabs { css, open_tab }
+import ../reading/syntax { Syntax }
 import ../samples { Sample }
-import ../testing/page_steps { edit_copy, open_sample, open_xml }
+import ../testing/own_xml { group_xml, invoice_xml, line_xml, totals_xml }
+import ../testing/page_steps { edit_copy, letters, open_sample, open_xml }
+import ../testing/standard_invoices { one_line_invoice }
+import ../testing/standard_xml { TestInvoice }
 
 with test_tabs
 
@@ -39,4 +43,22 @@ test "a letter about a copy says so" {
   expect tab.is_visible(
     "This is about your edited copy, which may differ from what the supplier sent."
   )
+}
+
+test "a base with nothing at its rate is said to have no items" {
+  groups = group_xml(19, 100, 19) + group_xml(7, 100, 7)
+  tab = open_xml(invoice_xml(line_xml(100, 100, 19) + groups + totals_xml(100, 100, 26)))
+  expect tab.texts(css(".summary :is(.where, dd)")) == ["Base for 7%", "126,00 €", "119,00 €"]
+  (german, english) = letters(tab)
+  expect german.contains(" 0,00 € (keine Posten zu diesem Steuersatz)")
+  expect english.contains(" 0.00 € (no items at this rate)")
+}
+
+test "a sum of the charges with no charge is said to have no such items" {
+  tab = open_xml(TestInvoice { ..one_line_invoice(), charges: "5.00" }.xml(each(Syntax.all)))
+  expect tab.texts(css(".summary :is(.where, .effect, dd)"))
+    == ["Sum of charges", "It doesn't reach the amount due.", "1.190,00 €", "1.190,00 €"]
+  (german, english) = letters(tab)
+  expect german.contains(" 0,00 € (keine solchen Posten)")
+  expect english.contains(" 0.00 € (no such items)")
 }

@@ -229,3 +229,20 @@ test "one set of terms keeps its due date, and shows its Skonto" {
     == ["Payment terms: Zahlbar in 30 Tagen ohne Abzug · 2% Skonto within 14 days"]
   expect due_date_shown(tab) == "Payable by 03.02.2027" and findings(tab) == real_findings
 }
+
+test "a period without a percentage is a Skonto in CII, but not in UBL" {
+  (syntax, after, path, words) = each(
+    (
+      Syntax.cii,
+      "</ram:DueDateDateTime>",
+      "ram:ApplicableTradePaymentDiscountTerms/ram:BasisPeriodMeasure",
+      " · Skonto within 14 days",
+    ),
+    (Syntax.ubl, "Abzug</cbc:Note>", "cac:SettlementPeriod/cbc:DurationMeasure", ""),
+  )
+  period = tagged(path, "14").replace("Measure>14", "Measure unitCode='DAY'>14")
+  expect real_xml(syntax).contains(after)
+  tab = open_xml(real_xml(syntax).replace(after, after + period))
+  expect tab.texts(css(".remark"))[1..] == ["Payment terms: Zahlbar in 30 Tagen ohne Abzug{words}"]
+  expect due_date_shown(tab) == "Payable by 03.02.2027" and findings(tab) == real_findings
+}

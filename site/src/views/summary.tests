@@ -5,7 +5,7 @@ import ../testing/own_invoices {
   gross_from_bases_xml, group_missing_xml, long_invoice_xml, net_from_lines_xml, vat_from_lines_xml,
 }
 import ../testing/own_xml { group_xml, invoice_xml, line_xml, totals_xml }
-import ../testing/page_steps { carriers, drop, findings, inspect, open_sample, open_xml }
+import ../testing/page_steps { carriers, drop, findings, inspect, letters, open_sample, open_xml }
 import ../testing/real_invoice {
   charged_per_piece, line_with, real_xml, restated, without_last_line,
 }
@@ -296,4 +296,19 @@ test "a line's amount is worked out, unless its first basis leads to its net" {
     "Line 10 net: The price is quoted per 100, but seems to have been charged per unit. It adds 12.375,00 € to the amount due.",
   ]
   expect comparison(tab, "Line 10 net") == "Stated 12.490,00 €, should be 115,00 €"
+}
+
+test "a cause names a rate in the notation of the page, or of each letter" {
+  lines = line_xml(100, 100, 19) + line_xml(200, 200, 5.5)
+  groups = group_xml(19, 100, 19) + group_xml(5.5, 200, 11)
+  tab = open_xml(invoice_xml(lines + groups + totals_xml(300, 300, 19)))
+  expect findings(tab) == [
+    "One mistake, carried into 2 more figures",
+    "Total VAT: “VAT at 5,5%” seems to have been left out. It takes 11,00 € off the amount due.",
+    "319,00 €",
+    "330,00 €",
+  ]
+  (german, english) = letters(tab)
+  expect german.contains("„Umsatzsteuer 5,5%“ wurde offenbar nicht berücksichtigt.")
+  expect english.contains("“VAT at 5.5%” seems to have been left out.")
 }

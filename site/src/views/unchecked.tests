@@ -4,7 +4,7 @@ import ../reading/syntax { Syntax }
 import ../rules/money { Euros }
 import ../testing/page_steps { drop, edit_copy, findings, inspect, letters, open_sample, open_xml }
 import ../testing/real_invoice { elements_of, real_xml, restated }
-import ../testing/standard_invoices { simple_invoice }
+import ../testing/standard_invoices { one_line_invoice, simple_invoice }
 import ../testing/standard_judge { as_seen, judge_unchecked }
 import ../testing/standard_printer { print_standard, standard_report }
 import ../testing/standard_supplier { Basis, Extra, Item, Order, bill, ways }
@@ -233,4 +233,79 @@ test "a basis that follows from nothing is taken as stated, and its discount is 
     "542,55 €",
     "543,74 €",
   ]
+}
+
+test "of two discounts with one name, the bare percentage is unchecked and the flat sum isn't" {
+  var invoice = one_line_invoice()
+  invoice.lines[0].net = "965.00"
+  invoice.lines[0].adjustments = [
+    TestAdjustment { reason: "Rabatt", percent: "2.5", amount: "25.00" },
+    TestAdjustment { reason: "Rabatt", basis: "400.00", amount: "10.00" },
+  ]
+  (invoice.total_lines, invoice.net, invoice.tax) = ("965.00", "965.00", "183.35")
+  invoice.groups = [TestGroup { base: "965.00", tax: "183.35" }]
+  tab = open_xml(TestInvoice { ..invoice, gross: "1148.35", due: "1248.35" }.xml(each(Syntax.all)))
+  expect tab.texts(css(".steps > div")) == [
+    "Amount 1.000,00",
+    "Rabatt (1) 2,5%, with no basis − 25,00",
+    "Rabatt (2) Flat sum, on a basis of 400,00 − 10,00",
+  ]
+  inspect(tab, "Line 1 Rabatt (1)")
+  expect tab.texts(css(".working td span")) == ["Taken as stated", "25,00"]
+  inspect(tab, "Line 1 Rabatt (2)")
+  expect tab.texts(css(".working td span")) == ["Stated as a flat sum", "10,00"]
+
+  expect warnings(tab) == [
+    "Line 1 Rabatt (1) is unchecked. Its sum of 25,00 € is kept as stated, since its 2,5% has no basis.",
+    rests_on_it,
+  ]
+  expect tab.texts(css(".summary .flat-basis")) == [
+    "Line 1 basis of Rabatt (2): 400,00 € is taken as stated, since it follows from nothing else on the invoice.",
+  ]
+  (german, english) = letters(tab)
+  expect german.contains("– Position 1, Rabatt (1) (Part): Den Betrag von 25,00 € ")
+  expect english.contains("– Line 1 Rabatt (1) (Part): ")
+    and english.contains("its 2.5% has no basis")
+  expect not [german, english, tab.texts(css(".booking"))[0]].any(it => it.contains("Rabatt (2)"))
+}
+
+test "flat sums' bases are named and counted apart from what's unchecked" {
+  var invoice = TestInvoice {
+    ..one_line_invoice(),
+    groups: [TestGroup { base: "985.00", tax: "187.15" }],
+    net: "985.00",
+    tax: "187.15",
+    gross: "1172.15",
+    due: "1272.15",
+  }
+
+  discount = TestAdjustment { amount: "1.00", category: Category {} }
+  for number in 1..=11 {
+    invoice.adjustments.push(TestAdjustment {
+      ..discount,
+      reason: "P{number}",
+      percent: "10",
+      basis: "10.00",
+    })
+  }
+
+  for number in 1..=4 {
+    invoice.adjustments.push(TestAdjustment { ..discount, reason: "F{number}", basis: "40.00" })
+  }
+
+  tab = open_xml(invoice.xml(each(Syntax.all)))
+  expect tab.texts(css(".summary :is(.which, .basis)"))
+    == ["P1", "P2", "P3", "Basis of F1", "Basis of F2", "Basis of F3"]
+  expect warnings(tab)[3..]
+    == ["The recomputed amounts rest on these, and on 8 more that can't be checked."]
+  expect tab.has_text(css(".summary"), "In all, 15 bases are taken as stated.")
+
+  (german, english) = letters(tab)
+  for letter in [german, english] {
+    for number in 1..=11 { expect letter.contains("– P{number}: ") == (number <= 10) }
+    for number in 1..=4 { expect not letter.contains("F{number}") }
+  }
+
+  expect german.contains("– Dasselbe gilt für 1 weiteren Posten ")
+  expect english.contains("– The same goes for 1 more ")
 }

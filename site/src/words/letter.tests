@@ -3,7 +3,7 @@ import ../samples { Sample }
 import ../testing/own_judge { judge }
 import ../testing/own_printer { report_on }
 import ../testing/own_supplier { Faults, Order, bill }
-import ../testing/own_xml { invoice_xml, line_xml, totals_xml }
+import ../testing/own_xml { group_xml, invoice_xml, line_xml, totals_xml }
 import ../testing/reports { report_of }
 import ../testing/standard_invoices { per_piece_invoice }
 import ../testing/standard_judge { as_seen, judge_unchecked }
@@ -154,4 +154,31 @@ test "every percentage is in German notation, except in the English letter" (
 fn names_listed(paragraph: Str) -> List<Text> {
   (_, some(names)) = paragraph.cut_text(": ") else return []
   (names.strip_suffix(".") else names).split_text("; ").list().map(name => "{name}")
+}
+
+test "the German letter words a part that's miscounted, and swapped digits" {
+  (due, cause) = each(
+    ("1440.16", "„Anzahlung“ wurde offenbar doppelt berücksichtigt."),
+    ("5940.16", "„Anzahlung“ wurde offenbar mit falschem Vorzeichen berücksichtigt."),
+    ("2904.16", "Offenbar handelt es sich um einen Zahlendreher."),
+  )
+  report = report_of(Sample.clean.xml.replace("2940.16", due))
+  expect write_letter(report, :german).body.contains(cause)
+}
+
+// Each line is worth 10.00, and only their sum is wrong.
+fn with_wrong_sum(line_count: Size) -> Report {
+  (net, tax) = (Euros(10 * line_count), Euros.units(190 * line_count))
+  lines = line_xml(10, 10, 19).repeat(line_count)
+  report_of(invoice_xml(lines + group_xml(19, net, tax) + totals_xml(99, net, tax)))
+}
+
+test "a sum of six amounts is written out, and one of seven is described" {
+  (line_count, language, sum) = each(
+    (7, Language.german, "70,00 € (Summe von 7 Beträgen)"),
+    (7, Language.english, "70.00 € (the sum of 7 amounts)"),
+    (6, Language.german, "60,00 € (10,00 € + 10,00 € + 10,00 € + 10,00 € + 10,00 € + 10,00 €)"),
+    (6, Language.english, "60.00 € (10.00 € + 10.00 € + 10.00 € + 10.00 € + 10.00 € + 10.00 €)"),
+  )
+  expect write_letter(with_wrong_sum(line_count), language).body.contains(sum)
 }
