@@ -56,11 +56,8 @@ pub fn Selection.source(self, report: Report) -> Source? {
 }
 
 fn quote_of(role: Role, report: Report) -> Quote? {
-  match role {
-    :line_amount(at) | :line_net(at) => report.invoice.lines[at].quote
-    :adjustment(at) if report.invoice.adjustments[at].method is :quoted(quote) => quote
-    else => none
-  }
+  if role is :line_amount(at) | :line_net(at) { return report.invoice.lines[at].quote }
+  if report.invoice.method_of(role) is some(:quoted(quote)) { quote } else { none }
 }
 
 fn list_price_of(role: Role, report: Report) -> ListPrice? {

@@ -52,10 +52,13 @@ fn starts_of_amounts(invoice: Invoice) -> Set<Size> {
     }
 
     amounts.push(line.net)
-    for adjustment in line.adjustments { amounts += [adjustment.basis, adjustment.amount] }
+    for adjustment in line.adjustments { amounts += [adjustment.method.basis(), adjustment.amount] }
   }
 
-  for adjustment in invoice.adjustments { amounts += [adjustment.basis, adjustment.amount] }
+  for adjustment in invoice.adjustments {
+    amounts += [adjustment.method.basis(), adjustment.amount]
+  }
+
   for _, group in invoice.tax_groups { amounts += [group.base, group.tax] }
   for amount in amounts {
     if amount is some(stated) { starts.add(stated.source.start) }

@@ -139,11 +139,15 @@ fn read_line_discount(line: Element) -> List<LineAdjustment> {
   }
 
   discount = line.optional("Discount") else return []
-  percent = discount.attributes.get("percent").map(text => percent_in(discount, text))
+  method: Method = match discount.attributes.get("percent") {
+    some(text) => :percent_of_goods(percent_in(discount, text))
+    none => :flat(none)
+  }
+
   [
     LineAdjustment {
       kind: :discount,
-      percent,
+      method,
       amount: read_amount(discount, attributes: ["percent"]),
     },
   ]
@@ -175,10 +179,10 @@ fn read_method(adjustment: Element) -> Method {
       fail percent.problem("can't stand beside a <Quantity> or a <Price>.")
     }
 
-    return :percent(read_percent(percent))
+    return :percent_of_goods(read_percent(percent))
   }
 
-  if is_quoted { :quoted(read_quote(adjustment)) } else { :flat }
+  if is_quoted { :quoted(read_quote(adjustment)) } else { :flat(none) }
 }
 
 fn read_tax_groups(root: Element) -> Map<Percent, TaxGroup> {

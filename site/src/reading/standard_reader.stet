@@ -1,10 +1,10 @@
 // Reads an XRechnung, or the XML of a ZUGFeRD invoice.
 import ../rules/formula { PriceBase }
 import ../rules/invoice {
-  Adjustment, AdjustmentKind, Amount, ForeignTax, Invoice, Line, LineAdjustment, ListPrice, Noted,
-  PriceChange, Party, PaymentTerms, Quote, Skonto, TaxGroup, Totals,
+  Adjustment, AdjustmentKind, Amount, ForeignTax, Invoice, Line, LineAdjustment, ListPrice, Method,
+  Party, PaymentTerms, PriceChange, Quote, Skonto, TaxGroup, Totals,
 }
-import ../rules/money { Fine, Percent }
+import ../rules/money { Percent }
 import ./element { Problem }
 import ./leftovers { foreign_currency, refuse_leftovers }
 import ./standard_values {
@@ -205,9 +205,7 @@ fn read_line_adjustments(line: Node) -> List<LineAdjustment> {
   adjustments.map(adjustment => LineAdjustment {
     kind: read_kind(adjustment),
     reason: adjustment.text(:reason),
-    percent: read_percent(adjustment),
-    basis: optional_amount(adjustment, :basis),
-    bare_percent: read_bare_percent(adjustment),
+    method: read_method(adjustment),
     amount: amount_of(adjustment.required(:amount)),
   })
 }
@@ -231,22 +229,20 @@ fn read_adjustment(adjustment: Node) -> Adjustment {
   Adjustment {
     kind: read_kind(adjustment),
     reason: adjustment.text(:reason),
-    method: if read_percent(adjustment) is some(percent) { :percent(percent) } else { :flat },
-    basis: optional_amount(adjustment, :basis),
-    bare_percent: read_bare_percent(adjustment),
+    method: read_method(adjustment),
     rate: read_rate(adjustment.required(:category)),
     amount: amount_of(adjustment.required(:amount)),
   }
 }
 
-fn read_percent(adjustment: Node) -> Percent? {
-  if adjustment.optional(:basis) is none { return none }
-  percent_of(try adjustment.optional(:percent))
-}
+fn read_method(adjustment: Node) -> Method {
+  basis = adjustment.optional(:basis) else {
+    bare = adjustment.filled(:percent).first() else return :flat(none)
+    return :bare_percent(noted_number(bare))
+  }
 
-fn read_bare_percent(adjustment: Node) -> Noted<Fine>? {
-  if adjustment.optional(:basis) is not none { return none }
-  noted_number(try adjustment.filled(:percent).first())
+  percent = adjustment.optional(:percent) else return :flat(amount_of(basis))
+  :percent_of_basis(percent_of(percent), amount_of(basis))
 }
 
 fn read_kind(adjustment: Node) -> AdjustmentKind {

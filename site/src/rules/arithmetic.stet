@@ -1,9 +1,11 @@
 // How an invoice is calculated, in cents, written from the brief with no formulas or positions.
 // Only claims use this. It's what worksheet.stet is proved against, so keep the two apart.
 import ./figure { Role }
-import ./invoice { Adjustment, AdjustmentKind, Invoice, Line, Quote }
+import ./invoice { AdjustmentKind, Amount, Invoice, Line, Method, Quote }
 import ./money { Percent, nearest }
-import ./statement { amount_for, has_figure, has_rate, signed, stated_amount, stated_on_line }
+import ./statement {
+  amount_for, has_figure, has_rate, signed, stated_amount, stated_basis, stated_on_line,
+}
 
 part proofs/rates
 
@@ -107,10 +109,11 @@ pub spec fn worked_out(invoice: Invoice, role: Role, way: Way, reading: Reading)
       goods_at(invoice, it.rate, way.by_subtotals, reading),
       adjustments_before(invoice, it.rate, at, reading),
     )
-    :adjustment(at) if invoice.adjustments.get(at) is some(it) and it.basis is not none =>
-      adjustment_on(it, cents(invoice, :basis(at), reading))
+    :adjustment(at)
+      if invoice.adjustments.get(at) is some(it) and stated_basis(it.method) is not none =>
+        adjustment_on(it.method, it.amount, cents(invoice, :basis(at), reading))
     :adjustment(at) if invoice.adjustments.get(at) is some(it) =>
-      adjustment_on(it, goods_at(invoice, it.rate, way.by_subtotals, reading))
+      adjustment_on(it.method, it.amount, goods_at(invoice, it.rate, way.by_subtotals, reading))
     :tax_base(rate) if way.by_sums and has_one_rate(invoice, rate) =>
       goods_at(invoice, rate, way.by_subtotals, reading) + summed_adjustments(invoice, reading)
     :tax_base(rate) =>
@@ -293,7 +296,7 @@ spec fn correct_line_basis(line: Line, step: Int) -> Int {
 // the stated figures that show which of those a basis follows from.
 spec fn line_basis_on(line: Line, step: Int, amount: Int, earlier: Int) -> Int {
   adjustment = line.adjustments.get(step) else return 0
-  stated = adjustment.basis?.value.units else return amount
+  stated = stated_basis(adjustment.method)?.value.units else return amount
   if stated == stated_line_amount(line) {
     amount
   } else if stated == stated_line_amount(line) + stated_on_line(line, step) {
@@ -309,11 +312,7 @@ spec fn stated_line_amount(line: Line) -> Int {
 
 spec fn line_adjustment_on(line: Line, step: Int, basis: Int) -> Int {
   adjustment = line.adjustments.get(step) else return 0
-  if adjustment.percent is some(percent) {
-    percent_of(basis, percent)
-  } else {
-    adjustment.amount.value.units
-  }
+  adjustment_on(adjustment.method, adjustment.amount, basis)
 }
 
 pub spec fn signed_amount(invoice: Invoice, at: Int, reading: Reading) -> Int {
@@ -325,7 +324,7 @@ pub spec fn adjustment_amount(invoice: Invoice, at: Int, reading: Reading) -> In
   adjustment = invoice.adjustments.get(at) else return 0
   match reading {
     :stated => adjustment.amount.value.units
-    :correct => adjustment_on(adjustment, correct_basis(invoice, at))
+    :correct => adjustment_on(adjustment.method, adjustment.amount, correct_basis(invoice, at))
   }
 }
 
@@ -343,14 +342,14 @@ spec fn correct_before(invoice: Invoice, rate: Percent, end: Int) -> Int {
   earlier = correct_before(invoice, rate, end - 1)
   if last.rate != rate { return earlier }
   basis = basis_on(invoice, end - 1, lines_at(invoice, rate, :correct), earlier)
-  earlier + signed(last.kind, adjustment_on(last, basis))
+  earlier + signed(last.kind, adjustment_on(last.method, last.amount, basis))
 }
 
 // What an adjustment is taken of, given the lines and the earlier adjustments at its rate. It's the
 // stated figures that show which of those a basis follows from.
 pub spec fn basis_on(invoice: Invoice, at: Int, goods: Int, earlier: Int) -> Int {
   adjustment = invoice.adjustments.get(at) else return 0
-  stated = adjustment.basis?.value.units else return goods
+  stated = stated_basis(adjustment.method)?.value.units else return goods
   rate = adjustment.rate
   if are_stated_goods(invoice, rate, stated) {
     goods
@@ -374,11 +373,11 @@ pub spec fn stated_before(invoice: Invoice, rate: Percent, end: Int) -> Int {
   })
 }
 
-spec fn adjustment_on(adjustment: Adjustment, basis: Int) -> Int {
-  match adjustment.method {
-    :flat => adjustment.amount.value.units
+spec fn adjustment_on(method: Method, stated: Amount, basis: Int) -> Int {
+  match method {
+    :flat(_) | :bare_percent(_) => stated.value.units
     :quoted(quote) => priced(quote)
-    :percent(percent) => percent_of(basis, percent)
+    :percent_of_goods(percent) | :percent_of_basis(percent, _) => percent_of(basis, percent)
   }
 }
 

@@ -8,8 +8,8 @@ pub fn basis_as_amount(line: Line) -> Size? {
   claim result == amount_step(line)
 
   if line.amount is not none { return none }
-  step = try line.adjustments.find_where(it => it.basis is not none)
-  var net: i128 = (line.adjustments[step].basis else never).value.units
+  step = try line.adjustments.find_where(it => it.method.basis() is not none)
+  var net: i128 = (line.adjustments[step].method.basis() else never).value.units
   for it in line.adjustments {
     net += if it.kind == :discount { -it.amount.value.units } else { it.amount.value.units }
   }

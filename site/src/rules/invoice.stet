@@ -1,6 +1,6 @@
 // An invoice just as its supplier states it. Nothing here has been checked.
 import time
-import ./figure { Source }
+import ./figure { Role, Source }
 import ./formula { PriceBase, Pricing }
 import ./money { Fine, Money, Number, Percent }
 
@@ -23,18 +23,26 @@ pub fn Quote.pricing(self) -> Pricing {
 
 pub type AdjustmentKind = discount | charge
 
-// A discount or a charge on one line. A percentage is taken of its basis, or else of the line's
-// amount. Without a percentage, it's a flat sum.
-pub data LineAdjustment {
-  kind: AdjustmentKind,
-  reason: Text = "",
-  percent: Percent?,
-  basis: Amount? = none,
-  // In UBL and CII, there's no telling what a percentage without a basis is taken of. So it's kept
-  // here and not in `percent`, and the sum is taken as stated.
-  bare_percent: Noted<Fine>? = none,
-  amount: Amount,
+// How a discount or a charge is figured.
+pub type Method =
+  // UBL and CII may state a basis even for a flat sum.
+  | flat(basis: Amount?)
+  | quoted(Quote)
+  // The page's own format takes a percentage of the line's amount, or of the lines at the tax rate.
+  | percent_of_goods(Percent)
+  | percent_of_basis(percent: Percent, basis: Amount)
+  // In UBL and CII, there's no telling what a percentage without a basis is taken of.
+  | bare_percent(Noted<Fine>)
+
+pub fn Method.basis(self) -> read Amount? {
+  match self {
+    :flat(some(basis)) | :percent_of_basis(_, basis) => basis
+    else => none
+  }
 }
+
+// A discount or a charge on one line, whose tax rate it shares.
+pub data LineAdjustment { kind: AdjustmentKind, reason: Text = "", method: Method, amount: Amount }
 
 // What the price was before a discount or, rarely, a charge. A file may state either part alone.
 // It's only shown, since the net price already allows for it.
@@ -55,16 +63,11 @@ pub data Line {
   net: Amount,
 } where amount is none or not adjustments.is_empty()
 
-// A percentage is taken of the adjustment's basis, or else of the lines that have its tax rate.
-pub type Method = flat | quoted(Quote) | percent(Percent)
-
 // A discount on the whole invoice, or a charge such as freight.
 pub data Adjustment {
   kind: AdjustmentKind,
   reason: Text,  // This may be empty.
   method: Method,
-  basis: Amount? = none,
-  bare_percent: Noted<Fine>? = none,  // As on a line. The method is then flat.
   rate: Percent,
   amount: Amount,
 }
@@ -115,4 +118,13 @@ pub data Invoice {
   adjustments: List<Adjustment>,
   tax_groups: Map<Percent, TaxGroup>,
   totals: Totals,
+}
+
+// Returns none for a figure that's neither a discount nor a charge.
+pub fn Invoice.method_of(self, role: Role) -> read Method? {
+  match role {
+    :line_adjustment(at, step) => @lines[at].adjustments[step].method
+    :adjustment(at) => @adjustments[at].method
+    else => none
+  }
 }

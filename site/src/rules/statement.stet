@@ -1,6 +1,6 @@
 // Which figures an invoice has, and what it states for each. Only claims use this.
 import ./figure { Figure, Role }
-import ./invoice { AdjustmentKind, Amount, Invoice, Line }
+import ./invoice { AdjustmentKind, Amount, Invoice, Line, Method }
 import ./money { Percent }
 
 pub spec fn amount_for(invoice: Invoice, role: Role) -> Amount? {
@@ -8,11 +8,15 @@ pub spec fn amount_for(invoice: Invoice, role: Role) -> Amount? {
     :line_amount(at) => stated_amount(try invoice.lines.get(at))
     :line_basis(at, step) => {
       line = try invoice.lines.get(at)
-      if amount_step(line) == step { none } else { (try line.adjustments.get(step)).basis }
+      if amount_step(line) == step {
+        none
+      } else {
+        stated_basis((try line.adjustments.get(step)).method)
+      }
     }
     :line_adjustment(at, step) => (try invoice.lines.get(at)).adjustments.get(step)?.amount
     :line_net(at) => invoice.lines.get(at)?.net
-    :basis(at) => (try invoice.adjustments.get(at)).basis
+    :basis(at) => stated_basis((try invoice.adjustments.get(at)).method)
     :adjustment(at) => invoice.adjustments.get(at)?.amount
     :tax_base(rate) => invoice.tax_groups.get(rate)?.base
     :tax(rate) => invoice.tax_groups.get(rate)?.tax
@@ -28,16 +32,24 @@ pub spec fn amount_for(invoice: Invoice, role: Role) -> Amount? {
   }
 }
 
+pub spec fn stated_basis(method: Method) -> Amount? {
+  match method {
+    :flat(basis) => basis
+    :percent_of_basis(_, basis) => basis
+    :quoted(_) | :percent_of_goods(_) | :bare_percent(_) => none
+  }
+}
+
 pub spec fn stated_amount(line: Line) -> Amount? {
   step = amount_step(line) else return line.amount
-  (try line.adjustments.get(step)).basis
+  stated_basis((try line.adjustments.get(step)).method)
 }
 
 // A line's first basis counts as its stated amount if, with all the line's stated discounts and
 // charges, it gives the stated net.
 pub spec fn amount_step(line: Line) -> Size? {
-  first = try line.adjustments.find_where(it => it.basis is not none)
-  basis = try line.adjustments[first].basis
+  first = try line.adjustments.find_where(it => stated_basis(it.method) is not none)
+  basis = try stated_basis(line.adjustments[first].method)
   gives_net =
     basis.value.units + stated_on_line(line, line.adjustments.size) == line.net.value.units
   if line.amount is none and gives_net { first } else { none }

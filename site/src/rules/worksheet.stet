@@ -9,9 +9,9 @@ import ./faithful { are_faithful, gives, is_as_stated, is_faithful, term_cents, 
 import ./figure { Figure, Role, formulas_of }
 import ./first_basis { basis_as_amount }
 import ./formula { Formula, Term, cents_after }
-import ./invoice { Adjustment, AdjustmentKind, Amount, Invoice, Line, Quote }
+import ./invoice { Adjustment, AdjustmentKind, Amount, Invoice, Line, Method, Quote }
 import ./money { Percent, TooLarge }
-import ./statement { amount_for, has_figure, has_rate, signed, times_listed }
+import ./statement { amount_for, has_figure, has_rate, signed, stated_basis, times_listed }
 import ./tax {
   counts_each_once, has_other_ways, is_base, is_in_use, is_line_by_line, is_percent_of,
   line_by_line, tax_figures,
@@ -146,8 +146,8 @@ fn Worksheet.add_line_amount(edit self, at: Size, line: Line) -> Term {
       and is_term_for(result, :line_amount(at), @figures)
   }
 
-  stated = if basis_as_amount(line) is some(step) {
-    line.adjustments[step].basis
+  stated: Amount? = if basis_as_amount(line) is some(step) {
+    line.adjustments[step].method.basis()
   } else {
     line.amount
   }
@@ -182,17 +182,13 @@ fn Worksheet.add_line_adjustment(
   claim is_line_so_far(so_far + [result], @figures, @invoice, at, step + 1)
 
   adjustment = line.adjustments[step]
-  basis = if adjustment.basis is some(stated) and basis_as_amount(line) != step {
+  basis = if adjustment.method.basis() is some(stated) and basis_as_amount(line) != step {
     @add(:line_basis(at, step), stated, @line_basis(at, step, stated, so_far))
   } else {
     so_far[0]
   }
 
-  formula = match adjustment.percent {
-    some(percent) => Formula { step: :percent(percent), terms: [basis] }
-    none => given(adjustment.amount)
-  }
-
+  formula = figured(adjustment.method, adjustment.amount, [basis])
   added = @add(:line_adjustment(at, step), adjustment.amount, formula)
   term = if adjustment.kind == :discount { added.negated() } else { added }
   proof line_goes_on(so_far, term, old @figures, @figures, @invoice, at, step)
@@ -226,19 +222,16 @@ fn Worksheet.add_adjustment(edit self, at: Size, adjustment: Adjustment) {
     and @invoice.adjustments.get(at) == adjustment
   claim has_reached(@figures, @invoice, :adjustment(at + 1))
 
-  rate = adjustment.rate
-  basis = if adjustment.basis is some(stated) { some(@add_basis(at, stated, rate)) } else { none }
-  formula = match adjustment.method {
-    :flat => given(adjustment.amount)
-    :quoted(quote) => priced(quote)
-    :percent(percent) => Formula {
-      step: :percent(percent),
-      terms: if basis is some(term) { [term] } else { @lines_at(rate) },
-    }
+  (method, rate) = (adjustment.method, adjustment.rate)
+  basis: List<Term> = match method {
+    :flat(some(stated)) | :percent_of_basis(_, stated) => [@add_basis(at, stated, rate)]
+    :percent_of_goods(_) => @lines_at(rate)
+    else => []
   }
 
+  formula = figured(method, adjustment.amount, basis)
   other_ways = line_by_line(formula.terms, @figures)
-  proof if adjustment.method is :percent(_) and basis is none {
+  proof if method is :percent_of_goods(_) {
     pile_has_both_ways(
       formula.terms,
       other_ways,
@@ -264,7 +257,9 @@ fn Worksheet.add_adjustment(edit self, at: Size, adjustment: Adjustment) {
 // charges. Any other is taken as stated.
 fn Worksheet.add_basis(edit self, at: Size, basis: Amount, rate: Percent) -> Term {
   proved require has_reached(@figures, @invoice, :adjustment(at))
-  proved require @invoice.adjustments.get(at) is some(it) and it.basis == basis and it.rate == rate
+  proved require @invoice.adjustments.get(at) is some(it)
+    and stated_basis(it.method) == basis
+    and it.rate == rate
   claim has_reached(@figures, @invoice, :after_basis(at))
     and is_term_for(result, :basis(at), @figures)
 
@@ -451,6 +446,18 @@ fn Worksheet.sum_of(self, is_part: fn(Figure) -> Bool) -> Formula {
   }
 
   sum(terms)
+}
+
+// `basis` is what a percentage is taken of.
+fn figured(method: Method, stated: Amount, basis: [Term]) -> Formula {
+  match method {
+    :flat(_) | :bare_percent(_) => given(stated)
+    :quoted(quote) => priced(quote)
+    :percent_of_goods(percent) | :percent_of_basis(percent, _) => Formula {
+      step: :percent(percent),
+      terms: basis,
+    }
+  }
 }
 
 fn sum(terms: [Term]) -> Formula { Formula { step: :sum, terms } }

@@ -15,6 +15,6 @@ small { color: var(--muted-foreground); font-size: 0.78rem; font-weight: 400 }
 .steps dt { flex: 1 1 8rem; color: inherit; font: inherit }
 .steps dd { margin: 0 0 0 auto; white-space: nowrap }
 .reason { overflow-wrap: anywhere }
-.terms { color: var(--muted-foreground); font-size: 0.78rem }
+.method { color: var(--muted-foreground); font-size: 0.78rem }
 
 @media print { .lines { max-height: none } }

@@ -4,9 +4,10 @@ import extra/data_table
 import ../rules/figure { Role }
 import ../rules/invoice { Line }
 import ../rules/report { Report }
-import ../words/names { basis_lead, step_name, without_basis }
+import ../words/names { step_name }
 import ../words/notation
-import ./amount { Amount, FigureButton, ListPriceText, QuoteText, amount_pixels }
+import ./amount { Amount, ListPriceText, QuoteText, amount_pixels }
+import ./method_text { MethodText }
 
 // The room on the invoice, on an office screen. Rows that need more become cards.
 const paper_pixels = 575
@@ -79,7 +80,7 @@ view Cell(report: Report, at: Size, field: Str) {
     </div>
     "amount" => if line.amount is not none { <Amount report={report} role={:line_amount(at)}/> }
     "discount" => if line.amount is not none and line.adjustments is [discount] {
-      if discount.percent is some(percent) {
+      if discount.method is :percent_of_goods(percent) {
         <small class="rate">{notation.percent(percent)}</small>
       }
       <Amount report={report} role={:line_adjustment(at, 0)}/>
@@ -97,20 +98,14 @@ view Steps(report: Report, line: Line, at: Size) {
       <div>
         <dt>
           <span class="reason">{step_name(line, step, :english)}</span>
-          if adjustment.basis is some(basis) {
-            <span class="terms">
-              {basis_lead(adjustment.percent)}
-              if report.position(:line_basis(at, step)) is none {
-                // This basis counts as the line's amount, which has its mark just above.
-                <FigureButton role={:line_amount(at)} is_on_invoice class="factor">
-                  {notation.amount(basis.value)}
-                </FigureButton>
-              } else {
-                <Amount report={report} role={:line_basis(at, step)}/>
-              }
+          if adjustment.method is not :flat(none) {
+            <span class="method">
+              <MethodText
+                report={report}
+                role={:line_adjustment(at, step)}
+                method={adjustment.method}
+              />
             </span>
-          } else if adjustment.bare_percent is some(percent) {
-            <span class="terms">{without_basis(percent)}</span>
           }
         </dt>
         <dd>

@@ -1,12 +1,13 @@
 // The invoice, laid out as it would be on paper.
 import ../rules/figure { Role }
-import ../rules/invoice { Adjustment, Invoice, Party }
+import ../rules/invoice { Invoice, Party }
 import ../rules/report { Report }
-import ../words/names { basis_lead, english_name, without_basis }
+import ../words/names { english_name }
 import ../words/notation
 import ../words/terms { payable_by, terms_lines }
-import ./amount { Amount, FigureButton, QuoteText }
+import ./amount { Amount, FigureButton }
 import ./line_table { LineTable }
+import ./method_text { MethodText }
 
 pub view Paper(report: Report) {
   invoice = report.invoice
@@ -84,7 +85,10 @@ view Totals(report: Report) {
     <Total report={report} role={:total(:lines)}/>
     for at, adjustment in report.invoice.adjustments key at {
       <Total report={report} role={:adjustment(at)}>
-        <Terms report={report} adjustment={adjustment} at={at}/>
+        <small>
+          <MethodText report={report} role={:adjustment(at)} method={adjustment.method}/>
+          " · VAT {notation.percent(adjustment.rate)}"
+        </small>
       </Total>
     }
     <Total report={report} role={:total(:discounts)} class="aside"/>
@@ -127,20 +131,4 @@ view ForeignTax(invoice: Invoice) {
       </FigureButton>
     </dd>
   </div>
-}
-
-view Terms(report: Report, adjustment: Adjustment, at: Size) {
-  <small>
-    match adjustment.method {
-      :flat | :percent(_) if adjustment.basis is not none => {
-        percent = if adjustment.method is :percent(it) { some(it) } else { none }
-        {basis_lead(percent)}<Amount report={report} role={:basis(at)}/>
-      }
-      :flat if adjustment.bare_percent is some(percent) => "{without_basis(percent)}"
-      :flat => "Flat sum"
-      :quoted(quote) => <QuoteText quote={quote} role={:adjustment(at)}/>
-      :percent(percent) => "{notation.percent(percent)} of the lines at this rate"
-    }
-    " · VAT {notation.percent(adjustment.rate)}"
-  </small>
 }

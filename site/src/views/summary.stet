@@ -104,8 +104,8 @@ view FlatSumBases(report: Report) {
 
 fn is_for_flat_sum(basis: Role, invoice: Invoice) -> Bool {
   match basis {
-    :line_basis(at, step) => invoice.lines[at].adjustments[step].percent is none
-    :basis(at) => invoice.adjustments[at].method == :flat
+    :line_basis(at, step) => invoice.lines[at].adjustments[step].method is :flat(_)
+    :basis(at) => invoice.adjustments[at].method is :flat(_)
     else => false
   }
 }

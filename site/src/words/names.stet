@@ -1,8 +1,7 @@
 // What the figures are called.
 import ../rules/figure { Role, Total }
 import ../rules/first_basis { basis_as_amount }
-import ../rules/invoice { AdjustmentKind, Invoice, Line, Noted }
-import ../rules/money { Fine, Percent }
+import ../rules/invoice { AdjustmentKind, Invoice, Line }
 import ./notation { Language }
 
 // `style` is the notation of its numbers, which is German even on the English page.
@@ -59,16 +58,6 @@ pub fn step_name(line: Line, step: Size, language: Language) -> Text {
 fn english_step(line: Line, step: Size) -> Text {
   name = step_name(line, step, :english)
   if line.adjustments[step].reason.is_empty() { name.lower_ascii() } else { name }
-}
-
-// The words that come before a basis on the invoice.
-pub fn basis_lead(percent: Percent?) -> Text {
-  if percent is some(share) { "{notation.percent(share)} of " } else { "Flat sum, on a basis of " }
-}
-
-// What stands in their place, if a percentage has no basis.
-pub fn without_basis(percent: Noted<Fine>) -> Text {
-  "{notation.noted_percent(percent)}, with no basis"
 }
 
 fn adjustment_name(invoice: Invoice, at: Size, language: Language) -> Text {

@@ -4,7 +4,6 @@ import ../rules/audit { Entry }
 import ../rules/formula { Formula, Pricing, Step, Term }
 import ../rules/report { Report }
 import ../rules/shortcut { Shortcut, total_used }
-import ../rules/unchecked { bare_percent_of }
 import ./names { english_name }
 import ./notation
 
@@ -16,7 +15,7 @@ pub Row is fields.Fields
 // If the figure skips an input, what takes that input's place is worked out first.
 pub fn working(report: Report, entry: Entry) -> List<Row> {
   if entry.figure.is_basis_taken_as_stated()
-      or bare_percent_of(entry.figure.role, report.invoice) is not none {
+      or report.invoice.method_of(entry.figure.role) is some(:bare_percent(_)) {
     return [fact_row("Taken as stated", notation.amount(entry.stated()))]
   }
 
