@@ -48,10 +48,6 @@ pub data Figure {
 
 pub fn Figure.is_worked_out(self) -> Bool { @role is :line_amount(_) and @source is none }
 
-pub fn Figure.is_basis_taken_as_stated(self) -> Bool {
-  @role is :line_basis(_, _) | :basis(_) and @formula.step is :given(_)
-}
-
 // The figure's formula by each of its ways, beginning with the one that it takes.
 pub fn Figure.formulas(self) -> List<Formula> {
   claim result == formulas_of(self)

@@ -23,7 +23,7 @@ pub fn Quote.pricing(self) -> Pricing {
 
 pub type AdjustmentKind = discount | charge
 
-// How a discount or a charge is figured.
+// How a discount or a charge is figured. footing.stet says whether that can be checked.
 pub type Method =
   // UBL and CII may state a basis even for a flat sum.
   | flat(basis: Amount?)

@@ -127,16 +127,6 @@ pub fn Report.carried_count(self) -> Int {
   @audit.entries.count(entry => entry.verdict == :carried)
 }
 
-// The positions of the bases that follow from nothing on the invoice.
-pub fn Report.bases_taken_as_stated(self) -> List<Size> {
-  var found = List<Size>()
-  for at, entry in @audit.entries {
-    if entry.figure.is_basis_taken_as_stated() { found.push(at) }
-  }
-
-  found
-}
-
 // How much a mistake adds to the amount due.
 pub fn Report.effect_on_due(self, trace: Trace) -> Euros {
   due = @position(:total(:due)) else panic("every invoice has an amount due")

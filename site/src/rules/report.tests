@@ -10,6 +10,7 @@ import ../testing/standard_printer { comment_for, print_standard, standard_repor
 import ../testing/standard_supplier as standard
 import ./audit { Verdict }
 import ./cause { likely_cause }
+import ./footing { bases_taken_as_stated }
 
 // No slips add up to this, so nothing explains it by chance.
 const glaring_cents = 100_000_000
@@ -176,9 +177,8 @@ test "in UBL and CII, any mix of faults gets the figures and verdicts of a plain
   }
 
   calculated = seen.order.calculated_roles()
-  expect report.bases_taken_as_stated().map(at => report.entry_at(at).figure.role)
-    == seen.order.roles()
-      .filter(role => role is :basis(_) | :line_basis(_, _) and not calculated.has(role))
+  expect bases_taken_as_stated(report) == seen.order.roles()
+    .filter(role => role is :basis(_) | :line_basis(_, _) and not calculated.has(role))
 }
 
 test "an invoice gets the same figures, verdicts, costs and causes in UBL as in CII" (

@@ -1,7 +1,6 @@
 // The verdict on the whole invoice, with each mistake and what it costs.
 import icons { Icon }
-import ../rules/figure { Role }
-import ../rules/invoice { Invoice }
+import ../rules/footing { bases_taken_as_stated, flat_sum_bases }
 import ../rules/report { Report }
 import ../rules/trace { Trace }
 import ../words/explanation { describe_effect, explain_slip, headline }
@@ -82,31 +81,18 @@ view Mistake(report: Report, trace: Trace, number: Int) {
 
 // Nothing has checked these either, but no amount rests on them.
 view FlatSumBases(report: Report) {
-  live all_bases = report.bases_taken_as_stated()
-  live bases =
-    @all_bases.filter(at => is_for_flat_sum(report.entry_at(at).figure.role, report.invoice))
+  live bases = flat_sum_bases(report)
 
-  for at in @bases[..min(@bases.size, most_bases_named)] {
-    entry = report.entry_at(at)
+  for role in @bases[..min(@bases.size, most_bases_named)] key role {
     <p class="flat-basis" data-standing="given">
-      <FigureButton role={entry.figure.role} class="basis">
-        {english_name(entry.figure.role, report.invoice)}
-      </FigureButton>
-      ": {notation.euros(entry.stated())} is taken as stated, since it follows from nothing else on the invoice."
+      <FigureButton role={role} class="basis">{english_name(role, report.invoice)}</FigureButton>
+      ": {notation.euros(report.entry(role).stated())} is taken as stated, since it follows from nothing else on the invoice."
     </p>
   }
   if @bases.size > most_bases_named {
     <p class="flat-basis">
-      "In all, {@all_bases.size} bases are taken as stated. Each is marked on the invoice."
+      "In all, {bases_taken_as_stated(report).size} bases are taken as stated. Each is marked on the invoice."
     </p>
-  }
-}
-
-fn is_for_flat_sum(basis: Role, invoice: Invoice) -> Bool {
-  match basis {
-    :line_basis(at, step) => invoice.lines[at].adjustments[step].method is :flat(_)
-    :basis(at) => invoice.adjustments[at].method is :flat(_)
-    else => false
   }
 }
 

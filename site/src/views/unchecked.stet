@@ -1,8 +1,8 @@
 // The warning that goes with the recomputed amounts, if they rest on something unchecked.
+import ../rules/footing { unchecked_in }
 import ../rules/report { Report }
-import ../rules/unchecked { unchecked_in }
-import ../words/names { english_name }
 import ../words/kept { english_kept }
+import ../words/names { english_name }
 import ./amount { FigureButton }
 
 const most_named = 3

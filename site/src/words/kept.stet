@@ -1,5 +1,5 @@
 // Says what's kept of an unchecked discount or charge, and why.
-import ../rules/unchecked { Kept }
+import ../rules/footing { Kept }
 import ./notation { Language, euros, noted_percent }
 
 pub fn english_kept(kept: Kept, style: Language = :german) -> Text {

@@ -2,10 +2,10 @@
 import ../rules/audit { Entry }
 import ../rules/cause { Cause, likely_cause }
 import ../rules/figure { Role }
+import ../rules/footing { Unchecked, unchecked_in }
 import ../rules/formula { Pricing, Term }
 import ../rules/money { Euros }
 import ../rules/report { Report }
-import ../rules/unchecked { Unchecked, unchecked_in }
 import ./causes { english_cause, german_cause }
 import ./kept { english_kept, german_kept }
 import ./names { english_name, german_name }

@@ -1,6 +1,7 @@
 // A figure's calculation, written out row by row. Every rounding has a row of its own.
 import fields
 import ../rules/audit { Entry }
+import ../rules/footing { lacks_working }
 import ../rules/formula { Formula, Pricing, Step, Term }
 import ../rules/report { Report }
 import ../rules/shortcut { Shortcut, total_used }
@@ -14,8 +15,7 @@ pub Row is fields.Fields
 
 // If the figure skips an input, what takes that input's place is worked out first.
 pub fn working(report: Report, entry: Entry) -> List<Row> {
-  if entry.figure.is_basis_taken_as_stated()
-      or report.invoice.method_of(entry.figure.role) is some(:bare_percent(_)) {
+  if lacks_working(entry.figure, report) {
     return [fact_row("Taken as stated", notation.amount(entry.stated()))]
   }
 
