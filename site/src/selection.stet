@@ -46,7 +46,7 @@ pub fn clear() { @selected = none }
 pub fn Selection.source(self, report: Report) -> Source? {
   at = try report.position(@role)
   match @part {
-    :amount => report.entry_at(at).figure.source
+    :amount => report.entry_at(at).figure.source()
     :quantity => quote_of(@role, report)?.quantity.source
     :price => quote_of(@role, report)?.price.source
     :list_price => (try list_price_of(@role, report)).price?.source

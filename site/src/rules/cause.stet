@@ -27,7 +27,7 @@ spec fn gives_stated(cause: Cause, report: Report, entry: Entry) -> Bool {
   if any term in terms { term.figure >= report.audit.entries.size } { return false }
   (stated, meant) = (entry.figure.stated.units, entry.from_stated.units)
   match cause {
-    :group_missing => entry.figure.source is none
+    :group_missing => entry.figure.presence == :missing
     :other_price_base(_, _) | :unit_price_rounded => match step {
       :priced(pricing) => prices_at(cause, pricing, stated)
       // The line's amount is one of the parts, and is off by just as much as the net is.
@@ -90,7 +90,7 @@ pub fn likely_cause(report: Report, entry: Entry) -> Cause? {
   }
 
   if entry.verdict != :mistake { return none }
-  if entry.figure.source is none { return :group_missing }
+  if entry.figure.presence == :missing { return :group_missing }
   if entry.figure.role is :tax(rate) and is_taxed_by_item(report, rate, entry.stated()) {
     return :tax_by_item
   }
@@ -134,7 +134,7 @@ fn cause_in_unstated_amount(report: Report, entry: Entry) -> Cause? {
   first = try entry.figure.formula.terms.first()
   amount = report.entry_at(first.figure).figure
   :priced(pricing) = amount.formula.step else return none
-  if first.is_subtracted or not amount.is_worked_out() { return none }
+  if first.is_subtracted or amount.presence != :worked_out { return none }
 
   used = try Money.of(amount.stated + entry.own_error())
   if is_misrounded(amount.formula.step.exact(0), used) {

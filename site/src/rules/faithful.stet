@@ -1,6 +1,6 @@
 // What it means for a figure's formula to say the same as arithmetic.stet. Only claims use this.
 import ./arithmetic { Reading, Way, cents, worked_out }
-import ./figure { Figure, Role, formulas_of }
+import ./figure { Figure, Presence, Role, formulas_of }
 import ./formula { Formula, Term, cents_after }
 import ./invoice { Invoice }
 import ./statement { amount_for }
@@ -8,7 +8,12 @@ import ./statement { amount_for }
 // The figure has the value and the source that the invoice gives it.
 pub spec fn is_as_stated(figure: Figure, invoice: Invoice) -> Bool {
   figure.stated.units == cents(invoice, figure.role, :stated)
-    and figure.source == amount_for(invoice, figure.role)?.source
+    and figure.presence == presence_of(figure.role, invoice)
+}
+
+spec fn presence_of(role: Role, invoice: Invoice) -> Presence {
+  if amount_for(invoice, role) is some(amount) { return :stated(amount.source) }
+  if role is :line_amount(_) { :worked_out } else { :missing }
 }
 
 pub spec fn are_faithful(figures: [Figure], invoice: Invoice) -> Bool {

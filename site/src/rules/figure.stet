@@ -29,6 +29,14 @@ pub fn Role.of_basis(self) -> Role {
 // Where an element stands in the XML. `start` and `end` are byte offsets, and lines count from 1.
 pub data Source { path: Text, line: Int, start: Size, end: Size }
 
+// Whether the file states a figure.
+pub type Presence =
+  | stated(Source)
+  // The invoice leaves out the figure's tax group, which counts as stating zero.
+  | missing
+  // It's a line's amount, for which UBL and CII have no element.
+  | worked_out
+
 pub data Figure {
   role: Role,
   stated: Money,
@@ -36,9 +44,7 @@ pub data Figure {
   // The terms of each other honest way to this figure. They all agree unless an earlier figure is
   // wrong, and the supplier mustn't be blamed for taking any.
   other_ways: List<List<Term>> = [],
-  // This is none for a tax group that the invoice leaves out, which counts as stating zero, and for
-  // a line's amount that's only worked out.
-  source: Source? = none,
+  presence: Presence,
   // The rate whose base this figure belongs to, if it's a line's net amount or an adjustment.
   taxed_at: Percent? = none,
   // A discount on the whole invoice, or the sum of those, is stated as a positive amount, and is
@@ -46,7 +52,9 @@ pub data Figure {
   is_deducted: Bool = false,
 }
 
-pub fn Figure.is_worked_out(self) -> Bool { @role is :line_amount(_) and @source is none }
+pub fn Figure.source(self) -> Source? {
+  if @presence is :stated(source) { source } else { none }
+}
 
 // The figure's formula by each of its ways, beginning with the one that it takes.
 pub fn Figure.formulas(self) -> List<Formula> {

@@ -63,7 +63,7 @@ pub type Report {
 // Nobody is blamed for what they may leave out, such as a line's amount or the sum of the charges.
 pub proof fn only_a_tax_group_is_missed(report: Report) {
   claim every entry in report.audit.entries {
-    if entry.is_wrong() and entry.figure.source is none {
+    if entry.is_wrong() and entry.figure.presence is not :stated(_) {
       entry.figure.role is :tax_base(_) | :tax(_)
     }
   }

@@ -191,7 +191,10 @@ test "an invoice gets the same figures, verdicts, costs and causes in UBL as in 
   for at, entry in ubl.audit.entries {
     var twin = copy cii.entry_at(at)
     expect likely_cause(ubl, entry) == likely_cause(cii, twin)
-    twin.figure.source = entry.figure.source
+    if twin.figure.presence is :stated(_) and entry.figure.presence is :stated(_) {
+      twin.figure.presence = entry.figure.presence
+    }
+
     expect twin == entry
   }
 }
@@ -207,11 +210,11 @@ test "in UBL and CII, each figure leads to the very element that states it" (
     var role = entry.figure.role
     if role is :line_amount(at) {
       step = seen.order.items[at].extras.find_where(extra => extra.basis == standard.Basis.amount)
-      expect entry.figure.is_worked_out() == (step is none)
+      expect (entry.figure.presence == :worked_out) == (step is none)
       role = :line_basis(at, step else continue)
     }
 
-    source = entry.figure.source else panic("the file states it")
+    source = entry.figure.source() else panic("the file states it")
     expect xml[source.start..source.end].cut_text("</").0.ends_with(comment_for(sent, role))
     expect source.line == xml[..source.start].bytes.count(byte => byte == '\n') + 1
   }

@@ -31,7 +31,7 @@ spec fn has_none_past(skipped: Term, stated: Money, formula: Formula, earlier: [
 // An input's own formula, by each of its ways. A missing group's tax is taken of the items at its
 // rate.
 spec fn afresh(input: Figure, earlier: [Entry]) -> [Formula] {
-  is_missing_tax = input.role is :tax(_) and input.source is none
+  is_missing_tax = input.role is :tax(_) and input.presence == :missing
   made_like = if is_missing_tax and input.formula.terms is [base] {
     earlier.get(base.figure)?.figure else input
   } else {
@@ -108,7 +108,7 @@ fn shortcut_past(skipped: Term, audit: Audit, figure: Figure, total: i128) -> Sh
 fn stand_ins(input: Figure, entries: [Entry]) -> List<Formula> {
   claim result == afresh(input, entries)
 
-  if input.role is :tax(_) and input.source is none and input.formula.terms is [base] {
+  if input.role is :tax(_) and input.presence == :missing and input.formula.terms is [base] {
     entries[base.figure].figure.formulas().map(way => Formula { ..way, step: input.formula.step })
   } else {
     input.formulas()

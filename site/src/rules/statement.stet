@@ -88,8 +88,8 @@ pub spec fn has_figure(invoice: Invoice, role: Role) -> Bool {
 // The figure has the amount's value and its source. One that's left out counts as zero.
 pub spec fn repeats(figure: Figure, amount: Amount?) -> Bool {
   match amount {
-    some(stated) => figure.stated == stated.value and figure.source == stated.source
-    none => figure.stated == 0 and figure.source is none
+    some(stated) => figure.stated == stated.value and figure.presence == :stated(stated.source)
+    none => figure.stated == 0 and figure.presence == :missing
   }
 }
 

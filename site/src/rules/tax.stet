@@ -153,5 +153,8 @@ fn rates_in_use(items: [Figure], groups: Map<Percent, TaxGroup>) -> Set<Percent>
 }
 
 fn group_figure(role: Role, amount: Amount?, formula: Formula) -> Figure {
-  Figure { role, stated: amount?.value else 0, formula, source: amount?.source }
+  match amount {
+    some(it) => Figure { role, stated: it.value, formula, presence: :stated(it.source) }
+    none => Figure { role, stated: 0, formula, presence: :missing }
+  }
 }

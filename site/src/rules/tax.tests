@@ -1,14 +1,11 @@
-import ./formula { Pricing }
+import ../testing/bare_figures { item }
 
-fn item(rate: Percent) -> Figure {
-  formula = Formula { step: :priced(Pricing { quantity: 1, price: 1 }) }
-  Figure { role: :line_net(0), stated: 1, formula, taxed_at: rate }
-}
+fn taxed_item(rate: Percent) -> Figure { Figure { ..item(1, 1), taxed_at: rate } }
 
 test "each rate gets one base and one tax, though the invoice states neither" {
-  figures = tax_figures([item(19), item(7), item(19)], Map())
+  figures = tax_figures([taxed_item(19), taxed_item(7), taxed_item(19)], Map())
   expect figures.map(figure => figure.role) == [:tax_base(19), :tax(19), :tax_base(7), :tax(7)]
   inputs = figures.map(figure => figure.formula.terms.map(term => "{term.figure}").join("+"))
   expect inputs == ["0+2", "3", "1", "5"]
-  expect figures.all(figure => figure.stated == 0 and figure.source is none)
+  expect figures.all(figure => figure.stated == 0 and figure.presence == :missing)
 }

@@ -63,7 +63,7 @@ fn Worksheet.add(
     stated: amount.value,
     formula,
     other_ways,
-    source: amount.source,
+    presence: :stated(amount.source),
     taxed_at,
     is_deducted,
   }
@@ -82,7 +82,7 @@ fn Worksheet.add(
     stated: amount.value,
     formula,
     other_ways,
-    source: amount.source,
+    presence: :stated(amount.source),
     taxed_at,
     is_deducted,
   })
@@ -159,6 +159,7 @@ fn Worksheet.add_line_amount(edit self, at: Size, line: Line) -> Term {
     role: :line_amount(at),
     stated: formula.step.apply(0) else fail TooLarge {},
     formula,
+    presence: :worked_out,
   }
 
   proof ways_are_faithful(figure, @figures, @invoice)

@@ -1,17 +1,20 @@
 // Bare figures, for tests that need no invoice.
-import ../rules/figure { Figure }
+import ../rules/figure { Figure, Presence, Source }
 import ../rules/formula { Formula, Pricing, Step, Term }
 import ../rules/money { Money, Number }
+
+const presence: Presence = :stated(Source { path: "/Invoice", line: 1, start: 0, end: 0 })
 
 pub fn item(stated: Money, price: Number) -> Figure {
   Figure {
     role: :line_net(0),
     stated,
     formula: Formula { step: :priced(Pricing { quantity: 1, price }) },
+    presence,
   }
 }
 
 pub fn derived(stated: Money, inputs: [Size], step: Step = :sum) -> Figure {
   terms = inputs.map(figure => Term { figure })
-  Figure { role: :total(:net), stated, formula: Formula { step, terms } }
+  Figure { role: :total(:net), stated, formula: Formula { step, terms }, presence }
 }

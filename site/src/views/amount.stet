@@ -12,8 +12,7 @@ import ./marks { Mark, standing_of }
 const digit_pixels = 8
 
 pub fn stated_text(entry: Entry) -> Text {
-  is_missing = entry.figure.source is none and not entry.figure.is_worked_out()
-  if is_missing { "missing" } else { notation.amount(entry.stated()) }
+  if entry.figure.presence == :missing { "missing" } else { notation.amount(entry.stated()) }
 }
 
 // The room that the longest of these amounts needs. No amount may ever be cut short.

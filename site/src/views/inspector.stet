@@ -52,12 +52,10 @@ view Finding(report: Report, at: Size) {
   entry = report.entry_at(at)
 
   <p class="comparison">
-    if entry.figure.is_worked_out() {
-      "Worked out as " <b>{notation.euros(entry.stated())}</b>
-    } else if entry.figure.source is none {
-      "Not stated"
-    } else {
-      "Stated " <b>{notation.euros(entry.stated())}</b>
+    match entry.figure.presence {
+      :stated(_) => { "Stated " <b>{notation.euros(entry.stated())}</b> }
+      :worked_out => { "Worked out as " <b>{notation.euros(entry.stated())}</b> }
+      :missing => "Not stated"
     }
     if entry.is_wrong() { ", should be " <b>{notation.euros(entry.correct)}</b> }
   </p>

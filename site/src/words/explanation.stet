@@ -20,7 +20,7 @@ fn explain_right(report: Report, entry: Entry) -> Str {
   formula = entry.figure.formula
   if formula.step is :given(_) {
     "Nothing on the invoice can confirm this amount, so compare it with your own records."
-  } else if entry.figure.is_worked_out() {
+  } else if entry.figure.presence == :worked_out {
     "The file doesn't state this amount, so it's worked out from the quantity and the price."
   } else if entry.from_stated != entry.correct {
     "This is the right amount, though a figure that leads to it is wrong. That mistake wasn't carried here."

@@ -83,7 +83,7 @@ fn Writer.opening(self) -> List<Text> {
 fn Writer.mistake(self, entry: Entry) -> Text {
   (stated, computed) = (@euros(entry.stated()), @euros(entry.from_stated))
   var sentences = List<Text>()
-  if entry.figure.source is not none {
+  if entry.figure.presence is :stated(_) {
     sentences.push(@pick("Ausgewiesen sind {stated}.", "The invoice states {stated}."))
   }
 
@@ -153,7 +153,7 @@ fn Writer.sum(self, terms: [Term]) -> Text {
   for at, term in terms {
     if term.is_subtracted { text += " − " } else if at > 0 { text += " + " }
     part = @report.entry_at(term.figure).figure
-    text += if part.is_worked_out() and part.formula.step is :priced(pricing) {
+    text += if part.presence == :worked_out and part.formula.step is :priced(pricing) {
       @product(pricing)
     } else {
       @euros(part.stated)
