@@ -47,14 +47,8 @@ pub fn Node.next_to_unfold(self, report: Report, selected: Role?) -> Role {
 }
 
 pub fn item_of(role: Role) -> Item? {
-  match role {
-    :line_amount(at) | :line_basis(at, _) | :line_adjustment(at, _) | :line_net(at) => Item {
-      section: :lines,
-      at,
-    }
-    :basis(at) | :adjustment(at) => Item { section: :adjustments, at }
-    :tax_base(_) | :tax(_) | :total(_) => none
-  }
+  if role.line() is some(at) { return Item { section: :lines, at } }
+  if role is :basis(at) | :adjustment(at) { Item { section: :adjustments, at } } else { none }
 }
 
 fn subject_of(role: Role, shown: [Item]) -> Subject {

@@ -37,6 +37,7 @@ fn read_simplified(root: Element) -> Invoice {
   check_format(root)
 
   Invoice {
+    format: :own,
     number: required_text(root, "Number"),
     issued_on: read_date(root.required("IssueDate")),
     payment_terms: read_due_date(root),

@@ -32,6 +32,7 @@ pub fn read_standard(root: Node) -> Invoice {
   }
 
   invoice = Invoice {
+    format: :standard,
     number: root.required_text(:number),
     issued_on: date_of(root.required(:issued_on)),
     payment_terms: read_payment_terms(root),

@@ -17,6 +17,14 @@ pub type Role =
   | tax(Percent)
   | total(Total)
 
+// The position of the line that the figure belongs to, if it belongs to one.
+pub fn Role.line(self) -> Size? {
+  match self {
+    :line_amount(at) | :line_basis(at, _) | :line_adjustment(at, _) | :line_net(at) => at
+    :basis(_) | :adjustment(_) | :tax_base(_) | :tax(_) | :total(_) => none
+  }
+}
+
 // The role that a discount's or a charge's basis has, if that's a figure of its own.
 pub fn Role.of_basis(self) -> Role {
   match self {

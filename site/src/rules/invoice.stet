@@ -102,7 +102,11 @@ pub data PaymentTerms {
   due_on: Noted<time.Date>?,
 }
 
+// The page's own simplified format, or either of the standard's two syntaxes, UBL and CII.
+pub type Format = own | standard
+
 pub data Invoice {
+  format: Format,
   number: Text,
   issued_on: time.Date,
   delivered_on: time.Date? = none,

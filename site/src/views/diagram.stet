@@ -113,8 +113,8 @@ view FigureBox(report: Report, role: Role) {
 fn may_not_fit(role: Role, report: Report) -> Bool {
   match role {
     :basis(_) | :adjustment(_) | :total(:discounts | :charges) => true
-    :line_amount(at) | :line_basis(at, _) | :line_adjustment(at, _) =>
-      report.invoice.lines[at].amount is none
+    :line_amount(_) | :line_basis(_, _) | :line_adjustment(_, _) =>
+      report.invoice.format == :standard
     :line_net(at) => report.invoice.lines[at].number != "{at + 1}"
     else => false
   }

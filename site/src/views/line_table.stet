@@ -2,7 +2,7 @@
 import fields
 import extra/data_table
 import ../rules/figure { Role }
-import ../rules/invoice { Line }
+import ../rules/invoice { Format, Line }
 import ../rules/report { Report }
 import ../words/names { step_name }
 import ../words/notation
@@ -15,16 +15,26 @@ const paper_pixels = 575
 pub data LineRow { at: Size, description: Text }
 pub LineRow is fields.Fields
 
+// In the page's own format, a line has one discount at most, which stands beside it in columns. One
+// in UBL or CII may have many discounts and charges, so they stand below it.
+type Arrangement = no_adjustments | beside | below
+
+fn arrangement_of(line: Line, format: Format) -> Arrangement {
+  if line.adjustments.is_empty() { return :no_adjustments }
+  if format == :own { :beside } else { :below }
+}
+
 fn columns_for(report: Report) -> List<data_table.Column> {
   // Beside its amount, a cell has a mark, and a discount also has its percentage. If that's
   // long, the amount goes below it.
   width = amount_pixels(report.audit.entries) + 34
-  has_no_discounts = report.invoice.lines.all(line => line.amount is none)
+  invoice = report.invoice
+  has_none_beside = invoice.lines.all(line => arrangement_of(line, invoice.format) != :beside)
 
   [
     data_table.column("description", "Item", sortable: false, cell_class: "wrap"),
-    amount_column("amount", "Amount", width, has_no_discounts),
-    amount_column("discount", "Discount", width + 30, has_no_discounts),
+    amount_column("amount", "Amount", width, has_none_beside),
+    amount_column("discount", "Discount", width + 30, has_none_beside),
     amount_column("net", "Net €", width, false),
   ]
 }
@@ -62,6 +72,7 @@ view Cell(report: Report, at: Size, field: Str) {
   line = report.invoice.lines.get(at) else return
 
   priced: Role = if line.adjustments.is_empty() { :line_net(at) } else { :line_amount(at) }
+  arrangement = arrangement_of(line, report.invoice.format)
 
   match field {
     "description" => <div class="item">
@@ -74,12 +85,12 @@ view Cell(report: Report, at: Size, field: Str) {
         <small><ListPriceText list={list} role={priced}/></small>
       }
       for number, note in line.notes key number { <small>{note}</small> }
-      if line.amount is none and not line.adjustments.is_empty() {
+      if arrangement == :below {
         <Steps report={report} line={line} at={at}/>
       }
     </div>
-    "amount" => if line.amount is not none { <Amount report={report} role={:line_amount(at)}/> }
-    "discount" => if line.amount is not none and line.adjustments is [discount] {
+    "amount" => if arrangement == :beside { <Amount report={report} role={:line_amount(at)}/> }
+    "discount" => if arrangement == :beside and line.adjustments is [discount] {
       if discount.method is :percent_of_goods(percent) {
         <small class="rate">{notation.percent(percent)}</small>
       }
@@ -89,8 +100,6 @@ view Cell(report: Report, at: Size, field: Str) {
   }
 }
 
-// A line in UBL or CII may have many discounts and charges, so they stand below it and not beside
-// it.
 view Steps(report: Report, line: Line, at: Size) {
   <dl class="steps">
     <div><dt>"Amount"</dt><dd><Amount report={report} role={:line_amount(at)}/></dd></div>

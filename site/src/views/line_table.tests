@@ -1,4 +1,6 @@
 import test_tabs { BrowserTab, css, open_tab, wait }
+import ../reading/syntax { Syntax }
+import ../samples { Sample }
 import ../testing/own_invoices { long_invoice_xml }
 import ../testing/page_steps { editor, inspect, open_xml }
 import ../testing/real_invoice { elements_of, real_xml }
@@ -86,4 +88,14 @@ test "the page stays where it is while any long list scrolls, down or up" {
     wait(100ms)
     expect page_offset(tab) == offset
   }
+}
+
+test "a discount stands beside its line in the page's own format, and below it in UBL and CII" {
+  (xml, headings, below) = each(
+    ("{Sample.clean.xml}", "Item Amount Discount Net €", 0),
+    (long_invoice_xml(1, []), "Item Net €", 0),
+    (real_xml(each(Syntax.all)), "Item Net €", 1),
+  )
+  tab = open_xml(xml)
+  expect tab.texts(css(".lines th")).join(" ") == headings and tab.count(css(".steps")) == below
 }

@@ -111,11 +111,8 @@ fn Writer.mistake(self, entry: Entry) -> Text {
 }
 
 fn Writer.heading(self, role: Role) -> Text {
-  match role {
-    :line_amount(at) | :line_basis(at, _) | :line_adjustment(at, _) | :line_net(at) =>
-      "{@name(role)} ({@report.invoice.lines[at].description})"
-    else => @name(role)
-  }
+  at = role.line() else return @name(role)
+  "{@name(role)} ({@report.invoice.lines[at].description})"
 }
 
 // It's made from the stated figures, so the supplier can follow it on their own copy.

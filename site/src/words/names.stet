@@ -1,7 +1,7 @@
 // What the figures are called.
 import ../rules/figure { Role, Total }
 import ../rules/first_basis { basis_as_amount }
-import ../rules/invoice { AdjustmentKind, Invoice, Line }
+import ../rules/invoice { AdjustmentKind, Format, Invoice, Line }
 import ./notation { Language }
 
 // `style` is the notation of its numbers, which is German even on the English page.
@@ -20,7 +20,7 @@ pub fn english_name(role: Role, invoice: Invoice, style: Language = :german) -> 
 pub fn german_name(role: Role, invoice: Invoice) -> Text {
   match role {
     :line_amount(at) | :line_basis(at, _) | :line_adjustment(at, _) | :line_net(at) =>
-      "Position {invoice.lines[at].number}, {german_part(role, invoice.lines[at])}"
+      "Position {invoice.lines[at].number}, {german_part(role, invoice.lines[at], invoice.format)}"
     :basis(at) => "Grundbetrag für {adjustment_name(invoice, at, :german)}"
     :adjustment(at) => adjustment_name(invoice, at, :german)
     :tax_base(rate) => "Bemessungsgrundlage {notation.percent(rate)}"
@@ -38,11 +38,11 @@ fn english_part(role: Role, line: Line) -> Text {
   }
 }
 
-fn german_part(role: Role, line: Line) -> Text {
+fn german_part(role: Role, line: Line, format: Format) -> Text {
   match role {
     :line_amount(_) if basis_as_amount(line) is some(step) =>
       "Grundbetrag für {step_name(line, step, :german)}"
-    :line_amount(_) => if line.amount is none { "Menge mal Preis" } else { "Betrag vor Rabatt" }
+    :line_amount(_) => if format == :own { "Betrag vor Rabatt" } else { "Menge mal Preis" }
     :line_basis(_, step) => "Grundbetrag für {step_name(line, step, :german)}"
     :line_adjustment(_, step) => step_name(line, step, :german)
     else => "Nettobetrag"
