@@ -5,7 +5,7 @@ import ../testing/standard_invoices { simple_invoice }
 import ../testing/standard_printer { print_standard }
 import ../testing/standard_supplier { Order, bill }
 import ../testing/standard_xml { Category, TestAdjustment, TestGroup, TestInvoice }
-import ../words/names { english_name, german_name }
+import ../words/names { figure_name }
 import ./reader { read_invoice }
 import ./syntax { Syntax }
 
@@ -19,9 +19,9 @@ test "a plain invoice is read, and adds up" {
   invoice = read_invoice(simple_invoice().xml(each(Syntax.all)))
   expect invoice.number == "T-1" and "{invoice.issued_on}" == "2026-12-01"
   expect invoice.seller.name == "Seller" and invoice.buyer.name == "Buyer"
-  expect english_name(:line_net(0), invoice) == "Line 10 net"
-  expect english_name(:adjustment(0), invoice) == "Charge"
-  expect german_name(:adjustment(0), invoice) == "Zuschlag"
+  expect figure_name(:line_net(0), invoice, :page) == "Line 10 net"
+  expect figure_name(:adjustment(0), invoice, :page) == "Charge"
+  expect figure_name(:adjustment(0), invoice, :german_letter) == "Zuschlag"
   report = Report(invoice)
   expect report.traces.is_empty() and report.entry(:total(:due)).correct == 166.60
 }

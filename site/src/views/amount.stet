@@ -5,20 +5,20 @@ import ../rules/figure { Role }
 import ../rules/invoice { ListPrice, Quote }
 import ../rules/report { Report }
 import ../selection { Part, Selection }
-import ../words/names { english_name }
-import ../words/notation
+import ../words/names { figure_name }
+import ../words/notation { page_notation }
 import ./marks { Mark, standing_of }
 
 const digit_pixels = 8
 
 pub fn stated_text(entry: Entry) -> Text {
-  if entry.figure.presence == :missing { "missing" } else { notation.amount(entry.stated()) }
+  if entry.figure.presence == :missing { "missing" } else { page_notation.amount(entry.stated()) }
 }
 
 // The room that the longest of these amounts needs. No amount may ever be cut short.
 pub fn amount_pixels(entries: [Entry]) -> Int {
   largest = entries.map(entry => max(entry.stated().abs(), entry.correct.abs())).max() else 0
-  number_pixels(notation.amount(-largest))
+  number_pixels(page_notation.amount(-largest))
 }
 
 pub fn number_pixels(number: Str) -> Int { number.char_count() * digit_pixels }
@@ -34,14 +34,14 @@ pub view Amount(report: Report, role: Role) {
       role={role}
       is_on_invoice
       class="stated"
-      aria-label="{english_name(role, report.invoice)}: {text}. {standing.label}"
+      aria-label="{figure_name(role, report.invoice, :page)}: {text}. {standing.label}"
     >
       {text}
     </FigureButton>
     <Mark standing={standing} number={report.mistake_number(role)}/>
     if entry.is_wrong() {
       <span class="sr-only">"should be"</span>
-      <span class="correction">{notation.amount(entry.correct)}</span>
+      <span class="correction">{page_notation.amount(entry.correct)}</span>
     }
   </span>
 }
@@ -49,11 +49,11 @@ pub view Amount(report: Report, role: Role) {
 // `role` is the figure that the quantity and the price go into.
 pub view QuoteText(quote: Quote, role: Role) {
   <FigureButton role={role} part={:quantity} is_on_invoice class="factor">
-    {notation.number(quote.quantity.value)}
+    {page_notation.number(quote.quantity.value)}
   </FigureButton>
   " {quote.unit} at "
   <FigureButton role={role} part={:price} is_on_invoice class="factor">
-    "{notation.price(quote.price.value)} €"
+    "{page_notation.price(quote.price.value)} €"
   </FigureButton>
   if quote.per > 1 { " per {quote.per}" }
 }
@@ -63,13 +63,13 @@ pub view ListPriceText(list: ListPrice, role: Role) {
   if list.price is some(price) {
     " "
     <FigureButton role={role} part={:list_price} is_on_invoice class="factor">
-      "{notation.price(price.value)} €"
+      "{page_notation.price(price.value)} €"
     </FigureButton>
   }
   if list.change is some(change) {
     if change.kind == :discount { " less " } else { " plus " }
     <FigureButton role={role} part={:price_change} is_on_invoice class="factor">
-      "{notation.price(change.amount.value)} €"
+      "{page_notation.price(change.amount.value)} €"
     </FigureButton>
   }
   if list.per > 1 { " per {list.per}" }

@@ -4,8 +4,8 @@ import extra/data_table
 import ../rules/booking { Booking, Row, booking_for }
 import ../rules/invoice { Invoice }
 import ../rules/report { Report }
-import ../words/names { english_name }
-import ../words/notation
+import ../words/names { figure_name }
+import ../words/notation { page_notation }
 import ./amount { number_pixels }
 import ./unchecked { UncheckedWarning }
 
@@ -26,13 +26,13 @@ pub data RowText {
 pub RowText is fields.Fields
 
 fn row_text(row: Row, at: Size, invoice: Invoice) -> RowText {
-  rate = notation.percent(row.rate)
+  rate = page_notation.percent(row.rate)
   direction = if row.shift() > 0 { "up" } else { "down" }
   RowText {
     at,
     name: match row.role {
       :line_net(line) => "Line {invoice.lines[line].number}, {invoice.lines[line].description}"
-      else => english_name(row.role, invoice)
+      else => figure_name(row.role, invoice, :page)
     },
     note: if row.shift() == 0 {
       ""
@@ -40,9 +40,9 @@ fn row_text(row: Row, at: Size, invoice: Invoice) -> RowText {
       "VAT rounded {direction}, to match the total at {rate}"
     },
     rate,
-    net: notation.amount(row.net),
-    vat: notation.amount(row.vat),
-    gross: notation.amount(row.gross()),
+    net: page_notation.amount(row.net),
+    vat: page_notation.amount(row.vat),
+    gross: page_notation.amount(row.gross()),
   }
 }
 
@@ -50,9 +50,9 @@ fn sums_text(booking: Booking) -> RowText {
   RowText {
     at: booking.rows.size,
     name: "Sums",
-    net: notation.amount(booking.net),
-    vat: notation.amount(booking.vat),
-    gross: notation.amount(booking.gross),
+    net: page_notation.amount(booking.net),
+    vat: page_notation.amount(booking.vat),
+    gross: page_notation.amount(booking.gross),
   }
 }
 

@@ -6,7 +6,7 @@ import ../diagram/layout { Layout, box_height, box_width, lay_out }
 import ../rules/figure { Role }
 import ../rules/report { Report }
 import ../selection
-import ../words/names { english_name }
+import ../words/names { figure_name }
 import ./amount { FigureButton, amount_pixels, stated_text }
 import ./marks { Mark, Standing, standing_of }
 
@@ -60,7 +60,8 @@ fn line_name_pixels(report: Report) -> Int {
 // A base's name ends in its rate, which mustn't be cut short either.
 fn rate_name_pixels(report: Report) -> Int {
   bases = report.audit.entries.map(entry => entry.figure.role).filter(role => role is :tax_base(_))
-  (bases.map(role => english_name(role, report.invoice).char_count()).max() else 0) * letter_pixels
+  (bases.map(role => figure_name(role, report.invoice, :page).char_count()).max() else 0)
+    * letter_pixels
 }
 
 fn key_of(node: Node) -> Text {
@@ -98,7 +99,7 @@ view FigureBox(report: Report, role: Role) {
   entry = report.entry(role)
   standing = standing_of(report, role)
 
-  name = english_name(role, report.invoice)
+  name = figure_name(role, report.invoice, :page)
   tip = if may_not_fit(role, report) { some(name) } else { none }
 
   <FigureButton role={role} class="box" data-standing={standing.name} data-tip={tip}>

@@ -7,8 +7,8 @@ import ../rules/figure { Role, Source }
 import ../rules/report { Report }
 import ../selection { Selection }
 import ../words/explanation { explain }
-import ../words/names { english_name }
-import ../words/notation
+import ../words/names { figure_name }
+import ../words/notation { page_notation }
 import ../words/working { working }
 import ./amount { number_pixels }
 import ./marks { Mark, standing_of }
@@ -31,7 +31,7 @@ pub view Inspector(report: Report, xml: Str, selected: Selection) {
     data-standing={standing.name}
   >
     <div class="finding">
-      <h2>{english_name(selected.role, report.invoice)}</h2>
+      <h2>{figure_name(selected.role, report.invoice, :page)}</h2>
       <p class="standing">
         <Mark standing={standing} number={report.mistake_number(selected.role)}/>
         <span>{standing.label}</span>
@@ -53,11 +53,13 @@ view Finding(report: Report, at: Size) {
 
   <p class="comparison">
     match entry.figure.presence {
-      :stated(_) => { "Stated " <b>{notation.euros(entry.stated())}</b> }
-      :worked_out => { "Worked out as " <b>{notation.euros(entry.stated())}</b> }
+      :stated(_) => { "Stated " <b>{page_notation.euros(entry.stated())}</b> }
+      :worked_out => {
+        "Worked out as " <b>{page_notation.euros(entry.stated())}</b>
+      }
       :missing => "Not stated"
     }
-    if entry.is_wrong() { ", should be " <b>{notation.euros(entry.correct)}</b> }
+    if entry.is_wrong() { ", should be " <b>{page_notation.euros(entry.correct)}</b> }
   </p>
   <p class="explanation">{explain(report, entry)}</p>
   if @origins.any(origin => origin.mistake != at) {
@@ -68,7 +70,7 @@ view Finding(report: Report, at: Size) {
           <FigureLink
             report={report}
             role={role}
-            text="{notation.signed(origin.share)} from {english_name(role, report.invoice)}"
+            text="{page_notation.signed(origin.share)} from {figure_name(role, report.invoice, :page)}"
           />
         </li>
       }

@@ -2,7 +2,7 @@ import icons { Icon }
 import widgets/dialog
 import ../rules/report { Report }
 import ../words/letter { write_letter }
-import ../words/notation { Language }
+import ../words/voice { Language }
 
 // Some mail programs cut off a longer link, and the letter with it.
 const longest_mail_link = 2000

@@ -4,8 +4,8 @@ import extra/data_table
 import ../rules/figure { Role }
 import ../rules/invoice { Format, Line }
 import ../rules/report { Report }
-import ../words/names { step_name }
-import ../words/notation
+import ../words/names { line_adjustment_name }
+import ../words/notation { page_notation }
 import ./amount { Amount, ListPriceText, QuoteText, amount_pixels }
 import ./method_text { MethodText }
 
@@ -79,7 +79,7 @@ view Cell(report: Report, at: Size, field: Str) {
       <span class="position">{line.number}</span>
       <span class="description">{line.description}</span>
       <small>
-        <QuoteText quote={line.quote} role={priced}/>" · VAT {notation.percent(line.rate)}"
+        <QuoteText quote={line.quote} role={priced}/>" · VAT {page_notation.percent(line.rate)}"
       </small>
       if line.list_price is some(list) {
         <small><ListPriceText list={list} role={priced}/></small>
@@ -92,7 +92,7 @@ view Cell(report: Report, at: Size, field: Str) {
     "amount" => if arrangement == :beside { <Amount report={report} role={:line_amount(at)}/> }
     "discount" => if arrangement == :beside and line.adjustments is [discount] {
       if discount.method is :percent_of_goods(percent) {
-        <small class="rate">{notation.percent(percent)}</small>
+        <small class="rate">{page_notation.percent(percent)}</small>
       }
       <Amount report={report} role={:line_adjustment(at, 0)}/>
     }
@@ -106,7 +106,7 @@ view Steps(report: Report, line: Line, at: Size) {
     for step, adjustment in line.adjustments key step {
       <div>
         <dt>
-          <span class="reason">{step_name(line, step, :english)}</span>
+          <span class="reason">{line_adjustment_name(line, step, :page)}</span>
           if adjustment.method is not :flat(none) {
             <span class="method">
               <MethodText

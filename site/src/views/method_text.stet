@@ -4,7 +4,7 @@ import ../rules/first_basis { basis_as_amount }
 import ../rules/invoice { Method }
 import ../rules/money { Money }
 import ../rules/report { Report }
-import ../words/notation
+import ../words/notation { page_notation }
 import ./amount { Amount, FigureButton, QuoteText }
 
 // `role` is the discount or the charge.
@@ -15,11 +15,12 @@ pub view MethodText(report: Report, role: Role, method: Method) {
       "Flat sum, on a basis of "<Basis report={report} role={role} stated={basis.value}/>
     }
     :quoted(quote) => <QuoteText quote={quote} role={role}/>
-    :percent_of_goods(percent) => "{notation.percent(percent)} of the lines at this rate"
+    :percent_of_goods(percent) => "{page_notation.percent(percent)} of the lines at this rate"
     :percent_of_basis(percent, basis) => {
-      "{notation.percent(percent)} of "<Basis report={report} role={role} stated={basis.value}/>
+      "{page_notation.percent(percent)} of "
+      <Basis report={report} role={role} stated={basis.value}/>
     }
-    :bare_percent(percent) => "{notation.noted_percent(percent)}, with no basis"
+    :bare_percent(percent) => "{page_notation.noted_percent(percent)}, with no basis"
   }
 }
 
@@ -27,7 +28,7 @@ view Basis(report: Report, role: Role, stated: Money) {
   if role is :line_adjustment(at, step) and basis_as_amount(report.invoice.lines[at]) == step {
     // The line's amount has its mark just above.
     <FigureButton role={:line_amount(at)} is_on_invoice class="factor">
-      {notation.amount(stated)}
+      {page_notation.amount(stated)}
     </FigureButton>
   } else {
     <Amount report={report} role={role.of_basis()}/>

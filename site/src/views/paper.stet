@@ -2,8 +2,8 @@
 import ../rules/figure { Role }
 import ../rules/invoice { Invoice, Party }
 import ../rules/report { Report }
-import ../words/names { english_name }
-import ../words/notation
+import ../words/names { figure_name }
+import ../words/notation { page_notation }
 import ../words/terms { payable_by, terms_lines }
 import ./amount { Amount, FigureButton }
 import ./line_table { LineTable }
@@ -55,9 +55,11 @@ view Heading(invoice: Invoice) {
     <div class="seller"><Address party={invoice.seller}/></div>
     <div class="buyer"><Address party={invoice.buyer}/></div>
     <dl class="facts">
-      <Fact label="Date" text={notation.date(invoice.issued_on)}/>
+      <Fact label="Date" text={page_notation.date(invoice.issued_on)}/>
       <Fact label="Payable by" text={payable_by(invoice.payment_terms)}/>
-      if invoice.delivered_on is some(day) { <Fact label="Delivered" text={notation.date(day)}/> }
+      if invoice.delivered_on is some(day) {
+        <Fact label="Delivered" text={page_notation.date(day)}/>
+      }
       <Fact label="Your order" text={invoice.order}/>
       <Fact label="Your VAT ID" text={invoice.buyer.vat_id}/>
       <Fact label="Your IBAN" text={invoice.buyer.iban}/>
@@ -87,7 +89,7 @@ view Totals(report: Report) {
       <Total report={report} role={:adjustment(at)}>
         <small>
           <MethodText report={report} role={:adjustment(at)} method={adjustment.method}/>
-          " · VAT {notation.percent(adjustment.rate)}"
+          " · VAT {page_notation.percent(adjustment.rate)}"
         </small>
       </Total>
     }
@@ -112,7 +114,7 @@ view Total(report: Report, role: Role, children: view(), ...div) {
   is_deducted = role == :total(:prepaid) or report.entry_at(at).figure.is_deducted
 
   <div ...>
-    <dt>{english_name(role, report.invoice)} children()</dt>
+    <dt>{figure_name(role, report.invoice, :page)} children()</dt>
     <dd>
       if is_deducted { "−" }<Amount report={report} role={role}/>
     </dd>
@@ -127,7 +129,7 @@ view ForeignTax(invoice: Invoice) {
     <dt>"Total VAT in {foreign.currency}"<small>"Not checked"</small></dt>
     <dd>
       <FigureButton role={beside} part={:foreign_tax} is_on_invoice class="factor">
-        {notation.amount(foreign.amount.value)}
+        {page_notation.amount(foreign.amount.value)}
       </FigureButton>
     </dd>
   </div>

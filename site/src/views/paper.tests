@@ -85,7 +85,7 @@ test "every amount in an XRechnung is on the invoice, and leads to its element" 
   }
 
   for element in elements_of(xml).filter(it => it.name.ends_with("Amount")) {
-    shown = notation.price(Fine.read(element.text) else panic("it's a number"))
+    shown = page_notation.price(Fine.read(element.text) else panic("it's a number"))
     expect reached.has("{shown} XML line {element.source.line} {element.source.path}")
   }
 

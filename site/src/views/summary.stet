@@ -4,8 +4,8 @@ import ../rules/footing { bases_taken_as_stated, flat_sum_bases }
 import ../rules/report { Report }
 import ../rules/trace { Trace }
 import ../words/explanation { describe_effect, explain_slip, headline }
-import ../words/names { english_name }
-import ../words/notation
+import ../words/names { figure_name }
+import ../words/notation { page_notation }
 import ./amount { FigureButton }
 import ./letter_dialog { LetterDialog }
 import ./marks { Mark, Standing }
@@ -71,7 +71,7 @@ view Mistake(report: Report, trace: Trace, number: Int) {
     <Mark standing={:mistake} number={number}/>
     <p>
       <FigureButton role={entry.figure.role} class="where">
-        {english_name(entry.figure.role, report.invoice)}
+        {figure_name(entry.figure.role, report.invoice, :page)}
       </FigureButton>
       ": {explain_slip(report, entry)} "
       <span class="effect">{describe_effect(report.effect_on_due(trace))}</span>
@@ -85,8 +85,10 @@ view FlatSumBases(report: Report) {
 
   for role in @bases[..min(@bases.size, most_bases_named)] key role {
     <p class="flat-basis" data-standing="given">
-      <FigureButton role={role} class="basis">{english_name(role, report.invoice)}</FigureButton>
-      ": {notation.euros(report.entry(role).stated())} is taken as stated, since it follows from nothing else on the invoice."
+      <FigureButton role={role} class="basis">
+        {figure_name(role, report.invoice, :page)}
+      </FigureButton>
+      ": {page_notation.euros(report.entry(role).stated())} is taken as stated, since it follows from nothing else on the invoice."
     </p>
   }
   if @bases.size > most_bases_named {
@@ -100,9 +102,9 @@ view AmountDue(report: Report) {
   due = report.entry(:total(:due))
 
   <dl>
-    <div><dt>"Invoice asks for"</dt><dd>{notation.euros(due.stated())}</dd></div>
+    <div><dt>"Invoice asks for"</dt><dd>{page_notation.euros(due.stated())}</dd></div>
     <div data-standing="right" class="recomputed">
-      <dt>"Recomputed"</dt><dd>{notation.euros(due.correct)}</dd>
+      <dt>"Recomputed"</dt><dd>{page_notation.euros(due.correct)}</dd>
     </div>
   </dl>
 }

@@ -1,8 +1,8 @@
 // The warning that goes with the recomputed amounts, if they rest on something unchecked.
 import ../rules/footing { unchecked_in }
 import ../rules/report { Report }
-import ../words/kept { english_kept }
-import ../words/names { english_name }
+import ../words/kept { kept_in_words }
+import ../words/names { figure_name }
 import ./amount { FigureButton }
 
 const most_named = 3
@@ -18,9 +18,9 @@ pub view UncheckedWarning(report: Report) {
     for item in @unchecked[..min(count, most_named)] {
       <p class="unchecked">
         <FigureButton role={item.role} class="which">
-          {english_name(item.role, report.invoice)}
+          {figure_name(item.role, report.invoice, :page)}
         </FigureButton>
-        " is unchecked. {english_kept(item.kept)}"
+        " is unchecked. {kept_in_words(item.kept, :page)}"
       </p>
     }
     <p class="unchecked">

@@ -9,8 +9,8 @@ import ../testing/standard_judge { as_seen, judge_unchecked }
 import ../testing/standard_printer { print_standard, standard_report }
 import ../testing/standard_supplier { Basis, Extra, Item, Order, bill, ways }
 import ../testing/standard_xml { Category, TestAdjustment, TestGroup, TestInvoice, TestLine }
-import ../words/names { english_name }
-import ../words/notation
+import ../words/names { figure_name }
+import ../words/notation { page_notation }
 
 with test_tabs
 
@@ -147,9 +147,10 @@ test "with each kind of basis, the summary and Booking name just what's unchecke
       said = warnings(tab)
       expect said.size == if unchecked.is_empty() { 0 } else { unchecked.size + 1 }
       for at, (role, lacks_basis, cents) in unchecked {
-        kept = "{if lacks_basis { "sum" } else { "basis" }} of {notation.euros(Euros.units(cents))}"
+        kept =
+          "{if lacks_basis { "sum" } else { "basis" }} of {page_notation.euros(Euros.units(cents))}"
         expect said[at].starts_with(
-          "{english_name(role, invoice)} is unchecked. Its {kept} is kept as stated"
+          "{figure_name(role, invoice, :page)} is unchecked. Its {kept} is kept as stated"
         )
       }
     }

@@ -4,9 +4,9 @@ import ../rules/audit { Entry }
 import ../rules/cause { Cause, likely_cause }
 import ../rules/money { Euros }
 import ../rules/report { Report }
-import ./causes { english_cause }
-import ./names { english_name }
-import ./notation { euros, percent }
+import ./causes { cause_in_words }
+import ./names { figure_name }
+import ./notation { page_notation }
 
 pub fn explain(report: Report, entry: Entry) -> Text {
   match entry.verdict {
@@ -36,7 +36,7 @@ fn explain_carried(report: Report, entry: Entry) -> Text {
   shortcut =
     entry.shortcut else return "This is worked out correctly from the stated figures. {inherited}"
   skipped = report.entry_at(shortcut.skipped.figure)
-  name = english_name(skipped.figure.role, report.invoice)
+  name = figure_name(skipped.figure.role, report.invoice, :page)
   if skipped.verdict == :mistake {
     "This is worked out correctly, once the misprint in “{name}” is set aside. {inherited}"
   } else {
@@ -47,27 +47,27 @@ fn explain_carried(report: Report, entry: Entry) -> Text {
 fn explain_mistake(report: Report, entry: Entry) -> Text {
   own = explain_slip(report, entry)
   if entry.from_stated == entry.correct { return own }
-  "{own} It would be {euros(entry.from_stated)} without this slip, and the rest comes from an earlier mistake."
+  "{own} It would be {page_notation.euros(entry.from_stated)} without this slip, and the rest comes from an earlier mistake."
 }
 
 // What went wrong at this step alone.
 pub fn explain_slip(report: Report, entry: Entry) -> Text {
   match likely_cause(report, entry) {
-    some(cause) => english_cause(cause, report.invoice)
+    some(cause) => cause_in_words(cause, report.invoice, :page)
     none => "It's {too_high_or_low(entry.own_error())} for the figures that it's worked out from."
   }
 }
 
 fn too_high_or_low(difference: Euros) -> Text {
-  "{euros(difference.abs())} too {if difference > 0 { "high" } else { "low" }}"
+  "{page_notation.euros(difference.abs())} too {if difference > 0 { "high" } else { "low" }}"
 }
 
 pub fn describe_effect(on_due: Euros) -> Text {
   if on_due == 0 { return "It doesn't reach the amount due." }
   if on_due > 0 {
-    "It adds {euros(on_due)} to the amount due."
+    "It adds {page_notation.euros(on_due)} to the amount due."
   } else {
-    "It takes {euros(-on_due)} off the amount due."
+    "It takes {page_notation.euros(-on_due)} off the amount due."
   }
 }
 

@@ -6,10 +6,10 @@ import ../rules/footing { Unchecked, unchecked_in }
 import ../rules/formula { Pricing, Term }
 import ../rules/money { Euros }
 import ../rules/report { Report }
-import ./causes { english_cause, german_cause }
-import ./kept { english_kept, german_kept }
-import ./names { english_name, german_name }
-import ./notation { Language }
+import ./causes { cause_in_words }
+import ./kept { kept_in_words }
+import ./names { figure_name }
+import ./voice { Language, Voice, letter_voice }
 
 // A longer sum is described, and not written out.
 const most_terms_shown = 6
@@ -28,7 +28,7 @@ pub fn Letter.mail_link(self, recipient: Str) -> Href {
 pub fn write_letter(report: Report, language: Language) -> Letter {
   require not report.traces.is_empty()
 
-  writer = Writer { report, language }
+  writer = Writer { report, voice: letter_voice(language) }
   var paragraphs = writer.opening()
   for at, trace in report.traces {
     paragraphs.push("{at + 1}. {writer.mistake(report.entry_at(trace.mistake))}")
@@ -41,39 +41,33 @@ pub fn write_letter(report: Report, language: Language) -> Letter {
   Letter { subject: writer.subject(), body: paragraphs.join("\n\n") }
 }
 
-type Writer { report: read Report, language: Language }
+type Writer { report: read Report, voice: Voice }
 
-fn Writer.pick(self, german: Str, english: Str) -> Text {
-  match @language {
-    :german => german
-    :english => english
-  }
-}
+fn Writer.name(self, role: Role) -> Text { figure_name(role, @report.invoice, @voice) }
 
-fn Writer.name(self, role: Role) -> Text {
-  @pick(german_name(role, @report.invoice), english_name(role, @report.invoice, style: :english))
-}
-
-fn Writer.euros(self, value: Euros) -> Text { notation.euros(value, language: @language) }
+fn Writer.euros(self, value: Euros) -> Text { @voice.notation.euros(value) }
 
 fn Writer.subject(self) -> Text {
   number = @report.invoice.number
-  @pick("Rechnung {number}: Bitte um Berichtigung", "Invoice {number}: request for a correction")
+  @voice.pick(
+    "Rechnung {number}: Bitte um Berichtigung",
+    "Invoice {number}: request for a correction",
+  )
 }
 
 fn Writer.opening(self) -> List<Text> {
   number = @report.invoice.number
-  date = notation.date(@report.invoice.issued_on, language: @language)
+  date = @voice.notation.date(@report.invoice.issued_on)
   count = @report.traces.size
   found = if count == 1 {
-    @pick("eine Abweichung", "one discrepancy")
+    @voice.pick("eine Abweichung", "one discrepancy")
   } else {
-    @pick("{count} Abweichungen", "{count} discrepancies")
+    @voice.pick("{count} Abweichungen", "{count} discrepancies")
   }
 
   [
-    @pick("Sehr geehrte Damen und Herren,", "Dear Sir or Madam,"),
-    @pick(
+    @voice.pick("Sehr geehrte Damen und Herren,", "Dear Sir or Madam,"),
+    @voice.pick(
       "bei der Prüfung Ihrer Rechnung {number} vom {date} haben wir {found} festgestellt:",
       "In checking your invoice {number} of {date}, we found {found}:",
     ),
@@ -84,23 +78,20 @@ fn Writer.mistake(self, entry: Entry) -> Text {
   (stated, computed) = (@euros(entry.stated()), @euros(entry.from_stated))
   var sentences = List<Text>()
   if entry.figure.presence is :stated(_) {
-    sentences.push(@pick("Ausgewiesen sind {stated}.", "The invoice states {stated}."))
+    sentences.push(@voice.pick("Ausgewiesen sind {stated}.", "The invoice states {stated}."))
   }
 
-  sentences.push("{@pick("Wir errechnen", "We calculate")} {computed} ({@calculation(entry)}).")
+  sentences.push(
+    "{@voice.pick("Wir errechnen", "We calculate")} {computed} ({@calculation(entry)})."
+  )
   if likely_cause(@report, entry) is some(cause) {
-    sentences.push(
-      @pick(
-        german_cause(cause, @report.invoice),
-        english_cause(cause, @report.invoice, style: :english),
-      )
-    )
+    sentences.push(cause_in_words(cause, @report.invoice, @voice))
   }
 
   if entry.correct != entry.from_stated {
     correct = @euros(entry.correct)
     sentences.push(
-      @pick(
+      @voice.pick(
         "Nach Berichtigung der vorangehenden Beträge sind es {correct}.",
         "Once the earlier figures are corrected, it comes to {correct}.",
       )
@@ -121,29 +112,29 @@ fn Writer.calculation(self, entry: Entry) -> Text {
   match entry.figure.formula.step {
     :given(amount) => @euros(amount)
     :sum if terms.is_empty() and entry.figure.role is :total(:discounts | :charges) =>
-      @pick("keine solchen Posten", "no such items")
+      @voice.pick("keine solchen Posten", "no such items")
     :sum => @sum(terms)
     :percent(rate) => {
       base = if terms.size == 1 { @sum(terms) } else { "[{@sum(terms)}]" }
-      "{base} × {notation.percent(rate, language: @language)}"
+      "{base} × {@voice.notation.percent(rate)}"
     }
     :priced(pricing) => @product(pricing)
   }
 }
 
 fn Writer.product(self, pricing: Pricing) -> Text {
-  quantity = notation.number(pricing.quantity, language: @language)
-  price = notation.price(pricing.price, language: @language)
+  quantity = @voice.notation.number(pricing.quantity)
+  price = @voice.notation.price(pricing.price)
   "{quantity} × {price} €{if pricing.per > 1 { " ÷ {pricing.per}" } else { "" }}"
 }
 
 fn Writer.sum(self, terms: [Term]) -> Text {
   if terms.is_empty() {
-    return @pick("keine Posten zu diesem Steuersatz", "no items at this rate")
+    return @voice.pick("keine Posten zu diesem Steuersatz", "no items at this rate")
   }
 
   if terms.size > most_terms_shown {
-    return @pick("Summe von {terms.size} Beträgen", "the sum of {terms.size} amounts")
+    return @voice.pick("Summe von {terms.size} Beträgen", "the sum of {terms.size} amounts")
   }
 
   var text = ""
@@ -163,27 +154,27 @@ fn Writer.sum(self, terms: [Term]) -> Text {
 fn Writer.carried(self) -> Text {
   carriers = @report.audit.entries.filter(entry => entry.verdict == :carried)
   names = carriers.map(entry => @name(entry.figure.role)).join("; ")
-  @pick(
+  @voice.pick(
     "Folgerichtig gerechnet, aber entsprechend anzupassen: {names}.",
     "Correctly worked out from the above, and so to be changed with it: {names}.",
   )
 }
 
 fn Writer.unchecked(self, items: [Unchecked]) -> Text {
-  lead = @pick(
+  lead = @voice.pick(
     "Unsere Beträge stehen unter Vorbehalt, da wir Folgendes nicht prüfen konnten:",
     "Our figures rest on the following, which we could not check:",
   )
-  request = @pick("Bitte berechnen Sie diesen Posten neu.", "Please work this out again.")
+  request = @voice.pick("Bitte berechnen Sie diesen Posten neu.", "Please work this out again.")
   var points = items[..min(items.size, most_unchecked_named)].map(item => {
-    kept = @pick(german_kept(item.kept), english_kept(item.kept, style: :english))
+    kept = kept_in_words(item.kept, @voice)
     "– {@heading(item.role)}: {kept} {request}"
   })
 
   rest = items.size - points.size
   if rest > 0 {
     points.push(
-      @pick(
+      @voice.pick(
         "– Dasselbe gilt für {rest} {if rest == 1 { "weiteren" } else { "weitere" }} Posten mit fehlendem oder nicht nachvollziehbarem Grundbetrag.",
         "– The same goes for {rest} more whose basis is missing or follows from nothing else on the invoice.",
       )
@@ -197,21 +188,23 @@ fn Writer.closing(self) -> List<Text> {
   due = @report.entry(:total(:due))
   (stated, correct) = (@euros(due.stated()), @euros(due.correct))
   outcome = if due.is_wrong() {
-    @pick(
+    @voice.pick(
       "Nach unserer Berechnung beträgt der Zahlbetrag {correct} statt {stated}.",
       "By our calculation, the amount due is {correct} instead of {stated}.",
     )
   } else {
-    @pick(
+    @voice.pick(
       "Der Zahlbetrag von {stated} ändert sich dadurch nicht.",
       "The amount due of {stated} is not affected.",
     )
   }
 
-  request =
-    @pick("Bitte senden Sie uns eine berichtigte Rechnung.", "Please send us a corrected invoice.")
+  request = @voice.pick(
+    "Bitte senden Sie uns eine berichtigte Rechnung.",
+    "Please send us a corrected invoice.",
+  )
   [
     "{outcome} {request}",
-    "{@pick("Mit freundlichen Grüßen", "Yours faithfully,")}\n{@report.invoice.buyer.name}",
+    "{@voice.pick("Mit freundlichen Grüßen", "Yours faithfully,")}\n{@report.invoice.buyer.name}",
   ]
 }

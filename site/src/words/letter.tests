@@ -10,6 +10,7 @@ import ../testing/standard_judge { as_seen, judge_unchecked }
 import ../testing/standard_printer { standard_report }
 import ../testing/standard_supplier as standard
 import ./explanation { explain }
+import ./notation { Notation }
 import ./working { working }
 
 test "the German letter raises one mistake, and only names what follows from it" {
@@ -83,7 +84,7 @@ test "a letter raises each mistake once, only names what carries it, and gives t
   if mistakes.is_empty() { return }
 
   report = report_on(sent)
-  writer = Writer { report, language }
+  writer = Writer { report, voice: letter_voice(language) }
   letter = write_letter(report, language)
   paragraphs = letter.body.split_text("\n\n").list()
   points = paragraphs.filter(paragraph => paragraph[0].is_digit())
@@ -111,15 +112,16 @@ test "a letter names each unchecked discount and charge and no other, or else co
   var sent = standard.bill(order, faults: faults)
   sent.printed[:total(:due)] += 100_000_000  // So there's always something to write about.
   report = standard_report(sent, syntax: syntax)
-  (writer, body) = (Writer { report, language }, write_letter(report, language).body)
+  (writer, body) =
+    (Writer { report, voice: letter_voice(language) }, write_letter(report, language).body)
   unchecked = judge_unchecked(as_seen(sent))
   points = body.lines().filter(line => line.starts_with("– "))
   expect points.size == min(unchecked.size, 11)
   for at, (role, lacks_basis, cents) in unchecked[..min(unchecked.size, 10)] {
     kept = if lacks_basis {
-      writer.pick("Den Betrag von", "Its sum of")
+      writer.voice.pick("Den Betrag von", "Its sum of")
     } else {
-      writer.pick("Den Grundbetrag von", "Its basis of")
+      writer.voice.pick("Den Grundbetrag von", "Its basis of")
     }
 
     expect points[at].starts_with(
@@ -128,11 +130,11 @@ test "a letter names each unchecked discount and charge and no other, or else co
   }
 }
 
-// Whether each percentage in the text has this language's decimal point, if it has any.
-fn has_rates_of(language: Language, text: Str) -> Bool {
+// Whether each percentage in the text has this notation's decimal point, if it has any.
+fn has_rates_of(notation: Notation, text: Str) -> Bool {
   text.words()
     .list()
-    .all(word => not word.has('%') or not word.cut('%').0.contains(language.separator))
+    .all(word => not word.has('%') or not word.cut('%').0.contains(notation.separator))
 }
 
 test "every percentage is in German notation, except in the English letter" (
@@ -142,12 +144,13 @@ test "every percentage is in German notation, except in the English letter" (
 ) {
   report = report_on(faults.on(order))
   for entry in report.audit.entries {
-    words = [english_name(entry.figure.role, report.invoice), explain(report, entry)]
+    words = [figure_name(entry.figure.role, report.invoice, :page), explain(report, entry)]
       + working(report, entry).map(row => row.label)
     expect words.filter(text => not has_rates_of(:german, text)) == []
   }
 
-  expect report.traces.is_empty() or has_rates_of(language, write_letter(report, language).body)
+  notation: Notation = if language == :english { :english } else { :german }
+  expect report.traces.is_empty() or has_rates_of(notation, write_letter(report, language).body)
 }
 
 // The names after a paragraph's colon, if it has one.

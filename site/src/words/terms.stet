@@ -2,7 +2,7 @@
 import time
 import ../rules/invoice { Noted, PaymentTerms, Skonto }
 import ../rules/money { Euros, Fine, Percent }
-import ./notation
+import ./notation { page_notation }
 
 // This is empty if there's no due date.
 pub fn payable_by(sets: [PaymentTerms]) -> Text {
@@ -35,15 +35,15 @@ fn undated_lines(terms: PaymentTerms) -> List<Text> {
 
 fn date_in_words(noted: Noted<time.Date>) -> Text {
   match noted {
-    :understood(day) => notation.date(day)
+    :understood(day) => page_notation.date(day)
     :verbatim(text) => text
   }
 }
 
 fn offer_in_words(skonto: Skonto) -> Text {
-  share = skonto.percent.map(percent => "{notation.noted_percent(percent)} ") else ""
+  share = skonto.percent.map(percent => "{page_notation.noted_percent(percent)} ") else ""
   count = match skonto.period {
-    some(:understood(number)) => notation.number(number)
+    some(:understood(number)) => page_notation.number(number)
     some(:verbatim(text)) => text
     none => return "{share}Skonto"
   }
@@ -78,7 +78,7 @@ fn skonto_in_words(code: Str) -> Text? {
   match inside.split('#').list() {
     [days, percent] => offer(days, percent)
     [days, percent, basis] =>
-      "{try offer(days, percent)} on {notation.euros(try number_after("BASISBETRAG=", basis))}"
+      "{try offer(days, percent)} on {page_notation.euros(try number_after("BASISBETRAG=", basis))}"
     else => none
   }
 }
@@ -86,7 +86,7 @@ fn skonto_in_words(code: Str) -> Text? {
 fn offer(days: Str, percent: Str) -> Text? {
   count = try (try days.strip_prefix("TAGE=")).parse_digits(10)
   share = try Percent.of(try Fine.from_decimal(try number_after("PROZENT=", percent), :half_up))
-  "{notation.percent(share)} Skonto within {count} {if count == 1 { "day" } else { "days" }}"
+  "{page_notation.percent(share)} Skonto within {count} {if count == 1 { "day" } else { "days" }}"
 }
 
 // XRechnung prescribes two decimals, so 1.500 is never taken for 1,50.

@@ -56,9 +56,9 @@ test "any days, percentage and basis come out as they went in" (
   [words] = readable_terms("#SKONTO#TAGE={days}#PROZENT={percent}#BASISBETRAG={basis}#")
     else panic("a code is one paragraph")
   expect words.starts_with(
-    "{notation.percent(Fine.units(share * 10_000))} Skonto within {days} day"
+    "{page_notation.percent(Fine.units(share * 10_000))} Skonto within {days} day"
   )
-  expect words.ends_with(" on {notation.euros(basis)}")
+  expect words.ends_with(" on {page_notation.euros(basis)}")
 }
 
 fn lines_for(sets: [TestTerms]) -> List<Text> {

@@ -5,8 +5,8 @@ import ../rules/footing { lacks_working }
 import ../rules/formula { Formula, Pricing, Step, Term }
 import ../rules/report { Report }
 import ../rules/shortcut { Shortcut, total_used }
-import ./names { english_name }
-import ./notation
+import ./names { figure_name }
+import ./notation { page_notation }
 
 // `input` is the position of the figure that the row stands for, if it stands for one. `at` is the
 // row's own, since two rows may say the same.
@@ -16,7 +16,7 @@ pub Row is fields.Fields
 // If the figure skips an input, what takes that input's place is worked out first.
 pub fn working(report: Report, entry: Entry) -> List<Row> {
   if lacks_working(entry.figure, report) {
-    return [fact_row("Taken as stated", notation.amount(entry.stated()))]
+    return [fact_row("Taken as stated", page_notation.amount(entry.stated()))]
   }
 
   formula = entry.figure.formula
@@ -39,7 +39,7 @@ fn stand_in_rows(report: Report, shortcut: Shortcut) -> List<Row> {
   if step != :sum { rows.append(step_rows(shortcut.stand_in, totals)) }
 
   skipped = shortcut.skipped
-  name = english_name(report.entry_at(skipped.figure).figure.role, report.invoice)
+  name = figure_name(report.entry_at(skipped.figure).figure.role, report.invoice, :page)
   label = "= In place of “{name}”{if skipped.is_subtracted { ", taken off" } else { "" }}"
   rows.push(result_row(label, step, totals, sign: skipped.sign()))
   rows
@@ -60,7 +60,7 @@ fn step_rows(formula: Formula, totals: (i128, i128)) -> List<Row> {
     :percent(rate) => {
       is_total_shown = formula.terms is [only] and not only.is_subtracted
       if not is_total_shown { rows.push(exact_row("= Total", :sum, totals)) }
-      rows.push(exact_row("× {notation.percent(rate)}, exactly", step, totals))
+      rows.push(exact_row("× {page_notation.percent(rate)}, exactly", step, totals))
       rows.push(result_row("Rounded to cents", step, totals))
     }
   }
@@ -72,17 +72,17 @@ fn input_row(report: Report, term: Term, is_first: Bool) -> Row {
   input = report.entry_at(term.figure)
   sign = if term.is_subtracted { "− " } else if is_first { "" } else { "+ " }
   Row {
-    label: "{sign}{english_name(input.figure.role, report.invoice)}",
-    from_stated: notation.amount(input.stated()),
-    correct: notation.amount(input.correct),
+    label: "{sign}{figure_name(input.figure.role, report.invoice, :page)}",
+    from_stated: page_notation.amount(input.stated()),
+    correct: page_notation.amount(input.correct),
     input: term.figure,
   }
 }
 
 fn pricing_rows(pricing: Pricing) -> List<Row> {
   var rows: List<Row> = [
-    fact_row("Quantity", notation.number(pricing.quantity)),
-    fact_row("× Price", notation.price(pricing.price)),
+    fact_row("Quantity", page_notation.number(pricing.quantity)),
+    fact_row("× Price", page_notation.price(pricing.price)),
   ]
   if pricing.per > 1 {
     rows.push(fact_row("÷ Units that the price is for", "{pricing.per}"))
@@ -97,8 +97,8 @@ fn exact_row(label: Str, step: Step, totals: (i128, i128)) -> Row {
   (as_stated, as_correct) = totals
   Row {
     label,
-    from_stated: notation.exact(step.exact(as_stated)),
-    correct: notation.exact(step.exact(as_correct)),
+    from_stated: page_notation.exact(step.exact(as_stated)),
+    correct: page_notation.exact(step.exact(as_correct)),
   }
 }
 

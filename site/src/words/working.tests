@@ -155,9 +155,9 @@ test "in UBL and CII too, each working adds up, and leads to a carried figure's 
     shown = working(report, entry)
     expect_checkable(shown.map(row => (row.label, row.from_stated)))
     expect_checkable(shown.map(row => (row.label, row.correct)))
-    expect shown[shown.size - 1].correct == notation.amount(entry.correct)
+    expect shown[shown.size - 1].correct == page_notation.amount(entry.correct)
     if entry.verdict == :carried {
-      expect shown[shown.size - 1].from_stated == notation.amount(entry.stated())
+      expect shown[shown.size - 1].from_stated == page_notation.amount(entry.stated())
     }
   }
 }
