@@ -28,9 +28,9 @@ fn dated_lines(terms: PaymentTerms) -> List<Text> {
 
 // A set is one line, unless its text has codes, which get their own.
 fn undated_lines(terms: PaymentTerms) -> List<Text> {
-  paragraphs = terms.texts.flat_map(text => readable_terms(text))
-  parts = paragraphs + terms.skontos.map(skonto => offer_in_words(skonto))
-  if parts.is_empty() or paragraphs != terms.texts { parts } else { [parts.join(" · ")] }
+  passages = terms.texts.flat_map(text => passages_of(text))
+  parts = passages.map(it => it.words) + terms.skontos.map(skonto => skonto_in_words(skonto))
+  if parts.is_empty() or passages.any(it => it.is_code) { parts } else { [parts.join(" · ")] }
 }
 
 fn date_in_words(noted: Noted<time.Date>) -> Text {
@@ -40,53 +40,56 @@ fn date_in_words(noted: Noted<time.Date>) -> Text {
   }
 }
 
-fn offer_in_words(skonto: Skonto) -> Text {
-  share = skonto.percent.map(percent => "{page_notation.noted_percent(percent)} ") else ""
-  count = match skonto.period {
-    some(:understood(number)) => page_notation.number(number)
-    some(:verbatim(text)) => text
-    none => return "{share}Skonto"
-  }
+fn skonto_in_words(skonto: Skonto) -> Text {
+  count = skonto.period.map(period => match period {
+    :understood(number) => page_notation.number(number)
+    :verbatim(text) => text
+  })
 
-  unit: Text = match skonto.unit {
-    "DAY" => if count == "1" { "day" } else { "days" }
-    "" => "(no unit given)"
-    else => skonto.unit
-  }
-
-  "{share}Skonto within {count} {unit}"
+  offer(skonto.percent, count, skonto.unit)
 }
 
-// Each code becomes a paragraph of its own, and the text between two codes stays together.
-fn readable_terms(terms: Str) -> List<Text> {
-  var paragraphs = List<Text>(), plain = List<Str>()
-  for word in terms.words() {
-    if skonto_in_words(word) is some(skonto) {
-      paragraphs += [plain.join(" "), skonto]
+// The wording of a Skonto, be it from elements or from a code. `count` is its period, in `unit`.
+fn offer(percent: Noted<Fine>?, count: Text?, unit: Str) -> Text {
+  share = percent.map(it => "{page_notation.noted_percent(it)} ") else ""
+  period = count else return "{share}Skonto"
+  unit_name: Text = match unit {
+    "DAY" => if period == "1" { "day" } else { "days" }
+    "" => "(no unit given)"
+    else => unit
+  }
+
+  "{share}Skonto within {period} {unit_name}"
+}
+
+// A code that has been put into words, or the text between two codes.
+data Passage { words: Text, is_code: Bool = false }
+
+fn passages_of(text: Str) -> List<Passage> {
+  var passages = List<Passage>(), plain = List<Str>()
+  for word in text.words() {
+    if code_in_words(word) is some(words) {
+      passages += [Passage { words: plain.join(" ") }, Passage { words, is_code: true }]
       plain.clear()
     } else {
       plain.push(word)
     }
   }
 
-  (paragraphs + [plain.join(" ")]).filter(paragraph => not paragraph.is_empty())
+  passages.push(Passage { words: plain.join(" ") })
+  passages.filter(passage => not passage.words.is_empty())
 }
 
 // Returns none unless the whole code fits, since a part that's passed over could change its sense.
-fn skonto_in_words(code: Str) -> Text? {
-  inside = try (try code.strip_prefix("#SKONTO#")).strip_suffix("#")
-  match inside.split('#').list() {
-    [days, percent] => offer(days, percent)
-    [days, percent, basis] =>
-      "{try offer(days, percent)} on {page_notation.euros(try number_after("BASISBETRAG=", basis))}"
-    else => none
-  }
-}
+fn code_in_words(code: Str) -> Text? {
+  parts = (try (try code.strip_prefix("#SKONTO#")).strip_suffix("#")).split('#').list()
+  if parts.size is not 2 | 3 { return none }
 
-fn offer(days: Str, percent: Str) -> Text? {
-  count = try (try days.strip_prefix("TAGE=")).parse_digits(10)
-  share = try Percent.of(try Fine.from_decimal(try number_after("PROZENT=", percent), :half_up))
-  "{page_notation.percent(share)} Skonto within {count} {if count == 1 { "day" } else { "days" }}"
+  days = try (try parts[0].strip_prefix("TAGE=")).parse_digits(10)
+  share = try Percent.of(try Fine.from_decimal(try number_after("PROZENT=", parts[1]), :half_up))
+  words = offer(:understood(share), "{days}", "DAY")
+  basis = parts.get(2) else return words
+  "{words} on {page_notation.euros(try number_after("BASISBETRAG=", basis))}"
 }
 
 // XRechnung prescribes two decimals, so 1.500 is never taken for 1,50.

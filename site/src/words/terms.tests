@@ -9,11 +9,12 @@ test "a code is put into words" {
   (code, words) = each(
     ("#SKONTO#TAGE=14#PROZENT=2.00#", "2% Skonto within 14 days"),
     ("#SKONTO#TAGE=1#PROZENT=0.25#", "0,25% Skonto within 1 day"),
+    ("#SKONTO#TAGE=1000#PROZENT=2.00#", "2% Skonto within 1000 days"),
     ("#SKONTO#TAGE=030#PROZENT=00.00#", "0% Skonto within 30 days"),
     ("#SKONTO#TAGE=7#PROZENT=10.00#BASISBETRAG=1500.10#", "10% Skonto within 7 days on 1.500,10 €"),
     ("#SKONTO#TAGE=7#PROZENT=2.50#BASISBETRAG=-5.00#", "2,5% Skonto within 7 days on −5,00 €"),
   )
-  expect readable_terms(code) == [words]
+  expect passages_of(code) == [Passage { words, is_code: true }]
 }
 
 test "a code that doesn't fit stays as it came" {
@@ -39,11 +40,12 @@ test "a code that doesn't fit stays as it came" {
     "#SKONTO#TAGE=14#PROZENT=2.00#BASISBETRAG=500.00#AB=1.00#",
     "#VERZUG#TAGE=14#PROZENT=2.00#",
   )
-  expect readable_terms(code) == [code]
+  expect passages_of(code) == [Passage { words: code }]
 }
 
 test "the text around a code keeps its place" {
-  expect readable_terms("Ab Zugang: #SKONTO#TAGE=14#PROZENT=2.00# #SKONTO#TAGE=bald# sonst netto")
+  text = "Ab Zugang: #SKONTO#TAGE=14#PROZENT=2.00# #SKONTO#TAGE=bald# sonst netto"
+  expect passages_of(text).map(passage => passage.words)
     == ["Ab Zugang:", "2% Skonto within 14 days", "#SKONTO#TAGE=bald# sonst netto"]
 }
 
@@ -53,8 +55,9 @@ test "any days, percentage and basis come out as they went in" (
   cents: i32,
 ) {
   (percent, basis) = (Euros.units(share), Euros.units(cents))
-  [words] = readable_terms("#SKONTO#TAGE={days}#PROZENT={percent}#BASISBETRAG={basis}#")
-    else panic("a code is one paragraph")
+  [Passage { words, .. }] = passages_of(
+    "#SKONTO#TAGE={days}#PROZENT={percent}#BASISBETRAG={basis}#"
+  ) else panic("a code is one passage")
   expect words.starts_with(
     "{page_notation.percent(Fine.units(share * 10_000))} Skonto within {days} day"
   )
@@ -68,6 +71,7 @@ fn lines_for(sets: [TestTerms]) -> List<Text> {
 test "a Skonto's period keeps its unit, and what can't be read stays as it came" {
   (percent, period, unit, words) = each(
     ("2.0000", "1.00", "DAY", "2% Skonto within 1 day"),
+    ("2", "1000", "DAY", "2% Skonto within 1.000 days"),
     ("2", "1", "MON", "2% Skonto within 1 MON"),
     ("2", "14", "", "2% Skonto within 14 (no unit given)"),
     ("2,5", "zehn", "DAY", "2,5% Skonto within zehn days"),
