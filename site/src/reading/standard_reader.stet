@@ -7,6 +7,7 @@ import ../rules/invoice {
 import ../rules/money { Percent }
 import ./element { Problem }
 import ./leftovers { foreign_currency, refuse_leftovers }
+import ./limits { check_rate_is_new }
 import ./standard_values {
   amount_of, date_of, noted_date, noted_number, number_of, percent_of, price_base_of, truth_of,
 }
@@ -255,10 +256,7 @@ fn read_tax_groups(root: Node) -> Map<Percent, TaxGroup> {
   for group in root.all(:tax_group) {
     category = group.required(:group_category)
     rate = read_rate(category)
-    if groups.has(rate) {
-      fail group.element.problem("repeats a rate. Each rate has one group, for its combined base.")
-    }
-
+    check_rate_is_new(rate, group.element, groups)
     groups[rate] = TaxGroup {
       base: amount_of(group.required(:base)),
       tax: amount_of(group.required(:tax)),

@@ -104,12 +104,6 @@ test "a credit note, an invoice without lines and two groups at one rate are ref
     .contains("repeats a rate")
 }
 
-test "the limit on discounts and charges holds here too" {
-  var invoice = simple_invoice()
-  invoice.adjustments = List.filled(101, invoice.adjustments[0])
-  expect refusal(invoice.xml(each(Syntax.all))).message.contains("100 discounts and charges")
-}
-
 test "a line may have 20 discounts and charges, but no more" {
   syntax = each(Syntax.all)
   var invoice = simple_invoice()

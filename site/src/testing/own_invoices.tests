@@ -1,5 +1,6 @@
 // Invoices in the page's own format that several tests use.
 import ../rules/money { Euros }
+import ../samples { Sample }
 import ../testing/own_xml { freight_xml, group_xml, invoice_xml, line_xml, totals_xml }
 import ./own_xml { freight_xml, group_xml, invoice_xml, line_xml, rebate_xml, totals_xml }
 
@@ -45,4 +46,10 @@ pub fn wide_invoice_xml() -> Text {
   groups = group_xml(19, 12_533.90, 2381.44) + group_xml(7, 20, 1.40)
   rest = freight_xml(50) + rebate_xml(3, 386.10) + groups + totals_xml(12_890, 12_553.90, 2382.84)
   invoice_xml(lines + rest)
+}
+
+// The sample that the page opens with, after a change.
+pub fn changed_sample(original: Str, replacement: Str) -> Text {
+  expect Sample.per_hundred.xml.contains(original)
+  Sample.per_hundred.xml.replace(original, replacement)
 }
