@@ -1,4 +1,6 @@
 // Reads the page's own simplified format, which samples/format.xml shows.
+import time
+import ../rules/formula { PriceBase }
 import ../rules/invoice {
   Adjustment, AdjustmentKind, Invoice, Line, LineAdjustment, Method, Party, PaymentTerms, Quote,
   TaxGroup, Totals,
@@ -6,10 +8,7 @@ import ../rules/invoice {
 import ../rules/money { Percent }
 import ./element { Element }
 import ./limits { check_rate_is_new }
-import ./values {
-  optional_text, percent_in, read_amount, read_date, read_number, read_percent, read_price_base,
-  required_text,
-}
+import ./values { NumberText }
 
 const invoice_parts: [Str] = [
   "Number", "IssueDate", "DueDate", "Order", "Currency", "Note", "Seller", "Buyer", "Line",
@@ -87,10 +86,10 @@ fn read_line(line: Element, number: Int) -> Line {
     number: "{number}",
     description: required_text(line, "Description"),
     quote: read_quote(line),
-    rate: read_percent(line.required("TaxRate")),
-    amount: line.optional("Discount").map(_ => read_amount(line.required("Amount"))),
+    rate: as_written(line.required("TaxRate")).percent(),
+    amount: line.optional("Discount").map(_ => as_written(line.required("Amount")).amount()),
     adjustments: read_line_discount(line),
-    net: read_amount(line.required("Net")),
+    net: as_written(line.required("Net")).amount(),
   }
 }
 
@@ -98,9 +97,9 @@ fn read_quote(parent: Element) -> Quote {
   quantity = parent.required("Quantity")
   price = parent.required("Price")
   Quote {
-    quantity: read_number(quantity, ["unit"]),
+    quantity: as_written(quantity, attributes: ["unit"]).number(),
     unit: quantity.attributes.get("unit") else "",
-    price: read_number(price, ["per"]),
+    price: as_written(price, attributes: ["per"]).number(),
     per: read_price_base(price),
   }
 }
@@ -112,7 +111,7 @@ fn read_line_discount(line: Element) -> List<LineAdjustment> {
 
   discount = line.optional("Discount") else return []
   method: Method = match discount.attributes.get("percent") {
-    some(text) => :percent_of_goods(percent_in(discount, text))
+    some(text) => :percent_of_goods(NumberText { element: discount, text }.percent())
     none => :flat(none)
   }
 
@@ -120,7 +119,7 @@ fn read_line_discount(line: Element) -> List<LineAdjustment> {
     LineAdjustment {
       kind: :discount,
       method,
-      amount: read_amount(discount, attributes: ["percent"]),
+      amount: as_written(discount, attributes: ["percent"]).amount(),
     },
   ]
 }
@@ -139,8 +138,8 @@ fn read_adjustment(adjustment: Element, kind: AdjustmentKind) -> Adjustment {
     kind,
     reason: required_text(adjustment, "Reason"),
     method: read_method(adjustment),
-    rate: read_percent(adjustment.required("TaxRate")),
-    amount: read_amount(adjustment.required("Amount")),
+    rate: as_written(adjustment.required("TaxRate")).percent(),
+    amount: as_written(adjustment.required("Amount")).amount(),
   }
 }
 
@@ -151,7 +150,7 @@ fn read_method(adjustment: Element) -> Method {
       fail percent.problem("can't stand beside a <Quantity> or a <Price>.")
     }
 
-    return :percent_of_goods(read_percent(percent))
+    return :percent_of_goods(as_written(percent).percent())
   }
 
   if is_quoted { :quoted(read_quote(adjustment)) } else { :flat(none) }
@@ -162,11 +161,11 @@ fn read_tax_groups(root: Element) -> Map<Percent, TaxGroup> {
   for group in root.children {
     if group.name != "TaxGroup" { continue }
     group.allow(["TaxRate", "Base", "Tax"])
-    rate = read_percent(group.required("TaxRate"))
+    rate = as_written(group.required("TaxRate")).percent()
     check_rate_is_new(rate, group, groups)
     groups[rate] = TaxGroup {
-      base: read_amount(group.required("Base")),
-      tax: read_amount(group.required("Tax")),
+      base: as_written(group.required("Base")).amount(),
+      tax: as_written(group.required("Tax")).amount(),
     }
   }
 
@@ -176,11 +175,41 @@ fn read_tax_groups(root: Element) -> Map<Percent, TaxGroup> {
 fn read_totals(totals: Element) -> Totals {
   totals.allow(["Lines", "Net", "Tax", "Gross", "Prepaid", "Due"])
   Totals {
-    lines: read_amount(totals.required("Lines")),
-    net: read_amount(totals.required("Net")),
-    tax: read_amount(totals.required("Tax")),
-    gross: read_amount(totals.required("Gross")),
-    prepaid: totals.optional("Prepaid").map(prepaid => read_amount(prepaid)),
-    due: read_amount(totals.required("Due")),
+    lines: as_written(totals.required("Lines")).amount(),
+    net: as_written(totals.required("Net")).amount(),
+    tax: as_written(totals.required("Tax")).amount(),
+    gross: as_written(totals.required("Gross")).amount(),
+    prepaid: totals.optional("Prepaid").map(prepaid => as_written(prepaid).amount()),
+    due: as_written(totals.required("Due")).amount(),
   }
+}
+
+fn as_written(element: Element, attributes: [Str] = []) -> NumberText {
+  NumberText { element, text: element.value(attributes: attributes) }
+}
+
+fn read_price_base(price: Element) -> PriceBase {
+  text = price.attributes.get("per") else return 1
+  if text.trim().to_int() is some(number) and PriceBase.of(number) is some(base) { return base }
+
+  fail price.problem("is per “{text}”, but that has to be a whole number such as 100.")
+}
+
+fn read_date(element: Element) -> time.Date {
+  text = element.value()
+  time.Date.parse(text)
+    else fail element.problem("has “{text}”, but needs a date such as 2026-12-31.")
+}
+
+// Returns an empty text if there's no such child.
+fn optional_text(parent: Element, name: Str) -> Text {
+  child = parent.optional(name) else return ""
+  child.value()
+}
+
+fn required_text(parent: Element, name: Str) -> Text {
+  child = parent.required(name)
+  text = child.value()
+  if text.is_empty() { fail child.problem("is empty.") }
+  text
 }

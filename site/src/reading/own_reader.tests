@@ -3,6 +3,7 @@ import ../testing/own_invoices { changed_sample }
 import ../testing/own_xml { invoice_xml, totals_xml }
 import ../testing/real_invoice { elements_of }
 import ../testing/reports { refusal }
+import ./element { Problem }
 import ./reader { read_invoice }
 import ./xml_parser { parse }
 
@@ -77,16 +78,14 @@ test "wherever it stands, an unknown or repeated element or an unknown attribute
   for element in [parse(xml)] + elements_of(xml) {
     (start, end) = (element.source.start, element.source.end)
     (after_name, before_closing) = (start + 1 + element.name.size, end - 3 - element.name.size)
-    expect read_invoice(
-      "{xml[..before_closing]}<Extra/>{xml[before_closing..]}"
-    ) fails element.Problem { .. }
-
-    expect read_invoice("{xml[..after_name]} extra='1'{xml[after_name..]}") fails element.Problem {
+    expect read_invoice("{xml[..before_closing]}<Extra/>{xml[before_closing..]}") fails Problem {
       ..,
     }
 
+    expect read_invoice("{xml[..after_name]} extra='1'{xml[after_name..]}") fails Problem { .. }
+
     if element.source.path is not "/Invoice/Line" | "/Invoice/Discount" | "/Invoice/Charge" {
-      expect read_invoice(xml[..end] + xml[start..]) fails element.Problem { .. }
+      expect read_invoice(xml[..end] + xml[start..]) fails Problem { .. }
     }
   }
 }

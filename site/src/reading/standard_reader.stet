@@ -8,9 +8,7 @@ import ../rules/money { Percent }
 import ./element { Problem }
 import ./leftovers { foreign_currency, refuse_leftovers }
 import ./limits { check_rate_is_new }
-import ./standard_values {
-  amount_of, date_of, noted_date, noted_number, number_of, percent_of, price_base_of, truth_of,
-}
+import ./standard_values { date_of, noted_date, noted_number, price_base_of, truth_of, unpadded }
 import ./syntax { Field, Node }
 
 const most_on_a_line = 20
@@ -173,23 +171,23 @@ fn read_line(line: Node) -> Line {
     description: line.required_text(:item_name),
     notes: line.texts(:line_note),
     quote: Quote {
-      quantity: number_of(quantity),
+      quantity: unpadded(quantity).number(),
       unit: unit_name(quantity.attribute("unitCode")),
-      price: number_of(line.required(:price)),
+      price: unpadded(line.required(:price)).number(),
       per,
     },
     list_price: read_list_price(line, per),
     rate: read_rate(line.required(:line_category)),
     adjustments: read_line_adjustments(line),
-    net: amount_of(line.required(:line_net)),
+    net: unpadded(line.required(:line_net)).amount(),
   }
 }
 
 fn read_list_price(line: Node, net_per: PriceBase) -> ListPrice? {
-  price = line.optional(:list_price).map(it => number_of(it))
+  price = line.optional(:list_price).map(it => unpadded(it).number())
   change = line.all(:price_change)
     .first()
-    .map(it => PriceChange { kind: read_kind(it), amount: number_of(it.required(:amount)) })
+    .map(it => PriceChange { kind: read_kind(it), amount: unpadded(it.required(:amount)).number() })
   if price is none and change is none { return none }
   ListPrice {
     price,
@@ -208,7 +206,7 @@ fn read_line_adjustments(line: Node) -> List<LineAdjustment> {
     kind: read_kind(adjustment),
     reason: adjustment.text(:reason),
     method: read_method(adjustment),
-    amount: amount_of(adjustment.required(:amount)),
+    amount: unpadded(adjustment.required(:amount)).amount(),
   })
 }
 
@@ -224,7 +222,7 @@ fn unit_name(code: Str) -> Text {
 
 fn read_rate(category: Node) -> Percent {
   if category.text(:category_code) == untaxed_category { return 0 }
-  percent_of(category.required(:rate))
+  unpadded(category.required(:rate)).percent()
 }
 
 fn read_adjustment(adjustment: Node) -> Adjustment {
@@ -233,7 +231,7 @@ fn read_adjustment(adjustment: Node) -> Adjustment {
     reason: adjustment.text(:reason),
     method: read_method(adjustment),
     rate: read_rate(adjustment.required(:category)),
-    amount: amount_of(adjustment.required(:amount)),
+    amount: unpadded(adjustment.required(:amount)).amount(),
   }
 }
 
@@ -243,8 +241,8 @@ fn read_method(adjustment: Node) -> Method {
     return :bare_percent(noted_number(bare))
   }
 
-  percent = adjustment.optional(:percent) else return :flat(amount_of(basis))
-  :percent_of_basis(percent_of(percent), amount_of(basis))
+  percent = adjustment.optional(:percent) else return :flat(unpadded(basis).amount())
+  :percent_of_basis(unpadded(percent).percent(), unpadded(basis).amount())
 }
 
 fn read_kind(adjustment: Node) -> AdjustmentKind {
@@ -258,8 +256,8 @@ fn read_tax_groups(root: Node) -> Map<Percent, TaxGroup> {
     rate = read_rate(category)
     check_rate_is_new(rate, group.element, groups)
     groups[rate] = TaxGroup {
-      base: amount_of(group.required(:base)),
-      tax: amount_of(group.required(:tax)),
+      base: unpadded(group.required(:base)).amount(),
+      tax: unpadded(group.required(:tax)).amount(),
       exemption_reason: (category.texts(:exemption) + category.texts(:exemption_code)).first()
         else "",
     }
@@ -272,16 +270,16 @@ fn read_totals(root: Node) -> Totals {
   totals = root.required(:totals)
   (tax, foreign_tax) = read_total_taxes(root)
   Totals {
-    lines: amount_of(totals.required(:total_lines)),
+    lines: unpadded(totals.required(:total_lines)).amount(),
     discounts: optional_amount(totals, :discounts),
     charges: optional_amount(totals, :charges),
-    net: amount_of(totals.required(:total_net)),
+    net: unpadded(totals.required(:total_net)).amount(),
     tax,
     foreign_tax,
-    gross: amount_of(totals.required(:total_gross)),
+    gross: unpadded(totals.required(:total_gross)).amount(),
     prepaid: optional_amount(totals, :prepaid),
     rounding: optional_amount(totals, :rounding),
-    due: amount_of(totals.required(:due)),
+    due: unpadded(totals.required(:due)).amount(),
   }
 }
 
@@ -295,11 +293,13 @@ fn read_total_taxes(root: Node) -> (Amount?, ForeignTax?) {
   for total in stated {
     currency = foreign_currency(total.element) else continue
     if foreign is none and (in_euros is not none or root.texts(:tax_currency).has(currency)) {
-      foreign = ForeignTax { currency, amount: amount_of(total) }
+      foreign = ForeignTax { currency, amount: unpadded(total).amount() }
     }
   }
 
-  (in_euros.map(total => amount_of(total)), foreign)
+  (in_euros.map(total => unpadded(total).amount()), foreign)
 }
 
-fn optional_amount(parent: Node, field: Field) -> Amount? { amount_of(try parent.optional(field)) }
+fn optional_amount(parent: Node, field: Field) -> Amount? {
+  unpadded(try parent.optional(field)).amount()
+}

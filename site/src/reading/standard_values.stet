@@ -1,14 +1,14 @@
 // Reads the numbers and dates in UBL and CII. The limits are those of values.stet.
 import time
 import ../rules/formula { PriceBase }
-import ../rules/invoice { Amount, Noted, Stated }
-import ../rules/money { Fine, Number, Percent }
-import ./element { Element }
+import ../rules/invoice { Noted }
+import ../rules/money { Fine }
 import ./syntax { Node }
-import ./values { read_amount, read_number, read_percent }
+import ./values { NumberText }
 
 // Programs write these files, and often pad every number to four decimals. So 1.500 is just 1.5.
-fn unpadded(node: Node) -> Element {
+pub fn unpadded(node: Node) -> NumberText {
+  node.element.allow_children([])
   var text = node.value()
   if text.cut('.') is (whole, some(decimals)) and decimals.bytes.all(byte => byte.is_digit()) {
     var kept = decimals.size
@@ -16,22 +16,16 @@ fn unpadded(node: Node) -> Element {
     text = "{whole}.{decimals[..kept]}"
   }
 
-  Element { ..node.element, attributes: Map(), text }
+  NumberText { element: node.element, text }
 }
 
-pub fn amount_of(node: Node) -> Amount { read_amount(unpadded(node)) }
-
-pub fn number_of(node: Node) -> Stated<Number> { read_number(unpadded(node), []) }
-
-pub fn percent_of(node: Node) -> Percent { read_percent(unpadded(node)) }
-
 pub fn noted_number(node: Node) -> Noted<Fine> {
-  number = number_of(node) catch _ { return :verbatim(node.value()) }
+  number = unpadded(node).number() catch _ { return :verbatim(node.value()) }
   :understood(number.value)
 }
 
 pub fn price_base_of(node: Node) -> PriceBase {
-  millionths = number_of(node).value.units
+  millionths = unpadded(node).number().value.units
   if millionths % 1_000_000 == 0 and PriceBase.of(millionths / 1_000_000) is some(base) {
     return base
   }

@@ -13,18 +13,19 @@ test "a number is read just if it has no more decimals than allowed, be they zer
 ) {
   decimals = digits.map(digit => "{digit}").join("") + "0".repeat(zeros)
   element = parse("<A>{whole}.{decimals}</A>")
+  written = NumberText { element, text: element.value() }
 
   if decimals.size <= 2 {
-    expect "{read_amount(element).value}" == "{whole}.{decimals.pad_end(2, fill: '0')}"
+    expect "{written.amount().value}" == "{whole}.{decimals.pad_end(2, fill: '0')}"
   } else {
-    expect read_amount(element) fails Problem { .. }
+    expect written.amount() fails Problem { .. }
   }
 
   if decimals.size <= 6 {
-    expect "{read_number(element, []).value}" == "{whole}.{decimals.pad_end(6, fill: '0')}"
-    expect read_percent(element) == read_number(element, []).value
+    expect "{written.number().value}" == "{whole}.{decimals.pad_end(6, fill: '0')}"
+    expect written.percent() == written.number().value
   } else {
-    expect read_number(element, []) fails Problem { .. }
-    expect read_percent(element) fails Problem { .. }
+    expect written.number() fails Problem { .. }
+    expect written.percent() fails Problem { .. }
   }
 }
