@@ -17,11 +17,17 @@ pub fn Element.problem(self, rest: Str) -> Problem {
   Problem { message: "<{@name}> {rest}", line: @source.line }
 }
 
-// Anything unknown is refused. If a misspelled discount were skipped, the page would accuse the
-// supplier of a mistake that they didn't make.
+// The page's own format refuses anything unknown. If a misspelled discount were skipped, the page
+// would accuse the supplier of a mistake that they didn't make.
 pub fn Element.allow(self, children: [Str], attributes: [Str] = []) {
   @allow_children(children)
   @allow_attributes(name => attributes.has(name))
+}
+
+// The same element, which may hold nothing but text and these attributes.
+pub fn Element.leaf(self, attributes: [Str] = []) -> read Element {
+  @allow([], attributes: attributes)
+  self
 }
 
 pub fn Element.allow_children(self, children: [Str]) {
@@ -40,21 +46,55 @@ pub fn Element.allow_attributes(self, is_known: fn(Str) -> Bool) {
   }
 }
 
-// The text of an element that holds nothing else.
-pub fn Element.value(self, attributes: [Str] = []) -> Text {
-  @allow([], attributes: attributes)
-  @text.words().list().join(" ")
+// The element's text, with its white space tidied.
+pub fn Element.value(self) -> Text { @text.words().list().join(" ") }
+
+pub fn Element.required_value(self) -> Text {
+  value = @value()
+  if value.is_empty() { fail @problem("is empty.") }
+  value
 }
 
-pub fn Element.optional(self, name: Str) -> read Element? {
-  at = try @children.find_where(child => child.name == name)
-  if @children[at + 1..].first_where(child => child.name == name) is some(second) {
-    fail second.problem("appears twice in <{@name}>.")
+// Returns an empty text if there's no such attribute.
+pub fn Element.attribute(self, name: Str) -> Text { (@attributes.get(name) else "").trim() }
+
+// A path is a child's name, or several names such as "Price/BaseQuantity". An empty one leads to
+// the element itself.
+pub fn Element.all(self, path: Str) -> List<read Element> {
+  if path.is_empty() { return [self] }
+
+  (name, rest) = path.cut('/')
+  var found = List<read Element>()
+  for child in @children {
+    if child.name != name { continue }
+    if rest is some(deeper) { found.append(child.all(deeper)) } else { found.push(child) }
   }
 
-  @children[at]
+  found
 }
 
-pub fn Element.required(self, name: Str) -> read Element {
-  @optional(name) else fail @problem("has no <{name}>.")
+// Of two numbers, there's no telling which is meant.
+pub fn Element.optional(self, path: Str) -> read Element? {
+  found = @all(path)
+  if found is [_, second, ..] { fail second.problem("appears twice in <{@name}>.") }
+  if found is [only] { only } else { none }
 }
+
+pub fn Element.required(self, path: Str) -> read Element { @optional(path) else fail @lacks(path) }
+
+pub fn Element.lacks(self, path: Str) -> Problem {
+  (parent, name) = path.cut_last('/')
+  @problem("has no <{name else parent}>.")
+}
+
+// Those that aren't empty.
+pub fn Element.filled(self, path: Str) -> List<read Element> {
+  @all(path).filter(element => not element.value().is_empty())
+}
+
+pub fn Element.texts(self, path: Str) -> List<Text> {
+  @filled(path).map(element => element.value())
+}
+
+// Returns an empty text if there's none.
+pub fn Element.first_text(self, path: Str) -> Text { @texts(path).first() else "" }

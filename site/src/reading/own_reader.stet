@@ -20,11 +20,11 @@ pub fn read_own(root: Element) -> Invoice {
 
   Invoice {
     format: :own,
-    number: required_text(root, "Number"),
+    number: root.required("Number").leaf().required_value(),
     issued_on: read_date(root.required("IssueDate")),
     payment_terms: read_due_date(root),
-    order: optional_text(root, "Order"),
-    notes: [optional_text(root, "Note")].filter(note => not note.is_empty()),
+    order: text_if_any(root, "Order"),
+    notes: [text_if_any(root, "Note")].filter(note => not note.is_empty()),
     seller: read_party(root.required("Seller")),
     buyer: read_party(root.required("Buyer")),
     lines: read_lines(root),
@@ -41,7 +41,7 @@ fn check_format(root: Element) {
 
   root.allow_children(invoice_parts)
   root.allow_attributes(names_schema_or_version)
-  if root.optional("Currency") is some(currency) and currency.value() != "EUR" {
+  if root.optional("Currency") is some(currency) and currency.leaf().value() != "EUR" {
     fail currency.problem("has to be EUR.")
   }
 }
@@ -61,12 +61,12 @@ fn read_due_date(root: Element) -> List<PaymentTerms> {
 fn read_party(party: Element) -> Party {
   party.allow(["Name", "Street", "City", "VatId", "Email", "Iban"])
   Party {
-    name: required_text(party, "Name"),
-    street: optional_text(party, "Street"),
-    city: optional_text(party, "City"),
-    vat_id: optional_text(party, "VatId"),
-    email: optional_text(party, "Email"),
-    iban: optional_text(party, "Iban"),
+    name: party.required("Name").leaf().required_value(),
+    street: text_if_any(party, "Street"),
+    city: text_if_any(party, "City"),
+    vat_id: text_if_any(party, "VatId"),
+    email: text_if_any(party, "Email"),
+    iban: text_if_any(party, "Iban"),
   }
 }
 
@@ -84,7 +84,7 @@ fn read_line(line: Element, number: Int) -> Line {
   line.allow(["Description", "Quantity", "Price", "TaxRate", "Amount", "Discount", "Net"])
   Line {
     number: "{number}",
-    description: required_text(line, "Description"),
+    description: line.required("Description").leaf().required_value(),
     quote: read_quote(line),
     rate: as_written(line.required("TaxRate")).percent(),
     amount: line.optional("Discount").map(_ => as_written(line.required("Amount")).amount()),
@@ -136,7 +136,7 @@ fn read_adjustment(adjustment: Element, kind: AdjustmentKind) -> Adjustment {
   adjustment.allow(["Reason", "Quantity", "Price", "Percent", "TaxRate", "Amount"])
   Adjustment {
     kind,
-    reason: required_text(adjustment, "Reason"),
+    reason: adjustment.required("Reason").leaf().required_value(),
     method: read_method(adjustment),
     rate: as_written(adjustment.required("TaxRate")).percent(),
     amount: as_written(adjustment.required("Amount")).amount(),
@@ -185,7 +185,7 @@ fn read_totals(totals: Element) -> Totals {
 }
 
 fn as_written(element: Element, attributes: [Str] = []) -> NumberText {
-  NumberText { element, text: element.value(attributes: attributes) }
+  NumberText { element, text: element.leaf(attributes: attributes).value() }
 }
 
 fn read_price_base(price: Element) -> PriceBase {
@@ -196,20 +196,10 @@ fn read_price_base(price: Element) -> PriceBase {
 }
 
 fn read_date(element: Element) -> time.Date {
-  text = element.value()
+  text = element.leaf().value()
   time.Date.parse(text)
     else fail element.problem("has “{text}”, but needs a date such as 2026-12-31.")
 }
 
 // Returns an empty text if there's no such child.
-fn optional_text(parent: Element, name: Str) -> Text {
-  child = parent.optional(name) else return ""
-  child.value()
-}
-
-fn required_text(parent: Element, name: Str) -> Text {
-  child = parent.required(name)
-  text = child.value()
-  if text.is_empty() { fail child.problem("is empty.") }
-  text
-}
+fn text_if_any(parent: Element, name: Str) -> Text { parent.optional(name)?.leaf().value() else "" }

@@ -5,11 +5,11 @@ import ../rules/invoice {
   Party, PaymentTerms, PriceChange, Quote, Skonto, TaxGroup, Totals,
 }
 import ../rules/money { Percent }
-import ./element { Problem }
+import ./element { Element, Problem }
 import ./leftovers { foreign_currency, refuse_leftovers }
 import ./limits { check_rate_is_new }
 import ./standard_values { date_of, noted_date, noted_number, price_base_of, truth_of, unpadded }
-import ./syntax { Field, Node }
+import ./syntax { Field, Syntax }
 
 const most_on_a_line = 20
 
@@ -20,10 +20,18 @@ const credit_note_types: [Str] = [
 // What isn't subject to VAT has no rate.
 const untaxed_category = "O"
 
-pub fn read_standard(root: Node) -> Invoice {
-  check_kind(root)
-  if root.syntax == :cii { refuse_sub_lines(root) }
-  lines = root.all(:line).map(line => read_line(line))
+pub fn read_standard(root: Element, syntax: Syntax) -> Invoice {
+  Reader { syntax }.read_invoice(root)
+}
+
+type Reader { syntax: Syntax }
+
+fn Reader.path(self, field: Field) -> Str { @syntax.path(field) }
+
+fn Reader.read_invoice(self, root: Element) -> Invoice {
+  @check_kind(root)
+  if @syntax == :cii { @refuse_sub_lines(root) }
+  lines = root.all(@path(:line)).map(line => @read_line(line))
   if lines.is_empty() {
     fail Problem {
       message: "This invoice has no lines, so there's nothing to check its totals by.",
@@ -32,45 +40,43 @@ pub fn read_standard(root: Node) -> Invoice {
 
   invoice = Invoice {
     format: :standard,
-    number: root.required_text(:number),
-    issued_on: date_of(root.required(:issued_on)),
-    payment_terms: read_payment_terms(root),
-    delivered_on: root.all(:delivered_on).first().map(date => date_of(date)),
-    order: root.text(:order),
-    notes: root.texts(:note).map(note => without_subject_code(note)),
-    attachment_names: root.all(:document).filter_map(document => attachment_name(document)),
-    seller: read_party(root.required(:seller), root.texts(:iban)),
-    buyer: read_party(root.required(:buyer), []),
-    payee_name: read_payee_name(root),
+    number: root.required(@path(:number)).required_value(),
+    issued_on: date_of(root.required(@path(:issued_on)), @syntax),
+    payment_terms: @read_payment_terms(root),
+    delivered_on: root.all(@path(:delivered_on)).first().map(date => date_of(date, @syntax)),
+    order: root.first_text(@path(:order)),
+    notes: root.texts(@path(:note)).map(note => without_subject_code(note)),
+    attachment_names: root.all(@path(:document)).filter_map(document => @attachment_name(document)),
+    seller: @read_party(root.required(@path(:seller)), root.texts(@path(:iban))),
+    buyer: @read_party(root.required(@path(:buyer)), []),
+    payee_name: @read_payee_name(root),
     lines,
-    adjustments: root.all(:adjustment).map(adjustment => read_adjustment(adjustment)),
-    tax_groups: read_tax_groups(root),
-    totals: read_totals(root),
+    adjustments: root.all(@path(:adjustment)).map(adjustment => @read_adjustment(adjustment)),
+    tax_groups: @read_tax_groups(root),
+    totals: @read_totals(root),
   }
 
-  refuse_leftovers(root.element, invoice)
+  refuse_leftovers(root, invoice)
   invoice
 }
 
-fn check_kind(root: Node) {
-  has_credit_type = root.texts(:type_code).any(code => credit_note_types.has(code))
-  if root.element.name == "CreditNote" or has_credit_type {
+fn Reader.check_kind(self, root: Element) {
+  has_credit_type = root.texts(@path(:type_code)).any(code => credit_note_types.has(code))
+  if root.name == "CreditNote" or has_credit_type {
     fail Problem { message: "This is a credit note. The page checks only invoices." }
   }
 
-  currency = root.required(:currency)
+  currency = root.required(@path(:currency))
   if currency.value() != "EUR" {
-    fail currency.element.problem(
-      "has “{currency.value()}”, but the page checks only invoices in euros."
-    )
+    fail currency.problem("has “{currency.value()}”, but the page checks only invoices in euros.")
   }
 }
 
 // Such lines don't all go into the totals. UBL has an element of its own for a sub-line, whose
 // amounts are left over, and so refused.
-fn refuse_sub_lines(root: Node) {
-  for heading in root.all(:line).flat_map(line => line.all(:line_heading)) {
-    for element in heading.element.children {
+fn Reader.refuse_sub_lines(self, root: Element) {
+  for heading in root.all(@path(:line)).flat_map(line => line.all(@path(:line_heading))) {
+    for element in heading.children {
       value = element.text.trim()
       if element.name == "ParentLineID"
           or (element.name == "LineStatusReasonCode" and value != "DETAIL") {
@@ -83,34 +89,35 @@ fn refuse_sub_lines(root: Node) {
 }
 
 // In UBL, the due date usually stands apart from the terms, and before them.
-fn read_payment_terms(root: Node) -> List<PaymentTerms> {
-  if root.all(:due_on).first() is some(first) { _ = date_of(first) }  // That one has to be a date.
+fn Reader.read_payment_terms(self, root: Element) -> List<PaymentTerms> {
+  // That one has to be a date.
+  if root.all(@path(:due_on)).first() is some(first) { _ = date_of(first, @syntax) }
 
-  sets = root.all(:payment_terms).flat_map(terms => read_terms(terms))
-  if root.syntax == :ubl { dates_alone(root.filled(:due_on)) + sets } else { sets }
+  sets = root.all(@path(:payment_terms)).flat_map(terms => @read_terms(terms))
+  if @syntax == :ubl { @dates_alone(root.filled(@path(:due_on))) + sets } else { sets }
 }
 
 // A set should have one date at most. Any more stand after it, so that none is dropped.
-fn read_terms(terms: Node) -> List<PaymentTerms> {
-  dates = terms.filled(:terms_due_on)
+fn Reader.read_terms(self, terms: Element) -> List<PaymentTerms> {
+  dates = terms.filled(@path(:terms_due_on))
   set = PaymentTerms {
-    texts: terms.texts(:terms_text),
-    skontos: terms.all(:skonto).filter_map(skonto => read_skonto(skonto)),
-    due_on: dates.first().map(date => noted_date(date)),
+    texts: terms.texts(@path(:terms_text)),
+    skontos: terms.all(@path(:skonto)).filter_map(skonto => @read_skonto(skonto)),
+    due_on: dates.first().map(date => noted_date(date, @syntax)),
   }
 
-  if dates.size > 1 { [set] + dates_alone(dates[1..]) } else { [set] }
+  if dates.size > 1 { [set] + @dates_alone(dates[1..]) } else { [set] }
 }
 
-fn dates_alone(dates: [Node]) -> List<PaymentTerms> {
-  dates.map(date => PaymentTerms { due_on: noted_date(date) })
+fn Reader.dates_alone(self, dates: [read Element]) -> List<PaymentTerms> {
+  dates.map(date => PaymentTerms { due_on: noted_date(date, @syntax) })
 }
 
 // In UBL, only a percentage shows that the terms offer Skonto.
-fn read_skonto(skonto: Node) -> Skonto? {
+fn Reader.read_skonto(self, skonto: Element) -> Skonto? {
   (percent, period) =
-    (skonto.filled(:skonto_percent).first(), skonto.filled(:skonto_period).first())
-  if percent is none and (period is none or skonto.syntax == :ubl) { return none }
+    (skonto.filled(@path(:skonto_percent)).first(), skonto.filled(@path(:skonto_period)).first())
+  if percent is none and (period is none or @syntax == :ubl) { return none }
   Skonto {
     percent: percent.map(it => noted_number(it)),
     period: period.map(it => noted_number(it)),
@@ -128,85 +135,95 @@ fn without_subject_code(note: Str) -> Text {
 }
 
 // Returns none for a mere reference, such as a project's number.
-fn attachment_name(document: Node) -> Text? {
-  files = document.all(:embedded)
-  if files.is_empty() and document.all(:link).is_empty() { return none }
+fn Reader.attachment_name(self, document: Element) -> Text? {
+  files = document.all(@path(:embedded))
+  if files.is_empty() and document.all(@path(:link)).is_empty() { return none }
   names = files.map(file => file.attribute("filename")).filter(name => not name.is_empty())
-  (names + document.texts(:document_id)).first()
+  (names + document.texts(@path(:document_id))).first()
 }
 
-fn read_party(party: Node, ibans: [Text]) -> Party {
-  names = party.texts(:legal_name) + party.texts(:trading_name)
-  abroad = party.texts(:country).filter(country => country != "DE").map(country => "({country})")
-  mailboxes = party.all(:endpoint).filter(endpoint => endpoint.attribute("schemeID") == "EM")
+fn Reader.read_party(self, party: Element, ibans: [Text]) -> Party {
+  names = party.texts(@path(:legal_name)) + party.texts(@path(:trading_name))
+  abroad =
+    party.texts(@path(:country)).filter(country => country != "DE").map(country => "({country})")
+  mailboxes = party.all(@path(:endpoint)).filter(endpoint => endpoint.attribute("schemeID") == "EM")
   Party {
-    name: names.first() else fail party.lacks(:legal_name),
-    street: (party.texts(:street) + party.texts(:street_2) + party.texts(:street_3)).join(", "),
-    city: (party.texts(:postcode) + party.texts(:city) + abroad).join(" "),
-    vat_id: party.all(:registration).first_where(is_for_vat)?.text(:tax_id) else "",
-    email: (party.texts(:email) + mailboxes.map(mailbox => mailbox.value())).first() else "",
+    name: names.first() else fail party.lacks(@path(:legal_name)),
+    street: (
+      party.texts(@path(:street)) + party.texts(@path(:street_2)) + party.texts(@path(:street_3))
+    ).join(", "),
+    city: (party.texts(@path(:postcode)) + party.texts(@path(:city)) + abroad).join(" "),
+    vat_id: party.all(@path(:registration))
+        .first_where(it => @is_for_vat(it))
+        ?.first_text(@path(:tax_id))
+      else "",
+    email: (party.texts(@path(:email)) + mailboxes.map(mailbox => mailbox.value())).first() else "",
     iban: ibans.join(", "),
   }
 }
 
 // Some programs name a payee as they would a seller.
-fn read_payee_name(root: Node) -> Text {
-  root.all(:payee).flat_map(payee => payee.texts(:payee_name) + payee.texts(:legal_name)).first()
+fn Reader.read_payee_name(self, root: Element) -> Text {
+  root.all(@path(:payee))
+      .flat_map(payee => payee.texts(@path(:payee_name)) + payee.texts(@path(:legal_name)))
+      .first()
     else ""
 }
 
 // A party may give its tax number as well.
-fn is_for_vat(registration: Node) -> Bool {
-  registration.all(:tax_scheme).any(scheme => match scheme.syntax {
+fn Reader.is_for_vat(self, registration: Element) -> Bool {
+  registration.all(@path(:tax_scheme)).any(scheme => match @syntax {
     :ubl => scheme.value() == "VAT"
     :cii => scheme.attribute("schemeID") == "VA"
   })
 }
 
-fn read_line(line: Node) -> Line {
-  quantity = line.required(:quantity)
-  per = line.optional(:price_base).map(base => price_base_of(base)) else 1
+fn Reader.read_line(self, line: Element) -> Line {
+  quantity = line.required(@path(:quantity))
+  per = line.optional(@path(:price_base)).map(base => price_base_of(base)) else 1
   Line {
-    number: line.required_text(:line_number),
-    description: line.required_text(:item_name),
-    notes: line.texts(:line_note),
+    number: line.required(@path(:line_number)).required_value(),
+    description: line.required(@path(:item_name)).required_value(),
+    notes: line.texts(@path(:line_note)),
     quote: Quote {
       quantity: unpadded(quantity).number(),
       unit: unit_name(quantity.attribute("unitCode")),
-      price: unpadded(line.required(:price)).number(),
+      price: unpadded(line.required(@path(:price))).number(),
       per,
     },
-    list_price: read_list_price(line, per),
-    rate: read_rate(line.required(:line_category)),
-    adjustments: read_line_adjustments(line),
-    net: unpadded(line.required(:line_net)).amount(),
+    list_price: @read_list_price(line, per),
+    rate: @read_rate(line.required(@path(:line_category))),
+    adjustments: @read_line_adjustments(line),
+    net: unpadded(line.required(@path(:line_net))).amount(),
   }
 }
 
-fn read_list_price(line: Node, net_per: PriceBase) -> ListPrice? {
-  price = line.optional(:list_price).map(it => unpadded(it).number())
-  change = line.all(:price_change)
-    .first()
-    .map(it => PriceChange { kind: read_kind(it), amount: unpadded(it.required(:amount)).number() })
+fn Reader.read_list_price(self, line: Element, net_per: PriceBase) -> ListPrice? {
+  price = line.optional(@path(:list_price)).map(it => unpadded(it).number())
+  change = line.all(@path(:price_change)).first().map(it => PriceChange {
+    kind: @read_kind(it),
+    amount: unpadded(it.required(@path(:amount))).number(),
+  })
+
   if price is none and change is none { return none }
   ListPrice {
     price,
-    per: line.optional(:list_base).map(base => price_base_of(base)) else net_per,
+    per: line.optional(@path(:list_base)).map(base => price_base_of(base)) else net_per,
     change,
   }
 }
 
-fn read_line_adjustments(line: Node) -> List<LineAdjustment> {
-  adjustments = line.all(:line_adjustment)
+fn Reader.read_line_adjustments(self, line: Element) -> List<LineAdjustment> {
+  adjustments = line.all(@path(:line_adjustment))
   if adjustments.size > most_on_a_line {
-    fail line.element.problem("has more than {most_on_a_line} discounts and charges.")
+    fail line.problem("has more than {most_on_a_line} discounts and charges.")
   }
 
   adjustments.map(adjustment => LineAdjustment {
-    kind: read_kind(adjustment),
-    reason: adjustment.text(:reason),
-    method: read_method(adjustment),
-    amount: unpadded(adjustment.required(:amount)).amount(),
+    kind: @read_kind(adjustment),
+    reason: adjustment.first_text(@path(:reason)),
+    method: @read_method(adjustment),
+    amount: unpadded(adjustment.required(@path(:amount))).amount(),
   })
 }
 
@@ -220,79 +237,81 @@ fn unit_name(code: Str) -> Text {
   }
 }
 
-fn read_rate(category: Node) -> Percent {
-  if category.text(:category_code) == untaxed_category { return 0 }
-  unpadded(category.required(:rate)).percent()
+fn Reader.read_rate(self, category: Element) -> Percent {
+  if category.first_text(@path(:category_code)) == untaxed_category { return 0 }
+  unpadded(category.required(@path(:rate))).percent()
 }
 
-fn read_adjustment(adjustment: Node) -> Adjustment {
+fn Reader.read_adjustment(self, adjustment: Element) -> Adjustment {
   Adjustment {
-    kind: read_kind(adjustment),
-    reason: adjustment.text(:reason),
-    method: read_method(adjustment),
-    rate: read_rate(adjustment.required(:category)),
-    amount: unpadded(adjustment.required(:amount)).amount(),
+    kind: @read_kind(adjustment),
+    reason: adjustment.first_text(@path(:reason)),
+    method: @read_method(adjustment),
+    rate: @read_rate(adjustment.required(@path(:category))),
+    amount: unpadded(adjustment.required(@path(:amount))).amount(),
   }
 }
 
-fn read_method(adjustment: Node) -> Method {
-  basis = adjustment.optional(:basis) else {
-    bare = adjustment.filled(:percent).first() else return :flat(none)
+fn Reader.read_method(self, adjustment: Element) -> Method {
+  basis = adjustment.optional(@path(:basis)) else {
+    bare = adjustment.filled(@path(:percent)).first() else return :flat(none)
     return :bare_percent(noted_number(bare))
   }
 
-  percent = adjustment.optional(:percent) else return :flat(unpadded(basis).amount())
+  percent = adjustment.optional(@path(:percent)) else return :flat(unpadded(basis).amount())
   :percent_of_basis(unpadded(percent).percent(), unpadded(basis).amount())
 }
 
-fn read_kind(adjustment: Node) -> AdjustmentKind {
-  if truth_of(adjustment.required(:is_charge)) { :charge } else { :discount }
+fn Reader.read_kind(self, adjustment: Element) -> AdjustmentKind {
+  if truth_of(adjustment.required(@path(:is_charge))) { :charge } else { :discount }
 }
 
-fn read_tax_groups(root: Node) -> Map<Percent, TaxGroup> {
+fn Reader.read_tax_groups(self, root: Element) -> Map<Percent, TaxGroup> {
   var groups = Map<Percent, TaxGroup>()
-  for group in root.all(:tax_group) {
-    category = group.required(:group_category)
-    rate = read_rate(category)
-    check_rate_is_new(rate, group.element, groups)
+  for group in root.all(@path(:tax_group)) {
+    category = group.required(@path(:group_category))
+    rate = @read_rate(category)
+    check_rate_is_new(rate, group, groups)
     groups[rate] = TaxGroup {
-      base: unpadded(group.required(:base)).amount(),
-      tax: unpadded(group.required(:tax)).amount(),
-      exemption_reason: (category.texts(:exemption) + category.texts(:exemption_code)).first()
-        else "",
+      base: unpadded(group.required(@path(:base))).amount(),
+      tax: unpadded(group.required(@path(:tax))).amount(),
+      exemption_reason: (
+        category.texts(@path(:exemption)) + category.texts(@path(:exemption_code))
+      ).first() else "",
     }
   }
 
   groups
 }
 
-fn read_totals(root: Node) -> Totals {
-  totals = root.required(:totals)
-  (tax, foreign_tax) = read_total_taxes(root)
+fn Reader.read_totals(self, root: Element) -> Totals {
+  totals = root.required(@path(:totals))
+  (tax, foreign_tax) = @read_total_taxes(root)
   Totals {
-    lines: unpadded(totals.required(:total_lines)).amount(),
-    discounts: optional_amount(totals, :discounts),
-    charges: optional_amount(totals, :charges),
-    net: unpadded(totals.required(:total_net)).amount(),
+    lines: unpadded(totals.required(@path(:total_lines))).amount(),
+    discounts: @optional_amount(totals, :discounts),
+    charges: @optional_amount(totals, :charges),
+    net: unpadded(totals.required(@path(:total_net))).amount(),
     tax,
     foreign_tax,
-    gross: unpadded(totals.required(:total_gross)).amount(),
-    prepaid: optional_amount(totals, :prepaid),
-    rounding: optional_amount(totals, :rounding),
-    due: unpadded(totals.required(:due)).amount(),
+    gross: unpadded(totals.required(@path(:total_gross))).amount(),
+    prepaid: @optional_amount(totals, :prepaid),
+    rounding: @optional_amount(totals, :rounding),
+    due: unpadded(totals.required(@path(:due))).amount(),
   }
 }
 
 // A total VAT that isn't in euros is in a second currency if it stands beside one that is, or if
 // the invoice names that currency for its tax. Any that isn't taken here is left over, and so
 // refused.
-fn read_total_taxes(root: Node) -> (Amount?, ForeignTax?) {
-  stated = root.all(:total_tax)
-  in_euros = stated.first_where(it => foreign_currency(it.element) is none)
+fn Reader.read_total_taxes(self, root: Element) -> (Amount?, ForeignTax?) {
+  stated = root.all(@path(:total_tax))
+  in_euros = stated.first_where(it => foreign_currency(it) is none)
   var foreign: ForeignTax? = none
   for total in stated {
-    currency = foreign_currency(total.element) else continue
-    if foreign is none and (in_euros is not none or root.texts(:tax_currency).has(currency)) {
+    currency = foreign_currency(total) else continue
+    if foreign is none
+        and (in_euros is not none or root.texts(@path(:tax_currency)).has(currency)) {
       foreign = ForeignTax { currency, amount: unpadded(total).amount() }
     }
   }
@@ -300,6 +319,6 @@ fn read_total_taxes(root: Node) -> (Amount?, ForeignTax?) {
   (in_euros.map(total => unpadded(total).amount()), foreign)
 }
 
-fn optional_amount(parent: Node, field: Field) -> Amount? {
-  unpadded(try parent.optional(field)).amount()
+fn Reader.optional_amount(self, parent: Element, field: Field) -> Amount? {
+  unpadded(try parent.optional(@path(field))).amount()
 }

@@ -1,6 +1,6 @@
 // Where the two syntaxes of EN 16931 keep what the page uses. XRechnung comes in both, and ZUGFeRD
 // in CII. One reader goes by this table, so an invoice is the same in either.
-import ./element { Element, Problem }
+import ./element { Element }
 
 pub type Syntax = ubl | cii
 
@@ -124,63 +124,6 @@ pub fn syntax_of(root: Element) -> Syntax? {
   if is_ubl and root.name is "Invoice" | "CreditNote" { :ubl } else { none }
 }
 
-// An element whose parts are found by their fields.
-pub data Node { element: read Element, syntax: Syntax }
-
-fn Node.path(self, field: Field) -> Str {
-  if @syntax == :ubl { field.ubl } else { field.cii }
-}
-
-pub fn Node.all(self, field: Field) -> List<Node> {
-  var found: List<Node> = [self]
-  for name in @path(field).split('/') {
-    if name.is_empty() { continue }
-    var children = List<Node>()
-    for parent in found {
-      for child in parent.element.children {
-        if child.name == name { children.push(Node { element: child, syntax: @syntax }) }
-      }
-    }
-
-    found = children
-  }
-
-  found
-}
-
-// Of two numbers, there's no telling which is meant.
-pub fn Node.optional(self, field: Field) -> Node? {
-  found = @all(field)
-  if found is [_, second, ..] {
-    fail second.element.problem("appears twice in <{@element.name}>.")
-  }
-
-  found.first()
-}
-
-pub fn Node.required(self, field: Field) -> Node { @optional(field) else fail @lacks(field) }
-
-pub fn Node.lacks(self, field: Field) -> Problem {
-  (parent, name) = @path(field).cut_last('/')
-  @element.problem("has no <{name else parent}>.")
-}
-
-pub fn Node.value(self) -> Text { @element.text.words().list().join(" ") }
-
-pub fn Node.attribute(self, name: Str) -> Text { (@element.attributes.get(name) else "").trim() }
-
-// Those that aren't empty.
-pub fn Node.filled(self, field: Field) -> List<Node> {
-  @all(field).filter(node => not node.value().is_empty())
-}
-
-pub fn Node.texts(self, field: Field) -> List<Text> { @filled(field).map(node => node.value()) }
-
-// The first, or an empty text if there's none.
-pub fn Node.text(self, field: Field) -> Text { @texts(field).first() else "" }
-
-pub fn Node.required_text(self, field: Field) -> Text {
-  node = @required(field)
-  if node.value().is_empty() { fail node.element.problem("is empty.") }
-  node.value()
+pub fn Syntax.path(self, field: Field) -> Str {
+  if self == :ubl { field.ubl } else { field.cii }
 }

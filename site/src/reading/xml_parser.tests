@@ -4,7 +4,7 @@ test "an element knows its line and its exact bytes" {
   source = root.required("C").source
   expect source.line == 2 and source.path == "/A/C"
   expect text[source.start..source.end] == `<C per="100">1<!-- x -->2</C>`
-  expect root.required("C").value(attributes: ["per"]) == "12"
+  expect root.required("C").leaf(attributes: ["per"]).value() == "12"
 
   empty = root.required("D").source
   expect text[empty.start..empty.end] == "<D/>"
