@@ -2,13 +2,14 @@
 import ../rules/formula { PriceBase }
 import ../rules/invoice {
   Adjustment, AdjustmentKind, Amount, ForeignTax, Invoice, Line, LineAdjustment, ListPrice, Method,
-  Party, PaymentTerms, PriceChange, Quote, Skonto, TaxGroup, Totals,
+  Party, PriceChange, Quote, TaxGroup, Totals,
 }
 import ../rules/money { Percent }
 import ./element { Element, Problem }
 import ./leftovers { foreign_currency, refuse_leftovers }
 import ./limits { check_rate_is_new }
-import ./standard_values { date_of, noted_date, noted_number, price_base_of, truth_of, unpadded }
+import ./payment_terms { read_payment_terms }
+import ./standard_values { noted_number, price_base_of, required_date, truth_of, unpadded }
 import ./syntax { Field, Syntax }
 
 const most_on_a_line = 20
@@ -30,7 +31,7 @@ fn Reader.path(self, field: Field) -> Str { @syntax.path(field) }
 
 fn Reader.read_invoice(self, root: Element) -> Invoice {
   @check_kind(root)
-  if @syntax == :cii { @refuse_sub_lines(root) }
+  @refuse_sub_lines(root)
   lines = root.all(@path(:line)).map(line => @read_line(line))
   if lines.is_empty() {
     fail Problem {
@@ -41,9 +42,9 @@ fn Reader.read_invoice(self, root: Element) -> Invoice {
   invoice = Invoice {
     format: :standard,
     number: root.required(@path(:number)).required_value(),
-    issued_on: date_of(root.required(@path(:issued_on)), @syntax),
-    payment_terms: @read_payment_terms(root),
-    delivered_on: root.all(@path(:delivered_on)).first().map(date => date_of(date, @syntax)),
+    issued_on: required_date(root.required(@path(:issued_on)), @syntax),
+    payment_terms: read_payment_terms(root, @syntax),
+    delivered_on: root.all(@path(:delivered_on)).first().map(date => required_date(date, @syntax)),
     order: root.first_text(@path(:order)),
     notes: root.texts(@path(:note)).map(note => without_subject_code(note)),
     attachment_names: root.all(@path(:document)).filter_map(document => @attachment_name(document)),
@@ -88,43 +89,6 @@ fn Reader.refuse_sub_lines(self, root: Element) {
   }
 }
 
-// In UBL, the due date usually stands apart from the terms, and before them.
-fn Reader.read_payment_terms(self, root: Element) -> List<PaymentTerms> {
-  // That one has to be a date.
-  if root.all(@path(:due_on)).first() is some(first) { _ = date_of(first, @syntax) }
-
-  sets = root.all(@path(:payment_terms)).flat_map(terms => @read_terms(terms))
-  if @syntax == :ubl { @dates_alone(root.filled(@path(:due_on))) + sets } else { sets }
-}
-
-// A set should have one date at most. Any more stand after it, so that none is dropped.
-fn Reader.read_terms(self, terms: Element) -> List<PaymentTerms> {
-  dates = terms.filled(@path(:terms_due_on))
-  set = PaymentTerms {
-    texts: terms.texts(@path(:terms_text)),
-    skontos: terms.all(@path(:skonto)).filter_map(skonto => @read_skonto(skonto)),
-    due_on: dates.first().map(date => noted_date(date, @syntax)),
-  }
-
-  if dates.size > 1 { [set] + @dates_alone(dates[1..]) } else { [set] }
-}
-
-fn Reader.dates_alone(self, dates: [read Element]) -> List<PaymentTerms> {
-  dates.map(date => PaymentTerms { due_on: noted_date(date, @syntax) })
-}
-
-// In UBL, only a percentage shows that the terms offer Skonto.
-fn Reader.read_skonto(self, skonto: Element) -> Skonto? {
-  (percent, period) =
-    (skonto.filled(@path(:skonto_percent)).first(), skonto.filled(@path(:skonto_period)).first())
-  if percent is none and (period is none or @syntax == :ubl) { return none }
-  Skonto {
-    percent: percent.map(it => noted_number(it)),
-    period: period.map(it => noted_number(it)),
-    unit: period?.attribute("unitCode") else "",
-  }
-}
-
 // UBL has no element for a note's subject, and puts a code such as #AAI# before the text.
 fn without_subject_code(note: Str) -> Text {
   if note.bytes is ['#', 'A'..='Z', 'A'..='Z', 'A'..='Z', '#', ..] {
@@ -147,16 +111,13 @@ fn Reader.read_party(self, party: Element, ibans: [Text]) -> Party {
   abroad =
     party.texts(@path(:country)).filter(country => country != "DE").map(country => "({country})")
   mailboxes = party.all(@path(:endpoint)).filter(endpoint => endpoint.attribute("schemeID") == "EM")
+  streets = [Field.street, :street_2, :street_3].flat_map(field => party.texts(@path(field)))
+  for_vat = party.all(@path(:registration)).first_where(it => @is_for_vat(it))
   Party {
     name: names.first() else fail party.lacks(@path(:legal_name)),
-    street: (
-      party.texts(@path(:street)) + party.texts(@path(:street_2)) + party.texts(@path(:street_3))
-    ).join(", "),
+    street: streets.join(", "),
     city: (party.texts(@path(:postcode)) + party.texts(@path(:city)) + abroad).join(" "),
-    vat_id: party.all(@path(:registration))
-        .first_where(it => @is_for_vat(it))
-        ?.first_text(@path(:tax_id))
-      else "",
+    vat_id: for_vat?.first_text(@path(:tax_id)) else "",
     email: (party.texts(@path(:email)) + mailboxes.map(mailbox => mailbox.value())).first() else "",
     iban: ibans.join(", "),
   }
@@ -194,7 +155,7 @@ fn Reader.read_line(self, line: Element) -> Line {
     list_price: @read_list_price(line, per),
     rate: @read_rate(line.required(@path(:line_category))),
     adjustments: @read_line_adjustments(line),
-    net: unpadded(line.required(@path(:line_net))).amount(),
+    net: @required_amount(line, :line_net),
   }
 }
 
@@ -223,7 +184,7 @@ fn Reader.read_line_adjustments(self, line: Element) -> List<LineAdjustment> {
     kind: @read_kind(adjustment),
     reason: adjustment.first_text(@path(:reason)),
     method: @read_method(adjustment),
-    amount: unpadded(adjustment.required(@path(:amount))).amount(),
+    amount: @required_amount(adjustment, :amount),
   })
 }
 
@@ -248,7 +209,7 @@ fn Reader.read_adjustment(self, adjustment: Element) -> Adjustment {
     reason: adjustment.first_text(@path(:reason)),
     method: @read_method(adjustment),
     rate: @read_rate(adjustment.required(@path(:category))),
-    amount: unpadded(adjustment.required(@path(:amount))).amount(),
+    amount: @required_amount(adjustment, :amount),
   }
 }
 
@@ -272,12 +233,11 @@ fn Reader.read_tax_groups(self, root: Element) -> Map<Percent, TaxGroup> {
     category = group.required(@path(:group_category))
     rate = @read_rate(category)
     check_rate_is_new(rate, group, groups)
+    reasons = category.texts(@path(:exemption)) + category.texts(@path(:exemption_code))
     groups[rate] = TaxGroup {
-      base: unpadded(group.required(@path(:base))).amount(),
-      tax: unpadded(group.required(@path(:tax))).amount(),
-      exemption_reason: (
-        category.texts(@path(:exemption)) + category.texts(@path(:exemption_code))
-      ).first() else "",
+      base: @required_amount(group, :base),
+      tax: @required_amount(group, :tax),
+      exemption_reason: reasons.first() else "",
     }
   }
 
@@ -288,16 +248,16 @@ fn Reader.read_totals(self, root: Element) -> Totals {
   totals = root.required(@path(:totals))
   (tax, foreign_tax) = @read_total_taxes(root)
   Totals {
-    lines: unpadded(totals.required(@path(:total_lines))).amount(),
+    lines: @required_amount(totals, :total_lines),
     discounts: @optional_amount(totals, :discounts),
     charges: @optional_amount(totals, :charges),
-    net: unpadded(totals.required(@path(:total_net))).amount(),
+    net: @required_amount(totals, :total_net),
     tax,
     foreign_tax,
-    gross: unpadded(totals.required(@path(:total_gross))).amount(),
+    gross: @required_amount(totals, :total_gross),
     prepaid: @optional_amount(totals, :prepaid),
     rounding: @optional_amount(totals, :rounding),
-    due: unpadded(totals.required(@path(:due))).amount(),
+    due: @required_amount(totals, :due),
   }
 }
 
@@ -317,6 +277,10 @@ fn Reader.read_total_taxes(self, root: Element) -> (Amount?, ForeignTax?) {
   }
 
   (in_euros.map(total => unpadded(total).amount()), foreign)
+}
+
+fn Reader.required_amount(self, parent: Element, field: Field) -> Amount {
+  unpadded(parent.required(@path(field))).amount()
 }
 
 fn Reader.optional_amount(self, parent: Element, field: Field) -> Amount? {

@@ -1,5 +1,5 @@
 import ../rules/report { Report }
-import ../testing/real_invoice { parent, real_xml, status, with_marks }
+import ../testing/real_invoice { parent, status, with_marks }
 import ../testing/reports { refusal, report_of }
 import ../testing/standard_invoices { simple_invoice }
 import ../testing/standard_printer { print_standard }
@@ -62,13 +62,6 @@ test "a date may have a time zone in UBL, and has to exist" {
   expect refusal(
     simple_invoice().xml(:cii).replace("20261201", each("20260230", "202612", "202ä612"))
   ).message.contains("needs a date")
-}
-
-test "an invoice's first due date has to exist" {
-  xml = real_xml(each(Syntax.all))
-    .replace("2027-02-03", "2027-02-30")
-    .replace("20270203", "20270230")
-  expect refusal(xml).message.contains("needs a date")
 }
 
 test "a charge may be marked by 1, and a discount by 0, but not by anything else" {

@@ -3,7 +3,7 @@ import time
 import ../rules/formula { PriceBase }
 import ../rules/invoice { Noted }
 import ../rules/money { Fine }
-import ./element { Element }
+import ./element { Element, Problem }
 import ./syntax { Syntax }
 import ./values { NumberText }
 
@@ -42,19 +42,20 @@ pub fn truth_of(element: Element) -> Bool {
   }
 }
 
-pub fn date_of(element: Element, syntax: Syntax) -> time.Date {
-  text = element.value()
-  (day, example) = match syntax {
-    :ubl => (ubl_date(text), "2026-12-31")
-    :cii => (cii_date(text), "20261231")
-  }
-
-  day else fail element.problem("has “{text}”, but needs a date such as {example}.")
+pub fn required_date(element: Element, syntax: Syntax) -> time.Date {
+  date_in(element, syntax) else fail not_a_date(element, syntax)
 }
 
-pub fn noted_date(element: Element, syntax: Syntax) -> Noted<time.Date> {
-  day = date_of(element, syntax) catch _ { return :verbatim(element.value()) }
-  :understood(day)
+pub fn date_in(element: Element, syntax: Syntax) -> time.Date? {
+  match syntax {
+    :ubl => ubl_date(element.value())
+    :cii => cii_date(element.value())
+  }
+}
+
+pub fn not_a_date(element: Element, syntax: Syntax) -> Problem {
+  example = if syntax == :ubl { "2026-12-31" } else { "20261231" }
+  element.problem("has “{element.value()}”, but needs a date such as {example}.")
 }
 
 // It may end in a time zone, as in 2026-12-31+01:00.

@@ -14,13 +14,17 @@ const line_settlement = "SpecifiedLineTradeSettlement"
 const gross_price = "SpecifiedLineTradeAgreement/GrossPriceProductTradePrice"
 const net_price = "SpecifiedLineTradeAgreement/NetPriceProductTradePrice"
 
+// The path of what a syntax doesn't have. No element can be called this.
+const nowhere = "<nowhere>"
+
 // A path starts at the element that the comment above it names.
 pub table Field   | ubl: Str                                   | cii: Str {
-  // The invoice.
+  // The invoice. Only in UBL can a due date stand apart from the payment terms.
   number          | "ID"                                       | "ExchangedDocument/ID"
   type_code       | "InvoiceTypeCode"                          | "ExchangedDocument/TypeCode"
   issued_on       | "IssueDate"                                | "ExchangedDocument/IssueDateTime/DateTimeString"
   due_on          | "DueDate"                                  | "{settlement}/SpecifiedTradePaymentTerms/DueDateDateTime/DateTimeString"
+  lone_due_on     | "DueDate"                                  | nowhere
   delivered_on    | "Delivery/ActualDeliveryDate"              | "{delivery}/OccurrenceDateTime/DateTimeString"
   order           | "OrderReference/ID"                        | "{agreement}/BuyerOrderReferencedDocument/IssuerAssignedID"
   note            | "Note"                                     | "ExchangedDocument/IncludedNote/Content"
@@ -63,17 +67,18 @@ pub table Field   | ubl: Str                                   | cii: Str {
   terms_due_on    | "PaymentDueDate"                           | "DueDateDateTime/DateTimeString"
   skonto          | ""                                         | "ApplicableTradePaymentDiscountTerms"
 
-  // A Skonto.
+  // A Skonto. Only in CII does a period offer one without a percentage.
   skonto_percent  | "SettlementDiscountPercent"                | "CalculationPercent"
   skonto_period   | "SettlementPeriod/DurationMeasure"         | "BasisPeriodMeasure"
+  lone_period     | nowhere                                    | "BasisPeriodMeasure"
 
   // A document that the invoice refers to.
   document_id     | "ID"                                       | "IssuerAssignedID"
   embedded        | "Attachment/EmbeddedDocumentBinaryObject"  | "AttachmentBinaryObject"
   link            | "Attachment/ExternalReference/URI"         | "URIID"
 
-  // A line. In UBL, it's its own heading.
-  line_heading    | ""                                         | "AssociatedDocumentLineDocument"
+  // A line.
+  line_heading    | nowhere                                    | "AssociatedDocumentLineDocument"
   line_number     | "ID"                                       | "AssociatedDocumentLineDocument/LineID"
   item_name       | "Item/Name"                                | "SpecifiedTradeProduct/Name"
   line_note       | "Note"                                     | "AssociatedDocumentLineDocument/IncludedNote/Content"
