@@ -90,15 +90,19 @@ fn links_between(entries: [Entry], node_of: [Size]) -> Map<(Size, Size), Flow> {
 
 // Each figure that leads to this one, by its position, with what comes from it.
 fn flows_into(entry: Entry, entries: [Entry]) -> List<(Size, Flow)> {
-  inputs = entry.figure.formula.terms.map(
-    term => (
-      term.figure,
-      flow(entries[term.figure].is_wrong(), term == entry.shortcut?.skipped, entry.is_wrong()),
+  inputs = entry.figure.formula.operands.map(
+    operand => (
+      operand.figure,
+      flow(
+        entries[operand.figure].is_wrong(),
+        operand == entry.shortcut?.skipped,
+        entry.is_wrong(),
+      ),
     )
   )
   shortcut = entry.shortcut else return inputs
-  inputs + shortcut.stand_in.terms.map(
-    term => (term.figure, flow(entries[term.figure].is_wrong(), false, entry.is_wrong()))
+  inputs + shortcut.stand_in.operands.map(
+    operand => (operand.figure, flow(entries[operand.figure].is_wrong(), false, entry.is_wrong()))
   )
 }
 

@@ -3,7 +3,7 @@
 // Each figure is recomputed twice: from the figures as they're stated, and from those figures as
 // they should be. The second says whether it's wrong, and the first says whose fault that is.
 import ./figure { Figure, formulas_of, is_same_figure }
-import ./formula { Formula, Term, cents_after }
+import ./formula { Formula, Operand, cents_after }
 import ./hindsight { fits_better }
 import ./money { Euros, Money, TooLarge }
 import ./shortcut { Shortcut, find_shortcut, has_no_shortcut, is_shortcut_to }
@@ -29,24 +29,24 @@ pub fn Entry.difference(self) -> Euros { @figure.stated - @correct }
 // The part of that difference which doesn't come from its inputs.
 pub fn Entry.own_error(self) -> Euros { @figure.stated - @from_stated }
 
-pub spec fn stated_total(terms: [Term], entries: [Entry]) -> Int {
-  require every term in terms { term.figure < entries.size }
+pub spec fn stated_total(operands: [Operand], entries: [Entry]) -> Int {
+  require every operand in operands { operand.figure < entries.size }
 
-  terms.sum(term => term.sign() * entries[term.figure].figure.stated.units)
+  operands.sum(operand => operand.sign() * entries[operand.figure].figure.stated.units)
 }
 
-pub spec fn correct_total(terms: [Term], entries: [Entry]) -> Int {
-  require every term in terms { term.figure < entries.size }
+pub spec fn correct_total(operands: [Operand], entries: [Entry]) -> Int {
+  require every operand in operands { operand.figure < entries.size }
 
-  terms.sum(term => term.sign() * entries[term.figure].correct.units)
+  operands.sum(operand => operand.sign() * entries[operand.figure].correct.units)
 }
 
 // Both recomputations are the exact result of the formula, rounded once.
 pub spec fn is_recomputed(entry: Entry, earlier: [Entry]) -> Bool {
-  (step, terms) = (entry.figure.formula.step, entry.figure.formula.terms)
-  (every term in terms { term.figure < earlier.size })
-    and entry.from_stated.units == cents_after(step, stated_total(terms, earlier))
-    and entry.correct.units == cents_after(step, correct_total(terms, earlier))
+  (step, operands) = (entry.figure.formula.step, entry.figure.formula.operands)
+  (every operand in operands { operand.figure < earlier.size })
+    and entry.from_stated.units == cents_after(step, stated_total(operands, earlier))
+    and entry.correct.units == cents_after(step, correct_total(operands, earlier))
 }
 
 pub type Audit { pub readonly entries: List<Entry> = [] }
@@ -79,9 +79,9 @@ pub type Audit { pub readonly entries: List<Entry> = [] }
   }
 
 pub spec fn has_no_excuse(stated: Money, formula: Formula, earlier: [Entry]) -> Bool {
-  (step, terms) = (formula.step, formula.terms)
-  if any term in terms { term.figure >= earlier.size } { return false }
-  stated.units != cents_after(step, stated_total(terms, earlier))
+  (step, operands) = (formula.step, formula.operands)
+  if any operand in operands { operand.figure >= earlier.size } { return false }
+  stated.units != cents_after(step, stated_total(operands, earlier))
     and has_no_shortcut(stated, formula, earlier)
 }
 
@@ -91,13 +91,13 @@ pub spec fn follows_from_inputs(entry: Entry, earlier: [Entry]) -> Bool {
 }
 
 pub spec fn has_wrong_input(entry: Entry, earlier: [Entry]) -> Bool {
-  has_wrong_term(entry.figure.formula, earlier)
-    or (entry.shortcut is some(shortcut) and has_wrong_term(shortcut.stand_in, earlier))
+  has_wrong_operand(entry.figure.formula, earlier)
+    or (entry.shortcut is some(shortcut) and has_wrong_operand(shortcut.stand_in, earlier))
 }
 
-pub spec fn has_wrong_term(formula: Formula, earlier: [Entry]) -> Bool {
-  any term in formula.terms {
-    term.figure < earlier.size and earlier[term.figure].verdict != :right
+pub spec fn has_wrong_operand(formula: Formula, earlier: [Entry]) -> Bool {
+  any operand in formula.operands {
+    operand.figure < earlier.size and earlier[operand.figure].verdict != :right
   }
 }
 
@@ -162,12 +162,12 @@ fn Audit.doubt(self, entry: Entry) -> Int {
 }
 
 fn Audit.entry_for(self, figure: Figure) -> Entry {
-  require every term in figure.formula.terms { term.figure < @entries.size }
+  require every operand in figure.formula.operands { operand.figure < @entries.size }
   claim if succeeds { result.figure == figure and is_judged(result, @entries) }
 
-  (step, terms) = (figure.formula.step, figure.formula.terms)
-  from_stated = step.apply(@sum_as_stated(terms)) else fail TooLarge {}
-  correct = step.apply(@sum_as_correct(terms)) else fail TooLarge {}
+  (step, operands) = (figure.formula.step, figure.formula.operands)
+  from_stated = step.apply(@sum_as_stated(operands)) else fail TooLarge {}
+  correct = step.apply(@sum_as_correct(operands)) else fail TooLarge {}
 
   is_explained = figure.stated == correct or figure.stated == from_stated
   shortcut = if is_explained { none } else { find_shortcut(self, figure) }
@@ -184,30 +184,33 @@ table judge(is_correct: Bool, follows_from_stated: Bool, has_shortcut: Bool) -> 
 
 // A skipped subtotal is never printed, so it may have more digits than the format allows.
 pub fn Audit.cents_from_stated(self, formula: Formula) -> i128 {
-  require every term in formula.terms { term.figure < @entries.size }
-  claim result == cents_after(formula.step, stated_total(formula.terms, @entries))
+  require every operand in formula.operands { operand.figure < @entries.size }
+  claim result == cents_after(formula.step, stated_total(formula.operands, @entries))
 
-  formula.step.cents(@sum_as_stated(formula.terms))
+  formula.step.cents(@sum_as_stated(formula.operands))
 }
 
-pub fn Audit.sum_as_stated(self, terms: [Term]) -> i128 {
-  require every term in terms { term.figure < @entries.size }
-  claim result == stated_total(terms, @entries)
+pub fn Audit.sum_as_stated(self, operands: [Operand]) -> i128 {
+  require every operand in operands { operand.figure < @entries.size }
+  claim result == stated_total(operands, @entries)
 
   var total: i128 = 0
-  for term in terms {
-    total += term.sign() * @entries[term.figure].figure.stated.units
+  for operand in operands {
+    total += operand.sign() * @entries[operand.figure].figure.stated.units
   }
 
   total
 }
 
-pub fn Audit.sum_as_correct(self, terms: [Term]) -> i128 {
-  require every term in terms { term.figure < @entries.size }
-  claim result == correct_total(terms, @entries)
+pub fn Audit.sum_as_correct(self, operands: [Operand]) -> i128 {
+  require every operand in operands { operand.figure < @entries.size }
+  claim result == correct_total(operands, @entries)
 
   var total: i128 = 0
-  for term in terms { total += term.sign() * @entries[term.figure].correct.units }
+  for operand in operands {
+    total += operand.sign() * @entries[operand.figure].correct.units
+  }
+
   total
 }
 

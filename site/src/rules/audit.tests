@@ -32,7 +32,11 @@ test "a total that's too large is refused" {
 }
 
 test "a total may skip a subtotal that has more digits than the format allows" {
-  subtotal = Figure { ..derived(2, [2]), other_ways: [[Term { figure: 0 }, Term { figure: 1 }]] }
+  subtotal = Figure {
+    ..derived(2, [2]),
+    other_ways: [[Operand { figure: 0 }, Operand { figure: 1 }]],
+  }
+
   lines = [item(600_000_000_000, 1), item(600_000_000_000, 1), item(2, 2)]
   figures = lines[..] + [subtotal, derived(120_000_000_000, [3], step: :percent(10))]
   expect verdicts(figures) == [:mistake, :mistake, :right, :right, :carried]
@@ -44,11 +48,11 @@ test "a figure may take any of its ways, and a later one may skip it by any" {
   stated = lines[way].stated
   total = Figure {
     ..derived(stated, [0]),
-    other_ways: [[Term { figure: 1 }], [Term { figure: 2 }]],
+    other_ways: [[Operand { figure: 1 }], [Operand { figure: 2 }]],
   }
 
   shown = Audit(lines[..] + [total]).entries[3]
-  expect shown.verdict == :carried and shown.figure.formula.terms == [Term { figure: way }]
+  expect shown.verdict == :carried and shown.figure.formula.operands == [Operand { figure: way }]
   expect verdicts(lines[..] + [Figure { ..total, stated: 99 }, derived(stated, [3])])[3..]
     == [:mistake, :carried]
 }

@@ -23,15 +23,15 @@ const usual_price_bases: [PriceBase] = [1, 10, 100, 1000]
 
 // A supplier who erred in this way would have stated just what the invoice does.
 spec fn gives_stated(cause: Cause, report: Report, entry: Entry) -> Bool {
-  (step, terms) = (entry.figure.formula.step, entry.figure.formula.terms)
-  if any term in terms { term.figure >= report.audit.entries.size } { return false }
+  (step, operands) = (entry.figure.formula.step, entry.figure.formula.operands)
+  if any operand in operands { operand.figure >= report.audit.entries.size } { return false }
   (stated, meant) = (entry.figure.stated.units, entry.from_stated.units)
   match cause {
     :group_missing => entry.figure.presence == :missing
     :other_price_base(_, _) | :unit_price_rounded => match step {
       :priced(pricing) => prices_at(cause, pricing, stated)
       // The line's amount is one of the parts, and is off by just as much as the net is.
-      :sum => terms is [first, ..]
+      :sum => operands is [first, ..]
         and not first.is_subtracted
         and report.audit.entries[first.figure].figure.formula.step is :priced(pricing)
         and prices_at(
@@ -42,7 +42,7 @@ spec fn gives_stated(cause: Cause, report: Report, entry: Entry) -> Bool {
       else => false
     }
     :other_percent(agreed, used) => step == :percent(agreed)
-      and stated == cents_after(:percent(used), stated_total(terms, report.audit.entries))
+      and stated == cents_after(:percent(used), stated_total(operands, report.audit.entries))
     :left_out(_) | :counted_twice(_) | :wrong_sign(_) =>
       step == :sum and miscounts(cause, report, entry)
     :point_moved => any shift in [10, 100, 1000] {
@@ -64,12 +64,12 @@ spec fn prices_at(cause: Cause, pricing: Pricing, stated: Int) -> Bool {
 }
 
 spec fn miscounts(cause: Cause, report: Report, entry: Entry) -> Bool {
-  any term in entry.figure.formula.terms {
-    report.audit.entries.get(term.figure) is some(input)
+  any operand in entry.figure.formula.operands {
+    report.audit.entries.get(operand.figure) is some(input)
       and is_off_by(
         cause,
         input.figure.role,
-        term.sign() * input.figure.stated.units,
+        operand.sign() * input.figure.stated.units,
         entry.figure.stated.units - entry.from_stated.units,
       )
   }
@@ -96,7 +96,10 @@ pub fn likely_cause(report: Report, entry: Entry) -> Cause? {
   }
 
   formula = entry.figure.formula
-  if is_misrounded(formula.step.exact(report.audit.sum_as_stated(formula.terms)), entry.stated()) {
+  if is_misrounded(
+    formula.step.exact(report.audit.sum_as_stated(formula.operands)),
+    entry.stated(),
+  ) {
     return :misrounded
   }
 
@@ -131,7 +134,7 @@ fn is_misrounded(exact: Exact, stated: Money) -> Bool {
 // Where the file doesn't state a line's amount, a slip in that first shows in the line's net.
 fn cause_in_unstated_amount(report: Report, entry: Entry) -> Cause? {
   if entry.figure.role is not :line_net(_) or entry.figure.formula.step != :sum { return none }
-  first = try entry.figure.formula.terms.first()
+  first = try entry.figure.formula.operands.first()
   amount = report.entry_at(first.figure).figure
   :priced(pricing) = amount.formula.step else return none
   if first.is_subtracted or amount.presence != :worked_out { return none }
@@ -165,11 +168,13 @@ fn pricing_cause(pricing: Pricing, stated: Money) -> Cause? {
 // Tries each half percent. On a small base several may fit, which shows nothing.
 fn percent_used(report: Report, entry: Entry) -> Percent? {
   claim if result is some(used) and report.audit.entries.has(entry) {
-    entry.figure.stated.units
-      == cents_after(:percent(used), stated_total(entry.figure.formula.terms, report.audit.entries))
+    entry.figure.stated.units == cents_after(
+      :percent(used),
+      stated_total(entry.figure.formula.operands, report.audit.entries),
+    )
   }
 
-  base = report.audit.sum_as_stated(entry.figure.formula.terms)
+  base = report.audit.sum_as_stated(entry.figure.formula.operands)
   var fitting = List<Percent>()
   for halves in 0..=200 {
     percent: Percent = Fine.units(halves * 500_000)
@@ -184,9 +189,9 @@ fn sum_cause(report: Report, entry: Entry) -> Cause? {
   claim if result is some(cause) { miscounts(cause, report, entry) }
 
   var fitting = List<Cause>()
-  for term in entry.figure.formula.terms {
-    part = report.entry_at(term.figure).figure
-    amount: Euros = part.stated * term.sign()
+  for operand in entry.figure.formula.operands {
+    part = report.entry_at(operand.figure).figure
+    amount: Euros = part.stated * operand.sign()
     if entry.own_error() == -amount { fitting.push(:left_out(part.role)) }
     if entry.own_error() == amount { fitting.push(:counted_twice(part.role)) }
     if entry.own_error() == amount * -2 { fitting.push(:wrong_sign(part.role)) }

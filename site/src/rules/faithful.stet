@@ -1,7 +1,7 @@
 // What it means for a figure's formula to say the same as arithmetic.stet. Only claims use this.
 import ./arithmetic { Reading, Way, cents, worked_out }
 import ./figure { Figure, Presence, Role, formulas_of }
-import ./formula { Formula, Term, cents_after }
+import ./formula { Formula, Operand, cents_after }
 import ./invoice { Invoice }
 import ./statement { amount_for }
 
@@ -39,23 +39,28 @@ pub spec fn gives(
   earlier: [Figure],
   invoice: Invoice,
 ) -> Bool {
-  (every term in formula.terms { term.figure < earlier.size }) and every reading: Reading {
-    cents_after(formula.step, terms_total(formula.terms, earlier, invoice, reading))
+  (every operand in formula.operands { operand.figure < earlier.size }) and every reading: Reading {
+    cents_after(formula.step, operands_total(formula.operands, earlier, invoice, reading))
       == worked_out(invoice, role, way, reading)
   }
 }
 
-pub spec fn terms_total(
-  terms: [Term],
+pub spec fn operands_total(
+  operands: [Operand],
   figures: [Figure],
   invoice: Invoice,
   reading: Reading,
 ) -> Int {
-  terms.sum(term => term_cents(term, figures, invoice, reading))
+  operands.sum(operand => operand_cents(operand, figures, invoice, reading))
 }
 
-pub spec fn term_cents(term: Term, figures: [Figure], invoice: Invoice, reading: Reading) -> Int {
-  input = figures.get(term.figure) else return 0
+pub spec fn operand_cents(
+  operand: Operand,
+  figures: [Figure],
+  invoice: Invoice,
+  reading: Reading,
+) -> Int {
+  input = figures.get(operand.figure) else return 0
   amount = cents(invoice, input.role, reading)
-  if term.is_subtracted { -amount } else { amount }
+  if operand.is_subtracted { -amount } else { amount }
 }

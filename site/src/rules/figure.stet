@@ -1,5 +1,5 @@
 // A figure is an amount that the invoice states, with the formula that it should follow.
-import ./formula { Formula, Term }
+import ./formula { Formula, Operand }
 import ./money { Money, Percent }
 
 pub type Total = lines | discounts | charges | net | tax | gross | prepaid | rounding | due
@@ -49,9 +49,9 @@ pub data Figure {
   role: Role,
   stated: Money,
   formula: Formula,
-  // The terms of each other honest way to this figure. They all agree unless an earlier figure is
-  // wrong, and the supplier mustn't be blamed for taking any.
-  other_ways: List<List<Term>> = [],
+  // The operands of each other honest way to this figure. They all agree unless an earlier figure
+  // is wrong, and the supplier mustn't be blamed for taking any.
+  other_ways: List<List<Operand>> = [],
   presence: Presence,
   // The rate whose base this figure belongs to, if it's a line's net amount or an adjustment.
   taxed_at: Percent? = none,
@@ -68,21 +68,22 @@ pub fn Figure.source(self) -> Source? {
 pub fn Figure.formulas(self) -> List<Formula> {
   claim result == formulas_of(self)
 
-  [@formula] + @other_ways.map(terms => Formula { step: @formula.step, terms })
+  [@formula] + @other_ways.map(operands => Formula { step: @formula.step, operands })
 }
 
 pub spec fn formulas_of(figure: Figure) -> [Formula] {
-  [figure.formula] + figure.other_ways.map(terms => Formula { step: figure.formula.step, terms })
+  [figure.formula]
+    + figure.other_ways.map(operands => Formula { step: figure.formula.step, operands })
 }
 
 // The same figure, with its first way and one of the others exchanged.
 pub fn Figure.by_other_way(self, way: Size) -> Figure {
   require way < @other_ways.size
-  claim is_same_figure(result, self) and result.formula.terms == @other_ways[way]
+  claim is_same_figure(result, self) and result.formula.operands == @other_ways[way]
 
   var turned = self
-  turned.formula.terms = @other_ways[way]
-  turned.other_ways[way] = @formula.terms
+  turned.formula.operands = @other_ways[way]
+  turned.other_ways[way] = @formula.operands
   turned
 }
 

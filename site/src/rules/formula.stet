@@ -7,13 +7,13 @@ pub type PriceBase = Int where 1 <= it <= 999_999_999
 pub data Pricing { quantity: Number, price: Number, per: PriceBase = 1 }
 
 // An earlier figure that goes into a total, by its position.
-pub data Term { figure: Size, is_subtracted: Bool = false }
+pub data Operand { figure: Size, is_subtracted: Bool = false }
 
 // A `given` amount, such as a flat fee, follows from nothing else on the invoice.
 pub type Step = given(Money) | priced(Pricing) | sum | percent(Percent)
 
-// The step is applied to the total of the terms.
-pub data Formula { step: Step, terms: List<Term> = [] }
+// The step is applied to the total of the operands.
+pub data Formula { step: Step, operands: List<Operand> = [] }
 
 // What a step has to give, in cents. The Decimals' units are millionths.
 pub spec fn cents_after(step: Step, total: Int) -> Int {
@@ -26,7 +26,7 @@ pub spec fn cents_after(step: Step, total: Int) -> Int {
   }
 }
 
-// `total` is the sum of the formula's terms, in cents.
+// `total` is the sum of the formula's operands, in cents.
 pub fn Step.exact(self, total: i128) -> Exact {
   match self {
     :given(amount) => Exact { numerator: amount.units, denominator: 1 }
@@ -54,8 +54,8 @@ pub fn Step.apply(self, total: i128) -> Money? {
   @exact(total).rounded()
 }
 
-pub fn Term.sign(self) -> Int {
+pub fn Operand.sign(self) -> Int {
   if @is_subtracted { -1 } else { 1 }
 }
 
-pub fn Term.negated(self) -> Term { Term { ..self, is_subtracted: not @is_subtracted } }
+pub fn Operand.negated(self) -> Operand { Operand { ..self, is_subtracted: not @is_subtracted } }

@@ -1,7 +1,7 @@
 // A figure that's wrong by all of its ways may be a misprint of any. The figures after it show
 // which amount the supplier went on with.
 import ./figure { Figure }
-import ./formula { Term }
+import ./formula { Operand }
 import ./money { Money }
 
 // Whether `amount`, in place of the figure at `at`, would explain more later figures than `rival`.
@@ -23,19 +23,25 @@ pub fn fits_better(figures: [Figure], at: Size, amount: Money, rival: Money) -> 
 }
 
 fn takes_in(later: Figure, at: Size) -> Bool {
-  later.formula.terms.any(term => term.figure == at)
-    or later.other_ways.any(terms => terms.any(term => term.figure == at))
+  later.formula.operands.any(operand => operand.figure == at)
+    or later.other_ways.any(operands => operands.any(operand => operand.figure == at))
 }
 
 fn follows_by_any_way(later: Figure, figures: [Figure], at: Size, amount: Money) -> Bool {
-  would_follow(later, later.formula.terms, figures, at, amount)
-    or later.other_ways.any(terms => would_follow(later, terms, figures, at, amount))
+  would_follow(later, later.formula.operands, figures, at, amount)
+    or later.other_ways.any(operands => would_follow(later, operands, figures, at, amount))
 }
 
-fn would_follow(later: Figure, terms: [Term], figures: [Figure], at: Size, amount: Money) -> Bool {
-  total = terms.sum(term => {
-    input = if term.figure == at { amount } else { figures[term.figure].stated }
-    i128(term.sign() * input.units)
+fn would_follow(
+  later: Figure,
+  operands: [Operand],
+  figures: [Figure],
+  at: Size,
+  amount: Money,
+) -> Bool {
+  total = operands.sum(operand => {
+    input = if operand.figure == at { amount } else { figures[operand.figure].stated }
+    i128(operand.sign() * input.units)
   })
 
   later.formula.step.apply(total) == later.stated

@@ -3,9 +3,9 @@ import ./arithmetic {
   Reading, Way, adds_up, basis_follows, cents, correct_cents, ways_agree, worked_out,
 }
 import ./audit { Audit, Entry, are_entries_for, correct_total, stated_total }
-import ./faithful { are_faithful, gives, is_as_stated, is_faithful, term_cents, terms_total }
+import ./faithful { are_faithful, gives, is_as_stated, is_faithful, operand_cents, operands_total }
 import ./figure { Figure, Role, formulas_of, is_same_figure }
-import ./formula { Term }
+import ./formula { Operand }
 import ./invoice { Invoice }
 import ./money { Euros }
 import ./statement { amount_for, has_figure, times_listed }

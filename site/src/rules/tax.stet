@@ -1,6 +1,6 @@
 // Tax is figured once for each rate, on the combined base of all that's taxed at that rate.
 import ./figure { Figure, Role }
-import ./formula { Formula, Term }
+import ./formula { Formula, Operand }
 import ./invoice { Amount, TaxGroup }
 import ./money { Percent }
 import ./statement { repeats, times_listed }
@@ -10,7 +10,7 @@ import ./statement { repeats, times_listed }
 pub fn tax_figures(
   items: [Figure],
   groups: Map<Percent, TaxGroup>,
-  more_ways: Map<Percent, List<List<Term>>> = Map(),
+  more_ways: Map<Percent, List<List<Operand>>> = Map(),
 ) -> List<Figure> {
   // Nothing escapes tax or is taxed twice, even if the invoice has no group for its rate.
   claim every item in items {
@@ -50,13 +50,13 @@ pub fn tax_figures(
     }
 
     group = groups.get(rate)
-    base = Term { figure: items.size + figures.size }
-    combined = Formula { step: :sum, terms: taxed_terms(items, rate) }
-    other_ways = line_by_line(combined.terms, items) + (more_ways.get(rate) else [])
+    base = Operand { figure: items.size + figures.size }
+    combined = Formula { step: :sum, operands: taxed_operands(items, rate) }
+    other_ways = line_by_line(combined.operands, items) + (more_ways.get(rate) else [])
     figures.push(Figure { ..group_figure(:tax_base(rate), group?.base, combined), other_ways })
     figures.push(group_figure(:tax(rate), group?.tax, Formula {
       step: :percent(rate),
-      terms: [base],
+      operands: [base],
     }))
   }
 
@@ -82,23 +82,29 @@ pub spec fn is_from_group(figure: Figure, groups: Map<Percent, TaxGroup>) -> Boo
 pub spec fn is_base(figure: Figure, rate: Percent, items: [Figure]) -> Bool {
   figure.role == :tax_base(rate)
     and figure.formula.step == :sum
-    and counts_each_once(figure.formula.terms, items, item => item.taxed_at == rate)
+    and counts_each_once(figure.formula.operands, items, item => item.taxed_at == rate)
 }
 
-pub spec fn has_other_ways(base: Figure, more: [List<Term>], items: [Figure]) -> Bool {
+pub spec fn has_other_ways(base: Figure, more: [List<Operand>], items: [Figure]) -> Bool {
   count = base.other_ways.size - more.size
   count >= 0
-    and is_line_by_line(base.other_ways[..count], base.formula.terms, items)
+    and is_line_by_line(base.other_ways[..count], base.formula.operands, items)
     and base.other_ways[count..] == more
 }
 
-pub spec fn counts_each_once(terms: [Term], items: [Figure], is_part: fn(Figure) -> Bool) -> Bool {
-  has_no_others = every term in terms { term.figure < items.size and is_part(items[term.figure]) }
+pub spec fn counts_each_once(
+  operands: [Operand],
+  items: [Figure],
+  is_part: fn(Figure) -> Bool,
+) -> Bool {
+  has_no_others = every operand in operands {
+    operand.figure < items.size and is_part(items[operand.figure])
+  }
 
-  has_none_twice = every at in 1..terms.size { terms[at - 1].figure < terms[at].figure }
+  has_none_twice = every at in 1..operands.size { operands[at - 1].figure < operands[at].figure }
   has_all = every at in 0..items.size {
     if is_part(items[at]) {
-      terms.has(Term { figure: at, is_subtracted: items[at].is_deducted })
+      operands.has(Operand { figure: at, is_subtracted: items[at].is_deducted })
     }
   }
 
@@ -107,35 +113,38 @@ pub spec fn counts_each_once(terms: [Term], items: [Figure], is_part: fn(Figure)
 
 pub spec fn is_percent_of(formula: Formula, rate: Percent, base: Int) -> Bool {
   formula.step == :percent(rate)
-    and formula.terms is [term]
-    and term.figure == base
-    and not term.is_subtracted
+    and formula.operands is [operand]
+    and operand.figure == base
+    and not operand.is_subtracted
 }
 
-fn taxed_terms(items: [Figure], rate: Percent) -> List<Term> {
+fn taxed_operands(items: [Figure], rate: Percent) -> List<Operand> {
   claim counts_each_once(result, items, item => item.taxed_at == rate)
 
-  var terms = List<Term>()
+  var operands = List<Operand>()
   for at, item in items {
     if item.taxed_at == rate {
-      terms.push(Term { figure: at, is_subtracted: item.is_deducted })
+      operands.push(Operand { figure: at, is_subtracted: item.is_deducted })
     }
   }
 
-  terms
+  operands
 }
 
-// If the terms begin with the sum of the lines, there's another way, with the lines in its place.
-pub fn line_by_line(terms: [Term], items: [Figure]) -> List<List<Term>> {
-  claim is_line_by_line(result, terms, items)
+// If the operands begin with the sum of the lines, there's another way, with the lines in its
+// place.
+pub fn line_by_line(operands: [Operand], items: [Figure]) -> List<List<Operand>> {
+  claim is_line_by_line(result, operands, items)
 
-  first = items[(terms.first() else return []).figure]
-  if first.role == :total(:lines) { [first.formula.terms + terms[1..]] } else { [] }
+  first = items[(operands.first() else return []).figure]
+  if first.role == :total(:lines) { [first.formula.operands + operands[1..]] } else { [] }
 }
 
-pub spec fn is_line_by_line(others: [List<Term>], terms: [Term], items: [Figure]) -> Bool {
-  if terms is [first, ..] and items.get(first.figure) is some(sum) and sum.role == :total(:lines) {
-    others is [lines] and lines == sum.formula.terms + terms[1..]
+pub spec fn is_line_by_line(others: [List<Operand>], operands: [Operand], items: [Figure]) -> Bool {
+  if operands is [first, ..]
+      and items.get(first.figure) is some(sum)
+      and sum.role == :total(:lines) {
+    others is [lines] and lines == sum.formula.operands + operands[1..]
   } else {
     others.is_empty()
   }

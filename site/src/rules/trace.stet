@@ -13,7 +13,7 @@ pub data Trace { key mistake: Size, shares: Map<Size, Euros> }
 // A later figure that takes this one in, either as an input or in place of one that it skips.
 data Use { by: Size, sign: Int, is_in_stand_in: Bool = false }
 
-// In cents, what a figure's inputs come to, and what the terms of its shortcut's stand-in do.
+// In cents, what a figure's inputs come to, and what the operands of its shortcut's stand-in do.
 data Totals { inputs: i128 = 0, stand_in: i128 = 0 }
 
 pub fn trace_mistakes(audit: Audit) -> List<Trace> {
@@ -22,7 +22,11 @@ pub fn trace_mistakes(audit: Audit) -> List<Trace> {
   uses = uses_of(audit.entries)
   var totals = audit.entries.map(entry => Totals {
     inputs: total_used(audit, entry),
-    stand_in: if entry.shortcut is some(it) { audit.sum_as_stated(it.stand_in.terms) } else { 0 },
+    stand_in: if entry.shortcut is some(it) {
+      audit.sum_as_stated(it.stand_in.operands)
+    } else {
+      0
+    },
   })
 
   var traces = List<Trace>()
@@ -35,14 +39,14 @@ fn uses_of(entries: [Entry]) -> List<List<Use>> {
   var uses = List.filled(entries.size, List<Use>())
   for at, entry in entries {
     if stops_mistakes(entry, misprints) { continue }
-    for term in entry.figure.formula.terms {
-      if term == entry.shortcut?.skipped { continue }
-      uses[term.figure].push(Use { by: at, sign: term.sign() })
+    for operand in entry.figure.formula.operands {
+      if operand == entry.shortcut?.skipped { continue }
+      uses[operand.figure].push(Use { by: at, sign: operand.sign() })
     }
 
     shortcut = entry.shortcut else continue
-    for term in shortcut.stand_in.terms {
-      uses[term.figure].push(Use { by: at, sign: term.sign(), is_in_stand_in: true })
+    for operand in shortcut.stand_in.operands {
+      uses[operand.figure].push(Use { by: at, sign: operand.sign(), is_in_stand_in: true })
     }
   }
 
@@ -52,20 +56,21 @@ fn uses_of(entries: [Entry]) -> List<List<Use>> {
 // Mistakes stop at a figure that's right because it passed over them. If they only cancel out
 // there, each goes on, since mending one alone would move the figure.
 fn stops_mistakes(entry: Entry, misprints: Set<Size>) -> Bool {
-  not entry.is_wrong() and entry.figure.formula.terms.any(term => misprints.has(term.figure))
+  not entry.is_wrong()
+    and entry.figure.formula.operands.any(operand => misprints.has(operand.figure))
 }
 
 // The wrong figures that some later figure shows the supplier not to have calculated with.
 fn misprints_in(entries: [Entry]) -> Set<Size> {
   var misprints = Set<Size>()
   for entry in entries {
-    if entry.shortcut?.skipped is some(term) and entries[term.figure].verdict == :mistake {
-      misprints.add(term.figure)
+    if entry.shortcut?.skipped is some(operand) and entries[operand.figure].verdict == :mistake {
+      misprints.add(operand.figure)
     }
 
     if entry.is_wrong() or entry.own_error() == 0 { continue }
-    for term in entry.figure.formula.terms {
-      if entries[term.figure].is_wrong() { misprints.add(term.figure) }
+    for operand in entry.figure.formula.operands {
+      if entries[operand.figure].is_wrong() { misprints.add(operand.figure) }
     }
   }
 

@@ -5,7 +5,7 @@ import ../testing/own_supplier {
   QuantityDigits, Rate, Reduction, Share, Slip, bill, ways,
 }
 import ./figure { Figure, Role }
-import ./formula { Term }
+import ./formula { Operand }
 import ./report { Report }
 
 fn shares(figures: [Figure]) -> List<Text> {
@@ -28,7 +28,7 @@ test "a misprint has no share in a total that passes over it" {
 }
 
 test "a total that took its other way has a share only of the mistake on that way" {
-  total = Figure { ..derived(13, [0]), other_ways: [[Term { figure: 1 }]] }
+  total = Figure { ..derived(13, [0]), other_ways: [[Operand { figure: 1 }]] }
   expect shares([item(11, 10), item(13, 10), total]) == ["0: 1.00", "1: 3.00, 2: 3.00"]
 }
 
@@ -106,7 +106,7 @@ test "the shares are also true if a figure skips an input, after whichever mispr
   // With amounts as unlike as these, no figure follows by chance.
   rebate = Extra {
     is_discount: true,
-    terms: :share(Share { digits: 3, places: 0 }),
+    method: :share(Share { digits: 3, places: 0 }),
     rate: :standard,
   }
 

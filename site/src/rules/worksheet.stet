@@ -5,10 +5,10 @@ import ./arithmetic {
   on_line, one_rate_has_all, rates_of, signed_amount, stated_before, sum_or_parts,
   summed_adjustments, worked_out,
 }
-import ./faithful { are_faithful, gives, is_as_stated, is_faithful, term_cents, terms_total }
+import ./faithful { are_faithful, gives, is_as_stated, is_faithful, operand_cents, operands_total }
 import ./figure { Figure, Role, formulas_of }
 import ./first_basis { basis_as_amount }
-import ./formula { Formula, Term, cents_after }
+import ./formula { Formula, Operand, cents_after }
 import ./invoice { Adjustment, AdjustmentKind, Amount, Invoice, Line, Method, Quote }
 import ./money { Percent, TooLarge }
 import ./statement { amount_for, has_figure, has_rate, signed, stated_basis, times_listed }
@@ -48,16 +48,16 @@ pub fn figures_of(invoice: Invoice) -> List<Figure> {
   sheet.figures
 }
 
-// Returns the term by which later formulas add the new figure.
+// Returns the operand by which later formulas add the new figure.
 fn Worksheet.add(
   edit self,
   role: Role,
   amount: Amount,
   formula: Formula,
-  other_ways: List<List<Term>> = [],
+  other_ways: List<List<Operand>> = [],
   taxed_at: Percent? = none,
   is_deducted: Bool = false,
-) -> Term {
+) -> Operand {
   spec added = Figure {
     role,
     stated: amount.value,
@@ -87,7 +87,7 @@ fn Worksheet.add(
     is_deducted,
   })
 
-  Term { figure: @figures.size - 1 }
+  Operand { figure: @figures.size - 1 }
 }
 
 // If all the lines have one rate, their stated sum is what goes into that rate's base, and adding
@@ -113,7 +113,7 @@ fn Worksheet.add_lines(edit self) {
 
   nets = @sum_of(it => it.role is :line_net(_))
   proof lines_add_up(@figures, @invoice, :line(lines.size))
-  proof terms_add_pile(nets.terms, @figures, :lines, @invoice)
+  proof operands_add_pile(nets.operands, @figures, :lines, @invoice)
   _ = @add(:total(:lines), @invoice.totals.lines, nets, taxed_at: shared_rate)
 }
 
@@ -127,23 +127,23 @@ fn Worksheet.add_line_steps(edit self, at: Size, line: Line) -> Formula {
 
   if line.adjustments.is_empty() { return priced(line.quote) }
 
-  var terms: List<Term> = [@add_line_amount(at, line)]
+  var operands: List<Operand> = [@add_line_amount(at, line)]
   for step in 0..line.adjustments.size {
-    // The terms so far are what a basis may follow from, and in the end they give the net.
-    invariant is_line_so_far(terms, @figures, @invoice, at, step)
+    // The operands so far are what a basis may follow from, and in the end they give the net.
+    invariant is_line_so_far(operands, @figures, @invoice, at, step)
 
-    terms.push(@add_line_adjustment(at, step, line, terms))
+    operands.push(@add_line_adjustment(at, step, line, operands))
   }
 
-  sum(terms)
+  sum(operands)
 }
 
-fn Worksheet.add_line_amount(edit self, at: Size, line: Line) -> Term {
+fn Worksheet.add_line_amount(edit self, at: Size, line: Line) -> Operand {
   proved require @invoice.lines.get(at) == line and not line.adjustments.is_empty()
   proved require has_reached(@figures, @invoice, :line(at))
   claim if succeeds {
     has_reached(@figures, @invoice, :step(at, 0))
-      and is_term_for(result, :line_amount(at), @figures)
+      and is_operand_for(result, :line_amount(at), @figures)
   }
 
   stated: Amount? = if basis_as_amount(line) is some(step) {
@@ -164,18 +164,18 @@ fn Worksheet.add_line_amount(edit self, at: Size, line: Line) -> Term {
 
   proof ways_are_faithful(figure, @figures, @invoice)
   @figures.push(figure)
-  Term { figure: @figures.size - 1 }
+  Operand { figure: @figures.size - 1 }
 }
 
 // `so_far` is the line's amount, and then the discounts and charges before this one. Returns the
-// term that comes next.
+// operand that comes next.
 fn Worksheet.add_line_adjustment(
   edit self,
   at: Size,
   step: Size,
   line: Line,
-  so_far: List<Term>,
-) -> Term {
+  so_far: List<Operand>,
+) -> Operand {
   proved require @invoice.lines.get(at) == line and step < line.adjustments.size
   proved require has_reached(@figures, @invoice, :step(at, step))
   proved require is_line_so_far(so_far, @figures, @invoice, at, step)
@@ -191,14 +191,20 @@ fn Worksheet.add_line_adjustment(
 
   formula = figured(adjustment.method, adjustment.amount, [basis])
   added = @add(:line_adjustment(at, step), adjustment.amount, formula)
-  term = if adjustment.kind == :discount { added.negated() } else { added }
-  proof line_goes_on(so_far, term, old @figures, @figures, @invoice, at, step)
-  term
+  operand = if adjustment.kind == :discount { added.negated() } else { added }
+  proof line_goes_on(so_far, operand, old @figures, @figures, @invoice, at, step)
+  operand
 }
 
 // A basis follows from the line's amount, or else from that with the earlier discounts and charges.
 // Any other is taken as stated.
-fn Worksheet.line_basis(self, at: Size, step: Size, basis: Amount, so_far: List<Term>) -> Formula {
+fn Worksheet.line_basis(
+  self,
+  at: Size,
+  step: Size,
+  basis: Amount,
+  so_far: List<Operand>,
+) -> Formula {
   proved require amount_for(@invoice, :line_basis(at, step)) == basis
   proved require every figure in @figures { is_as_stated(figure, @invoice) }
   proved require is_line_so_far(so_far, @figures, @invoice, at, step)
@@ -206,7 +212,7 @@ fn Worksheet.line_basis(self, at: Size, step: Size, basis: Amount, so_far: List<
     gives(result, :line_basis(at, step), way, @figures, @invoice)
   }
 
-  amount: List<Term> = [so_far[0]]
+  amount: List<Operand> = [so_far[0]]
   if @adds_up_to(amount, basis) { return sum(amount) }
   if @adds_up_to(so_far, basis) { sum(so_far) } else { given(basis) }
 }
@@ -224,17 +230,17 @@ fn Worksheet.add_adjustment(edit self, at: Size, adjustment: Adjustment) {
   claim has_reached(@figures, @invoice, :adjustment(at + 1))
 
   (method, rate) = (adjustment.method, adjustment.rate)
-  basis: List<Term> = match method {
+  basis: List<Operand> = match method {
     :flat(some(stated)) | :percent_of_basis(_, stated) => [@add_basis(at, stated, rate)]
     :percent_of_goods(_) => @lines_at(rate)
     else => []
   }
 
   formula = figured(method, adjustment.amount, basis)
-  other_ways = line_by_line(formula.terms, @figures)
+  other_ways = line_by_line(formula.operands, @figures)
   proof if method is :percent_of_goods(_) {
     pile_has_both_ways(
-      formula.terms,
+      formula.operands,
       other_ways,
       @figures,
       @invoice,
@@ -256,16 +262,16 @@ fn Worksheet.add_adjustment(edit self, at: Size, adjustment: Adjustment) {
 
 // A basis follows from the lines at its rate, or else from those with the earlier discounts and
 // charges. Any other is taken as stated.
-fn Worksheet.add_basis(edit self, at: Size, basis: Amount, rate: Percent) -> Term {
+fn Worksheet.add_basis(edit self, at: Size, basis: Amount, rate: Percent) -> Operand {
   proved require has_reached(@figures, @invoice, :adjustment(at))
   proved require @invoice.adjustments.get(at) is some(it)
     and stated_basis(it.method) == basis
     and it.rate == rate
   claim has_reached(@figures, @invoice, :after_basis(at))
-    and is_term_for(result, :basis(at), @figures)
+    and is_operand_for(result, :basis(at), @figures)
 
   goods = @lines_at(rate)
-  so_far = @sum_of(it => it.taxed_at == rate).terms
+  so_far = @sum_of(it => it.taxed_at == rate).operands
   (by_goods, by_all) = (line_by_line(goods, @figures), line_by_line(so_far, @figures))
   proof {
     pile_has_both_ways(goods, by_goods, @figures, @invoice, :adjustment(at), rate, :goods(rate))
@@ -284,15 +290,15 @@ fn Worksheet.add_basis(edit self, at: Size, basis: Amount, rate: Percent) -> Ter
 
 fn Worksheet.adds_up_either_way(
   self,
-  terms: [Term],
-  other_ways: [List<Term>],
+  operands: [Operand],
+  other_ways: [List<Operand>],
   amount: Amount,
 ) -> Bool {
-  @adds_up_to(terms, amount) or (other_ways is [other] and @adds_up_to(other, amount))
+  @adds_up_to(operands, amount) or (other_ways is [other] and @adds_up_to(other, amount))
 }
 
-fn Worksheet.lines_at(self, rate: Percent) -> List<Term> {
-  @sum_of(it => it.taxed_at == rate and it.role is not :adjustment(_)).terms
+fn Worksheet.lines_at(self, rate: Percent) -> List<Operand> {
+  @sum_of(it => it.taxed_at == rate and it.role is not :adjustment(_)).operands
 }
 
 fn Worksheet.add_sums(edit self) {
@@ -311,22 +317,23 @@ fn Worksheet.add_sums(edit self) {
 // A discount is taken off its base, but counts upward in the sum of the discounts.
 fn Worksheet.sum_of_kind(self, kind: AdjustmentKind) -> Formula {
   proved require has_adjustments(@figures, @invoice, @invoice.adjustments.size)
-  claim result.step == :sum and are_within(result.terms, @figures)
+  claim result.step == :sum and are_within(result.operands, @figures)
   claim every reading: Reading {
-    terms_total(result.terms, @figures, @invoice, reading)
+    operands_total(result.operands, @figures, @invoice, reading)
       == adjustments_of(@invoice, kind, reading)
   }
 
-  terms = @sum_of(it => it.role is :adjustment(_) and it.is_deducted == (kind == :discount)).terms
-  proof terms_add_pile(terms, @figures, :kind(kind), @invoice)
+  operands =
+    @sum_of(it => it.role is :adjustment(_) and it.is_deducted == (kind == :discount)).operands
+  proof operands_add_pile(operands, @figures, :kind(kind), @invoice)
   proof kind_adds_up(@figures, @invoice, kind)
-  sum(if kind == :discount { terms.map(term => term.negated()) } else { terms })
+  sum(if kind == :discount { operands.map(operand => operand.negated()) } else { operands })
 }
 
 // The sum of the lines with the discounts and charges. A sum of those stands for its parts.
 fn Worksheet.sum_of_items(self) -> Formula {
   claim result.step == :sum
-    and counts_each_once(result.terms, @figures, it => is_in(it, items_of(@invoice)))
+    and counts_each_once(result.operands, @figures, it => is_in(it, items_of(@invoice)))
 
   (has_discounts, has_charges) =
     (@invoice.totals.discounts is not none, @invoice.totals.charges is not none)
@@ -338,21 +345,29 @@ fn Worksheet.sum_of_items(self) -> Formula {
 }
 
 // On an invoice with one rate, the base may use the sums as the net total does.
-fn Worksheet.ways_by_sums(self) -> Map<Percent, List<List<Term>>> {
+fn Worksheet.ways_by_sums(self) -> Map<Percent, List<List<Operand>>> {
   proved require has_reached(@figures, @invoice, :groups)
   claim every rate: Percent {
     are_ways_by_sums(result.get(rate) else [], @figures, @invoice, rate)
   }
 
-  var ways = Map<Percent, List<List<Term>>>()
+  var ways = Map<Percent, List<List<Operand>>>()
   if @invoice.totals.discounts is none and @invoice.totals.charges is none { return ways }
 
   rate = @invoice.lines.first()?.rate else return ways
   if @invoice.lines.all(it => it.rate == rate) and @invoice.adjustments.all(it => it.rate == rate) {
-    terms = @sum_of_items().terms
-    by_lines = line_by_line(terms, @figures)
-    proof pile_has_both_ways(terms, by_lines, @figures, @invoice, :groups, rate, items_of(@invoice))
-    ways[rate] = [terms] + by_lines
+    operands = @sum_of_items().operands
+    by_lines = line_by_line(operands, @figures)
+    proof pile_has_both_ways(
+      operands,
+      by_lines,
+      @figures,
+      @invoice,
+      :groups,
+      rate,
+      items_of(@invoice),
+    )
+    ways[rate] = [operands] + by_lines
   }
 
   ways
@@ -371,97 +386,98 @@ fn Worksheet.add_taxes(edit self) {
 
 // The net total follows from the items, and also from the tax bases. The way that the supplier
 // seems to have taken comes first.
-fn Worksheet.add_net(edit self) -> Term {
+fn Worksheet.add_net(edit self) -> Operand {
   proved require has_reached(@figures, @invoice, :net)
-  claim has_reached(@figures, @invoice, :gross) and is_term_for(result, :total(:net), @figures)
+  claim has_reached(@figures, @invoice, :gross) and is_operand_for(result, :total(:net), @figures)
 
   net = @invoice.totals.net
   by_items = @sum_of_items()
   by_bases = @sum_of(it => it.role is :tax_base(_))
   proof {
     items_add_up(@figures, @invoice, :net)
-    terms_add_pile(by_items.terms, @figures, items_of(@invoice), @invoice)
+    operands_add_pile(by_items.operands, @figures, items_of(@invoice), @invoice)
     groups_add_up(@figures, @invoice, :net)
-    terms_add_pile(by_bases.terms, @figures, :bases, @invoice)
+    operands_add_pile(by_bases.operands, @figures, :bases, @invoice)
   }
 
-  if @adds_up_to(by_bases.terms, net) and not @adds_up_to(by_items.terms, net) {
-    @add(:total(:net), net, by_bases, other_ways: [by_items.terms])
+  if @adds_up_to(by_bases.operands, net) and not @adds_up_to(by_items.operands, net) {
+    @add(:total(:net), net, by_bases, other_ways: [by_items.operands])
   } else {
-    @add(:total(:net), net, by_items, other_ways: [by_bases.terms])
+    @add(:total(:net), net, by_items, other_ways: [by_bases.operands])
   }
 }
 
 // If the total VAT is left out, its parts go straight into the gross total.
-fn Worksheet.add_gross(edit self, net: Term) -> Term {
+fn Worksheet.add_gross(edit self, net: Operand) -> Operand {
   proved require has_reached(@figures, @invoice, :gross)
-    and is_term_for(net, :total(:net), @figures)
-  claim has_reached(@figures, @invoice, :due) and is_term_for(result, :total(:gross), @figures)
+    and is_operand_for(net, :total(:net), @figures)
+  claim has_reached(@figures, @invoice, :due) and is_operand_for(result, :total(:gross), @figures)
 
   taxes = @sum_of(it => it.role is :tax(_))
   proof groups_add_up(@figures, @invoice, :gross)
-  proof terms_add_pile(taxes.terms, @figures, :taxes, @invoice)
-  terms: List<Term> = match @invoice.totals.tax {
+  proof operands_add_pile(taxes.operands, @figures, :taxes, @invoice)
+  operands: List<Operand> = match @invoice.totals.tax {
     some(tax) => [net, @add(:total(:tax), tax, taxes)]
-    none => [net] + taxes.terms
+    none => [net] + taxes.operands
   }
 
-  @add(:total(:gross), @invoice.totals.gross, sum(terms))
+  @add(:total(:gross), @invoice.totals.gross, sum(operands))
 }
 
-fn Worksheet.add_due(edit self, gross: Term) {
+fn Worksheet.add_due(edit self, gross: Operand) {
   proved require has_reached(@figures, @invoice, :due)
-    and is_term_for(gross, :total(:gross), @figures)
+    and is_operand_for(gross, :total(:gross), @figures)
   claim has_reached(@figures, @invoice, :end)
 
   totals = @invoice.totals
-  var terms: List<Term> = [gross]
+  var operands: List<Operand> = [gross]
   if totals.prepaid is some(prepaid) {
-    terms.push(@add(:total(:prepaid), prepaid, given(prepaid)).negated())
+    operands.push(@add(:total(:prepaid), prepaid, given(prepaid)).negated())
   }
 
   if totals.rounding is some(rounding) {
-    terms.push(@add(:total(:rounding), rounding, given(rounding)))
+    operands.push(@add(:total(:rounding), rounding, given(rounding)))
   }
 
-  _ = @add(:total(:due), totals.due, sum(terms))
+  _ = @add(:total(:due), totals.due, sum(operands))
 }
 
-fn Worksheet.adds_up_to(self, terms: [Term], amount: Amount) -> Bool {
-  claim if are_within(terms, @figures)
+fn Worksheet.adds_up_to(self, operands: [Operand], amount: Amount) -> Bool {
+  claim if are_within(operands, @figures)
       and every figure in @figures { is_as_stated(figure, @invoice) } {
-    result == (terms_total(terms, @figures, @invoice, :stated) == amount.value.units)
+    result == (operands_total(operands, @figures, @invoice, :stated) == amount.value.units)
   }
 
-  terms.sum(term => i128(term.sign() * @figures[term.figure].stated.units)) == amount.value.units
+  operands.sum(operand => i128(operand.sign() * @figures[operand.figure].stated.units))
+    == amount.value.units
 }
 
 fn Worksheet.sum_of(self, is_part: fn(Figure) -> Bool) -> Formula {
-  claim result.step == :sum and counts_each_once(result.terms, @figures, is_part)
+  claim result.step == :sum and counts_each_once(result.operands, @figures, is_part)
 
-  var terms = List<Term>()
+  var operands = List<Operand>()
   for at, figure in @figures {
     if is_part(figure) {
-      terms.push(Term { figure: at, is_subtracted: figure.is_deducted })
+      operands.push(Operand { figure: at, is_subtracted: figure.is_deducted })
     }
   }
 
-  sum(terms)
+  sum(operands)
 }
 
 // `basis` is what a percentage is taken of.
-fn figured(method: Method, stated: Amount, basis: [Term]) -> Formula {
+fn figured(method: Method, stated: Amount, basis: [Operand]) -> Formula {
   match method {
     :flat(_) | :bare_percent(_) => given(stated)
     :quoted(quote) => priced(quote)
     :percent_of_goods(percent) | :percent_of_basis(percent, _) => Formula {
       step: :percent(percent),
-      terms: basis,
+      operands: basis,
     }
   }
 }
 
-fn sum(terms: [Term]) -> Formula { Formula { step: :sum, terms } }
+fn sum(operands: [Operand]) -> Formula { Formula { step: :sum, operands } }
 
 fn priced(quote: Quote) -> Formula { Formula { step: :priced(quote.pricing()) } }
 

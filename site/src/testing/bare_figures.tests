@@ -1,6 +1,6 @@
 // Bare figures, for tests that need no invoice.
 import ../rules/figure { Figure, Presence, Source }
-import ../rules/formula { Formula, Pricing, Step, Term }
+import ../rules/formula { Formula, Operand, Pricing, Step }
 import ../rules/money { Money, Number }
 
 const presence: Presence = :stated(Source { path: "/Invoice", line: 1, start: 0, end: 0 })
@@ -15,6 +15,6 @@ pub fn item(stated: Money, price: Number) -> Figure {
 }
 
 pub fn derived(stated: Money, inputs: [Size], step: Step = :sum) -> Figure {
-  terms = inputs.map(figure => Term { figure })
-  Figure { role: :total(:net), stated, formula: Formula { step, terms }, presence }
+  operands = inputs.map(figure => Operand { figure })
+  Figure { role: :total(:net), stated, formula: Formula { step, operands }, presence }
 }

@@ -72,7 +72,7 @@ fn Printer.line(edit self, at: Size, item: Item) {
 fn Printer.extra(edit self, at: Size, extra: Extra) {
   @open(if extra.is_discount { "Discount" } else { "Charge" })
   @leaf("Reason", "Extra")
-  match extra.terms {
+  match extra.method {
     :flat(_) => {}
     :share(share) => @leaf("Percent", share_text(share))
     :offer(offer) => @offer(:adjustment(at), offer)

@@ -38,8 +38,8 @@ pub fn Share.wrapped_digits(self) -> Int { @digits % (100 * 10.pow(@places) + 1)
 pub type Reduction = flat(u16) | share(Share)
 pub data Item { offer: Offer, rate: Rate, discount: Reduction? }
 
-pub type Terms = flat(u16) | share(Share) | offer(Offer)
-pub data Extra { is_discount: Bool, terms: Terms, rate: Rate }
+pub type Method = flat(u16) | share(Share) | offer(Offer)
+pub data Extra { is_discount: Bool, method: Method, rate: Rate }
 
 pub type Items = List<Item> where 1 <= it.size <= 6
 pub type Extras = List<Extra> where it.size <= 3
@@ -82,7 +82,7 @@ pub fn Order.roles(self) -> List<Role> {
 pub fn Order.calculated_roles(self) -> List<Role> {
   @roles().filter(role => match role {
     :line_adjustment(at, _) => @items[at].discount is some(:share(_))
-    :adjustment(at) => @extras[at].terms is not :flat(_)
+    :adjustment(at) => @extras[at].method is not :flat(_)
     else => role != :total(:prepaid)
   })
 }
@@ -99,7 +99,7 @@ pub fn Order.work_out(self, role: Role, known: Ledger, habits: Habits) -> Int {
     :line_net(at) if @items[at].discount is none => @items[at].offer.cents()
     :line_net(at) => known[:line_amount(at)] - known[:line_adjustment(at, 0)]
     :total(:lines) => Rate.all.sum(rate => @add_lines_at(rate, known))
-    :adjustment(at) => match @extras[at].terms {
+    :adjustment(at) => match @extras[at].method {
       :flat(cents) => Int(cents)
       :share(share) => share.taken_of(@goods_at(@extras[at].rate, known, habits))
       :offer(offer) => offer.cents()

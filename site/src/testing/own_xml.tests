@@ -26,6 +26,6 @@ pub fn freight_xml(amount: Money) -> Text {
 }
 
 pub fn rebate_xml(percent: Percent, amount: Money) -> Text {
-  terms = "<Reason>Rebate</Reason><Percent>{percent}</Percent><TaxRate>19</TaxRate>"
-  "<Discount>{terms}<Amount>{amount}</Amount></Discount>"
+  parts = "<Reason>Rebate</Reason><Percent>{percent}</Percent><TaxRate>19</TaxRate>"
+  "<Discount>{parts}<Amount>{amount}</Amount></Discount>"
 }

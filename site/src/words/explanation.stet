@@ -24,7 +24,7 @@ fn explain_right(report: Report, entry: Entry) -> Str {
     "The file doesn't state this amount, so it's worked out from the quantity and the price."
   } else if entry.from_stated != entry.correct {
     "This is the right amount, though a figure that leads to it is wrong. That mistake wasn't carried here."
-  } else if formula.terms.any(term => report.entry_at(term.figure).is_wrong()) {
+  } else if formula.operands.any(operand => report.entry_at(operand.figure).is_wrong()) {
     "This is the right amount. What's wrong before it cancels out, or is lost in rounding."
   } else {
     "This is just what the calculation gives."

@@ -3,7 +3,7 @@ import ../rules/audit { Entry }
 import ../rules/cause { Cause, likely_cause }
 import ../rules/figure { Role }
 import ../rules/footing { Unchecked, unchecked_in }
-import ../rules/formula { Pricing, Term }
+import ../rules/formula { Operand, Pricing }
 import ../rules/money { Euros }
 import ../rules/report { Report }
 import ./causes { cause_in_words }
@@ -12,7 +12,7 @@ import ./names { figure_name }
 import ./voice { Language, Voice, letter_voice }
 
 // A longer sum is described, and not written out.
-const most_terms_shown = 6
+const most_operands_shown = 6
 
 const most_unchecked_named = 10
 
@@ -108,14 +108,14 @@ fn Writer.heading(self, role: Role) -> Text {
 
 // It's made from the stated figures, so the supplier can follow it on their own copy.
 fn Writer.calculation(self, entry: Entry) -> Text {
-  terms = entry.figure.formula.terms
+  operands = entry.figure.formula.operands
   match entry.figure.formula.step {
     :given(amount) => @euros(amount)
-    :sum if terms.is_empty() and entry.figure.role is :total(:discounts | :charges) =>
+    :sum if operands.is_empty() and entry.figure.role is :total(:discounts | :charges) =>
       @voice.pick("keine solchen Posten", "no such items")
-    :sum => @sum(terms)
+    :sum => @sum(operands)
     :percent(rate) => {
-      base = if terms.size == 1 { @sum(terms) } else { "[{@sum(terms)}]" }
+      base = if operands.size == 1 { @sum(operands) } else { "[{@sum(operands)}]" }
       "{base} × {@voice.notation.percent(rate)}"
     }
     :priced(pricing) => @product(pricing)
@@ -128,19 +128,19 @@ fn Writer.product(self, pricing: Pricing) -> Text {
   "{quantity} × {price} €{if pricing.per > 1 { " ÷ {pricing.per}" } else { "" }}"
 }
 
-fn Writer.sum(self, terms: [Term]) -> Text {
-  if terms.is_empty() {
+fn Writer.sum(self, operands: [Operand]) -> Text {
+  if operands.is_empty() {
     return @voice.pick("keine Posten zu diesem Steuersatz", "no items at this rate")
   }
 
-  if terms.size > most_terms_shown {
-    return @voice.pick("Summe von {terms.size} Beträgen", "the sum of {terms.size} amounts")
+  if operands.size > most_operands_shown {
+    return @voice.pick("Summe von {operands.size} Beträgen", "the sum of {operands.size} amounts")
   }
 
   var text = ""
-  for at, term in terms {
-    if term.is_subtracted { text += " − " } else if at > 0 { text += " + " }
-    part = @report.entry_at(term.figure).figure
+  for at, operand in operands {
+    if operand.is_subtracted { text += " − " } else if at > 0 { text += " + " }
+    part = @report.entry_at(operand.figure).figure
     text += if part.presence == :worked_out and part.formula.step is :priced(pricing) {
       @product(pricing)
     } else {

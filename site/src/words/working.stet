@@ -2,7 +2,7 @@
 import fields
 import ../rules/audit { Entry }
 import ../rules/footing { lacks_working }
-import ../rules/formula { Formula, Pricing, Step, Term }
+import ../rules/formula { Formula, Operand, Pricing, Step }
 import ../rules/report { Report }
 import ../rules/shortcut { Shortcut, total_used }
 import ./names { figure_name }
@@ -22,20 +22,20 @@ pub fn working(report: Report, entry: Entry) -> List<Row> {
   formula = entry.figure.formula
   var rows = List<Row>()
   if entry.shortcut is some(shortcut) { rows = stand_in_rows(report, shortcut) }
-  for term in formula.terms {
-    if term != entry.shortcut?.skipped { rows.push(input_row(report, term, rows.is_empty())) }
+  for operand in formula.operands {
+    if operand != entry.shortcut?.skipped { rows.push(input_row(report, operand, rows.is_empty())) }
   }
 
-  totals = (total_used(report.audit, entry), report.audit.sum_as_correct(formula.terms))
+  totals = (total_used(report.audit, entry), report.audit.sum_as_correct(formula.operands))
   rows.append(step_rows(formula, totals))
   for at, edit row in rows { row.at = at }
   rows
 }
 
 fn stand_in_rows(report: Report, shortcut: Shortcut) -> List<Row> {
-  (step, terms) = (shortcut.stand_in.step, shortcut.stand_in.terms)
-  totals = (report.audit.sum_as_stated(terms), report.audit.sum_as_correct(terms))
-  var rows = List.filled_by(terms.size, at => input_row(report, terms[at], at == 0))
+  (step, operands) = (shortcut.stand_in.step, shortcut.stand_in.operands)
+  totals = (report.audit.sum_as_stated(operands), report.audit.sum_as_correct(operands))
+  var rows = List.filled_by(operands.size, at => input_row(report, operands[at], at == 0))
   if step != :sum { rows.append(step_rows(shortcut.stand_in, totals)) }
 
   skipped = shortcut.skipped
@@ -45,7 +45,7 @@ fn stand_in_rows(report: Report, shortcut: Shortcut) -> List<Row> {
   rows
 }
 
-// `totals` are those of the formula's terms, from the stated figures and from the correct ones.
+// `totals` are those of the formula's operands, from the stated figures and from the correct ones.
 fn step_rows(formula: Formula, totals: (i128, i128)) -> List<Row> {
   step = formula.step
   var rows = List<Row>()
@@ -58,7 +58,7 @@ fn step_rows(formula: Formula, totals: (i128, i128)) -> List<Row> {
       rows.push(result_row("Rounded to cents", step, totals))
     }
     :percent(rate) => {
-      is_total_shown = formula.terms is [only] and not only.is_subtracted
+      is_total_shown = formula.operands is [only] and not only.is_subtracted
       if not is_total_shown { rows.push(exact_row("= Total", :sum, totals)) }
       rows.push(exact_row("× {page_notation.percent(rate)}, exactly", step, totals))
       rows.push(result_row("Rounded to cents", step, totals))
@@ -68,14 +68,14 @@ fn step_rows(formula: Formula, totals: (i128, i128)) -> List<Row> {
   rows
 }
 
-fn input_row(report: Report, term: Term, is_first: Bool) -> Row {
-  input = report.entry_at(term.figure)
-  sign = if term.is_subtracted { "− " } else if is_first { "" } else { "+ " }
+fn input_row(report: Report, operand: Operand, is_first: Bool) -> Row {
+  input = report.entry_at(operand.figure)
+  sign = if operand.is_subtracted { "− " } else if is_first { "" } else { "+ " }
   Row {
     label: "{sign}{figure_name(input.figure.role, report.invoice, :page)}",
     from_stated: page_notation.amount(input.stated()),
     correct: page_notation.amount(input.correct),
-    input: term.figure,
+    input: operand.figure,
   }
 }
 

@@ -22,11 +22,11 @@ spec fn has_its_ways(figure: Figure, earlier: [Figure], invoice: Invoice) -> Boo
 spec fn formula_for(figure: Figure, is_first: Bool, by_sums: Bool) -> Formula {
   step = figure.formula.step
   if by_sums and figure.other_ways.size == 3 {
-    Formula { step, terms: figure.other_ways[if is_first { 1 } else { 2 }] }
+    Formula { step, operands: figure.other_ways[if is_first { 1 } else { 2 }] }
   } else if is_first or figure.other_ways.is_empty() {
     figure.formula
   } else {
-    Formula { step, terms: figure.other_ways[0] }
+    Formula { step, operands: figure.other_ways[0] }
   }
 }
 
@@ -62,23 +62,24 @@ proof fn ways_are_faithful(figure: Figure, earlier: [Figure], invoice: Invoice) 
   }
 }
 
-// The terms name only these figures, and add up to the pile.
-spec fn adds_pile(terms: [Term], figures: [Figure], pile: Pile, invoice: Invoice) -> Bool {
-  (every term in terms { term.figure < figures.size }) and every reading: Reading {
-    terms_total(terms, figures, invoice, reading) == pile_total(figures, pile, invoice, reading)
+// The operands name only these figures, and add up to the pile.
+spec fn adds_pile(operands: [Operand], figures: [Figure], pile: Pile, invoice: Invoice) -> Bool {
+  (every operand in operands { operand.figure < figures.size }) and every reading: Reading {
+    operands_total(operands, figures, invoice, reading)
+      == pile_total(figures, pile, invoice, reading)
   }
 }
 
-proof fn terms_add_pile(terms: [Term], figures: [Figure], pile: Pile, invoice: Invoice) {
-  require counts_each_once(terms, figures, figure => is_in(figure, pile))
-  claim adds_pile(terms, figures, pile, invoice)
+proof fn operands_add_pile(operands: [Operand], figures: [Figure], pile: Pile, invoice: Invoice) {
+  require counts_each_once(operands, figures, figure => is_in(figure, pile))
+  claim adds_pile(operands, figures, pile, invoice)
 
-  terms_add_pile_up_to(terms, terms.size, figures, figures.size, pile, invoice, :stated)
-  terms_add_pile_up_to(terms, terms.size, figures, figures.size, pile, invoice, :correct)
+  operands_add_pile_up_to(operands, operands.size, figures, figures.size, pile, invoice, :stated)
+  operands_add_pile_up_to(operands, operands.size, figures, figures.size, pile, invoice, :correct)
 }
 
-proof fn terms_add_pile_up_to(
-  terms: [Term],
+proof fn operands_add_pile_up_to(
+  operands: [Operand],
   count: Int,
   figures: [Figure],
   end: Int,
@@ -86,16 +87,16 @@ proof fn terms_add_pile_up_to(
   invoice: Invoice,
   reading: Reading,
 ) {
-  require counts_each_once(terms, figures, figure => is_in(figure, pile))
-  require 0 <= count <= terms.size, 0 <= end <= figures.size
-  require every at, term in terms { (at < count) == (term.figure < end) }
+  require counts_each_once(operands, figures, figure => is_in(figure, pile))
+  require 0 <= count <= operands.size, 0 <= end <= figures.size
+  require every at, operand in operands { (at < count) == (operand.figure < end) }
   decreases end
-  claim terms_total(terms[..count], figures, invoice, reading)
+  claim operands_total(operands[..count], figures, invoice, reading)
     == pile_total(figures[..end], pile, invoice, reading)
 
   if end > 0 {
-    terms_add_pile_up_to(
-      terms,
+    operands_add_pile_up_to(
+      operands,
       count - Int(is_in(figures[end - 1], pile)),
       figures,
       end - 1,
@@ -107,15 +108,16 @@ proof fn terms_add_pile_up_to(
 }
 
 proof fn later_figures_change_nothing(
-  terms: [Term],
+  operands: [Operand],
   earlier: [Figure],
   figures: [Figure],
   invoice: Invoice,
 ) {
   require earlier.size <= figures.size, figures[..earlier.size] == earlier
-  require every term in terms { term.figure < earlier.size }
+  require every operand in operands { operand.figure < earlier.size }
   claim every reading: Reading {
-    terms_total(terms, figures, invoice, reading) == terms_total(terms, earlier, invoice, reading)
+    operands_total(operands, figures, invoice, reading)
+      == operands_total(operands, earlier, invoice, reading)
   }
 }
 
@@ -129,11 +131,11 @@ spec fn beside_goods(pile: Pile, invoice: Invoice, stage: Stage, reading: Readin
   }
 }
 
-// The terms add up a pile that has the lines at a rate, and the other way, if any, takes those one
-// by one.
+// The operands add up a pile that has the lines at a rate, and the other way, if any, takes those
+// one by one.
 proof fn pile_has_both_ways(
-  terms: [Term],
-  others: [List<Term>],
+  operands: [Operand],
+  others: [List<Operand>],
   figures: [Figure],
   invoice: Invoice,
   stage: Stage,
@@ -145,23 +147,23 @@ proof fn pile_has_both_ways(
   require pile == :goods(rate)
     or pile == :taxed(rate)
     or (pile == items_of(invoice) and stage == :groups and is_only_rate(invoice, rate))
-  require counts_each_once(terms, figures, figure => is_in(figure, pile))
-  require is_line_by_line(others, terms, figures)
+  require counts_each_once(operands, figures, figure => is_in(figure, pile))
+  require is_line_by_line(others, operands, figures)
   claim others.size == Int(is_only_rate(invoice, rate))
-  claim are_within(terms, figures) and every reading: Reading {
-    terms_total(terms, figures, invoice, reading)
+  claim are_within(operands, figures) and every reading: Reading {
+    operands_total(operands, figures, invoice, reading)
       == goods_at(invoice, rate, true, reading) + beside_goods(pile, invoice, stage, reading)
   }
 
   claim if others is [lines] {
     are_within(lines, figures) and every reading: Reading {
-      terms_total(lines, figures, invoice, reading)
+      operands_total(lines, figures, invoice, reading)
         == lines_at(invoice, rate, reading) + beside_goods(pile, invoice, stage, reading)
     }
   }
 
-  terms_add_pile(terms, figures, pile, invoice)
-  lines_replace_their_sum(others, terms, figures, invoice, stage, rate, pile)
+  operands_add_pile(operands, figures, pile, invoice)
+  lines_replace_their_sum(others, operands, figures, invoice, stage, rate, pile)
   match pile {
     :goods(_) => goods_add_up(figures, invoice, stage, rate)
     :taxed(_) =>
@@ -171,8 +173,8 @@ proof fn pile_has_both_ways(
 }
 
 proof fn lines_replace_their_sum(
-  others: [List<Term>],
-  terms: [Term],
+  others: [List<Operand>],
+  operands: [Operand],
   figures: [Figure],
   invoice: Invoice,
   stage: Stage,
@@ -184,27 +186,28 @@ proof fn lines_replace_their_sum(
   require pile == :goods(rate)
     or pile == :taxed(rate)
     or (pile is :items(_, _) and is_only_rate(invoice, rate))
-  require counts_each_once(terms, figures, figure => is_in(figure, pile))
-  require is_line_by_line(others, terms, figures)
+  require counts_each_once(operands, figures, figure => is_in(figure, pile))
+  require is_line_by_line(others, operands, figures)
   claim others.size == Int(is_only_rate(invoice, rate))
   claim if others is [lines] {
-    (every term in lines { term.figure < figures.size }) and every reading: Reading {
-      terms_total(lines, figures, invoice, reading) - lines_at(invoice, rate, reading)
-        == terms_total(terms, figures, invoice, reading) - cents(invoice, :total(:lines), reading)
+    (every operand in lines { operand.figure < figures.size }) and every reading: Reading {
+      operands_total(lines, figures, invoice, reading) - lines_at(invoice, rate, reading)
+        == operands_total(operands, figures, invoice, reading)
+          - cents(invoice, :total(:lines), reading)
     }
   }
 
   if is_only_rate(invoice, rate)
       and figures.find_where(it => it.role == :total(:lines)) is some(sum) {
-    prove terms.has(Term { figure: sum })
-    prove every term in terms { terms[0].figure <= term.figure }
-    prove terms[0].figure == sum
+    prove operands.has(Operand { figure: sum })
+    prove every operand in operands { operands[0].figure <= operand.figure }
+    prove operands[0].figure == sum
   }
 
   if not others.is_empty() {
-    at = terms[0].figure
+    at = operands[0].figure
     sum_adds_the_lines(figures[at], figures[..at], invoice)
-    later_figures_change_nothing(figures[at].formula.terms, figures[..at], figures, invoice)
+    later_figures_change_nothing(figures[at].formula.operands, figures[..at], figures, invoice)
     prove every reading: Reading {
       lines_at(invoice, rate, reading) == all_lines(invoice, reading)
     }
@@ -215,14 +218,15 @@ proof fn sum_adds_the_lines(figure: Figure, earlier: [Figure], invoice: Invoice)
   require is_faithful(figure, earlier, invoice),
     figure.role == :total(:lines),
     figure.formula.step == :sum
-  claim are_within(figure.formula.terms, earlier) and every reading: Reading {
-    terms_total(figure.formula.terms, earlier, invoice, reading) == all_lines(invoice, reading)
+  claim are_within(figure.formula.operands, earlier) and every reading: Reading {
+    operands_total(figure.formula.operands, earlier, invoice, reading)
+      == all_lines(invoice, reading)
   }
 }
 
 // A base has two more ways if it may use the sums, and otherwise those would make no difference.
 spec fn are_ways_by_sums(
-  ways: [List<Term>],
+  ways: [List<Operand>],
   items: [Figure],
   invoice: Invoice,
   rate: Percent,
@@ -237,9 +241,9 @@ spec fn are_ways_by_sums(
     and are_within(ways[0], items)
     and are_within(ways[1], items)
     and every reading: Reading {
-      terms_total(ways[0], items, invoice, reading)
+      operands_total(ways[0], items, invoice, reading)
           == goods_at(invoice, rate, true, reading) + summed_adjustments(invoice, reading)
-        and terms_total(ways[1], items, invoice, reading)
+        and operands_total(ways[1], items, invoice, reading)
           == goods_at(invoice, rate, false, reading) + summed_adjustments(invoice, reading)
     }
 }
@@ -247,7 +251,7 @@ spec fn are_ways_by_sums(
 proof fn taxes_are_faithful(
   items: [Figure],
   taxes: [Figure],
-  more_ways: Map<Percent, List<List<Term>>>,
+  more_ways: Map<Percent, List<List<Operand>>>,
   invoice: Invoice,
 ) {
   require has_reached(items, invoice, :groups), are_faithful(items, invoice)
@@ -278,7 +282,7 @@ proof fn taxes_are_faithful(
 spec fn is_group_figure(
   items: [Figure],
   taxes: [Figure],
-  more_ways: Map<Percent, List<List<Term>>>,
+  more_ways: Map<Percent, List<List<Operand>>>,
   at: Int,
 ) -> Bool {
   figure = taxes.get(at) else return false
@@ -295,7 +299,7 @@ spec fn is_group_figure(
 
 proof fn base_has_its_ways(
   base: Figure,
-  more: [List<Term>],
+  more: [List<Operand>],
   items: [Figure],
   earlier: [Figure],
   invoice: Invoice,
@@ -309,7 +313,7 @@ proof fn base_has_its_ways(
   claim has_its_ways(base, earlier, invoice)
 
   by_lines = base.other_ways[..base.other_ways.size - more.size]
-  pile_has_both_ways(base.formula.terms, by_lines, items, invoice, :groups, rate, :taxed(rate))
+  pile_has_both_ways(base.formula.operands, by_lines, items, invoice, :groups, rate, :taxed(rate))
   prove every way: Way {
     gives(formula_for(base, way.by_subtotals, way.by_sums), base.role, way, earlier, invoice)
   } by {
@@ -318,6 +322,6 @@ proof fn base_has_its_ways(
       if more.is_empty() and has_one_rate(invoice, rate) { one_rate_has_all(invoice, rate) }
     }
 
-    later_figures_change_nothing(formula.terms, items, earlier, invoice)
+    later_figures_change_nothing(formula.operands, items, earlier, invoice)
   }
 }

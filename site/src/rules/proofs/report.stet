@@ -65,7 +65,7 @@ proof fn next_entry_follows(audit: Audit, figures: [Figure], invoice: Invoice, n
     gives(entry.figure.formula, figure.role, way, earlier, invoice)
   }
 
-  totals_agree(entry.figure.formula.terms, entries, earlier, invoice)
+  totals_agree(entry.figure.formula.operands, entries, earlier, invoice)
   prove every way: Way {
     worked_out(invoice, figure.role, way, :correct) == correct_cents(invoice, figure.role)
   } by {
@@ -80,18 +80,18 @@ proof fn next_entry_follows(audit: Audit, figures: [Figure], invoice: Invoice, n
     if formulas_of(figure).first_where(it => gives(it, figure.role, way, earlier, invoice))
         is some(formula) {
       prove formulas_of(entry.figure).has(formula)
-      totals_agree(formula.terms, entries, earlier, invoice)
+      totals_agree(formula.operands, entries, earlier, invoice)
     }
   }
 }
 
-proof fn totals_agree(terms: [Term], entries: [Entry], figures: [Figure], invoice: Invoice) {
-  require entries.size == figures.size, every term in terms { term.figure < entries.size }
+proof fn totals_agree(operands: [Operand], entries: [Entry], figures: [Figure], invoice: Invoice) {
+  require entries.size == figures.size, every operand in operands { operand.figure < entries.size }
   require every at, entry in entries {
     entry.figure.stated.units == cents(invoice, figures[at].role, :stated)
       and entry.correct.units == cents(invoice, figures[at].role, :correct)
   }
 
-  claim stated_total(terms, entries) == terms_total(terms, figures, invoice, :stated)
-  claim correct_total(terms, entries) == terms_total(terms, figures, invoice, :correct)
+  claim stated_total(operands, entries) == operands_total(operands, figures, invoice, :stated)
+  claim correct_total(operands, entries) == operands_total(operands, figures, invoice, :correct)
 }

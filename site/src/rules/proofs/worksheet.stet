@@ -72,17 +72,17 @@ spec fn has_adjustments(figures: [Figure], invoice: Invoice, end: Int) -> Bool {
     }
 }
 
-spec fn are_within(terms: [Term], figures: [Figure]) -> Bool {
-  every term in terms { term.figure < figures.size }
+spec fn are_within(operands: [Operand], figures: [Figure]) -> Bool {
+  every operand in operands { operand.figure < figures.size }
 }
 
-spec fn is_term_for(term: Term, role: Role, figures: [Figure]) -> Bool {
-  not term.is_subtracted and figures.get(term.figure)?.role == role
+spec fn is_operand_for(operand: Operand, role: Role, figures: [Figure]) -> Bool {
+  not operand.is_subtracted and figures.get(operand.figure)?.role == role
 }
 
-// The terms are a line's amount, and then its discounts and charges before `step`.
+// The operands are a line's amount, and then its discounts and charges before `step`.
 spec fn is_line_so_far(
-  terms: [Term],
+  operands: [Operand],
   figures: [Figure],
   invoice: Invoice,
   at: Size,
@@ -90,36 +90,36 @@ spec fn is_line_so_far(
 ) -> Bool {
   line = invoice.lines.get(at) else return false
   0 <= step <= line.adjustments.size
-    and terms.size > 0
-    and is_term_for(terms[0], :line_amount(at), figures)
-    and are_within(terms, figures)
+    and operands.size > 0
+    and is_operand_for(operands[0], :line_amount(at), figures)
+    and are_within(operands, figures)
     and every reading: Reading {
-      terms_total(terms, figures, invoice, reading)
+      operands_total(operands, figures, invoice, reading)
         == cents(invoice, :line_amount(at), reading) + on_line(line, step, reading)
     }
 }
 
 proof fn line_goes_on(
-  terms: [Term],
-  next: Term,
+  operands: [Operand],
+  next: Operand,
   earlier: [Figure],
   figures: [Figure],
   invoice: Invoice,
   at: Size,
   step: Size,
 ) {
-  require is_line_so_far(terms, earlier, invoice, at, step)
+  require is_line_so_far(operands, earlier, invoice, at, step)
   require earlier.size <= figures.size, figures[..earlier.size] == earlier
   require figures.get(next.figure)?.role == Role.line_adjustment(at, step)
   require invoice.lines.get(at) is some(line)
     and line.adjustments.get(step) is some(it)
     and next.is_subtracted == (it.kind == :discount)
-  claim is_line_so_far(terms + [next], figures, invoice, at, step + 1)
+  claim is_line_so_far(operands + [next], figures, invoice, at, step + 1)
 
-  later_figures_change_nothing(terms, earlier, figures, invoice)
+  later_figures_change_nothing(operands, earlier, figures, invoice)
   prove every reading: Reading {
     on_line(invoice.lines[at], step + 1, reading)
-      == on_line(invoice.lines[at], step, reading) + term_cents(next, figures, invoice, reading)
+      == on_line(invoice.lines[at], step, reading) + operand_cents(next, figures, invoice, reading)
   }
 }
 
