@@ -57,13 +57,13 @@ fn inputs_of(graph: Graph, node: Size) -> List<Size> {
 
 // Each node goes below its inputs, and then the rows that are left empty are closed up.
 fn assign_rows(graph: Graph) -> List<Int> {
-  // A line's steps stand one below the other, and all the nets below the longest of those columns.
-  steps = graph.nodes.filter_map(node => match node.subject {
+  // The figures before a line's net stand in a column, and all the nets below the longest of those.
+  in_columns = graph.nodes.filter_map(node => match node.subject {
     :figure(:line_amount(line) | :line_basis(line, _) | :line_adjustment(line, _)) => some(line)
     else => none
   })
 
-  below_steps = steps.map(line => steps.count(other => other == line)).max() else 0
+  below_columns = in_columns.map(line => in_columns.count(other => other == line)).max() else 0
   var rows = List<Int>(), below_items = 0
   for at, node in graph.nodes {
     below_inputs = inputs_of(graph, at).map(input => rows[input] + 1).max() else 0
@@ -72,7 +72,7 @@ fn assign_rows(graph: Graph) -> List<Int> {
       :figure(:line_basis(_, _) | :line_adjustment(_, _)) => rows[at - 1] + 1
       :figure(:total(:prepaid | :rounding)) => rows[at - 1]  // That's beside the gross total.
       :figure(:tax_base(_) | :total(:discounts | :charges)) => max(below_inputs, below_items)
-      else => max(below_inputs, below_steps)
+      else => max(below_inputs, below_columns)
     })
 
     if lane_order(node.subject) is not none { below_items = max(below_items, rows[at] + 1) }

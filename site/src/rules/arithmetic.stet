@@ -21,13 +21,13 @@ pub spec fn adds_up(invoice: Invoice) -> Bool {
 pub spec fn correct_cents(invoice: Invoice, role: Role) -> Int {
   match role {
     :line_amount(at) => if invoice.lines.get(at) is some(line) { priced(line.quote) } else { 0 }
-    :line_basis(at, step) => if invoice.lines.get(at) is some(line) {
-      correct_line_basis(line, step)
+    :line_basis(at, place) => if invoice.lines.get(at) is some(line) {
+      correct_line_basis(line, place)
     } else {
       0
     }
-    :line_adjustment(at, step) => if invoice.lines.get(at) is some(line) {
-      line_adjustment_on(line, step, correct_line_basis(line, step))
+    :line_adjustment(at, place) => if invoice.lines.get(at) is some(line) {
+      line_adjustment_on(line, place, correct_line_basis(line, place))
     } else {
       0
     }
@@ -85,21 +85,21 @@ pub spec data Way { by_subtotals: Bool, by_sums: Bool }
 // One step of the calculation: what a figure comes to from those just before it.
 pub spec fn worked_out(invoice: Invoice, role: Role, way: Way, reading: Reading) -> Int {
   match role {
-    :line_basis(at, step) if invoice.lines.get(at) is some(line) and step < line.adjustments.size =>
-      line_basis_on(
+    :line_basis(at, place)
+      if invoice.lines.get(at) is some(line) and place < line.adjustments.size => line_basis_on(
         line,
-        step,
+        place,
         cents(invoice, :line_amount(at), reading),
-        on_line(line, step, reading),
+        on_line(line, place, reading),
       )
-    :line_adjustment(at, step) if invoice.lines.get(at) is some(line) => {
-      basis: Role = if has_figure(invoice, :line_basis(at, step)) {
-        :line_basis(at, step)
+    :line_adjustment(at, place) if invoice.lines.get(at) is some(line) => {
+      basis: Role = if has_figure(invoice, :line_basis(at, place)) {
+        :line_basis(at, place)
       } else {
         :line_amount(at)
       }
 
-      line_adjustment_on(line, step, cents(invoice, basis, reading))
+      line_adjustment_on(line, place, cents(invoice, basis, reading))
     }
     :line_net(at) if invoice.lines.get(at) is some(line) and not line.adjustments.is_empty() =>
       cents(invoice, :line_amount(at), reading) + on_line(line, line.adjustments.size, reading)
@@ -288,18 +288,18 @@ spec fn correct_on_line(line: Line, end: Int) -> Int {
   earlier + signed(last.kind, line_adjustment_on(line, end - 1, basis))
 }
 
-spec fn correct_line_basis(line: Line, step: Int) -> Int {
-  line_basis_on(line, step, priced(line.quote), correct_on_line(line, step))
+spec fn correct_line_basis(line: Line, place: Int) -> Int {
+  line_basis_on(line, place, priced(line.quote), correct_on_line(line, place))
 }
 
 // What a line's adjustment is taken of, given the line's amount and its earlier adjustments. It's
 // the stated figures that show which of those a basis follows from.
-spec fn line_basis_on(line: Line, step: Int, amount: Int, earlier: Int) -> Int {
-  adjustment = line.adjustments.get(step) else return 0
+spec fn line_basis_on(line: Line, place: Int, amount: Int, earlier: Int) -> Int {
+  adjustment = line.adjustments.get(place) else return 0
   stated = stated_basis(adjustment.method)?.value.units else return amount
   if stated == stated_line_amount(line) {
     amount
-  } else if stated == stated_line_amount(line) + stated_on_line(line, step) {
+  } else if stated == stated_line_amount(line) + stated_on_line(line, place) {
     amount + earlier
   } else {
     stated
@@ -310,8 +310,8 @@ spec fn stated_line_amount(line: Line) -> Int {
   stated_amount(line)?.value.units else priced(line.quote)
 }
 
-spec fn line_adjustment_on(line: Line, step: Int, basis: Int) -> Int {
-  adjustment = line.adjustments.get(step) else return 0
+spec fn line_adjustment_on(line: Line, place: Int, basis: Int) -> Int {
+  adjustment = line.adjustments.get(place) else return 0
   adjustment_on(adjustment.method, adjustment.amount, basis)
 }
 

@@ -43,10 +43,10 @@ pub spec fn correct_total(operands: [Operand], entries: [Entry]) -> Int {
 
 // Both recomputations are the exact result of the formula, rounded once.
 pub spec fn is_recomputed(entry: Entry, earlier: [Entry]) -> Bool {
-  (step, operands) = (entry.figure.formula.step, entry.figure.formula.operands)
+  (operation, operands) = (entry.figure.formula.operation, entry.figure.formula.operands)
   (every operand in operands { operand.figure < earlier.size })
-    and entry.from_stated.units == cents_after(step, stated_total(operands, earlier))
-    and entry.correct.units == cents_after(step, correct_total(operands, earlier))
+    and entry.from_stated.units == cents_after(operation, stated_total(operands, earlier))
+    and entry.correct.units == cents_after(operation, correct_total(operands, earlier))
 }
 
 pub type Audit { pub readonly entries: List<Entry> = [] }
@@ -79,9 +79,9 @@ pub type Audit { pub readonly entries: List<Entry> = [] }
   }
 
 pub spec fn has_no_excuse(stated: Money, formula: Formula, earlier: [Entry]) -> Bool {
-  (step, operands) = (formula.step, formula.operands)
+  (operation, operands) = (formula.operation, formula.operands)
   if any operand in operands { operand.figure >= earlier.size } { return false }
-  stated.units != cents_after(step, stated_total(operands, earlier))
+  stated.units != cents_after(operation, stated_total(operands, earlier))
     and has_no_shortcut(stated, formula, earlier)
 }
 
@@ -165,9 +165,9 @@ fn Audit.entry_for(self, figure: Figure) -> Entry {
   require every operand in figure.formula.operands { operand.figure < @entries.size }
   claim if succeeds { result.figure == figure and is_judged(result, @entries) }
 
-  (step, operands) = (figure.formula.step, figure.formula.operands)
-  from_stated = step.apply(@sum_as_stated(operands)) else fail TooLarge {}
-  correct = step.apply(@sum_as_correct(operands)) else fail TooLarge {}
+  (operation, operands) = (figure.formula.operation, figure.formula.operands)
+  from_stated = operation.apply(@sum_as_stated(operands)) else fail TooLarge {}
+  correct = operation.apply(@sum_as_correct(operands)) else fail TooLarge {}
 
   is_explained = figure.stated == correct or figure.stated == from_stated
   shortcut = if is_explained { none } else { find_shortcut(self, figure) }
@@ -185,9 +185,9 @@ table judge(is_correct: Bool, follows_from_stated: Bool, has_shortcut: Bool) -> 
 // A skipped subtotal is never printed, so it may have more digits than the format allows.
 pub fn Audit.cents_from_stated(self, formula: Formula) -> i128 {
   require every operand in formula.operands { operand.figure < @entries.size }
-  claim result == cents_after(formula.step, stated_total(formula.operands, @entries))
+  claim result == cents_after(formula.operation, stated_total(formula.operands, @entries))
 
-  formula.step.cents(@sum_as_stated(formula.operands))
+  formula.operation.cents(@sum_as_stated(formula.operands))
 }
 
 pub fn Audit.sum_as_stated(self, operands: [Operand]) -> i128 {

@@ -19,7 +19,7 @@ test "a total that's right isn't blamed for a misprint above it" {
 }
 
 test "a total that passes over a misprint, and carries an earlier mistake, isn't a third one" {
-  figures = [item(11, 10), derived(99, [0]), derived(1.10, [1], step: :percent(10))]
+  figures = [item(11, 10), derived(99, [0]), derived(1.10, [1], operation: :percent(10))]
   expect verdicts(figures) == [:mistake, :mistake, :carried]
 }
 
@@ -38,7 +38,7 @@ test "a total may skip a subtotal that has more digits than the format allows" {
   }
 
   lines = [item(600_000_000_000, 1), item(600_000_000_000, 1), item(2, 2)]
-  figures = lines[..] + [subtotal, derived(120_000_000_000, [3], step: :percent(10))]
+  figures = lines[..] + [subtotal, derived(120_000_000_000, [3], operation: :percent(10))]
   expect verdicts(figures) == [:mistake, :mistake, :right, :right, :carried]
 }
 

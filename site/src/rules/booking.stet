@@ -4,7 +4,7 @@ import ./arithmetic {
   sum_by_rate,
 }
 import ./figure { Role }
-import ./formula { Step }
+import ./formula { Operation }
 import ./invoice { Invoice }
 import ./money { Euros, Money, Percent, nearest }
 import ./report { Report }
@@ -24,7 +24,7 @@ pub fn Row.gross(self) -> Euros {
 
 // How far the VAT is from what a calculator gives for this row alone.
 pub fn Row.shift(self) -> Euros {
-  @vat - Euros.units(Int(Step.percent(@rate).cents(@net.units)))
+  @vat - Euros.units(Int(Operation.percent(@rate).cents(@net.units)))
 }
 
 // The sums are the invoice's recomputed totals.

@@ -2,7 +2,7 @@
 // cent.
 import ./audit { Entry, stated_total }
 import ./figure { Role }
-import ./formula { PriceBase, Pricing, Step, cents_after }
+import ./formula { Operation, PriceBase, Pricing, cents_after }
 import ./money { Euros, Exact, Fine, Money, Number, Percent, nearest }
 import ./report { Report }
 
@@ -23,17 +23,17 @@ const usual_price_bases: [PriceBase] = [1, 10, 100, 1000]
 
 // A supplier who erred in this way would have stated just what the invoice does.
 spec fn gives_stated(cause: Cause, report: Report, entry: Entry) -> Bool {
-  (step, operands) = (entry.figure.formula.step, entry.figure.formula.operands)
+  (operation, operands) = (entry.figure.formula.operation, entry.figure.formula.operands)
   if any operand in operands { operand.figure >= report.audit.entries.size } { return false }
   (stated, meant) = (entry.figure.stated.units, entry.from_stated.units)
   match cause {
     :group_missing => entry.figure.presence == :missing
-    :other_price_base(_, _) | :unit_price_rounded => match step {
+    :other_price_base(_, _) | :unit_price_rounded => match operation {
       :priced(pricing) => prices_at(cause, pricing, stated)
       // The line's amount is one of the parts, and is off by just as much as the net is.
       :sum => operands is [first, ..]
         and not first.is_subtracted
-        and report.audit.entries[first.figure].figure.formula.step is :priced(pricing)
+        and report.audit.entries[first.figure].figure.formula.operation is :priced(pricing)
         and prices_at(
           cause,
           pricing,
@@ -41,10 +41,10 @@ spec fn gives_stated(cause: Cause, report: Report, entry: Entry) -> Bool {
         )
       else => false
     }
-    :other_percent(agreed, used) => step == :percent(agreed)
+    :other_percent(agreed, used) => operation == :percent(agreed)
       and stated == cents_after(:percent(used), stated_total(operands, report.audit.entries))
     :left_out(_) | :counted_twice(_) | :wrong_sign(_) =>
-      step == :sum and miscounts(cause, report, entry)
+      operation == :sum and miscounts(cause, report, entry)
     :point_moved => any shift in [10, 100, 1000] {
       stated == meant * shift or meant == stated * shift
     }
@@ -97,7 +97,7 @@ pub fn likely_cause(report: Report, entry: Entry) -> Cause? {
 
   formula = entry.figure.formula
   if is_misrounded(
-    formula.step.exact(report.audit.sum_as_stated(formula.operands)),
+    formula.operation.exact(report.audit.sum_as_stated(formula.operands)),
     entry.stated(),
   ) {
     return :misrounded
@@ -105,14 +105,14 @@ pub fn likely_cause(report: Report, entry: Entry) -> Cause? {
 
   if cause_in_unstated_amount(report, entry) is some(cause) { return cause }
 
-  in_step = match formula.step {
+  in_operation = match formula.operation {
     :priced(pricing) => pricing_cause(pricing, entry.stated())
     :percent(agreed) => percent_used(report, entry).map(used => Cause.other_percent(agreed, used))
     :sum => sum_cause(report, entry)
     :given(_) => none
   }
 
-  if in_step is none { typing_cause(entry.from_stated, entry.stated()) } else { in_step }
+  if in_operation is none { typing_cause(entry.from_stated, entry.stated()) } else { in_operation }
 }
 
 fn is_taxed_by_item(report: Report, rate: Percent, stated: Money) -> Bool {
@@ -121,7 +121,7 @@ fn is_taxed_by_item(report: Report, rate: Percent, stated: Money) -> Bool {
     .filter(it => it.rate == rate)
     .map(it => if it.kind == :discount { -it.amount.value.units } else { it.amount.value.units })
   taxes = (lines + adjustments).map(
-    cents => Step.percent(rate).apply(cents) else panic("a tax is no more than its base")
+    cents => Operation.percent(rate).apply(cents) else panic("a tax is no more than its base")
   )
   taxes.sum(tax => i128(tax.units)) == stated.units
 }
@@ -133,14 +133,14 @@ fn is_misrounded(exact: Exact, stated: Money) -> Bool {
 
 // Where the file doesn't state a line's amount, a slip in that first shows in the line's net.
 fn cause_in_unstated_amount(report: Report, entry: Entry) -> Cause? {
-  if entry.figure.role is not :line_net(_) or entry.figure.formula.step != :sum { return none }
+  if entry.figure.role is not :line_net(_) or entry.figure.formula.operation != :sum { return none }
   first = try entry.figure.formula.operands.first()
   amount = report.entry_at(first.figure).figure
-  :priced(pricing) = amount.formula.step else return none
+  :priced(pricing) = amount.formula.operation else return none
   if first.is_subtracted or amount.presence != :worked_out { return none }
 
   used = try Money.of(amount.stated + entry.own_error())
-  if is_misrounded(amount.formula.step.exact(0), used) {
+  if is_misrounded(amount.formula.operation.exact(0), used) {
     :misrounded
   } else {
     pricing_cause(pricing, used)
@@ -151,14 +151,14 @@ fn pricing_cause(pricing: Pricing, stated: Money) -> Cause? {
   claim if result is some(cause) { prices_at(cause, pricing, stated.units) }
 
   for per in usual_price_bases {
-    if Step.priced(Pricing { ..pricing, per }).apply(0) == stated {
+    if Operation.priced(Pricing { ..pricing, per }).apply(0) == stated {
       return :other_price_base(pricing.per, per)
     }
   }
 
-  unit_price = try Step.priced(Pricing { ..pricing, quantity: 1 }).apply(0)
+  unit_price = try Operation.priced(Pricing { ..pricing, quantity: 1 }).apply(0)
   price = try Number.of(try Fine.from_decimal(unit_price, :down))
-  if Step.priced(Pricing { quantity: pricing.quantity, price }).apply(0) == stated {
+  if Operation.priced(Pricing { quantity: pricing.quantity, price }).apply(0) == stated {
     :unit_price_rounded
   } else {
     none
@@ -178,7 +178,7 @@ fn percent_used(report: Report, entry: Entry) -> Percent? {
   var fitting = List<Percent>()
   for halves in 0..=200 {
     percent: Percent = Fine.units(halves * 500_000)
-    if Step.percent(percent).apply(base) == entry.stated() { fitting.push(percent) }
+    if Operation.percent(percent).apply(base) == entry.stated() { fitting.push(percent) }
   }
 
   if fitting is [only] { only } else { none }

@@ -40,7 +40,7 @@ pub spec fn gives(
   invoice: Invoice,
 ) -> Bool {
   (every operand in formula.operands { operand.figure < earlier.size }) and every reading: Reading {
-    cents_after(formula.step, operands_total(formula.operands, earlier, invoice, reading))
+    cents_after(formula.operation, operands_total(formula.operands, earlier, invoice, reading))
       == worked_out(invoice, role, way, reading)
   }
 }

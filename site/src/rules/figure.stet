@@ -5,7 +5,7 @@ import ./money { Money, Percent }
 pub type Total = lines | discounts | charges | net | tax | gross | prepaid | rounding | due
 
 // What a figure is. Lines and adjustments are known by their positions, and tax groups by their
-// rates. A line's adjustment has the line's position, and then its own on that line.
+// rates. A line's adjustment has the line's position, and then its own place on that line.
 pub type Role =
   | line_amount(Size)
   | line_basis(Size, Size)
@@ -28,7 +28,7 @@ pub fn Role.line(self) -> Size? {
 // The role that a discount's or a charge's basis has, if that's a figure of its own.
 pub fn Role.of_basis(self) -> Role {
   match self {
-    :line_adjustment(at, step) => :line_basis(at, step)
+    :line_adjustment(at, place) => :line_basis(at, place)
     :adjustment(at) => :basis(at)
     else => panic("only a discount or a charge has a basis")
   }
@@ -68,12 +68,12 @@ pub fn Figure.source(self) -> Source? {
 pub fn Figure.formulas(self) -> List<Formula> {
   claim result == formulas_of(self)
 
-  [@formula] + @other_ways.map(operands => Formula { step: @formula.step, operands })
+  [@formula] + @other_ways.map(operands => Formula { operation: @formula.operation, operands })
 }
 
 pub spec fn formulas_of(figure: Figure) -> [Formula] {
   [figure.formula]
-    + figure.other_ways.map(operands => Formula { step: figure.formula.step, operands })
+    + figure.other_ways.map(operands => Formula { operation: figure.formula.operation, operands })
 }
 
 // The same figure, with its first way and one of the others exchanged.
@@ -90,7 +90,7 @@ pub fn Figure.by_other_way(self, way: Size) -> Figure {
 // The two differ at most in the order of their ways.
 pub spec fn is_same_figure(a: Figure, b: Figure) -> Bool {
   a == Figure { ..b, formula: a.formula, other_ways: a.other_ways }
-    and a.formula.step == b.formula.step
+    and a.formula.operation == b.formula.operation
     and (every formula in formulas_of(a) { formulas_of(b).has(formula) })
     and (every formula in formulas_of(b) { formulas_of(a).has(formula) })
 }

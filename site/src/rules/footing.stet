@@ -34,7 +34,7 @@ fn has_basis_taken_as_stated(adjustment: Role, report: Report) -> Bool {
 
 // It follows from nothing else on the invoice.
 fn is_basis_taken_as_stated(figure: Figure) -> Bool {
-  figure.role is :line_basis(_, _) | :basis(_) and figure.formula.step is :given(_)
+  figure.role is :line_basis(_, _) | :basis(_) and figure.formula.operation is :given(_)
 }
 
 // The figure should have a calculation behind it, but the file gives none. That isn't so for a flat

@@ -1,4 +1,4 @@
-// How one figure follows from others. Each step is worked out exactly, and then rounded once.
+// How one figure follows from others. Each operation is worked out exactly, and then rounded once.
 import ./money { Exact, Money, Number, Percent, nearest }
 
 // How many units a price is quoted for, which is often a hundred.
@@ -10,14 +10,14 @@ pub data Pricing { quantity: Number, price: Number, per: PriceBase = 1 }
 pub data Operand { figure: Size, is_subtracted: Bool = false }
 
 // A `given` amount, such as a flat fee, follows from nothing else on the invoice.
-pub type Step = given(Money) | priced(Pricing) | sum | percent(Percent)
+pub type Operation = given(Money) | priced(Pricing) | sum | percent(Percent)
 
-// The step is applied to the total of the operands.
-pub data Formula { step: Step, operands: List<Operand> = [] }
+// The operation is applied to the total of the operands.
+pub data Formula { operation: Operation, operands: List<Operand> = [] }
 
-// What a step has to give, in cents. The Decimals' units are millionths.
-pub spec fn cents_after(step: Step, total: Int) -> Int {
-  match step {
+// What an operation has to give, in cents. The Decimals' units are millionths.
+pub spec fn cents_after(operation: Operation, total: Int) -> Int {
+  match operation {
     :given(amount) => amount.units
     :priced(pricing) =>
       nearest(pricing.quantity.units * pricing.price.units, pricing.per * 10_000_000_000)
@@ -27,7 +27,7 @@ pub spec fn cents_after(step: Step, total: Int) -> Int {
 }
 
 // `total` is the sum of the formula's operands, in cents.
-pub fn Step.exact(self, total: i128) -> Exact {
+pub fn Operation.exact(self, total: i128) -> Exact {
   match self {
     :given(amount) => Exact { numerator: amount.units, denominator: 1 }
     :priced(pricing) => Exact {
@@ -39,14 +39,14 @@ pub fn Step.exact(self, total: i128) -> Exact {
   }
 }
 
-pub fn Step.cents(self, total: i128) -> i128 {
+pub fn Operation.cents(self, total: i128) -> i128 {
   claim result == cents_after(self, total)
 
   @exact(total).cents()
 }
 
 // Returns none if the amount is too large for an invoice.
-pub fn Step.apply(self, total: i128) -> Money? {
+pub fn Operation.apply(self, total: i128) -> Money? {
   claim if result is some(amount) { amount.units == cents_after(self, total) }
   claim (result is not none)
     == (-100_000_000_000_000 < cents_after(self, total) < 100_000_000_000_000)

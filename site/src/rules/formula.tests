@@ -1,5 +1,5 @@
 fn priced(quantity: Number, price: Number, per: PriceBase) -> Money? {
-  Step.priced(Pricing { quantity, price, per }).apply(0)
+  Operation.priced(Pricing { quantity, price, per }).apply(0)
 }
 
 test "a price per hundred isn't rounded to a price per piece first" {
@@ -10,7 +10,7 @@ test "a price per hundred isn't rounded to a price per piece first" {
 
 test "amounts that a float would get wrong are exact" {
   expect priced(1, 1.005, 1) == 1.01
-  expect Step.percent(19).apply(4250) == 8.08
+  expect Operation.percent(19).apply(4250) == 8.08
 }
 
 test "a return gives back just what was charged" { expect priced(-35, 4.30, 100) == -1.51 }

@@ -44,5 +44,5 @@ fn would_follow(
     i128(operand.sign() * input.units)
   })
 
-  later.formula.step.apply(total) == later.stated
+  later.formula.operation.apply(total) == later.stated
 }

@@ -127,7 +127,7 @@ pub data Invoice {
 // Returns none for a figure that's neither a discount nor a charge.
 pub fn Invoice.method_of(self, role: Role) -> read Method? {
   match role {
-    :line_adjustment(at, step) => @lines[at].adjustments[step].method
+    :line_adjustment(at, place) => @lines[at].adjustments[place].method
     :adjustment(at) => @adjustments[at].method
     else => none
   }

@@ -209,9 +209,9 @@ test "in UBL and CII, each figure leads to the very element that states it" (
   for entry in standard_report(sent, syntax: syntax).audit.entries {
     var role = entry.figure.role
     if role is :line_amount(at) {
-      step = seen.order.items[at].extras.find_where(extra => extra.basis == standard.Basis.amount)
-      expect (entry.figure.presence == :worked_out) == (step is none)
-      role = :line_basis(at, step else continue)
+      place = seen.order.items[at].extras.find_where(extra => extra.basis == standard.Basis.amount)
+      expect (entry.figure.presence == :worked_out) == (place is none)
+      role = :line_basis(at, place else continue)
     }
 
     source = entry.figure.source() else panic("the file states it")

@@ -38,7 +38,8 @@ spec fn afresh(input: Figure, earlier: [Entry]) -> [Formula] {
     input
   }
 
-  formulas_of(made_like).map(way => Formula { step: input.formula.step, operands: way.operands })
+  formulas_of(made_like)
+    .map(way => Formula { operation: input.formula.operation, operands: way.operands })
 }
 
 // The figure follows to the cent once `stand_in` takes the place of one input. That can only make a
@@ -50,13 +51,13 @@ spec fn excuses(
   stand_in: Formula,
   earlier: [Entry],
 ) -> Bool {
-  (step, operands) = (formula.step, formula.operands)
+  (operation, operands) = (formula.operation, formula.operands)
   if any operand in operands { operand.figure >= earlier.size } { return false }
   if any operand in stand_in.operands { operand.figure >= earlier.size } { return false }
   input = earlier.get(skipped.figure) else return false
-  amount = cents_after(stand_in.step, stated_total(stand_in.operands, earlier))
+  amount = cents_after(stand_in.operation, stated_total(stand_in.operands, earlier))
   total = stated_total(operands, earlier) + skipped.sign() * (amount - input.figure.stated.units)
-  stated.units == cents_after(step, total)
+  stated.units == cents_after(operation, total)
     and (input.verdict != :right
       or any operand in stand_in.operands { earlier[operand.figure].verdict != :right })
 }
@@ -96,7 +97,7 @@ fn shortcut_past(skipped: Operand, audit: Audit, figure: Figure, total: i128) ->
     if not input.is_wrong() and not has_wrong_operand { continue }
 
     change = audit.cents_from_stated(stand_in) - input.stated().units
-    if figure.formula.step.cents(total + skipped.sign() * change) == figure.stated.units {
+    if figure.formula.operation.cents(total + skipped.sign() * change) == figure.stated.units {
       return Shortcut { skipped, stand_in }
     }
   }
@@ -110,7 +111,8 @@ fn stand_ins(input: Figure, entries: [Entry]) -> List<Formula> {
   claim result == afresh(input, entries)
 
   if input.role is :tax(_) and input.presence == :missing and input.formula.operands is [base] {
-    entries[base.figure].figure.formulas().map(way => Formula { ..way, step: input.formula.step })
+    entries[base.figure].figure.formulas()
+      .map(way => Formula { ..way, operation: input.formula.operation })
   } else {
     input.formulas()
   }

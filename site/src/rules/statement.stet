@@ -6,15 +6,15 @@ import ./money { Percent }
 pub spec fn amount_for(invoice: Invoice, role: Role) -> Amount? {
   match role {
     :line_amount(at) => stated_amount(try invoice.lines.get(at))
-    :line_basis(at, step) => {
+    :line_basis(at, place) => {
       line = try invoice.lines.get(at)
-      if amount_step(line) == step {
+      if amount_place(line) == place {
         none
       } else {
-        stated_basis((try line.adjustments.get(step)).method)
+        stated_basis((try line.adjustments.get(place)).method)
       }
     }
-    :line_adjustment(at, step) => (try invoice.lines.get(at)).adjustments.get(step)?.amount
+    :line_adjustment(at, place) => (try invoice.lines.get(at)).adjustments.get(place)?.amount
     :line_net(at) => invoice.lines.get(at)?.net
     :basis(at) => stated_basis((try invoice.adjustments.get(at)).method)
     :adjustment(at) => invoice.adjustments.get(at)?.amount
@@ -41,13 +41,13 @@ pub spec fn stated_basis(method: Method) -> Amount? {
 }
 
 pub spec fn stated_amount(line: Line) -> Amount? {
-  step = amount_step(line) else return line.amount
-  stated_basis((try line.adjustments.get(step)).method)
+  place = amount_place(line) else return line.amount
+  stated_basis((try line.adjustments.get(place)).method)
 }
 
 // A line's first basis counts as its stated amount if, with all the line's stated discounts and
 // charges, it gives the stated net.
-pub spec fn amount_step(line: Line) -> Size? {
+pub spec fn amount_place(line: Line) -> Size? {
   first = try line.adjustments.find_where(it => stated_basis(it.method) is not none)
   basis = try stated_basis(line.adjustments[first].method)
   gives_net =

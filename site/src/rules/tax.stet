@@ -51,11 +51,11 @@ pub fn tax_figures(
 
     group = groups.get(rate)
     base = Operand { figure: items.size + figures.size }
-    combined = Formula { step: :sum, operands: taxed_operands(items, rate) }
+    combined = Formula { operation: :sum, operands: taxed_operands(items, rate) }
     other_ways = line_by_line(combined.operands, items) + (more_ways.get(rate) else [])
     figures.push(Figure { ..group_figure(:tax_base(rate), group?.base, combined), other_ways })
     figures.push(group_figure(:tax(rate), group?.tax, Formula {
-      step: :percent(rate),
+      operation: :percent(rate),
       operands: [base],
     }))
   }
@@ -81,7 +81,7 @@ pub spec fn is_from_group(figure: Figure, groups: Map<Percent, TaxGroup>) -> Boo
 
 pub spec fn is_base(figure: Figure, rate: Percent, items: [Figure]) -> Bool {
   figure.role == :tax_base(rate)
-    and figure.formula.step == :sum
+    and figure.formula.operation == :sum
     and counts_each_once(figure.formula.operands, items, item => item.taxed_at == rate)
 }
 
@@ -112,7 +112,7 @@ pub spec fn counts_each_once(
 }
 
 pub spec fn is_percent_of(formula: Formula, rate: Percent, base: Int) -> Bool {
-  formula.step == :percent(rate)
+  formula.operation == :percent(rate)
     and formula.operands is [operand]
     and operand.figure == base
     and not operand.is_subtracted

@@ -1,6 +1,6 @@
 // Shares a rate's tax out among the nets in its base. Rounding each net's tax alone won't do, since
 // those needn't add up to the tax on the combined base.
-import ./formula { Step }
+import ./formula { Operation }
 import ./money { Euros, Money, Percent, nearest }
 
 // Cents times a percentage's units, which are millionths, give this many parts to a cent.
@@ -23,7 +23,7 @@ pub fn tax_shares(nets: [Money], rate: Percent) -> List<Euros> {
   }
 
   var shares = nets.map(net => rounded_down(net, rate))
-  tax = Step.percent(rate).cents(nets.sum(net => i128(net.units)))
+  tax = Operation.percent(rate).cents(nets.sum(net => i128(net.units)))
   missing = Int(tax - shares.sum(share => i128(share.units)))
   waiting = waiting_list(nets, rate)
   raised = waiting[..missing]

@@ -3,7 +3,7 @@
 // The mistakes are mended one at a time, in order. A figure's share is how far it moves at that
 // turn, so its shares add up to its whole difference in spite of rounding.
 import ./audit { Audit, Entry }
-import ./formula { Step }
+import ./formula { Operation }
 import ./money { Euros }
 import ./shortcut { total_used }
 
@@ -109,15 +109,16 @@ fn mend(mistake: Size, entries: [Entry], uses: [List<Use>], edit totals: List<To
 fn move(entry: Entry, edit totals: Totals, lost: Totals) -> Euros {
   var inputs_lose = lost.inputs
   if entry.shortcut is some(it) {
-    inputs_lose += it.skipped.sign() * fall(it.stand_in.step, edit totals.stand_in, lost.stand_in)
+    inputs_lose += it.skipped.sign()
+      * fall(it.stand_in.operation, edit totals.stand_in, lost.stand_in)
   }
 
-  Euros.units(Int(fall(entry.figure.formula.step, edit totals.inputs, inputs_lose)))
+  Euros.units(Int(fall(entry.figure.formula.operation, edit totals.inputs, inputs_lose)))
 }
 
-// Takes some cents off a step's total, and returns how far its result falls.
-fn fall(step: Step, edit total: i128, lost: i128) -> i128 {
-  before = step.cents(total)
+// Takes some cents off an operation's total, and returns how far its result falls.
+fn fall(operation: Operation, edit total: i128, lost: i128) -> i128 {
+  before = operation.cents(total)
   total -= lost
-  before - step.cents(total)
+  before - operation.cents(total)
 }

@@ -106,7 +106,7 @@ fn Worksheet.add_lines(edit self) {
   for at, line in lines {
     invariant has_reached(@figures, @invoice, :line(at))
 
-    formula = @add_line_steps(at, line)
+    formula = @add_before_net(at, line)
     taxed_at = if shared_rate is none { some(line.rate) } else { none }
     _ = @add(:line_net(at), line.net, formula, taxed_at: taxed_at)
   }
@@ -118,21 +118,21 @@ fn Worksheet.add_lines(edit self) {
 }
 
 // Adds the figures that come before a line's net amount, and returns the formula for that.
-fn Worksheet.add_line_steps(edit self, at: Size, line: Line) -> Formula {
+fn Worksheet.add_before_net(edit self, at: Size, line: Line) -> Formula {
   proved require @invoice.lines.get(at) == line and has_reached(@figures, @invoice, :line(at))
   claim if succeeds {
-    has_reached(@figures, @invoice, :step(at, line.adjustments.size))
+    has_reached(@figures, @invoice, :on_line(at, line.adjustments.size))
       and every way: Way { gives(result, :line_net(at), way, @figures, @invoice) }
   }
 
   if line.adjustments.is_empty() { return priced(line.quote) }
 
   var operands: List<Operand> = [@add_line_amount(at, line)]
-  for step in 0..line.adjustments.size {
+  for place in 0..line.adjustments.size {
     // The operands so far are what a basis may follow from, and in the end they give the net.
-    invariant is_line_so_far(operands, @figures, @invoice, at, step)
+    invariant is_line_so_far(operands, @figures, @invoice, at, place)
 
-    operands.push(@add_line_adjustment(at, step, line, operands))
+    operands.push(@add_line_adjustment(at, place, line, operands))
   }
 
   sum(operands)
@@ -142,12 +142,12 @@ fn Worksheet.add_line_amount(edit self, at: Size, line: Line) -> Operand {
   proved require @invoice.lines.get(at) == line and not line.adjustments.is_empty()
   proved require has_reached(@figures, @invoice, :line(at))
   claim if succeeds {
-    has_reached(@figures, @invoice, :step(at, 0))
+    has_reached(@figures, @invoice, :on_line(at, 0))
       and is_operand_for(result, :line_amount(at), @figures)
   }
 
-  stated: Amount? = if basis_as_amount(line) is some(step) {
-    line.adjustments[step].method.basis()
+  stated: Amount? = if basis_as_amount(line) is some(place) {
+    line.adjustments[place].method.basis()
   } else {
     line.amount
   }
@@ -157,7 +157,7 @@ fn Worksheet.add_line_amount(edit self, at: Size, line: Line) -> Operand {
 
   figure = Figure {
     role: :line_amount(at),
-    stated: formula.step.apply(0) else fail TooLarge {},
+    stated: formula.operation.apply(0) else fail TooLarge {},
     formula,
     presence: :worked_out,
   }
@@ -172,27 +172,27 @@ fn Worksheet.add_line_amount(edit self, at: Size, line: Line) -> Operand {
 fn Worksheet.add_line_adjustment(
   edit self,
   at: Size,
-  step: Size,
+  place: Size,
   line: Line,
   so_far: List<Operand>,
 ) -> Operand {
-  proved require @invoice.lines.get(at) == line and step < line.adjustments.size
-  proved require has_reached(@figures, @invoice, :step(at, step))
-  proved require is_line_so_far(so_far, @figures, @invoice, at, step)
-  claim has_reached(@figures, @invoice, :step(at, step + 1))
-  claim is_line_so_far(so_far + [result], @figures, @invoice, at, step + 1)
+  proved require @invoice.lines.get(at) == line and place < line.adjustments.size
+  proved require has_reached(@figures, @invoice, :on_line(at, place))
+  proved require is_line_so_far(so_far, @figures, @invoice, at, place)
+  claim has_reached(@figures, @invoice, :on_line(at, place + 1))
+  claim is_line_so_far(so_far + [result], @figures, @invoice, at, place + 1)
 
-  adjustment = line.adjustments[step]
-  basis = if adjustment.method.basis() is some(stated) and basis_as_amount(line) != step {
-    @add(:line_basis(at, step), stated, @line_basis(at, step, stated, so_far))
+  adjustment = line.adjustments[place]
+  basis = if adjustment.method.basis() is some(stated) and basis_as_amount(line) != place {
+    @add(:line_basis(at, place), stated, @line_basis(at, place, stated, so_far))
   } else {
     so_far[0]
   }
 
   formula = figured(adjustment.method, adjustment.amount, [basis])
-  added = @add(:line_adjustment(at, step), adjustment.amount, formula)
+  added = @add(:line_adjustment(at, place), adjustment.amount, formula)
   operand = if adjustment.kind == :discount { added.negated() } else { added }
-  proof line_goes_on(so_far, operand, old @figures, @figures, @invoice, at, step)
+  proof line_goes_on(so_far, operand, old @figures, @figures, @invoice, at, place)
   operand
 }
 
@@ -201,15 +201,15 @@ fn Worksheet.add_line_adjustment(
 fn Worksheet.line_basis(
   self,
   at: Size,
-  step: Size,
+  place: Size,
   basis: Amount,
   so_far: List<Operand>,
 ) -> Formula {
-  proved require amount_for(@invoice, :line_basis(at, step)) == basis
+  proved require amount_for(@invoice, :line_basis(at, place)) == basis
   proved require every figure in @figures { is_as_stated(figure, @invoice) }
-  proved require is_line_so_far(so_far, @figures, @invoice, at, step)
+  proved require is_line_so_far(so_far, @figures, @invoice, at, place)
   claim every way: Way {
-    gives(result, :line_basis(at, step), way, @figures, @invoice)
+    gives(result, :line_basis(at, place), way, @figures, @invoice)
   }
 
   amount: List<Operand> = [so_far[0]]
@@ -317,7 +317,7 @@ fn Worksheet.add_sums(edit self) {
 // A discount is taken off its base, but counts upward in the sum of the discounts.
 fn Worksheet.sum_of_kind(self, kind: AdjustmentKind) -> Formula {
   proved require has_adjustments(@figures, @invoice, @invoice.adjustments.size)
-  claim result.step == :sum and are_within(result.operands, @figures)
+  claim result.operation == :sum and are_within(result.operands, @figures)
   claim every reading: Reading {
     operands_total(result.operands, @figures, @invoice, reading)
       == adjustments_of(@invoice, kind, reading)
@@ -332,7 +332,7 @@ fn Worksheet.sum_of_kind(self, kind: AdjustmentKind) -> Formula {
 
 // The sum of the lines with the discounts and charges. A sum of those stands for its parts.
 fn Worksheet.sum_of_items(self) -> Formula {
-  claim result.step == :sum
+  claim result.operation == :sum
     and counts_each_once(result.operands, @figures, it => is_in(it, items_of(@invoice)))
 
   (has_discounts, has_charges) =
@@ -453,7 +453,7 @@ fn Worksheet.adds_up_to(self, operands: [Operand], amount: Amount) -> Bool {
 }
 
 fn Worksheet.sum_of(self, is_part: fn(Figure) -> Bool) -> Formula {
-  claim result.step == :sum and counts_each_once(result.operands, @figures, is_part)
+  claim result.operation == :sum and counts_each_once(result.operands, @figures, is_part)
 
   var operands = List<Operand>()
   for at, figure in @figures {
@@ -471,14 +471,14 @@ fn figured(method: Method, stated: Amount, basis: [Operand]) -> Formula {
     :flat(_) | :bare_percent(_) => given(stated)
     :quoted(quote) => priced(quote)
     :percent_of_goods(percent) | :percent_of_basis(percent, _) => Formula {
-      step: :percent(percent),
+      operation: :percent(percent),
       operands: basis,
     }
   }
 }
 
-fn sum(operands: [Operand]) -> Formula { Formula { step: :sum, operands } }
+fn sum(operands: [Operand]) -> Formula { Formula { operation: :sum, operands } }
 
-fn priced(quote: Quote) -> Formula { Formula { step: :priced(quote.pricing()) } }
+fn priced(quote: Quote) -> Formula { Formula { operation: :priced(quote.pricing()) } }
 
-fn given(amount: Amount) -> Formula { Formula { step: :given(amount.value) } }
+fn given(amount: Amount) -> Formula { Formula { operation: :given(amount.value) } }

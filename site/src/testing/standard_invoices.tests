@@ -41,12 +41,13 @@ pub fn per_piece_invoice() -> TestInvoice {
   }
 }
 
-// Each line is worth 1,000.00 at 0%, less `steps` flat discounts of 1.00, and the invoice has 100
-// more. Each has a basis that rests on those before it. The last line's net is 1.00 too high.
-pub fn crowded_invoice(line_count: Size, steps: Size) -> TestInvoice {
+// Each line is worth 1,000.00 at 0%, less `discounts` flat discounts of 1.00, and the invoice has
+// 100 more. Each has a basis that rests on those before it. The last line's net is 1.00 too high.
+pub fn crowded_invoice(line_count: Size, discounts: Size) -> TestInvoice {
   category = Category { code: "Z", rate: "0" }
-  adjustments = List.filled_by(steps, at => TestAdjustment { basis: "{1000 - at}", amount: "1" })
-  sum = line_count * (1000 - steps) + 1
+  adjustments =
+    List.filled_by(discounts, at => TestAdjustment { basis: "{1000 - at}", amount: "1" })
+  sum = line_count * (1000 - discounts) + 1
   net = "{sum - 100}"
   TestInvoice {
     lines: List.filled_by(line_count, at => TestLine {
@@ -54,7 +55,7 @@ pub fn crowded_invoice(line_count: Size, steps: Size) -> TestInvoice {
       price: "1000",
       category,
       adjustments,
-      net: "{1000 - steps + Int(at + 1 == line_count)}",
+      net: "{1000 - discounts + Int(at + 1 == line_count)}",
     }),
     adjustments: List.filled_by(100, at => TestAdjustment {
       basis: "{sum - at}",

@@ -11,16 +11,16 @@ pub fn as_seen(sent: Bill) -> Bill {
 
     first = item.extras.find_where(extra => extra.basis is not none)
     amount = sent.printed[:line_net(at)] - sent.order.on_line(at, item.extras.size, sent.printed)
-    counts = first is some(step) and sent.printed[:line_basis(at, step)] == amount
+    counts = first is some(place) and sent.printed[:line_basis(at, place)] == amount
     seen.printed[:line_amount(at)] = if counts { amount } else { item.cents() }
-    for step in 0..item.extras.size {
-      stated = sent.printed.get(:line_basis(at, step)) else continue
-      earlier = sent.order.on_line(at, step, sent.printed)
-      seen.order.items[at].extras[step].basis =
+    for place in 0..item.extras.size {
+      stated = sent.printed.get(:line_basis(at, place)) else continue
+      earlier = sent.order.on_line(at, place, sent.printed)
+      seen.order.items[at].extras[place].basis =
         basis_of(stated, [seen.printed[:line_amount(at)]], earlier)
-      if counts and step == first {
-        seen.order.items[at].extras[step].basis = :amount
-        _ = seen.printed.swap_remove(:line_basis(at, step))
+      if counts and place == first {
+        seen.order.items[at].extras[place].basis = :amount
+        _ = seen.printed.swap_remove(:line_basis(at, place))
       }
     }
   }
@@ -49,7 +49,7 @@ fn basis_of(stated: Int, wholes: [Int], earlier: Int) -> Basis {
 // whether that's missing, and the cents of the sum or the basis that's kept.
 pub fn judge_unchecked(seen: Bill) -> List<(Role, Bool, Int)> {
   seen.order.roles().filter_map(role => match role {
-    :line_adjustment(at, step) => kept(seen, role, seen.order.items[at].extras[step])
+    :line_adjustment(at, place) => kept(seen, role, seen.order.items[at].extras[place])
     :adjustment(at) => kept(seen, role, seen.order.extras[at])
     else => none
   })

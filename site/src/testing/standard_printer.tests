@@ -60,11 +60,11 @@ fn line(sent: Bill, at: Size) -> TestLine {
     category: category(item.rate),
     adjustments: List.filled_by(
       item.extras.size,
-      step => adjustment(
+      place => adjustment(
         sent,
-        item.extras[step],
-        :line_basis(at, step),
-        :line_adjustment(at, step),
+        item.extras[place],
+        :line_basis(at, place),
+        :line_adjustment(at, place),
       ),
     ),
     net: amount(sent, :line_net(at)),

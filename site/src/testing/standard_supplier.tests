@@ -60,9 +60,9 @@ pub fn Order.roles(self) -> List<Role> {
   var roles = List<Role>()
   for at, item in @items {
     if not item.extras.is_empty() { roles.push(:line_amount(at)) }
-    for step, extra in item.extras {
-      if extra.basis is some(:whole | :running | :own(_)) { roles.push(:line_basis(at, step)) }
-      roles.push(:line_adjustment(at, step))
+    for place, extra in item.extras {
+      if extra.basis is some(:whole | :running | :own(_)) { roles.push(:line_basis(at, place)) }
+      roles.push(:line_adjustment(at, place))
     }
 
     roles.push(:line_net(at))
@@ -88,8 +88,8 @@ pub fn Order.roles(self) -> List<Role> {
 // What's taken as stated can't be worked out wrongly.
 pub fn Order.calculated_roles(self) -> List<Role> {
   @roles().filter(role => match role {
-    :line_basis(at, step) => @items[at].extras[step].basis is not some(:own(_))
-    :line_adjustment(at, step) => not @items[at].extras[step].is_flat()
+    :line_basis(at, place) => @items[at].extras[place].basis is not some(:own(_))
+    :line_adjustment(at, place) => not @items[at].extras[place].is_flat()
     :basis(at) => @extras[at].basis is not some(:own(_))
     :adjustment(at) => not @extras[at].is_flat()
     else => role is not :total(:prepaid | :rounding)
@@ -100,10 +100,10 @@ pub fn Order.calculated_roles(self) -> List<Role> {
 pub fn Order.work_out(self, role: Role, known: Ledger, way: Way) -> Int {
   match role {
     :line_amount(at) => @items[at].cents()
-    :line_basis(at, step) =>
-      @items[at].extras[step].basis_from(known[:line_amount(at)], @on_line(at, step, known))
-    :line_adjustment(at, step) => @items[at].extras[step].taken_of(
-      known.get(:line_basis(at, step)) else known[:line_amount(at)]
+    :line_basis(at, place) =>
+      @items[at].extras[place].basis_from(known[:line_amount(at)], @on_line(at, place, known))
+    :line_adjustment(at, place) => @items[at].extras[place].taken_of(
+      known.get(:line_basis(at, place)) else known[:line_amount(at)]
     )
     :line_net(at) => (known.get(:line_amount(at)) else @items[at].cents())
       + @on_line(at, @items[at].extras.size, known)
@@ -135,7 +135,7 @@ pub fn Order.work_out(self, role: Role, known: Ledger, way: Way) -> Int {
 
 pub fn Order.on_line(self, at: Size, end: Size, known: Ledger) -> Int {
   List
-    .filled_by(end, step => @items[at].extras[step].sign() * known[:line_adjustment(at, step)])
+    .filled_by(end, place => @items[at].extras[place].sign() * known[:line_adjustment(at, place)])
     .sum()
 }
 

@@ -72,7 +72,7 @@ fn key_of(node: Node) -> Text {
 }
 
 view Legend(report: Report) {
-  live has_given = report.audit.entries.any(entry => entry.figure.formula.step is :given(_))
+  live has_given = report.audit.entries.any(entry => entry.figure.formula.operation is :given(_))
 
   <ul class="legend">
     for standing in [Standing.mistake, :carried, :right, :given] {

@@ -141,11 +141,11 @@ test "on an office screen, all of a real invoice's line can be read, clicked and
     expect tab.texts(css("#inspector h2")) == [name]
     expect_both_in_view(tab, name)
     expect not tab.overflows_horizontally(
-      css("html, .lines, .lines td, .steps, .totals, .scroller, .box .value, .working td")
+      css("html, .lines, .lines td, .adjustments, .totals, .scroller, .box .value, .working td")
     )
   }
 
-  tab.click(css(".steps .factor", text: "46.500,00"))
+  tab.click(css(".adjustments .factor", text: "46.500,00"))
   expect tab.texts(css("#inspector h2")) == ["Line 10 amount (first basis)"]
 }
 

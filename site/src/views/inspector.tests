@@ -173,9 +173,10 @@ test "nor is one on an XRechnung's lines, discounts or totals" {
   long = "-88888888888.88"
   changes = "465.00>{long} 46.50>{long} 418.50>{long} 527.13>{long} 104.53>{long} 20.0000>999999999.999999 2>12.345678"
   drop(tab, "a.xml", restated(with_foreign_tax(Syntax.ubl), changes))
-  expect tab.count(css(".steps")) == 1
+  expect tab.count(css(".adjustments")) == 1
   for part in [
-    "html", ".lines", ".lines td", ".steps", ".totals", ".totals dt", ".summary", ".box .value",
+    "html", ".lines", ".lines td", ".adjustments", ".totals", ".totals dt", ".summary",
+    ".box .value",
   ] {
     expect (part, tab.overflows_horizontally(css(part))) == (part, false)
   }

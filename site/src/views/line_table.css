@@ -10,10 +10,10 @@
 small { color: var(--muted-foreground); font-size: 0.78rem; font-weight: 400 }
 .rate { margin-inline-end: 0.2rem }
 
-.steps { display: block; margin: 0.25rem 0 0; font-size: 0.84rem; font-weight: 400 }
-.steps > div, .steps dt { display: flex; flex-wrap: wrap; align-items: baseline; column-gap: 0.5rem }
-.steps dt { flex: 1 1 8rem; color: inherit; font: inherit }
-.steps dd { margin: 0 0 0 auto; white-space: nowrap }
+.adjustments { display: block; margin: 0.25rem 0 0; font-size: 0.84rem; font-weight: 400 }
+.adjustments > div, .adjustments dt { display: flex; flex-wrap: wrap; align-items: baseline; column-gap: 0.5rem }
+.adjustments dt { flex: 1 1 8rem; color: inherit; font: inherit }
+.adjustments dd { margin: 0 0 0 auto; white-space: nowrap }
 .reason { overflow-wrap: anywhere }
 .method { color: var(--muted-foreground); font-size: 0.78rem }
 

@@ -86,7 +86,7 @@ view Cell(report: Report, at: Size, field: Str) {
       }
       for number, note in line.notes key number { <small>{note}</small> }
       if arrangement == :below {
-        <Steps report={report} line={line} at={at}/>
+        <AdjustmentsBelow report={report} line={line} at={at}/>
       }
     </div>
     "amount" => if arrangement == :beside { <Amount report={report} role={:line_amount(at)}/> }
@@ -100,18 +100,18 @@ view Cell(report: Report, at: Size, field: Str) {
   }
 }
 
-view Steps(report: Report, line: Line, at: Size) {
-  <dl class="steps">
+view AdjustmentsBelow(report: Report, line: Line, at: Size) {
+  <dl class="adjustments">
     <div><dt>"Amount"</dt><dd><Amount report={report} role={:line_amount(at)}/></dd></div>
-    for step, adjustment in line.adjustments key step {
+    for place, adjustment in line.adjustments key place {
       <div>
         <dt>
-          <span class="reason">{line_adjustment_name(line, step, :page)}</span>
+          <span class="reason">{line_adjustment_name(line, place, :page)}</span>
           if adjustment.method is not :flat(none) {
             <span class="method">
               <MethodText
                 report={report}
-                role={:line_adjustment(at, step)}
+                role={:line_adjustment(at, place)}
                 method={adjustment.method}
               />
             </span>
@@ -119,7 +119,7 @@ view Steps(report: Report, line: Line, at: Size) {
         </dt>
         <dd>
           if adjustment.kind == :discount { "−" } else { "+" }
-          <Amount report={report} role={:line_adjustment(at, step)}/>
+          <Amount report={report} role={:line_adjustment(at, place)}/>
         </dd>
       </div>
     }

@@ -97,5 +97,6 @@ test "a discount stands beside its line in the page's own format, and below it i
     (real_xml(each(Syntax.all)), "Item Net €", 1),
   )
   tab = open_xml(xml)
-  expect tab.texts(css(".lines th")).join(" ") == headings and tab.count(css(".steps")) == below
+  expect tab.texts(css(".lines th")).join(" ") == headings
+    and tab.count(css(".adjustments")) == below
 }

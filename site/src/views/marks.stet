@@ -15,7 +15,7 @@ pub table Standing | label: Str {
 
 pub fn standing_of(report: Report, role: Role) -> Standing {
   entry = report.entry(role)
-  standing(entry.verdict, entry.figure.formula.step is :given(_))
+  standing(entry.verdict, entry.figure.formula.operation is :given(_))
 }
 
 table standing(verdict: Verdict, is_given: Bool) -> Standing {

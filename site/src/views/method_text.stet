@@ -25,7 +25,7 @@ pub view MethodText(report: Report, role: Role, method: Method) {
 }
 
 view Basis(report: Report, role: Role, stated: Money) {
-  if role is :line_adjustment(at, step) and basis_as_amount(report.invoice.lines[at]) == step {
+  if role is :line_adjustment(at, place) and basis_as_amount(report.invoice.lines[at]) == place {
     // The line's amount has its mark just above.
     <FigureButton role={:line_amount(at)} is_on_invoice class="factor">
       {page_notation.amount(stated)}

@@ -135,7 +135,7 @@ test "a real invoice is shown as it's stated, and adds up" {
     "12,5 kg at 8,40 € · VAT 19%",
     "2 pcs at 34,50 € · VAT 7%",
   ]
-  expect tab.texts(css(".steps > div")) == [
+  expect tab.texts(css(".adjustments > div")) == [
     "Amount 465,00",
     "Mengenrabatt 10% of 465,00 − 46,50",
     "Aktionsrabatt 2% of 418,50 − 8,37",

@@ -288,7 +288,7 @@ test "a line's amount is worked out, unless its first basis leads to its net" {
   expect tab.texts(css(".summary :is(h2, .which, .basis, dd)"))
     == ["This invoice adds up", "Line 10 charge", "127,00 €", "127,00 €"]
   expect tab.texts(css(".remark")) == ["Tax exemption: Reverse charge"]
-  expect tab.texts(css(".steps > div")) == ["Amount 125,00", "Charge 5% of 40,00 + 2,00"]
+  expect tab.texts(css(".adjustments > div")) == ["Amount 125,00", "Charge 5% of 40,00 + 2,00"]
   expect comparison(tab, "Line 10 amount") == "Worked out as 125,00 €"
 
   drop(tab, "b.xml", per_piece_invoice().xml(syntax))

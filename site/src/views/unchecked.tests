@@ -56,7 +56,8 @@ test "a percentage without a basis is shown, and its sum is said to be kept as s
   syntax = each(Syntax.all)
   rabatt = TestAdjustment { reason: "Rabatt", percent: "10", amount: "4650.00" }
   tab = open_xml(per_piece([rabatt], 41_850, 7951.50).xml(syntax))
-  expect tab.texts(css(".steps > div")) == ["Amount 465,00", "Rabatt 10%, with no basis − 4.650,00"]
+  expect tab.texts(css(".adjustments > div"))
+    == ["Amount 465,00", "Rabatt 10%, with no basis − 4.650,00"]
   expect warnings(tab) == [
     "Line 1 Rabatt is unchecked. Its sum of 4.650,00 € is kept as stated, since its 10% has no basis.",
     rests_on_it,
@@ -246,7 +247,7 @@ test "of two discounts with one name, the bare percentage is unchecked and the f
   (invoice.total_lines, invoice.net, invoice.tax) = ("965.00", "965.00", "183.35")
   invoice.groups = [TestGroup { base: "965.00", tax: "183.35" }]
   tab = open_xml(TestInvoice { ..invoice, gross: "1148.35", due: "1248.35" }.xml(each(Syntax.all)))
-  expect tab.texts(css(".steps > div")) == [
+  expect tab.texts(css(".adjustments > div")) == [
     "Amount 1.000,00",
     "Rabatt (1) 2,5%, with no basis − 25,00",
     "Rabatt (2) Flat sum, on a basis of 400,00 − 10,00",

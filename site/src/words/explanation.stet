@@ -18,7 +18,7 @@ pub fn explain(report: Report, entry: Entry) -> Text {
 
 fn explain_right(report: Report, entry: Entry) -> Str {
   formula = entry.figure.formula
-  if formula.step is :given(_) {
+  if formula.operation is :given(_) {
     "Nothing on the invoice can confirm this amount, so compare it with your own records."
   } else if entry.figure.presence == :worked_out {
     "The file doesn't state this amount, so it's worked out from the quantity and the price."

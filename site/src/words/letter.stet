@@ -109,7 +109,7 @@ fn Writer.heading(self, role: Role) -> Text {
 // It's made from the stated figures, so the supplier can follow it on their own copy.
 fn Writer.calculation(self, entry: Entry) -> Text {
   operands = entry.figure.formula.operands
-  match entry.figure.formula.step {
+  match entry.figure.formula.operation {
     :given(amount) => @euros(amount)
     :sum if operands.is_empty() and entry.figure.role is :total(:discounts | :charges) =>
       @voice.pick("keine solchen Posten", "no such items")
@@ -141,7 +141,7 @@ fn Writer.sum(self, operands: [Operand]) -> Text {
   for at, operand in operands {
     if operand.is_subtracted { text += " − " } else if at > 0 { text += " + " }
     part = @report.entry_at(operand.figure).figure
-    text += if part.presence == :worked_out and part.formula.step is :priced(pricing) {
+    text += if part.presence == :worked_out and part.formula.operation is :priced(pricing) {
       @product(pricing)
     } else {
       @euros(part.stated)

@@ -8,11 +8,12 @@ pub fn figure_name(role: Role, invoice: Invoice, voice: Voice) -> Text {
   lines = invoice.lines
   match role {
     :line_amount(at) => on_line(lines[at], amount_part(lines[at], invoice.format, voice), voice)
-    :line_basis(at, step) => {
-      name = adjustment_part(lines[at], step, voice)
+    :line_basis(at, place) => {
+      name = adjustment_part(lines[at], place, voice)
       on_line(lines[at], voice.pick("Grundbetrag für {name}", "basis of {name}"), voice)
     }
-    :line_adjustment(at, step) => on_line(lines[at], adjustment_part(lines[at], step, voice), voice)
+    :line_adjustment(at, place) =>
+      on_line(lines[at], adjustment_part(lines[at], place, voice), voice)
     :line_net(at) => on_line(lines[at], voice.pick("Nettobetrag", "net"), voice)
     :basis(at) => {
       name = adjustment_name(invoice, at, voice)
@@ -31,9 +32,9 @@ fn on_line(line: Line, part: Str, voice: Voice) -> Text {
 }
 
 fn amount_part(line: Line, format: Format, voice: Voice) -> Text {
-  if basis_as_amount(line) is some(step) {
+  if basis_as_amount(line) is some(place) {
     return voice.pick(
-      "Grundbetrag für {adjustment_part(line, step, voice)}",
+      "Grundbetrag für {adjustment_part(line, place, voice)}",
       "amount (first basis)",
     )
   }
@@ -45,13 +46,17 @@ fn amount_part(line: Line, format: Format, voice: Voice) -> Text {
 }
 
 // After a line's number, only German and the supplier's own words keep their capitals.
-fn adjustment_part(line: Line, step: Size, voice: Voice) -> Text {
-  name = line_adjustment_name(line, step, voice)
-  if line.adjustments[step].reason.is_empty() { voice.pick(name, name.lower_ascii()) } else { name }
+fn adjustment_part(line: Line, place: Size, voice: Voice) -> Text {
+  name = line_adjustment_name(line, place, voice)
+  if line.adjustments[place].reason.is_empty() {
+    voice.pick(name, name.lower_ascii())
+  } else {
+    name
+  }
 }
 
-pub fn line_adjustment_name(line: Line, step: Size, voice: Voice) -> Text {
-  numbered(line.adjustments.map(it => title(it.kind, it.reason, voice)), step)
+pub fn line_adjustment_name(line: Line, place: Size, voice: Voice) -> Text {
+  numbered(line.adjustments.map(it => title(it.kind, it.reason, voice)), place)
 }
 
 fn adjustment_name(invoice: Invoice, at: Size, voice: Voice) -> Text {

@@ -2,7 +2,7 @@
 import fields
 import ../rules/audit { Entry }
 import ../rules/footing { lacks_working }
-import ../rules/formula { Formula, Operand, Pricing, Step }
+import ../rules/formula { Formula, Operand, Operation, Pricing }
 import ../rules/report { Report }
 import ../rules/shortcut { Shortcut, total_used }
 import ./names { figure_name }
@@ -27,41 +27,41 @@ pub fn working(report: Report, entry: Entry) -> List<Row> {
   }
 
   totals = (total_used(report.audit, entry), report.audit.sum_as_correct(formula.operands))
-  rows.append(step_rows(formula, totals))
+  rows.append(operation_rows(formula, totals))
   for at, edit row in rows { row.at = at }
   rows
 }
 
 fn stand_in_rows(report: Report, shortcut: Shortcut) -> List<Row> {
-  (step, operands) = (shortcut.stand_in.step, shortcut.stand_in.operands)
+  (operation, operands) = (shortcut.stand_in.operation, shortcut.stand_in.operands)
   totals = (report.audit.sum_as_stated(operands), report.audit.sum_as_correct(operands))
   var rows = List.filled_by(operands.size, at => input_row(report, operands[at], at == 0))
-  if step != :sum { rows.append(step_rows(shortcut.stand_in, totals)) }
+  if operation != :sum { rows.append(operation_rows(shortcut.stand_in, totals)) }
 
   skipped = shortcut.skipped
   name = figure_name(report.entry_at(skipped.figure).figure.role, report.invoice, :page)
   label = "= In place of “{name}”{if skipped.is_subtracted { ", taken off" } else { "" }}"
-  rows.push(result_row(label, step, totals, sign: skipped.sign()))
+  rows.push(result_row(label, operation, totals, sign: skipped.sign()))
   rows
 }
 
 // `totals` are those of the formula's operands, from the stated figures and from the correct ones.
-fn step_rows(formula: Formula, totals: (i128, i128)) -> List<Row> {
-  step = formula.step
+fn operation_rows(formula: Formula, totals: (i128, i128)) -> List<Row> {
+  operation = formula.operation
   var rows = List<Row>()
-  match step {
-    :given(_) => rows.push(result_row("Stated as a flat sum", step, totals))
-    :sum => rows.push(result_row("= Total", step, totals))
+  match operation {
+    :given(_) => rows.push(result_row("Stated as a flat sum", operation, totals))
+    :sum => rows.push(result_row("= Total", operation, totals))
     :priced(pricing) => {
       rows.append(pricing_rows(pricing))
-      rows.push(exact_row("= Exactly", step, totals))
-      rows.push(result_row("Rounded to cents", step, totals))
+      rows.push(exact_row("= Exactly", operation, totals))
+      rows.push(result_row("Rounded to cents", operation, totals))
     }
     :percent(rate) => {
       is_total_shown = formula.operands is [only] and not only.is_subtracted
       if not is_total_shown { rows.push(exact_row("= Total", :sum, totals)) }
-      rows.push(exact_row("× {page_notation.percent(rate)}, exactly", step, totals))
-      rows.push(result_row("Rounded to cents", step, totals))
+      rows.push(exact_row("× {page_notation.percent(rate)}, exactly", operation, totals))
+      rows.push(result_row("Rounded to cents", operation, totals))
     }
   }
 
@@ -93,16 +93,16 @@ fn pricing_rows(pricing: Pricing) -> List<Row> {
 
 fn fact_row(label: Str, text: Str) -> Row { Row { label, from_stated: text, correct: text } }
 
-fn exact_row(label: Str, step: Step, totals: (i128, i128)) -> Row {
+fn exact_row(label: Str, operation: Operation, totals: (i128, i128)) -> Row {
   (as_stated, as_correct) = totals
   Row {
     label,
-    from_stated: page_notation.exact(step.exact(as_stated)),
-    correct: page_notation.exact(step.exact(as_correct)),
+    from_stated: page_notation.exact(operation.exact(as_stated)),
+    correct: page_notation.exact(operation.exact(as_correct)),
   }
 }
 
-fn result_row(label: Str, step: Step, totals: (i128, i128), sign: Int = 1) -> Row {
+fn result_row(label: Str, operation: Operation, totals: (i128, i128), sign: Int = 1) -> Row {
   (as_stated, as_correct) = totals
-  exact_row(label, :sum, (sign * step.cents(as_stated), sign * step.cents(as_correct)))
+  exact_row(label, :sum, (sign * operation.cents(as_stated), sign * operation.cents(as_correct)))
 }

@@ -20,13 +20,13 @@ spec fn has_its_ways(figure: Figure, earlier: [Figure], invoice: Invoice) -> Boo
 }
 
 spec fn formula_for(figure: Figure, is_first: Bool, by_sums: Bool) -> Formula {
-  step = figure.formula.step
+  operation = figure.formula.operation
   if by_sums and figure.other_ways.size == 3 {
-    Formula { step, operands: figure.other_ways[if is_first { 1 } else { 2 }] }
+    Formula { operation, operands: figure.other_ways[if is_first { 1 } else { 2 }] }
   } else if is_first or figure.other_ways.is_empty() {
     figure.formula
   } else {
-    Formula { step, operands: figure.other_ways[0] }
+    Formula { operation, operands: figure.other_ways[0] }
   }
 }
 
@@ -217,7 +217,7 @@ proof fn lines_replace_their_sum(
 proof fn sum_adds_the_lines(figure: Figure, earlier: [Figure], invoice: Invoice) {
   require is_faithful(figure, earlier, invoice),
     figure.role == :total(:lines),
-    figure.formula.step == :sum
+    figure.formula.operation == :sum
   claim are_within(figure.formula.operands, earlier) and every reading: Reading {
     operands_total(figure.formula.operands, earlier, invoice, reading)
       == all_lines(invoice, reading)

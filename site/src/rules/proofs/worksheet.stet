@@ -1,10 +1,10 @@
 // What's true of a worksheet at each stage of filling it in.
 part of worksheet
 
-// What's to be added next. A step is one of a line's discounts and charges.
+// What's to be added next. `on_line` is a line's discount or charge, by its place there.
 spec type Stage =
   | line(Int)
-  | step(Int, Int)
+  | on_line(Int, Int)
   | adjustment(Int)
   | after_basis(Int)
   | groups
@@ -16,10 +16,10 @@ spec type Stage =
 spec fn comes_before(role: Role, stage: Stage) -> Bool {
   match stage {
     :line(next) => line_of(role) is some(at) and at < next
-    :step(line, next) => match role {
+    :on_line(line, next) => match role {
       :line_amount(at) => at <= line
-      :line_basis(at, step) | :line_adjustment(at, step) =>
-        at < line or (at == line and step < next)
+      :line_basis(at, place) | :line_adjustment(at, place) =>
+        at < line or (at == line and place < next)
       :line_net(at) => at < line
       else => false
     }
@@ -80,22 +80,22 @@ spec fn is_operand_for(operand: Operand, role: Role, figures: [Figure]) -> Bool 
   not operand.is_subtracted and figures.get(operand.figure)?.role == role
 }
 
-// The operands are a line's amount, and then its discounts and charges before `step`.
+// The operands are a line's amount, and then its discounts and charges before `place`.
 spec fn is_line_so_far(
   operands: [Operand],
   figures: [Figure],
   invoice: Invoice,
   at: Size,
-  step: Int,
+  place: Int,
 ) -> Bool {
   line = invoice.lines.get(at) else return false
-  0 <= step <= line.adjustments.size
+  0 <= place <= line.adjustments.size
     and operands.size > 0
     and is_operand_for(operands[0], :line_amount(at), figures)
     and are_within(operands, figures)
     and every reading: Reading {
       operands_total(operands, figures, invoice, reading)
-        == cents(invoice, :line_amount(at), reading) + on_line(line, step, reading)
+        == cents(invoice, :line_amount(at), reading) + on_line(line, place, reading)
     }
 }
 
@@ -106,27 +106,27 @@ proof fn line_goes_on(
   figures: [Figure],
   invoice: Invoice,
   at: Size,
-  step: Size,
+  place: Size,
 ) {
-  require is_line_so_far(operands, earlier, invoice, at, step)
+  require is_line_so_far(operands, earlier, invoice, at, place)
   require earlier.size <= figures.size, figures[..earlier.size] == earlier
-  require figures.get(next.figure)?.role == Role.line_adjustment(at, step)
+  require figures.get(next.figure)?.role == Role.line_adjustment(at, place)
   require invoice.lines.get(at) is some(line)
-    and line.adjustments.get(step) is some(it)
+    and line.adjustments.get(place) is some(it)
     and next.is_subtracted == (it.kind == :discount)
-  claim is_line_so_far(operands + [next], figures, invoice, at, step + 1)
+  claim is_line_so_far(operands + [next], figures, invoice, at, place + 1)
 
   later_figures_change_nothing(operands, earlier, figures, invoice)
   prove every reading: Reading {
-    on_line(invoice.lines[at], step + 1, reading)
-      == on_line(invoice.lines[at], step, reading) + operand_cents(next, figures, invoice, reading)
+    on_line(invoice.lines[at], place + 1, reading)
+      == on_line(invoice.lines[at], place, reading) + operand_cents(next, figures, invoice, reading)
   }
 }
 
 spec fn is_labeled(figure: Figure, invoice: Invoice) -> Bool {
   has_figure(invoice, figure.role)
     and is_as_stated(figure, invoice)
-    and (figure.role != :total(:lines) or figure.formula.step == :sum)
+    and (figure.role != :total(:lines) or figure.formula.operation == :sum)
     and figure.taxed_at == rate_for(invoice, figure.role)
     and figure.is_deducted
       == (figure.role == :total(:discounts)
