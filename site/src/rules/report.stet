@@ -133,10 +133,10 @@ pub fn Report.effect_on_due(self, trace: Trace) -> Euros {
   trace.shares.get(due) else 0
 }
 
-pub data Origin { key mistake: Size, share: Euros }
+pub data Contribution { key mistake: Size, share: Euros }
 
 // The mistakes that a figure's difference comes from, which may include the figure itself.
-pub fn Report.origins(self, at: Size) -> List<Origin> {
+pub fn Report.contributions(self, at: Size) -> List<Contribution> {
   @traces.filter_map(trace => trace.shares.get(at)
-    .map(share => Origin { mistake: trace.mistake, share }))
+    .map(share => Contribution { mistake: trace.mistake, share }))
 }

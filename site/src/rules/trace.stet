@@ -14,13 +14,13 @@ pub data Trace { key mistake: Size, shares: Map<Size, Euros> }
 data Use { by: Size, sign: Int, is_in_stand_in: Bool = false }
 
 // In cents, what a figure's inputs come to, and what the operands of its shortcut's stand-in do.
-data Totals { inputs: i128 = 0, stand_in: i128 = 0 }
+data OperandSums { inputs: i128 = 0, stand_in: i128 = 0 }
 
 pub fn trace_mistakes(audit: Audit) -> List<Trace> {
   claim result.map(trace => trace.mistake) == audit.mistakes()
 
   uses = uses_of(audit.entries)
-  var totals = audit.entries.map(entry => Totals {
+  var sums = audit.entries.map(entry => OperandSums {
     inputs: total_used(audit, entry),
     stand_in: if entry.shortcut is some(it) {
       audit.sum_as_stated(it.stand_in.operands)
@@ -30,7 +30,7 @@ pub fn trace_mistakes(audit: Audit) -> List<Trace> {
   })
 
   var traces = List<Trace>()
-  for mistake in audit.mistakes() { traces.push(mend(mistake, audit.entries, uses, edit totals)) }
+  for mistake in audit.mistakes() { traces.push(mend(mistake, audit.entries, uses, edit sums)) }
   traces
 }
 
@@ -77,23 +77,23 @@ fn misprints_in(entries: [Entry]) -> Set<Size> {
   misprints
 }
 
-fn mend(mistake: Size, entries: [Entry], uses: [List<Use>], edit totals: List<Totals>) -> Trace {
+fn mend(mistake: Size, entries: [Entry], uses: [List<Use>], edit sums: List<OperandSums>) -> Trace {
   claim result.mistake == mistake
 
   var shares = Map<Size, Euros>()
 
-  // The figures that are still to be moved, and how many cents each one's totals lose.
-  var pending = Map<Size, Totals>()
-  pending[mistake] = Totals {}
+  // The figures that are still to be moved, and how many cents each one's sums lose.
+  var pending = Map<Size, OperandSums>()
+  pending[mistake] = OperandSums {}
   while pending.keys().min() is some(at) {
     lost = pending.swap_remove(at) else panic("it's one of the keys")
     entry = entries[at]
-    share = if at == mistake { entry.own_error() } else { move(entry, edit totals[at], lost) }
+    share = if at == mistake { entry.own_error() } else { move(entry, edit sums[at], lost) }
     if share == 0 { continue }
 
     shares[at] = share
     for use in uses[at] {
-      edit loss = pending.get_or_insert(use.by, Totals {})
+      edit loss = pending.get_or_insert(use.by, OperandSums {})
       if use.is_in_stand_in {
         loss.stand_in += use.sign * share.units
       } else {
@@ -105,15 +105,15 @@ fn mend(mistake: Size, entries: [Entry], uses: [List<Use>], edit totals: List<To
   Trace { mistake, shares }
 }
 
-// Takes what's lost off a figure's totals, and returns how far the figure falls.
-fn move(entry: Entry, edit totals: Totals, lost: Totals) -> Euros {
+// Takes what's lost off a figure's sums, and returns how far the figure falls.
+fn move(entry: Entry, edit sums: OperandSums, lost: OperandSums) -> Euros {
   var inputs_lose = lost.inputs
   if entry.shortcut is some(it) {
     inputs_lose += it.skipped.sign()
-      * fall(it.stand_in.operation, edit totals.stand_in, lost.stand_in)
+      * fall(it.stand_in.operation, edit sums.stand_in, lost.stand_in)
   }
 
-  Euros.units(Int(fall(entry.figure.formula.operation, edit totals.inputs, inputs_lose)))
+  Euros.units(Int(fall(entry.figure.formula.operation, edit sums.inputs, inputs_lose)))
 }
 
 // Takes some cents off an operation's total, and returns how far its result falls.

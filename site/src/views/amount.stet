@@ -11,6 +11,9 @@ import ./marks { Mark, standing_of }
 
 const digit_pixels = 8
 
+// data_table pads a cell by 12 pixels on each side.
+pub const cell_padding_pixels = 24
+
 pub fn stated_text(entry: Entry) -> Text {
   if entry.figure.presence == :missing { "missing" } else { page_notation.amount(entry.stated()) }
 }

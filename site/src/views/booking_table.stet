@@ -6,11 +6,14 @@ import ../rules/invoice { Invoice }
 import ../rules/report { Report }
 import ../words/names { figure_name }
 import ../words/notation { page_notation }
-import ./amount { number_pixels }
+import ./amount { cell_padding_pixels, number_pixels }
 import ./unchecked { UncheckedWarning }
 
 // The room for the table beside the diagram, at its least. Rows that need more become cards.
 const table_pixels = 527
+
+// A percent sign is this much wider than a digit.
+const percent_sign_extra_pixels = 6
 
 // A row as it's written.
 pub data RowText {
@@ -59,17 +62,17 @@ fn sums_text(booking: Booking) -> RowText {
 fn columns_for(rows: [RowText]) -> List<data_table.Column> {
   [
     data_table.column("name", "Item", sortable: false, cell_class: "wrap"),
-    // A percent sign is wider than a digit.
-    number_column("rate", "Rate", rows.map(row => row.rate), padding: 30),
+    number_column("rate", "Rate", rows.map(row => row.rate), extra: percent_sign_extra_pixels),
     number_column("net", "Net €", rows.map(row => row.net)),
     number_column("vat", "VAT €", rows.map(row => row.vat)),
     number_column("gross", "Gross €", rows.map(row => row.gross)),
   ]
 }
 
-fn number_column(field: Str, label: Str, numbers: [Text], padding: Int = 24) -> data_table.Column {
+fn number_column(field: Str, label: Str, numbers: [Text], extra: Int = 0) -> data_table.Column {
   widest = (numbers + [label]).map(number => number_pixels(number)).max() else 0
-  data_table.column(field, label, sortable: false, width: widest + padding, numeric: true)
+  width = widest + cell_padding_pixels + extra
+  data_table.column(field, label, sortable: false, width: width, numeric: true)
 }
 
 pub view BookingTable(report: Report) {

@@ -12,10 +12,17 @@ import ./marks { Mark, Standing, standing_of }
 
 const letter_pixels = 6
 
+// In diagram.css, a box has 13 pixels of padding and 2 of border beside its text. The rest is
+// spare.
+const box_frame_pixels = 18
+
+// This fits "Line 1 discount", the longest of the usual names that have no tooltip.
+const least_text_pixels = 78
+
 pub view Diagram(report: Report) {
   live layout = lay_out(graph_of(report, selection.selected?.role))
-  live least_box_pixels =
-    max(max(amount_pixels(report.audit.entries), name_pixels(report)) + 18, 96)
+  live text_pixels = max(amount_pixels(report.audit.entries), name_pixels(report))
+  live least_box_pixels = max(@text_pixels, least_text_pixels) + box_frame_pixels
 
   <section class="diagram" aria-labelledby="diagram-title">
     <header>

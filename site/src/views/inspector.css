@@ -37,8 +37,8 @@ b { white-space: nowrap }
 }
 
 .comparison { font-size: 1rem }
-.origins { display: grid; gap: 0.2rem; margin: 0.5rem 0 0; padding: 0; list-style: none }
-.origins li { margin: 0 }
+.contributions { display: grid; gap: 0.2rem; margin: 0.5rem 0 0; padding: 0; list-style: none }
+.contributions li { margin: 0 }
 .figure-link { display: inline-flex; align-items: center; gap: 0.3rem }
 .figure-link button { flex-shrink: 1; text-align: start; white-space: normal }
 

@@ -10,7 +10,7 @@ import ../words/explanation { explain }
 import ../words/names { figure_name }
 import ../words/notation { page_notation }
 import ../words/working { working }
-import ./amount { number_pixels }
+import ./amount { cell_padding_pixels, number_pixels }
 import ./marks { Mark, standing_of }
 
 // A column of numbers needs this much for its heading, and a phone has room for two such.
@@ -47,7 +47,7 @@ pub view Inspector(report: Report, xml: Str, selected: Selection) {
 }
 
 view Finding(report: Report, at: Size) {
-  live origins = report.origins(at)
+  live contributions = report.contributions(at)
 
   entry = report.entry_at(at)
 
@@ -62,15 +62,15 @@ view Finding(report: Report, at: Size) {
     if entry.is_wrong() { ", should be " <b>{page_notation.euros(entry.correct)}</b> }
   </p>
   <p class="explanation">{explain(report, entry)}</p>
-  if @origins.any(origin => origin.mistake != at) {
-    <ul class="origins" aria-label="Where the difference comes from">
-      for origin in @origins {
-        role = report.entry_at(origin.mistake).figure.role
+  if @contributions.any(contribution => contribution.mistake != at) {
+    <ul class="contributions" aria-label="Where the difference comes from">
+      for contribution in @contributions {
+        role = report.entry_at(contribution.mistake).figure.role
         <li>
           <FigureLink
             report={report}
             role={role}
-            text="{page_notation.signed(origin.share)} from {figure_name(role, report.invoice, :page)}"
+            text="{page_notation.signed(contribution.share)} from {figure_name(role, report.invoice, :page)}"
           />
         </li>
       }
@@ -85,7 +85,7 @@ view Working(report: Report, at: Size) {
   // A number that needs more room than this wraps, and so is never cut short.
   live longest =
     @rows.map(row => max(number_pixels(row.from_stated), number_pixels(row.correct))).max() else 0
-  live width = (@longest + 24).clamp(usual_column_pixels, widest_column_pixels)
+  live width = (@longest + cell_padding_pixels).clamp(usual_column_pixels, widest_column_pixels)
   live columns = [
     data_table.column("label", "Working", sortable: false, cell_class: "wrap"),
     data_table.column(

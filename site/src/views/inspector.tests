@@ -68,7 +68,7 @@ test "a total shows both workings, and each mistake's share of its difference" {
   inspect(tab, "Gross total")
   expect tab.texts(css(".working td:nth-child(2) span")) == ["3.979,51", "720,82", "4.700,33"]
   expect tab.texts(css(".working td:nth-child(3) span")) == ["3.893,80", "739,82", "4.633,62"]
-  expect tab.texts(css(".origins button"))
+  expect tab.texts(css(".contributions button"))
     == ["+101,99 from Line 1 discount", "−35,28 from Base for 19%"]
   tab.click("−35,28 from Base for 19%")
   expect tab.texts(css("#inspector h2")) == ["Base for 19%"]
@@ -79,7 +79,7 @@ test "a total that skips a subtotal is followed back past it" {
   inspect(tab, "Net total")
   expect tab.texts(css(".working td button")) == ["Line 1 net", "+ Line 2 net"]
   expect tab.texts(css(".working td:nth-child(2) span")) == ["110,00", "100,00", "210,00", "210,00"]
-  expect tab.texts(css(".origins button")) == ["+10,00 from Line 1 net"]
+  expect tab.texts(css(".contributions button")) == ["+10,00 from Line 1 net"]
 }
 
 test "a working shows a figure twice if it goes in twice" {
@@ -96,7 +96,7 @@ test "a total that's right lists the mistakes that cancel out in it" {
   lines = line_xml(100, 200, 19) + line_xml(200, 100, 19)
   tab = open_xml(invoice_xml(lines + group_xml(19, 300, 57) + totals_xml(300, 300, 57)))
   inspect(tab, "Sum of lines")
-  expect tab.texts(css(".comparison, .origins button"))
+  expect tab.texts(css(".comparison, .contributions button"))
     == ["Stated 300,00 €", "+100,00 from Line 1 net", "−100,00 from Line 2 net"]
 }
 

@@ -15,7 +15,7 @@ pub view Paper(report: Report) {
   <article class="paper" aria-label="Invoice {invoice.number}">
     <Heading invoice={invoice}/>
     <LineTable report={report}/>
-    <Totals report={report}/>
+    <TotalRows report={report}/>
     <Remarks invoice={invoice}/>
     <dl class="small-print">
       <Fact label="VAT ID" text={invoice.seller.vat_id}/>
@@ -78,38 +78,38 @@ view Fact(label: Str, text: Str) {
   if not text.is_empty() { <div><dt>{label}</dt><dd>{text}</dd></div> }
 }
 
-view Totals(report: Report) {
+view TotalRows(report: Report) {
   live tax_roles = report.audit.entries
     .map(entry => entry.figure.role)
     .filter(role => role is :tax_base(_) | :tax(_))
 
   <dl class="totals">
-    <Total report={report} role={:total(:lines)}/>
+    <TotalRow report={report} role={:total(:lines)}/>
     for at, adjustment in report.invoice.adjustments key at {
-      <Total report={report} role={:adjustment(at)}>
+      <TotalRow report={report} role={:adjustment(at)}>
         <small>
           <MethodText report={report} role={:adjustment(at)} method={adjustment.method}/>
           " · VAT {page_notation.percent(adjustment.rate)}"
         </small>
-      </Total>
+      </TotalRow>
     }
-    <Total report={report} role={:total(:discounts)} class="aside"/>
-    <Total report={report} role={:total(:charges)} class="aside"/>
-    <Total report={report} role={:total(:net)} class="ruled"/>
+    <TotalRow report={report} role={:total(:discounts)} class="aside"/>
+    <TotalRow report={report} role={:total(:charges)} class="aside"/>
+    <TotalRow report={report} role={:total(:net)} class="ruled"/>
     for at, role in @tax_roles key at {
-      <Total report={report} role={role} class="aside"/>
+      <TotalRow report={report} role={role} class="aside"/>
     }
-    <Total report={report} role={:total(:tax)}/>
+    <TotalRow report={report} role={:total(:tax)}/>
     <ForeignTax invoice={report.invoice}/>
-    <Total report={report} role={:total(:gross)} class="ruled"/>
-    <Total report={report} role={:total(:prepaid)}/>
-    <Total report={report} role={:total(:rounding)}/>
-    <Total report={report} role={:total(:due)} class="due"/>
+    <TotalRow report={report} role={:total(:gross)} class="ruled"/>
+    <TotalRow report={report} role={:total(:prepaid)}/>
+    <TotalRow report={report} role={:total(:rounding)}/>
+    <TotalRow report={report} role={:total(:due)} class="due"/>
   </dl>
 }
 
 // Draws nothing if the invoice has no such figure.
-view Total(report: Report, role: Role, children: view(), ...div) {
+view TotalRow(report: Report, role: Role, children: view(), ...div) {
   at = report.position(role) else return
   is_deducted = role == :total(:prepaid) or report.entry_at(at).figure.is_deducted
 
