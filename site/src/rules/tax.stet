@@ -12,11 +12,6 @@ pub fn tax_figures(
   groups: Map<Percent, TaxGroup>,
   more_ways: Map<Percent, List<List<Operand>>> = Map(),
 ) -> List<Figure> {
-  // Nothing escapes tax or is taxed twice, even if the invoice has no group for its rate.
-  claim every item in items {
-    if item.taxed_at is some(rate) { result.count(figure => figure.role == :tax(rate)) == 1 }
-  }
-
   claim every at in 0..result.size {
     if result[at].role is :tax(rate) {
       at >= 1
@@ -25,7 +20,8 @@ pub fn tax_figures(
     }
   }
 
-  // A rate that's stated or in use has one base and one tax, and there's nothing else.
+  // A rate that's stated or in use has one base and one tax, and there's nothing else. So nothing
+  // escapes tax or is taxed twice, even if the invoice has no group for its rate.
   claim every role: Role {
     times_listed(result, role)
       == Int(role is :tax_base(rate) | :tax(rate) and is_in_use(rate, items, groups))
@@ -58,10 +54,6 @@ pub fn tax_figures(
       operation: :percent(rate),
       operands: [base],
     }))
-  }
-
-  prove every item in items {
-    if item.taxed_at is some(rate) { times_listed(figures, :tax(rate)) == 1 }
   }
 
   figures
