@@ -46,8 +46,10 @@ pub fn Element.allow_attributes(self, is_known: fn(Str) -> Bool) {
   }
 }
 
-// The element's text, with its white space tidied.
-pub fn Element.value(self) -> Text { @text.words().list().join(" ") }
+// The element's text, with its white space tidied. Most are numbers, which have none.
+pub fn Element.value(self) -> Text {
+  if @text.bytes.any(byte => byte.is_space()) { @text.words().list().join(" ") } else { @text }
+}
 
 pub fn Element.required_value(self) -> Text {
   value = @value()

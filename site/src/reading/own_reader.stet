@@ -2,8 +2,8 @@
 import time
 import ../rules/formula { PriceBase }
 import ../rules/invoice {
-  Adjustment, AdjustmentKind, Invoice, Line, LineAdjustment, Method, Party, PaymentTerms, Quote,
-  TaxGroup, Totals,
+  Adjustment, AdjustmentKind, Amount, Invoice, Line, LineAdjustment, Method, Party, PaymentTerms,
+  Quote, TaxGroup, Totals,
 }
 import ../rules/money { Percent }
 import ./element { Element }
@@ -82,15 +82,12 @@ fn read_lines(root: Element) -> List<Line> {
 
 fn read_line(line: Element, number: Int) -> Line {
   line.allow(["Description", "Quantity", "Price", "TaxRate", "Amount", "Discount", "Net"])
-  Line {
-    number: "{number}",
-    description: line.required("Description").leaf().required_value(),
-    quote: read_quote(line),
-    rate: as_written(line.required("TaxRate")).percent(),
-    amount: line.optional("Discount").map(_ => as_written(line.required("Amount")).amount()),
-    adjustments: read_line_discount(line),
-    net: as_written(line.required("Net")).amount(),
-  }
+  description = line.required("Description").leaf().required_value()
+  quote = read_quote(line)
+  rate = as_written(line.required("TaxRate")).percent()
+  (amount, adjustments) = read_line_discount(line)
+  net = as_written(line.required("Net")).amount()
+  Line { number: "{number}", description, quote, rate, amount, adjustments, net }
 }
 
 fn read_quote(parent: Element) -> Quote {
@@ -104,24 +101,21 @@ fn read_quote(parent: Element) -> Quote {
   }
 }
 
-fn read_line_discount(line: Element) -> List<LineAdjustment> {
-  if line.optional("Amount") is some(before) and line.optional("Discount") is none {
+// A line has both its amount before a discount and that discount, or neither.
+fn read_line_discount(line: Element) -> (Amount?, List<LineAdjustment>) {
+  discount = line.optional("Discount") else {
+    before = line.optional("Amount") else return (none, [])
     fail before.problem("is the amount before a discount, but its line has no <Discount>.")
   }
 
-  discount = line.optional("Discount") else return []
+  before = as_written(line.required("Amount")).amount()
   method: Method = match discount.attributes.get("percent") {
     some(text) => :percent_of_goods(NumberText { element: discount, text }.percent())
     none => :flat(none)
   }
 
-  [
-    LineAdjustment {
-      kind: :discount,
-      method,
-      amount: as_written(discount, attributes: ["percent"]).amount(),
-    },
-  ]
+  amount = as_written(discount, attributes: ["percent"]).amount()
+  (before, [LineAdjustment { kind: :discount, method, amount }])
 }
 
 fn read_adjustments(root: Element) -> List<Adjustment> {
