@@ -25,15 +25,6 @@ pub fn Role.line(self) -> Size? {
   }
 }
 
-// The role that a discount's or a charge's basis has, if that's a figure of its own.
-pub fn Role.of_basis(self) -> Role {
-  match self {
-    :line_adjustment(at, place) => :line_basis(at, place)
-    :adjustment(at) => :basis(at)
-    else => panic("only a discount or a charge has a basis")
-  }
-}
-
 // Where an element stands in the XML. `start` and `end` are byte offsets, and lines count from 1.
 pub data Source { path: Text, line: Int, start: Size, end: Size }
 

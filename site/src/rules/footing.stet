@@ -21,15 +21,15 @@ pub fn footing_of(figure: Figure, report: Report) -> Footing? {
   match try report.invoice.method_of(figure.role) {
     :flat(_) => :flat
     :bare_percent(percent) => :unchecked(:sum(figure.stated, percent))
-    :percent_of_basis(_, basis) if has_basis_taken_as_stated(figure.role, report) =>
+    :percent_of_basis(_, basis) if is_basis_taken_as_stated(taken_of(figure, report)) =>
       :unchecked(:basis(basis.value))
     :percent_of_basis(_, _) | :percent_of_goods(_) | :quoted(_) => :checked
   }
 }
 
-fn has_basis_taken_as_stated(adjustment: Role, report: Report) -> Bool {
-  at = report.position(adjustment.of_basis()) else return false
-  is_basis_taken_as_stated(report.entry_at(at).figure)
+// The figure that a percentage is taken of: its basis, or the line's amount if that's its basis.
+fn taken_of(adjustment: Figure, report: Report) -> read Figure {
+  report.entry_at(adjustment.formula.operands[0].figure).figure
 }
 
 // It follows from nothing else on the invoice.
@@ -62,11 +62,12 @@ pub fn bases_taken_as_stated(report: Report) -> List<Role> {
 // Those of the bases that are taken as stated which belong to flat sums.
 pub fn flat_sum_bases(report: Report) -> List<Role> {
   var found = List<Role>()
-  for entry in report.audit.entries {
-    role = entry.figure.role
-    if footing_of(entry.figure, report) is some(:flat) and has_basis_taken_as_stated(role, report) {
-      found.push(role.of_basis())
-    }
+  for at, entry in report.audit.entries {
+    if not is_basis_taken_as_stated(entry.figure) { continue }
+
+    // A discount or a charge comes straight after its basis.
+    adjustment = report.entry_at(at + 1).figure
+    if footing_of(adjustment, report) is some(:flat) { found.push(entry.figure.role) }
   }
 
   found

@@ -111,8 +111,9 @@ view AdjustmentsBelow(report: Report, line: Line, at: Size) {
             <span class="method">
               <MethodText
                 report={report}
-                role={:line_adjustment(at, place)}
                 method={adjustment.method}
+                role={:line_adjustment(at, place)}
+                basis={:line_basis(at, place)}
               />
             </span>
           }

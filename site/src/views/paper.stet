@@ -88,7 +88,12 @@ view TotalRows(report: Report) {
     for at, adjustment in report.invoice.adjustments key at {
       <TotalRow report={report} role={:adjustment(at)}>
         <small>
-          <MethodText report={report} role={:adjustment(at)} method={adjustment.method}/>
+          <MethodText
+            report={report}
+            method={adjustment.method}
+            role={:adjustment(at)}
+            basis={:basis(at)}
+          />
           " · VAT {page_notation.percent(adjustment.rate)}"
         </small>
       </TotalRow>
