@@ -225,3 +225,17 @@ test "padded decimals, a delivery address and an embedded PDF of 1 MB change not
 
   expect tab.texts(css(".remark")).has("Attachment: Lieferschein.pdf")
 }
+
+const readme: Str = embed "../../README.md"
+
+test "README.md's example runs as it's shown" {
+  // Every other piece is a fenced block, whose first line names its language.
+  pieces = readme.split_text("```").list()
+  (xml, summary, letter) = (pieces[1].lines()[1..], pieces[3].lines()[1..], pieces[5].lines()[1..])
+  tab = open_xml(xml.join("\n"))
+  expect tab.texts(css(".summary :is(h2, li p, dl > div)")).join("\n") == summary.join("\n")
+  tab.click("Write to the supplier")
+  tab.click("English")
+  tab.click("Copy the letter")
+  expect (tab.copied() else "").cut_text("\n\n").1 == letter.join("\n")
+}
