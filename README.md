@@ -215,7 +215,7 @@ Each set of terms has its own line, in the file's order, with its text and any S
 - The page is in English, and writes numbers as a German office does: 1.234,56 € and 5,5%. Only the English letter has 1,234.56 € and 5.5%.
 - No number is cut short, and in the working, "…" only ends an exact result that has more than six decimals. Columns widen, and rows become cards on a phone. So do the invoice's lines if they wouldn't fit a window 1366 pixels wide, and Booking's rows beside the diagram if they run to several million. In a somewhat narrower window, lines with discounts and amounts in the millions scroll sideways.
 - A long invoice's lines scroll in a box of their own, as its XML does, and the page stays where it is meanwhile. Booking scrolls with the page, so on a narrow screen the diagram comes after its last row.
-- The diagram folds a long invoice. It shows the selected line and the first that have mistakes, and counts the mistakes in the rest. If it's still too wide, it scrolls sideways and says so. A box may cut a name short after the line's number, and then has it as a tooltip.
+- The diagram folds a long invoice. It shows the selected line and the first that have mistakes, and counts the mistakes in the rest. No link runs back up into a fold, even if a folded discount rests on one that's shown. If it's still too wide, it scrolls sideways and says so. A box may cut a name short after the line's number, and then has it as a tooltip.
 - Beside the invoice, the diagram stays in view, and scrolls by itself if it's taller than the window. Clicking an amount then brings its box into view.
 
 **Limit:** printing isn't complete. Booking prints without the invoice's number or the seller, a long letter is cut off, and a mistake's box is pale. A printout of an edited copy doesn't say that it's edited.

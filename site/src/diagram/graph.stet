@@ -79,7 +79,10 @@ fn links_between(entries: [Entry], node_of: [Size]) -> Map<(Size, Size), Flow> {
   for at, entry in entries {
     for (input, flow) in flows_into(entry, entries) {
       (from, to) = (node_of[input], node_of[at])
-      if from == to { continue }
+
+      // A link within a fold isn't drawn. Nor is one back up into it, from a discount that a later,
+      // folded one rests on.
+      if from >= to { continue }
       edit worst = links.get_or_insert((from, to), flow)
       if Int(flow) > Int(worst) { worst = flow }
     }

@@ -4,6 +4,7 @@ import ../testing/own_printer { report_on }
 import ../testing/own_supplier { Faults, Order }
 import ../testing/own_xml { group_xml }
 import ../testing/reports { report_of }
+import ../testing/standard_invoices { crowded_invoice }
 import ../testing/standard_printer { standard_report }
 import ../testing/standard_supplier as standard
 import ./graph { graph_of }
@@ -41,6 +42,11 @@ test "no boxes overlap, and no link runs upward or behind a box, whatever is sel
     report = report_of(xml)
     for entry in report.audit.entries { expect_tidy(lay_out(graph_of(report, entry.figure.role))) }
   }
+}
+
+test "no link runs back up into the fold from a discount that a folded one rests on" {
+  report = report_of(crowded_invoice(1, 0).xml(:ubl))
+  for entry in report.audit.entries { expect_tidy(lay_out(graph_of(report, entry.figure.role))) }
 }
 
 test "a link's path goes from the foot of one box to the head of the other" {

@@ -4,6 +4,7 @@ import ../testing/own_invoices { long_invoice_xml, net_from_lines_xml, wide_invo
 import ../testing/own_xml { freight_xml }
 import ../testing/page_steps { carriers, inspect, is_within, open_sample, open_xml }
 import ../testing/real_invoice { charged_per_piece }
+import ../testing/standard_invoices { crowded_invoice }
 
 with test_tabs
 
@@ -29,6 +30,12 @@ test "no link is drawn from a right subtotal to the total that skips it" {
   tab = open_xml(net_from_lines_xml())
   tab.click(css(".box .name", text: "Net total"))
   expect tab.count(css("path.selected")) == 2 and tab.count(css("path.selected.carrying")) == 1
+}
+
+test "a discount comes out of its fold even if a folded one rests on it" {
+  tab = open_xml(crowded_invoice(1, 0).xml(:ubl))
+  inspect(tab, "Discount (50)")
+  expect tab.texts(css(".box[aria-current=true] .name")) == ["Discount (50)"]
 }
 
 test "a fold counts the mistakes in it, and brings them out one after another" {
